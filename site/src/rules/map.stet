@@ -1,0 +1,49 @@
+// What a map file says, whichever layout it was written in.
+
+// Addresses and sizes have up to 48 bits, which is more than any control unit has. That keeps them
+// exact as floats, in which the strips are drawn.
+pub const max_address = 1 << 48
+
+pub type Address = Int where 0 <= it <= max_address
+pub type Length = Int where 1 <= it <= max_address
+
+pub table Memory | label: Str {
+  flash          | "flash"
+  ram            | "working memory"
+}
+
+// Each `line` in this file is the number of the line in the map file that the record came from.
+pub data Region { name: Text, memory: Memory, origin: Address, size: Length, line: Int = 0 }
+
+pub fn Region.end(self) -> Int { @origin + @size }
+
+// A place names its region, since what overflows one region may have an address in the next.
+pub data Place { region: Text, address: Address }
+
+// The bytes that one piece puts in a section. A piece is an object file or a member of a library,
+// and a part that has none is padding.
+pub data Part { offset: Address, size: Length, piece: Text?, line: Int = 0 }
+
+// A section is used at its `home`. One that has initialized variables also has a `load` place,
+// where their first values are stored.
+pub data Section {
+  name: Text,
+  home: Place,
+  load: Place? = none,
+  parts: List<Part> = [],
+  line: Int = 0,
+}
+
+// A symbol only names bytes that a part already holds, so no total is ever made from symbols.
+pub data Symbol { name: Text, address: Address, size: Address, piece: Text, line: Int = 0 }
+
+// The piece `from` needs `symbol`, which is in the piece `to`. `caller` is the function or the
+// variable that needs it, if the map says.
+pub data Reference { from: Text, to: Text, symbol: Text, caller: Text? = none, line: Int = 0 }
+
+pub data MapFile {
+  regions: List<Region> = [],
+  sections: List<Section> = [],
+  symbols: List<Symbol> = [],
+  references: List<Reference> = [],
+}
