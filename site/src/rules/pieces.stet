@@ -1,0 +1,29 @@
+// A piece is known by its name. Linkers write a member of a library as "libc.a(memcpy.o)", and any
+// other piece is taken to be the application's own.
+
+pub fn is_library(piece: Str) -> Bool { piece.ends_with(")") and piece.has('(') }
+
+// The library's file name, as in "libc.a".
+pub fn library_of(piece: Str) -> Str? {
+  if not is_library(piece) { return none }
+  without_folders(piece.cut_last('(').0)
+}
+
+// The piece's own file name, as in "memcpy.o".
+pub fn short_name(piece: Str) -> Str {
+  if piece.strip_suffix(")") is some(opened) and opened.cut_last('(').1 is some(member) {
+    return member
+  }
+
+  without_folders(piece)
+}
+
+fn without_folders(path: Str) -> Str {
+  name = path.cut_last('/').1 else path
+  name.cut_last('\\').1 else name
+}
+
+expect library_of("/opt/arm (x86)/lib/libc.a(memcpy.o)") == "libc.a"
+expect short_name("/opt/arm (x86)/lib/libc.a(memcpy.o)") == "memcpy.o"
+expect library_of("build (2)/main.o") is none
+expect short_name(`build\app\main.o`) == "main.o"

@@ -1,0 +1,117 @@
+// Follows the recorded references, to find why each library piece was included.
+import ./map { Reference }
+import ./pieces { is_library }
+
+// The reference that pulls a library piece in, and how many references lie between the application
+// and that one.
+pub data Pull { reference: Reference, distance: Int }
+
+// Whether `chain` leads from the application's code to `piece`, by recorded references alone.
+pub spec fn is_chain_to(piece: Str, chain: [Reference], references: [Reference]) -> Bool {
+  chain.size > 0
+    and not is_library(chain[0].from)
+    and chain[chain.size - 1].to == piece
+    and (every link in chain { references.has(link) and is_library(link.to) })
+    and every i in 1..chain.size { chain[i - 1].to == chain[i].from }
+}
+
+// Each pull comes from the application, or from a piece that's nearer to it.
+spec fn leads_back(pull: Pull, pulls: Map<Text, Pull>, references: [Reference]) -> Bool {
+  from = pull.reference.from
+  references.has(pull.reference)
+    and pull.distance >= 0
+    and (not is_library(from)
+      or (pulls.get(from) is some(earlier) and earlier.distance < pull.distance))
+}
+
+// `pulls` has every library piece that the application needs, directly or through others.
+pub type Trace { pub readonly references: List<Reference>, pub readonly pulls: Map<Text, Pull> }
+  claim every piece, pull in @pulls {
+    is_library(piece) and pull.reference.to == piece and leads_back(pull, @pulls, @references)
+  }
+  claim every link in @references {
+    if is_library(link.to) and (not is_library(link.from) or @pulls.has(link.from)) {
+      @pulls.has(link.to)
+    }
+  }
+
+// The search is breadth first, so each piece gets one of its shortest chains.
+pub fn Trace.new(take references: List<Reference>) -> Trace {
+  claim result.references == references
+
+  outgoing = group_by_source(references)
+  var queue = references
+    .filter(link => not is_library(link.from))
+    .map(link => Pull { reference: link, distance: 0 })
+  var pulls = Map<Text, Pull>(), next = 0
+  while next < queue.size {
+    invariant 0 <= next <= queue.size
+    invariant every pull in queue { leads_back(pull, pulls, references) }
+    invariant every piece, pull in pulls {
+      is_library(piece) and pull.reference.to == piece and leads_back(pull, pulls, references)
+    }
+
+    invariant every i in 0..next {
+      if is_library(queue[i].reference.to) { pulls.has(queue[i].reference.to) }
+    }
+
+    invariant every link in references {
+      if not is_library(link.from) or pulls.has(link.from) {
+        any pull in queue { pull.reference == link }
+      }
+    }
+
+    pull = copy queue[next]
+    piece = pull.reference.to
+    next += 1
+    if not is_library(piece) or pulls.has(piece) { continue }
+    pulls[piece] = pull
+    if outgoing.get(piece) is some(links) {
+      queue += links.map(link => Pull { reference: link, distance: pull.distance + 1 })
+    }
+  }
+
+  Trace { references, pulls }
+}
+
+fn group_by_source(references: [Reference]) -> Map<Text, List<Reference>> {
+  claim every link in references { result.get(link.from) is some(links) and links.has(link) }
+  claim every from, links in result {
+    every link in links { link.from == from and references.has(link) }
+  }
+
+  var groups = Map<Text, List<Reference>>()
+  for link in references { groups.get_or_insert(link.from, []).push(link) }
+  groups
+}
+
+// The references that lead from the application to `piece`, or none if no such chain exists.
+pub fn Trace.chain_to(self, piece: Str) -> List<Reference>? {
+  claim if result is some(chain) { is_chain_to(piece, chain, @references) }
+  claim (result is none) == not @pulls.has(piece)
+  claim terminates
+
+  var pull = copy (try @pulls.get(piece))
+  var chain: List<Reference> = [pull.reference]
+  while is_library(pull.reference.from) {
+    decreases pull.distance
+    invariant leads_back(pull, @pulls, @references)
+    invariant chain.size > 0 and chain[0] == pull.reference and chain[chain.size - 1].to == piece
+    invariant every link in chain { @references.has(link) and is_library(link.to) }
+    invariant every i in 1..chain.size { chain[i - 1].to == chain[i].from }
+
+    pull = @pulls.get(pull.reference.from) else panic("every pull leads back")
+    chain.insert(0, pull.reference)
+  }
+
+  chain
+}
+
+// If the references hold any chain to a piece, then `chain_to` finds one.
+pub proof fn no_chain_is_missed(trace: Trace, piece: Str, chain: [Reference]) {
+  require is_chain_to(piece, chain, trace.references)
+  claim trace.pulls.has(piece)
+
+  last = chain.size - 1
+  if last > 0 { no_chain_is_missed(trace, chain[last].from, chain[..last]) }
+}
