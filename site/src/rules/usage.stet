@@ -18,6 +18,7 @@ pub type Usage {
   // In a region that fits, the overflow is 0, and the three add up to its size.
   claim @used + @padding + @free == @region.size + @overflow
   claim @used >= 0 and @padding >= 0 and @free >= 0 and @overflow >= 0
+  claim @used == owned_length(@runs)
   // The overflow is exact: with that many more bytes everything would fit, and with one fewer it
   // wouldn't.
   claim every block in @blocks { block.end <= @region.end() + @overflow }
@@ -57,6 +58,7 @@ pub fn measure(region: Region, sections: [Section]) -> Usage {
   }
 
   proof totals_add_up(runs, region.origin, top)
+  proof used_bytes_are_owned(runs, blocks)
   (overlapping, gaps) = (total(runs, :overlap), total(runs, :gap))
   Usage {
     used: total(runs, :used) + overlapping,
@@ -79,6 +81,17 @@ fn total(runs: [Run], fill: Fill) -> Int {
 
 spec fn length_of(runs: [Run], fill: Fill) -> Int {
   runs.sum(run => if run.fill == fill { run.end - run.start } else { 0 })
+}
+
+pub spec fn owned_length(runs: [Run]) -> Int {
+  runs.sum(run => if run.owner?.piece is none { 0 } else { run.end - run.start })
+}
+
+proof fn used_bytes_are_owned(runs: [Run], blocks: [Block]) {
+  require every run in runs { is_fairly_charged(run, blocks) }
+  claim owned_length(runs) == length_of(runs, :used) + length_of(runs, :overlap)
+
+  if not runs.is_empty() { used_bytes_are_owned(runs[..runs.size - 1], blocks) }
 }
 
 proof fn total_counts_addresses(runs: [Run], blocks: [Block], start: Int, end: Int, fill: Fill) {
