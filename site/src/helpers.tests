@@ -1,0 +1,39 @@
+import test_tabs { BrowserTab, css, open_tab }
+
+// A map that's small enough to work out by hand. Each byte of ROM is a thousandth of its strip.
+pub const small_map = """
+  REGIONS
+  ROM 0 1000 flash
+  RAM 0x1000 200 ram
+  SECTIONS
+  .text 0 ROM
+    0 290 main.o
+    290 10 *fill*
+    300 100 libc.a(puts.o)
+    400 50 libc.a(write.o)
+  .table 430 ROM
+    430 70 tables.o
+  .data 0x1000 RAM from 600 ROM
+    0x1000 40 libc.a(write.o)
+  .bss 0x1028 RAM
+    0x1028 60 main.o
+  SYMBOLS
+  0 290 main.o main
+  300 100 libc.a(puts.o) puts
+  300 100 libc.a(puts.o) _puts_r
+  0x1000 40 libc.a(write.o) files
+  REFERENCES
+  main.o main -> libc.a(puts.o) puts
+  libc.a(puts.o) puts -> libc.a(write.o) write
+  """
+
+pub fn drop_map(tab: BrowserTab, name: Str, text: Str) {
+  tab.add_file(name, "text/plain", text.bytes)
+  tab.drop_files(css("h1"), [name])
+}
+
+pub fn open_map(text: Str) -> BrowserTab {
+  tab = open_tab("/")
+  drop_map(tab, "mine.map", text)
+  tab
+}

@@ -1,0 +1,64 @@
+// Which map file is open.
+import ./reading/problem { Problem }
+import ./reading/simple { read_map }
+import ./rules/firmware { Firmware }
+import ./samples
+
+pub data Build { name: Text, text: Text, firmware: Firmware, is_sample: Bool }
+
+pub table Sample | file_name: Str | label: Str  | text: Str {
+  too_large      | "door-418.map" | "Too large" | samples.too_large
+  fitting        | "door-417.map" | "Fitting"   | samples.fitting
+}
+
+pub var build = sample_build(:too_large)
+
+// Why the last file couldn't be opened.
+pub var refusal: Text? = none
+
+fn read_build(name: Str, text: Str, is_sample: Bool = false) -> Build {
+  Build { name, text, firmware: Firmware(read_map(text)), is_sample }
+}
+
+fn sample_build(sample: Sample) -> Build {
+  read_build(sample.file_name, sample.text, is_sample: true) catch _ {
+    panic("a sample is malformed")
+  }
+}
+
+pub fn open_sample(sample: Sample) {
+  open_file.stop()
+  show(sample_build(sample))
+}
+
+pub action open_file(files: List<File>) {
+  restart if running
+
+  show((await read_file(files)) else return)
+}
+
+fn show(take opened: Build) {
+  @build = opened
+  @refusal = none
+}
+
+// Returns none if the file is refused, and then says why in `refusal`.
+fn read_file(files: [File]) -> Build? {
+  [file] = files else {
+    @refusal = "Open one map file at a time."
+    return none
+  }
+
+  name = Files.name(file)
+  bytes = await Files.read_bytes(file)
+  read_build(name, decode(bytes)) catch problem {
+    @refusal = "{name} wasn't opened. {problem.sentence()}"
+    return none
+  }
+}
+
+// A path in a map file may be in some old encoding, which is no reason to refuse the file.
+fn decode(bytes: List<u8>?) -> Text {
+  text = bytes?.utf8_lossy() else fail Problem { line: none, message: "It couldn't be read." }
+  text.strip_prefix("\u{feff}") else text
+}

@@ -1,0 +1,5 @@
+.region { gap: 0.5rem; }
+header { display: flex; flex-wrap: wrap; align-items: center; gap: 0.25rem 0.7rem; }
+h2 { font: 700 1.05rem var(--font-code); overflow-wrap: anywhere; }
+.sum { color: var(--muted-foreground); font-variant-numeric: tabular-nums; }
+.sum b:not(.danger) { color: var(--foreground); }

@@ -1,0 +1,18 @@
+// How numbers and lists are written on the page.
+
+pub fn bytes(count: Int) -> Text {
+  if count == 1 { "1 byte" } else { "{count.with_commas()} bytes" }
+}
+
+pub fn hex(address: Int) -> Text { "0x{address.hex(8)}" }
+
+// Joins names as in "a, b and c".
+pub fn listed(names: [Text]) -> Text {
+  if names.size < 2 { return names.join("") }
+  last = names.size - 1
+  "{names[..last].join(", ")} and {names[last]}"
+}
+
+expect bytes(1) == "1 byte" and bytes(1236) == "1,236 bytes"
+expect hex(0x800_01ab) == "0x080001ab"
+expect listed(["a"]) == "a" and listed(["a", "b", "c"]) == "a, b and c"
