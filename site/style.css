@@ -38,3 +38,38 @@ main { max-width: 110rem; margin-inline: auto; padding: 1.25rem var(--page-margi
   border: 1px solid var(--border);
   border-radius: 0.75rem;
 }
+
+/* What fills a region. The fills that need attention differ in pattern and shape as well as color. */
+:root {
+  --application: light-dark(#2f6fc4, #3a72bf);
+  --library: light-dark(#0b8271, #14806f);
+  --padding: #e0a010;
+  --overlap: light-dark(#c026b3, #ea6cdf);
+  --overflow: light-dark(#dc2626, #ff5c5c);
+}
+
+.look-application { background: var(--application); color: white; }
+.look-library { background: var(--library); color: white; }
+.look-free { background: var(--secondary); color: var(--muted-foreground); }
+.look-gap { background: radial-gradient(var(--input) 0.6px, transparent 1px) 0 0 / 5px 5px var(--secondary); }
+.look-padding { --stripe: var(--padding); }
+.look-overlap { --stripe: var(--overlap); --slant: -45deg; }
+
+.look-padding, .look-overlap {
+  background: repeating-linear-gradient(
+    var(--slant, 45deg),
+    color-mix(in srgb, var(--stripe) 60%, var(--card)) 0 3px,
+    color-mix(in srgb, var(--stripe) 30%, var(--card)) 3px 6px
+  );
+}
+
+.look-overflow {
+  border-left: 2px solid var(--overflow);
+  background: repeating-linear-gradient(45deg, #ff2020b0 0 3px, #ff202050 3px 9px);
+}
+
+.pin-padding, .pin-gap, .pin-overlap { display: grid; place-content: center; }
+:is(.pin-padding, .pin-gap, .pin-overlap)::before { content: ""; width: 9px; height: 9px; }
+.pin-padding::before { background: var(--padding); clip-path: polygon(50% 0, 100% 100%, 0 100%); }
+.pin-gap::before { border: 2px solid var(--input); border-radius: 50%; }
+.pin-overlap::before { background: var(--overlap); rotate: 45deg; }

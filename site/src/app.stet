@@ -1,6 +1,7 @@
 import uploads
 import ./session
 import ./views/region { RegionCard }
+import ./views/strip { Legend }
 import ./views/top_bar { TopBar }
 import ./views/verdict { Verdict }
 
@@ -13,6 +14,7 @@ view Page() {
           <p class="alert danger" role="alert">{refusal}</p>
         }
         <Verdict/>
+        <Legend/>
         for usage in session.build.firmware.usages key usage.region.name {
           <RegionCard usage={usage}/>
         }

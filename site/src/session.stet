@@ -3,6 +3,7 @@ import ./reading/problem { Problem }
 import ./reading/simple { read_map }
 import ./rules/firmware { Firmware }
 import ./samples
+import ./zoom
 
 pub data Build { name: Text, text: Text, firmware: Firmware, is_sample: Bool }
 
@@ -40,6 +41,7 @@ pub action open_file(files: List<File>) {
 fn show(take opened: Build) {
   @build = opened
   @refusal = none
+  zoom.reset()
 }
 
 // Returns none if the file is refused, and then says why in `refusal`.

@@ -6,6 +6,9 @@ pub fn bytes(count: Int) -> Text {
 
 pub fn hex(address: Int) -> Text { "0x{address.hex(8)}" }
 
+// The first and the last of the addresses from `start` up to `end`.
+pub fn address_range(start: Int, end: Int) -> Text { "{hex(start)}–{hex(end - 1)}" }
+
 // Joins names as in "a, b and c".
 pub fn listed(names: [Text]) -> Text {
   if names.size < 2 { return names.join("") }

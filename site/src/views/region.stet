@@ -1,6 +1,9 @@
-// One region, with the sum that accounts for all of its bytes.
+// One region: its strip, and the sum that accounts for all of its bytes.
+import icons { Icon }
 import ../rules/usage { Usage }
-import ../wording { bytes, hex }
+import ../wording { address_range, bytes }
+import ../zoom
+import ./strip { Strip }
 
 pub view RegionCard(usage: Usage) {
   live region = usage.region
@@ -8,7 +11,7 @@ pub view RegionCard(usage: Usage) {
   <section class="panel region" aria-label={@region.name}>
     <header>
       <h2>{@region.name}</h2>
-      <span class="muted">"{@region.memory.label} at " <code>{hex(@region.origin)}</code></span>
+      <span class="muted">{@region.memory.label}</span>
       if usage.overflow > 0 {
         <span class="badge danger">"{bytes(usage.overflow)} over"</span>
       } else {
@@ -17,9 +20,44 @@ pub view RegionCard(usage: Usage) {
       if usage.overlapping > 0 {
         <span class="badge warning">"Overlap of {bytes(usage.overlapping)}"</span>
       }
+      <ZoomButtons usage={usage}/>
     </header>
+    <Strip usage={usage}/>
     <Sum usage={usage}/>
   </section>
+}
+
+view ZoomButtons(usage: Usage) {
+  live viewport = zoom.viewport_of(usage)
+  live name = usage.region.name
+
+  <div class="zoom">
+    <code class="in-view muted">{address_range(@viewport.start(), @viewport.end())}</code>
+    <button
+      class="ghost icon small"
+      aria-label="Zoom in on {@name}"
+      disabled={not @viewport.can_zoom_in()}
+      on.click={zoom.zoom_by(usage, 2.0)}
+    >
+      <Icon name={icons.zoom_in}/>
+    </button>
+    <button
+      class="ghost icon small"
+      aria-label="Zoom out of {@name}"
+      disabled={not @viewport.can_zoom_out()}
+      on.click={zoom.zoom_by(usage, 0.5)}
+    >
+      <Icon name={icons.zoom_out}/>
+    </button>
+    <button
+      class="ghost icon small"
+      aria-label="Show all of {@name}"
+      disabled={not @viewport.can_zoom_out()}
+      on.click={zoom.zoom_by(usage, 0.0)}
+    >
+      <Icon name={icons.maximize}/>
+    </button>
+  </div>
 }
 
 view Sum(usage: Usage) {
