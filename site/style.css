@@ -29,7 +29,21 @@ code { padding: 0; border: 0; background: none; font: 0.92em var(--font-code); }
   pointer-events: none;
 }
 
-main { max-width: 110rem; margin-inline: auto; padding: 1.25rem var(--page-margin) 3rem; }
+main {
+  display: grid;
+  grid-template-columns: minmax(0, 1fr) 26rem;
+  align-items: start;
+  gap: 1.1rem;
+  max-width: 130rem;
+  margin-inline: auto;
+  padding: 1.25rem var(--page-margin) 3rem;
+}
+
+@media (width < 62rem) {
+  main { grid-template-columns: minmax(0, 1fr); }
+  main:has(.has-choice) { padding-bottom: 57dvh; }
+}
+
 .workspace, .panel { display: grid; grid-template-columns: minmax(0, 1fr); gap: 0.85rem; align-content: start; }
 
 .panel {
@@ -64,8 +78,9 @@ main { max-width: 110rem; margin-inline: auto; padding: 1.25rem var(--page-margi
 }
 
 .look-overflow {
-  border-left: 2px solid var(--overflow);
-  background: repeating-linear-gradient(45deg, #ff2020b0 0 3px, #ff202050 3px 9px);
+  border: solid var(--overflow);
+  border-width: 5px 0 5px 3px;
+  background: color-mix(in srgb, var(--overflow) 22%, transparent);
 }
 
 .pin-padding, .pin-gap, .pin-overlap { display: grid; place-content: center; }
@@ -73,3 +88,21 @@ main { max-width: 110rem; margin-inline: auto; padding: 1.25rem var(--page-margi
 .pin-padding::before { background: var(--padding); clip-path: polygon(50% 0, 100% 100%, 0 100%); }
 .pin-gap::before { border: 2px solid var(--input); border-radius: 50%; }
 .pin-overlap::before { background: var(--overlap); rotate: 45deg; }
+
+/* A short list whose rows have a name at one end and a detail at the other. */
+.rows { margin: 0; padding: 0; list-style: none; }
+.rows:empty { display: none; }
+
+.rows > li {
+  display: flex;
+  flex-wrap: wrap;
+  align-items: baseline;
+  justify-content: space-between;
+  gap: 0 0.75rem;
+  margin: 0;
+  padding-block: 0.3rem;
+  border-top: 1px solid var(--border);
+}
+
+button.link { text-align: start; white-space: normal; text-decoration: none; }
+button.link:hover { text-decoration: underline; }

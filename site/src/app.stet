@@ -1,12 +1,18 @@
 import uploads
+import ./selection
 import ./session
+import ./views/inspector { Inspector }
 import ./views/region { RegionCard }
 import ./views/strip { Legend }
 import ./views/top_bar { TopBar }
 import ./views/verdict { Verdict }
 
 view Page() {
-  <uploads.DropZone class="app" on.files={session.open_file(value)}>
+  <uploads.DropZone
+    class="app"
+    on.files={session.open_file(value)}
+    on.keydown.escape={selection.clear()}
+  >
     <TopBar/>
     <main>
       <div class="workspace">
@@ -19,6 +25,7 @@ view Page() {
           <RegionCard usage={usage}/>
         }
       </div>
+      <Inspector/>
     </main>
   </uploads.DropZone>
 }

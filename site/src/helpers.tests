@@ -37,3 +37,11 @@ pub fn open_map(text: Str) -> BrowserTab {
   drop_map(tab, "mine.map", text)
   tab
 }
+
+// Clicks `share` of the way across a region's strip.
+pub fn click_strip(tab: BrowserTab, region: Str, share: F64) {
+  strip = "{region} strip"
+  tab.point_at(strip, tab.bounding_box(strip).width * share, 10.0)
+  tab.pointer_down()
+  tab.pointer_up()
+}

@@ -3,6 +3,7 @@ import ./reading/problem { Problem }
 import ./reading/simple { read_map }
 import ./rules/firmware { Firmware }
 import ./samples
+import ./selection
 import ./zoom
 
 pub data Build { name: Text, text: Text, firmware: Firmware, is_sample: Bool }
@@ -41,6 +42,7 @@ pub action open_file(files: List<File>) {
 fn show(take opened: Build) {
   @build = opened
   @refusal = none
+  selection.clear()
   zoom.reset()
 }
 

@@ -20,4 +20,10 @@ pub fn frame(usage: Usage, start: Int, end: Int) {
   @viewports[usage.region.name] = viewport_of(usage).framing(start, end)
 }
 
+// Frames these addresses, and scrolls the page to their strip.
+pub fn reveal_bytes(usage: Usage, start: Int, end: Int) {
+  frame(usage, start, end)
+  Window.scroll_to("region-{usage.region.line}")
+}
+
 pub fn reset() { @viewports = Map() }

@@ -8,7 +8,7 @@ import ./strip { Strip }
 pub view RegionCard(usage: Usage) {
   live region = usage.region
 
-  <section class="panel region" aria-label={@region.name}>
+  <section id="region-{@region.line}" class="panel region" aria-label={@region.name}>
     <header>
       <h2>{@region.name}</h2>
       <span class="muted">{@region.memory.label}</span>

@@ -1,6 +1,6 @@
 .strip { container-type: inline-size; user-select: none; }
 .bands, .bar, .pins, .ruler { position: relative; }
-.band, .mark, .overflow, .pin, .ruler > span { position: absolute; top: 0; height: 100%; min-height: 0; }
+.band, .mark, .chosen, .overflow, .pin, .ruler > span { position: absolute; top: 0; height: 100%; min-height: 0; }
 
 .bands { height: 1.35rem; margin-bottom: 3px; }
 
@@ -24,7 +24,9 @@
 .label { container-type: inline-size; display: grid; align-content: center; height: 100%; font-size: 0.82rem; line-height: 1.3; }
 .label span { font-weight: 600; }
 .label small { color: inherit; font-size: 0.78rem; }
-.overflow { right: 0; min-width: 3px; }
+.overflow { right: 0; border-block-width: 8px; }
+.dimmed { opacity: 0.3; }
+.chosen { border: 2px solid var(--foreground); box-shadow: inset 0 0 0 1px var(--card); }
 
 @container (width < 40px) {
   .band span, .label > * { display: none; }

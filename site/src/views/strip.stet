@@ -6,6 +6,7 @@ import ../drawing/viewport { Viewport }
 import ../rules/pieces { short_name }
 import ../rules/runs { Fill, Run }
 import ../rules/usage { Usage }
+import ../selection
 import ../session
 import ../wording { bytes, hex }
 import ../zoom
@@ -73,7 +74,11 @@ view Bar(usage: Usage, viewport: Viewport) {
       @hovered = if event.touch { none } else { (event.x / event.width).clamp(0.0, 1.0) }
       if @pointers.move(event) is some(motion) { follow(motion, event.width) }
     }
-    on.pointerup={@pointers.lift(event)}
+    on.pointerup={
+      if @pointers.lift(event) and run_under(event.x / event.width) is some(run) {
+        selection.choose_run(usage.region.name, run)
+      }
+    }
     on.pointercancel={@pointers.cancel(event)}
     on.pointerleave={@hovered = none}
     on.dblclick={
@@ -102,10 +107,14 @@ view Bar(usage: Usage, viewport: Viewport) {
 }
 
 view Marks(usage: Usage, viewport: Viewport) {
+  live chosen =
+    usage.blocks.filter(block => block.piece is not none and block.piece == selection.piece)
+
   <div class="marks" aria-hidden="true">
     for mark in marks(usage.runs, viewport) key mark.run.start {
       <div
         class="mark look-{look_of(mark.run).name}"
+        class.dimmed={is_dimmed(mark.run)}
         style.left="{mark.extent.left}%"
         style.width="{mark.extent.width}%"
       >
@@ -116,6 +125,10 @@ view Marks(usage: Usage, viewport: Viewport) {
           </div>
         }
       </div>
+    }
+    for i, block in @chosen key i {
+      extent = viewport.extent(block.start, block.end) else continue
+      <div class="chosen" style.left="{extent.left}%" style.width="{extent.width}%"></div>
     }
     if viewport.extent(usage.region.end(), usage.top()) is some(extent) {
       <div class="overflow look-overflow" style.width="{extent.width}%"></div>
@@ -133,7 +146,10 @@ view Pins(usage: Usage, viewport: Viewport) {
           title={describe(pin.run)}
           aria-label={describe(pin.run)}
           style.left="{pin.middle()}%"
-          on.click={zoom.frame(usage, pin.run.start, pin.run.end)}
+          on.click={
+            selection.choose_run(usage.region.name, pin.run)
+            zoom.frame(usage, pin.run.start, pin.run.end)
+          }
         ></button>
       }
     }
@@ -152,6 +168,12 @@ pub view Legend() {
     <span><i class="swatch look-overflow"></i>"Overflow"</span>
     <span class="hint wide-only">"Double-click or Ctrl + scroll to zoom. Drag to pan."</span>
   </div>
+}
+
+fn is_dimmed(run: Run) -> Bool {
+  chosen = selection.piece else return false
+  piece = run.owner?.piece else return false
+  run.fill is :used and piece != chosen and not selection.lit.has(piece)
 }
 
 fn title_of(run: Run) -> Text {

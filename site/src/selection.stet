@@ -1,0 +1,37 @@
+// What the person has chosen to have explained.
+import ./rules/runs { Run }
+import ./session
+
+// `bytes` is a run that isn't simply one piece's, such as a gap or an overlap.
+pub type Choice = piece(Text) | bytes(region: Text, run: Run)
+
+pub var choice: Choice? = none
+
+pub live piece: Text? = if @choice is some(:piece(name)) { name } else { none }
+
+// The references that lead from the application to the chosen piece.
+pub live chain = if @piece is some(name) {
+  session.build.firmware.trace.chain_to(name)
+} else {
+  none
+}
+
+// The pieces that stay bright on the strips while one is chosen.
+pub live lit = Set.of((@chain else []).map(link => link.from))
+
+pub fn choose_piece(name: Str) { choose(:piece(name)) }
+
+pub fn choose_run(region: Str, run: Run) {
+  if run.fill is :used and run.owner?.piece is some(name) {
+    choose_piece(name)
+  } else {
+    choose(:bytes(region, run))
+  }
+}
+
+fn choose(take chosen: Choice) {
+  @choice = chosen
+  Window.scroll("inspector", 0, 0)
+}
+
+pub fn clear() { @choice = none }

@@ -1,0 +1,70 @@
+import test_tabs { css, open_tab }
+import ../helpers { click_strip, drop_map, open_map, small_map }
+
+with test_tabs
+
+test "a library piece is traced back to the application code that pulled it in" {
+  tab = open_tab("/")
+  click_strip(tab, "RAM", 0.1)
+  expect tab.texts(css("aside h2")) == ["malloc.o"]
+  expect tab.texts(css(".chain .piece-link"))
+    == ["fault_log.o", "snprintf.o", "vfprintf.o", "dtoa.o", "mprec.o", "malloc.o"]
+  expect tab.texts(css(".chain .need"))[..2]
+    == ["log_overheat needs snprintf", "snprintf needs _svfprintf_r"]
+  tab.click(css(".chain .piece-link", text: "fault_log.o"))
+  expect tab.texts(css("aside h2")) == ["fault_log.o"] and tab.count(css(".chain")) == 0
+}
+
+test "a piece's initialized variables show in both memories" {
+  tab = open_map(small_map)
+  click_strip(tab, "ROM", 0.41)
+  expect tab.texts(css(".footprint dd")) == ["90 bytes", "40 bytes"]
+  expect tab.texts(css(".places li > *"))
+    == ["ROM .text", "50 bytes", "ROM .data (initial values)", "40 bytes", "RAM .data", "40 bytes"]
+  expect tab.count(css(".chosen")) == 3
+  expect tab.count(css(".dimmed")) == 1  // Only tables.o is off the chain.
+  tab.click("RAM .data")
+  expect tab.texts(css(".in-view")) == ["0x00000000–0x000003e7", "0x00001000–0x0000103f"]
+}
+
+test "a piece that the application doesn't reach says so, and lists what does need it" {
+  tab = open_map(small_map.replace("main.o main ->", "# "))
+  click_strip(tab, "ROM", 0.41)
+  expect tab.count(css(".no-chain")) == 1 and tab.count(css(".chain")) == 0
+  expect tab.texts(css(".users li > *")) == ["puts.o", "puts needs write"]
+}
+
+test "a second reason is listed beside the chain" {
+  tab = open_map(small_map + "\ntables.o -> libc.a(puts.o) _puts_r")
+  click_strip(tab, "ROM", 0.35)
+  expect tab.texts(css(".chain .piece-link")) == ["main.o", "puts.o"]
+  expect tab.texts(css(".users li > *")) == ["tables.o", "needs _puts_r"]
+}
+
+test "an overlap names each piece that claims it" {
+  tab = open_map(small_map)
+  click_strip(tab, "ROM", 0.44)
+  expect tab.texts(css("aside h2")) == ["Overlap: 20 bytes"]
+  expect tab.texts(css(".claimants span")) == ["write.o in .text", "tables.o in .table"]
+}
+
+test "Escape, the close button and a new file each clear the choice" {
+  tab = open_map(small_map)
+  click_strip(tab, "ROM", 0.35)
+  match each("key", "button", "file") {
+    "key" => tab.press("escape")
+    "button" => tab.click("Close the explanation")
+    else => drop_map(tab, "next.map", small_map)
+  }
+
+  expect tab.count(css(".chain, .chosen, .dimmed")) == 0
+}
+
+test "a drag chooses nothing" {
+  tab = open_map(small_map)
+  tab.point_at("ROM strip", 20.0, 10.0)
+  tab.pointer_down()
+  tab.point_at("ROM strip", 120.0, 10.0)
+  tab.pointer_up()
+  expect tab.count(css(".has-choice")) == 0
+}

@@ -1,0 +1,104 @@
+// One piece: what it takes, why it's here and where it lies.
+import ../rules/map { Reference }
+import ../rules/pieces { is_library, library_of, short_name }
+import ../selection
+import ../session
+import ../wording { bytes, hex }
+import ../zoom
+import ./links { PieceLink }
+
+pub view PieceDetails(piece: Str) {
+  live footprint = session.build.firmware.footprint(piece)
+
+  <hgroup>
+    <h2>{short_name(piece)}</h2>
+    <p>
+      if is_library(piece) { "Library piece " } else { "Application piece " } <code>{piece}</code>
+    </p>
+  </hgroup>
+  <dl class="footprint">
+    <div><dt>"Flash"</dt><dd>{bytes(@footprint.flash)}</dd></div>
+    <div><dt>"Working memory"</dt><dd>{bytes(@footprint.ram)}</dd></div>
+  </dl>
+  if is_library(piece) {
+    <section>
+      <h3>"Why it's here"</h3>
+      if selection.chain is some(chain) {
+        <Chain links={chain}/>
+      } else {
+        <p class="no-chain">
+          "No recorded reference leads here from the application. "
+          "The linker may have been told to keep it, or the map may leave a reference out."
+        </p>
+      }
+    </section>
+  }
+  <OtherUsers piece={piece}/>
+  <Places piece={piece}/>
+}
+
+view Chain(links: [Reference]) {
+  first = links.first() else return
+
+  <ol class="chain">
+    <li class="origin">
+      <div><PieceLink piece={first.from}/> <small>" in the application"</small></div>
+      <Need link={first}/>
+    </li>
+    for i, link in links key link.to {
+      <li>
+        <div><PieceLink piece={link.to}/> <small>" in {library_of(link.to) else ""}"</small></div>
+        if links.get(i + 1) is some(next) { <Need link={next}/> }
+      </li>
+    }
+  </ol>
+}
+
+view Need(link: Reference) {
+  <span class="need">
+    if link.caller is some(caller) { <code>{caller}</code> " " }
+    "needs " <code>{link.symbol}</code>
+  </span>
+}
+
+// The chain is one reason among what may be several, and these are the rest.
+view OtherUsers(piece: Str) {
+  live others = session.build.firmware.map.references.filter(
+    link => link.to == piece and link.from != piece and not (selection.chain?.has(link) else false)
+  )
+
+  if @others.is_empty() { return }
+  <section>
+    <h3>
+      if selection.chain is none { "Needed by" } else { "Also needed by" }
+    </h3>
+    <ul class="rows users">
+      for i, link in @others key i {
+        <li><PieceLink piece={link.from}/> <Need link={link}/></li>
+      }
+    </ul>
+  </section>
+}
+
+view Places(piece: Str) {
+  <section class="places">
+    <h3>"Where it is"</h3>
+    <ul class="rows">
+      for usage in session.build.firmware.usages key usage.region.name {
+        for i, block in usage.blocks.filter(it => it.piece == piece) key i {
+          <li>
+            <button
+              class="link"
+              title="Zoom to {hex(block.start)}"
+              on.click={zoom.reveal_bytes(usage, block.start, block.end)}
+            >
+              "{usage.region.name} {block.section}"
+              if block.is_copy { " (initial values)" }
+            </button>
+            <span>{bytes(block.size())}</span>
+          </li>
+        }
+      }
+    </ul>
+  </section>
+}
