@@ -16,8 +16,11 @@ pub live chain = if @piece is some(name) {
   none
 }
 
-// The pieces that stay bright on the strips while one is chosen.
-pub live lit = Set.of((@chain else []).map(link => link.from))
+// What would be saved without the call that the chain begins with.
+pub live saving = session.savings.first_where(it => it.piece == @chain?.first()?.to)
+
+// The pieces that stay bright on the strips: the chain, and all that would go with its first call.
+pub live lit = Set.of((@chain else []).map(link => link.from) + (@saving?.leaving else []))
 
 pub fn choose_piece(name: Str) { choose(:piece(name)) }
 

@@ -2,6 +2,7 @@
 import ./reading/problem { Problem }
 import ./reading/simple { read_map }
 import ./rules/firmware { Firmware }
+import ./rules/savings { savings_of }
 import ./samples
 import ./selection
 import ./zoom
@@ -14,6 +15,8 @@ pub table Sample | file_name: Str | label: Str  | text: Str {
 }
 
 pub var build = sample_build(:too_large)
+
+pub live savings = savings_of(@build.firmware)
 
 // Why the last file couldn't be opened.
 pub var refusal: Text? = none

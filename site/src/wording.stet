@@ -16,6 +16,14 @@ pub fn listed(names: [Text]) -> Text {
   "{names[..last].join(", ")} and {names[last]}"
 }
 
+// The same with each name once, and only the first two of many.
+pub fn listed_briefly(names: [Text]) -> Text {
+  distinct = Set.of(names).keys()
+  if distinct.size <= 3 { return listed(distinct) }
+  "{distinct[0]}, {distinct[1]} and {distinct.size - 2} more"
+}
+
+expect listed_briefly(["a", "b", "a", "c", "d"]) == "a, b and 2 more"
 expect bytes(1) == "1 byte" and bytes(1236) == "1,236 bytes"
 expect hex(0x800_01ab) == "0x080001ab"
 expect listed(["a"]) == "a" and listed(["a", "b", "c"]) == "a, b and c"

@@ -5,6 +5,7 @@ import ../rules/runs { Fill, Run }
 import ../selection
 import ../session
 import ../wording { address_range, bytes }
+import ./costs { CostlyCalls }
 import ./links { PieceLink }
 import ./piece { PieceDetails }
 
@@ -29,7 +30,7 @@ pub view Inspector() {
         :bytes(region, run) => <RunDetails region={region} run={run}/>
       }
     } else {
-      <p>"Click a library piece to see why it's here."</p>
+      <CostlyCalls/>
     }
   </aside>
 }

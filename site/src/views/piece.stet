@@ -5,6 +5,7 @@ import ../selection
 import ../session
 import ../wording { bytes, hex }
 import ../zoom
+import ./costs { WithoutTheCall }
 import ./links { PieceLink }
 
 pub view PieceDetails(piece: Str) {
@@ -33,6 +34,7 @@ pub view PieceDetails(piece: Str) {
       }
     </section>
   }
+  if selection.saving is some(saving) { <WithoutTheCall saving={saving} piece={piece}/> }
   <OtherUsers piece={piece}/>
   <Places piece={piece}/>
 }

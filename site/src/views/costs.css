@@ -1,0 +1,18 @@
+.calls { display: grid; margin: -0.4rem -0.5rem; }
+
+.call {
+  display: grid;
+  grid-template-columns: minmax(0, 1fr) auto;
+  gap: 0.2rem 0.75rem;
+  padding: 0.5rem;
+  border-radius: 0.5rem;
+  text-align: start;
+  white-space: normal;
+}
+
+.call:hover { background: var(--secondary); }
+.call code { color: var(--primary-text); font-weight: 650; }
+.call small, .meter { grid-column: 1 / -1; color: var(--muted-foreground); }
+.meter, .meter i { display: block; height: 6px; border-radius: 3px; background: var(--accent); }
+.meter i { background: var(--library); }
+.success, .danger { font-weight: 600; }

@@ -1,0 +1,91 @@
+// What each of the application's library calls costs.
+import ../rules/charges { charges }
+import ../rules/map { Memory }
+import ../rules/pieces { short_name }
+import ../rules/savings { Saving }
+import ../rules/usage { Usage }
+import ../selection
+import ../session
+import ../wording { bytes, listed_briefly }
+
+pub view CostlyCalls() {
+  // The calls are ranked by the kind of memory that has run out.
+  live memory = session.build.firmware.usages.first_where(it => it.overflow > 0)?.region.memory
+    else Memory.flash
+  live ranked = session.savings.sorted_by(saving => -saving.freed.of(@memory))
+  live largest = max(1, @ranked.first()?.freed.of(@memory) else 0)
+
+  <hgroup>
+    <h2>"What library calls cost"</h2>
+    <p>
+      "The {@memory.label} that would be freed if the application stopped using each one. "
+      "Click a call, or a piece on a strip, to see why it's here."
+    </p>
+  </hgroup>
+  if @ranked.is_empty() {
+    <p>"This map records no references from the application to a library."</p>
+  }
+  <div class="calls">
+    for saving in @ranked {
+      <button class="plain call" on.click={selection.choose_piece(saving.piece)}>
+        <code>{symbols_used(saving)}</code>
+        <b>{bytes(saving.freed.of(@memory))}</b>
+        <span class="meter">
+          <i style.width="{F64(saving.freed.of(@memory)) * 100.0 / F64(@largest)}%"></i>
+        </span>
+        <small>
+          "From {users(saving)} · "
+          if saving.leaving.is_empty() {
+            "a library needs it too"
+          } else {
+            {saving.leaving.size.with_noun("piece", "pieces")}
+          }
+        </small>
+      </button>
+    }
+  </div>
+}
+
+// What would happen to `piece`, and to the firmware, without the call that its chain begins with.
+pub view WithoutTheCall(saving: Saving, piece: Str) {
+  <section class="without">
+    <h3>"If that call went"</h3>
+    <p>
+      "If {users(saving)} stopped using " <code>{symbols_used(saving)}</code>
+      if saving.leaving.is_empty() {
+        ", nothing would be freed."
+      } else {
+        ", {saving.leaving.size.with_noun("piece", "pieces")} would go, and free "
+        <b>"{bytes(saving.freed.flash)} of flash"</b>
+        " and {bytes(saving.freed.ram)} of working memory."
+      }
+    </p>
+    if not saving.leaving.has(piece) {
+      <p>"{short_name(piece)} would stay, since other code needs it too."</p>
+    }
+    for usage in session.build.firmware.usages key usage.region.name {
+      if usage.overflow > 0 and not saving.leaving.is_empty() {
+        <Relief saving={saving} usage={usage}/>
+      }
+    }
+  </section>
+}
+
+view Relief(saving: Saving, usage: Usage) {
+  live charged = charges(usage)
+  live freed = saving.leaving.sum(piece => @charged.get(piece) else 0)
+
+  if @freed >= usage.overflow {
+    <p class="success">"That covers {usage.region.name}'s overflow of {bytes(usage.overflow)}."</p>
+  } else {
+    <p class="danger">
+      "That's {bytes(usage.overflow - @freed)} short of {usage.region.name}'s overflow."
+    </p>
+  }
+}
+
+fn symbols_used(saving: Saving) -> Text { listed_briefly(saving.uses.map(link => link.symbol)) }
+
+fn users(saving: Saving) -> Text {
+  listed_briefly(saving.uses.map(link => "{short_name(link.from)}"))
+}
