@@ -5,6 +5,7 @@
 :root {
   --font-size: 14px;
   --font-code: ui-monospace, "SF Mono", "Cascadia Mono", Menlo, Consolas, monospace;
+  --code-max-height: calc(100dvh - 22rem);
   --page-margin: clamp(0.75rem, 2vw, 1.75rem);
 }
 

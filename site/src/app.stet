@@ -1,9 +1,13 @@
 import uploads
+import widgets/tabs
+import ./navigation { Tab }
 import ./selection
 import ./session
 import ./views/inspector { Inspector }
-import ./views/region { RegionCard }
-import ./views/strip { Legend }
+import ./views/piece_table { PieceTable }
+import ./views/region { Regions }
+import ./views/source { Source }
+import ./views/symbol_table { SymbolTable }
 import ./views/top_bar { TopBar }
 import ./views/verdict { Verdict }
 
@@ -20,12 +24,35 @@ view Page() {
           <p class="alert danger" role="alert">{refusal}</p>
         }
         <Verdict/>
-        <Legend/>
-        for usage in session.build.firmware.usages key usage.region.name {
-          <RegionCard usage={usage}/>
-        }
+        <Views/>
       </div>
       <Inspector/>
     </main>
   </uploads.DropZone>
+}
+
+view Views() {
+  <tabs.Tabs
+    id="views"
+    aria-label="Views"
+    items={Tab.all}
+    selected={navigation.tab}
+    on.select={navigation.show(value)}
+  >
+    view label(tab) { {tab.label} }
+  </tabs.Tabs>
+
+  // The key keeps one file's searches and filters from hiding the next one's rows.
+  <tabs.Panel
+    id="views"
+    key={session.files_opened}
+    class={if navigation.tab is :memory { "workspace" } else { "panel" }}
+  >
+    match navigation.tab {
+      :memory => <Regions/>
+      :pieces => <PieceTable/>
+      :symbols => <SymbolTable/>
+      :source => <Source/>
+    }
+  </tabs.Panel>
 }

@@ -1,5 +1,5 @@
-import test_tabs { css, open_tab, role }
-import ./helpers { drop_map, open_map, small_map }
+import test_tabs { css, open_tab, wait }
+import ./helpers { drop_map, open_map, small_map, table_rows }
 
 with test_tabs
 
@@ -42,4 +42,44 @@ test "two files at once are refused" {
   tab.add_file("other.map", "text/plain", small_map.bytes)
   tab.drop_files(css("h1"), ["mine.map", "other.map"])
   expect tab.texts(css(".alert")) == ["Open one map file at a time."]
+}
+
+test "the pieces add up to what's used, and name who pulled them in" {
+  tab = open_map(small_map)
+  tab.click("Pieces")
+  expect table_rows(tab) == [
+    "main.o | Application | 290 | 60",
+    "puts.o | libc.a | main.o | 100 | 0",
+    "write.o | libc.a | main.o | 90 | 40",
+    "tables.o | Application | 50 | 0",
+  ]
+
+  tab.click(css("tbody .piece-link", text: "write.o"))
+  tab.click("RAM .data")
+  expect tab.texts(css(".in-view"))[1] == "0x00001000–0x0000103f"
+}
+
+test "two names for the same bytes share a row, and a search ends with its file" {
+  tab = open_map(small_map)
+  tab.click("Symbols")
+  expect table_rows(tab) == [
+    "main | main.o | 0x00000000 | 290",
+    "puts = _puts_r | puts.o | 0x0000012c | 100",
+    "files | write.o | 0x00001000 | 40",
+  ]
+
+  tab.type(css("input[type=search]"), "0x0000012c")
+  wait(1s)
+  expect table_rows(tab).size == 1
+  drop_map(tab, "next.map", small_map)
+  expect table_rows(tab).size == 3
+}
+
+test "a sample can be read, downloaded and opened again" {
+  tab = open_tab("/")
+  tab.click("Map file")
+  expect tab.has_text(css("[role=tabpanel]"), "REGIONS")
+  tab.click("Download")
+  drop_map(tab, "copy.map", tab.downloads()[0].text())
+  expect tab.texts(css(".file-name, h1")) == ["copy.map", "FLASH overflows by 1,236 bytes"]
 }

@@ -45,3 +45,13 @@ pub fn click_strip(tab: BrowserTab, region: Str, share: F64) {
   tab.pointer_down()
   tab.pointer_up()
 }
+
+// Each row of the table that's showing, with " | " between the cells that have text.
+pub fn table_rows(tab: BrowserTab) -> List<Text> {
+  List.filled_by(
+    tab.count(css("tbody tr")),
+    i => tab.texts(css("tbody tr:nth-child({i + 1}) > *"))
+      .filter(cell => not cell.is_empty())
+      .join(" | "),
+  )
+}

@@ -15,6 +15,7 @@ pub table Sample | file_name: Str | label: Str  | text: Str {
 }
 
 pub var build = sample_build(:too_large)
+pub var files_opened = 0
 
 pub live savings = savings_of(@build.firmware)
 
@@ -44,6 +45,7 @@ pub action open_file(files: List<File>) {
 
 fn show(take opened: Build) {
   @build = opened
+  @files_opened += 1
   @refusal = none
   selection.clear()
   zoom.reset()

@@ -1,5 +1,6 @@
 // How far each region's strip is zoomed.
 import ./drawing/viewport { Viewport }
+import ./navigation
 import ./rules/usage { Usage }
 
 var viewports = Map<Text, Viewport>()
@@ -23,6 +24,7 @@ pub fn frame(usage: Usage, start: Int, end: Int) {
 // Frames these addresses, and scrolls the page to their strip.
 pub fn reveal_bytes(usage: Usage, start: Int, end: Int) {
   frame(usage, start, end)
+  navigation.show(:memory)
   Window.scroll_to("region-{usage.region.line}")
 }
 

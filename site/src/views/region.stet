@@ -1,11 +1,17 @@
-// One region: its strip, and the sum that accounts for all of its bytes.
+// Each region has a strip, and the sum that accounts for all of its bytes.
 import icons { Icon }
 import ../rules/usage { Usage }
+import ../session
 import ../wording { address_range, bytes }
 import ../zoom
-import ./strip { Strip }
+import ./strip { Legend, Strip }
 
-pub view RegionCard(usage: Usage) {
+pub view Regions() {
+  <Legend/>
+  for usage in session.build.firmware.usages key usage.region.name { <RegionCard usage={usage}/> }
+}
+
+view RegionCard(usage: Usage) {
   live region = usage.region
 
   <section id="region-{@region.line}" class="panel region" aria-label={@region.name}>

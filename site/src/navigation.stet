@@ -1,0 +1,12 @@
+// Which tab is showing.
+
+pub table Tab | label: Str {
+  memory      | "Memory"
+  pieces      | "Pieces"
+  symbols     | "Symbols"
+  source      | "Map file"
+}
+
+pub var tab = Tab.memory
+
+pub fn show(chosen: Tab) { @tab = chosen }

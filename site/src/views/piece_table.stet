@@ -1,0 +1,48 @@
+// Every piece, with what it takes and who pulled it in.
+import fields
+import extra/data_table { DataTable, column }
+import ../rules/firmware { Firmware }
+import ../rules/pieces { is_library, library_of, short_name }
+import ../session
+import ./links { PieceLink }
+
+pub data Row { piece: Text, name: Text, library: Text, flash: Int, ram: Int, origin: Text }
+pub Row is fields.Fields
+
+fn rows_of(firmware: Firmware) -> List<Row> {
+  firmware.pieces.map((piece, footprint) => Row {
+    piece,
+    name: short_name(piece),
+    library: library_of(piece) else "Application",
+    flash: footprint.flash,
+    ram: footprint.ram,
+    origin: origin_of(piece, firmware),
+  })
+}
+
+fn origin_of(piece: Str, firmware: Firmware) -> Text {
+  if not is_library(piece) { return "" }
+  chain = firmware.trace.chain_to(piece) else return "Not recorded"
+  short_name(chain[0].from)
+}
+
+pub view PieceTable() {
+  live rows = rows_of(session.build.firmware)
+  live columns = [
+    column("name", "Piece"),
+    column("library", "Library", filter: true),
+    column("origin", "Pulled in by"),
+    column("flash", "Flash"),
+    column("ram", "Working memory"),
+  ]
+  live table = data_table.table(@rows, row => row.piece, @columns, default_sort: "-flash")
+
+  <DataTable table={@table} label="Pieces" empty="This map places no pieces.">
+    view cell(row, field) {
+      match field {
+        "name" => <PieceLink piece={row.piece}/>
+        else => "{@table.cell_text(row, field)}"
+      }
+    }
+  </DataTable>
+}

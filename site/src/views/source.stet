@@ -1,0 +1,15 @@
+// The map file as it was written. For a sample, that shows the layout.
+import browser
+import icons { Icon }
+import extra/code_view
+import ../session
+
+pub view Source() {
+  <div class="row">
+    <p class="muted">"The comments in either sample explain the layout that this page reads."</p>
+    <button class="end" on.click={Files.download(File([session.build.text], session.build.name))}>
+      <Icon name={icons.download}/>"Download"
+    </button>
+  </div>
+  <code_view.Code id="source" text={session.build.text} title={session.build.name} language="text"/>
+}
