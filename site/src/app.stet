@@ -3,6 +3,7 @@ import widgets/tabs
 import ./navigation { Tab }
 import ./selection
 import ./session
+import ./views/comparison { Comparison }
 import ./views/inspector { Inspector }
 import ./views/piece_table { PieceTable }
 import ./views/region { Regions }
@@ -52,6 +53,7 @@ view Views() {
       :memory => <Regions/>
       :pieces => <PieceTable/>
       :symbols => <SymbolTable/>
+      :changes => <Comparison/>
       :source => <Source/>
     }
   </tabs.Panel>

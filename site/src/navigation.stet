@@ -4,6 +4,7 @@ pub table Tab | label: Str {
   memory      | "Memory"
   pieces      | "Pieces"
   symbols     | "Symbols"
+  changes     | "Changes"
   source      | "Map file"
 }
 

@@ -1,6 +1,7 @@
-// Which map file is open.
+// Which map file is open, and which earlier one it's compared with.
 import ./reading/problem { Problem }
 import ./reading/simple { read_map }
+import ./rules/changes { changes_between }
 import ./rules/firmware { Firmware }
 import ./rules/savings { savings_of }
 import ./samples
@@ -15,9 +16,11 @@ pub table Sample | file_name: Str | label: Str  | text: Str {
 }
 
 pub var build = sample_build(:too_large)
+pub var earlier: Build? = sample_build(:fitting)
 pub var files_opened = 0
 
 pub live savings = savings_of(@build.firmware)
+pub live changes = @earlier.map(it => changes_between(it.firmware.pieces, @build.firmware.pieces))
 
 // Why the last file couldn't be opened.
 pub var refusal: Text? = none
@@ -34,13 +37,30 @@ fn sample_build(sample: Sample) -> Build {
 
 pub fn open_sample(sample: Sample) {
   open_file.stop()
+  stop_comparing()
   show(sample_build(sample))
+  if sample is :too_large { @earlier = sample_build(:fitting) }
 }
 
 pub action open_file(files: List<File>) {
   restart if running
 
   show((await read_file(files)) else return)
+  if @earlier?.is_sample == true { @earlier = none }
+}
+
+pub action open_earlier(files: List<File>) {
+  restart if running
+
+  opened = (await read_file(files)) else return
+  @earlier = opened
+  @files_opened += 1
+  @refusal = none
+}
+
+pub fn stop_comparing() {
+  open_earlier.stop()
+  @earlier = none
 }
 
 fn show(take opened: Build) {

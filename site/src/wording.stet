@@ -4,6 +4,11 @@ pub fn bytes(count: Int) -> Text {
   if count == 1 { "1 byte" } else { "{count.with_commas()} bytes" }
 }
 
+pub fn signed(count: Int) -> Text {
+  if count == 0 { return "0" }
+  if count > 0 { "+{count.with_commas()}" } else { "−{count.abs().with_commas()}" }
+}
+
 pub fn hex(address: Int) -> Text { "0x{address.hex(8)}" }
 
 // The first and the last of the addresses from `start` up to `end`.

@@ -20,7 +20,8 @@ fn rows_of(firmware: Firmware) -> List<Row> {
   })
 }
 
-fn origin_of(piece: Str, firmware: Firmware) -> Text {
+// The application's piece at the start of a library piece's chain.
+pub fn origin_of(piece: Str, firmware: Firmware) -> Text {
   if not is_library(piece) { return "" }
   chain = firmware.trace.chain_to(piece) else return "Not recorded"
   short_name(chain[0].from)

@@ -1,6 +1,7 @@
 // The headline, which says whether the firmware fits.
 import ../session
 import ../wording { bytes, listed }
+import ./comparison { Growth }
 
 pub view Verdict() {
   live overflows = session.build.firmware.usages
@@ -19,5 +20,6 @@ pub view Verdict() {
     } else {
       <h1 class="danger">{listed(@overflows)}</h1>
     }
+    <Growth/>
   </div>
 }
