@@ -4,6 +4,7 @@ import ./navigation { Tab }
 import ./selection
 import ./session
 import ./views/comparison { Comparison }
+import ./views/finding_list { FindingList }
 import ./views/inspector { Inspector }
 import ./views/piece_table { PieceTable }
 import ./views/region { Regions }
@@ -54,6 +55,7 @@ view Views() {
       :pieces => <PieceTable/>
       :symbols => <SymbolTable/>
       :changes => <Comparison/>
+      :findings => <FindingList/>
       :source => <Source/>
     }
   </tabs.Panel>

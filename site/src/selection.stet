@@ -1,11 +1,9 @@
 // What the person has chosen to have explained.
+import ./findings { Subject }
 import ./rules/runs { Run }
 import ./session
 
-// `bytes` is a run that isn't simply one piece's, such as a gap or an overlap.
-pub type Choice = piece(Text) | bytes(region: Text, run: Run)
-
-pub var choice: Choice? = none
+pub var choice: Subject? = none
 
 pub live piece: Text? = if @choice is some(:piece(name)) { name } else { none }
 
@@ -32,7 +30,7 @@ pub fn choose_run(region: Str, run: Run) {
   }
 }
 
-fn choose(take chosen: Choice) {
+pub fn choose(take chosen: Subject) {
   @choice = chosen
   Window.scroll("inspector", 0, 0)
 }

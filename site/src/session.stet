@@ -1,4 +1,6 @@
 // Which map file is open, and which earlier one it's compared with.
+import ./findings { findings_of }
+import ./navigation
 import ./reading/problem { Problem }
 import ./reading/simple { read_map }
 import ./rules/changes { changes_between }
@@ -19,6 +21,7 @@ pub var build = sample_build(:too_large)
 pub var earlier: Build? = sample_build(:fitting)
 pub var files_opened = 0
 
+pub live findings = findings_of(@build.firmware)
 pub live savings = savings_of(@build.firmware)
 pub live changes = @earlier.map(it => changes_between(it.firmware.pieces, @build.firmware.pieces))
 
@@ -67,6 +70,7 @@ fn show(take opened: Build) {
   @build = opened
   @files_opened += 1
   @refusal = none
+  navigation.unmark_line()
   selection.clear()
   zoom.reset()
 }

@@ -2,6 +2,7 @@
 import browser
 import icons { Icon }
 import extra/code_view
+import ../navigation
 import ../session
 
 pub view Source() {
@@ -11,5 +12,11 @@ pub view Source() {
       <Icon name={icons.download}/>"Download"
     </button>
   </div>
-  <code_view.Code id="source" text={session.build.text} title={session.build.name} language="text"/>
+  <code_view.Code
+    id="source"
+    text={session.build.text}
+    title={session.build.name}
+    language="text"
+    marked={navigation.marked_line.map(line => (line, line))}
+  />
 }

@@ -1,0 +1,42 @@
+import test_tabs { css, open_tab }
+import ../helpers { open_map, small_map }
+
+with test_tabs
+
+test "the sample's findings are listed, with the most serious first" {
+  tab = open_tab("/")
+  tab.click("Findings")
+  expect tab.texts(css(".findings p")) == [
+    "FLASH has 65,536 bytes, and needs 1,236 more.",
+    "FLASH and CALIB run into each other for 1,236 bytes.",
+    "CALIB has an overlap of 32 bytes, at 0x08010300–0x0801031f.",
+    "No recorded reference leads from the application to version.o.",
+    "FLASH has a gap of 768 bytes, at 0x08000100–0x080003ff.",
+    "RAM has a gap of 1,248 bytes, at 0x20001520–0x200019ff.",
+    "CALIB has a gap of 448 bytes, at 0x08010440–0x080105ff.",
+  ]
+}
+
+test "a finding leads to its explanation and to its line" {
+  tab = open_map(small_map.replace("from 600", "from 500"))
+  tab.click("Findings")
+  tab.click("Explain")
+  expect tab.texts(css("aside h2")) == ["Overlap: 20 bytes"]
+  tab.click("Line 9")
+  expect tab.has_text(css("[role=tabpanel]"), "400 50 libc.a(write.o)")
+}
+
+test "initialized variables that have no place in flash are pointed out" {
+  tab = open_map(small_map.replace(" from 600 ROM", ""))
+  tab.click("Findings")
+  expect tab.has_text(
+    css(".findings"),
+    "initial values of .data are stored, so no flash is counted",
+  )
+}
+
+test "regions that only touch have no findings" {
+  tab = open_map("REGIONS\nA 0 16 flash\nB 16 16 ram")
+  tab.click("Findings")
+  expect tab.has_text(css("[role=tabpanel]"), "There are no overflows, overlaps or gaps")
+}
