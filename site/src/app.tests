@@ -83,3 +83,13 @@ test "a sample can be read, downloaded and opened again" {
   drop_map(tab, "copy.map", tab.downloads()[0].text())
   expect tab.texts(css(".file-name, h1")) == ["copy.map", "FLASH overflows by 1,236 bytes"]
 }
+
+const gnu_map: Str = embed "reading/gnu/overflowing.map"
+
+test "a map from GNU ld opens, with a warning if it has no table of references" {
+  tab = open_map(gnu_map)
+  expect tab.texts(css("h1")) == ["FLASH overflows by 38 bytes"]
+  expect tab.count(css(".caveat")) == 0
+  drop_map(tab, "plain.map", gnu_map.cut_text("Cross Reference").0)
+  expect tab.count(css(".caveat")) == 1
+}

@@ -1,6 +1,7 @@
 // Which map file is open, and which earlier one it's compared with.
 import ./findings { findings_of }
 import ./navigation
+import ./reading/gnu/reader { is_gnu_map, read_gnu_map }
 import ./reading/problem { Problem }
 import ./reading/simple { read_map }
 import ./rules/changes { changes_between }
@@ -29,7 +30,8 @@ pub live changes = @earlier.map(it => changes_between(it.firmware.pieces, @build
 pub var refusal: Text? = none
 
 fn read_build(name: Str, text: Str, is_sample: Bool = false) -> Build {
-  Build { name, text, firmware: Firmware(read_map(text)), is_sample }
+  map = if is_gnu_map(text) { read_gnu_map(text) } else { read_map(text) }
+  Build { name, text, firmware: Firmware(map), is_sample }
 }
 
 fn sample_build(sample: Sample) -> Build {

@@ -41,9 +41,13 @@ pub data Symbol { name: Text, address: Address, size: Address, piece: Text, line
 // variable that needs it, if the map says.
 pub data Reference { from: Text, to: Text, symbol: Text, caller: Text? = none, line: Int = 0 }
 
+// `remarks` tell of anything that couldn't be counted. Some maps record only the reference that
+// first pulled each piece in, and not the others that would keep it there.
 pub data MapFile {
   regions: List<Region> = [],
   sections: List<Section> = [],
   symbols: List<Symbol> = [],
   references: List<Reference> = [],
+  remarks: List<Text> = [],
+  has_only_first_references: Bool = false,
 }

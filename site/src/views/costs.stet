@@ -25,6 +25,7 @@ pub view CostlyCalls() {
   if @ranked.is_empty() {
     <p>"This map records no references from the application to a library."</p>
   }
+  <Caveat/>
   <div class="calls">
     for saving in @ranked {
       <button class="plain call" on.click={selection.choose_piece(saving.piece)}>
@@ -68,7 +69,17 @@ pub view WithoutTheCall(saving: Saving, piece: Str) {
         <Relief saving={saving} usage={usage}/>
       }
     }
+    <Caveat/>
   </section>
+}
+
+view Caveat() {
+  if session.build.firmware.map.has_only_first_references {
+    <p class="warning caveat">
+      "This map records only the first reference to each piece, so less may be freed. "
+      "Link with --cref to record them all."
+    </p>
+  }
 }
 
 view Relief(saving: Saving, usage: Usage) {

@@ -7,7 +7,9 @@ import ../session
 
 pub view Source() {
   <div class="row">
-    <p class="muted">"The comments in either sample explain the layout that this page reads."</p>
+    <p class="muted">
+      "The comments in either sample explain the simple layout. GNU ld's own maps open too."
+    </p>
     <button class="end" on.click={Files.download(File([session.build.text], session.build.name))}>
       <Icon name={icons.download}/>"Download"
     </button>

@@ -21,5 +21,6 @@ pub view Verdict() {
       <h1 class="danger">{listed(@overflows)}</h1>
     }
     <Growth/>
+    for i, remark in session.build.firmware.map.remarks key i { <p class="warning">{remark}</p> }
   </div>
 }

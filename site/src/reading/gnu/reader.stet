@@ -1,0 +1,61 @@
+// Reads the map that GNU ld writes with -Map.
+import ../../rules/map { MapFile, Reference }
+import ../problem { Problem }
+import ./listing { Line, read_outputs }
+import ./references { read_cross_references, read_inclusions }
+import ./regions { read_regions }
+import ./sections { add_sections }
+
+table Chapter      | heading: Str {
+  inclusions       | "Archive member included"
+  shared_libraries | "As-needed library included"
+  common_symbols   | "Allocating common symbols"
+  properties       | "Merging program properties"
+  discarded        | "Discarded input sections"
+  regions          | "Memory Configuration"
+  listing          | "Linker script and memory map"
+  cross_references | "Cross Reference Table"
+}
+
+pub fn is_gnu_map(text: Str) -> Bool {
+  text.lines().any(line => line.starts_with(Chapter.regions.heading))
+}
+
+pub fn read_gnu_map(text: Str) -> MapFile {
+  chapters = split_chapters(text)
+  var map = MapFile { regions: read_regions(chapters[Int(Chapter.regions)]) }
+  if map.regions.is_empty() {
+    fail Problem { line: none, message: "Its linker script has no MEMORY regions." }
+  }
+
+  listing = chapters[Int(Chapter.listing)]
+  if not listing.any(line => line.text.starts_with("OUTPUT(")) {
+    fail Problem { line: none, message: "It ends before its list of sections does." }
+  }
+
+  add_sections(edit map, read_outputs(listing))
+  inclusions = read_inclusions(chapters[Int(Chapter.inclusions)])
+  cross_references = chapters[Int(Chapter.cross_references)]
+  map.references =
+    without_repeats(inclusions + read_cross_references(cross_references, map.symbols))
+  map.has_only_first_references = cross_references.is_empty()
+  map
+}
+
+// The lines of each chapter, in the order of `Chapter.all`.
+fn split_chapters(text: Str) -> List<List<Line>> {
+  var chapters = Chapter.all.map(_ => List<Line>()), current: Chapter? = none
+  for i, line in text.lines() {
+    if Chapter.all.first_where(it => line.starts_with(it.heading)) is some(next) {
+      current = next
+    } else if current is some(chapter) and not line.is_blank() {
+      chapters[Int(chapter)].push(Line { number: i + 1, text: line })
+    }
+  }
+
+  chapters
+}
+
+fn without_repeats(references: [Reference]) -> List<Reference> {
+  Map.of(references, link => ((link.from, link.to, link.symbol), link)).values()
+}

@@ -1,0 +1,47 @@
+import ../../rules/firmware { Firmware }
+
+// GNU ld 2.40 wrote this, and said "region `FLASH' overflowed by 38 bytes". Its
+// --print-memory-usage gave 118 bytes of FLASH and 432 of RAM.
+const real: Str = embed "overflowing.map"
+
+test "the totals agree with the linker's own" {
+  [flash, ram] = Firmware(read_gnu_map(real)).usages else panic("there are two regions")
+  expect (flash.overflow, flash.used + flash.padding + flash.gaps) == (38, 118)
+  expect (ram.overflow, ram.used + ram.padding + ram.gaps) == (0, 432)
+  expect (flash.padding, flash.overlapping, ram.padding) == (7 + 3 + 4, 0, 4)
+}
+
+test "initialized variables take flash, but zeroed ones, the stack and merged strings don't" {
+  pieces = Firmware(read_gnu_map(real)).pieces
+  expect pieces.map((piece, it) => (piece, it.flash, it.ram)) == [
+    ("linker script", 4, 256),
+    ("main.o", 6 + 37 + 5 + 4 + 4, 4 + 4 + 132 + 8),
+    ("libfmt.a(format.o)", 6 + 17 + 10, 10),
+    ("libfmt.a(divide_with_a_long_name.o)", 11, 0),
+  ]
+}
+
+test "either list gives the references, and both together give each once" {
+  text = each(real, real.cut_text("Cross Reference").0, real.cut_text("Allocating").1 else "")
+  expect read_gnu_map(text).references.map(it => "{it.from} {it.symbol} {it.to}").sorted() == [
+    "libfmt.a(format.o) divide_by_ten libfmt.a(divide_with_a_long_name.o)",
+    "main.o format_number libfmt.a(format.o)",
+  ]
+}
+
+test "two users of a symbol that nothing defines don't need each other" {
+  expect read_gnu_map(real + "weak_hook   libfmt.a(format.o)\n    main.o\n").references.size == 2
+}
+
+test "a symbol lasts until the next, and its other names are as long" {
+  sizes = Map.of(read_gnu_map(real).symbols, it => (it.name, it.size))
+  expect sizes.get(each("divide_by_ten", "div10")) == 11 and sizes.get("history") == 100
+}
+
+test "a section outside every region is remarked on" {
+  expect read_gnu_map(real).remarks.is_empty()
+  expect read_gnu_map(real.replace("/DISCARD/", ".options 0x1fff7800 0x10")).remarks
+    == [".options has an address outside every region, and isn't counted there."]
+}
+
+expect read_gnu_map(real.cut_text("\n.bss").0) fails Problem { .. }

@@ -1,0 +1,72 @@
+// GNU ld's map lists the regions, but doesn't say which are flash, or which one a section is in.
+import ../../rules/map { Length, Memory, Place, Region }
+import ./listing { Line, number }
+
+// Alignment leaves no more than this between a section and the next.
+const max_alignment_gap = 4096
+
+pub fn read_regions(lines: [Line]) -> List<Region> {
+  var regions = List<Region>()
+  for line in lines {
+    words = line.text.words().list()
+    [name, origin, length, ..] = words else continue
+    if name == "*default*" or not origin.starts_with("0x") { continue }
+    size = Length.of(number(length, line.number)) else continue
+    memory = guess_memory(name, words[3..].join(""))
+    regions.push(Region {
+      name,
+      memory,
+      origin: number(origin, line.number),
+      size,
+      line: line.number,
+    })
+  }
+
+  regions
+}
+
+// The name comes first, since many scripts call their flash writable.
+fn guess_memory(name: Str, attributes: Str) -> Memory {
+  lower = name.lower_ascii()
+  if ["flash", "rom", "program"].any(word => lower.contains(word)) { return :flash }
+  if lower.contains("ram") or attributes.cut('!').0.has('w') { :ram } else { :flash }
+}
+
+// Follows the linker through its sections. `next` has where each region's latest section ended.
+pub type Placer { regions: List<Region>, next: Map<Text, Int> = Map() }
+
+pub fn Placer.new(take regions: List<Region>) -> Placer { Placer { regions } }
+
+// A section is in the region that it follows on from most closely. In a tie, that's the one that
+// really has its address.
+pub fn Placer.place(edit self, address: Int, size: Int) -> Place? {
+  candidates = @regions.filter_map(
+    region => (try @distance(region, address), address >= region.end(), region.name)
+  )
+  (_, _, region) = try candidates.min()
+  @next[region] = address + size
+  Place { region, address }
+}
+
+fn Placer.distance(self, region: Region, address: Int) -> Int? {
+  if address < region.origin { return none }
+  next = @next.get(region.name) else region.origin
+  distance = address - (if next <= address { next } else { region.origin })
+  continues = region.origin < next <= address and distance <= max_alignment_gap
+  if address < region.end() or continues { distance } else { none }
+}
+
+expect guess_memory("FLASH", "xrw") is :flash and guess_memory("m_text", "xr!w") is :flash
+expect guess_memory("m_data", "rw") is :ram and guess_memory("SRAM2", "") is :ram
+
+test "sections that overflow into the next region's addresses stay with their own" {
+  var placer = Placer([
+    Region { name: "APP", memory: :flash, origin: 0, size: 100 },
+    Region { name: "CAL", memory: :flash, origin: 100, size: 100 },
+  ])
+
+  expect placer.place(0, 110)?.region == "APP"
+  expect placer.place(112, 8)?.region == "APP"
+  expect placer.place(100, 8)?.region == "CAL"
+  expect placer.place(90_000, 8) is none
+}

@@ -1,0 +1,116 @@
+// Turns GNU ld's listing into sections and symbols.
+import ../../rules/map { MapFile, Part, Place, Section, Symbol }
+import ./listing { Input, Output, script_piece }
+import ./regions { Placer }
+
+const uninitialized_words: List<Text> = ["bss", "noinit", "no_init", "heap", "stack"]
+const unloaded_words: List<Text> = [".debug", ".comment", ".stab", ".attributes"]
+
+pub fn add_sections(edit map: MapFile, listed: [Output]) {
+  outputs = in_memory(listed)
+  var placer = Placer(copy map.regions)
+  for i, output in outputs {
+    home = placer.place(output.address, output.size)
+    stored_at = load_address(output, outputs[i + 1..])
+    load: Place? = if stored_at is some(address) {
+      placer.place(address, output.size)
+    } else {
+      none
+    }
+
+    if home is none or (stored_at is not none and load is none) {
+      map.remarks.push(
+        "{output.name} has an address outside every region, and isn't counted there."
+      )
+    }
+
+    inputs = without_merged_bytes(output)
+    map.symbols += inputs.flat_map(symbols_of)
+    map.sections.push(Section {
+      name: output.name,
+      home: home else load else continue,
+      load: if home is none { none } else { load },
+      parts: parts_of(output, inputs),
+      line: output.line,
+    })
+  }
+}
+
+// ld also lists what only a debugger reads, at address 0, and .tbss, which takes no room there.
+fn in_memory(listed: [Output]) -> List<Output> {
+  var outputs = List<Output>()
+  for output in listed {
+    if output.size == 0 or output.name == ".tbss" { continue }
+    looks_unloaded =
+      unloaded_words.any(word => output.name.contains(word)) or outputs.any(it => it.address == 0)
+    if output.address == 0 and output.load is none and looks_unloaded { continue }
+    outputs.push(output)
+  }
+
+  outputs
+}
+
+// ld gives a load address even to a section that has nothing to load, such as .bss. That shows in
+// its name, in its lack of contents, or in a later section's being put in the same place.
+fn load_address(output: Output, later: [Output]) -> Int? {
+  address = try output.load
+  name = output.name.lower_ascii()
+  is_empty = (uninitialized_words.any(word => name.contains(word)) and not name.contains("data"))
+    or output.inputs.all(
+      input => input.piece is none or input.name.starts_with(".bss") or input.name == "COMMON"
+    )
+    or later.any(other => (other.load else other.address) == address)
+  if is_empty { none } else { address }
+}
+
+// A string that was merged with another keeps its old size in the listing. The inputs of one
+// section never really overlap, so each is cut off where the next begins.
+fn without_merged_bytes(output: Output) -> List<Input> {
+  end = output.address + output.size
+  var inputs =
+    output.inputs.filter(it => output.address <= it.address < end).sorted_by(it => it.address)
+  for i in 0..inputs.size {
+    room = (inputs.get(i + 1)?.address else end) - inputs[i].address
+    inputs[i].size = min(inputs[i].size, room)
+  }
+
+  inputs.filter(input => input.size > 0)
+}
+
+// A section that has no contents, such as a stack, is reserved on purpose, and so isn't padding.
+fn parts_of(output: Output, inputs: [Input]) -> List<Part> {
+  var parts = List<Part>(), covered = 0
+  for input in inputs.filter(it => it.piece is not none) {
+    offset = input.address - output.address
+    if offset > covered {
+      parts.push(Part { offset: covered, size: offset - covered, piece: none })
+    }
+
+    parts.push(Part { offset, size: input.size, piece: input.piece, line: input.line })
+    covered = offset + input.size
+  }
+
+  if covered < output.size {
+    piece: Text? = if parts.is_empty() { script_piece } else { none }
+    parts.push(Part { offset: covered, size: output.size - covered, piece, line: output.line })
+  }
+
+  parts
+}
+
+// ld gives no sizes for symbols, so each is taken to last until the next.
+fn symbols_of(input: Input) -> List<Symbol> {
+  piece = input.piece else return []
+  end = input.address + input.size
+  labels = input.labels.filter(it => input.address <= it.address < end).sorted_by(it => it.address)
+  labels.map(label => {
+    next = labels.get(labels.partition_point(it => it.address <= label.address))?.address else end
+    Symbol {
+      name: label.name,
+      address: label.address,
+      size: next - label.address,
+      piece,
+      line: label.line,
+    }
+  })
+}
