@@ -38,6 +38,12 @@ test "a symbol lasts until the next, and its other names are as long" {
   expect sizes.get(each("divide_by_ten", "div10")) == 11 and sizes.get("history") == 100
 }
 
+test "a last section that follows zeroed ones takes flash only if it's named like code or data" {
+  (name, overflow) = each((".buffers", 38), (".ramfunc", 38 + 16))
+  section = "{name} 0x200001b0 0x10 load address 0x08000076\n {name} 0x200001b0 0x10 main.o"
+  expect Firmware(read_gnu_map(real.replace("/DISCARD/", section))).usages[0].overflow == overflow
+}
+
 test "a section outside every region is remarked on" {
   expect read_gnu_map(real).remarks.is_empty()
   expect read_gnu_map(real.replace("/DISCARD/", ".options 0x1fff7800 0x10")).remarks

@@ -3,7 +3,7 @@ import ../../rules/map { Length, Memory, Place, Region }
 import ./listing { Line, number }
 
 // Alignment leaves no more than this between a section and the next.
-const max_alignment_gap = 4096
+pub const max_alignment_gap = 4096
 
 pub fn read_regions(lines: [Line]) -> List<Region> {
   var regions = List<Region>()

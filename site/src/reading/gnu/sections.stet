@@ -1,8 +1,9 @@
 // Turns GNU ld's listing into sections and symbols.
 import ../../rules/map { MapFile, Part, Place, Section, Symbol }
 import ./listing { Input, Output, script_piece }
-import ./regions { Placer }
+import ./regions { Placer, max_alignment_gap }
 
+const initialized_words: List<Text> = ["data", "text", "code", "func"]
 const uninitialized_words: List<Text> = ["bss", "noinit", "no_init", "heap", "stack"]
 const unloaded_words: List<Text> = [".debug", ".comment", ".stab", ".attributes"]
 
@@ -11,7 +12,7 @@ pub fn add_sections(edit map: MapFile, listed: [Output]) {
   var placer = Placer(copy map.regions)
   for i, output in outputs {
     home = placer.place(output.address, output.size)
-    stored_at = load_address(output, outputs[i + 1..])
+    stored_at = if has_contents(outputs, i) { output.load } else { none }
     load: Place? = if stored_at is some(address) {
       placer.place(address, output.size)
     } else {
@@ -41,8 +42,7 @@ fn in_memory(listed: [Output]) -> List<Output> {
   var outputs = List<Output>()
   for output in listed {
     if output.size == 0 or output.name == ".tbss" { continue }
-    looks_unloaded =
-      unloaded_words.any(word => output.name.contains(word)) or outputs.any(it => it.address == 0)
+    looks_unloaded = is_named(output, unloaded_words) or outputs.any(it => it.address == 0)
     if output.address == 0 and output.load is none and looks_unloaded { continue }
     outputs.push(output)
   }
@@ -50,17 +50,29 @@ fn in_memory(listed: [Output]) -> List<Output> {
   outputs
 }
 
-// ld gives a load address even to a section that has nothing to load, such as .bss. That shows in
-// its name, in its lack of contents, or in a later section's being put in the same place.
-fn load_address(output: Output, later: [Output]) -> Int? {
-  address = try output.load
+// ld gives a load address even to a section that has nothing to load, such as .bss, and the map
+// doesn't say which those are. These are the signs, with the surest first.
+fn has_contents(outputs: [Output], at: Int) -> Bool {
+  output = outputs[at]
+  if outputs[at + 1..].any(later => output.load == (later.load else later.address)) { return false }
+  if output.inputs.all(is_blank) { return false }
+  if is_named(output, initialized_words) { return true }
+  if is_named(output, uninitialized_words) { return false }
+  not (at > 0 and extends_blank_section(output, outputs[at - 1]))
+}
+
+fn is_blank(input: Input) -> Bool {
+  input.piece is none or input.name.starts_with(".bss") or input.name == "COMMON"
+}
+
+fn extends_blank_section(output: Output, previous: Output) -> Bool {
+  distance = output.address - (previous.address + previous.size)
+  output.load == previous.load and 0 <= distance <= max_alignment_gap
+}
+
+fn is_named(output: Output, words: [Text]) -> Bool {
   name = output.name.lower_ascii()
-  is_empty = (uninitialized_words.any(word => name.contains(word)) and not name.contains("data"))
-    or output.inputs.all(
-      input => input.piece is none or input.name.starts_with(".bss") or input.name == "COMMON"
-    )
-    or later.any(other => (other.load else other.address) == address)
-  if is_empty { none } else { address }
+  words.any(word => name.contains(word))
 }
 
 // A string that was merged with another keeps its old size in the listing. The inputs of one
