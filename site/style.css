@@ -63,8 +63,9 @@ main {
   --overflow: light-dark(#dc2626, #ff5c5c);
 }
 
-.look-application { background: var(--application); color: white; }
-.look-library { background: var(--library); color: white; }
+.look-application { --fill: var(--application); }
+.look-library { --fill: var(--library); }
+.look-application, .look-library { background: var(--fill); color: white; }
 .look-free { background: var(--secondary); color: var(--muted-foreground); }
 .look-gap { background: radial-gradient(var(--input) 0.6px, transparent 1px) 0 0 / 5px 5px var(--secondary); }
 .look-padding { --stripe: var(--padding); }
@@ -80,8 +81,7 @@ main {
 
 .look-overflow {
   border: solid var(--overflow);
-  border-width: 5px 0 5px 3px;
-  background: color-mix(in srgb, var(--overflow) 22%, transparent);
+  border-width: 3px 0 3px 3px;
 }
 
 .pin-padding, .pin-gap, .pin-overlap { display: grid; place-content: center; }

@@ -39,8 +39,8 @@ fn in_view(runs: [Run], viewport: Viewport) -> [Run] {
   rest[..rest.partition_point(run => run.start < viewport.end())]
 }
 
-// A mark for each run in view. Neighbors that are too thin to see share a mark, so that a map of
-// any size draws quickly.
+// A mark for each run in view. Neighbors that are too thin to see share the mark of the largest, so
+// that a map of any size draws quickly.
 pub fn marks(runs: [Run], viewport: Viewport) -> List<Mark> {
   var drawn = List<Mark>()
   for run in in_view(runs, viewport) {
@@ -48,7 +48,10 @@ pub fn marks(runs: [Run], viewport: Viewport) -> List<Mark> {
     if extent.width < thinnest_mark
         and drawn.last() is some(last)
         and extent.left - last.extent.left < thinnest_mark {
-      drawn[drawn.size - 1].extent.width = extent.left + extent.width - last.extent.left
+      drawn[drawn.size - 1] = Mark {
+        run: if run.size() > last.run.size() { run } else { last.run },
+        extent: Extent { ..last.extent, width: extent.left + extent.width - last.extent.left },
+      }
     } else {
       drawn.push(Mark { run, extent })
     }

@@ -13,6 +13,7 @@ test "a crowded region is covered by few marks and pins, until it's zoomed" {
   whole = Viewport.whole(usage)
   drawn = marks(usage.runs, whole)
   expect drawn.size <= 802 and (drawn.sum(mark => mark.extent.width) - 100.0).abs() < 0.001
+  expect drawn.all(mark => mark.run.fill is not :gap)
   expect 79 <= pins(usage.runs, whole, :gap).size <= 80
 
   close = whole.framing(7, 9)

@@ -14,8 +14,6 @@ pub data Block {
 
 pub fn Block.covers(self, address: Int) -> Bool { @start <= address < @end }
 
-pub fn Block.size(self) -> Int { @end - @start }
-
 // Whether `block` is all of `part`, in a section that begins at `place`.
 spec fn is_placed(block: Block, part: Part, place: Place) -> Bool {
   block.start == place.address + part.offset
@@ -79,4 +77,29 @@ fn place_parts(section: Section, place: Place, is_copy: Bool) -> List<Block> {
     is_copy,
     line: part.line,
   })
+}
+
+// All that one piece has in one section. It lies between `start` and `end`, but may not fill them.
+pub data Holding { section: Text, is_copy: Bool, start: Int, end: Int, size: Int = 0 }
+
+// `blocks` have to be in the order of their addresses.
+pub fn holdings(blocks: [Block], piece: Str) -> List<Holding> {
+  var found = Map<(Text, Bool), Holding>()
+  for block in blocks {
+    if block.piece != piece { continue }
+    empty = Holding {
+      section: block.section,
+      is_copy: block.is_copy,
+      start: block.start,
+      end: block.start,
+    }
+
+    edit holding = found.get_or_insert((block.section, block.is_copy), empty)
+
+    // Bytes that an earlier block has already covered aren't added again.
+    holding.size += max(0, block.end - max(block.start, holding.end))
+    holding.end = max(holding.end, block.end)
+  }
+
+  found.values()
 }

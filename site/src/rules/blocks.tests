@@ -22,3 +22,9 @@ test "initialized variables and their padding are in both regions" {
 }
 
 expect spans("EEPROM").is_empty()
+
+test "a piece's blocks in a section are added up, with each byte once" {
+  blocks =
+    [(0, 10), (2, 4), (8, 12), (20, 23)].map(((start, end)) => Block { start, end, piece: "a.o" })
+  expect holdings(blocks, "a.o").map(it => (it.start, it.end, it.size)) == [(0, 23, 15)]
+}

@@ -50,7 +50,7 @@ pub view CostlyCalls() {
 // What would happen to `piece`, and to the firmware, without the call that its chain begins with.
 pub view WithoutTheCall(saving: Saving, piece: Str) {
   <section class="without">
-    <h3>"If that call went"</h3>
+    <h3>"Without the application's call"</h3>
     <p>
       "If {users(saving)} stopped using " <code>{symbols_used(saving)}</code>
       if saving.leaving.is_empty() {

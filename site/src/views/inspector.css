@@ -2,8 +2,6 @@ aside {
   position: sticky;
   top: 1rem;
   max-height: calc(100dvh - 6rem);
-  gap: 1.1rem;
-  padding-block: 1.1rem;
   overflow-y: auto;
   overflow-wrap: anywhere;
   outline: none;
@@ -11,7 +9,7 @@ aside {
 
 .close { position: absolute; top: 0.8rem; right: 0.7rem; }
 aside :global(h2) { padding-right: 2rem; font-size: 1.25rem; }
-aside :global(section) { display: grid; gap: 0.5rem; }
+aside :global(section) { display: grid; gap: 0.5rem; margin-top: 0.4rem; }
 
 aside :global(h3) {
   color: var(--muted-foreground);

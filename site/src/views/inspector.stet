@@ -5,6 +5,7 @@ import ../rules/runs { Fill, Run }
 import ../selection
 import ../session
 import ../wording { address_range, bytes }
+import ../zoom
 import ./costs { CostlyCalls }
 import ./links { PieceLink }
 import ./piece { PieceDetails }
@@ -39,7 +40,7 @@ table meaning(fill: Fill) -> Str {
   :used    => "One piece has these bytes."
   :overlap => "Several parts claim these bytes. They're counted once, for the first one below."
   :padding => "The linker filled these bytes, usually so that what follows is aligned."
-  :gap     => "Nothing is here, but something lies beyond. These bytes are free, though only for what can be placed in this gap."
+  :gap     => "Nothing is here, but something lies beyond. To use these bytes, something has to be moved into them."
   :free    => "Nothing is placed from here to the end of the region."
 }
 
@@ -51,6 +52,9 @@ view RunDetails(region: Str, run: Run) {
     <p>"{region}, " <code>{address_range(run.start, run.end)}</code></p>
   </hgroup>
   <p>{meaning(run.fill)}</p>
+  <p>
+    <button on.click={zoom.reveal_bytes(usage, run.start, run.end)}>"Zoom to these bytes"</button>
+  </p>
   <ul class="rows claimants">
     for i, block in usage.blocks.filter(it => it.covers(run.start)) key i {
       piece = block.piece else continue

@@ -46,6 +46,8 @@ test "an overlap names each piece that claims it" {
   click_strip(tab, "ROM", 0.44)
   expect tab.texts(css("aside h2")) == ["Overlap: 20 bytes"]
   expect tab.texts(css(".claimants span")) == ["write.o in .text", "tables.o in .table"]
+  tab.click("Zoom to these bytes")
+  expect tab.texts(css(".in-view"))[0] == "0x000001a8–0x000001c7"
 }
 
 test "Escape, the close button and a new file each clear the choice" {

@@ -1,4 +1,5 @@
 // One piece: what it takes, why it's here and where it lies.
+import ../rules/blocks { holdings }
 import ../rules/map { Reference }
 import ../rules/pieces { is_library, library_of, short_name }
 import ../selection
@@ -35,8 +36,8 @@ pub view PieceDetails(piece: Str) {
     </section>
   }
   if selection.saving is some(saving) { <WithoutTheCall saving={saving} piece={piece}/> }
-  <OtherUsers piece={piece}/>
   <Places piece={piece}/>
+  <OtherUsers piece={piece}/>
 }
 
 view Chain(links: [Reference]) {
@@ -87,17 +88,17 @@ view Places(piece: Str) {
     <h3>"Where it is"</h3>
     <ul class="rows">
       for usage in session.build.firmware.usages key usage.region.name {
-        for i, block in usage.blocks.filter(it => it.piece == piece) key i {
+        for i, holding in holdings(usage.blocks, piece) key i {
           <li>
             <button
               class="link"
-              title="Zoom to {hex(block.start)}"
-              on.click={zoom.reveal_bytes(usage, block.start, block.end)}
+              title="Zoom to {hex(holding.start)}"
+              on.click={zoom.reveal_bytes(usage, holding.start, holding.end)}
             >
-              "{usage.region.name} {block.section}"
-              if block.is_copy { " (initial values)" }
+              "{usage.region.name} {holding.section}"
+              if holding.is_copy { " (initial values)" }
             </button>
-            <span>{bytes(block.size())}</span>
+            <span>{bytes(holding.size)}</span>
           </li>
         }
       }

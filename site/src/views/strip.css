@@ -20,12 +20,12 @@
 
 .bar { height: 3.4rem; cursor: pointer; touch-action: pan-y; }
 .marks { position: absolute; inset: 0; overflow: hidden; border-radius: 0 0 4px 4px; }
-.mark { box-shadow: inset 1px 0 color-mix(in srgb, var(--card) 70%, transparent); }
+.edged { box-shadow: inset 1px 0 color-mix(in srgb, var(--card) 70%, transparent); }
 .label { container-type: inline-size; display: grid; align-content: center; height: 100%; font-size: 0.82rem; line-height: 1.3; }
 .label span { font-weight: 600; }
 .label small { color: inherit; font-size: 0.78rem; }
-.overflow { right: 0; border-block-width: 8px; }
-.dimmed { opacity: 0.3; }
+.overflow { right: 0; border-block-width: 7px; }
+.dimmed { background: color-mix(in srgb, var(--fill) 22%, var(--card)); color: var(--muted-foreground); }
 .chosen { border: 2px solid var(--foreground); box-shadow: inset 0 0 0 1px var(--card); }
 
 @container (width < 40px) {

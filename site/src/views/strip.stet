@@ -114,6 +114,7 @@ view Marks(usage: Usage, viewport: Viewport) {
     for mark in marks(usage.runs, viewport) key mark.run.start {
       <div
         class="mark look-{look_of(mark.run).name}"
+        class.edged={mark.extent.width > 0.4}
         class.dimmed={is_dimmed(mark.run)}
         style.left="{mark.extent.left}%"
         style.width="{mark.extent.width}%"
