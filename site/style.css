@@ -11,7 +11,7 @@
 
 body { background: var(--sidebar); }
 h1, h2, h3, p { margin: 0; }
-code { padding: 0; border: 0; background: none; font: 0.92em var(--font-code); }
+code { padding: 0; border: 0; background: none; font-family: var(--font-code); font-size: 0.92em; }
 
 .app { display: block; min-height: 100dvh; }
 
@@ -45,9 +45,14 @@ main {
   main:has(.has-choice) { padding-bottom: 57dvh; }
 }
 
+@media (width < 30rem) {
+  [role="tablist"] { gap: 0; justify-content: space-between; }
+}
+
 .workspace, .panel { display: grid; grid-template-columns: minmax(0, 1fr); gap: 0.85rem; align-content: start; }
 
 .panel {
+  --background: var(--card);
   padding: 0.85rem 1.1rem;
   background: var(--card);
   border: 1px solid var(--border);

@@ -23,7 +23,7 @@ view Page() {
     <main>
       <div class="workspace">
         if session.refusal is some(refusal) {
-          <p class="alert danger" role="alert">{refusal}</p>
+          <p id="refusal" class="alert danger" role="alert">{refusal}</p>
         }
         <Verdict/>
         <Views/>

@@ -93,3 +93,28 @@ test "a map from GNU ld opens, with a warning if it has no table of references" 
   drop_map(tab, "plain.map", gnu_map.cut_text("Cross Reference").0)
   expect tab.count(css(".caveat")) == 1
 }
+
+test "a refusal is scrolled into view" {
+  tab = open_tab("/")
+  tab.resize(1280, 500)
+  tab.add_file("notes.txt", "text/plain", "Dear Sir".bytes)
+  tab.drop_files("CALIB strip", ["notes.txt"])
+  wait(1s)
+  expect tab.bounding_box(css(".alert")).y > -1.0
+}
+
+test "every tab fits a phone" {
+  tab = open_tab("/")
+  tab.resize(390, 800)
+  tab.click(css(".call code", text: "snprintf"))
+  for shown in Tab.all {
+    tab.click(css("[role=tab]", text: shown.label))
+    expect not tab.overflows_horizontally(css("html"))
+  }
+}
+
+test "clicking at random breaks nothing" {
+  tab = open_tab("/")
+  tab.run_random_steps(80)
+  expect tab.count(css("h1")) == 1
+}

@@ -80,16 +80,22 @@ fn show(take opened: Build) {
 // Returns none if the file is refused, and then says why in `refusal`.
 fn read_file(files: [File]) -> Build? {
   [file] = files else {
-    @refusal = "Open one map file at a time."
+    if files.size > 1 { refuse("Open one map file at a time.") }
     return none
   }
 
   name = Files.name(file)
   bytes = await Files.read_bytes(file)
   read_build(name, decode(bytes)) catch problem {
-    @refusal = "{name} wasn't opened. {problem.sentence()}"
+    refuse("{name} wasn't opened. {problem.sentence()}")
     return none
   }
+}
+
+// A file can be dropped anywhere, so the message may be far above where the person is looking.
+fn refuse(message: Str) {
+  @refusal = message
+  Window.scroll_into_view("refusal")
 }
 
 // A path in a map file may be in some old encoding, which is no reason to refuse the file.

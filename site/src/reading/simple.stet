@@ -41,7 +41,9 @@ fn Reader.read_line(edit self, words: [Str]) {
     return
   }
 
-  heading = @heading else fail @problem("A map file begins with REGIONS.")
+  heading = @heading else fail @problem(
+    "This is neither GNU ld's map nor the samples' layout, which begins with REGIONS."
+  )
   match heading {
     :regions => @read_region(words)
     :sections if words[0][0].is_digit() => @read_part(words)

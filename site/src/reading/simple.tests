@@ -55,7 +55,8 @@ test "a section that's loaded from where it runs has no second copy" {
 
 test "a mistake is reported with its line" {
   expect refusal("") == "It lists no memory regions."
-  expect refusal("\nDear Sir") == "Line 2: A map file begins with REGIONS."
+  expect refusal("\nDear Sir")
+    == "Line 2: This is neither GNU ld's map nor the samples' layout, which begins with REGIONS."
   expect refusal(regions + "ROM 0 1 flash") == "Line 4: There's already a region called ROM."
   expect refusal(regions + "X 0 0 flash") == "Line 4: A region can't have a size of 0."
   expect refusal(regions + "X 0 1 tape") == "Line 4: A region is flash or ram, and not “tape”."

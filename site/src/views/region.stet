@@ -9,6 +9,9 @@ import ./strip { Legend, Strip }
 pub view Regions() {
   <Legend/>
   for usage in session.build.firmware.usages key usage.region.name { <RegionCard usage={usage}/> }
+  <p class="muted">
+    "To zoom, double-click a piece, click a section, pinch, or scroll with Ctrl held. Drag to pan."
+  </p>
 }
 
 view RegionCard(usage: Usage) {

@@ -63,4 +63,3 @@
 .legend { display: flex; flex-wrap: wrap; gap: 0.25rem 0.9rem; color: var(--muted-foreground); font-size: 0.88rem; }
 .legend > span:not(.hint) { display: flex; align-items: center; gap: 0.3rem; }
 .swatch { width: 0.95rem; height: 0.95rem; border-radius: 3px; outline: 1px solid var(--border); }
-.hint { margin-inline-start: auto; }

@@ -167,7 +167,6 @@ pub view Legend() {
       </span>
     }
     <span><i class="swatch look-overflow"></i>"Overflow"</span>
-    <span class="hint wide-only">"Double-click or Ctrl + scroll to zoom. Drag to pan."</span>
   </div>
 }
 

@@ -6,7 +6,7 @@ pub view TopBar() {
   <header>
     <span class="name"><Icon name={icons.cpu}/>"Firmware Map Explained"</span>
     <div class="row">
-      <span class="muted">"Samples"</span>
+      <span class="muted wide-only">"Samples"</span>
       <div class="segmented" role="group" aria-label="Samples">
         for sample in Sample.all {
           <button
