@@ -118,3 +118,16 @@ test "clicking at random breaks nothing" {
   tab.run_random_steps(80)
   expect tab.count(css("h1")) == 1
 }
+
+test "the button opens a file, and opens it again after it's rebuilt" {
+  tab = open_tab("/")
+  for size in [639, 638] {
+    tab.add_file(
+      "mine.map",
+      "text/plain",
+      small_map.replace("0 1000 flash", "0 {size} flash").bytes,
+    )
+    tab.type(css("header input[type=file]"), "mine.map")
+    expect tab.has_text(css("h1"), "ROM overflows by {640 - size} byte")
+  }
+}

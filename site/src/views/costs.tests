@@ -41,3 +41,15 @@ test "a map with no references says so" {
   tab = open_map("REGIONS\nROM 0 1K flash")
   expect tab.is_visible("This map records no references from the application to a library.")
 }
+
+test "each call's bar is in proportion to what it frees" {
+  bars = open_tab("/").bounding_boxes(css(".meter i"))
+  expect (bars[1].width / bars[0].width - 2248.0 / 21732.0).abs() < 0.001
+}
+
+test "all that would go with a call stays bright on the strips" {
+  tab = open_map(small_map)
+  tab.click(css(".call"))
+  expect tab.count(css(".look-library.dimmed")) == 0
+    and tab.count(css(".look-application.dimmed")) == 1
+}

@@ -33,6 +33,8 @@ test "pieces, padding, gaps and overlaps are drawn at their addresses" {
   expect places(tab, ".band") == [(0.0, 450.0), (430.0, 500.0), (600.0, 640.0)]
   expect places(tab, ".pin").map(it => (it.0 + it.1) / 2.0) == [295.0, 550.0, 440.0]
   expect places(tab, ".ruler > span").map(it => it.0)[..3] == [0.0, 128.0, 256.0]
+  expect tab.texts(in_rom(".ruler > span"))[2] == "0x00000100"
+  expect tab.texts(in_rom(".label > *"))[..4] == ["main.o", "290", "puts.o", "100"]
   expect tab.count(in_rom(".overflow")) == 0
 }
 
@@ -83,4 +85,20 @@ test "a pinch zooms, even after a touch that was interrupted" {
   tab.finger_down(bar, 120.0, 10.0, finger: 2)
   tab.finger_move(bar, 220.0, 10.0, finger: 2)
   expect places(tab, ".look-overlap").map(it => it.1 - it.0) == [40.0]
+}
+
+test "a double click frames a piece" {
+  tab = open_map(small_map.replace("from 600", "from 520").replace("430 70", "470 50"))
+  tab.double_click(bar)
+  expect shown(tab) == "0x000001c7–0x00000216"
+}
+
+// A test's wheel never has Ctrl held, so zooming with it has to be tried by hand.
+test "the wheel pans sideways, and leaves up and down to the page" {
+  tab = open_map(small_map)
+  tab.click("Zoom in on ROM")
+  tab.scroll_by(bar, 0.0, -200.0)
+  expect shown(tab) == "0x000000fa–0x000002ed"
+  tab.scroll_by(bar, 2000.0, 0.0)
+  expect shown(tab) == "0x000001f4–0x000003e7"
 }
