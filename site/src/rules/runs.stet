@@ -42,6 +42,7 @@ pub spec fn is_fairly_charged(run: Run, blocks: [Block]) -> Bool {
     and run.end <= owner.end
 }
 
+// Sweeps up through the addresses. `open` has the blocks that have begun but not yet ended.
 pub fn cut_into_runs(blocks: [Block], start: Int, end: Int) -> List<Run> {
   require start <= end
   proved require every i in 0..blocks.size {
@@ -118,9 +119,6 @@ proof fn run_is_true(run: Run, blocks: [Block], next: Int, open: [Block]) {
       blocks[next..],
       block => block.covers(address) and block.piece is not none,
     )
-    count_range(blocks[next..], block => block.covers(address) and block.piece is not none)
-    prove blocks.any(block => block.covers(address)) == not open.is_empty()
-    prove blocks.any(block => block.start > address) == (next < blocks.size)
   }
 }
 

@@ -45,12 +45,9 @@ pub fn Trace.new(take references: List<Reference>) -> Trace {
     .map(link => Pull { reference: link, distance: 0 })
   var pulls = Map<Text, Pull>(), next = 0
   while next < queue.size {
-    invariant 0 <= next <= queue.size
     invariant every pull in queue { leads_back(pull, pulls, references) }
-    invariant every piece, pull in pulls {
-      is_library(piece) and pull.reference.to == piece and leads_back(pull, pulls, references)
-    }
 
+    // Each reference that can be followed is in the queue, so none is left when that runs out.
     invariant every i in 0..next {
       if is_library(queue[i].reference.to) { pulls.has(queue[i].reference.to) }
     }
@@ -98,7 +95,6 @@ pub fn Trace.chain_to(self, piece: Str) -> List<Reference>? {
     invariant leads_back(pull, @pulls, @references)
     invariant chain.size > 0 and chain[0] == pull.reference and chain[chain.size - 1].to == piece
     invariant every link in chain { @references.has(link) and is_library(link.to) }
-    invariant every i in 1..chain.size { chain[i - 1].to == chain[i].from }
 
     pull = @pulls.get(pull.reference.from) else panic("every pull leads back")
     chain.insert(0, pull.reference)

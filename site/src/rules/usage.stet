@@ -94,6 +94,7 @@ proof fn used_bytes_are_owned(runs: [Run], blocks: [Block]) {
   if not runs.is_empty() { used_bytes_are_owned(runs[..runs.size - 1], blocks) }
 }
 
+// Adding up the runs of one fill comes to the same as counting its addresses one by one.
 proof fn total_counts_addresses(runs: [Run], blocks: [Block], start: Int, end: Int, fill: Fill) {
   require are_end_to_end(runs, start, end) and every run in runs { is_true_to(run, blocks) }
   claim start <= end and length_of(runs, fill) == count_addresses(blocks, start, end, fill)
@@ -114,7 +115,6 @@ proof fn run_adds_its_length(run: Run, blocks: [Block], start: Int, end: Int, fi
 
   if end == run.start { return }
   run_adds_its_length(run, blocks, start, end - 1, fill)
-  prove fill_at(blocks, end - 1) == run.fill
 }
 
 proof fn totals_add_up(runs: [Run], start: Int, end: Int) {
