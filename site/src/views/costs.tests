@@ -53,3 +53,15 @@ test "all that would go with a call stays bright on the strips" {
   expect tab.count(css(".look-library.dimmed")) == 0
     and tab.count(css(".look-application.dimmed")) == 1
 }
+
+test "bytes that are freed in another region don't count toward an overflow" {
+  regions = "0 420 flash\nSPARE 600 100 flash"
+  tab = open_map(
+    small_map
+      .replace("0 1000 flash", regions)
+      .replace("600 ROM", "600 SPARE")
+      .replace("430 70", "430 145")
+  )
+  tab.click(css(".call"))
+  expect tab.texts(css(".without p"))[1] == "That's 5 bytes short of ROM's overflow."
+}

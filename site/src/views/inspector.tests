@@ -38,6 +38,7 @@ test "a second reason is listed beside the chain" {
   tab = open_map(small_map + "\ntables.o -> libc.a(puts.o) _puts_r")
   click_strip(tab, "ROM", 0.35)
   expect tab.texts(css(".chain .piece-link")) == ["main.o", "puts.o"]
+  expect tab.texts(css(".chain small")) == ["in the application", "in libc.a"]
   expect tab.texts(css(".users li > *")) == ["tables.o", "needs _puts_r"]
 }
 
@@ -46,6 +47,7 @@ test "an overlap names each piece that claims it" {
   click_strip(tab, "ROM", 0.44)
   expect tab.texts(css("aside h2")) == ["Overlap: 20 bytes"]
   expect tab.texts(css(".claimants span")) == ["write.o in .text", "tables.o in .table"]
+  expect tab.texts(css(".claimants code")) == ["0x00000190–0x000001c1", "0x000001ae–0x000001f3"]
   tab.click("Zoom to these bytes")
   expect tab.texts(css(".in-view"))[0] == "0x000001a8–0x000001c7"
 }
