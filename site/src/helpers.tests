@@ -27,6 +27,14 @@ pub const small_map = """
   libc.a(puts.o) puts -> libc.a(write.o) write
   """
 
+// GNU ld linked one firmware four ways, with --gc-sections. Nothing calls debug.o, and only debug.o
+// needs big.o. `debug_kept` was told to keep debug.o's function, and `no_cref` is `with_debug`
+// without --cref.
+pub const with_debug: Str = embed "reading/gnu/with-debug.map"
+pub const without_debug: Str = embed "reading/gnu/without-debug.map"
+pub const debug_kept: Str = embed "reading/gnu/debug-kept.map"
+pub const no_cref: Str = embed "reading/gnu/no-cref.map"
+
 pub fn drop_map(tab: BrowserTab, name: Str, text: Str) {
   tab.add_file(name, "text/plain", text.bytes)
   tab.drop_files(css("h1"), [name])
@@ -44,6 +52,11 @@ pub fn click_strip(tab: BrowserTab, region: Str, share: F64) {
   tab.point_at(strip, tab.bounding_box(strip).width * share, 10.0)
   tab.pointer_down()
   tab.pointer_up()
+}
+
+pub fn click_piece(tab: BrowserTab, name: Str) {
+  tab.click("Pieces")
+  tab.click(css("tbody tr > :first-child .piece-link", text: name))
 }
 
 // Each row of the table that's showing, with " | " between the cells that have text.

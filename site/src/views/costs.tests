@@ -1,5 +1,7 @@
 import test_tabs { css, open_tab }
-import ../helpers { open_map, small_map }
+import ../helpers {
+  click_piece, debug_kept, no_cref, open_map, small_map, with_debug, without_debug,
+}
 
 with test_tabs
 
@@ -64,4 +66,35 @@ test "bytes that are freed in another region don't count toward an overflow" {
   )
   tab.click(css(".call"))
   expect tab.texts(css(".without p"))[1] == "That's 5 bytes short of ROM's overflow."
+}
+
+test "discarded code plays no part in the ranked calls" {
+  tab = open_map(each(with_debug, without_debug))
+  expect tab.texts(css("h1")) == ["FLASH overflows by 760 bytes"]
+  expect tab.texts(css(".sum"))[2] == "2,747 used + 57 padding + 4 in gaps = 2,048 bytes + 760 over"
+  expect tab.texts(css(".call :is(code, b, small)"))
+    == ["fmt", "2,127 bytes", "From log.o · 2 pieces", "crc", "267 bytes", "From main.o · 1 piece"]
+}
+
+test "a piece would go with the call, though discarded code needs it too" {
+  tab = open_map(with_debug)
+  click_piece(tab, "dtoa.o")
+  expect tab.texts(css(".chain .piece-link")) == ["log.o", "fmt.o", "dtoa.o"]
+  expect tab.texts(css(".without p")) == [
+    "If log.o stopped using fmt, 2 pieces would go, and free 2,127 bytes of flash and 200 bytes of working memory.",
+    "That covers FLASH's overflow of 760 bytes.",
+  ]
+}
+
+test "the references of a partly discarded piece all count" {
+  tab = open_map(debug_kept)
+  expect tab.texts(css("h1")) == ["FLASH overflows by 4,424 bytes"]
+  expect tab.texts(css(".call :is(code, b)"))
+    == ["big", "3,620 bytes", "crc", "267 bytes", "fmt", "109 bytes"]
+}
+
+test "a piece with no bytes under its own name counts, unless it's listed as discarded" {
+  tab = open_map(no_cref.replace("debug.o (fmt)", "ui.o (symbol from plugin) (fmt)"))
+  expect tab.texts(css(".call :is(code, b, small)"))[..3]
+    == ["fmt", "2,127 bytes", "From ui.o · 2 pieces"]
 }
