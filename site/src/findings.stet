@@ -76,7 +76,7 @@ fn missing_values(section: Section, regions: [Region]) -> Finding? {
 
 fn unexplained(firmware: Firmware) -> List<Finding> {
   firmware.pieces.keys()
-    .filter(piece => is_library(piece) and not firmware.trace.pulls.has(piece))
+    .filter(piece => is_library(piece) and not firmware.recorded.pulls.has(piece))
     .map(piece => Finding {
       severity: :note,
       text: "No recorded reference leads from the application to {short_name(piece)}.",

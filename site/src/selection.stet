@@ -8,14 +8,15 @@ pub var choice: Subject? = none
 pub live piece: Text? = if @choice is some(:piece(name)) { name } else { none }
 
 // The references that lead from the application to the chosen piece.
-pub live chain = if @piece is some(name) {
-  session.build.firmware.trace.chain_to(name)
+pub live chain = if @piece is some(name) { session.build.firmware.chain_to(name) } else { none }
+
+// What would be saved without the call that the chain begins with. A chain that has a discarded
+// piece in it keeps nothing, so there's then no saving to promise.
+pub live saving = if @piece is some(name) and session.build.firmware.kept.pulls.has(name) {
+  session.savings.first_where(it => it.piece == @chain?.first()?.to)
 } else {
   none
 }
-
-// What would be saved without the call that the chain begins with.
-pub live saving = session.savings.first_where(it => it.piece == @chain?.first()?.to)
 
 // The pieces that stay bright on the strips: the chain, and all that would go with its first call.
 pub live lit = Set.of((@chain else []).map(link => link.from) + (@saving?.leaving else []))

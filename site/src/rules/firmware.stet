@@ -1,9 +1,9 @@
 // One build of a firmware: its map, and what's worked out from that.
 import ./blocks { blocks_in }
 import ./charges { charges }
-import ./map { MapFile, Memory }
+import ./map { MapFile, Memory, Reference }
 import ./pieces { is_library }
-import ./trace { Trace }
+import ./trace { Trace, is_chain_to, no_chain_is_missed }
 import ./usage { Usage, measure }
 
 // Bytes of flash and of working memory, over all the regions of each kind.
@@ -13,12 +13,16 @@ pub fn Footprint.of(self, memory: Memory) -> edit Int {
   if memory is :flash { @flash } else { @ram }
 }
 
+// `recorded` follows every reference in the map, and `kept` only those that can keep a piece.
 pub type Firmware {
   pub readonly map: MapFile,
   pub readonly usages: List<Usage>,
   pub readonly pieces: Map<Text, Footprint>,
-  pub readonly trace: Trace,
+  pub readonly recorded: Trace,
+  pub readonly kept: Trace,
 }
+  claim @recorded.references == @map.references
+  claim @kept.references == @map.references.filter(link => @map.is_kept(link))
 
 pub fn Firmware.new(take map: MapFile) -> Firmware {
   // Only regions and sections go into the totals, so no number of symbols can change them.
@@ -27,10 +31,12 @@ pub fn Firmware.new(take map: MapFile) -> Firmware {
     usage.region == map.regions[i] and usage.blocks == blocks_in(usage.region.name, map.sections)
   }
 
-  claim result.trace.references == map.references
+  claim result.map.references == map.references and result.map.discarded == map.discarded
 
   usages = map.regions.map(region => measure(region, map.sections))
-  Firmware { pieces: footprints(usages, map), trace: Trace(map.references), usages, map }
+  recorded = Trace(map.references)
+  kept = Trace(map.references.filter(link => map.is_kept(link)))
+  Firmware { pieces: footprints(usages, map), recorded, kept, usages, map }
 }
 
 // A piece is listed even if it's charged nothing, since it may still be a link in a chain.
@@ -60,4 +66,28 @@ pub fn Firmware.total_footprint(self, pieces: [Text]) -> Footprint {
     flash: pieces.sum(piece => @footprint(piece).flash),
     ram: pieces.sum(piece => @footprint(piece).ram),
   }
+}
+
+// The chain to show for `piece`. It has a discarded piece in it only if every chain does.
+pub fn Firmware.chain_to(self, piece: Str) -> List<Reference>? {
+  claim if result is some(chain) { is_chain_to(piece, chain, @map.references) }
+
+  if @kept.pulls.has(piece) { @kept.chain_to(piece) } else { @recorded.chain_to(piece) }
+}
+
+spec fn avoids(chain: [Reference], pieces: Set<Text>) -> Bool {
+  every link in chain { not pieces.has(link.from) and not pieces.has(link.to) }
+}
+
+// If the map records any chain to a piece, one is shown, and it blames no discarded piece unless
+// that chain does too.
+pub proof fn no_needless_blame(firmware: Firmware, piece: Str, chain: [Reference]) {
+  require is_chain_to(piece, chain, firmware.map.references)
+  claim firmware.chain_to(piece) is not none
+  claim if avoids(chain, firmware.map.discarded) {
+    firmware.chain_to(piece) is some(shown) and avoids(shown, firmware.map.discarded)
+  }
+
+  no_chain_is_missed(firmware.recorded, piece, chain)
+  if avoids(chain, firmware.map.discarded) { no_chain_is_missed(firmware.kept, piece, chain) }
 }

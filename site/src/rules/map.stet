@@ -42,12 +42,19 @@ pub data Symbol { name: Text, address: Address, size: Address, piece: Text, line
 pub data Reference { from: Text, to: Text, symbol: Text, caller: Text? = none, line: Int = 0 }
 
 // `remarks` tell of anything that couldn't be counted. Some maps record only the reference that
-// first pulled each piece in, and not the others that would keep it there.
+// first pulled each piece in, and not the others that would keep it there. The linker read the
+// pieces in `discarded`, but put none of their bytes in memory.
 pub data MapFile {
   regions: List<Region> = [],
   sections: List<Section> = [],
   symbols: List<Symbol> = [],
   references: List<Reference> = [],
+  discarded: Set<Text> = Set(),
   remarks: List<Text> = [],
   has_only_first_references: Bool = false,
+}
+
+// A reference keeps nothing if the piece at either end of it was discarded.
+pub fn MapFile.is_kept(self, link: Reference) -> Bool {
+  not @discarded.has(link.from) and not @discarded.has(link.to)
 }

@@ -10,15 +10,29 @@ pub data Saving { key piece: Text, uses: List<Reference>, leaving: List<Text>, f
 
 // There's a saving for each library piece that the application refers to directly.
 pub fn savings_of(firmware: Firmware) -> List<Saving> {
-  links = firmware.map.references.filter(link => is_library(link.to))
+  // No discarded piece makes a call, is called, or is among those that would go.
+  spec discarded = firmware.map.discarded
+  claim every saving in result {
+    not discarded.has(saving.piece)
+      and (every link in saving.uses { not discarded.has(link.from) })
+      and every piece in saving.leaving { not discarded.has(piece) }
+  }
+
+  prove every piece, _ in firmware.kept.pulls { not discarded.has(piece) }
+  links = firmware.kept.references.filter(link => is_library(link.to))
   var uses_by_piece = Map<Text, List<Reference>>()
   for link in links {
+    invariant every piece, uses in uses_by_piece {
+      not discarded.has(piece) and every use in uses { not discarded.has(use.from) }
+    }
+
     if not is_library(link.from) { uses_by_piece.get_or_insert(link.to, []).push(link) }
   }
 
   uses_by_piece.map((piece, uses) => {
     without = Trace(links.filter(link => link.to != piece or is_library(link.from)))
-    leaving = firmware.trace.pulls.keys().filter(other => not without.pulls.has(other))
+    leaving = firmware.kept.pulls.keys().filter(other => not without.pulls.has(other))
+    prove every other in leaving { not discarded.has(other) }
     Saving { piece, uses, freed: firmware.total_footprint(leaving), leaving }
   })
 }

@@ -23,7 +23,7 @@ fn rows_of(firmware: Firmware) -> List<Row> {
 // The application's piece at the start of a library piece's chain.
 pub fn origin_of(piece: Str, firmware: Firmware) -> Text {
   if not is_library(piece) { return "" }
-  chain = firmware.trace.chain_to(piece) else return "Not recorded"
+  chain = firmware.chain_to(piece) else return "Not recorded"
   short_name(chain[0].from)
 }
 

@@ -1,5 +1,5 @@
-// Reads the part of GNU ld's map that's headed "Linker script and memory map", just as it's
-// written.
+// Reads the parts of GNU ld's map that are headed "Linker script and memory map" and "Discarded
+// input sections", just as they're written.
 import ../numbers { parse_hex }
 import ../problem { Problem }
 
@@ -41,6 +41,10 @@ pub fn read_outputs(lines: [Line]) -> List<Output> {
   }
 
   outputs
+}
+
+pub fn read_discarded(lines: [Line]) -> List<Input> {
+  unwrapped(lines).filter_map(line => read_input(line.text.words().list(), line.number))
 }
 
 // ld puts a long name on a line of its own, and its address and size on the next.

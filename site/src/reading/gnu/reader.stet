@@ -1,10 +1,10 @@
 // Reads the map that GNU ld writes with -Map.
 import ../../rules/map { MapFile, Reference }
 import ../problem { Problem }
-import ./listing { Line, read_outputs }
+import ./listing { Line, read_discarded, read_outputs }
 import ./references { read_cross_references, read_inclusions }
 import ./regions { read_regions }
-import ./sections { add_sections }
+import ./sections { add_sections, wholly_discarded }
 
 table Chapter      | heading: Str {
   inclusions       | "Archive member included"
@@ -33,7 +33,9 @@ pub fn read_gnu_map(text: Str) -> MapFile {
     fail Problem { line: none, message: "It ends before its list of sections does." }
   }
 
-  add_sections(edit map, read_outputs(listing))
+  outputs = read_outputs(listing)
+  add_sections(edit map, outputs)
+  map.discarded = wholly_discarded(read_discarded(chapters[Int(Chapter.discarded)]), outputs)
   inclusions = read_inclusions(chapters[Int(Chapter.inclusions)])
   cross_references = chapters[Int(Chapter.cross_references)]
   map.references =

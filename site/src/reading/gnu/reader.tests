@@ -1,3 +1,4 @@
+import ../../helpers { debug_kept, with_debug, without_debug }
 import ../../rules/firmware { Firmware }
 
 // GNU ld 2.40 wrote this, and said "region `FLASH' overflowed by 38 bytes". Its
@@ -51,3 +52,33 @@ test "a section outside every region is remarked on" {
 }
 
 expect read_gnu_map(real.cut_text("\n.bss").0) fails Problem { .. }
+
+test "a piece is discarded only if none of its bytes are left" {
+  expect read_gnu_map(with_debug).discarded.keys().sorted() == ["debug.o", "libx.a(big.o)"]
+  expect read_gnu_map(each(real, without_debug, debug_kept)).discarded.is_empty()
+}
+
+fn is_discarded_despite(section: Str, address: Str, size: Str) -> Bool {
+  listing = "{section} {address} 0x8\n {section} {address} {size} debug.o"
+  read_gnu_map(with_debug.replace("/DISCARD/", listing)).discarded.has("debug.o")
+}
+
+test is_discarded_despite {
+  ".debug_info", "0x0", "0x8"        => true
+  ".ARM.attributes", "0x0", "0x8"    => true
+  ".init_array", "0x08000af8", "0x0" => true
+  ".init_array", "0x08000af8", "0x8" => false
+  ".options", "0x1fff7800", "0x8"    => false
+  ".tbss", "0x20000960", "0x8"       => false
+}
+
+test "a piece whose only string was merged with another's isn't discarded" {
+  map = read_gnu_map(with_debug.replace("0xc libx.a(fmt.o)", "0xc debug.o"))
+  expect map.discarded.keys() == ["libx.a(big.o)"]
+}
+
+test "a discarded piece's line may be wrapped, and its name may have spaces" {
+  entry = " .text.a_very_long_name\n    0x0 0x21 My Project/unused.o\nMemory Configuration"
+  expect read_gnu_map(real.replace("Memory Configuration", entry)).discarded.keys()
+    == ["My Project/unused.o"]
+}

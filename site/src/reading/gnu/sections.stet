@@ -37,6 +37,20 @@ pub fn add_sections(edit map: MapFile, listed: [Output]) {
   }
 }
 
+// The pieces that are named in `discarded`, and have no bytes in memory. Bytes can be in memory
+// without being charged to the piece: outside every region, in a merged string, or in the .tbss
+// that each thread gets a copy of.
+pub fn wholly_discarded(discarded: [Input], listed: [Output]) -> Set<Text> {
+  var pieces = Set.of(discarded.filter_map(input => input.piece))
+  for output in in_memory(listed) + listed.filter(it => it.name == ".tbss") {
+    for input in output.inputs {
+      if input.size > 0 and input.piece is some(piece) { pieces.swap_remove(piece) }
+    }
+  }
+
+  pieces
+}
+
 // ld also lists what only a debugger reads, at address 0, and .tbss, which takes no room there.
 fn in_memory(listed: [Output]) -> List<Output> {
   var outputs = List<Output>()
