@@ -1,5 +1,5 @@
 import test_tabs { css, open_tab, wait }
-import ./helpers { drop_map, open_map, small_map, table_rows }
+import ./helpers { click_piece, debug_kept, drop_map, open_map, small_map, table_rows, with_debug }
 
 with test_tabs
 
@@ -57,6 +57,30 @@ test "the pieces add up to what's used, and name who pulled them in" {
   tab.click(css("tbody .piece-link", text: "write.o"))
   tab.click("RAM .data")
   expect tab.texts(css(".in-view"))[1] == "0x00001000–0x0000103f"
+}
+
+test "a discarded piece is marked in the table, and isn't blamed for a kept one" {
+  tab = open_map(with_debug)
+  tab.click("Pieces")
+  expect table_rows(tab) == [
+    "dtoa.o | libx.a | log.o | 2018 | 120",
+    "main.o | Application | 343 | 628",
+    "crc.o | libx.a | main.o | 267 | 0",
+    "fmt.o | libx.a | log.o | 109 | 80",
+    "log.o | Application | 10 | 0",
+    "linker script | Application | 0 | 1536",
+    "big.o discarded | libx.a | debug.o discarded | 0 | 0",
+  ]
+
+  tab.click(css("tbody .piece-link", text: "debug.o"))
+  expect tab.has_text(css("aside"), "The linker discarded debug.o")
+}
+
+test "a partly discarded piece isn't marked" {
+  tab = open_map(debug_kept)
+  click_piece(tab, "big.o")
+  expect tab.texts(css(".chain .piece-link")) == ["debug.o", "big.o"]
+  expect not tab.screen().contains("discarded")
 }
 
 test "two names for the same bytes share a row, and a search ends with its file" {

@@ -6,8 +6,8 @@ import ../rules/changes { Change }
 import ../rules/pieces { short_name }
 import ../session
 import ../wording { bytes, signed }
-import ./links { PieceLink }
-import ./piece_table { origin_of }
+import ./links { Discarded, PieceLink }
+import ./piece_table { Origin, origin_of }
 
 pub data Row { piece: Text, name: Text, status: Text, origin: Text, flash: Int, ram: Int }
 pub Row is fields.Fields
@@ -57,13 +57,25 @@ view ChangeTable(changes: [Change]) {
   <DataTable table={@table} label="Changes" empty="Every piece is the same size in both builds.">
     view cell(row, field) {
       match field {
-        "name" if session.build.firmware.pieces.has(row.piece) => <PieceLink piece={row.piece}/>
+        "name" => <ChangedPiece piece={row.piece}/>
+        "origin" => <Origin piece={row.piece} text={row.origin}/>
         "flash" => "{signed(row.flash)}"
         "ram" => "{signed(row.ram)}"
         else => "{@table.cell_text(row, field)}"
       }
     }
   </DataTable>
+}
+
+// Only a piece that the open build knows of can be explained.
+view ChangedPiece(piece: Str) {
+  if session.build.firmware.pieces.has(piece) or session.build.firmware.map.discarded.has(piece) {
+    <PieceLink piece={piece}/>
+  } else if session.earlier?.firmware.map.discarded.has(piece) == true {
+    <Discarded>{short_name(piece)}</Discarded>
+  } else {
+    {short_name(piece)}
+  }
 }
 
 pub view Growth() {

@@ -1,5 +1,7 @@
 import test_tabs { BrowserTab, css, open_tab }
-import ../helpers { drop_map, open_map, small_map, table_rows }
+import ../helpers {
+  debug_kept, drop_map, open_map, small_map, table_rows, with_debug, without_debug,
+}
 
 with test_tabs
 
@@ -45,4 +47,26 @@ test "an earlier build with a mistake is refused" {
   compare_with(tab, "REGIONS")
   expect tab.texts(css(".alert")) == ["old.map wasn't opened. It lists no memory regions."]
   expect tab.count(css(".growth")) == 0
+}
+
+test "a piece that's now discarded is marked, and can be explained" {
+  tab = open_map(with_debug)
+  compare_with(tab, debug_kept)
+  expect table_rows(tab) == [
+    "debug.o discarded | Gone | −33 | 0",
+    "big.o discarded | Resized | debug.o discarded | −3,620 | 0",
+  ]
+
+  tab.click(css("tbody tr:first-child .piece-link"))
+  expect tab.has_text(css("aside"), "The linker discarded debug.o")
+}
+
+test "a piece that the earlier build discarded is marked only if that's all there is of it" {
+  (now, row) = each(
+    (without_debug, "big.o discarded | Gone | 0 | 0"),
+    (debug_kept, "big.o | Resized | debug.o | +3,620 | 0"),
+  )
+  tab = open_map(now)
+  compare_with(tab, with_debug)
+  expect table_rows(tab)[0] == row
 }

@@ -1,5 +1,5 @@
 import test_tabs { css, open_tab }
-import ../helpers { click_strip, drop_map, open_map, small_map }
+import ../helpers { click_piece, click_strip, drop_map, open_map, small_map, with_debug }
 
 with test_tabs
 
@@ -71,4 +71,43 @@ test "a drag chooses nothing" {
   tab.point_at("ROM strip", 120.0, 10.0)
   tab.pointer_up()
   expect tab.count(css(".has-choice")) == 0
+}
+
+test "a discarded piece is marked among the others that need a piece" {
+  tab = open_map(with_debug)
+  click_piece(tab, "dtoa.o")
+  expect tab.texts(css(".users li > *")) == ["big.o discarded", "needs dtoa"]
+  expect tab.count(css("aside .discarded")) == 1
+}
+
+test "a discarded piece says so, and neither promises a saving nor is said to be kept" {
+  tab = open_map(with_debug)
+  click_piece(tab, "big.o")
+  expect tab.texts(css("aside :is(h2, p)")) == [
+    "big.o discarded",
+    "Library piece libx.a(big.o)",
+    "The linker discarded big.o, so none of its bytes are in memory.",
+  ]
+
+  expect tab.is_visible("Why the linker read it") and not tab.is_visible("Why it's here")
+  expect tab.texts(css(".chain .discarded")) == ["debug.o discarded", "big.o discarded"]
+  tab.click(css(".chain .piece-link", text: "debug.o"))
+  expect tab.texts(css("aside :is(h2, p)")) == [
+    "debug.o discarded",
+    "Application piece debug.o",
+    "The linker discarded debug.o, so none of its bytes are in memory.",
+  ]
+}
+
+test "a call that's ranked promises nothing for a discarded piece beyond it" {
+  tab = open_map(with_debug.replace("debug.o (big)", "libx.a(crc.o) (big)").cut_text("Cross").0)
+  click_piece(tab, "big.o")
+  expect tab.texts(css(".chain .piece-link")) == ["main.o", "crc.o", "big.o"]
+  expect tab.count(css(".without")) == 0
+}
+
+test "a kept piece that refers to a discarded one isn't listed under Needed by" {
+  tab = open_map(with_debug.replace("debug.o (big)", "debug.o (big)\n    libx.a(crc.o) (big)"))
+  click_piece(tab, "big.o")
+  expect tab.is_visible("Also named by") and tab.texts(css(".users .piece-link")) == ["crc.o"]
 }

@@ -1,9 +1,23 @@
 import ../rules/pieces { short_name }
 import ../selection
+import ../session
 
 // A piece's name, which can be clicked to have the piece explained.
 pub view PieceLink(piece: Str) {
+  if session.build.firmware.map.discarded.has(piece) {
+    <Discarded><PieceButton piece={piece}/></Discarded>
+  } else {
+    <PieceButton piece={piece}/>
+  }
+}
+
+view PieceButton(piece: Str) {
   <button class="link piece-link" title={piece} on.click={selection.choose_piece(piece)}>
     {short_name(piece)}
   </button>
+}
+
+// Marks the name of a discarded piece.
+pub view Discarded(children: view()) {
+  <span class="discarded">children() " " <span class="badge">"discarded"</span></span>
 }

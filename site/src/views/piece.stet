@@ -7,13 +7,16 @@ import ../session
 import ../wording { bytes, hex }
 import ../zoom
 import ./costs { WithoutTheCall }
-import ./links { PieceLink }
+import ./links { Discarded, PieceLink }
 
 pub view PieceDetails(piece: Str) {
   live footprint = session.build.firmware.footprint(piece)
+  live is_discarded = session.build.firmware.map.discarded.has(piece)
 
   <hgroup>
-    <h2>{short_name(piece)}</h2>
+    <h2>
+      if @is_discarded { <Discarded>{short_name(piece)}</Discarded> } else { {short_name(piece)} }
+    </h2>
     <p>
       if is_library(piece) { "Library piece " } else { "Application piece " } <code>{piece}</code>
     </p>
@@ -22,7 +25,12 @@ pub view PieceDetails(piece: Str) {
     <div><dt>"Flash"</dt><dd>{bytes(@footprint.flash)}</dd></div>
     <div><dt>"Working memory"</dt><dd>{bytes(@footprint.ram)}</dd></div>
   </dl>
-  if is_library(piece) {
+  if @is_discarded {
+    <p>"The linker discarded {short_name(piece)}, so none of its bytes are in memory."</p>
+    if selection.chain is some(chain) {
+      <section><h3>"Why the linker read it"</h3><Chain links={chain}/></section>
+    }
+  } else if is_library(piece) {
     <section>
       <h3>"Why it's here"</h3>
       if selection.chain is some(chain) {
@@ -73,7 +81,11 @@ view OtherUsers(piece: Str) {
   if @others.is_empty() { return }
   <section>
     <h3>
-      if selection.chain is none { "Needed by" } else { "Also needed by" }
+      if session.build.firmware.map.discarded.has(piece) {
+        if selection.chain is none { "Named by" } else { "Also named by" }
+      } else {
+        if selection.chain is none { "Needed by" } else { "Also needed by" }
+      }
     </h3>
     <ul class="rows users">
       for i, link in @others key i {

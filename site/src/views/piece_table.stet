@@ -27,6 +27,17 @@ pub fn origin_of(piece: Str, firmware: Firmware) -> Text {
   short_name(chain[0].from)
 }
 
+// The cell for `piece`'s origin, which is just `text` unless the origin was discarded.
+pub view Origin(piece: Str, text: Str) {
+  live origin = session.build.firmware.chain_to(piece).map(chain => chain[0].from)
+
+  if @origin is some(origin) and session.build.firmware.map.discarded.has(origin) {
+    <PieceLink piece={origin}/>
+  } else {
+    {text}
+  }
+}
+
 pub view PieceTable() {
   live rows = rows_of(session.build.firmware)
   live columns = [
@@ -42,6 +53,7 @@ pub view PieceTable() {
     view cell(row, field) {
       match field {
         "name" => <PieceLink piece={row.piece}/>
+        "origin" => <Origin piece={row.piece} text={row.origin}/>
         else => "{@table.cell_text(row, field)}"
       }
     }
