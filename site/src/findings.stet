@@ -76,10 +76,15 @@ fn missing_values(section: Section, regions: [Region]) -> Finding? {
 
 fn unexplained(firmware: Firmware) -> List<Finding> {
   firmware.pieces.keys()
-    .filter(piece => is_library(piece) and not firmware.recorded.pulls.has(piece))
+    .filter(piece => is_library(piece) and not firmware.kept.pulls.has(piece))
+    .filter(piece => not firmware.map.discarded.has(piece))
     .map(piece => Finding {
       severity: :note,
-      text: "No recorded reference leads from the application to {short_name(piece)}.",
+      text: if firmware.recorded.pulls.has(piece) {
+        "The map doesn't record what keeps {short_name(piece)}."
+      } else {
+        "No recorded reference leads from the application to {short_name(piece)}."
+      },
       subject: :piece(piece),
     })
 }

@@ -23,7 +23,11 @@ pub view CostlyCalls() {
     </p>
   </hgroup>
   if @ranked.is_empty() {
-    <p>"This map records no references from the application to a library."</p>
+    if session.build.firmware.recorded.pulls.is_empty() {
+      <p>"This map records no references from the application to a library."</p>
+    } else {
+      <p>"Every library call that this map records was discarded."</p>
+    }
   }
   <Caveat/>
   <div class="calls">

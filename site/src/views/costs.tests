@@ -98,3 +98,8 @@ test "a piece with no bytes under its own name counts, unless it's listed as dis
   expect tab.texts(css(".call :is(code, b, small)"))[..3]
     == ["fmt", "2,127 bytes", "From ui.o · 2 pieces"]
 }
+
+test "a map whose library calls were all discarded says so" {
+  tab = open_map(no_cref.replace("main.o (crc)", "debug.o (crc)"))
+  expect tab.is_visible("Every library call that this map records was discarded.")
+}

@@ -1,5 +1,5 @@
 import test_tabs { css, open_tab }
-import ../helpers { open_map, small_map }
+import ../helpers { drop_map, no_cref, open_map, small_map, with_debug }
 
 with test_tabs
 
@@ -39,4 +39,13 @@ test "regions that only touch have no findings" {
   tab = open_map("REGIONS\nA 0 16 flash\nB 16 16 ram")
   tab.click("Findings")
   expect tab.has_text(css("[role=tabpanel]"), "There are no overflows, overlaps or gaps")
+}
+
+test "a discarded piece needs no reason, but a piece that only discarded code needs does" {
+  tab = open_map(with_debug)
+  tab.click("Findings")
+  expect not tab.texts(css(".findings p")).any(text => text.contains(".o"))
+  drop_map(tab, "next.map", no_cref)
+  expect tab.texts(css(".findings p")).filter(text => text.contains(".o"))
+    == ["The map doesn't record what keeps fmt.o.", "The map doesn't record what keeps dtoa.o."]
 }

@@ -1,5 +1,5 @@
 import test_tabs { css, open_tab }
-import ../helpers { click_piece, click_strip, drop_map, open_map, small_map, with_debug }
+import ../helpers { click_piece, click_strip, drop_map, no_cref, open_map, small_map, with_debug }
 
 with test_tabs
 
@@ -110,4 +110,39 @@ test "a kept piece that refers to a discarded one isn't listed under Needed by" 
   tab = open_map(with_debug.replace("debug.o (big)", "debug.o (big)\n    libx.a(crc.o) (big)"))
   click_piece(tab, "big.o")
   expect tab.is_visible("Also named by") and tab.texts(css(".users .piece-link")) == ["crc.o"]
+}
+
+test "a piece whose only chain has a discarded piece shows it, and promises no saving" {
+  tab = open_map(no_cref)
+  expect tab.texts(css(".call :is(code, b)")) == ["crc", "267 bytes"]
+  click_piece(tab, "dtoa.o")
+  expect tab.texts(css(".chain .piece-link")) == ["debug.o", "fmt.o", "dtoa.o"]
+  expect tab.texts(css("aside .discarded")) == ["debug.o discarded"]
+  expect tab.texts(css("aside section p")) == [
+    "Discarded code keeps nothing, so the map doesn't record what keeps dtoa.o. Link with --cref to record every reference.",
+  ]
+
+  click_piece(tab, "crc.o")
+  expect tab.count(css(".unknown-keeper")) == 0 and tab.count(css(".without")) == 1
+}
+
+test "a chain that passes through a discarded piece promises no saving either" {
+  tab = open_map(
+    no_cref
+      .replace("debug.o (big)", "libx.a(crc.o) (big)")
+      .replace("debug.o (fmt)", "libx.a(big.o) (fmt)")
+  )
+  expect tab.texts(css(".call :is(code, b, small)"))
+    == ["crc", "267 bytes", "From main.o · 1 piece"]
+  click_piece(tab, "fmt.o")
+  expect tab.texts(css(".chain .piece-link")) == ["main.o", "crc.o", "big.o", "fmt.o"]
+  expect tab.count(css(".unknown-keeper")) == 1 and tab.count(css(".without")) == 0
+}
+
+test "--cref isn't advised for a map that has its table" {
+  tab = open_map(with_debug.replace("{" ".repeat(50)}log.o\n", ""))
+  click_piece(tab, "fmt.o")
+  expect tab.texts(css("aside section p")) == [
+    "Discarded code keeps nothing, so the map doesn't record what keeps fmt.o. The linker may have been told to keep it.",
+  ]
 }

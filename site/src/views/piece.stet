@@ -35,6 +35,7 @@ pub view PieceDetails(piece: Str) {
       <h3>"Why it's here"</h3>
       if selection.chain is some(chain) {
         <Chain links={chain}/>
+        if not session.build.firmware.kept.pulls.has(piece) { <UnknownKeeper piece={piece}/> }
       } else {
         <p class="no-chain">
           "No recorded reference leads here from the application. "
@@ -46,6 +47,17 @@ pub view PieceDetails(piece: Str) {
   if selection.saving is some(saving) { <WithoutTheCall saving={saving} piece={piece}/> }
   <Places piece={piece}/>
   <OtherUsers piece={piece}/>
+}
+
+view UnknownKeeper(piece: Str) {
+  <p class="warning unknown-keeper">
+    "Discarded code keeps nothing, so the map doesn't record what keeps {short_name(piece)}. "
+    if session.build.firmware.map.has_only_first_references {
+      "Link with --cref to record every reference."
+    } else {
+      "The linker may have been told to keep it."
+    }
+  </p>
 }
 
 view Chain(links: [Reference]) {
