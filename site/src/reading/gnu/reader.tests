@@ -82,3 +82,32 @@ test "a discarded piece's line may be wrapped, and its name may have spaces" {
   expect read_gnu_map(real.replace("Memory Configuration", entry)).discarded.keys()
     == ["My Project/unused.o"]
 }
+
+fn users_of(symbol: Str, text: Str) -> List<Text> {
+  read_gnu_map(text).references.filter(it => it.symbol == symbol).map(it => "{it.from} {it.to}")
+}
+
+test "a reference to a discarded function is read, even if a discarded piece got there first" {
+  text = with_debug
+    .replace("libx.a(fmt.o) (dtoa)", each("main.o (wide)", "debug.o (dtoa)"))
+    .replace("Memory Configuration", " .text.wide 0x0 0x6 libx.a(dtoa.o)\nMemory Configuration")
+  expect users_of("wide", text + "wide  libx.a(dtoa.o)\n    main.o") == ["main.o libx.a(dtoa.o)"]
+}
+
+test "so is one to a symbol that only the list of included members vouches for" {
+  text = with_debug.replace("main.o (crc)", each("main.o (crc_abi)", "debug.o (crc_abi)"))
+  expect users_of("crc_abi", text + "crc_abi  libx.a(crc.o)\n    main.o")
+    .has("main.o libx.a(crc.o)")
+}
+
+test "so is one to a thread's variable" {
+  section = ".tbss 0x20000960 0x4\n .tbss 0x20000960 0x4 libx.a(big.o)\n    0x20000960 errno"
+  text = with_debug.replace("/DISCARD/", section) + "errno  libx.a(big.o)\n    log.o"
+  expect users_of("errno", text) == ["log.o libx.a(big.o)"]
+}
+
+// With -fcommon, the table lists every piece that defines a variable, with the latest first.
+test "a discarded piece's copy of a common variable doesn't hide its users" {
+  definers = each("libx.a(dtoa.o)", "libx.a(big.o)\n    libx.a(dtoa.o)")
+  expect users_of("z", with_debug + "z  {definers}\n    main.o") == ["main.o libx.a(dtoa.o)"]
+}
