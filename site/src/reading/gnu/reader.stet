@@ -2,7 +2,7 @@
 import ../../rules/map { MapFile, Reference }
 import ../problem { Problem }
 import ./listing { Line, read_discarded, read_outputs }
-import ./references { read_cross_references, read_inclusions }
+import ./references { find_definitions, read_cross_references, read_inclusions }
 import ./regions { read_regions }
 import ./sections { add_sections, wholly_discarded }
 
@@ -35,11 +35,14 @@ pub fn read_gnu_map(text: Str) -> MapFile {
 
   outputs = read_outputs(listing)
   add_sections(edit map, outputs)
-  map.discarded = wholly_discarded(read_discarded(chapters[Int(Chapter.discarded)]), outputs)
+  discarded = read_discarded(chapters[Int(Chapter.discarded)])
+  map.discarded = wholly_discarded(discarded, outputs)
+
   inclusions = read_inclusions(chapters[Int(Chapter.inclusions)])
+  definitions = find_definitions(outputs, discarded, inclusions)
   cross_references = chapters[Int(Chapter.cross_references)]
   map.references =
-    without_repeats(inclusions + read_cross_references(cross_references, map.symbols))
+    without_repeats(inclusions + read_cross_references(cross_references, definitions))
   map.has_only_first_references = cross_references.is_empty()
   map
 }

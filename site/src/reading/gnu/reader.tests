@@ -111,3 +111,12 @@ test "a discarded piece's copy of a common variable doesn't hide its users" {
   definers = each("libx.a(dtoa.o)", "libx.a(big.o)\n    libx.a(dtoa.o)")
   expect users_of("z", with_debug + "z  {definers}\n    main.o") == ["main.o libx.a(dtoa.o)"]
 }
+
+test "a discarded copy of a function doesn't take the users of the one that was kept" {
+  text = with_debug.replace(".text.big ", ".text.dtoa ")
+  expect users_of("dtoa", text) == ["libx.a(fmt.o) libx.a(dtoa.o)", "libx.a(big.o) libx.a(dtoa.o)"]
+}
+
+test "a plain section's name defines no symbol" {
+  expect users_of("text", with_debug + "text  libx.a(crc.o)\n    log.o").is_empty()
+}

@@ -1,6 +1,6 @@
 // Reads the two lists of references that GNU ld's map can have.
-import ../../rules/map { Reference, Symbol }
-import ./listing { Line }
+import ../../rules/map { Reference }
+import ./listing { Input, Line, Output }
 
 // Each entry is "libc.a(puts.o) main.o (puts)", and is on two lines if the member's name is long.
 pub fn read_inclusions(lines: [Line]) -> List<Reference> {
@@ -32,21 +32,54 @@ fn split_cause(words: [Str]) -> (Text, Text)? {
   (words[..at].join(" "), try (try bracketed.strip_prefix("(")).strip_suffix(")"))
 }
 
-// The table that --cref adds has a symbol and the piece that defines it, and then a line for each
-// piece that uses it. A symbol that nothing defines looks just the same, so only those in `symbols`
-// are believed.
-pub fn read_cross_references(lines: [Line], symbols: [Symbol]) -> List<Reference> {
-  definitions = Map.of(symbols, symbol => ("{symbol.name} {symbol.piece}", symbol))
-  var references = List<Reference>(), defined: Symbol? = none
+pub data Definition { symbol: Text, piece: Text }
+
+// Which piece defines each symbol, as far as the map shows. The listing leaves out a discarded
+// symbol, but that may have pulled a member in, or have a section named after it.
+pub fn find_definitions(
+  listed: [Output],
+  discarded: [Input],
+  inclusions: [Reference],
+) -> List<Definition> {
+  var placed = List<Definition>()
+  for output in listed {
+    for input in output.inputs {
+      piece = input.piece else continue
+      placed += input.labels.map(label => Definition { symbol: label.name, piece })
+    }
+  }
+
+  placed_symbols = Set.of(placed.map(it => it.symbol))
+  implied = inclusions.map(link => Definition { symbol: link.symbol, piece: link.to })
+    + discarded.filter_map(named_definition)
+  placed + implied.filter(it => not placed_symbols.has(it.symbol))
+}
+
+// -ffunction-sections and -fdata-sections give names such as ".text.puts".
+fn named_definition(input: Input) -> Definition? {
+  (kind, symbol) = input.name.cut_last('.')
+  if kind.is_empty() { return none }
+  Definition { symbol: try symbol, piece: try input.piece }
+}
+
+// The table that --cref adds has a symbol, the pieces that define it and then those that use it, a
+// piece to a line. A symbol that nothing defines looks just the same, so only `definitions` are
+// believed.
+pub fn read_cross_references(lines: [Line], definitions: [Definition]) -> List<Reference> {
+  known = Map.of(definitions, it => ("{it.symbol} {it.piece}", it))
+  var references = List<Reference>(), symbol = "", defined: Definition? = none
   for line in lines {
     text = line.text.words().list().join(" ")
     if not line.text.starts_with(" ") {
-      defined = definitions.get(text)
-    } else if defined is some(symbol) {
+      symbol = first_column(line.text)
+      defined = known.get(text)
+    } else if known.get("{symbol} {text}") is some(definition) {
+      defined = definition
+    } else if defined is some(definition) {
       references.push(Reference {
         from: text,
-        to: symbol.piece,
-        symbol: symbol.name,
+        to: definition.piece,
+        symbol: definition.symbol,
         line: line.number,
       })
     }
@@ -54,3 +87,10 @@ pub fn read_cross_references(lines: [Line], symbols: [Symbol]) -> List<Reference
 
   references
 }
+
+// A name that fills its column has just one space after it.
+fn first_column(text: Str) -> Str {
+  if text.contains("  ") { text.cut_text("  ").0 } else { text.cut_last(' ').0 }
+}
+
+expect first_column(each("level   My Project/main.o", "level main.o")) == "level"
