@@ -1,5 +1,7 @@
 import test_tabs { css, open_tab, wait }
-import ./helpers { click_piece, debug_kept, drop_map, open_map, small_map, table_rows, with_debug }
+import ./helpers {
+  click_piece, debug_kept, drop_map, forced, open_map, small_map, table_rows, with_debug,
+}
 
 with test_tabs
 
@@ -81,6 +83,20 @@ test "a partly discarded piece isn't marked" {
   click_piece(tab, "big.o")
   expect tab.texts(css(".chain .piece-link")) == ["debug.o", "big.o"]
   expect not tab.screen().contains("discarded")
+}
+
+test "the link command is blamed for what it pulled in, but has no row" {
+  tab = open_map(forced)
+  tab.click("Pieces")
+  expect table_rows(tab) == [
+    "dtoa.o | libx.a | link command | 2018 | 120",
+    "main.o | Application | 343 | 628",
+    "crc.o | libx.a | main.o | 267 | 0",
+    "fmt.o | libx.a | log.o | 112 | 80",
+    "float.o | libx.a | link command | 15 | 0",
+    "log.o | Application | 10 | 0",
+    "linker script | Application | 0 | 1536",
+  ]
 }
 
 test "two names for the same bytes share a row, and a search ends with its file" {

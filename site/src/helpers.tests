@@ -35,6 +35,9 @@ pub const without_debug: Str = embed "reading/gnu/without-debug.map"
 pub const debug_kept: Str = embed "reading/gnu/debug-kept.map"
 pub const no_cref: Str = embed "reading/gnu/no-cref.map"
 
+// Linked with `-u _printf_float`, which is in float.o. fmt.o has a weak reference to it.
+pub const forced: Str = embed "reading/gnu/forced.map"
+
 pub fn drop_map(tab: BrowserTab, name: Str, text: Str) {
   tab.add_file(name, "text/plain", text.bytes)
   tab.drop_files(css("h1"), [name])

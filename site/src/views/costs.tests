@@ -1,6 +1,6 @@
 import test_tabs { css, open_tab }
 import ../helpers {
-  click_piece, debug_kept, no_cref, open_map, small_map, with_debug, without_debug,
+  click_piece, debug_kept, forced, no_cref, open_map, small_map, with_debug, without_debug,
 }
 
 with test_tabs
@@ -102,4 +102,28 @@ test "a piece with no bytes under its own name counts, unless it's listed as dis
 test "a map whose library calls were all discarded says so" {
   tab = open_map(no_cref.replace("main.o (crc)", "debug.o (crc)"))
   expect tab.is_visible("Every library call that this map records was discarded.")
+}
+
+test "no call frees what the link command requested, and a request isn't ranked" {
+  tab = open_map(forced)
+  expect tab.texts(css("h1")) == ["FLASH overflows by 792 bytes"]
+  expect tab.texts(css(".sum"))[2]
+    == "2,765 used + 59 padding + 16 in gaps = 2,048 bytes + 792 over"
+  expect tab.texts(css(".call :is(code, b, small)"))
+    == ["crc", "267 bytes", "From main.o · 1 piece", "fmt", "112 bytes", "From log.o · 1 piece"]
+  click_piece(tab, "fmt.o")
+  expect tab.texts(css(".without p"))[1] == "That's 680 bytes short of FLASH's overflow."
+}
+
+test "a call to a requested piece frees nothing, and no library is blamed for that" {
+  tab = open_map(forced.replace("log.o (fmt)", "(fmt)"))
+  expect tab.texts(css(".call :is(code, b, small)"))[3..]
+    == ["fmt", "0 bytes", "From log.o · the link command asks for it too"]
+}
+
+test "a map whose only references are requests has no library calls" {
+  tab = open_map(
+    forced.replace("log.o (fmt)", "(fmt)").replace("main.o (crc)", "(crc)").cut_text("Cross").0
+  )
+  expect tab.is_visible("This map records no references from the application to a library.")
 }

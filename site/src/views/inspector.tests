@@ -1,5 +1,7 @@
 import test_tabs { css, open_tab }
-import ../helpers { click_piece, click_strip, drop_map, no_cref, open_map, small_map, with_debug }
+import ../helpers {
+  click_piece, click_strip, drop_map, forced, no_cref, open_map, small_map, with_debug,
+}
 
 with test_tabs
 
@@ -145,4 +147,30 @@ test "--cref isn't advised for a map that has its table" {
   expect tab.texts(css("aside section p")) == [
     "Discarded code keeps nothing, so the map doesn't record what keeps fmt.o. The linker may have been told to keep it.",
   ]
+}
+
+test "a chain may begin at the link command, and then promises no saving" {
+  tab = open_map(forced)
+  click_piece(tab, "dtoa.o")
+  expect tab.texts(css(".chain li > *")) == [
+    "link command",
+    "needs _printf_float",
+    "float.o in libx.a",
+    "needs dtoa",
+    "dtoa.o in libx.a",
+  ]
+  expect tab.texts(css(".chain .piece-link")) == ["float.o", "dtoa.o"]
+  expect tab.texts(css("aside section p"))
+    == ["The option -u, or ENTRY or EXTERN in the linker script, asks for _printf_float."]
+  click_piece(tab, "float.o")
+  expect tab.is_visible("Also needed by")
+  expect tab.texts(css(".users li > *")) == ["fmt.o", "needs _printf_float"]
+}
+
+test "the link command wins a tie with the application" {
+  tab = open_map(forced.replace("log.o (fmt)", "(fmt)"))
+  click_piece(tab, "fmt.o")
+  expect tab.texts(css(".chain li > *")) == ["link command", "needs fmt", "fmt.o in libx.a"]
+  expect tab.texts(css(".users li > *")) == ["log.o", "needs fmt"]
+  expect tab.count(css(".without")) == 0
 }
