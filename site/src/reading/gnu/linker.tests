@@ -11,6 +11,9 @@ type Function = Int where 0 <= it < 2 * piece_count
 type FirstFunction = Int where 0 <= it < piece_count
 data Call { from: Function, to: Function }
 
+// `requests` are the functions that -u asks for.
+data Program { calls: List<Call>, requests: List<Int> = [] }
+
 fn piece_of(function: Int) -> Int { function % piece_count }
 
 fn is_application(piece: Int) -> Bool { piece <= 2 }
@@ -19,26 +22,33 @@ fn name_of(piece: Int) -> Text {
   if is_application(piece) { "{piece}.o" } else { "lib.a({piece}.o)" }
 }
 
-fn kept_functions(calls: [Call]) -> List<Int> {
-  var kept: List<Int> = [0]
-  while calls.first_where(it => kept.has(it.from) and not kept.has(it.to)) is some(call) {
-    kept.push(call.to)
+fn kept_functions(program: Program) -> List<Int> {
+  var kept = Set.of(program.requests + [0])
+  while program.calls.first_where(it => kept.has(it.from) and not kept.has(it.to)) is some(call) {
+    kept.add(call.to)
   }
 
-  kept.sorted()
+  kept.keys().sorted()
 }
 
-fn flash_used(calls: [Call]) -> Int { kept_functions(calls).sum(function => 1 << function) }
+fn flash_used(program: Program) -> Int { kept_functions(program).sum(function => 1 << function) }
 
-fn map_of(calls: [Call]) -> Text {
+fn map_of(program: Program) -> Text {
+  calls = program.calls
   var loaded: List<Int> = [0, 1, 2], inclusions = ""
+  for function in program.requests {
+    if loaded.has(piece_of(function)) { continue }
+    loaded.push(piece_of(function))
+    inclusions += "{name_of(piece_of(function))}  (f{function})\n"
+  }
+
   while calls.first_where(it => loaded.has(piece_of(it.from)) and not loaded.has(piece_of(it.to)))
       is some(call) {
     loaded.push(piece_of(call.to))
     inclusions += "{name_of(piece_of(call.to))}  {name_of(piece_of(call.from))} (f{call.to})\n"
   }
 
-  kept = kept_functions(calls)
+  kept = kept_functions(program)
   var discarded = "", placed = "", cross_references = "", address = 0
   for function in loaded.flat_map(piece => [piece, piece + piece_count]) {
     piece = name_of(piece_of(function))
@@ -77,35 +87,61 @@ fn map_of(calls: [Call]) -> Text {
     """
 }
 
-fn bytes_said_to_be_freed(calls: [Call]) -> Map<Text, Int> {
-  Map.of(savings_of(Firmware(read_gnu_map(map_of(calls)))), it => (it.piece, it.freed.flash))
+fn bytes_said_to_be_freed(program: Program) -> Map<Text, Int> {
+  Map.of(savings_of(Firmware(read_gnu_map(map_of(program)))), it => (it.piece, it.freed.flash))
 }
 
-// Only a piece's first function takes part, so every reference that a kept piece has survives.
+// For each library piece that the application's kept code calls, links again without those calls.
+fn bytes_really_freed(program: Program) -> Map<Text, Int> {
+  var freed = Map<Text, Int>()
+  for call in program.calls {
+    piece = piece_of(call.to)
+    if not is_application(piece_of(call.from)) or is_application(piece) { continue }
+    if not kept_functions(program).has(call.from) { continue }
+    calls =
+      program.calls.filter(it => piece_of(it.to) != piece or not is_application(piece_of(it.from)))
+    freed[name_of(piece)] = flash_used(program) - flash_used(Program { ..program, calls })
+  }
+
+  freed
+}
+
+// The calls whose savings a map can tell exactly. Only a piece's first function takes part, so
+// every reference that a kept piece has survives. A saving is made of library pieces alone, so no
+// library calls the application.
+fn plain_calls(drawn: [(FirstFunction, FirstFunction)]) -> List<Call> {
+  drawn
+    .map(((from, to)) => Call { from, to })
+    .filter(it => is_application(it.from) or not is_application(it.to))
+}
+
+// Few drawn programs keep any library, so this gives one a call that has two pieces to free.
+const costly_call: List<Call> = [Call { from: 0, to: 3 }, Call { from: 3, to: 4 }]
+
 test "each call that's kept is said to free what linking again without it frees" (
   drawn: List<(FirstFunction, FirstFunction)>,
 ) {
-  // A saving is made of library pieces alone, so no library calls the application here.
-  calls = drawn
-    .map(((from, to)) => Call { from, to })
-    .filter(it => is_application(it.from) or not is_application(it.to))
-  var freed = Map<Text, Int>()
-  for call in calls {
-    if not is_application(call.from) or is_application(call.to) { continue }
-    if not kept_functions(calls).has(call.from) { continue }
-    others = calls.filter(it => it.to != call.to or not is_application(it.from))
-    freed[name_of(call.to)] = flash_used(calls) - flash_used(others)
+  program = Program { calls: plain_calls(drawn) }
+  expect bytes_said_to_be_freed(program) == bytes_really_freed(program)
+}
+
+test "a second link bears out each saving, whatever the link command requests" (
+  drawn: List<(FirstFunction, FirstFunction)>,
+  requests: List<FirstFunction>,
+) {
+  program = Program {
+    calls: plain_calls(drawn) + costly_call,
+    requests: requests.map(it => Int(it)),
   }
 
-  expect bytes_said_to_be_freed(calls) == freed
+  expect bytes_said_to_be_freed(program) == bytes_really_freed(program)
 }
 
 test "what wholly discarded code calls never changes what a call is said to free" (
   drawn: List<Call>,
 ) {
-  // Few drawn programs keep any library, so each gets a call that has two pieces to free.
-  calls = drawn + [Call { from: 0, to: 3 }, Call { from: 3, to: 4 }]
-  kept_pieces = kept_functions(calls).map(piece_of)
-  expect bytes_said_to_be_freed(calls)
-    == bytes_said_to_be_freed(calls.filter(it => kept_pieces.has(piece_of(it.from))))
+  program = Program { calls: drawn + costly_call }
+  kept_pieces = kept_functions(program).map(piece_of)
+  calls = program.calls.filter(it => kept_pieces.has(piece_of(it.from)))
+  expect bytes_said_to_be_freed(program) == bytes_said_to_be_freed(Program { calls })
 }
