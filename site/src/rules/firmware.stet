@@ -68,6 +68,11 @@ pub fn Firmware.total_footprint(self, pieces: [Text]) -> Footprint {
   }
 }
 
+// A request is the shortest chain there can be, and wins a tie, so it's always the piece's pull.
+pub fn Firmware.is_requested(self, piece: Str) -> Bool {
+  @kept.pulls.get(piece) is some(pull) and pull.reference.is_request()
+}
+
 // The chain to show for `piece`. It has a discarded piece in it only if every chain does.
 pub fn Firmware.chain_to(self, piece: Str) -> List<Reference>? {
   claim if result is some(chain) { is_chain_to(piece, chain, @map.references) }

@@ -1,4 +1,5 @@
 // What a map file says, whichever layout it was written in.
+import ./pieces { is_library }
 
 // Addresses and sizes have up to 48 bits, which is more than any control unit has. That keeps them
 // exact as floats, in which the strips are drawn.
@@ -40,6 +41,17 @@ pub data Symbol { name: Text, address: Address, size: Address, piece: Text, line
 // The piece `from` needs `symbol`, which is in the piece `to`. `caller` is the function or the
 // variable that needs it, if the map says.
 pub data Reference { from: Text, to: Text, symbol: Text, caller: Text? = none, line: Int = 0 }
+
+// A request is a reference that the link itself makes, as with -u. This is its `from`, though it
+// isn't a piece.
+pub const link_command = "link command"
+
+pub fn Reference.is_request(self) -> Bool { @from == link_command }
+
+// Whether it's from the application to a library.
+pub fn Reference.is_library_call(self) -> Bool {
+  not @is_request() and not is_library(@from) and is_library(@to)
+}
 
 // `remarks` tell of anything that couldn't be counted. Some maps record only the reference that
 // first pulled each piece in, and not the others that would keep it there. The linker read the

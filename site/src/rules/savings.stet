@@ -26,11 +26,11 @@ pub fn savings_of(firmware: Firmware) -> List<Saving> {
       not discarded.has(piece) and every use in uses { not discarded.has(use.from) }
     }
 
-    if not is_library(link.from) { uses_by_piece.get_or_insert(link.to, []).push(link) }
+    if link.is_library_call() { uses_by_piece.get_or_insert(link.to, []).push(link) }
   }
 
   uses_by_piece.map((piece, uses) => {
-    without = Trace(links.filter(link => link.to != piece or is_library(link.from)))
+    without = Trace(links.filter(link => link.to != piece or not link.is_library_call()))
     leaving = firmware.kept.pulls.keys().filter(other => not without.pulls.has(other))
     prove every other in leaving { not discarded.has(other) }
     Saving { piece, uses, freed: firmware.total_footprint(leaving), leaving }

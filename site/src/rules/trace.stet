@@ -1,12 +1,13 @@
-// Follows the recorded references, to find why each library piece was included.
+// Follows the recorded references, to find why each library piece was included. A chain of them
+// starts outside the libraries: in the application, or at the link command.
 import ./map { Reference }
 import ./pieces { is_library }
 
-// The reference that pulls a library piece in, and how many references lie between the application
-// and that one.
+// The reference that pulls a library piece in, and how many references come before it in its
+// chain.
 pub data Pull { reference: Reference, distance: Int }
 
-// Whether `chain` leads from the application's code to `piece`, by recorded references alone.
+// Whether `chain` leads from outside the libraries to `piece`, by recorded references alone.
 pub spec fn is_chain_to(piece: Str, chain: [Reference], references: [Reference]) -> Bool {
   chain.size > 0
     and not is_library(chain[0].from)
@@ -15,7 +16,7 @@ pub spec fn is_chain_to(piece: Str, chain: [Reference], references: [Reference])
     and every i in 1..chain.size { chain[i - 1].to == chain[i].from }
 }
 
-// Each pull comes from the application, or from a piece that's nearer to it.
+// Each pull starts a chain, or comes from a piece that's nearer to the start.
 spec fn leads_back(pull: Pull, pulls: Map<Text, Pull>, references: [Reference]) -> Bool {
   from = pull.reference.from
   references.has(pull.reference)
@@ -24,7 +25,7 @@ spec fn leads_back(pull: Pull, pulls: Map<Text, Pull>, references: [Reference]) 
       or (pulls.get(from) is some(earlier) and earlier.distance < pull.distance))
 }
 
-// `pulls` has every library piece that the application needs, directly or through others.
+// `pulls` has every library piece that a chain leads to.
 pub type Trace { pub readonly references: List<Reference>, pub readonly pulls: Map<Text, Pull> }
   claim every piece, pull in @pulls {
     is_library(piece) and pull.reference.to == piece and leads_back(pull, @pulls, @references)
@@ -35,13 +36,15 @@ pub type Trace { pub readonly references: List<Reference>, pub readonly pulls: M
     }
   }
 
-// The search is breadth first, so each piece gets one of its shortest chains.
+// The search is breadth first, so each piece gets one of its shortest chains. Requests go first,
+// so that the link command wins a tie.
 pub fn Trace.new(take references: List<Reference>) -> Trace {
   claim result.references == references
 
   outgoing = group_by_source(references)
   var queue = references
     .filter(link => not is_library(link.from))
+    .sorted_by(link => not link.is_request())
     .map(link => Pull { reference: link, distance: 0 })
   var pulls = Map<Text, Pull>(), next = 0
   while next < queue.size {

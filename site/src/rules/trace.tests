@@ -1,3 +1,5 @@
+import ./map { link_command }
+
 type Node = Int where 0 <= it <= 6
 
 fn link(from: Str, to: Str) -> Reference { Reference { from, to, symbol: "f" } }
@@ -36,5 +38,21 @@ test "chains are as short as trying every reference over and over makes them" (
   references = edges.map(((from, to)) => link(name_of(from), name_of(to)))
   for node in 2..7 {
     expect route(references, name_of(node)).map(it => Int(it.size)) == lengths[node]
+  }
+}
+
+test "a chain begins at the link command unless the application has a shorter one" (
+  edges: List<(Node, Node)>,
+  requested: List<Node>,
+) {
+  others = edges.map(((from, to)) => link(name_of(from), name_of(to)))
+  requests = requested.map(node => link(link_command, name_of(node)))
+  for node in 2..7 {
+    piece = name_of(node)
+    by_request = route(others.filter(it => is_library(it.from)) + requests, piece) else continue
+    by_call = Int(route(others, piece)?.size else 99)
+    shown = route(others + requests, piece) else panic("there's a chain")
+    expect shown.size == min(Int(by_request.size), by_call)
+    expect (shown[0] == link_command) == (by_request.size <= by_call)
   }
 }

@@ -23,10 +23,10 @@ pub view CostlyCalls() {
     </p>
   </hgroup>
   if @ranked.is_empty() {
-    if session.build.firmware.recorded.pulls.is_empty() {
-      <p>"This map records no references from the application to a library."</p>
-    } else {
+    if session.build.firmware.map.references.any(link => link.is_library_call()) {
       <p>"Every library call that this map records was discarded."</p>
+    } else {
+      <p>"This map records no references from the application to a library."</p>
     }
   }
   <Caveat/>
@@ -40,7 +40,9 @@ pub view CostlyCalls() {
         </span>
         <small>
           "From {users(saving)} · "
-          if saving.leaving.is_empty() {
+          if session.build.firmware.is_requested(saving.piece) {
+            "the link command asks for it too"
+          } else if saving.leaving.is_empty() {
             "a library needs it too"
           } else {
             {saving.leaving.size.with_noun("piece", "pieces")}

@@ -1,10 +1,13 @@
+import ../rules/map { link_command }
 import ../rules/pieces { short_name }
 import ../selection
 import ../session
 
-// A piece's name, which can be clicked to have the piece explained.
+// A piece's name, which can be clicked to have the piece explained. The link command is only named.
 pub view PieceLink(piece: Str) {
-  if session.build.firmware.map.discarded.has(piece) {
+  if piece == link_command {
+    <b>{link_command}</b>
+  } else if session.build.firmware.map.discarded.has(piece) {
     <Discarded><PieceButton piece={piece}/></Discarded>
   } else {
     <PieceButton piece={piece}/>

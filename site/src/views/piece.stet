@@ -65,7 +65,10 @@ view Chain(links: [Reference]) {
 
   <ol class="chain">
     <li class="origin">
-      <div><PieceLink piece={first.from}/> <small>" in the application"</small></div>
+      <div>
+        <PieceLink piece={first.from}/>
+        if not first.is_request() { <small>" in the application"</small> }
+      </div>
       <Need link={first}/>
     </li>
     for i, link in links key link.to {
@@ -75,6 +78,12 @@ view Chain(links: [Reference]) {
       </li>
     }
   </ol>
+  if first.is_request() {
+    <p>
+      "The option " <code>"-u"</code> ", or " <code>"ENTRY"</code> " or " <code>"EXTERN"</code>
+      " in the linker script, asks for " <code>{first.symbol}</code> "."
+    </p>
+  }
 }
 
 view Need(link: Reference) {

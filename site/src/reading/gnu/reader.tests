@@ -120,3 +120,17 @@ test "a discarded copy of a function doesn't take the users of the one that was 
 test "a plain section's name defines no symbol" {
   expect users_of("text", with_debug + "text  libx.a(crc.o)\n    log.o").is_empty()
 }
+
+fn references_in(entry: Str) -> List<Text> {
+  read_gnu_map("{real}\nArchive member included\n{entry}").references
+    .filter(it => it.to == "l.a(x.o)")
+    .map(it => "{it.from}: {it.symbol}")
+}
+
+test references_in {
+  "l.a(x.o)  (f)"                  => ["link command: f"]
+  "l.a(x.o)\n    (f(int, char))"   => ["link command: f(int, char)"]
+  "l.a(x.o)  (x86)/main.o (f)"     => ["(x86)/main.o: f"]
+  "l.a(x.o)  (--whole-archive)"    => []
+  "l.a(x.o)\n   (--whole-archive)" => []
+}

@@ -1,5 +1,5 @@
 // Reads the two lists of references that GNU ld's map can have.
-import ../../rules/map { Reference }
+import ../../rules/map { Reference, link_command }
 import ./listing { Input, Line, Output }
 
 // Each entry is "libc.a(puts.o) main.o (puts)", and is on two lines if the member's name is long.
@@ -21,15 +21,16 @@ pub fn read_inclusions(lines: [Line]) -> List<Reference> {
   references
 }
 
-// There's no file if the command line asked for the member. A folder may have brackets of its own,
-// as in "Program Files (x86)/".
+// Returns who asked for the member, and by which symbol. There's no file if the link command did. A
+// folder may have brackets of its own, as in "Program Files (x86)/".
 fn split_cause(words: [Str]) -> (Text, Text)? {
+  if words is ["(--whole-archive)"] { return none }
   at = try words.find_where(
     word => word.starts_with("(") and not word.contains(")/") and not word.contains(`)\`)
   )
-  if at == 0 { return none }
+  from: Text = if at == 0 { link_command } else { words[..at].join(" ") }
   bracketed = words[at..].join(" ")
-  (words[..at].join(" "), try (try bracketed.strip_prefix("(")).strip_suffix(")"))
+  (from, try (try bracketed.strip_prefix("(")).strip_suffix(")"))
 }
 
 pub data Definition { symbol: Text, piece: Text }
