@@ -1,6 +1,6 @@
 import test_tabs { css, open_tab }
 import ../helpers {
-  click_piece, debug_kept, forced, no_cref, open_map, small_map, with_debug, without_debug,
+  click_piece, debug_kept, forced, no_cref, open_map, small_map, whole, with_debug, without_debug,
 }
 
 with test_tabs
@@ -126,4 +126,37 @@ test "a map whose only references are requests has no library calls" {
     forced.replace("log.o (fmt)", "(fmt)").replace("main.o (crc)", "(crc)").cut_text("Cross").0
   )
   expect tab.is_visible("This map records no references from the application to a library.")
+}
+
+test "what an unexplained piece needs would stay" {
+  tab = open_map(whole)
+  expect tab.texts(css(".call :is(code, b)")) == ["crc", "267 bytes", "fmt", "109 bytes"]
+  click_piece(tab, "dtoa.o")
+  expect tab.texts(css(".chain .piece-link")) == ["log.o", "fmt.o", "dtoa.o"]
+  expect tab.texts(css(".without p"))[1..] == [
+    "dtoa.o would stay, since other code needs it too.",
+    "That's 683 bytes short of FLASH's overflow.",
+  ]
+
+  click_piece(tab, "hook.o")
+  expect tab.count(css(".no-chain")) == 1 and not tab.screen().contains("link command")
+}
+
+test "an unexplained piece keeps what it needs only if it's charged some bytes" {
+  (size, freed) = each((80, "20 bytes"), (0, "60 bytes"))
+  text = """
+    REGIONS
+    FLASH 0 1K flash
+    SECTIONS
+    .text 0 FLASH
+      0 10 main.o
+      10 20 l.a(a.o)
+      30 40 l.a(b.o)
+      70 {size} l.a(c.o)
+    REFERENCES
+    main.o -> l.a(a.o) a
+    l.a(a.o) -> l.a(b.o) b
+    l.a(c.o) -> l.a(b.o) b
+    """
+  expect open_map(text).texts(css(".call :is(code, b)")) == ["a", freed]
 }
