@@ -1,12 +1,19 @@
 // What the firmware would lose if the application stopped using a library piece.
 import ./firmware { Firmware, Footprint }
-import ./map { Reference }
+import ./map { Reference, link_command }
 import ./pieces { is_library }
-import ./trace { Trace }
+import ./trace { Trace, is_path_to }
 
 // `uses` are the application's own references to `piece`. Without them, nothing would lead to the
 // pieces in `leaving`, which take `freed` between them.
 pub data Saving { key piece: Text, uses: List<Reference>, leaving: List<Text>, freed: Footprint }
+
+// Whether `keeper` is the link command, or a library piece that's left in memory.
+spec fn stays(keeper: Str, leaving: [Text], firmware: Firmware) -> Bool {
+  charged = firmware.footprint(keeper)
+  keeper == link_command
+    or (is_library(keeper) and charged.flash + charged.ram > 0 and not leaving.has(keeper))
+}
 
 // There's a saving for each library piece that the application refers to directly.
 pub fn savings_of(firmware: Firmware) -> List<Saving> {
@@ -16,6 +23,17 @@ pub fn savings_of(firmware: Firmware) -> List<Saving> {
     not discarded.has(saving.piece)
       and (every link in saving.uses { not discarded.has(link.from) })
       and every piece in saving.leaving { not discarded.has(piece) }
+  }
+
+  // No piece is said to go while something that stays needs it, directly or through others.
+  claim every saving in result {
+    every piece in saving.leaving {
+      every path: List<Reference> {
+        if is_path_to(piece, path, firmware.kept.references) {
+          not stays(path[0].from, saving.leaving, firmware)
+        }
+      }
+    }
   }
 
   prove every piece, _ in firmware.kept.pulls { not discarded.has(piece) }

@@ -7,13 +7,16 @@ import ./pieces { is_library }
 // chain.
 pub data Pull { reference: Reference, distance: Int }
 
-// Whether `chain` leads from outside the libraries to `piece`, by recorded references alone.
+// Whether `path` leads through library pieces to `piece`, by recorded references alone.
+pub spec fn is_path_to(piece: Str, path: [Reference], references: [Reference]) -> Bool {
+  path.size > 0
+    and path[path.size - 1].to == piece
+    and (every link in path { references.has(link) and is_library(link.to) })
+    and every i in 1..path.size { path[i - 1].to == path[i].from }
+}
+
 pub spec fn is_chain_to(piece: Str, chain: [Reference], references: [Reference]) -> Bool {
-  chain.size > 0
-    and not is_library(chain[0].from)
-    and chain[chain.size - 1].to == piece
-    and (every link in chain { references.has(link) and is_library(link.to) })
-    and every i in 1..chain.size { chain[i - 1].to == chain[i].from }
+  is_path_to(piece, chain, references) and not is_library(chain[0].from)
 }
 
 // Each pull starts a chain, or comes from a piece that's nearer to the start.

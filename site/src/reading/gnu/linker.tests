@@ -11,8 +11,9 @@ type Function = Int where 0 <= it < 2 * piece_count
 type FirstFunction = Int where 0 <= it < piece_count
 data Call { from: Function, to: Function }
 
-// `requests` are the functions that -u asks for.
-data Program { calls: List<Call>, requests: List<Int> = [] }
+// `requests` are the functions that -u asks for. The script keeps the `hooks`, whose pieces are
+// linked with --whole-archive.
+data Program { calls: List<Call>, requests: List<Int> = [], hooks: List<Int> = [] }
 
 fn piece_of(function: Int) -> Int { function % piece_count }
 
@@ -23,7 +24,7 @@ fn name_of(piece: Int) -> Text {
 }
 
 fn kept_functions(program: Program) -> List<Int> {
-  var kept = Set.of(program.requests + [0])
+  var kept = Set.of(program.requests + program.hooks + [0])
   while program.calls.first_where(it => kept.has(it.from) and not kept.has(it.to)) is some(call) {
     kept.add(call.to)
   }
@@ -36,10 +37,11 @@ fn flash_used(program: Program) -> Int { kept_functions(program).sum(function =>
 fn map_of(program: Program) -> Text {
   calls = program.calls
   var loaded: List<Int> = [0, 1, 2], inclusions = ""
-  for function in program.requests {
+  for function in program.requests + program.hooks {
     if loaded.has(piece_of(function)) { continue }
     loaded.push(piece_of(function))
-    inclusions += "{name_of(piece_of(function))}  (f{function})\n"
+    cause: Text = if program.requests.has(function) { "f{function}" } else { "--whole-archive" }
+    inclusions += "{name_of(piece_of(function))}  ({cause})\n"
   }
 
   while calls.first_where(it => loaded.has(piece_of(it.from)) and not loaded.has(piece_of(it.to)))
@@ -134,6 +136,19 @@ test "a second link bears out each saving, whatever the link command requests" (
     requests: requests.map(it => Int(it)),
   }
 
+  expect bytes_said_to_be_freed(program) == bytes_really_freed(program)
+}
+
+test "a second link bears out each saving, whatever the script keeps that nothing calls" (
+  drawn: List<(FirstFunction, FirstFunction)>,
+  hooks: List<FirstFunction>,
+) {
+  var program = Program { calls: plain_calls(drawn) + costly_call }
+
+  // No map shows that the script also keeps a piece that has a chain.
+  called = kept_functions(program)
+  program.hooks =
+    hooks.map(it => Int(it)).filter(it => not is_application(it) and not called.has(it))
   expect bytes_said_to_be_freed(program) == bytes_really_freed(program)
 }
 
