@@ -1,7 +1,7 @@
 // What in a build deserves a look, with the most serious first.
 import ./rules/firmware { Firmware }
 import ./rules/map { Region, Section }
-import ./rules/pieces { is_library, short_name }
+import ./rules/pieces { short_name }
 import ./rules/runs { Fill, Run }
 import ./rules/usage { Usage }
 import ./wording { address_range, bytes }
@@ -76,7 +76,7 @@ fn missing_values(section: Section, regions: [Region]) -> Finding? {
 
 fn unexplained(firmware: Firmware) -> List<Finding> {
   firmware.pieces.keys()
-    .filter(piece => is_library(piece) and not firmware.kept.pulls.has(piece))
+    .filter(piece => firmware.is_unexplained(piece))
     .filter(piece => not firmware.map.discarded.has(piece))
     .map(piece => Finding {
       severity: :note,

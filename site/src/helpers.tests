@@ -38,7 +38,8 @@ pub const no_cref: Str = embed "reading/gnu/no-cref.map"
 // Linked with `-u _printf_float`, which is in float.o. fmt.o has a weak reference to it.
 pub const forced: Str = embed "reading/gnu/forced.map"
 
-// Linked with --whole-archive. The script keeps hook.o, which nothing refers to, and it needs dtoa.o.
+// Linked with --whole-archive. The script keeps hook.o, which nothing refers to, and it needs
+// dtoa.o.
 pub const whole: Str = embed "reading/gnu/whole.map"
 
 pub fn drop_map(tab: BrowserTab, name: Str, text: Str) {

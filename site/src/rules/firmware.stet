@@ -68,6 +68,11 @@ pub fn Firmware.total_footprint(self, pieces: [Text]) -> Footprint {
   }
 }
 
+// Whether it's a library piece that no chain keeps.
+pub fn Firmware.is_unexplained(self, piece: Str) -> Bool {
+  is_library(piece) and not @kept.pulls.has(piece)
+}
+
 // A request is the shortest chain there can be, and wins a tie, so it's always the piece's pull.
 pub fn Firmware.is_requested(self, piece: Str) -> Bool {
   @kept.pulls.get(piece) is some(pull) and pull.reference.is_request()

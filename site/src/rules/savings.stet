@@ -2,7 +2,7 @@
 import ./firmware { Firmware, Footprint }
 import ./map { Reference, link_command }
 import ./pieces { is_library }
-import ./trace { Trace, is_path_to }
+import ./trace { Trace, is_path_to, no_chain_is_missed }
 
 // `uses` are the application's own references to `piece`. Without them, nothing would lead to the
 // pieces in `leaving`, which take `freed` between them.
@@ -15,6 +15,17 @@ spec fn stays(keeper: Str, leaving: [Text], firmware: Firmware) -> Bool {
     or (is_library(keeper) and charged.flash + charged.ram > 0 and not leaving.has(keeper))
 }
 
+// No piece is said to go while something that stays needs it, directly or through others.
+spec fn nothing_that_stays_needs(leaving: [Text], firmware: Firmware) -> Bool {
+  every piece in leaving {
+    every path: List<Reference> {
+      if is_path_to(piece, path, firmware.kept.references) {
+        not stays(path[0].from, leaving, firmware)
+      }
+    }
+  }
+}
+
 // There's a saving for each library piece that the application refers to directly.
 pub fn savings_of(firmware: Firmware) -> List<Saving> {
   // No discarded piece makes a call, is called, or is among those that would go.
@@ -25,16 +36,7 @@ pub fn savings_of(firmware: Firmware) -> List<Saving> {
       and every piece in saving.leaving { not discarded.has(piece) }
   }
 
-  // No piece is said to go while something that stays needs it, directly or through others.
-  claim every saving in result {
-    every piece in saving.leaving {
-      every path: List<Reference> {
-        if is_path_to(piece, path, firmware.kept.references) {
-          not stays(path[0].from, saving.leaving, firmware)
-        }
-      }
-    }
-  }
+  claim every saving in result { nothing_that_stays_needs(saving.leaving, firmware) }
 
   prove every piece, _ in firmware.kept.pulls { not discarded.has(piece) }
   links = firmware.kept.references.filter(link => is_library(link.to))
@@ -47,10 +49,58 @@ pub fn savings_of(firmware: Firmware) -> List<Saving> {
     if link.is_library_call() { uses_by_piece.get_or_insert(link.to, []).push(link) }
   }
 
+  anchored = links + anchors(firmware)
   uses_by_piece.map((piece, uses) => {
-    without = Trace(links.filter(link => link.to != piece or not link.is_library_call()))
+    without = Trace(anchored.filter(link => link.to != piece or not link.is_library_call()))
     leaving = firmware.kept.pulls.keys().filter(other => not without.pulls.has(other))
     prove every other in leaving { not discarded.has(other) }
+    proof nothing_needed_leaves(firmware, without, leaving)
     Saving { piece, uses, freed: firmware.total_footprint(leaving), leaving }
   })
+}
+
+// A library piece that's charged bytes and has no kept chain is held by something that the map
+// doesn't record. So it stays whichever call is dropped, just as if it were requested. These
+// requests are made up, and are never shown.
+fn anchors(firmware: Firmware) -> List<Reference> {
+  claim every piece: Text {
+    if firmware.is_unexplained(piece) and firmware.footprint(piece) != Footprint {} {
+      any link in result { link.is_request() and link.to == piece }
+    }
+  }
+
+  firmware.pieces.keys()
+    .filter(piece => firmware.is_unexplained(piece) and firmware.footprint(piece) != Footprint {})
+    .map(piece => Reference { from: link_command, to: piece, symbol: "" })
+}
+
+proof fn nothing_needed_leaves(firmware: Firmware, without: Trace, leaving: [Text]) {
+  require every link in firmware.kept.references {
+    if is_library(link.to) and not link.is_library_call() { without.references.has(link) }
+  }
+
+  require every link in anchors(firmware) { without.references.has(link) }
+  require leaving == firmware.kept.pulls.keys().filter(other => not without.pulls.has(other))
+  claim nothing_that_stays_needs(leaving, firmware)
+
+  // Whatever stays has a chain in `without`, so all that it needs has one too.
+  prove every keeper: Text {
+    if stays(keeper, leaving, firmware) and is_library(keeper) { without.pulls.has(keeper) }
+  }
+
+  prove not is_library(link_command)
+  prove every piece in leaving {
+    every path: List<Reference> {
+      if is_path_to(piece, path, firmware.kept.references) {
+        not stays(path[0].from, leaving, firmware)
+      }
+    }
+  } by {
+    if is_path_to(piece, path, firmware.kept.references)
+        and stays(path[0].from, leaving, firmware) {
+      prove every i in 0..path.size { not path[i].is_library_call() }
+      prove is_path_to(piece, path, without.references)
+      no_chain_is_missed(without, piece, path)
+    }
+  }
 }

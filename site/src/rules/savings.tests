@@ -22,3 +22,19 @@ test "a piece that something else still needs isn't counted as saved" {
   expect savings.map(it => (it.piece, Int(it.uses.size), it.leaving.join(" "), it.freed.flash))
     == [("c(print)", 2, "c(print) c(format)", 21), ("c(copy)", 1, "", 0)]
 }
+
+test "an unexplained piece in either memory keeps what it needs, even through an empty piece" {
+  memory = each("flash", "ram")
+  more = """
+    REGIONS
+    OTHER 1K 1K {memory}
+    SECTIONS
+    .hooks 1K OTHER
+      1K 4 c(hook)
+    REFERENCES
+    c(hook) -> c(empty) empty
+    c(empty) -> c(copy) copy
+    """
+  savings = savings_of(Firmware(read_map("{text.replace("main.o -> c(copy)", "#")}\n{more}")))
+  expect savings.map(it => (it.piece, it.freed.flash)) == [("c(print)", 21)]
+}

@@ -109,11 +109,13 @@ pub fn Trace.chain_to(self, piece: Str) -> List<Reference>? {
   chain
 }
 
-// If the references hold any chain to a piece, then `chain_to` finds one.
-pub proof fn no_chain_is_missed(trace: Trace, piece: Str, chain: [Reference]) {
-  require is_chain_to(piece, chain, trace.references)
+// If the references hold any chain to a piece, or a path from a piece that has one, then `chain_to`
+// finds one.
+pub proof fn no_chain_is_missed(trace: Trace, piece: Str, path: [Reference]) {
+  require is_path_to(piece, path, trace.references)
+  require not is_library(path[0].from) or trace.pulls.has(path[0].from)
   claim trace.pulls.has(piece)
 
-  last = chain.size - 1
-  if last > 0 { no_chain_is_missed(trace, chain[last].from, chain[..last]) }
+  last = path.size - 1
+  if last > 0 { no_chain_is_missed(trace, path[last].from, path[..last]) }
 }
