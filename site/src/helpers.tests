@@ -42,6 +42,11 @@ pub const forced: Str = embed "reading/gnu/forced.map"
 // dtoa.o.
 pub const whole: Str = embed "reading/gnu/whole.map"
 
+// A discarded function in crc.o calls dtoa_hex, a discarded function in dtoa.o. In `dead_first`,
+// that call is what pulled dtoa.o in.
+pub const dead_symbol: Str = embed "reading/gnu/dead-symbol.map"
+pub const dead_first: Str = embed "reading/gnu/dead-first.map"
+
 pub fn drop_map(tab: BrowserTab, name: Str, text: Str) {
   tab.add_file(name, "text/plain", text.bytes)
   tab.drop_files(css("h1"), [name])

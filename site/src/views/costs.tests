@@ -1,6 +1,7 @@
 import test_tabs { css, open_tab }
 import ../helpers {
-  click_piece, debug_kept, forced, no_cref, open_map, small_map, whole, with_debug, without_debug,
+  click_piece, dead_first, dead_symbol, debug_kept, forced, no_cref, open_map, small_map, whole,
+  with_debug, without_debug,
 }
 
 with test_tabs
@@ -159,4 +160,19 @@ test "an unexplained piece keeps what it needs only if it's charged some bytes" 
     l.a(c.o) -> l.a(b.o) b
     """
   expect open_map(text).texts(css(".call :is(code, b)")) == ["a", freed]
+}
+
+test "a reference to a discarded symbol keeps nothing" {
+  (text, overflow) = each((dead_symbol, 760), (dead_first, 744))
+  tab = open_map(text)
+  expect tab.texts(css("h1")) == ["FLASH overflows by {overflow} bytes"]
+  expect tab.texts(css(".call :is(code, b, small)"))
+    == ["fmt", "2,127 bytes", "From log.o · 2 pieces", "crc", "267 bytes", "From main.o · 1 piece"]
+  click_piece(tab, "dtoa.o")
+  expect tab.texts(css(".without p"))[1..] == ["That covers FLASH's overflow of {overflow} bytes."]
+}
+
+test "a call to a discarded symbol isn't ranked" {
+  tab = open_map(dead_symbol + "dtoa_hex  libx.a(dtoa.o)\n    main.o")
+  expect tab.texts(css(".call :is(code, b)")) == ["fmt", "2,127 bytes", "crc", "267 bytes"]
 }

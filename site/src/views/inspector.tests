@@ -1,6 +1,7 @@
 import test_tabs { css, open_tab }
 import ../helpers {
-  click_piece, click_strip, drop_map, forced, no_cref, open_map, small_map, with_debug,
+  click_piece, click_strip, dead_first, dead_symbol, drop_map, forced, no_cref, open_map, small_map,
+  with_debug,
 }
 
 with test_tabs
@@ -173,4 +174,20 @@ test "the link command wins a tie with the application" {
   expect tab.texts(css(".chain li > *")) == ["link command", "needs fmt", "fmt.o in libx.a"]
   expect tab.texts(css(".users li > *")) == ["log.o", "needs fmt"]
   expect tab.count(css(".without")) == 0
+}
+
+test "a reference to a discarded symbol is off the chain, and only the symbol is marked" {
+  tab = open_map(each(dead_symbol, dead_first))
+  click_piece(tab, "dtoa.o")
+  expect tab.texts(css(".chain .piece-link")) == ["log.o", "fmt.o", "dtoa.o"]
+  expect tab.texts(css(".users li > *")) == ["crc.o", "needs dtoa_hex discarded"]
+  expect tab.texts(css(".discarded")) == ["dtoa_hex discarded"]
+}
+
+test "a chain has a discarded symbol as a last resort, and then promises no saving" {
+  tab = open_map(dead_first.cut_text("Cross").0)
+  click_piece(tab, "dtoa.o")
+  expect tab.texts(css(".chain .piece-link")) == ["main.o", "crc.o", "dtoa.o"]
+  expect tab.texts(css(".chain .need")) == ["needs crc", "needs dtoa_hex discarded"]
+  expect tab.count(css(".unknown-keeper")) == 1 and tab.count(css(".without")) == 0
 }
