@@ -93,6 +93,13 @@ fn bytes_said_to_be_freed(program: Program) -> Map<Text, Int> {
   Map.of(savings_of(Firmware(read_gnu_map(map_of(program)))), it => (it.piece, it.freed.flash))
 }
 
+fn without_calls_to(piece: Str, program: Program) -> Program {
+  calls = program.calls.filter(
+    it => name_of(piece_of(it.to)) != piece or not is_application(piece_of(it.from))
+  )
+  Program { ..program, calls }
+}
+
 // For each library piece that the application's kept code calls, links again without those calls.
 fn bytes_really_freed(program: Program) -> Map<Text, Int> {
   var freed = Map<Text, Int>()
@@ -100,9 +107,8 @@ fn bytes_really_freed(program: Program) -> Map<Text, Int> {
     piece = piece_of(call.to)
     if not is_application(piece_of(call.from)) or is_application(piece) { continue }
     if not kept_functions(program).has(call.from) { continue }
-    calls =
-      program.calls.filter(it => piece_of(it.to) != piece or not is_application(piece_of(it.from)))
-    freed[name_of(piece)] = flash_used(program) - flash_used(Program { ..program, calls })
+    name = name_of(piece)
+    freed[name] = flash_used(program) - flash_used(without_calls_to(name, program))
   }
 
   freed
@@ -150,6 +156,29 @@ test "a second link bears out each saving, whatever the script keeps that nothin
   program.hooks =
     hooks.map(it => Int(it)).filter(it => not is_application(it) and not called.has(it))
   expect bytes_said_to_be_freed(program) == bytes_really_freed(program)
+}
+
+test "a second link bears out each saving, whichever discarded functions call each other" (
+  drawn: List<(FirstFunction, FirstFunction)>,
+  others: List<Call>,
+) {
+  var program = Program { calls: plain_calls(drawn) + costly_call }
+  kept = kept_functions(program)
+  dead = others.filter(it => not kept.has(it.from) and not kept.has(it.to))
+  program.calls = each(dead + program.calls, program.calls + dead)
+  expect bytes_said_to_be_freed(program) == bytes_really_freed(program)
+}
+
+// A kept piece may have a discarded call to a kept function here, so a saving may be too small.
+test "in any program, each piece that's said to go is gone from the second link" (
+  drawn: List<Call>,
+  requests: List<Function>,
+) {
+  program = Program { calls: drawn + costly_call, requests: requests.map(it => Int(it)) }
+  for saving in savings_of(Firmware(read_gnu_map(map_of(program)))) {
+    left = kept_functions(without_calls_to(saving.piece, program)).map(it => name_of(piece_of(it)))
+    expect not saving.leaving.any(piece => left.has(piece))
+  }
 }
 
 test "what wholly discarded code calls never changes what a call is said to free" (
