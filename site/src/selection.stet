@@ -10,8 +10,8 @@ pub live piece: Text? = if @choice is some(:piece(name)) { name } else { none }
 // The references that lead from the application or the link command to the chosen piece.
 pub live chain = if @piece is some(name) { session.build.firmware.chain_to(name) } else { none }
 
-// What would be saved without the call that the chain begins with. A chain that has a discarded
-// piece in it keeps nothing, and a request isn't a call, so neither has a saving to promise.
+// What would be saved without the call that the chain begins with. A chain that has discarded code
+// in it keeps nothing, and a request isn't a call, so neither has a saving to promise.
 pub live saving = if @piece is some(name)
     and session.build.firmware.kept.pulls.has(name)
     and @chain?.first() is some(first)

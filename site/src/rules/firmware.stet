@@ -32,6 +32,7 @@ pub fn Firmware.new(take map: MapFile) -> Firmware {
   }
 
   claim result.map.references == map.references and result.map.discarded == map.discarded
+  claim result.map.discarded_symbols == map.discarded_symbols
 
   usages = map.regions.map(region => measure(region, map.sections))
   recorded = Trace(map.references)
@@ -78,26 +79,30 @@ pub fn Firmware.is_requested(self, piece: Str) -> Bool {
   @kept.pulls.get(piece) is some(pull) and pull.reference.is_request()
 }
 
-// The chain to show for `piece`. It has a discarded piece in it only if every chain does.
+// The chain to show for `piece`. It has a discarded piece or symbol in it only if every chain does.
 pub fn Firmware.chain_to(self, piece: Str) -> List<Reference>? {
   claim if result is some(chain) { is_chain_to(piece, chain, @map.references) }
 
   if @kept.pulls.has(piece) { @kept.chain_to(piece) } else { @recorded.chain_to(piece) }
 }
 
-spec fn avoids(chain: [Reference], pieces: Set<Text>) -> Bool {
-  every link in chain { not pieces.has(link.from) and not pieces.has(link.to) }
+spec fn avoids_discarded(chain: [Reference], map: MapFile) -> Bool {
+  every link in chain {
+    not map.discarded.has(link.from)
+      and not map.discarded.has(link.to)
+      and not map.discarded_symbols.has((link.to, link.symbol))
+  }
 }
 
-// If the map records any chain to a piece, one is shown, and it blames no discarded piece unless
-// that chain does too.
+// If the map records any chain to a piece, one is shown, and it blames nothing that was discarded
+// unless that chain does too.
 pub proof fn no_needless_blame(firmware: Firmware, piece: Str, chain: [Reference]) {
   require is_chain_to(piece, chain, firmware.map.references)
   claim firmware.chain_to(piece) is not none
-  claim if avoids(chain, firmware.map.discarded) {
-    firmware.chain_to(piece) is some(shown) and avoids(shown, firmware.map.discarded)
+  claim if avoids_discarded(chain, firmware.map) {
+    firmware.chain_to(piece) is some(shown) and avoids_discarded(shown, firmware.map)
   }
 
   no_chain_is_missed(firmware.recorded, piece, chain)
-  if avoids(chain, firmware.map.discarded) { no_chain_is_missed(firmware.kept, piece, chain) }
+  if avoids_discarded(chain, firmware.map) { no_chain_is_missed(firmware.kept, piece, chain) }
 }

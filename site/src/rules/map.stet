@@ -55,18 +55,26 @@ pub fn Reference.is_library_call(self) -> Bool {
 
 // `remarks` tell of anything that couldn't be counted. Some maps record only the reference that
 // first pulled each piece in, and not the others that would keep it there. The linker read the
-// pieces in `discarded`, but put none of their bytes in memory.
+// pieces in `discarded`, but put none of their bytes in memory. Each of `discarded_symbols` is a
+// piece, and a symbol of its own that the linker left out.
 pub data MapFile {
   regions: List<Region> = [],
   sections: List<Section> = [],
   symbols: List<Symbol> = [],
   references: List<Reference> = [],
   discarded: Set<Text> = Set(),
+  discarded_symbols: Set<(Text, Text)> = Set(),
   remarks: List<Text> = [],
   has_only_first_references: Bool = false,
 }
 
-// A reference keeps nothing if the piece at either end of it was discarded.
+pub fn MapFile.is_to_discarded_symbol(self, link: Reference) -> Bool {
+  @discarded_symbols.has((link.to, link.symbol))
+}
+
+// A reference keeps nothing if its symbol was discarded, or the piece at either end of it.
 pub fn MapFile.is_kept(self, link: Reference) -> Bool {
-  not @discarded.has(link.from) and not @discarded.has(link.to)
+  not @discarded.has(link.from)
+    and not @discarded.has(link.to)
+    and not @is_to_discarded_symbol(link)
 }

@@ -36,6 +36,10 @@ pub fn savings_of(firmware: Firmware) -> List<Saving> {
       and every piece in saving.leaving { not discarded.has(piece) }
   }
 
+  claim every saving in result {
+    every link in saving.uses { not firmware.map.is_to_discarded_symbol(link) }
+  }
+
   claim every saving in result { nothing_that_stays_needs(saving.leaving, firmware) }
 
   prove every piece, _ in firmware.kept.pulls { not discarded.has(piece) }
@@ -43,7 +47,7 @@ pub fn savings_of(firmware: Firmware) -> List<Saving> {
   var uses_by_piece = Map<Text, List<Reference>>()
   for link in links {
     invariant every piece, uses in uses_by_piece {
-      not discarded.has(piece) and every use in uses { not discarded.has(use.from) }
+      not discarded.has(piece) and every use in uses { firmware.map.is_kept(use) }
     }
 
     if link.is_library_call() { uses_by_piece.get_or_insert(link.to, []).push(link) }

@@ -93,7 +93,8 @@ test "a discarded piece says so, and neither promises a saving nor is said to be
   ]
 
   expect tab.is_visible("Why the linker read it") and not tab.is_visible("Why it's here")
-  expect tab.texts(css(".chain .discarded")) == ["debug.o discarded", "big.o discarded"]
+  expect tab.texts(css(".chain .discarded"))
+    == ["debug.o discarded", "big discarded", "big.o discarded"]
   tab.click(css(".chain .piece-link", text: "debug.o"))
   expect tab.texts(css("aside :is(h2, p)")) == [
     "debug.o discarded",

@@ -20,7 +20,7 @@ view PieceButton(piece: Str) {
   </button>
 }
 
-// Marks the name of a discarded piece.
+// Marks the name of a discarded piece or symbol.
 pub view Discarded(children: view()) {
   <span class="discarded">children() " " <span class="badge">"discarded"</span></span>
 }

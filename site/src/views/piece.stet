@@ -89,7 +89,12 @@ view Chain(links: [Reference]) {
 view Need(link: Reference) {
   <span class="need">
     if link.caller is some(caller) { <code>{caller}</code> " " }
-    "needs " <code>{link.symbol}</code>
+    "needs "
+    if session.build.firmware.map.is_to_discarded_symbol(link) {
+      <Discarded><code>{link.symbol}</code></Discarded>
+    } else {
+      <code>{link.symbol}</code>
+    }
   </span>
 }
 

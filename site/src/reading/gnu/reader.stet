@@ -40,6 +40,8 @@ pub fn read_gnu_map(text: Str) -> MapFile {
 
   inclusions = read_inclusions(chapters[Int(Chapter.inclusions)])
   definitions = find_definitions(outputs, discarded, inclusions)
+  map.discarded_symbols =
+    Set.of(definitions.filter(it => it.is_discarded).map(it => (it.piece, it.symbol)))
   cross_references = chapters[Int(Chapter.cross_references)]
   map.references =
     without_repeats(inclusions + read_cross_references(cross_references, definitions))

@@ -1,4 +1,4 @@
-import ../../helpers { debug_kept, with_debug, without_debug }
+import ../../helpers { dead_first, debug_kept, with_debug, without_debug }
 import ../../rules/firmware { Firmware }
 
 // GNU ld 2.40 wrote this, and said "region `FLASH' overflowed by 38 bytes". Its
@@ -133,4 +133,26 @@ test references_in {
   "l.a(x.o)  (x86)/main.o (f)"     => ["(x86)/main.o: f"]
   "l.a(x.o)  (--whole-archive)"    => []
   "l.a(x.o)\n   (--whole-archive)" => []
+}
+
+// Whether crc.o's reference to `symbol` in dtoa.o is to a discarded symbol.
+fn is_symbol_discarded(symbol: Str, section: Str, member: Str) -> Bool {
+  entry = " {section} 0x0 0x4 libx.a({member})\nMemory Configuration"
+  map = read_gnu_map(
+    dead_first.replace("(dtoa_hex)", "({symbol})").replace("Memory Configuration", entry)
+  )
+  map.is_to_discarded_symbol(map.references[1])
+}
+
+test is_symbol_discarded {
+  "f", ".text.f", "dtoa.o"                       => true
+  "f", ".rodata.f", "dtoa.o"                     => true
+  "f", ".text.unlikely.f", "dtoa.o"              => true
+  "f.lto_priv.0", ".text.f.lto_priv.0", "dtoa.o" => true
+  "f", ".text.f", "fmt.o"                        => false
+  "f", ".text.printf", "dtoa.o"                  => false
+  "f", ".text.f.cold", "dtoa.o"                  => false
+  "text", ".text", "dtoa.o"                      => false
+  "dtoa", ".text.unlikely.dtoa", "dtoa.o"        => false
+  "main", ".text.main", "dtoa.o"                 => false
 }

@@ -33,7 +33,7 @@ fn split_cause(words: [Str]) -> (Text, Text)? {
   (from, try (try bracketed.strip_prefix("(")).strip_suffix(")"))
 }
 
-pub data Definition { symbol: Text, piece: Text }
+pub data Definition { symbol: Text, piece: Text, is_discarded: Bool = false }
 
 // Which piece defines each symbol, as far as the map shows. The listing leaves out a discarded
 // symbol, but that may have pulled a member in, or have a section named after it.
@@ -52,15 +52,21 @@ pub fn find_definitions(
 
   placed_symbols = Set.of(placed.map(it => it.symbol))
   implied = inclusions.map(link => Definition { symbol: link.symbol, piece: link.to })
-    + discarded.filter_map(named_definition)
+    + discarded.flat_map(discarded_definitions)
   placed + implied.filter(it => not placed_symbols.has(it.symbol))
 }
 
-// -ffunction-sections and -fdata-sections give names such as ".text.puts".
-fn named_definition(input: Input) -> Definition? {
-  (kind, symbol) = input.name.cut_last('.')
-  if kind.is_empty() { return none }
-  Definition { symbol: try symbol, piece: try input.piece }
+// -ffunction-sections and -fdata-sections give names such as ".text.puts". Either half may have
+// dots of its own, as in ".text.unlikely.puts" and ".text.puts.lto_priv.0".
+fn discarded_definitions(input: Input) -> List<Definition> {
+  piece = input.piece else return []
+  var definitions = List<Definition>()
+  for at in 1..input.name.size {
+    if input.name[at] != '.' { continue }
+    definitions.push(Definition { symbol: input.name[at + 1..], piece, is_discarded: true })
+  }
+
+  definitions
 }
 
 // The table that --cref adds has a symbol, the pieces that define it and then those that use it, a
