@@ -47,6 +47,9 @@ pub const whole: Str = embed "reading/gnu/whole.map"
 pub const dead_symbol: Str = embed "reading/gnu/dead-symbol.map"
 pub const dead_first: Str = embed "reading/gnu/dead-first.map"
 
+// `with_debug`, with link-time optimization.
+pub const lto: Str = embed "reading/gnu/lto.map"
+
 pub fn drop_map(tab: BrowserTab, name: Str, text: Str) {
   tab.add_file(name, "text/plain", text.bytes)
   tab.drop_files(css("h1"), [name])

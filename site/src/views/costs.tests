@@ -1,7 +1,7 @@
 import test_tabs { css, open_tab }
 import ../helpers {
-  click_piece, dead_first, dead_symbol, debug_kept, forced, no_cref, open_map, small_map, whole,
-  with_debug, without_debug,
+  click_piece, dead_first, dead_symbol, debug_kept, forced, lto, no_cref, open_map, small_map,
+  whole, with_debug, without_debug,
 }
 
 with test_tabs
@@ -175,4 +175,15 @@ test "a reference to a discarded symbol keeps nothing" {
 test "a call to a discarded symbol isn't ranked" {
   tab = open_map(dead_symbol + "dtoa_hex  libx.a(dtoa.o)\n    main.o")
   expect tab.texts(css(".call :is(code, b)")) == ["fmt", "2,127 bytes", "crc", "267 bytes"]
+}
+
+test "link-time optimization hides no caller" {
+  expect open_map(lto).texts(css(".call :is(code, b, small)")) == [
+    "fmt",
+    "2,139 bytes",
+    "From debug.o, fw.ltrans0.ltrans.o and log.o · 2 pieces",
+    "crc",
+    "267 bytes",
+    "From main.o and fw.ltrans0.ltrans.o · 1 piece",
+  ]
 }

@@ -1,7 +1,7 @@
 import test_tabs { css, open_tab }
 import ../helpers {
-  click_piece, click_strip, dead_first, dead_symbol, drop_map, forced, no_cref, open_map, small_map,
-  with_debug,
+  click_piece, click_strip, dead_first, dead_symbol, drop_map, forced, lto, no_cref, open_map,
+  small_map, with_debug,
 }
 
 with test_tabs
@@ -191,4 +191,12 @@ test "a chain has a discarded symbol as a last resort, and then promises no savi
   expect tab.texts(css(".chain .piece-link")) == ["main.o", "crc.o", "dtoa.o"]
   expect tab.texts(css(".chain .need")) == ["needs crc", "needs dtoa_hex discarded"]
   expect tab.count(css(".unknown-keeper")) == 1 and tab.count(css(".without")) == 0
+}
+
+test "the plugin's mark is part of no name, whichever piece is clicked" {
+  tab = open_map(lto)
+  for piece in ["fmt.o", "dtoa.o", "crc.o", "big.o", "fw.ltrans0.ltrans.o", "linker script"] {
+    click_piece(tab, piece)
+    expect not tab.screen().contains("plugin") and tab.count(css("[title*=plugin]")) == 0
+  }
 }
