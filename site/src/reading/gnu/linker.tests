@@ -189,3 +189,41 @@ test "what wholly discarded code calls never changes what a call is said to free
   calls = program.calls.filter(it => kept_pieces.has(piece_of(it.from)))
   expect bytes_said_to_be_freed(program) == bytes_said_to_be_freed(Program { calls })
 }
+
+// A piece that's optimized at link time is known by a stand-in, which has a mark after its name.
+// Its sections are in a temporary file, and any of the stand-in's own are discarded.
+fn optimized(text: Str, piece: Str) -> Text {
+  stand_in = "{piece} (symbol from plugin)"
+  text.lines()
+    .map(
+      line => line.replace(
+        " {piece}",
+        if line.contains("0x") { " ltrans.o" } else { " {stand_in}" },
+      )
+    )
+    .join("\n")
+    .replace("Memory Configuration", " .text 0x0 0x0 {stand_in}\nMemory Configuration")
+}
+
+test "each kept call names its caller, whichever pieces are optimized at link time" (
+  drawn: List<Call>,
+  pieces: List<FirstFunction>,
+) {
+  program = Program { calls: drawn + costly_call }
+  var text = map_of(program)
+  for piece in Set.of(pieces) {
+    if is_application(piece) { text = optimized(text, name_of(piece)) }
+  }
+
+  firmware = Firmware(read_gnu_map(text))
+  names = firmware.map.references.map(link => link.from) + firmware.map.discarded.keys()
+  expect not names.any(name => name.contains("plugin"))
+  uses = savings_of(firmware).flat_map(saving => saving.uses)
+  for call in program.calls {
+    if not is_application(piece_of(call.from)) or is_application(piece_of(call.to)) { continue }
+    if not kept_functions(program).has(call.from) { continue }
+    expect uses.any(
+      link => link.from == name_of(piece_of(call.from)) and link.symbol == "f{call.to}"
+    )
+  }
+}
