@@ -17,6 +17,9 @@ table Chapter      | heading: Str {
   cross_references | "Cross Reference Table"
 }
 
+// With link-time optimization, ld knows a piece by a stand-in, and writes this after its name.
+const plugin_mark = " (symbol from plugin)"
+
 pub fn is_gnu_map(text: Str) -> Bool {
   text.lines().any(line => line.starts_with(Chapter.regions.heading))
 }
@@ -56,7 +59,9 @@ fn split_chapters(text: Str) -> List<List<Line>> {
     if Chapter.all.first_where(it => line.starts_with(it.heading)) is some(next) {
       current = next
     } else if current is some(chapter) and not line.is_blank() {
-      chapters[Int(chapter)].push(Line { number: i + 1, text: line })
+      // A stand-in's sections are dropped whether or not the piece's code is kept.
+      if chapter is :discarded and line.contains(plugin_mark) { continue }
+      chapters[Int(chapter)].push(Line { number: i + 1, text: line.replace(plugin_mark, "") })
     }
   }
 

@@ -6,10 +6,9 @@ import ./listing { Input, Line, Output }
 pub fn read_inclusions(lines: [Line]) -> List<Reference> {
   var references = List<Reference>(), member = ""
   for line in lines {
-    text = line.text.replace(" (symbol from plugin)", "")
-    words = text.words().list()
+    words = line.text.words().list()
     var start = 0
-    if not text.starts_with(" ") {
+    if not line.text.starts_with(" ") {
       start = (words.find_where(word => word.ends_with(")")) else continue) + 1
       member = words[..start].join(" ")
     }
