@@ -36,6 +36,7 @@ pub fn savings_of(firmware: Firmware) -> List<Saving> {
       and every piece in saving.leaving { not discarded.has(piece) }
   }
 
+  // Nor is a discarded symbol called.
   claim every saving in result {
     every link in saving.uses { not firmware.map.is_to_discarded_symbol(link) }
   }
@@ -78,6 +79,7 @@ fn anchors(firmware: Firmware) -> List<Reference> {
     .map(piece => Reference { from: link_command, to: piece, symbol: "" })
 }
 
+// Whichever of the application's calls `without` leaves out, it loses nothing that's still needed.
 proof fn nothing_needed_leaves(firmware: Firmware, without: Trace, leaving: [Text]) {
   require every link in firmware.kept.references {
     if is_library(link.to) and not link.is_library_call() { without.references.has(link) }
@@ -92,7 +94,6 @@ proof fn nothing_needed_leaves(firmware: Firmware, without: Trace, leaving: [Tex
     if stays(keeper, leaving, firmware) and is_library(keeper) { without.pulls.has(keeper) }
   }
 
-  prove not is_library(link_command)
   prove every piece in leaving {
     every path: List<Reference> {
       if is_path_to(piece, path, firmware.kept.references) {
@@ -102,8 +103,6 @@ proof fn nothing_needed_leaves(firmware: Firmware, without: Trace, leaving: [Tex
   } by {
     if is_path_to(piece, path, firmware.kept.references)
         and stays(path[0].from, leaving, firmware) {
-      prove every i in 0..path.size { not path[i].is_library_call() }
-      prove is_path_to(piece, path, without.references)
       no_chain_is_missed(without, piece, path)
     }
   }

@@ -100,7 +100,6 @@ pub fn Trace.chain_to(self, piece: Str) -> List<Reference>? {
     decreases pull.distance
     invariant leads_back(pull, @pulls, @references)
     invariant chain.size > 0 and chain[0] == pull.reference and chain[chain.size - 1].to == piece
-    invariant every link in chain { @references.has(link) and is_library(link.to) }
 
     pull = @pulls.get(pull.reference.from) else panic("every pull leads back")
     chain.insert(0, pull.reference)
