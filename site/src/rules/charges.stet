@@ -19,6 +19,6 @@ pub fn charges(usage: Usage) -> Map<Text, Int> {
   charged
 }
 
-spec fn bytes_owned(runs: [Run], piece: Text) -> Int {
+pub spec fn bytes_owned(runs: [Run], piece: Text) -> Int {
   runs.sum(run => if run.owner?.piece == piece { run.end - run.start } else { 0 })
 }

@@ -1,6 +1,6 @@
 // One build of a firmware: its map, and what's worked out from that.
 import ./blocks { blocks_in }
-import ./charges { charges }
+import ./charges { bytes_owned, charges }
 import ./map { MapFile, Memory, Reference }
 import ./pieces { is_library }
 import ./trace { Trace, is_chain_to, no_chain_is_missed }
@@ -13,6 +13,34 @@ pub fn Footprint.of(self, memory: Memory) -> edit Int {
   if memory is :flash { @flash } else { @ram }
 }
 
+// What's shown for one piece, and for all of them. A piece that isn't listed takes nothing.
+pub spec fn taken_by(piece: Text, pieces: Map<Text, Footprint>, memory: Memory) -> Int {
+  footprint = pieces.get(piece) else return 0
+  if memory is :flash { footprint.flash } else { footprint.ram }
+}
+
+pub spec fn taken_by_all(pieces: Map<Text, Footprint>, memory: Memory) -> Int {
+  pieces.values().sum(it => if memory is :flash { it.flash } else { it.ram })
+}
+
+// The used bytes of all the regions of one kind, and those of them that are charged to one piece.
+pub spec fn used_in(usages: [Usage], memory: Memory) -> Int {
+  usages.sum(it => if it.region.memory == memory { it.used } else { 0 })
+}
+
+spec fn owned_by(piece: Text, usages: [Usage], memory: Memory) -> Int {
+  usages.sum(it => if it.region.memory == memory { bytes_owned(it.runs, piece) } else { 0 })
+}
+
+// In each memory, the pieces add up to the regions' used bytes, and each has just its own.
+spec fn account_for(pieces: Map<Text, Footprint>, usages: [Usage]) -> Bool {
+  every memory: Memory {
+    taken_by_all(pieces, memory) == used_in(usages, memory) and every piece: Text {
+      taken_by(piece, pieces, memory) == owned_by(piece, usages, memory)
+    }
+  }
+}
+
 // `recorded` follows every reference in the map, and `kept` only those that can keep a piece.
 pub type Firmware {
   pub readonly map: MapFile,
@@ -21,6 +49,7 @@ pub type Firmware {
   pub readonly recorded: Trace,
   pub readonly kept: Trace,
 }
+  claim account_for(@pieces, @usages)
   claim @recorded.references == @map.references
   claim @kept.references == @map.references.filter(link => @map.is_kept(link))
 
@@ -42,25 +71,70 @@ pub fn Firmware.new(take map: MapFile) -> Firmware {
 
 // A piece is listed even if it's charged nothing, since it may still be a link in a chain.
 fn footprints(usages: [Usage], map: MapFile) -> Map<Text, Footprint> {
+  claim account_for(result, usages)
+
   var pieces = Map<Text, Footprint>()
-  for usage in usages {
+  for at, usage in usages {
+    invariant account_for(pieces, usages[..at])
+
     for piece in usage.blocks.filter_map(block => block.piece) {
+      invariant account_for(pieces, usages[..at])
+
       _ = pieces.get_or_insert(piece, Footprint {})
     }
 
-    for piece, bytes in charges(usage) {
-      pieces.get_or_insert(piece, Footprint {}).of(usage.region.memory) += bytes
-    }
+    add_charges(edit pieces, charges(usage), usage.region.memory)
   }
 
   for link in map.references {
+    invariant account_for(pieces, usages)
+
     if is_library(link.to) { _ = pieces.get_or_insert(link.to, Footprint {}) }
   }
 
   pieces
 }
 
-pub fn Firmware.footprint(self, piece: Str) -> Footprint { @pieces.get(piece) else Footprint {} }
+fn add_charges(edit pieces: Map<Text, Footprint>, charged: Map<Text, Int>, memory: Memory) {
+  claim every kind: Memory {
+    taken_by_all(pieces, kind) - taken_by_all(old pieces, kind)
+      == if kind == memory { charged.values().sum() } else { 0 }
+  }
+
+  claim every kind: Memory {
+    every piece: Text {
+      taken_by(piece, pieces, kind) - taken_by(piece, old pieces, kind)
+        == if kind == memory { charged.get(piece) else 0 } else { 0 }
+    }
+  }
+
+  for piece, bytes in charged {
+    invariant every kind: Memory {
+      taken_by_all(pieces, kind) - taken_by_all(old pieces, kind)
+        == if kind == memory {
+          charged.values().sum() - _rest.entry_list().sum(it => it.value)
+        } else {
+          0
+        }
+    }
+
+    invariant every kind: Memory {
+      every name: Text {
+        taken_by(name, pieces, kind) - taken_by(name, old pieces, kind)
+          == if kind == memory and not _rest.has(name) { charged.get(name) else 0 } else { 0 }
+      }
+    }
+
+    pieces.get_or_insert(piece, Footprint {}).of(memory) += bytes
+  }
+}
+
+pub fn Firmware.footprint(self, piece: Str) -> Footprint {
+  claim result.flash == owned_by(piece, @usages, :flash)
+  claim result.ram == owned_by(piece, @usages, :ram)
+
+  @pieces.get(piece) else Footprint {}
+}
 
 pub fn Firmware.total_footprint(self, pieces: [Text]) -> Footprint {
   Footprint {
