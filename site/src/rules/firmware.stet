@@ -3,7 +3,7 @@ import ./blocks { blocks_in }
 import ./charges { bytes_owned, charges }
 import ./map { MapFile, Memory, Reference }
 import ./pieces { is_library }
-import ./trace { Trace, is_chain_to, no_chain_is_missed }
+import ./trace { Trace, is_chain_to, is_no_worse, no_chain_is_better, no_chain_is_missed }
 import ./usage { Usage, measure }
 
 // Bytes of flash and of working memory, over all the regions of each kind.
@@ -150,6 +150,10 @@ pub fn Firmware.is_unexplained(self, piece: Str) -> Bool {
 
 // A request is the shortest chain there can be, and wins a tie, so it's always the piece's pull.
 pub fn Firmware.is_requested(self, piece: Str) -> Bool {
+  claim result
+    == (is_library(piece)
+      and any link in @kept.references { link.is_request() and link.to == piece })
+
   @kept.pulls.get(piece) is some(pull) and pull.reference.is_request()
 }
 
@@ -179,4 +183,16 @@ pub proof fn no_needless_blame(firmware: Firmware, piece: Str, chain: [Reference
 
   no_chain_is_missed(firmware.recorded, piece, chain)
   if avoids_discarded(chain, firmware.map) { no_chain_is_missed(firmware.kept, piece, chain) }
+}
+
+// The chain that's shown is a shortest one, and the link command wins a tie. Only a chain that has
+// discarded code in it can be better, and then the one that's shown has none.
+pub proof fn shown_chain_is_best(firmware: Firmware, piece: Str, chain: [Reference]) {
+  require is_chain_to(piece, chain, firmware.map.references)
+  claim firmware.chain_to(piece) is some(shown)
+    and (is_no_worse(shown, chain)
+      or (avoids_discarded(shown, firmware.map) and not avoids_discarded(chain, firmware.map)))
+
+  no_chain_is_better(firmware.recorded, piece, chain)
+  if avoids_discarded(chain, firmware.map) { no_chain_is_better(firmware.kept, piece, chain) }
 }

@@ -4,8 +4,8 @@ import ./map { Reference }
 import ./pieces { is_library }
 
 // The reference that pulls a library piece in, and how many references come before it in its
-// chain.
-pub data Pull { reference: Reference, distance: Int }
+// chain. Only the proofs need to know whether that chain begins with a request.
+pub data Pull { reference: Reference, distance: Int, begins_with_request: Bool }
 
 // Whether `path` leads through library pieces to `piece`, by recorded references alone.
 pub spec fn is_path_to(piece: Str, path: [Reference], references: [Reference]) -> Bool {
@@ -19,13 +19,30 @@ pub spec fn is_chain_to(piece: Str, chain: [Reference], references: [Reference])
   is_path_to(piece, chain, references) and not is_library(chain[0].from)
 }
 
-// Each pull starts a chain, or comes from a piece that's nearer to the start.
+// Whether `chain` is as short as `other`, and doesn't lose a tie to the link command.
+pub spec fn is_no_worse(chain: [Reference], other: [Reference]) -> Bool {
+  chain.size < other.size
+    or (chain.size == other.size
+      and if other.size > 0 and other[0].is_request() { chain[0].is_request() })
+}
+
+// The same order for pulls, as a number. The lowest is the best.
+spec fn Pull.rank(self) -> Int {
+  2 * @distance + (if @begins_with_request { 0 } else { 1 })
+}
+
+// Each pull starts a chain, or adds one reference to the chain of the piece that it comes from.
 spec fn leads_back(pull: Pull, pulls: Map<Text, Pull>, references: [Reference]) -> Bool {
   from = pull.reference.from
   references.has(pull.reference)
     and pull.distance >= 0
-    and (not is_library(from)
-      or (pulls.get(from) is some(earlier) and earlier.distance < pull.distance))
+    and if is_library(from) {
+      pulls.get(from) is some(earlier)
+        and pull.distance == earlier.distance + 1
+        and pull.begins_with_request == earlier.begins_with_request
+    } else {
+      pull.distance == 0 and pull.begins_with_request == pull.reference.is_request()
+    }
 }
 
 // `pulls` has every library piece that a chain leads to.
@@ -38,6 +55,17 @@ pub type Trace { pub readonly references: List<Reference>, pub readonly pulls: M
       @pulls.has(link.to)
     }
   }
+  claim every link in @references { is_no_shortcut(link, @pulls) }
+
+// Whether the pull of the piece that `link` leads to is as good as `link` itself would be.
+spec fn is_no_shortcut(link: Reference, pulls: Map<Text, Pull>) -> Bool {
+  pull = pulls.get(link.to) else return true
+  if not is_library(link.from) {
+    return pull.rank() <= (if link.is_request() { 0 } else { 1 })
+  }
+
+  if pulls.get(link.from) is some(earlier) { pull.rank() <= earlier.rank() + 2 } else { true }
+}
 
 // The search is breadth first, so each piece gets one of its shortest chains. Requests go first,
 // so that the link command wins a tie.
@@ -48,14 +76,17 @@ pub fn Trace.new(take references: List<Reference>) -> Trace {
   var queue = references
     .filter(link => not is_library(link.from))
     .sorted_by(link => not link.is_request())
-    .map(link => Pull { reference: link, distance: 0 })
+    .map(link => Pull { reference: link, distance: 0, begins_with_request: link.is_request() })
   var pulls = Map<Text, Pull>(), next = 0
+  spec var reached = 0
   while next < queue.size {
     invariant every pull in queue { leads_back(pull, pulls, references) }
 
     // Each reference that can be followed is in the queue, so none is left when that runs out.
     invariant every i in 0..next {
-      if is_library(queue[i].reference.to) { pulls.has(queue[i].reference.to) }
+      if is_library(queue[i].reference.to) {
+        pulls.get(queue[i].reference.to) is some(best) and best.rank() <= queue[i].rank()
+      }
     }
 
     invariant every link in references {
@@ -64,13 +95,26 @@ pub fn Trace.new(take references: List<Reference>) -> Trace {
       }
     }
 
+    // The queue is in order of rank, so the first pull to reach a piece is its best.
+    invariant every j in next..queue.size {
+      every i in next..j { queue[i].rank() <= queue[j].rank() }
+    }
+
+    invariant every i in next..queue.size { reached <= queue[i].rank() <= reached + 2 }
+    invariant every _, done in pulls { done.rank() <= reached }
+
     pull = copy queue[next]
+    spec reached = pull.rank()
     piece = pull.reference.to
     next += 1
     if not is_library(piece) or pulls.has(piece) { continue }
     pulls[piece] = pull
     if outgoing.get(piece) is some(links) {
-      queue += links.map(link => Pull { reference: link, distance: pull.distance + 1 })
+      queue += links.map(link => Pull {
+        reference: link,
+        distance: pull.distance + 1,
+        begins_with_request: pull.begins_with_request,
+      })
     }
   }
 
@@ -92,6 +136,10 @@ fn group_by_source(references: [Reference]) -> Map<Text, List<Reference>> {
 pub fn Trace.chain_to(self, piece: Str) -> List<Reference>? {
   claim if result is some(chain) { is_chain_to(piece, chain, @references) }
   claim (result is none) == not @pulls.has(piece)
+  claim if result is some(chain) and @pulls.get(piece) is some(last) {
+    chain.size == last.distance + 1 and chain[0].is_request() == last.begins_with_request
+  }
+
   claim terminates
 
   var pull = copy (try @pulls.get(piece))
@@ -100,6 +148,8 @@ pub fn Trace.chain_to(self, piece: Str) -> List<Reference>? {
     decreases pull.distance
     invariant leads_back(pull, @pulls, @references)
     invariant chain.size > 0 and chain[0] == pull.reference and chain[chain.size - 1].to == piece
+    invariant chain.size + pull.distance == @pulls[piece].distance + 1
+    invariant pull.begins_with_request == @pulls[piece].begins_with_request
 
     pull = @pulls.get(pull.reference.from) else panic("every pull leads back")
     chain.insert(0, pull.reference)
@@ -117,4 +167,21 @@ pub proof fn no_chain_is_missed(trace: Trace, piece: Str, path: [Reference]) {
 
   last = path.size - 1
   if last > 0 { no_chain_is_missed(trace, path[last].from, path[..last]) }
+}
+
+// No chain to a piece is better than the one that `chain_to` finds.
+pub proof fn no_chain_is_better(trace: Trace, piece: Str, chain: [Reference]) {
+  require is_chain_to(piece, chain, trace.references)
+  claim trace.chain_to(piece) is some(found) and is_no_worse(found, chain)
+
+  no_chain_outranks(trace, piece, chain)
+}
+
+proof fn no_chain_outranks(trace: Trace, piece: Str, chain: [Reference]) {
+  require is_chain_to(piece, chain, trace.references)
+  claim trace.pulls.get(piece) is some(pull)
+    and pull.rank() <= 2 * (chain.size - 1) + (if chain[0].is_request() { 0 } else { 1 })
+
+  last = chain.size - 1
+  if last > 0 { no_chain_outranks(trace, chain[last].from, chain[..last]) }
 }
