@@ -15,12 +15,25 @@ spec fn stays(keeper: Str, leaving: [Text], firmware: Firmware) -> Bool {
     or (is_library(keeper) and charged.flash + charged.ram > 0 and not leaving.has(keeper))
 }
 
+// Whether `link` is one of the application's calls to the library piece `called`.
+spec fn is_call_to(called: Str, link: Reference) -> Bool {
+  link.to == called
+    and is_library(called)
+    and not is_library(link.from)
+    and link.from != link_command
+}
+
+// Whether `link` is still there once the calls to `called` and the pieces in `leaving` have gone.
+spec fn survives(link: Reference, called: Str, leaving: [Text], firmware: Firmware) -> Bool {
+  stays(link.from, leaving, firmware) or (not is_library(link.from) and link.to != called)
+}
+
 // No piece is said to go while something that stays needs it, directly or through others.
-spec fn nothing_that_stays_needs(leaving: [Text], firmware: Firmware) -> Bool {
+spec fn nothing_that_stays_needs(called: Str, leaving: [Text], firmware: Firmware) -> Bool {
   every piece in leaving {
     every path: List<Reference> {
       if is_path_to(piece, path, firmware.kept.references) {
-        not stays(path[0].from, leaving, firmware)
+        not survives(path[0], called, leaving, firmware)
       }
     }
   }
@@ -41,7 +54,9 @@ pub fn savings_of(firmware: Firmware) -> List<Saving> {
     every link in saving.uses { not firmware.map.is_to_discarded_symbol(link) }
   }
 
-  claim every saving in result { nothing_that_stays_needs(saving.leaving, firmware) }
+  claim every saving in result {
+    nothing_that_stays_needs(saving.piece, saving.leaving, firmware)
+  }
 
   prove every piece, _ in firmware.kept.pulls { not discarded.has(piece) }
   links = firmware.kept.references.filter(link => is_library(link.to))
@@ -59,7 +74,7 @@ pub fn savings_of(firmware: Firmware) -> List<Saving> {
     without = Trace(anchored.filter(link => link.to != piece or not link.is_library_call()))
     leaving = firmware.kept.pulls.keys().filter(other => not without.pulls.has(other))
     prove every other in leaving { not discarded.has(other) }
-    proof nothing_needed_leaves(firmware, without, leaving)
+    proof nothing_needed_leaves(firmware, piece, without, leaving)
     Saving { piece, uses, freed: firmware.total_footprint(leaving), leaving }
   })
 }
@@ -79,15 +94,15 @@ fn anchors(firmware: Firmware) -> List<Reference> {
     .map(piece => Reference { from: link_command, to: piece, symbol: "" })
 }
 
-// Whichever of the application's calls `without` leaves out, it loses nothing that's still needed.
-proof fn nothing_needed_leaves(firmware: Firmware, without: Trace, leaving: [Text]) {
+// If `without` leaves out only the calls to `called`, it loses nothing that's still needed.
+proof fn nothing_needed_leaves(firmware: Firmware, called: Str, without: Trace, leaving: [Text]) {
   require every link in firmware.kept.references {
-    if is_library(link.to) and not link.is_library_call() { without.references.has(link) }
+    if is_library(link.to) and not is_call_to(called, link) { without.references.has(link) }
   }
 
   require every link in anchors(firmware) { without.references.has(link) }
   require leaving == firmware.kept.pulls.keys().filter(other => not without.pulls.has(other))
-  claim nothing_that_stays_needs(leaving, firmware)
+  claim nothing_that_stays_needs(called, leaving, firmware)
 
   // Whatever stays has a chain in `without`, so all that it needs has one too.
   prove every keeper: Text {
@@ -97,12 +112,12 @@ proof fn nothing_needed_leaves(firmware: Firmware, without: Trace, leaving: [Tex
   prove every piece in leaving {
     every path: List<Reference> {
       if is_path_to(piece, path, firmware.kept.references) {
-        not stays(path[0].from, leaving, firmware)
+        not survives(path[0], called, leaving, firmware)
       }
     }
   } by {
     if is_path_to(piece, path, firmware.kept.references)
-        and stays(path[0].from, leaving, firmware) {
+        and survives(path[0], called, leaving, firmware) {
       no_chain_is_missed(without, piece, path)
     }
   }
