@@ -23,6 +23,10 @@ spec fn is_call_to(called: Str, link: Reference) -> Bool {
     and link.from != link_command
 }
 
+spec fn are_the_calls_to(called: Str, uses: [Reference], references: [Reference]) -> Bool {
+  uses.size > 0 and uses == references.filter(link => is_call_to(called, link))
+}
+
 // Whether `link` is still there once the calls to `called` and the pieces in `leaving` have gone.
 spec fn survives(link: Reference, called: Str, leaving: [Text], firmware: Firmware) -> Bool {
   stays(link.from, leaving, firmware) or (not is_library(link.from) and link.to != called)
@@ -58,25 +62,93 @@ pub fn savings_of(firmware: Firmware) -> List<Saving> {
     nothing_that_stays_needs(saving.piece, saving.leaving, firmware)
   }
 
-  prove every piece, _ in firmware.kept.pulls { not discarded.has(piece) }
-  links = firmware.kept.references.filter(link => is_library(link.to))
-  var uses_by_piece = Map<Text, List<Reference>>()
-  for link in links {
-    invariant every piece, uses in uses_by_piece {
-      not discarded.has(piece) and every use in uses { firmware.map.is_kept(use) }
+  // Every call that's kept has a saving, and just one, which lists all the calls to its piece.
+  claim every link in firmware.kept.references {
+    if is_call_to(link.to, link) {
+      any saving in result { saving.piece == link.to }
     }
-
-    if link.is_library_call() { uses_by_piece.get_or_insert(link.to, []).push(link) }
   }
 
-  anchored = links + anchors(firmware)
-  uses_by_piece.map((piece, uses) => {
-    without = Trace(anchored.filter(link => link.to != piece or not link.is_library_call()))
-    leaving = firmware.kept.pulls.keys().filter(other => not without.pulls.has(other))
-    prove every other in leaving { not discarded.has(other) }
-    proof nothing_needed_leaves(firmware, piece, without, leaving)
-    Saving { piece, uses, freed: firmware.total_footprint(leaving), leaving }
-  })
+  claim result.all_distinct(saving => saving.piece)
+  claim every saving in result {
+    are_the_calls_to(saving.piece, saving.uses, firmware.kept.references)
+  }
+
+  anchored = firmware.kept.references.filter(link => is_library(link.to)) + anchors(firmware)
+  calls = calls_by_piece(firmware.kept.references)
+  var savings = List<Saving>()
+  for piece, uses in calls {
+    invariant savings.all_distinct(saving => saving.piece)
+    invariant every saving in savings {
+      not _rest.has(saving.piece) and is_true_of(saving, firmware)
+    }
+
+    invariant every called, _ in calls {
+      _rest.has(called) or any saving in savings { saving.piece == called }
+    }
+
+    leaving = leaving_without(piece, anchored, firmware)
+    savings.push(Saving { piece, uses, freed: firmware.total_footprint(leaving), leaving })
+  }
+
+  prove every saving in savings { names_nothing_discarded(saving, firmware) } by {
+    kept_code_is_not_discarded(saving, firmware)
+  }
+
+  savings
+}
+
+spec fn is_true_of(saving: Saving, firmware: Firmware) -> Bool {
+  are_the_calls_to(saving.piece, saving.uses, firmware.kept.references)
+    and nothing_that_stays_needs(saving.piece, saving.leaving, firmware)
+    and every piece in saving.leaving { firmware.kept.pulls.has(piece) }
+}
+
+spec fn names_nothing_discarded(saving: Saving, firmware: Firmware) -> Bool {
+  not firmware.map.discarded.has(saving.piece)
+    and (every link in saving.uses { firmware.map.is_kept(link) })
+    and every piece in saving.leaving { not firmware.map.discarded.has(piece) }
+}
+
+proof fn kept_code_is_not_discarded(saving: Saving, firmware: Firmware) {
+  require is_true_of(saving, firmware)
+  claim names_nothing_discarded(saving, firmware)
+
+  prove saving.uses[0].to == saving.piece and firmware.map.is_kept(saving.uses[0])
+}
+
+// The pieces that nothing would lead to without the application's calls to `called`.
+fn leaving_without(called: Str, anchored: [Reference], firmware: Firmware) -> List<Text> {
+  proved require anchored
+    == firmware.kept.references.filter(link => is_library(link.to)) + anchors(firmware)
+  claim every piece in result { firmware.kept.pulls.has(piece) }
+  claim nothing_that_stays_needs(called, result, firmware)
+
+  without = Trace(anchored.filter(link => link.to != called or not link.is_library_call()))
+  leaving = firmware.kept.pulls.keys().filter(other => not without.pulls.has(other))
+  proof nothing_needed_leaves(firmware, called, without, leaving)
+  leaving
+}
+
+fn calls_by_piece(references: [Reference]) -> Map<Text, List<Reference>> {
+  claim every link in references {
+    if is_call_to(link.to, link) { result.has(link.to) }
+  }
+
+  claim every piece, uses in result { are_the_calls_to(piece, uses, references) }
+
+  var calls = Map<Text, List<Reference>>()
+  for at, link in references {
+    invariant every piece: Text {
+      (calls.get(piece) else []) == references[..at].filter(it => is_call_to(piece, it))
+    }
+
+    invariant every _, uses in calls { uses.size > 0 }
+
+    if link.is_library_call() { calls.get_or_insert(link.to, []).push(link) }
+  }
+
+  calls
 }
 
 // A library piece that's charged bytes and has no kept chain is held by something that the map
