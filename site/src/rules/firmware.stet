@@ -160,6 +160,7 @@ pub fn Firmware.is_requested(self, piece: Str) -> Bool {
 // The chain to show for `piece`. It has a discarded piece or symbol in it only if every chain does.
 pub fn Firmware.chain_to(self, piece: Str) -> List<Reference>? {
   claim if result is some(chain) { is_chain_to(piece, chain, @map.references) }
+  claim if @kept.pulls.has(piece) { result is some(chain) and avoids_discarded(chain, @map) }
 
   if @kept.pulls.has(piece) { @kept.chain_to(piece) } else { @recorded.chain_to(piece) }
 }

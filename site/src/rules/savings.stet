@@ -1,8 +1,10 @@
 // What the firmware would lose if the application stopped using a library piece.
-import ./firmware { Firmware, Footprint }
+import ./firmware { Firmware, Footprint, taken_by }
 import ./map { Reference, link_command }
 import ./pieces { is_library }
-import ./trace { Trace, is_path_to, no_chain_is_missed }
+import ./trace { Trace, is_chain_to, is_path_to, no_chain_is_missed }
+
+part proofs/savings
 
 // `uses` are the application's own references to `piece`. Without them, nothing would lead to the
 // pieces in `leaving`, which take `freed` between them.
@@ -43,6 +45,34 @@ spec fn nothing_that_stays_needs(called: Str, leaving: [Text], firmware: Firmwar
   }
 }
 
+// Whether `link` needs nothing else to keep it, once the calls to `called` have gone. Library
+// pieces that only keep each other have no such reference.
+spec fn stands_alone(link: Reference, called: Str, firmware: Firmware) -> Bool {
+  if not is_library(link.from) { return not is_call_to(called, link) }
+  not firmware.kept.pulls.has(link.from) and firmware.footprint(link.from) != Footprint {}
+}
+
+spec fn is_still_needed(piece: Str, called: Str, firmware: Firmware) -> Bool {
+  any path: List<Reference> {
+    is_path_to(piece, path, firmware.kept.references) and stands_alone(path[0], called, firmware)
+  }
+}
+
+// Only a piece that a chain keeps now is said to go, and each is, unless it would still be needed.
+spec fn all_the_rest_go(called: Str, leaving: [Text], firmware: Firmware) -> Bool {
+  (every piece in leaving { firmware.kept.pulls.has(piece) })
+    and every piece, _ in firmware.kept.pulls {
+      leaving.has(piece) or is_still_needed(piece, called, firmware)
+    }
+}
+
+// The bytes that are freed are those of the pieces that go, with each piece once.
+spec fn frees_their_bytes(saving: Saving, firmware: Firmware) -> Bool {
+  saving.leaving.all_distinct(piece => piece)
+    and saving.freed.flash == saving.leaving.sum(piece => taken_by(piece, firmware.pieces, :flash))
+    and saving.freed.ram == saving.leaving.sum(piece => taken_by(piece, firmware.pieces, :ram))
+}
+
 // There's a saving for each library piece that the application refers to directly.
 pub fn savings_of(firmware: Firmware) -> List<Saving> {
   // No discarded piece makes a call, is called, or is among those that would go.
@@ -61,6 +91,9 @@ pub fn savings_of(firmware: Firmware) -> List<Saving> {
   claim every saving in result {
     nothing_that_stays_needs(saving.piece, saving.leaving, firmware)
   }
+
+  claim every saving in result { all_the_rest_go(saving.piece, saving.leaving, firmware) }
+  claim every saving in result { frees_their_bytes(saving, firmware) }
 
   // Every call that's kept has a saving, and just one, which lists all the calls to its piece.
   claim every link in firmware.kept.references {
@@ -98,35 +131,25 @@ pub fn savings_of(firmware: Firmware) -> List<Saving> {
   savings
 }
 
-spec fn is_true_of(saving: Saving, firmware: Firmware) -> Bool {
-  are_the_calls_to(saving.piece, saving.uses, firmware.kept.references)
-    and nothing_that_stays_needs(saving.piece, saving.leaving, firmware)
-    and every piece in saving.leaving { firmware.kept.pulls.has(piece) }
-}
-
-spec fn names_nothing_discarded(saving: Saving, firmware: Firmware) -> Bool {
-  not firmware.map.discarded.has(saving.piece)
-    and (every link in saving.uses { firmware.map.is_kept(link) })
-    and every piece in saving.leaving { not firmware.map.discarded.has(piece) }
-}
-
-proof fn kept_code_is_not_discarded(saving: Saving, firmware: Firmware) {
-  require is_true_of(saving, firmware)
-  claim names_nothing_discarded(saving, firmware)
-
-  prove saving.uses[0].to == saving.piece and firmware.map.is_kept(saving.uses[0])
-}
-
 // The pieces that nothing would lead to without the application's calls to `called`.
 fn leaving_without(called: Str, anchored: [Reference], firmware: Firmware) -> List<Text> {
   proved require anchored
     == firmware.kept.references.filter(link => is_library(link.to)) + anchors(firmware)
-  claim every piece in result { firmware.kept.pulls.has(piece) }
+  claim result.all_distinct(piece => piece)
+  claim all_the_rest_go(called, result, firmware)
   claim nothing_that_stays_needs(called, result, firmware)
 
   without = Trace(anchored.filter(link => link.to != called or not link.is_library_call()))
   leaving = firmware.kept.pulls.keys().filter(other => not without.pulls.has(other))
   proof nothing_needed_leaves(firmware, called, without, leaving)
+  prove every piece, _ in firmware.kept.pulls {
+    if without.pulls.has(piece) { is_still_needed(piece, called, firmware) }
+  } by {
+    if without.chain_to(piece) is some(chain) {
+      chain_shows_need(firmware, called, without, piece, chain)
+    }
+  }
+
   leaving
 }
 
@@ -161,36 +184,13 @@ fn anchors(firmware: Firmware) -> List<Reference> {
     }
   }
 
+  claim every link in result {
+    link.is_request()
+      and firmware.is_unexplained(link.to)
+      and firmware.footprint(link.to) != Footprint {}
+  }
+
   firmware.pieces.keys()
     .filter(piece => firmware.is_unexplained(piece) and firmware.footprint(piece) != Footprint {})
     .map(piece => Reference { from: link_command, to: piece, symbol: "" })
-}
-
-// If `without` leaves out only the calls to `called`, it loses nothing that's still needed.
-proof fn nothing_needed_leaves(firmware: Firmware, called: Str, without: Trace, leaving: [Text]) {
-  require every link in firmware.kept.references {
-    if is_library(link.to) and not is_call_to(called, link) { without.references.has(link) }
-  }
-
-  require every link in anchors(firmware) { without.references.has(link) }
-  require leaving == firmware.kept.pulls.keys().filter(other => not without.pulls.has(other))
-  claim nothing_that_stays_needs(called, leaving, firmware)
-
-  // Whatever stays has a chain in `without`, so all that it needs has one too.
-  prove every keeper: Text {
-    if stays(keeper, leaving, firmware) and is_library(keeper) { without.pulls.has(keeper) }
-  }
-
-  prove every piece in leaving {
-    every path: List<Reference> {
-      if is_path_to(piece, path, firmware.kept.references) {
-        not survives(path[0], called, leaving, firmware)
-      }
-    }
-  } by {
-    if is_path_to(piece, path, firmware.kept.references)
-        and survives(path[0], called, leaving, firmware) {
-      no_chain_is_missed(without, piece, path)
-    }
-  }
 }

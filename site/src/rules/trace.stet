@@ -56,6 +56,8 @@ pub type Trace { pub readonly references: List<Reference>, pub readonly pulls: M
     }
   }
   claim every link in @references { is_no_shortcut(link, @pulls) }
+  // So a chain always fits in a list, and a proof can count on `chain_to` to return one.
+  claim every _, pull in @pulls { pull.distance < @pulls.size }
 
 // Whether the pull of the piece that `link` leads to is as good as `link` itself would be.
 spec fn is_no_shortcut(link: Reference, pulls: Map<Text, Pull>) -> Bool {
@@ -81,6 +83,9 @@ pub fn Trace.new(take references: List<Reference>) -> Trace {
   spec var reached = 0
   while next < queue.size {
     invariant every pull in queue { leads_back(pull, pulls, references) }
+
+    invariant every pull in queue { pull.distance <= pulls.size }
+    invariant every _, pull in pulls { pull.distance < pulls.size }
 
     // Each reference that can be followed is in the queue, so none is left when that runs out.
     invariant every i in 0..next {
@@ -141,6 +146,7 @@ pub fn Trace.chain_to(self, piece: Str) -> List<Reference>? {
   }
 
   claim terminates
+  claim never panics
 
   var pull = copy (try @pulls.get(piece))
   var chain: List<Reference> = [pull.reference]
