@@ -42,6 +42,16 @@ pub spec fn is_fairly_charged(run: Run, blocks: [Block]) -> Bool {
     and run.end <= owner.end
 }
 
+// Of the pieces' blocks that have any of the run's bytes, none begins before its owner.
+pub spec fn is_charged_to_first(run: Run, blocks: [Block]) -> Bool {
+  owner = run.owner else return true
+  every block in blocks {
+    if block.piece is not none and block.start < run.end and run.start < block.end {
+      owner.start <= block.start
+    }
+  }
+}
+
 // Sweeps up through the addresses. `open` has the blocks that have begun but not yet ended.
 pub fn cut_into_runs(blocks: [Block], start: Int, end: Int) -> List<Run> {
   require start <= end
@@ -51,11 +61,13 @@ pub fn cut_into_runs(blocks: [Block], start: Int, end: Int) -> List<Run> {
 
   claim are_end_to_end(result, start, end)
   claim every run in result { is_true_to(run, blocks) and is_fairly_charged(run, blocks) }
+  claim every run in result { is_charged_to_first(run, blocks) }
 
   var runs = List<Run>(), open = List<Block>(), next = 0, at = start
   while at < end {
     invariant at <= end and are_end_to_end(runs, start, at)
     invariant every run in runs { is_fairly_charged(run, blocks) }
+    invariant every run in runs { is_charged_to_first(run, blocks) }
     invariant 0 <= next <= blocks.size and every i in 0..next { blocks[i].start <= at }
     invariant open == unfinished(blocks[..next], at)
 
@@ -68,6 +80,8 @@ pub fn cut_into_runs(blocks: [Block], start: Int, end: Int) -> List<Run> {
 
     run = run_from(at, open, blocks.get(next)?.start, end)
     prove is_fairly_charged(run, blocks)
+    proof first_open_is_first(blocks[..next], at)
+    prove is_charged_to_first(run, blocks)
     proof run_is_true(run, blocks, next, open)
     proof finishing_is_final(blocks[..next], at, run.end)
     at = run.end
@@ -137,4 +151,18 @@ proof fn finishing_is_final(blocks: [Block], at: Int, later: Int) {
   claim unfinished(unfinished(blocks, at), later) == unfinished(blocks, later)
 
   if not blocks.is_empty() { finishing_is_final(blocks[..blocks.size - 1], at, later) }
+}
+
+proof fn first_open_is_first(begun: [Block], at: Int) {
+  require every i in 0..begun.size {
+    every j in 0..i { begun[j].start <= begun[i].start }
+  }
+
+  claim if unfinished(begun, at).first_where(block => block.piece is not none) is some(first) {
+    every block in begun {
+      if block.piece is not none and block.end > at { first.start <= block.start }
+    }
+  }
+
+  if not begun.is_empty() { first_open_is_first(begun[..begun.size - 1], at) }
 }

@@ -1,7 +1,10 @@
 // Adds up how a region's bytes are used.
 import ./blocks { Block, blocks_in }
 import ./map { Region, Section }
-import ./runs { Fill, Run, are_end_to_end, cut_into_runs, fill_at, is_fairly_charged, is_true_to }
+import ./runs {
+  Fill, Run, are_end_to_end, cut_into_runs, fill_at, is_charged_to_first, is_fairly_charged,
+  is_true_to,
+}
 
 // `used` includes `overlapping` once, and `free` includes `gaps`.
 pub type Usage {
@@ -47,6 +50,8 @@ pub fn measure(region: Region, sections: [Section]) -> Usage {
   claim every run in result.runs {
     is_true_to(run, result.blocks) and is_fairly_charged(run, result.blocks)
   }
+
+  claim every run in result.runs { is_charged_to_first(run, result.blocks) }
 
   blocks = blocks_in(region.name, sections)
   top = max(region.end(), blocks.map(block => block.end).max() else 0)
