@@ -1,0 +1,57 @@
+Working memory: RAM
+----
+Memory region         Used Size  Region Size  %age Used
+           FLASH:         338 B         1 KB     33.01%
+             RAM:         384 B         1 KB     37.50%
+----
+
+a.out:     file format elf64-x86-64
+
+Sections:
+Idx Name          Size      VMA               LMA               File off  Algn  Flags
+  0 .text         0000012d  0000000008000000  0000000008000000  00001000  2**2  CONTENTS, ALLOC, LOAD, READONLY, CODE
+  1 .data         00000025  0000000020000000  000000000800012d  00002000  2**2  CONTENTS, ALLOC, LOAD, DATA
+  2 .shared_data  00000046  0000000020000028  0000000008000152  00002028  2**2  ALLOC
+  3 .bss          00000096  0000000020000070  0000000008000152  00002070  2**3  ALLOC
+  4 .noinit       00000012  0000000020000108  0000000008000152  00002108  2**2  ALLOC
+  5 .buffers      00000060  0000000020000120  0000000008000152  00002120  2**5  ALLOC
+----
+
+Memory Configuration
+
+Name             Origin             Length             Attributes
+FLASH            0x0000000008000000 0x0000000000000400 xr
+RAM              0x0000000020000000 0x0000000000000400 xrw
+*default*        0x0000000000000000 0xffffffffffffffff
+
+Linker script and memory map
+
+
+.text           0x0000000008000000      0x12d
+ *(.text)
+ .text          0x0000000008000000      0x12d main.o
+
+.data           0x0000000020000000       0x25 load address 0x000000000800012d
+ *(.data)
+ .data          0x0000000020000000       0x25 main.o
+
+.shared_data    0x0000000020000028       0x46 load address 0x0000000008000152
+ *(.tables)
+ .tables        0x0000000020000028       0x46 main.o
+
+.bss            0x0000000020000070       0x96 load address 0x0000000008000152
+ *(.bss)
+ .bss           0x0000000020000070       0x96 main.o
+
+.noinit         0x0000000020000108       0x12 load address 0x0000000008000152
+ *(.noinit)
+ .noinit        0x0000000020000108       0x12 main.o
+
+.buffers        0x0000000020000120       0x60 load address 0x0000000008000152
+ *(.buffers)
+ .buffers       0x0000000020000120       0x60 main.o
+
+/DISCARD/
+ *(*)
+LOAD main.o
+OUTPUT(a.out elf64-x86-64)
