@@ -104,6 +104,28 @@ LAYOUTS = {
         [section(".text", ">m_text"), section(".data", ">m_data AT>m_text"),
          section(".bss", ">m_data"), section(".crc", ">m_text", "0x7fc")],
     ),
+    "copied-after-zeros": ([flash(400), ram()], [TEXT, DATA, BSS, section(".fast", COPIED), STACK]),
+    "copied-and-named-stack": (
+        [flash(400), ram()],
+        [TEXT, DATA, section(".can_stack", COPIED, holding=".tables"), BSS, STACK],
+    ),
+    "code-copied-last": (
+        [flash(380), ram()],
+        [TEXT, DATA, BSS, section(".motor", COPIED, holding=".text.motor")],
+    ),
+    "copied-last-to-next": (
+        [flash(400), ram(256), region("SRAM2 (rw)", 0x2000_0100, 512, is_ram=True)],
+        [TEXT, DATA, BSS, section(".tables", ">SRAM2 AT>FLASH")],
+    ),
+    "copied-before-aligned": (
+        [flash(), ram()],
+        [TEXT, DATA, BSS, section(".fast", COPIED), section(".crc", ">FLASH")],
+    ),
+    # The buffers would just fill FLASH, if they had anything to load.
+    "nothing-to-load-before-next": (
+        [flash(482), region("CAL (r)", 0x0800_01E4, 256), ram()],
+        [TEXT, RODATA, DATA, BSS, BUFFERS, CAL],
+    ),
 }
 
 

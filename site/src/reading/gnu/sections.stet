@@ -1,18 +1,20 @@
 // Turns GNU ld's listing into sections and symbols.
-import ../../rules/map { MapFile, Part, Place, Section, Symbol }
+import ../../rules/map { MapFile, Part, Place, Region, Section, Symbol }
 import ./listing { Input, Output, script_piece }
 import ./regions { Placer, max_alignment_gap }
 
 const initialized_words: List<Text> = ["data", "text", "code", "func"]
 const uninitialized_words: List<Text> = ["bss", "noinit", "no_init", "heap", "stack"]
+const initialized_inputs: List<Text> = [".text", ".rodata", ".data"]
 const unloaded_words: List<Text> = [".debug", ".comment", ".stab", ".attributes"]
+const usual_alignments: List<Int> = [1, 2, 4, 8, 16, 32]
 
 pub fn add_sections(edit map: MapFile, listed: [Output]) {
   outputs = in_memory(listed)
   var placer = Placer(copy map.regions)
   for i, output in outputs {
     home = placer.place(output.address, output.size)
-    stored_at = if has_contents(outputs, i) { output.load } else { none }
+    stored_at = if has_contents(outputs, i, map.regions) { output.load } else { none }
     load: Place? = if stored_at is some(address) {
       placer.place(address, output.size)
     } else {
@@ -66,13 +68,44 @@ fn in_memory(listed: [Output]) -> List<Output> {
 
 // ld gives a load address even to a section that has nothing to load, such as .bss, and the map
 // doesn't say which those are. These are the signs, with the surest first.
-fn has_contents(outputs: [Output], at: Int) -> Bool {
+fn has_contents(outputs: [Output], at: Int, regions: [Region]) -> Bool {
   output = outputs[at]
-  if outputs[at + 1..].any(later => output.load == (later.load else later.address)) { return false }
+  load = output.load else return false
+  if outputs[at + 1..].any(later => load == (later.load else later.address)) { return false }
   if output.inputs.all(is_blank) { return false }
+  if is_stored_next(outputs[at + 1..], load + output.size, regions) and share_a_load(outputs[max(0, at - 1)..]) { return true }
   if is_named(output, initialized_words) { return true }
   if is_named(output, uninitialized_words) { return false }
+  if output.inputs.any(is_initialized) { return true }
+
+  // A region's first section has a load address only if the script gives it one.
+  if begins_region(output.address, regions) { return true }
   not (at > 0 and extends_blank_section(output, outputs[at - 1]))
+}
+
+// Whether one of the sections is stored straight after `end`. One that begins a region would be
+// there whatever came before it.
+fn is_stored_next(outputs: [Output], end: Int, regions: [Region]) -> Bool {
+  outputs.any(output => {
+    start = output.load else output.address
+    usual_alignments.any(it => start == end.round_up(it)) and not begins_region(start, regions)
+  })
+}
+
+// Neighbors with one load address show that room is left only for sections that have contents.
+// After AT(address), load addresses keep step with the others, and leave room for every section.
+fn share_a_load(outputs: [Output]) -> Bool {
+  for i in 1..outputs.size {
+    if outputs[i].load is not none and outputs[i].load == outputs[i - 1].load { return true }
+  }
+
+  false
+}
+
+fn begins_region(address: Int, regions: [Region]) -> Bool { regions.any(region => region.origin == address) }
+
+fn is_initialized(input: Input) -> Bool {
+  input.size > 0 and initialized_inputs.any(name => input.name == name or input.name.starts_with("{name}."))
 }
 
 fn is_blank(input: Input) -> Bool {
