@@ -126,6 +126,25 @@ LAYOUTS = {
         [flash(482), region("CAL (r)", 0x0800_01E4, 256), ram()],
         [TEXT, RODATA, DATA, BSS, BUFFERS, CAL],
     ),
+    "misleading-names": (
+        [region("PROGRAM (rwx)", 0x0800_0000, 1024), region("PARAMS (r)", 0x0800_8000, 256),
+         region("PROGRAM_RAM (rwx)", 0x1000_0000, 256, is_ram=True)],
+        [section(".text", ">PROGRAM"), section(".cal", ">PARAMS")],
+    ),
+    "no-attributes": (
+        [region("APP", 0x0800_0000, 1024), region("DTCM", 0x2000_0000, 256, is_ram=True),
+         region("CCM", 0x1000_0000, 256, is_ram=True)],
+        [section(".text", ">APP"), ".reserved : { . += 16; } >APP",
+         section(".data", ">DTCM AT>APP"), section(".bss", ">CCM")],
+    ),
+    "read-only-ram": (
+        [flash(), region("ITCM (rx)", 0, 256, is_ram=True)],
+        [TEXT, section(".fast", ">ITCM AT>FLASH")],
+    ),
+    "flash-at-two-addresses": (
+        [flash(), region("CACHED_FLASH (rx)", 0x0020_0000, 1024)],
+        [section(".text", ">CACHED_FLASH AT>FLASH")],
+    ),
 }
 
 

@@ -27,9 +27,21 @@ pub fn read_regions(lines: [Line]) -> List<Region> {
 
 // The name comes first, since many scripts call their flash writable.
 fn guess_memory(name: Str, attributes: Str) -> Memory {
+  memory_named(name) else if attributes.cut('!').0.has('w') { :ram } else { :flash }
+}
+
+fn memory_named(name: Str) -> Memory? {
   lower = name.lower_ascii()
-  if ["flash", "rom", "program"].any(word => lower.contains(word)) { return :flash }
-  if lower.contains("ram") or attributes.cut('!').0.has('w') { :ram } else { :flash }
+  if lower.contains("flash") or lower.contains("rom") { return :flash }
+  if lower.replace("program", " ").replace("param", " ").contains("ram") { return :ram }
+  if lower.contains("program") { :flash } else { none }
+}
+
+// A region that's written to at startup is working memory, unless its name says that it's flash.
+pub fn mark_as_written(edit regions: List<Region>, name: Str) {
+  for edit region in regions {
+    if region.name == name { region.memory = memory_named(name) else :ram }
+  }
 }
 
 // Follows the linker through its sections. `next` has where each region's latest section ended.

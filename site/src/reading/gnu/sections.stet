@@ -1,7 +1,7 @@
 // Turns GNU ld's listing into sections and symbols.
 import ../../rules/map { MapFile, Part, Place, Region, Section, Symbol }
 import ./listing { Input, Output, script_piece }
-import ./regions { Placer, max_alignment_gap }
+import ./regions { Placer, mark_as_written, max_alignment_gap }
 
 const initialized_words: List<Text> = ["data", "text", "code", "func"]
 const uninitialized_words: List<Text> = ["bss", "noinit", "no_init", "heap", "stack"]
@@ -28,6 +28,12 @@ pub fn add_sections(edit map: MapFile, listed: [Output]) {
     }
 
     inputs = without_merged_bytes(output)
+    if home is some(place) {
+      is_copied_in = load is some(source) and source.region != place.region
+      is_zeroed = inputs.all(is_blank) and inputs.any(input => input.piece is not none)
+      if is_copied_in or is_zeroed { mark_as_written(edit map.regions, place.region) }
+    }
+
     map.symbols += inputs.flat_map(symbols_of)
     map.sections.push(Section {
       name: output.name,
