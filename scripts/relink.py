@@ -145,6 +145,10 @@ LAYOUTS = {
         [flash(), region("CACHED_FLASH (rx)", 0x0020_0000, 1024)],
         [section(".text", ">CACHED_FLASH AT>FLASH")],
     ),
+    "stored-by-address": (
+        [flash(), ram()],
+        [TEXT, "_etext = .;", ".data : AT(_etext) { *(.data) } >RAM", BSS, NOINIT, STACK],
+    ),
 }
 
 
