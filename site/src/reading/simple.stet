@@ -120,7 +120,11 @@ fn Reader.read_reference(edit self, words: [Str]) {
 
 fn Reader.place(self, written: Str, name: Str) -> Place {
   // Bytes before a region's origin wouldn't be counted.
-  claim if succeeds { any region in @map.regions { region.name == result.region and region.origin <= result.address } }
+  claim if succeeds {
+    any region in @map.regions {
+      region.name == result.region and region.origin <= result.address
+    }
+  }
 
   address = @number(written)
   region = @map.regions.first_where(it => it.name == name)

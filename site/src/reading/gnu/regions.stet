@@ -54,10 +54,13 @@ pub fn Placer.new(take regions: List<Region>) -> Placer { Placer { regions } }
 pub fn Placer.place(edit self, address: Int, size: Int) -> Place? {
   // Bytes before a region's origin wouldn't be counted, and nor would a section that has no place.
   claim if result is some(place) {
-    place.address == address and any region in @regions { region.name == place.region and region.origin <= address }
+    place.address == address
+      and any region in @regions { region.name == place.region and region.origin <= address }
   }
 
-  claim if any region in @regions { region.origin <= address < region.origin + region.size } { result is not none }
+  claim if any region in @regions { region.origin <= address < region.origin + region.size } {
+    result is not none
+  }
 
   candidates = @regions.filter_map(
     region => (try @distance(region, address), address >= region.end(), region.name)

@@ -79,7 +79,11 @@ fn has_contents(outputs: [Output], at: Int, regions: [Region]) -> Bool {
   load = output.load else return false
   if outputs[at + 1..].any(later => load == (later.load else later.address)) { return false }
   if output.inputs.all(is_blank) { return false }
-  if is_stored_next(outputs[at + 1..], load + output.size, regions) and share_a_load(outputs[max(0, at - 1)..]) { return true }
+  if is_stored_next(outputs[at + 1..], load + output.size, regions)
+      and share_a_load(outputs[max(0, at - 1)..]) {
+    return true
+  }
+
   if is_named(output, initialized_words) { return true }
   if is_named(output, uninitialized_words) { return false }
   if output.inputs.any(is_initialized) { return true }
@@ -108,10 +112,13 @@ fn share_a_load(outputs: [Output]) -> Bool {
   false
 }
 
-fn begins_region(address: Int, regions: [Region]) -> Bool { regions.any(region => region.origin == address) }
+fn begins_region(address: Int, regions: [Region]) -> Bool {
+  regions.any(region => region.origin == address)
+}
 
 fn is_initialized(input: Input) -> Bool {
-  input.size > 0 and initialized_inputs.any(name => input.name == name or input.name.starts_with("{name}."))
+  input.size > 0
+    and initialized_inputs.any(name => input.name == name or input.name.starts_with("{name}."))
 }
 
 fn is_blank(input: Input) -> Bool {
