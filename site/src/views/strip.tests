@@ -93,7 +93,7 @@ test "a double click frames a piece" {
   expect shown(tab) == "0x000001c7–0x00000216"
 }
 
-// A test's wheel never has Ctrl held, so zooming with it has to be tried by hand.
+// A test's wheel never has Ctrl held, so test/ctrl-wheel.mjs tries zooming with it.
 test "the wheel pans sideways, and leaves up and down to the page" {
   tab = open_map(small_map)
   tab.click("Zoom in on ROM")
