@@ -113,8 +113,8 @@ const flags = [
   "--window-size=1280,900", `--user-data-dir=${profile}`,
 ];
 
-// Chromium can't start its own sandbox as root. Everyone else keeps it.
-if (process.getuid?.() === 0) flags.push("--no-sandbox");
+// Chromium keeps its sandbox, unless whoever runs the tests has turned that off for Stet's too.
+if (process.env.STET_NO_BROWSER_SANDBOX === "1") flags.push("--no-sandbox");
 const browser = spawn(chromium, flags, {
   stdio: ["ignore", "ignore", "ignore", "pipe", "pipe"],
   timeout: timeLimit,
