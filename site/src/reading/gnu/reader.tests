@@ -51,7 +51,31 @@ test "a section outside every region is remarked on" {
     == [".options has an address outside every region, and isn't counted there."]
 }
 
+test "a section that's used outside every region still takes the flash that stores it, once" {
+  section = ".itcm 0x1000 0x10 load address 0x08000076\n .itcm 0x1000 0x10 main.o"
+  firmware = Firmware(read_gnu_map(real.replace("/DISCARD/", section)))
+  expect firmware.usages.map(it => (it.region.memory, it.overflow, it.overlapping))
+    == [(:flash, 38 + 16, 0), (:ram, 0, 0)]
+  expect firmware.map.remarks.size == 1
+}
+
+test "a section that's stored outside every region still takes working memory" {
+  firmware =
+    Firmware(read_gnu_map(real.replace("address 0x0000000008000060", "address 0x90000000")))
+  expect firmware.usages.map(it => it.used + it.padding + it.gaps) == [118 - 22, 432]
+  expect firmware.map.remarks.size == 1
+}
+
 expect read_gnu_map(real.cut_text("\n.bss").0) fails Problem { .. }
+
+expect read_gnu_map(
+  real.replace("\nFLASH ", "\n*default* ").replace("\nRAM ", "\n*default* ")
+) fails Problem { line: none, message: "Its linker script has no MEMORY regions." }
+
+expect read_gnu_map(real.replace("0x0000000000000050", "0x0001000000000001")) fails Problem {
+  line: 28,
+  ..,
+}
 
 test "a piece is discarded only if none of its bytes are left" {
   expect read_gnu_map(with_debug).discarded.keys().sorted() == ["debug.o", "libx.a(big.o)"]
