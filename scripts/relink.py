@@ -31,6 +31,8 @@ INPUTS = {
     ".fast": (CODE, 83, 4),
     ".cal": (CONSTANTS, 110, 4),
     ".crc": (CONSTANTS, 4, 4),
+    ".version": (CONSTANTS, 9, 1),
+    ".data.empty": (VARIABLES, 0, 1),
     ".comment": (FOR_DEBUGGER, 39, 1),
     ".debug_info": (FOR_DEBUGGER, 500, 1),
     ".log_strings": (FOR_DEBUGGER, 77, 1),
@@ -149,7 +151,32 @@ LAYOUTS = {
         [flash(), ram()],
         [TEXT, "_etext = .;", ".data : AT(_etext) { *(.data) } >RAM", BSS, NOINIT, STACK],
     ),
+    "nothing-to-load-before-flash": (
+        [flash(), ram()],
+        [TEXT, DATA, section(".shared_data", ">RAM", "(NOLOAD)", ".tables"),
+         section(".version", ">FLASH")],
+    ),
+    "zeros-named-data": (
+        [flash(), ram()],
+        [TEXT, DATA, section(".zero_data", ">RAM", holding=".bss COMMON")],
+    ),
+    "empty-data-input": (
+        [flash(), ram()],
+        [TEXT, DATA, BSS, section(".buffers", ">RAM", "(NOLOAD)", ".data.empty .buffers")],
+    ),
+    "copied-after-data": ([flash(), ram()], [TEXT, BSS, DATA, section(".fast", COPIED)]),
+    "copied-and-named-debug": (
+        [flash(), region("ITCMRAM (rwx)", 0, 256, is_ram=True)],
+        [TEXT, section(".debug_monitor", ">ITCMRAM AT>FLASH", holding=".fast")],
+    ),
 }
+
+
+def assembly(name):
+    if name == "COMMON":
+        return ".comm counter, 24, 4\n"
+    kind, size, alignment = INPUTS[name]
+    return f".section {name},{kind}\n.balign {alignment}\n.fill {size}\n"
 
 
 def link(regions, sections, folder):
@@ -163,10 +190,8 @@ def link(regions, sections, folder):
     (folder / "script.ld").write_text(
         f"MEMORY {{\n{memory}\n}}\nSECTIONS {{\n{placed}\n/DISCARD/ : {{ *(*) }}\n}}\n"
     )
-    (folder / "main.s").write_text("".join(
-        ".section {0},{1}\n.balign {3}\n.zero {2}\n".format(name, *INPUTS[name])
-        for name in re.findall(r"\*\((\S+)\)", placed)
-    ))
+    names = " ".join(re.findall(r"\*\((.+?)\)", placed)).split()
+    (folder / "main.s").write_text("".join(map(assembly, names)))
     run("as main.s -o main.o")
 
     # With --noinhibit-exec, a link that overflows still leaves a file for objdump.

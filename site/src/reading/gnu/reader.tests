@@ -66,6 +66,16 @@ test "a section that's stored outside every region still takes working memory" {
   expect firmware.map.remarks.size == 1
 }
 
+test "a section that's stored elsewhere in its own region doesn't make that working memory" {
+  text = real
+    .replace("FLASH", "APP")
+    .replace(
+      "/DISCARD/",
+      ".boot 0x08000000 0x8 load address 0x08000076\n .text 0x08000000 0x8 main.o",
+    )
+  expect read_gnu_map(text).regions[0].memory is :flash
+}
+
 expect read_gnu_map(real.cut_text("\n.bss").0) fails Problem { .. }
 
 expect read_gnu_map(

@@ -80,6 +80,7 @@ fn Placer.distance(self, region: Region, address: Int) -> Int? {
 
 expect guess_memory("FLASH", "xrw") is :flash and guess_memory("m_text", "xr!w") is :flash
 expect guess_memory("m_data", "rw") is :ram and guess_memory("SRAM2", "") is :ram
+expect guess_memory("BOOT_ROM", "xrw") is :flash
 
 test "sections that overflow into the next region's addresses stay with their own" {
   var placer = Placer([
@@ -87,6 +88,7 @@ test "sections that overflow into the next region's addresses stay with their ow
     Region { name: "CAL", memory: :flash, origin: 100, size: 100 },
   ])
 
+  expect placer.place(200, 8) is none
   expect placer.place(0, 110)?.region == "APP"
   expect placer.place(112, 8)?.region == "APP"
   expect placer.place(100, 8)?.region == "CAL"
