@@ -72,8 +72,6 @@ pub fn cut_into_runs(blocks: [Block], start: Int, end: Int) -> List<Run> {
     invariant open == unfinished(blocks[..next], at)
 
     while next < blocks.size and blocks[next].start <= at {
-      invariant open == unfinished(blocks[..next], at)
-
       if blocks[next].end > at { open.push(blocks[next]) }
       next += 1
     }

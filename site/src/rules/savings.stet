@@ -88,6 +88,7 @@ pub fn savings_of(firmware: Firmware) -> List<Saving> {
     every link in saving.uses { not firmware.map.is_to_discarded_symbol(link) }
   }
 
+  // Just the right pieces go, and free just their own bytes.
   claim every saving in result {
     nothing_that_stays_needs(saving.piece, saving.leaving, firmware)
   }
@@ -142,6 +143,8 @@ fn leaving_without(called: Str, anchored: [Reference], firmware: Firmware) -> Li
   without = Trace(anchored.filter(link => link.to != called or not link.is_library_call()))
   leaving = firmware.kept.pulls.keys().filter(other => not without.pulls.has(other))
   proof nothing_needed_leaves(firmware, called, without, leaving)
+
+  // What's left has a chain in `without`, and that shows what still needs it.
   prove every piece, _ in firmware.kept.pulls {
     if without.pulls.has(piece) { is_still_needed(piece, called, firmware) }
   } by {

@@ -80,6 +80,8 @@ pub fn Trace.new(take references: List<Reference>) -> Trace {
     .sorted_by(link => not link.is_request())
     .map(link => Pull { reference: link, distance: 0, begins_with_request: link.is_request() })
   var pulls = Map<Text, Pull>(), next = 0
+
+  // The rank of the last pull that was taken from the queue.
   spec var reached = 0
   while next < queue.size {
     invariant every pull in queue { leads_back(pull, pulls, references) }
