@@ -50,6 +50,11 @@ pub const dead_first: Str = embed "reading/gnu/dead-first.map"
 // `with_debug`, with link-time optimization.
 pub const lto: Str = embed "reading/gnu/lto.map"
 
+// main.o calls fmt.o, which needs hook.o, and crc.o. In `brackets` they're in the folders
+// "Door (rev B)" and "lib (2) old". In `thin`, crc.o is in a thin archive.
+pub const brackets: Str = embed "reading/gnu/brackets.map"
+pub const thin: Str = embed "reading/gnu/thin.map"
+
 pub fn drop_map(tab: BrowserTab, name: Str, text: Str) {
   tab.add_file(name, "text/plain", text.bytes)
   tab.drop_files(css("h1"), [name])

@@ -1,7 +1,7 @@
 import test_tabs { css, open_tab }
 import ../helpers {
-  click_piece, dead_first, dead_symbol, debug_kept, forced, lto, no_cref, open_map, small_map,
-  whole, with_debug, without_debug,
+  brackets, click_piece, dead_first, dead_symbol, debug_kept, forced, lto, no_cref, open_map,
+  small_map, thin, whole, with_debug, without_debug,
 }
 
 with test_tabs
@@ -186,4 +186,14 @@ test "link-time optimization hides no caller" {
     "267 bytes",
     "From main.o and fw.ltrans0.ltrans.o · 1 piece",
   ]
+}
+
+test "brackets in a folder's name make up no call" {
+  expect open_map(brackets).texts(css(".call :is(code, b, small)"))
+    == ["fmt", "521 bytes", "From main.o · 2 pieces", "crc", "11 bytes", "From main.o · 1 piece"]
+}
+
+test "a call into a thin archive isn't taken for one to the member before it" {
+  expect open_map(thin).texts(css(".call :is(code, b, small)"))
+    == ["fmt", "521 bytes", "From main.o · 2 pieces"]
 }
