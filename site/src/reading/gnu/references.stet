@@ -2,35 +2,57 @@
 import ../../rules/map { Reference, link_command }
 import ./listing { Input, Line, Output }
 
-// Each entry is "libc.a(puts.o) main.o (puts)", and is on two lines if the member's name is long.
+// ld pads a member's name to this width. One that leaves no room for two spaces has a line to
+// itself.
+const member_width = 30
+
+// Each entry is "libc.a(puts.o)   main.o (puts)". A name may have spaces and brackets of its own,
+// as in "Door (rev B)/main.o", and a thin archive's member has no brackets at all.
 pub fn read_inclusions(lines: [Line]) -> List<Reference> {
-  var references = List<Reference>(), member = ""
-  for line in lines {
-    words = line.text.words().list()
-    var start = 0
-    if not line.text.starts_with(" ") {
-      start = (words.find_where(word => word.ends_with(")")) else continue) + 1
-      member = words[..start].join(" ")
+  var references = List<Reference>()
+  for i, line in lines {
+    (member, cause) = if line.text.starts_with(" ") {
+      (lines.get(i - 1)?.text[..] else continue, line.text[..])
+    } else {
+      split_columns(line.text) else continue
     }
 
-    (from, symbol) = split_cause(words[start..]) else continue
-    references.push(Reference { from, to: member, symbol, line: line.number })
+    (from, symbol) = split_cause(single_spaced(cause)) else continue
+    references.push(Reference { from, to: single_spaced(member), symbol, line: line.number })
   }
 
   references
 }
 
-// Returns who asked for the member, and by which symbol. There's no file if the link command did. A
-// folder may have brackets of its own, as in "Program Files (x86)/".
-fn split_cause(words: [Str]) -> (Text, Text)? {
-  if words is ["(--whole-archive)"] { return none }
-  at = try words.find_where(
-    word => word.starts_with("(") and not word.contains(")/") and not word.contains(`)\`)
-  )
-  from: Text = if at == 0 { link_command } else { words[..at].join(" ") }
-  bracketed = words[at..].join(" ")
-  (from, try (try bracketed.strip_prefix("(")).strip_suffix(")"))
+// The columns are out of line if a name was in some old encoding.
+fn split_columns(text: Str) -> (Str, Str)? {
+  is_in_line = text.get(member_width - 2) == ' ' and text.get(member_width - 1) == ' '
+  at = if is_in_line { member_width } else { try text.bytes.find_bytes("  ") }
+  (text[..at], text[at..])
 }
+
+// Returns who asked for the member, and by which symbol. There's no file if the link command did.
+fn split_cause(cause: Str) -> (Text, Text)? {
+  if cause == "(--whole-archive)" { return none }
+  at = try last_brackets(cause)
+  from: Text = if at == 0 { link_command } else { try cause[..at].strip_suffix(" ") }
+  (from, cause[at + 1..cause.size - 1])
+}
+
+// Where the brackets that end `text` open. A C++ symbol has others inside them, in pairs.
+fn last_brackets(text: Str) -> Int? {
+  if not text.ends_with(")") { return none }
+  var depth = 0
+  for at in reverse 0..text.size {
+    if text[at] == ')' { depth += 1 }
+    if text[at] == '(' { depth -= 1 }
+    if depth == 0 { return at }
+  }
+
+  none
+}
+
+fn single_spaced(text: Str) -> Text { text.words().list().join(" ") }
 
 pub data Definition { symbol: Text, piece: Text, is_discarded: Bool = false }
 
@@ -75,7 +97,7 @@ pub fn read_cross_references(lines: [Line], definitions: [Definition]) -> List<R
   known = Map.of(definitions, it => ("{it.symbol} {it.piece}", it))
   var references = List<Reference>(), symbol = "", defined: Definition? = none
   for line in lines {
-    text = line.text.words().list().join(" ")
+    text = single_spaced(line.text)
     if not line.text.starts_with(" ") {
       symbol = first_column(line.text)
       defined = known.get(text)
