@@ -25,6 +25,7 @@ INPUTS = {
     ".bss": (ZEROS, 150, 8),
     ".tdata": ('"awT",@progbits', 12, 4),
     ".tbss": ('"awT",@nobits', 20, 4),
+    ".tbss.errno": ('"awT",@nobits', 8, 4),
     ".noinit": (ZEROS, 18, 4),
     ".buffers": (VARIABLES, 96, 32),
     ".tables": (VARIABLES, 70, 4),
@@ -168,6 +169,14 @@ LAYOUTS = {
     "copied-and-named-debug": (
         [flash(), region("ITCMRAM (rwx)", 0, 256, is_ram=True)],
         [TEXT, section(".debug_monitor", ">ITCMRAM AT>FLASH", holding=".fast")],
+    ),
+    "log-strings-first": (
+        [region("FLASH (rx)", 0, 256), ram()],
+        [section(".log_strings", "", "0 (INFO)"), TEXT, BSS],
+    ),
+    "thread-zeros-renamed": (
+        [flash(308), ram()],
+        [TEXT, section(".crc", ">FLASH"), section("tbss", ">FLASH", holding=".tbss.errno"), BSS],
     ),
 }
 

@@ -33,7 +33,7 @@ data Header { name: Text, is_copied: Bool }
 // The sections that take room in memory. Each thread has its own .tbss, somewhere else.
 fn Link.sections(self) -> List<Header> {
   @headers.lines()
-    .filter(line => line.contains("ALLOC") and not line.contains(".tbss"))
+    .filter(line => line.contains("ALLOC") and not line.ends_with("ALLOC, THREAD_LOCAL"))
     .map(line => {
       [_, name, _, address, load, ..] = words_of(line) else panic("objdump gives both addresses")
       Header { name, is_copied: line.contains("LOAD") and load != address }
