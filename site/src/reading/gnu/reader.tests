@@ -45,6 +45,14 @@ test "a last section that follows zeroed ones takes flash only if it's named lik
   expect Firmware(read_gnu_map(real.replace("/DISCARD/", section))).usages[0].overflow == overflow
 }
 
+test "a section that has the thread's zeros among others takes room" {
+  inputs = " .tbss 0x200001b0 0x4 main.o\n .bss 0x200001b4 0xc main.o"
+  ram = Firmware(
+    read_gnu_map(real.replace("/DISCARD/", ".zeros 0x200001b0 0x10\n{inputs}"))
+  ).usages[1]
+  expect ram.used + ram.padding + ram.gaps == 432 + 16
+}
+
 test "a section outside every region is remarked on" {
   expect read_gnu_map(real).remarks.is_empty()
   expect read_gnu_map(real.replace("/DISCARD/", ".options 0x1fff7800 0x10")).remarks

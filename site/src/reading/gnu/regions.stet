@@ -5,6 +5,13 @@ import ./listing { Line, number }
 // Alignment leaves no more than this between a section and the next.
 pub const max_alignment_gap = 4096
 
+const usual_alignments: List<Int> = [1, 2, 4, 8, 16, 32]
+
+// Whether `start` is where ld would usually put the section after one that ends at `end`.
+pub fn follows_on(start: Int, end: Int) -> Bool {
+  usual_alignments.any(it => start == end.round_up(it))
+}
+
 pub fn read_regions(lines: [Line]) -> List<Region> {
   var regions = List<Region>()
   for line in lines {

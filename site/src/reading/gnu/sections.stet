@@ -1,13 +1,12 @@
 // Turns GNU ld's listing into sections and symbols.
 import ../../rules/map { MapFile, Part, Place, Region, Section, Symbol }
 import ./listing { Input, Output, script_piece }
-import ./regions { Placer, mark_as_written, max_alignment_gap }
+import ./regions { Placer, follows_on, mark_as_written, max_alignment_gap }
 
 const initialized_words: List<Text> = ["data", "text", "code", "func"]
 const uninitialized_words: List<Text> = ["bss", "noinit", "no_init", "heap", "stack"]
 const initialized_inputs: List<Text> = [".text", ".rodata", ".data"]
 const unloaded_words: List<Text> = [".debug", ".comment", ".stab", ".attributes"]
-const usual_alignments: List<Int> = [1, 2, 4, 8, 16, 32]
 
 pub fn add_sections(edit map: MapFile, listed: [Output]) {
   outputs = in_memory(listed)
@@ -50,7 +49,7 @@ pub fn add_sections(edit map: MapFile, listed: [Output]) {
 // that each thread gets a copy of.
 pub fn wholly_discarded(discarded: [Input], listed: [Output]) -> Set<Text> {
   var pieces = Set.of(discarded.filter_map(input => input.piece))
-  for output in in_memory(listed) + listed.filter(it => it.name == ".tbss") {
+  for output in in_memory(listed) + listed.filter(is_thread_zeros) {
     for input in output.inputs {
       if input.size > 0 and input.piece is some(piece) { pieces.swap_remove(piece) }
     }
@@ -59,17 +58,33 @@ pub fn wholly_discarded(discarded: [Input], listed: [Output]) -> Set<Text> {
   pieces
 }
 
-// ld also lists what only a debugger reads, at address 0, and .tbss, which takes no room there.
+// ld also lists what only a debugger reads, at address 0, and the thread's zeros, which take no room
+// where they're listed.
 fn in_memory(listed: [Output]) -> List<Output> {
-  var outputs = List<Output>()
-  for output in listed {
-    if output.size == 0 or output.name == ".tbss" { continue }
-    looks_unloaded = is_named(output, unloaded_words) or outputs.any(it => it.address == 0)
-    if output.address == 0 and output.load is none and looks_unloaded { continue }
-    outputs.push(output)
-  }
+  outputs = listed.filter(it => it.size > 0 and not is_thread_zeros(it))
+  real = really_at_zero(outputs)
+  outputs.filter(it => not is_listed_at_zero(it) or it.line == real?.line)
+}
 
-  outputs
+// A section that has anything else as well does take room.
+fn is_thread_zeros(output: Output) -> Bool {
+  inputs = output.inputs.filter(it => it.piece is not none and it.size > 0)
+  output.name == ".tbss"
+    or (not inputs.is_empty() and inputs.all(input => input.name.starts_with(".tbss")))
+}
+
+fn is_listed_at_zero(output: Output) -> Bool { output.address == 0 and output.load is none }
+
+// At most one of the sections that are listed at address 0 is there. The best sign is that the next
+// section in memory begins where it ends.
+fn really_at_zero(outputs: [Output]) -> Output? {
+  candidates = outputs.filter(it => is_listed_at_zero(it) and not is_named(it, unloaded_words))
+  next = outputs.map(it => it.load else it.address).filter(it => it > 0).min() else 0
+  followed = candidates.filter(it => follows_on(next, it.size)).max_by(it => it.size)
+  if followed is not none { return followed }
+  if outputs.any(it => it.address == 0 and it.load is not none) { return none }
+  candidates.first_where(it => it.inputs.any(input => input.name.starts_with(".text")))
+    else candidates.first()
 }
 
 // ld gives a load address even to a section that has nothing to load, such as .bss, and the map
@@ -98,7 +113,7 @@ fn has_contents(outputs: [Output], at: Int, regions: [Region]) -> Bool {
 fn is_stored_next(outputs: [Output], end: Int, regions: [Region]) -> Bool {
   outputs.any(output => {
     start = output.load else output.address
-    usual_alignments.any(it => start == end.round_up(it)) and not begins_region(start, regions)
+    follows_on(start, end) and not begins_region(start, regions)
   })
 }
 
