@@ -1,5 +1,5 @@
 #!/usr/bin/env python3
-"""Links each layout below with GNU ld for x86-64, and saves it for site/src/reading/gnu/links.tests.
+"""Links each layout below with GNU ld for x86-64, and saves it for the tests.
 
 A saved file has the regions that are really working memory, what ld said of the regions, what
 objdump said of the sections, and then the map. Run this after adding or changing a layout.
@@ -10,7 +10,7 @@ import subprocess
 import tempfile
 from pathlib import Path
 
-FOLDER = Path(__file__).resolve().parent.parent / "site/src/reading/gnu/links"
+FOLDER = Path(__file__).resolve().parent.parent / "site/src/reading/gnu"
 
 CODE, CONSTANTS, VARIABLES = '"ax",@progbits', '"a",@progbits', '"aw",@progbits'
 ZEROS, FOR_DEBUGGER = '"aw",@nobits', '"",@progbits'
@@ -180,6 +180,31 @@ LAYOUTS = {
     ),
 }
 
+# Links whose maps can be read two ways, and where the likelier way is wrong.
+UNCLEAR = {
+    "last-copied": ([flash(400), ram()], [TEXT, DATA, BSS, section(".fast", COPIED)]),
+    "last-not-copied": (
+        [flash(400), ram()],
+        [TEXT, DATA, BSS, section(".shared_data", ">RAM", "(NOLOAD)", ".tables")],
+    ),
+    "overflow-at-next": (
+        [flash(304), region("CAL (r)", 0x0800_0130, 256), ram()],
+        [TEXT, RODATA, DATA, BSS],
+    ),
+    "log-strings-in-empty": (
+        [flash(), region("ITCMRAM (rwx)", 0, 64, is_ram=True)],
+        [TEXT, section(".log_strings", "", "0 (INFO)")],
+    ),
+    "slot-inside-flash": (
+        [flash(), region("SLOT_A (rx)", 0x0800_0000, 256)],
+        [section(".text", ">SLOT_A"), section(".rodata", ">SLOT_A")],
+    ),
+    "region-of-no-size": (
+        [flash(), region("EXTRAM (rw)", 0x6000_0000, 0, is_ram=True)],
+        [TEXT, section(".bss", ">EXTRAM")],
+    ),
+}
+
 
 def assembly(name):
     if name == "COMMON":
@@ -210,6 +235,7 @@ def link(regions, sections, folder):
     return "----\n".join(parts + [(folder / "out.map").read_text()])
 
 
-for name, (regions, sections) in LAYOUTS.items():
-    with tempfile.TemporaryDirectory() as folder:
-        (FOLDER / f"{name}.txt").write_text(link(regions, sections, Path(folder)))
+for kind, layouts in [("links", LAYOUTS), ("unclear", UNCLEAR)]:
+    for name, (regions, sections) in layouts.items():
+        with tempfile.TemporaryDirectory() as folder:
+            (FOLDER / kind / f"{name}.txt").write_text(link(regions, sections, Path(folder)))
