@@ -1,4 +1,6 @@
 // A toy linker, which lays sections out in regions, and lists them as GNU ld does.
+import ../../findings { findings_of }
+import ../../rules/firmware { Firmware }
 import ./reader { read_gnu_map }
 
 type Nature = stored | copied | blank | thread_zeros | for_debugger
@@ -20,14 +22,17 @@ table Kind     | section: Str   | input: Str     | nature: Nature {
 }
 
 type Words = Int where 1 <= it <= 8
-data Drawn { kind: Kind, words: Words }
-data Area { name: Text, origin: Int, size: Int }
+
+// A section goes in the first flash or working memory, or else in the second.
+data Drawn { kind: Kind, words: Words, is_in_second: Bool = false }
 
 // `next` is where the linker will put the region's next section.
-data Filling { area: Area, next: Int }
+data Area { name: Text, origin: Int, size: Int, next: Int }
+
+fn area(name: Text, origin: Int, size: Int) -> Area { Area { name, origin, size, next: origin } }
 
 // Takes room in the region, and returns its address.
-fn Filling.claim_room(edit self, size: Int) -> Int {
+fn Area.claim_room(edit self, size: Int) -> Int {
   address = @next.round_up(4)
   @next = address + size
   address
@@ -39,15 +44,25 @@ fn entry(kind: Kind, address: Int, size: Int, load: Int? = none) -> Text {
   "{kind.section} {numbers}{stored}\n {kind.input} {numbers} main.o\n"
 }
 
-fn map_of(areas: [Area], sections: [Drawn]) -> Text {
-  var fillings = areas.map(area => Filling { area, next: area.origin }), listing = ""
+// Returns the map. The areas are a flash and a working memory, and then any second ones.
+fn link(edit areas: List<Area>, sections: [Drawn]) -> Text {
+  // A section gets a load address from the one before it, if that's in its region and has one.
+  var listing = "", copied_to: Int? = none
   for section in sections {
     (kind, size) = (section.kind, section.words * 4)
+    (flash, ram) = if section.is_in_second and areas.size > 2 { (2, 3) } else { (0, 1) }
+    if kind.nature is :copied {
+      copied_to = ram
+    } else if kind.nature is not :blank or copied_to != ram {
+      copied_to = none
+    }
+
     listing += match kind.nature {
-      :stored => entry(kind, fillings[0].claim_room(size), size)
-      :copied => entry(kind, fillings[1].claim_room(size), size, load: fillings[0].claim_room(size))
-      :blank => entry(kind, fillings[1].claim_room(size), size, load: fillings[0].next)
-      :thread_zeros => entry(kind, fillings[0].next, size)
+      :stored => entry(kind, areas[flash].claim_room(size), size)
+      :copied => entry(kind, areas[ram].claim_room(size), size, load: areas[0].claim_room(size))
+      :blank =>
+        entry(kind, areas[ram].claim_room(size), size, load: copied_to.map(_ => areas[0].next))
+      :thread_zeros => entry(kind, areas[0].next, size)
 
       // One that's just as long as the real section at address 0 couldn't be told from it.
       :for_debugger => entry(kind, 0, size + 1)
@@ -67,11 +82,50 @@ test "just the sections that take room are in memory, wherever the others are li
   after: List<Drawn>,
 ) {
   sections = before.filter(it => not takes_room(it)) + program + after
-  areas = [
-    Area { name: "FLASH", origin: each(0, 0x800_0000), size: 1024 },
-    Area { name: "RAM", origin: 0x2000_0000, size: 1024 },
+  var areas: List<Area> = [area("FLASH", each(0, 0x800_0000), 1024), area("RAM", 0x2000_0000, 1024)]
+  expect read_gnu_map(link(edit areas, sections)).sections.map(it => it.name)
+    == sections.filter(takes_room).map(it => "{it.kind.section}")
+}
+
+fn is_doubted(region: Str, firmware: Firmware) -> Bool {
+  findings_of(firmware).any(it => it.severity is :warning and it.text.contains("room in {region}."))
+}
+
+test "each region overflows by what the page says, unless the page says that it can't tell" (
+  drawn: List<Drawn>,
+  room: Words,
+) {
+  (flash, ram, size) = (0x800_0000, 0x2000_0000, 32 + room * 8)
+
+  // The second regions follow the first ones, begin with them, or are far away.
+  (second_flash, second_ram) = each((flash + size, ram + size), (flash, ram), (0x900_0000, 0))
+  var areas: List<Area> = [
+    area("FLASH", flash, size),
+    area("RAM", ram, size),
+    area("CAL", second_flash, 64),
+    area("TCM", second_ram, 24),
   ]
 
-  expect read_gnu_map(map_of(areas, sections)).sections.map(it => it.name)
-    == sections.filter(takes_room).map(it => "{it.kind.section}")
+  firmware = Firmware(read_gnu_map(link(edit areas, program + drawn)))
+  expect firmware.map.remarks.all(remark => remark.starts_with(".log_strings"))
+  for i, usage in firmware.usages {
+    expect usage.overflow == max(0, areas[i].next - usage.region.end())
+      or is_doubted(usage.region.name, firmware)
+  }
+}
+
+test "an ordinary layout leaves no doubt, whether or not it fits" (
+  drawn: List<Drawn>,
+  room: Words,
+) {
+  sections = program + drawn.filter(it => it.kind is :code | :variables | :zeros | :comment)
+  var areas: List<Area> = [
+    area("FLASH", each(0, 0x800_0000), 32 + room * 8),
+    area("RAM", 0x2000_0000, room * 8),
+  ]
+  firmware = Firmware(read_gnu_map(link(edit areas, sections)))
+  for i, usage in firmware.usages {
+    expect usage.overflow == max(0, areas[i].next - usage.region.end())
+    expect not is_doubted(usage.region.name, firmware)
+  }
 }
