@@ -9,16 +9,19 @@ const member_width = 30
 // Each entry is "libc.a(puts.o)   main.o (puts)". A name may have spaces and brackets of its own,
 // as in "Door (rev B)/main.o", and a thin archive's member has no brackets at all.
 pub fn read_inclusions(lines: [Line]) -> List<Reference> {
-  var references = List<Reference>()
-  for i, line in lines {
-    (member, cause) = if line.text.starts_with(" ") {
-      (lines.get(i - 1)?.text[..] else continue, line.text[..])
-    } else {
-      split_columns(line.text) else continue
+  var references = List<Reference>(), member = ""
+  for line in lines {
+    var cause = single_spaced(line.text)
+    if not line.text.starts_with(" ") {
+      (first, second) = split_columns(line.text) else (line.text[..], "")
+      cause = single_spaced(second)
+
+      // With no cause beside it, the whole line is the member's name.
+      member = single_spaced(if split_cause(cause) is none { line.text } else { first })
     }
 
-    (from, symbol) = split_cause(single_spaced(cause)) else continue
-    references.push(Reference { from, to: single_spaced(member), symbol, line: line.number })
+    (from, symbol) = split_cause(cause) else continue
+    references.push(Reference { from, to: member, symbol, line: line.number })
   }
 
   references
