@@ -1,6 +1,7 @@
 // What in a build deserves a look, with the most serious first.
+import ./rules/doubts { doubts_about }
 import ./rules/firmware { Firmware }
-import ./rules/map { Region, Section }
+import ./rules/map { Guess, Region, Section }
 import ./rules/pieces { short_name }
 import ./rules/runs { Fill, Run }
 import ./rules/usage { Usage }
@@ -20,10 +21,12 @@ pub data Finding { severity: Severity, text: Text, line: Int? = none, subject: S
 pub fn findings_of(firmware: Firmware) -> List<Finding> {
   usages = firmware.usages
   usages.filter_map(overflow)
+    + doubts(firmware)
     + collisions(usages)
     + usages.flat_map(usage => stretches(usage, :overlap, :warning, "an overlap"))
     + firmware.map.sections.filter_map(section => missing_values(section, firmware.map.regions))
     + unexplained(firmware)
+    + other_guesses(firmware)
     + usages.flat_map(usage => stretches(usage, :gap, :note, "a gap"))
 }
 
@@ -35,6 +38,37 @@ fn overflow(usage: Usage) -> Finding? {
     text: "{region.name} has {bytes(region.size)}, and needs {usage.overflow.with_commas()} more.",
     line: region.line,
   }
+}
+
+// The guesses that could change an overflow.
+pub fn doubts(firmware: Firmware) -> List<Finding> {
+  firmware.usages.flat_map(usage => doubts_about(usage, firmware.map.guesses).map(guess => Finding {
+    severity: :warning,
+    text: "{question(guess)} {other_reading(guess, usage.region)}",
+    line: guess.line,
+  }))
+}
+
+fn question(guess: Guess) -> Text {
+  "The map doesn't show whether {guess.section} takes room in {guess.region}."
+}
+
+fn other_reading(guess: Guess, region: Region) -> Text {
+  if guess.is_counted {
+    return "If it doesn't, {region.name} fits, or overflows by less."
+  }
+
+  "If it does, {region.name} overflows by {bytes(guess.end - region.end())}."
+}
+
+fn other_guesses(firmware: Firmware) -> List<Finding> {
+  guesses = firmware.map.guesses
+  doubted = firmware.usages.flat_map(usage => doubts_about(usage, guesses))
+  guesses.filter(guess => not doubted.has(guess)).map(guess => Finding {
+    severity: :note,
+    text: "{question(guess)} It {if guess.is_counted { "is" } else { "isn't" }} counted there.",
+    line: guess.line,
+  })
 }
 
 // Regions share addresses if they're declared that way, or if one overflows into the next.

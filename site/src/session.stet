@@ -5,8 +5,10 @@ import ./reading/gnu/reader { is_gnu_map, read_gnu_map }
 import ./reading/problem { Problem }
 import ./reading/simple { read_map }
 import ./rules/changes { changes_between }
+import ./rules/doubts { doubts_about }
 import ./rules/firmware { Firmware }
 import ./rules/savings { savings_of }
+import ./rules/usage { Usage }
 import ./samples
 import ./selection
 import ./zoom
@@ -28,6 +30,11 @@ pub live changes = @earlier.map(it => changes_between(it.firmware.pieces, @build
 
 // Why the last file couldn't be opened.
 pub var refusal: Text? = none
+
+// Whether the region's overflow, or its having none, depends on a guess.
+pub fn is_in_doubt(usage: Usage) -> Bool {
+  not doubts_about(usage, @build.firmware.map.guesses).is_empty()
+}
 
 fn read_build(name: Str, text: Str, is_sample: Bool = false) -> Build {
   map = if is_gnu_map(text) { read_gnu_map(text) } else { read_map(text) }

@@ -53,6 +53,9 @@ pub fn Reference.is_library_call(self) -> Bool {
   not @is_request() and not is_library(@from) and is_library(@to)
 }
 
+// The map doesn't show whether `section` takes room in `region`, where it would reach `end`.
+pub data Guess { section: Text, region: Text, end: Int, is_counted: Bool, line: Int }
+
 // `remarks` tell of anything that couldn't be counted. Some maps record only the reference that
 // first pulled each piece in, and not the others that would keep it there. The linker read the
 // pieces in `discarded`, but put none of their bytes in memory. Each of `discarded_symbols` is a
@@ -65,6 +68,7 @@ pub data MapFile {
   discarded: Set<Text> = Set(),
   discarded_symbols: Set<(Text, Text)> = Set(),
   remarks: List<Text> = [],
+  guesses: List<Guess> = [],
   has_only_first_references: Bool = false,
 }
 

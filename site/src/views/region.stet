@@ -23,6 +23,8 @@ view RegionCard(usage: Usage) {
       <span class="muted">{@region.memory.label}</span>
       if usage.overflow > 0 {
         <span class="badge danger">"{bytes(usage.overflow)} over"</span>
+      } else if session.is_in_doubt(usage) {
+        <span class="badge warning">"Seems to fit"</span>
       } else {
         <span class="badge success">"Fits"</span>
       }

@@ -1,12 +1,17 @@
 // The headline, which says whether the firmware fits.
+import ../findings { doubts }
 import ../session
 import ../wording { bytes, listed }
 import ./comparison { Growth }
 
 pub view Verdict() {
-  live overflows = session.build.firmware.usages
-    .filter(usage => usage.overflow > 0)
-    .map(usage => "{usage.region.name} overflows by {bytes(usage.overflow)}")
+  live overflows = session.build.firmware.usages.filter(usage => usage.overflow > 0).map(usage => {
+    verb = if session.is_in_doubt(usage) { "seems to overflow" } else { "overflows" }
+    "{usage.region.name} {verb} by {bytes(usage.overflow)}"
+  })
+
+  live warnings =
+    doubts(session.build.firmware).map(it => it.text) + session.build.firmware.map.remarks
 
   <div class="verdict">
     <p class="muted">
@@ -15,12 +20,14 @@ pub view Verdict() {
         " is a sample. Drop your own map file anywhere on this page. It never leaves your computer."
       }
     </p>
-    if @overflows.is_empty() {
+    if not @overflows.is_empty() {
+      <h1 class="danger">{listed(@overflows)}</h1>
+    } else if @warnings.is_empty() {
       <h1 class="success">"Every region fits"</h1>
     } else {
-      <h1 class="danger">{listed(@overflows)}</h1>
+      <h1 class="warning">"Every region seems to fit"</h1>
     }
     <Growth/>
-    for i, remark in session.build.firmware.map.remarks key i { <p class="warning">{remark}</p> }
+    for i, warning in @warnings key i { <p class="warning">{warning}</p> }
   </div>
 }

@@ -1,15 +1,18 @@
 import test_tabs { css }
-import ../helpers { open_map }
+import ../helpers { drop_map, open_map }
 
 with test_tabs
 
 const unclear = embed "../reading/gnu/unclear/"
 
-// The headline for one of scripts/relink.py's links, and the warnings under it.
+fn map_of(link: Str) -> Text {
+  (_, bytes) = unclear.first_where(it => it.0 == "{link}.txt") else panic("relink.py saved it")
+  bytes.utf8_lossy().cut_last_text("----\n").1 else panic("the map comes last")
+}
+
+// The headline, and the warnings under it.
 fn verdict_on(link: Str) -> List<Text> {
-  (_, bytes) = unclear.first_where(it => it.0 == "{link}.txt") else panic("the link is saved")
-  open_map(bytes.utf8_lossy().cut_last_text("----\n").1 else "")
-    .texts(css(".verdict :is(h1, p.warning)"))
+  open_map(map_of(link)).texts(css(".verdict :is(h1, p.warning)"))
 }
 
 test "a link that ld refused isn't said to fit, if its last section may have initial values" {
@@ -49,5 +52,22 @@ test "an overflow that rests on a guess says so" {
   expect verdict_on(link) == [
     "{region} seems to overflow by {overflow} bytes",
     "The map doesn't show whether {section} takes room in {region}. If it doesn't, {region} fits, or overflows by less.",
+  ]
+}
+
+test "only a region that's in doubt loses its badge, and a guess that's harmless is just a note" {
+  tab = open_map(map_of("last-copied"))
+  expect tab.texts(css(".region .badge")) == ["Seems to fit", "Fits"]
+  drop_map(
+    tab,
+    "roomy.map",
+    map_of("last-copied").replace("0x0000000000000190", "0x00000000000001a5"),
+  )
+  expect tab.texts(css(".verdict :is(h1, p.warning)")) == ["Every region fits"]
+  tab.click("Findings")
+  expect tab.texts(css(".findings li > *"))[..3] == [
+    "Note",
+    "The map doesn't show whether .fast takes room in FLASH. It isn't counted there.",
+    "Line 24",
   ]
 }

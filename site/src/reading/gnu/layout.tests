@@ -91,10 +91,7 @@ fn is_doubted(region: Str, firmware: Firmware) -> Bool {
   findings_of(firmware).any(it => it.severity is :warning and it.text.contains("room in {region}."))
 }
 
-test "each region overflows by what the page says, unless the page says that it can't tell" (
-  drawn: List<Drawn>,
-  room: Words,
-) {
+fn expect_right_or_doubted(drawn: List<Drawn>, room: Words) {
   (flash, ram, size) = (0x800_0000, 0x2000_0000, 32 + room * 8)
 
   // The second regions follow the first ones, begin with them, or are far away.
@@ -107,11 +104,49 @@ test "each region overflows by what the page says, unless the page says that it 
   ]
 
   firmware = Firmware(read_gnu_map(link(edit areas, program + drawn)))
+
+  // Only a wrong guess can leave a section that takes room without a region.
   expect firmware.map.remarks.all(remark => remark.starts_with(".log_strings"))
+    or areas.any(it => is_doubted(it.name, firmware))
   for i, usage in firmware.usages {
     expect usage.overflow == max(0, areas[i].next - usage.region.end())
       or is_doubted(usage.region.name, firmware)
   }
+}
+
+test "each region overflows by what the page says, unless the page says that it can't tell" (
+  drawn: List<Drawn>,
+  room: Words,
+) {
+  expect_right_or_doubted(drawn, room)
+}
+
+fn first(kind: Kind, words: Words) -> Drawn { Drawn { kind, words } }
+
+fn second(kind: Kind, words: Words) -> Drawn { Drawn { kind, words, is_in_second: true } }
+
+test "a section that overflows may be stored just where one of the next region's is" {
+  expect_right_or_doubted(
+    [
+      first(:fast_code, 3), first(:fast_code, 7), second(:code, 3), first(:fast_code, 4),
+      second(:vectors, 1), first(:code, 3),
+    ],
+    2,
+  )
+}
+
+test "zeros at address 0 aren't mistaken for the log strings before them" {
+  expect_right_or_doubted(
+    [first(:log_strings, 6), second(:zeros, 6), second(:can_stack, 1), second(:fast_code, 1)],
+    1,
+  )
+}
+
+test "buffers that overflow to the next region's start may still have nothing to load" {
+  expect_right_or_doubted(
+    [first(:code, 3), first(:buffers, 7), first(:fast_code, 7), first(:buffers, 3)],
+    3,
+  )
 }
 
 test "an ordinary layout leaves no doubt, whether or not it fits" (

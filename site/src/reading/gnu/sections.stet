@@ -1,5 +1,6 @@
 // Turns GNU ld's listing into sections and symbols.
 import ../../rules/map { MapFile, Part, Place, Region, Section, Symbol }
+import ./guesses { Placement, find_guesses }
 import ./listing { Input, Output, script_piece }
 import ./regions { Placer, follows_on, mark_as_written, max_alignment_gap }
 
@@ -10,14 +11,40 @@ const unloaded_words: List<Text> = [".debug", ".comment", ".stab", ".attributes"
 
 pub fn add_sections(edit map: MapFile, listed: [Output]) {
   outputs = in_memory(listed)
+  unclear: List<Output> = if at_zero(listed) is :unclear(candidates) { candidates } else { [] }
   var placer = Placer(copy map.regions)
+  var placements = unclear[min(1, unclear.size)..].map(output => Placement {
+    output,
+    address: 0,
+    counted_in: none,
+    is_sure: false,
+  })
+
   for i, output in outputs {
     home = placer.place(output.address, output.size)
-    stored_at = if has_contents(outputs, i, map.regions) { output.load } else { none }
+    contents = has_contents(outputs, i, map.regions)
+    stored_at = if contents is :surely | :probably { output.load } else { none }
     load: Place? = if stored_at is some(address) {
       placer.place(address, output.size)
     } else {
       none
+    }
+
+    is_sure = output.line != unclear.first()?.line
+    placements.push(Placement {
+      output,
+      address: output.address,
+      counted_in: home?.region,
+      is_sure,
+    })
+
+    if output.load is some(address) and contents is not :surely_not {
+      placements.push(Placement {
+        output,
+        address,
+        counted_in: load?.region,
+        is_sure: contents is :surely,
+      })
     }
 
     if home is none or (stored_at is not none and load is none) {
@@ -42,6 +69,8 @@ pub fn add_sections(edit map: MapFile, listed: [Output]) {
       line: output.line,
     })
   }
+
+  map.guesses = find_guesses(placements, map.regions)
 }
 
 // The pieces that are named in `discarded`, and have no bytes in memory. Bytes can be in memory
@@ -58,13 +87,20 @@ pub fn wholly_discarded(discarded: [Input], listed: [Output]) -> Set<Text> {
   pieces
 }
 
-// ld also lists what only a debugger reads, at address 0, and the thread's zeros, which take no room
-// where they're listed.
+// ld also lists what only a debugger reads, at address 0.
 fn in_memory(listed: [Output]) -> List<Output> {
-  outputs = listed.filter(it => it.size > 0 and not is_thread_zeros(it))
-  real = really_at_zero(outputs)
-  outputs.filter(it => not is_listed_at_zero(it) or it.line == real?.line)
+  real_line = match at_zero(listed) {
+    :known(output) => some(output.line)
+    :unclear(candidates) => candidates.first()?.line
+  }
+
+  listed.filter(
+    it => takes_room(it) and (it.address != 0 or it.load is not none or it.line == real_line)
+  )
 }
+
+// Each thread has its own zeros, so they take no room where they're listed.
+fn takes_room(output: Output) -> Bool { output.size > 0 and not is_thread_zeros(output) }
 
 // A section that has anything else as well does take room.
 fn is_thread_zeros(output: Output) -> Bool {
@@ -73,39 +109,64 @@ fn is_thread_zeros(output: Output) -> Bool {
     or (not inputs.is_empty() and inputs.all(input => input.name.starts_with(".tbss")))
 }
 
-fn is_listed_at_zero(output: Output) -> Bool { output.address == 0 and output.load is none }
+// At most one of the sections that are listed at address 0 is there. If the map doesn't show which,
+// it's taken to be the first of those that might be.
+type AtZero = known(Output) | unclear(List<Output>)
 
-// At most one of the sections that are listed at address 0 is there. The best sign is that the next
-// section in memory begins where it ends.
-fn really_at_zero(outputs: [Output]) -> Output? {
-  candidates = outputs.filter(it => is_listed_at_zero(it) and not is_named(it, unloaded_words))
-  next = outputs.map(it => it.load else it.address).filter(it => it > 0).min() else 0
-  followed = candidates.filter(it => follows_on(next, it.size)).max_by(it => it.size)
-  if followed is not none { return followed }
-  if outputs.any(it => it.address == 0 and it.load is not none) { return none }
-  candidates.first_where(it => it.inputs.any(input => input.name.starts_with(".text")))
-    else candidates.first()
+// The best sign is that the next section begins where it ends.
+fn at_zero(listed: [Output]) -> AtZero {
+  outputs = listed.filter(takes_room)
+  candidates = outputs.filter(
+    it => it.address == 0 and (it.load is not none or not is_named(it, unloaded_words))
+  )
+  next = (outputs.map(it => it.address) + outputs.filter_map(it => it.load))
+      .filter(it => it > 0)
+      .min()
+    else 0
+  known = candidates.filter(it => follows_on(next, it.size)).max_by(it => it.size)
+    else candidates.first_where(it => it.load is not none or it.inputs.any(is_code_or_zeros))
+  if known is some(output) { :known(output) } else { :unclear(candidates) }
 }
+
+fn is_code_or_zeros(input: Input) -> Bool {
+  input.name.starts_with(".text") or input.name.starts_with(".bss")
+}
+
+type Answer = surely | probably | probably_not | surely_not
 
 // ld gives a load address even to a section that has nothing to load, such as .bss, and the map
 // doesn't say which those are. These are the signs, with the surest first.
-fn has_contents(outputs: [Output], at: Int, regions: [Region]) -> Bool {
+fn has_contents(outputs: [Output], at: Int, regions: [Region]) -> Answer {
   output = outputs[at]
-  load = output.load else return false
-  if outputs[at + 1..].any(later => load == (later.load else later.address)) { return false }
-  if output.inputs.all(is_blank) { return false }
-  if is_stored_next(outputs[at + 1..], load + output.size, regions)
-      and share_a_load(outputs[max(0, at - 1)..]) {
-    return true
+  load = output.load else return :surely_not
+  if output.inputs.all(is_blank) { return :surely_not }
+
+  // A later section at the same place may be another region's, which this one overflows into.
+  if outputs[at + 1..].first_where(it => load == (it.load else it.address)) is some(later) {
+    is_sure = later.load is not none and not begins_region(load, regions)
+    return if is_sure { :surely_not } else { :probably_not }
   }
 
-  if is_named(output, initialized_words) { return true }
-  if is_named(output, uninitialized_words) { return false }
-  if output.inputs.any(is_initialized) { return true }
+  if is_stored_next(outputs[at + 1..], load + output.size, regions)
+      and share_a_load(outputs[max(0, at - 1)..]) {
+    return :surely
+  }
 
-  // A region's first section has a load address only if the script gives it one.
-  if begins_region(output.address, regions) { return true }
-  not (at > 0 and extends_blank_section(output, outputs[at - 1]))
+  is_named_initialized = is_named(output, initialized_words)
+  if is_named(output, uninitialized_words) and not is_named_initialized { return :probably_not }
+  has_values = output.inputs.any(is_initialized)
+  if is_named_initialized and has_values { return :surely }
+
+  // A region's first section has a load address only if the script gives it one. But one that comes
+  // straight after another may really be that region's overflow.
+  previous: read Output? = outputs.get(at - 1)
+  if begins_region(output.address, regions) {
+    may_overflow = previous is some(it) and follows_on(output.address, it.address + it.size)
+    return if may_overflow { :probably } else { :surely }
+  }
+
+  is_after_blank = previous is some(it) and extends_blank_section(output, it)
+  if is_named_initialized or has_values or not is_after_blank { :probably } else { :probably_not }
 }
 
 // Whether one of the sections is stored straight after `end`. One that begins a region would be
