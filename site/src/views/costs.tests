@@ -197,3 +197,22 @@ test "a call into a thin archive isn't taken for one to the member before it" {
   expect open_map(thin).texts(css(".call :is(code, b, small)"))
     == ["fmt", "521 bytes", "From main.o · 2 pieces"]
 }
+
+test "bytes that another piece would still have aren't said to be freed" {
+  text = """
+    REGIONS
+    FLASH 0 100 flash
+    SECTIONS
+    .text 0 FLASH
+      0 10 main.o
+      10 100 l.a(memcpy.o)
+      15 95 l.a(memmove.o)
+    REFERENCES
+    main.o -> l.a(memcpy.o) memcpy
+    main.o -> l.a(memmove.o) memmove
+    """
+  tab = open_map(text)
+  expect tab.texts(css(".call :is(code, b)")) == ["memcpy", "5 bytes", "memmove", "0 bytes"]
+  tab.click(css(".call code", text: "memcpy"))
+  expect tab.texts(css(".without p"))[1] == "That's 5 bytes short of FLASH's overflow."
+}
