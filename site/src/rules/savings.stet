@@ -1,5 +1,6 @@
 // What the firmware would lose if the application stopped using a library piece.
 import ./firmware { Firmware, Footprint, taken_by }
+import ./freeing { freed_in }
 import ./map { Reference, link_command }
 import ./pieces { is_library }
 import ./trace { Trace, is_chain_to, is_path_to, no_chain_is_missed }
@@ -95,6 +96,10 @@ pub fn savings_of(firmware: Firmware) -> List<Saving> {
 
   claim every saving in result { all_the_rest_go(saving.piece, saving.leaving, firmware) }
   claim every saving in result { frees_their_bytes(saving, firmware) }
+  claim every saving in result {
+    saving.freed.flash == freed_in(firmware.usages, saving.leaving, :flash)
+      and saving.freed.ram == freed_in(firmware.usages, saving.leaving, :ram)
+  }
 
   // Every call that's kept has a saving, and just one, which lists all the calls to its piece.
   claim every link in firmware.kept.references {
