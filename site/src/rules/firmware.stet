@@ -136,13 +136,6 @@ pub fn Firmware.footprint(self, piece: Str) -> Footprint {
   @pieces.get(piece) else Footprint {}
 }
 
-pub fn Firmware.total_footprint(self, pieces: [Text]) -> Footprint {
-  Footprint {
-    flash: pieces.sum(piece => @footprint(piece).flash),
-    ram: pieces.sum(piece => @footprint(piece).ram),
-  }
-}
-
 // Whether it's a library piece that no chain keeps.
 pub fn Firmware.is_unexplained(self, piece: Str) -> Bool {
   is_library(piece) and not @kept.pulls.has(piece)

@@ -52,6 +52,15 @@ pub spec fn is_charged_to_first(run: Run, blocks: [Block]) -> Bool {
   }
 }
 
+// Each block has all of the run's bytes, or none of them.
+pub spec fn is_undivided(run: Run, blocks: [Block]) -> Bool {
+  every block in blocks {
+    if block.start < run.end and run.start < block.end {
+      block.start <= run.start and run.end <= block.end
+    }
+  }
+}
+
 // Sweeps up through the addresses. `open` has the blocks that have begun but not yet ended.
 pub fn cut_into_runs(blocks: [Block], start: Int, end: Int) -> List<Run> {
   require start <= end
@@ -62,12 +71,14 @@ pub fn cut_into_runs(blocks: [Block], start: Int, end: Int) -> List<Run> {
   claim are_end_to_end(result, start, end)
   claim every run in result { is_true_to(run, blocks) and is_fairly_charged(run, blocks) }
   claim every run in result { is_charged_to_first(run, blocks) }
+  claim every run in result { is_undivided(run, blocks) }
 
   var runs = List<Run>(), open = List<Block>(), next = 0, at = start
   while at < end {
     invariant at <= end and are_end_to_end(runs, start, at)
     invariant every run in runs { is_fairly_charged(run, blocks) }
     invariant every run in runs { is_charged_to_first(run, blocks) }
+    invariant every run in runs { is_undivided(run, blocks) }
     invariant 0 <= next <= blocks.size and every i in 0..next { blocks[i].start <= at }
     invariant open == unfinished(blocks[..next], at)
 
@@ -80,6 +91,7 @@ pub fn cut_into_runs(blocks: [Block], start: Int, end: Int) -> List<Run> {
     prove is_fairly_charged(run, blocks)
     proof first_open_is_first(blocks[..next], at)
     prove is_charged_to_first(run, blocks)
+    prove is_undivided(run, blocks)
     proof run_is_true(run, blocks, next, open)
     proof finishing_is_final(blocks[..next], at, run.end)
     at = run.end

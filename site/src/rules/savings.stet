@@ -1,6 +1,6 @@
 // What the firmware would lose if the application stopped using a library piece.
-import ./firmware { Firmware, Footprint, taken_by }
-import ./freeing { freed_in }
+import ./firmware { Firmware, Footprint }
+import ./freeing { freed_in, memory_freed }
 import ./map { Reference, link_command }
 import ./pieces { is_library }
 import ./trace { Trace, is_chain_to, is_path_to, no_chain_is_missed }
@@ -8,7 +8,7 @@ import ./trace { Trace, is_chain_to, is_path_to, no_chain_is_missed }
 part proofs/savings
 
 // `uses` are the application's own references to `piece`. Without them, nothing would lead to the
-// pieces in `leaving`, which take `freed` between them.
+// pieces in `leaving`, and only they have the `freed` bytes.
 pub data Saving { key piece: Text, uses: List<Reference>, leaving: List<Text>, freed: Footprint }
 
 // Whether `keeper` is the link command, or a library piece that's left in memory.
@@ -67,11 +67,11 @@ spec fn all_the_rest_go(called: Str, leaving: [Text], firmware: Firmware) -> Boo
     }
 }
 
-// The bytes that are freed are those of the pieces that go, with each piece once.
+// Each piece goes once, and the bytes that are freed are those that no other piece has.
 spec fn frees_their_bytes(saving: Saving, firmware: Firmware) -> Bool {
   saving.leaving.all_distinct(piece => piece)
-    and saving.freed.flash == saving.leaving.sum(piece => taken_by(piece, firmware.pieces, :flash))
-    and saving.freed.ram == saving.leaving.sum(piece => taken_by(piece, firmware.pieces, :ram))
+    and saving.freed.flash == freed_in(firmware.usages, saving.leaving, :flash)
+    and saving.freed.ram == freed_in(firmware.usages, saving.leaving, :ram)
 }
 
 // There's a saving for each library piece that the application refers to directly.
@@ -96,10 +96,6 @@ pub fn savings_of(firmware: Firmware) -> List<Saving> {
 
   claim every saving in result { all_the_rest_go(saving.piece, saving.leaving, firmware) }
   claim every saving in result { frees_their_bytes(saving, firmware) }
-  claim every saving in result {
-    saving.freed.flash == freed_in(firmware.usages, saving.leaving, :flash)
-      and saving.freed.ram == freed_in(firmware.usages, saving.leaving, :ram)
-  }
 
   // Every call that's kept has a saving, and just one, which lists all the calls to its piece.
   claim every link in firmware.kept.references {
@@ -127,7 +123,12 @@ pub fn savings_of(firmware: Firmware) -> List<Saving> {
     }
 
     leaving = leaving_without(piece, anchored, firmware)
-    savings.push(Saving { piece, uses, freed: firmware.total_footprint(leaving), leaving })
+    freed = Footprint {
+      flash: memory_freed(firmware.usages, leaving, :flash),
+      ram: memory_freed(firmware.usages, leaving, :ram),
+    }
+
+    savings.push(Saving { piece, uses, freed, leaving })
   }
 
   prove every saving in savings { names_nothing_discarded(saving, firmware) } by {

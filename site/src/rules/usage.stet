@@ -3,7 +3,7 @@ import ./blocks { Block, blocks_in }
 import ./map { Region, Section }
 import ./runs {
   Fill, Run, are_end_to_end, cut_into_runs, fill_at, is_charged_to_first, is_fairly_charged,
-  is_true_to,
+  is_true_to, is_undivided,
 }
 
 // `used` includes `overlapping` once, and `free` includes `gaps`.
@@ -22,10 +22,17 @@ pub type Usage {
   claim @used + @padding + @free == @region.size + @overflow
   claim @used >= 0 and @padding >= 0 and @free >= 0 and @overflow >= 0
   claim @used == owned_length(@runs)
+  // Each address is in one run, which says what fills it.
+  claim are_end_to_end(@runs, @region.origin, @region.end() + @overflow)
+  claim every run in @runs { describes(run, @blocks) }
   // The overflow is exact: with that many more bytes everything would fit, and with one fewer it
   // wouldn't.
   claim every block in @blocks { block.end <= @region.end() + @overflow }
   claim @overflow == 0 or any block in @blocks { block.end == @region.end() + @overflow }
+
+pub spec fn describes(run: Run, blocks: [Block]) -> Bool {
+  is_true_to(run, blocks) and is_fairly_charged(run, blocks) and is_undivided(run, blocks)
+}
 
 // Where the region ends, or its contents do if that's later.
 pub fn Usage.top(self) -> Int { @region.end() + @overflow }
@@ -46,11 +53,6 @@ pub fn measure(region: Region, sections: [Section]) -> Usage {
   claim result.padding == result.addresses(:padding)
   claim result.free == result.addresses(:free) + result.addresses(:gap)
   claim result.gaps == result.addresses(:gap)
-  claim are_end_to_end(result.runs, region.origin, result.top())
-  claim every run in result.runs {
-    is_true_to(run, result.blocks) and is_fairly_charged(run, result.blocks)
-  }
-
   claim every run in result.runs { is_charged_to_first(run, result.blocks) }
 
   blocks = blocks_in(region.name, sections)

@@ -1,5 +1,5 @@
 // What each of the application's library calls costs.
-import ../rules/charges { charges }
+import ../rules/freeing { bytes_freed }
 import ../rules/map { Memory }
 import ../rules/pieces { short_name }
 import ../rules/savings { Saving }
@@ -89,8 +89,7 @@ view Caveat() {
 }
 
 view Relief(saving: Saving, usage: Usage) {
-  live charged = charges(usage)
-  live freed = saving.leaving.sum(piece => @charged.get(piece) else 0)
+  live freed = bytes_freed(usage, saving.leaving)
 
   if @freed >= usage.overflow {
     <p class="success">"That covers {usage.region.name}'s overflow of {bytes(usage.overflow)}."</p>

@@ -66,7 +66,9 @@ test "bytes that are freed in another region don't count toward an overflow" {
       .replace("430 70", "430 145")
   )
   tab.click(css(".call"))
-  expect tab.texts(css(".without p"))[1] == "That's 5 bytes short of ROM's overflow."
+
+  // ROM is 155 bytes over. The two pieces have 150 there, of which tables.o also has 20.
+  expect tab.texts(css(".without p"))[1] == "That's 25 bytes short of ROM's overflow."
 }
 
 test "discarded code plays no part in the ranked calls" {
