@@ -218,3 +218,22 @@ test "bytes that another piece would still have aren't said to be freed" {
   tab.click(css(".call code", text: "memcpy"))
   expect tab.texts(css(".without p"))[1] == "That's 5 bytes short of FLASH's overflow."
 }
+
+test "bytes that would only widen a gap aren't promised to cover an overflow" {
+  text = """
+    REGIONS
+    FLASH 0 1K flash
+    SECTIONS
+    .text 0 FLASH
+      0 40 main.o
+      40 521 l.a(fmt.o)
+    .cal 0x300 FLASH
+      0x300 300 cal.o
+    REFERENCES
+    main.o -> l.a(fmt.o) fmt
+    """
+  tab = open_map(text)
+  tab.click(css(".call"))
+  expect tab.texts(css(".without p"))[1]
+    == "That covers FLASH's overflow of 44 bytes only if what's at 0x00000300 can move down."
+}
