@@ -31,7 +31,7 @@ pub fn memory_freed(usages: [Usage], leaving: [Text], memory: Memory) -> Int {
   usages.sum(it => if it.region.memory == memory { bytes_freed(it, leaving) } else { 0 })
 }
 
-pub fn bytes_freed(usage: Usage, leaving: [Text]) -> Int {
+fn bytes_freed(usage: Usage, leaving: [Text]) -> Int {
   claim result == count_freed(usage.blocks, leaving, usage.region.origin, usage.top())
 
   gone = Set.of(leaving)
@@ -43,6 +43,14 @@ pub fn bytes_freed(usage: Usage, leaving: [Text]) -> Int {
   }
 
   usage.runs.sum(run => if frees(run, usage.blocks, gone) { run.size() } else { 0 })
+}
+
+// What a saving would do for a region's overflow.
+pub type Relief = covers | falls_short(bytes: Int)
+
+pub fn relief(usage: Usage, leaving: [Text]) -> Relief {
+  freed = bytes_freed(usage, leaving)
+  if freed >= usage.overflow { :covers } else { :falls_short(usage.overflow - freed) }
 }
 
 // Only in an overlap can anything but its owner still have a run.

@@ -1,5 +1,5 @@
 // What each of the application's library calls costs.
-import ../rules/freeing { bytes_freed }
+import ../rules/freeing { relief }
 import ../rules/map { Memory }
 import ../rules/pieces { short_name }
 import ../rules/savings { Saving }
@@ -89,14 +89,11 @@ view Caveat() {
 }
 
 view Relief(saving: Saving, usage: Usage) {
-  live freed = bytes_freed(usage, saving.leaving)
+  name = usage.region.name
 
-  if @freed >= usage.overflow {
-    <p class="success">"That covers {usage.region.name}'s overflow of {bytes(usage.overflow)}."</p>
-  } else {
-    <p class="danger">
-      "That's {bytes(usage.overflow - @freed)} short of {usage.region.name}'s overflow."
-    </p>
+  match relief(usage, saving.leaving) {
+    :covers => <p class="success">"That covers {name}'s overflow of {bytes(usage.overflow)}."</p>
+    :falls_short(count) => <p class="danger">"That's {bytes(count)} short of {name}'s overflow."</p>
   }
 }
 
