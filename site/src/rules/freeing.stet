@@ -46,11 +46,25 @@ fn bytes_freed(usage: Usage, leaving: [Text]) -> Int {
 }
 
 // What a saving would do for a region's overflow.
-pub type Relief = covers | falls_short(bytes: Int)
+pub type Relief = covers | covers_if_moved(address: Int) | falls_short(bytes: Int)
 
+// Alignment seldom leaves a gap as wide as this.
+const wide_gap = 32
+
+// Bytes that are freed before a fixed address bring nothing beyond it any lower.
 pub fn relief(usage: Usage, leaving: [Text]) -> Relief {
   freed = bytes_freed(usage, leaving)
-  if freed >= usage.overflow { :covers } else { :falls_short(usage.overflow - freed) }
+  if freed < usage.overflow { return :falls_short(usage.overflow - freed) }
+  fixed = usage.runs.filter_map(fixed_address).last() else return :covers
+  gone = Set.of(leaving)
+  beyond = usage.runs.filter(run => run.start >= fixed and frees(run, usage.blocks, gone))
+  if beyond.sum(run => run.size()) >= usage.overflow { :covers } else { :covers_if_moved(fixed) }
+}
+
+// A map doesn't say which addresses are fixed, but a wide gap or an overlap is a sign of one.
+fn fixed_address(run: Run) -> Int? {
+  if run.fill is :overlap { return run.start }
+  if run.fill is :gap and run.size() >= wide_gap { run.end } else { none }
 }
 
 // Only in an overlap can anything but its owner still have a run.

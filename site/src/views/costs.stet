@@ -6,7 +6,7 @@ import ../rules/savings { Saving }
 import ../rules/usage { Usage }
 import ../selection
 import ../session
-import ../wording { bytes, listed_briefly }
+import ../wording { bytes, hex, listed_briefly }
 
 pub view CostlyCalls() {
   // The calls are ranked by the kind of memory that has run out.
@@ -93,6 +93,10 @@ view Relief(saving: Saving, usage: Usage) {
 
   match relief(usage, saving.leaving) {
     :covers => <p class="success">"That covers {name}'s overflow of {bytes(usage.overflow)}."</p>
+    :covers_if_moved(address) => <p class="warning">
+      "That covers {name}'s overflow of {bytes(usage.overflow)} "
+      "only if what's at {hex(address)} can move down."
+    </p>
     :falls_short(count) => <p class="danger">"That's {bytes(count)} short of {name}'s overflow."</p>
   }
 }
