@@ -237,3 +237,9 @@ test "bytes that would only widen a gap aren't promised to cover an overflow" {
   expect tab.texts(css(".without p"))[1]
     == "That covers FLASH's overflow of 44 bytes only if what's at 0x00000300 can move down."
 }
+
+test "two callers with one file name are both named" {
+  calls = "door/log.o -> libc.a(puts.o) puts\nseat/log.o -> libc.a(puts.o) puts"
+  tab = open_map("{small_map}\n{calls}")
+  expect tab.texts(css(".call small")) == ["From main.o, door/log.o and seat/log.o · 2 pieces"]
+}
