@@ -18,6 +18,16 @@ pub fn short_name(piece: Str) -> Str {
   without_folders(piece)
 }
 
+// A name for each piece, to show them side by side.
+pub fn names_for(pieces: [Text]) -> List<Text> {
+  claim result.size == pieces.size
+  claim every i in 0..pieces.size {
+    every j in 0..pieces.size { (result[i] == result[j]) == (pieces[i] == pieces[j]) }
+  }
+
+  pieces.map(piece => "{short_name(piece)}")
+}
+
 fn without_folders(path: Str) -> Str {
   name = path.cut_last('/').1 else path
   name.cut_last('\\').1 else name

@@ -1,7 +1,7 @@
 // What each of the application's library calls costs.
 import ../rules/freeing { relief }
 import ../rules/map { Memory }
-import ../rules/pieces { short_name }
+import ../rules/pieces { names_for, short_name }
 import ../rules/savings { Saving }
 import ../rules/usage { Usage }
 import ../selection
@@ -104,5 +104,5 @@ view Relief(saving: Saving, usage: Usage) {
 fn symbols_used(saving: Saving) -> Text { listed_briefly(saving.uses.map(link => link.symbol)) }
 
 fn users(saving: Saving) -> Text {
-  listed_briefly(saving.uses.map(link => "{short_name(link.from)}"))
+  listed_briefly(names_for(saving.uses.map(link => link.from)))
 }
