@@ -18,14 +18,22 @@ pub fn short_name(piece: Str) -> Str {
   without_folders(piece)
 }
 
-// A name for each piece, to show them side by side.
+// A name for each piece, to show them side by side. They're short unless two would be alike.
 pub fn names_for(pieces: [Text]) -> List<Text> {
   claim result.size == pieces.size
   claim every i in 0..pieces.size {
     every j in 0..pieces.size { (result[i] == result[j]) == (pieces[i] == pieces[j]) }
   }
 
-  pieces.map(piece => "{short_name(piece)}")
+  names = pieces.map(piece => "{short_name(piece)}")
+  var owners = Map<Text, Text>()
+  for i, name in names {
+    invariant every j in 0..i { owners.get(names[j]) == pieces[j] }
+
+    if owners.get_or_insert(name, pieces[i]) != pieces[i] { return copy pieces }
+  }
+
+  names
 }
 
 fn without_folders(path: Str) -> Str {
