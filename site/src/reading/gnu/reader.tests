@@ -95,6 +95,13 @@ expect read_gnu_map(real.replace("0x0000000000000050", "0x0001000000000001")) fa
   ..,
 }
 
+test "two maps in one file are refused" {
+  expect read_gnu_map(real + real) fails Problem {
+    line: 184,
+    message: "There's already a region called FLASH. Does the file hold two maps?",
+  }
+}
+
 test "a piece is discarded only if none of its bytes are left" {
   expect read_gnu_map(with_debug).discarded.keys().sorted() == ["debug.o", "libx.a(big.o)"]
   expect read_gnu_map(each(real, without_debug, debug_kept)).discarded.is_empty()
