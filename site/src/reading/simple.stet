@@ -13,8 +13,12 @@ table Heading | word: Str {
 }
 
 type Reader { map: MapFile = MapFile {}, heading: Heading? = none, line: Int = 0 }
+  // Two regions with one name would each count the other's sections.
+  claim @map.regions.all_distinct(region => region.name)
 
 pub fn read_map(text: Str) -> MapFile {
+  claim if succeeds { result.regions.all_distinct(region => region.name) }
+
   var reader = Reader {}
   for line in text.lines() {
     reader.line += 1

@@ -13,6 +13,9 @@ pub fn follows_on(start: Int, end: Int) -> Bool {
 }
 
 pub fn read_regions(lines: [Line]) -> List<Region> {
+  // Two regions with one name would each count the other's sections.
+  claim if succeeds { result.all_distinct(region => region.name) }
+
   var regions = List<Region>()
   for line in lines {
     words = line.text.words().list()
