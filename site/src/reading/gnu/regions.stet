@@ -1,5 +1,6 @@
 // GNU ld's map lists the regions, but doesn't say which are flash, or which one a section is in.
 import ../../rules/map { Length, Memory, Place, Region }
+import ../problem { Problem }
 import ./listing { Line, number }
 
 // Alignment leaves no more than this between a section and the next.
@@ -22,6 +23,11 @@ pub fn read_regions(lines: [Line]) -> List<Region> {
     [name, origin, length, ..] = words else continue
     if name == "*default*" or not origin.starts_with("0x") { continue }
     size = Length.of(number(length, line.number)) else continue
+    if regions.any(region => region.name == name) {
+      message = "There's already a region called {name}. Does the file hold two maps?"
+      fail Problem { line: line.number, message }
+    }
+
     memory = guess_memory(name, words[3..].join(""))
     regions.push(Region {
       name,
