@@ -4,6 +4,8 @@ import ./map { Memory }
 import ./runs { Run, are_end_to_end, fill_at }
 import ./usage { Usage, describes }
 
+part proofs/freeing
+
 // Whether some piece has the address, and none that stays does.
 spec fn is_freed(address: Int, blocks: [Block], leaving: [Text]) -> Bool {
   (any block in blocks { block.covers(address) and block.piece is not none })
@@ -75,68 +77,4 @@ fn frees(run: Run, blocks: [Block], gone: Set<Text>) -> Bool {
       or not blocks.any(
         it => it.covers(run.start) and it.piece is some(piece) and not gone.has(piece)
       ))
-}
-
-// A run's owner has its first address, and only in an overlap does any other piece.
-proof fn owner_decides(run: Run, blocks: [Block]) {
-  require describes(run, blocks)
-  claim if run.owner?.piece is some(piece) {
-    (any block in blocks { block.covers(run.start) and block.piece == piece })
-      and if run.fill is :used {
-        every block in blocks {
-          if block.covers(run.start) and block.piece is not none { block.piece == piece }
-        }
-      }
-  } else {
-    every block in blocks { not block.covers(run.start) or block.piece is none }
-  }
-
-  prove run.fill == fill_at(blocks, run.start)
-
-  if run.owner is some(owner) {
-    prove blocks.has(owner) and owner.covers(run.start)
-    if run.fill is :used { sole_claimant(blocks, run.start) }
-  }
-}
-
-proof fn sole_claimant(blocks: [Block], address: Int) {
-  require blocks.count(block => block.covers(address) and block.piece is not none) <= 1
-  claim every one in blocks {
-    every other in blocks {
-      if one.covers(address)
-          and one.piece is not none
-          and other.covers(address)
-          and other.piece is not none {
-        one.piece == other.piece
-      }
-    }
-  }
-
-  if not blocks.is_empty() { sole_claimant(blocks[..blocks.size - 1], address) }
-}
-
-// Adding up the runs that are freed comes to the same as counting their addresses one by one.
-proof fn freed_runs_add_up(runs: [Run], blocks: [Block], leaving: [Text], start: Int, end: Int) {
-  require are_end_to_end(runs, start, end) and every run in runs { describes(run, blocks) }
-  claim start <= end
-  claim count_freed(blocks, leaving, start, end)
-    == runs.sum(run => if is_freed(run.start, blocks, leaving) { run.end - run.start } else { 0 })
-
-  last = runs.last() else return
-  freed_runs_add_up(runs[..runs.size - 1], blocks, leaving, start, last.start)
-  run_is_freed_whole(last, blocks, leaving, start, last.end)
-}
-
-// The same blocks have every address of a run, so all of them are freed, or none is.
-proof fn run_is_freed_whole(run: Run, blocks: [Block], leaving: [Text], start: Int, end: Int) {
-  require start <= run.start <= end <= run.end and describes(run, blocks)
-
-  decreases end - run.start
-
-  spec added = if is_freed(run.start, blocks, leaving) { end - run.start } else { 0 }
-  claim count_freed(blocks, leaving, start, end)
-    == count_freed(blocks, leaving, start, run.start) + added
-
-  if end == run.start { return }
-  run_is_freed_whole(run, blocks, leaving, start, end - 1)
 }

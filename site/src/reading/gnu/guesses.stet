@@ -1,11 +1,20 @@
 // Finds where the map could be read another way than it was.
-import ../../rules/map { Guess, Region }
+import ../../rules/map { Guess, Place, Region }
 import ./listing { Output }
 import ./regions { follows_on, max_alignment_gap }
 
 // A section at one of its addresses, which is where it's used or where it may be stored. `is_sure`
 // says that it does take room there, in whichever region that is.
-pub data Placement { output: Output, address: Int, counted_in: Text?, is_sure: Bool }
+pub type Placement { output: Output, address: Int, counted_in: Text?, is_sure: Bool }
+
+pub fn Placement.new(
+  take output: Output,
+  address: Int,
+  counted: Place?,
+  is_sure: Bool,
+) -> Placement {
+  Placement { output, address, counted_in: counted?.region, is_sure }
+}
 
 // `ends` has each address at which the region's latest section might have ended.
 type Track { region: Region, ends: List<Int> }

@@ -20,6 +20,10 @@ pub data Input {
   labels: List<Label> = [],
 }
 
+pub fn Input.is_blank(self) -> Bool {
+  @piece is none or @name.starts_with(".bss") or @name == "COMMON"
+}
+
 pub data Output {
   name: Text,
   address: Int,
@@ -27,6 +31,11 @@ pub data Output {
   load: Int?,
   line: Int,
   inputs: List<Input> = [],
+}
+
+pub fn Output.is_named(self, words: [Text]) -> Bool {
+  name = @name.lower_ascii()
+  words.any(word => name.contains(word))
 }
 
 pub fn read_outputs(lines: [Line]) -> List<Output> {

@@ -2,9 +2,10 @@
 import ../../rules/map { MapFile, Reference }
 import ../problem { Problem }
 import ./listing { Line, read_discarded, read_outputs }
+import ./memory { wholly_discarded }
 import ./references { find_definitions, read_cross_references, read_inclusions }
 import ./regions { read_regions }
-import ./sections { add_sections, wholly_discarded }
+import ./sections { add_sections }
 
 table Chapter      | heading: Str {
   inclusions       | "Archive member included"

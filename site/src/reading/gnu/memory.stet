@@ -1,0 +1,67 @@
+// Which of the sections that GNU ld lists are in memory.
+import ./listing { Input, Output }
+import ./regions { follows_on }
+
+const unloaded_words: List<Text> = [".debug", ".comment", ".stab", ".attributes"]
+
+// The pieces that are named in `discarded`, and have no bytes in memory. Bytes can be in memory
+// without being charged to the piece: outside every region, in a merged string, or in the .tbss
+// that each thread gets a copy of.
+pub fn wholly_discarded(discarded: [Input], listed: [Output]) -> Set<Text> {
+  var pieces = Set.of(discarded.filter_map(input => input.piece))
+  for output in in_memory(listed) + listed.filter(is_thread_zeros) {
+    for input in output.inputs {
+      if input.size > 0 and input.piece is some(piece) { pieces.swap_remove(piece) }
+    }
+  }
+
+  pieces
+}
+
+// ld also lists what only a debugger reads, at address 0.
+pub fn in_memory(listed: [Output]) -> List<Output> {
+  real_line = match at_zero(listed) {
+    :known(output) => some(output.line)
+    :unclear(candidates) => candidates.first()?.line
+  }
+
+  listed.filter(
+    it => takes_room(it) and (it.address != 0 or it.load is not none or it.line == real_line)
+  )
+}
+
+// The sections that may or may not be in memory. `in_memory` has the first of them.
+pub fn unclear_at_zero(listed: [Output]) -> List<Output> {
+  if at_zero(listed) is :unclear(candidates) { candidates } else { [] }
+}
+
+// Each thread has its own zeros, so they take no room where they're listed.
+fn takes_room(output: Output) -> Bool { output.size > 0 and not is_thread_zeros(output) }
+
+// A section that has anything else as well does take room.
+fn is_thread_zeros(output: Output) -> Bool {
+  inputs = output.inputs.filter(it => it.piece is not none and it.size > 0)
+  output.name == ".tbss"
+    or (not inputs.is_empty() and inputs.all(input => input.name.starts_with(".tbss")))
+}
+
+// At most one of the sections that are listed at address 0 is there. If the map doesn't show which,
+// it's taken to be the first of those that might be.
+type AtZero = known(Output) | unclear(List<Output>)
+
+// The best sign is that the next section begins where it ends.
+fn at_zero(listed: [Output]) -> AtZero {
+  outputs = listed.filter(takes_room)
+  candidates = outputs.filter(
+    it => it.address == 0 and (it.load is not none or not it.is_named(unloaded_words))
+  )
+  starts = outputs.map(it => it.address) + outputs.filter_map(it => it.load)
+  next = starts.filter(it => it > 0).min() else 0
+  known = candidates.filter(it => follows_on(next, it.size)).max_by(it => it.size)
+    else candidates.first_where(it => it.load is not none or it.inputs.any(is_code_or_zeros))
+  if known is some(output) { :known(output) } else { :unclear(candidates) }
+}
+
+fn is_code_or_zeros(input: Input) -> Bool {
+  input.name.starts_with(".text") or input.name.starts_with(".bss")
+}
