@@ -1,7 +1,7 @@
 // What a region would get back if some pieces went.
 import ./blocks { Block }
 import ./map { Memory }
-import ./runs { Run, are_end_to_end, fill_at }
+import ./runs { Run, are_end_to_end }
 import ./usage { Usage, describes }
 
 part proofs/freeing

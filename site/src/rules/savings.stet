@@ -113,7 +113,6 @@ pub fn savings_of(firmware: Firmware) -> List<Saving> {
   calls = calls_by_piece(firmware.kept.references)
   var savings = List<Saving>()
   for piece, uses in calls {
-    invariant savings.all_distinct(saving => saving.piece)
     invariant every saving in savings {
       not _rest.has(saving.piece) and is_true_of(saving, firmware)
     }

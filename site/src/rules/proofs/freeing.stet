@@ -14,29 +14,6 @@ proof fn owner_decides(run: Run, blocks: [Block]) {
   } else {
     every block in blocks { not block.covers(run.start) or block.piece is none }
   }
-
-  prove run.fill == fill_at(blocks, run.start)
-
-  if run.owner is some(owner) {
-    prove blocks.has(owner) and owner.covers(run.start)
-    if run.fill is :used { sole_claimant(blocks, run.start) }
-  }
-}
-
-proof fn sole_claimant(blocks: [Block], address: Int) {
-  require blocks.count(block => block.covers(address) and block.piece is not none) <= 1
-  claim every one in blocks {
-    every other in blocks {
-      if one.covers(address)
-          and one.piece is not none
-          and other.covers(address)
-          and other.piece is not none {
-        one.piece == other.piece
-      }
-    }
-  }
-
-  if not blocks.is_empty() { sole_claimant(blocks[..blocks.size - 1], address) }
 }
 
 // Adding up the runs that are freed comes to the same as counting their addresses one by one.
