@@ -1,9 +1,12 @@
-import test_tabs { css }
+import test_tabs { BrowserTab, css }
 import ../helpers { drop_map, open_map }
 
 with test_tabs
 
 const unclear = embed "../reading/gnu/unclear/"
+
+// It ends with a NOLOAD buffer in a region of its own, `AT> FLASH`. ld had 48 bytes to spare.
+const ethernet: Str = embed "../reading/gnu/ethernet.map"
 
 fn map_of(link: Str) -> Text {
   (_, bytes) = unclear.first_where(it => it.0 == "{link}.txt") else panic("relink.py saved it")
@@ -11,8 +14,13 @@ fn map_of(link: Str) -> Text {
 }
 
 // The headline, and the warnings under it.
-fn verdict_on(link: Str) -> List<Text> {
-  open_map(map_of(link)).texts(css(".verdict :is(h1, p.warning)"))
+fn verdict(tab: BrowserTab) -> List<Text> { tab.texts(css(".verdict :is(h1, p.warning)")) }
+
+fn verdict_on(link: Str) -> List<Text> { verdict(open_map(map_of(link))) }
+
+fn guesses_listed(tab: BrowserTab) -> List<Text> {
+  tab.click("Findings")
+  tab.texts(css(".findings p")).filter(text => text.starts_with("The map doesn't show"))
 }
 
 test "a link that ld refused isn't said to fit, if its last section may have initial values" {
@@ -63,11 +71,33 @@ test "only a region that's in doubt loses its badge, and a guess that's harmless
     "roomy.map",
     map_of("last-copied").replace("0x0000000000000190", "0x00000000000001a5"),
   )
-  expect tab.texts(css(".verdict :is(h1, p.warning)")) == ["Every region fits"]
+  expect verdict(tab) == ["Every region fits"]
   tab.click("Findings")
   expect tab.texts(css(".findings li > *"))[..3] == [
     "Note",
     "The map doesn't show whether .fast takes room in FLASH. It isn't counted there.",
     "Line 24",
   ]
+}
+
+test "a section that begins a region isn't sure to take room at its load address" {
+  expect verdict(open_map(ethernet)) == [
+    "FLASH seems to overflow by 464 bytes",
+    "The map doesn't show whether .lwip_sec takes room in FLASH. If it doesn't, FLASH fits, or overflows by less.",
+  ]
+}
+
+test "where there's room for it, it's still counted, and a note says so" {
+  tab = open_map(ethernet.replace("0x0000000000000e00", "0x0000000000010000"))
+  expect verdict(tab) == ["Every region fits"]
+  expect tab.texts(css(".sum"))[0].starts_with("3,977 used")
+  expect guesses_listed(tab)
+    == ["The map doesn't show whether .lwip_sec takes room in FLASH. It is counted there."]
+}
+
+test "one that's named like code or data, as its inputs are, is sure" {
+  (section, input) = each((".itcm_text", ".text.rx"), (".eth_data", ".data.rx"))
+  tab = open_map(ethernet.replace(".lwip_sec", section).replace(".RxDecripSection", input))
+  expect verdict(tab) == ["FLASH overflows by 464 bytes"]
+  expect guesses_listed(tab).is_empty()
 }
