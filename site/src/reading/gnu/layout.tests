@@ -3,7 +3,8 @@ import ../../findings { findings_of }
 import ../../rules/firmware { Firmware }
 import ./reader { read_gnu_map }
 
-type Nature = stored | copied | blank | thread_zeros | for_debugger
+// A `reserved` section is NOLOAD, though the script gives it a place to be stored.
+type Nature = stored | copied | blank | reserved | thread_zeros | for_debugger
 
 // Some names tell what a section is, and some don't.
 table Kind     | section: Str   | input: Str     | nature: Nature {
@@ -15,6 +16,7 @@ table Kind     | section: Str   | input: Str     | nature: Nature {
   zeros        | ".bss"         | ".bss"         | :blank
   buffers      | ".buffers"     | ".buffers"     | :blank
   shared_data  | ".shared_data" | ".shared_data" | :blank
+  descriptors  | ".lwip_sec"    | ".rx"          | :reserved
   thread_zeros | ".tbss"        | ".tbss"        | :thread_zeros
   thread_errno | "tbss"         | ".tbss.errno"  | :thread_zeros
   comment      | ".comment"     | ".comment"     | :for_debugger
@@ -51,7 +53,7 @@ fn link(edit areas: List<Area>, sections: [Drawn]) -> Text {
   for section in sections {
     (kind, size) = (section.kind, section.words * 4)
     (flash, ram) = if section.is_in_second and areas.size > 2 { (2, 3) } else { (0, 1) }
-    if kind.nature is :copied {
+    if kind.nature is :copied | :reserved {
       copied_to = ram
     } else if kind.nature is not :blank or copied_to != ram {
       copied_to = none
@@ -60,7 +62,7 @@ fn link(edit areas: List<Area>, sections: [Drawn]) -> Text {
     listing += match kind.nature {
       :stored => entry(kind, areas[flash].claim_room(size), size)
       :copied => entry(kind, areas[ram].claim_room(size), size, load: areas[0].claim_room(size))
-      :blank =>
+      :blank | :reserved =>
         entry(kind, areas[ram].claim_room(size), size, load: copied_to.map(_ => areas[0].next))
       :thread_zeros => entry(kind, areas[0].next, size)
 
@@ -75,7 +77,9 @@ fn link(edit areas: List<Area>, sections: [Drawn]) -> Text {
 
 const program: List<Drawn> = [Drawn { kind: :vectors, words: 4 }, Drawn { kind: :code, words: 8 }]
 
-fn takes_room(section: Drawn) -> Bool { section.kind.nature is :stored | :copied | :blank }
+fn takes_room(section: Drawn) -> Bool {
+  section.kind.nature is :stored | :copied | :blank | :reserved
+}
 
 test "just the sections that take room are in memory, wherever the others are listed" (
   before: List<Drawn>,
