@@ -73,7 +73,7 @@ test "bytes that are freed in another region don't count toward an overflow" {
 
 test "discarded code plays no part in the ranked calls" {
   tab = open_map(each(with_debug, without_debug))
-  expect tab.texts(css("h1")) == ["FLASH overflows by 760 bytes"]
+  expect tab.texts(css("h1")) == ["FLASH seems to overflow by 760 bytes"]
   expect tab.texts(css(".sum"))[2] == "2,747 used + 57 padding + 4 in gaps = 2,048 bytes + 760 over"
   expect tab.texts(css(".call :is(code, b, small)"))
     == ["fmt", "2,127 bytes", "From log.o · 2 pieces", "crc", "267 bytes", "From main.o · 1 piece"]
@@ -91,7 +91,7 @@ test "a piece would go with the call, though discarded code needs it too" {
 
 test "the references of a partly discarded piece all count" {
   tab = open_map(debug_kept)
-  expect tab.texts(css("h1")) == ["FLASH overflows by 4,424 bytes"]
+  expect tab.texts(css("h1")) == ["FLASH seems to overflow by 4,424 bytes"]
   expect tab.texts(css(".call :is(code, b)"))
     == ["big", "3,620 bytes", "crc", "267 bytes", "fmt", "109 bytes"]
 }
@@ -109,7 +109,7 @@ test "a map whose library calls were all discarded says so" {
 
 test "no call frees what the link command requested, and a request isn't ranked" {
   tab = open_map(forced)
-  expect tab.texts(css("h1")) == ["FLASH overflows by 792 bytes"]
+  expect tab.texts(css("h1")) == ["FLASH seems to overflow by 792 bytes"]
   expect tab.texts(css(".sum"))[2]
     == "2,765 used + 59 padding + 16 in gaps = 2,048 bytes + 792 over"
   expect tab.texts(css(".call :is(code, b, small)"))
@@ -167,7 +167,7 @@ test "an unexplained piece keeps what it needs only if it's charged some bytes" 
 test "a reference to a discarded symbol keeps nothing" {
   (text, overflow) = each((dead_symbol, 760), (dead_first, 744))
   tab = open_map(text)
-  expect tab.texts(css("h1")) == ["FLASH overflows by {overflow} bytes"]
+  expect tab.texts(css("h1")) == ["FLASH seems to overflow by {overflow} bytes"]
   expect tab.texts(css(".call :is(code, b, small)"))
     == ["fmt", "2,127 bytes", "From log.o · 2 pieces", "crc", "267 bytes", "From main.o · 1 piece"]
   click_piece(tab, "dtoa.o")

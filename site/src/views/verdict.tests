@@ -1,5 +1,5 @@
 import test_tabs { BrowserTab, css }
-import ../helpers { drop_map, open_map }
+import ../helpers { drop_map, open_map, with_debug }
 
 with test_tabs
 
@@ -87,7 +87,14 @@ test "a section that begins a region isn't sure to take room at its load address
   ]
 }
 
-test "where there's room for it, it's still counted, and a note says so" {
+test "one that does take room there looks just the same" {
+  expect verdict(open_map(with_debug)) == [
+    "FLASH seems to overflow by 760 bytes",
+    "The map doesn't show whether .ccmram takes room in FLASH. If it doesn't, FLASH fits, or overflows by less.",
+  ]
+}
+
+test "where there's room for such a section, it's still counted, and a note says so" {
   tab = open_map(ethernet.replace("0x0000000000000e00", "0x0000000000010000"))
   expect verdict(tab) == ["Every region fits"]
   expect tab.texts(css(".sum"))[0].starts_with("3,977 used")

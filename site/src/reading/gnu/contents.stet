@@ -32,15 +32,11 @@ pub fn has_contents(outputs: [Output], at: Int, regions: [Region]) -> Answer {
   has_values = output.inputs.any(is_initialized)
   if is_named_initialized and has_values { return :surely }
 
-  // A region's first section has a load address only if the script gives it one. But one that comes
-  // straight after another may really be that region's overflow.
-  previous: read Output? = outputs.get(at - 1)
-  if begins_region(output.address, regions) {
-    may_overflow = previous is some(it) and follows_on(output.address, it.address + it.size)
-    return if may_overflow { :probably } else { :surely }
-  }
+  // A region's first section has a load address only if the script gives it one, though a script
+  // may give one to a NOLOAD section too.
+  if begins_region(output.address, regions) { return :probably }
 
-  is_after_blank = previous is some(it) and extends_blank_section(output, it)
+  is_after_blank = outputs.get(at - 1) is some(previous) and extends_blank_section(output, previous)
   if is_named_initialized or has_values or not is_after_blank { :probably } else { :probably_not }
 }
 
