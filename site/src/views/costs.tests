@@ -6,6 +6,17 @@ import ../helpers {
 
 with test_tabs
 
+// In each of these, log.o calls fmt.o, which needs dtoa.o. They were linked again without that
+// call. Both pieces stayed in `whole_kept`, which has fmt.o by --whole-archive and
+// no --gc-sections, and in `constructor`, where the discarded debug.o calls fmt.o too, and the
+// script keeps fmt.o's constructor. Both went in `inner_dead`, where only fmt.o refers to the
+// discarded hex.o, which refers to dtoa.o.
+const whole_kept: Str = embed "../reading/gnu/whole-kept.map"
+const constructor: Str = embed "../reading/gnu/constructor.map"
+const inner_dead: Str = embed "../reading/gnu/inner-dead.map"
+
+const proviso = "It goes only with --gc-sections, and only if the script keeps none of it."
+
 test "the sample's costliest call comes first, and covers the overflow" {
   tab = open_tab("/")
   expect tab.texts(css(".call code"))[..3] == ["snprintf", "can_tp_send", "sqrtf"]
@@ -242,4 +253,55 @@ test "two callers with one file name are both named" {
   calls = "door/log.o -> libc.a(puts.o) puts\nseat/log.o -> libc.a(puts.o) puts"
   tab = open_map("{small_map}\n{calls}")
   expect tab.texts(css(".call small")) == ["From main.o, door/log.o and seat/log.o · 2 pieces"]
+}
+
+test "a saving isn't promised if --whole-archive included a piece that would go" {
+  tab = open_map(whole_kept)
+  expect tab.texts(css("h1")) == ["FLASH overflows by 464 bytes"]
+  expect tab.texts(css(".call :is(code, b)")) == ["fmt", "at most 2,118 bytes", "crc", "267 bytes"]
+  click_piece(tab, "dtoa.o")
+  expect tab.texts(css(".without p")) == [
+    "If log.o stopped using fmt, 2 pieces would go, and free at most 2,118 bytes of flash and 200 bytes of working memory.",
+    "That may cover FLASH's overflow of 464 bytes.",
+    "The linker would still read fmt.o, since --whole-archive included it. {proviso}",
+  ]
+
+  click_piece(tab, "crc.o")
+  expect tab.texts(css(".without p")) == [
+    "If main.o stopped using crc, 1 piece would go, and free 267 bytes of flash and 0 bytes of working memory.",
+    "That's 197 bytes short of FLASH's overflow.",
+  ]
+}
+
+test "nor if discarded code refers to one" {
+  tab = open_map(constructor)
+  expect tab.texts(css("h1")) == ["FLASH overflows by 472 bytes"]
+  expect tab.texts(css(".call :is(code, b, small)"))[..3]
+    == ["fmt", "at most 2,146 bytes", "From log.o · 2 pieces"]
+  click_piece(tab, "dtoa.o")
+  expect tab.texts(css(".chain .piece-link")) == ["log.o", "fmt.o", "dtoa.o"]
+  expect tab.texts(css(".without p"))[1..] == [
+    "That may cover FLASH's overflow of 472 bytes.",
+    "The linker would still read fmt.o, since debug.o discarded needs fmt. {proviso}",
+  ]
+
+  expect tab.texts(css(".without .discarded .piece-link")) == ["debug.o"]
+}
+
+test "a saving that needs a section to move isn't said to cover an overflow either" {
+  table_of_calibration = ".cal 0x08000e00 0x10\n .cal 0x08000e00 0x10 main.o"
+  tab = open_map(whole_kept.replace("/DISCARD/", table_of_calibration))
+  tab.click(css(".call code", text: "fmt"))
+  expect tab.texts(css(".without p"))[1]
+    == "That may cover FLASH's overflow of 528 bytes, but only if what's at 0x08000e00 can move down."
+}
+
+test "a saving is promised if the discarded code would go with it" {
+  tab = open_map(inner_dead)
+  expect tab.texts(css(".call :is(code, b)")) == ["fmt", "2,118 bytes", "crc", "267 bytes"]
+  click_piece(tab, "dtoa.o")
+  expect tab.texts(css(".without p")) == [
+    "If log.o stopped using fmt, 2 pieces would go, and free 2,118 bytes of flash and 200 bytes of working memory.",
+    "That covers FLASH's overflow of 464 bytes.",
+  ]
 }
