@@ -59,7 +59,8 @@ pub data Guess { section: Text, region: Text, end: Int, is_counted: Bool, line: 
 // `remarks` tell of anything that couldn't be counted. Some maps record only the reference that
 // first pulled each piece in, and not the others that would keep it there. The linker read the
 // pieces in `discarded`, but put none of their bytes in memory. Each of `discarded_symbols` is a
-// piece, and a symbol of its own that the linker left out.
+// piece, and a symbol of its own that the linker left out. --whole-archive included the
+// `whole_members`, whether or not anything refers to them.
 pub data MapFile {
   regions: List<Region> = [],
   sections: List<Section> = [],
@@ -67,6 +68,7 @@ pub data MapFile {
   references: List<Reference> = [],
   discarded: Set<Text> = Set(),
   discarded_symbols: Set<(Text, Text)> = Set(),
+  whole_members: Set<Text> = Set(),
   remarks: List<Text> = [],
   guesses: List<Guess> = [],
   has_only_first_references: Bool = false,

@@ -3,13 +3,21 @@ import ./firmware { Firmware, Footprint }
 import ./freeing { freed_in, memory_freed }
 import ./map { Reference, link_command }
 import ./pieces { is_library }
+import ./still_read { Cause, is_right_cause }
 import ./trace { Trace, is_chain_to, is_path_to, no_chain_is_missed }
 
 part proofs/savings
 
 // `uses` are the application's own references to `piece`. Without them, nothing would lead to the
-// pieces in `leaving`, and only they have the `freed` bytes.
-pub data Saving { key piece: Text, uses: List<Reference>, leaving: List<Text>, freed: Footprint }
+// pieces in `leaving`, and only they have the `freed` bytes. If the linker would still read one of
+// them, `still_read` says why, and less may be freed.
+pub data Saving {
+  key piece: Text,
+  uses: List<Reference>,
+  leaving: List<Text>,
+  freed: Footprint,
+  still_read: Cause?,
+}
 
 // Whether `keeper` is the link command, or a library piece that's left in memory.
 spec fn stays(keeper: Str, leaving: [Text], firmware: Firmware) -> Bool {
@@ -97,6 +105,11 @@ pub fn savings_of(firmware: Firmware) -> List<Saving> {
   claim every saving in result { all_the_rest_go(saving.piece, saving.leaving, firmware) }
   claim every saving in result { frees_their_bytes(saving, firmware) }
 
+  // A saving is promised outright just when the linker would read none of the pieces that go.
+  claim every saving in result {
+    is_right_cause(saving.still_read, saving.uses, saving.leaving, firmware)
+  }
+
   // Every call that's kept has a saving, and just one, which lists all the calls to its piece.
   claim every link in firmware.kept.references {
     if is_call_to(link.to, link) {
@@ -127,7 +140,7 @@ pub fn savings_of(firmware: Firmware) -> List<Saving> {
       ram: memory_freed(firmware.usages, leaving, :ram),
     }
 
-    savings.push(Saving { piece, uses, freed, leaving })
+    savings.push(Saving { piece, uses, freed, leaving, still_read: none })
   }
 
   prove every saving in savings { names_nothing_discarded(saving, firmware) } by {

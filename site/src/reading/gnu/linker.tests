@@ -1,6 +1,6 @@
 // A toy linker, which says what --gc-sections really keeps, and writes its map as GNU ld does.
 import ../../rules/firmware { Firmware }
-import ../../rules/savings { savings_of }
+import ../../rules/savings { Saving, savings_of }
 import ./reader { read_gnu_map }
 
 // Function n takes 2^n bytes, so a total tells just which functions it counts. The program starts
@@ -12,8 +12,15 @@ type FirstFunction = Int where 0 <= it < piece_count
 data Call { from: Function, to: Function }
 
 // `requests` are the functions that -u asks for. The script keeps the `hooks`, whose pieces are
-// linked with --whole-archive.
-data Program { calls: List<Call>, requests: List<Int> = [], hooks: List<Int> = [] }
+// linked with --whole-archive, as those of the `spares` are. It keeps the `constructors` of each
+// piece that's read. Without --gc-sections, it's as if every function were one.
+data Program {
+  calls: List<Call>,
+  requests: List<Int> = [],
+  hooks: List<Int> = [],
+  spares: List<Int> = [],
+  constructors: List<Int> = [],
+}
 
 fn piece_of(function: Int) -> Int { function % piece_count }
 
@@ -23,21 +30,11 @@ fn name_of(piece: Int) -> Text {
   if is_application(piece) { "{piece}.o" } else { "lib.a({piece}.o)" }
 }
 
-fn kept_functions(program: Program) -> List<Int> {
-  var kept = Set.of(program.requests + program.hooks + [0])
-  while program.calls.first_where(it => kept.has(it.from) and not kept.has(it.to)) is some(call) {
-    kept.add(call.to)
-  }
-
-  kept.keys().sorted()
-}
-
-fn flash_used(program: Program) -> Int { kept_functions(program).sum(function => 1 << function) }
-
-fn map_of(program: Program) -> Text {
+// The pieces that the linker reads, and its list of included members.
+fn read_pieces(program: Program) -> (List<Int>, Text) {
   calls = program.calls
   var loaded: List<Int> = [0, 1, 2], inclusions = ""
-  for function in program.requests + program.hooks {
+  for function in program.requests + program.hooks + program.spares {
     if loaded.has(piece_of(function)) { continue }
     loaded.push(piece_of(function))
     cause: Text = if program.requests.has(function) { "f{function}" } else { "--whole-archive" }
@@ -50,6 +47,25 @@ fn map_of(program: Program) -> Text {
     inclusions += "{name_of(piece_of(call.to))}  {name_of(piece_of(call.from))} (f{call.to})\n"
   }
 
+  (loaded, inclusions)
+}
+
+fn kept_functions(program: Program) -> List<Int> {
+  (loaded, _) = read_pieces(program)
+  constructors = program.constructors.filter(it => loaded.has(piece_of(it)))
+  var kept = Set.of(program.requests + program.hooks + constructors + [0])
+  while program.calls.first_where(it => kept.has(it.from) and not kept.has(it.to)) is some(call) {
+    kept.add(call.to)
+  }
+
+  kept.keys().sorted()
+}
+
+fn flash_used(program: Program) -> Int { kept_functions(program).sum(function => 1 << function) }
+
+fn map_of(program: Program) -> Text {
+  calls = program.calls
+  (loaded, inclusions) = read_pieces(program)
   kept = kept_functions(program)
   var discarded = "", placed = "", cross_references = "", address = 0
   for function in loaded.flat_map(piece => [piece, piece + piece_count]) {
@@ -188,6 +204,48 @@ test "what wholly discarded code calls never changes what a call is said to free
   kept_pieces = kept_functions(program).map(piece_of)
   calls = program.calls.filter(it => kept_pieces.has(piece_of(it.from)))
   expect bytes_said_to_be_freed(program) == bytes_said_to_be_freed(Program { calls })
+}
+
+// Links again without just the calls that the saving lists, and tells whether any piece that's said
+// to go is read.
+fn is_any_read_again(saving: Saving, program: Program) -> Bool {
+  calls = program.calls.filter(
+    call => not saving.uses.any(
+      link => link.from == name_of(piece_of(call.from)) and link.symbol == "f{call.to}"
+    )
+  )
+  (loaded, _) = read_pieces(Program { ..program, calls })
+  loaded.any(piece => saving.leaving.has(name_of(piece)))
+}
+
+test "a second link reads no piece of a saving that's promised outright, whatever is kept" (
+  drawn: List<Call>,
+  requests: List<Function>,
+  spares: List<Function>,
+  constructors: List<Function>,
+) {
+  program = Program {
+    calls: drawn + costly_call,
+    requests: requests.map(it => Int(it)),
+    spares: spares.map(it => Int(it)),
+    constructors: each(constructors.map(it => Int(it)), List.filled_by(2 * piece_count, i => i)),
+  }
+
+  for saving in savings_of(Firmware(read_gnu_map(map_of(program)))) {
+    expect saving.still_read is not none or not is_any_read_again(saving, program)
+  }
+}
+
+// A piece that's kept only for its constructor may be unexplained, and is then taken to stay. So
+// there are none here.
+test "a saving is doubted just when a second link reads one of its pieces" (
+  drawn: List<Call>,
+  spares: List<Function>,
+) {
+  program = Program { calls: drawn + costly_call, spares: each([], spares.map(it => Int(it))) }
+  for saving in savings_of(Firmware(read_gnu_map(map_of(program)))) {
+    expect (saving.still_read is not none) == is_any_read_again(saving, program)
+  }
 }
 
 // A piece that's optimized at link time is known by a stand-in, which has a mark after its name.

@@ -6,6 +6,7 @@ spec fn is_true_of(saving: Saving, firmware: Firmware) -> Bool {
     and nothing_that_stays_needs(saving.piece, saving.leaving, firmware)
     and all_the_rest_go(saving.piece, saving.leaving, firmware)
     and frees_their_bytes(saving, firmware)
+    and is_right_cause(saving.still_read, saving.uses, saving.leaving, firmware)
 }
 
 spec fn names_nothing_discarded(saving: Saving, firmware: Firmware) -> Bool {
