@@ -3,7 +3,7 @@ import ./firmware { Firmware, Footprint }
 import ./freeing { freed_in, memory_freed }
 import ./map { Reference, link_command }
 import ./pieces { is_library }
-import ./still_read { Cause, is_right_cause }
+import ./still_read { Cause, group_by_target, is_right_cause, why_still_read }
 import ./trace { Trace, is_chain_to, is_path_to, no_chain_is_missed }
 
 part proofs/savings
@@ -124,6 +124,7 @@ pub fn savings_of(firmware: Firmware) -> List<Saving> {
 
   anchored = firmware.kept.references.filter(link => is_library(link.to)) + anchors(firmware)
   calls = calls_by_piece(firmware.kept.references)
+  incoming = group_by_target(firmware.map.references)
   var savings = List<Saving>()
   for piece, uses in calls {
     invariant every saving in savings {
@@ -140,7 +141,8 @@ pub fn savings_of(firmware: Firmware) -> List<Saving> {
       ram: memory_freed(firmware.usages, leaving, :ram),
     }
 
-    savings.push(Saving { piece, uses, freed, leaving, still_read: none })
+    still_read = why_still_read(uses, leaving, incoming, firmware)
+    savings.push(Saving { piece, uses, freed, leaving, still_read })
   }
 
   prove every saving in savings { names_nothing_discarded(saving, firmware) } by {

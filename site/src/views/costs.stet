@@ -3,10 +3,12 @@ import ../rules/freeing { relief }
 import ../rules/map { Memory }
 import ../rules/pieces { names_for, short_name }
 import ../rules/savings { Saving }
+import ../rules/still_read { Cause }
 import ../rules/usage { Usage }
 import ../selection
 import ../session
 import ../wording { bytes, hex, listed_briefly }
+import ./links { Need, PieceLink }
 
 pub view CostlyCalls() {
   // The calls are ranked by the kind of memory that has run out.
@@ -34,7 +36,7 @@ pub view CostlyCalls() {
     for saving in @ranked {
       <button class="plain call" on.click={selection.choose_piece(saving.piece)}>
         <code>{symbols_used(saving)}</code>
-        <b>{bytes(saving.freed.of(@memory))}</b>
+        <b>{bytes_freed(saving, @memory)}</b>
         <span class="meter">
           <i style.width="{F64(saving.freed.of(@memory)) * 100.0 / F64(@largest)}%"></i>
         </span>
@@ -63,7 +65,7 @@ pub view WithoutTheCall(saving: Saving, piece: Str) {
         ", nothing would be freed."
       } else {
         ", {saving.leaving.size.with_noun("piece", "pieces")} would go, and free "
-        <b>"{bytes(saving.freed.flash)} of flash"</b>
+        <b>"{bytes_freed(saving, :flash)} of flash"</b>
         " and {bytes(saving.freed.ram)} of working memory."
       }
     </p>
@@ -75,8 +77,26 @@ pub view WithoutTheCall(saving: Saving, piece: Str) {
         <Relief saving={saving} usage={usage}/>
       }
     }
+    if saving.still_read is some(cause) { <StillRead cause={cause}/> }
     <Caveat/>
   </section>
+}
+
+view StillRead(cause: Cause) {
+  <p class="warning still-read">
+    match cause {
+      :whole_archive(piece) => {
+        "Since " <code>"--whole-archive"</code> " included it, the linker would still read "
+        <PieceLink piece={piece}/>
+      }
+      :reference(link) => {
+        "Since " <PieceLink piece={link.from}/> " " <Need link={link}/>
+        ", the linker would still read " <PieceLink piece={link.to}/>
+      }
+    }
+    ", which goes only with " <code>"--gc-sections"</code>
+    ", and only if the script keeps none of it."
+  </p>
 }
 
 view Caveat() {
@@ -90,15 +110,23 @@ view Caveat() {
 
 view Relief(saving: Saving, usage: Usage) {
   name = usage.region.name
+  overflow = "{name}'s overflow of {bytes(usage.overflow)}"
+  is_promised = saving.still_read is none
 
   match relief(usage, saving.leaving) {
-    :covers => <p class="success">"That covers {name}'s overflow of {bytes(usage.overflow)}."</p>
+    :covers if is_promised => <p class="success">"That covers {overflow}."</p>
+    :covers => <p class="warning">"That may cover {overflow}."</p>
     :covers_if_moved(address) => <p class="warning">
-      "That covers {name}'s overflow of {bytes(usage.overflow)} "
+      if is_promised { "That covers {overflow} " } else { "That may cover {overflow}, but " }
       "only if what's at {hex(address)} can move down."
     </p>
     :falls_short(count) => <p class="danger">"That's {bytes(count)} short of {name}'s overflow."</p>
   }
+}
+
+fn bytes_freed(saving: Saving, memory: Memory) -> Text {
+  figure = bytes(saving.freed.of(memory))
+  if saving.still_read is none { figure } else { "at most {figure}" }
 }
 
 fn symbols_used(saving: Saving) -> Text { listed_briefly(saving.uses.map(link => link.symbol)) }

@@ -1,7 +1,7 @@
 import test_tabs { css, open_tab }
 import ../helpers {
-  brackets, click_piece, dead_first, dead_symbol, debug_kept, forced, lto, no_cref, open_map,
-  small_map, thin, whole, with_debug, without_debug,
+  brackets, click_piece, dead_first, dead_symbol, debug_kept, drop_map, forced, lto, no_cref,
+  open_map, small_map, thin, whole, with_debug, without_debug,
 }
 
 with test_tabs
@@ -15,7 +15,7 @@ const whole_kept: Str = embed "../reading/gnu/whole-kept.map"
 const constructor: Str = embed "../reading/gnu/constructor.map"
 const inner_dead: Str = embed "../reading/gnu/inner-dead.map"
 
-const proviso = "It goes only with --gc-sections, and only if the script keeps none of it."
+const proviso = "which goes only with --gc-sections, and only if the script keeps none of it."
 
 test "the sample's costliest call comes first, and covers the overflow" {
   tab = open_tab("/")
@@ -83,11 +83,12 @@ test "bytes that are freed in another region don't count toward an overflow" {
 }
 
 test "discarded code plays no part in the ranked calls" {
-  tab = open_map(each(with_debug, without_debug))
+  (text, freed) = each((with_debug, "at most 2,127 bytes"), (without_debug, "2,127 bytes"))
+  tab = open_map(text)
   expect tab.texts(css("h1")) == ["FLASH seems to overflow by 760 bytes"]
   expect tab.texts(css(".sum"))[2] == "2,747 used + 57 padding + 4 in gaps = 2,048 bytes + 760 over"
   expect tab.texts(css(".call :is(code, b, small)"))
-    == ["fmt", "2,127 bytes", "From log.o · 2 pieces", "crc", "267 bytes", "From main.o · 1 piece"]
+    == ["fmt", freed, "From log.o · 2 pieces", "crc", "267 bytes", "From main.o · 1 piece"]
 }
 
 test "a piece would go with the call, though discarded code needs it too" {
@@ -95,9 +96,14 @@ test "a piece would go with the call, though discarded code needs it too" {
   click_piece(tab, "dtoa.o")
   expect tab.texts(css(".chain .piece-link")) == ["log.o", "fmt.o", "dtoa.o"]
   expect tab.texts(css(".without p")) == [
-    "If log.o stopped using fmt, 2 pieces would go, and free 2,127 bytes of flash and 200 bytes of working memory.",
-    "That covers FLASH's overflow of 760 bytes.",
+    "If log.o stopped using fmt, 2 pieces would go, and free at most 2,127 bytes of flash and 200 bytes of working memory.",
+    "That may cover FLASH's overflow of 760 bytes.",
+    "Since debug.o discarded needs fmt, the linker would still read fmt.o, {proviso}",
   ]
+
+  drop_map(tab, "next.map", without_debug)
+  tab.click(css(".call code", text: "fmt"))
+  expect tab.texts(css(".without p"))[1..] == ["That covers FLASH's overflow of 760 bytes."]
 }
 
 test "the references of a partly discarded piece all count" {
@@ -144,12 +150,14 @@ test "a map whose only references are requests has no library calls" {
 
 test "what an unexplained piece needs would stay" {
   tab = open_map(whole)
-  expect tab.texts(css(".call :is(code, b)")) == ["crc", "267 bytes", "fmt", "109 bytes"]
+  expect tab.texts(css(".call :is(code, b)"))
+    == ["crc", "at most 267 bytes", "fmt", "at most 109 bytes"]
   click_piece(tab, "dtoa.o")
   expect tab.texts(css(".chain .piece-link")) == ["log.o", "fmt.o", "dtoa.o"]
   expect tab.texts(css(".without p"))[1..] == [
     "dtoa.o would stay, since other code needs it too.",
     "That's 683 bytes short of FLASH's overflow.",
+    "Since --whole-archive included it, the linker would still read fmt.o, {proviso}",
   ]
 
   click_piece(tab, "hook.o")
@@ -179,21 +187,30 @@ test "a reference to a discarded symbol keeps nothing" {
   (text, overflow) = each((dead_symbol, 760), (dead_first, 744))
   tab = open_map(text)
   expect tab.texts(css("h1")) == ["FLASH seems to overflow by {overflow} bytes"]
-  expect tab.texts(css(".call :is(code, b, small)"))
-    == ["fmt", "2,127 bytes", "From log.o · 2 pieces", "crc", "267 bytes", "From main.o · 1 piece"]
+  expect tab.texts(css(".call :is(code, b, small)")) == [
+    "fmt",
+    "at most 2,127 bytes",
+    "From log.o · 2 pieces",
+    "crc",
+    "267 bytes",
+    "From main.o · 1 piece",
+  ]
   click_piece(tab, "dtoa.o")
-  expect tab.texts(css(".without p"))[1..] == ["That covers FLASH's overflow of {overflow} bytes."]
+  expect tab.texts(css(".without p"))[1..] == [
+    "That may cover FLASH's overflow of {overflow} bytes.",
+    "Since crc.o needs dtoa_hex discarded, the linker would still read dtoa.o, {proviso}",
+  ]
 }
 
 test "a call to a discarded symbol isn't ranked" {
   tab = open_map(dead_symbol + "dtoa_hex  libx.a(dtoa.o)\n    main.o")
-  expect tab.texts(css(".call :is(code, b)")) == ["fmt", "2,127 bytes", "crc", "267 bytes"]
+  expect tab.texts(css(".call :is(code, b)")) == ["fmt", "at most 2,127 bytes", "crc", "267 bytes"]
 }
 
 test "link-time optimization hides no caller" {
   expect open_map(lto).texts(css(".call :is(code, b, small)")) == [
     "fmt",
-    "2,139 bytes",
+    "at most 2,139 bytes",
     "From debug.o, fw.ltrans0.ltrans.o and log.o · 2 pieces",
     "crc",
     "267 bytes",
@@ -263,7 +280,7 @@ test "a saving isn't promised if --whole-archive included a piece that would go"
   expect tab.texts(css(".without p")) == [
     "If log.o stopped using fmt, 2 pieces would go, and free at most 2,118 bytes of flash and 200 bytes of working memory.",
     "That may cover FLASH's overflow of 464 bytes.",
-    "The linker would still read fmt.o, since --whole-archive included it. {proviso}",
+    "Since --whole-archive included it, the linker would still read fmt.o, {proviso}",
   ]
 
   click_piece(tab, "crc.o")
@@ -282,7 +299,7 @@ test "nor if discarded code refers to one" {
   expect tab.texts(css(".chain .piece-link")) == ["log.o", "fmt.o", "dtoa.o"]
   expect tab.texts(css(".without p"))[1..] == [
     "That may cover FLASH's overflow of 472 bytes.",
-    "The linker would still read fmt.o, since debug.o discarded needs fmt. {proviso}",
+    "Since debug.o discarded needs fmt, the linker would still read fmt.o, {proviso}",
   ]
 
   expect tab.texts(css(".without .discarded .piece-link")) == ["debug.o"]
@@ -304,4 +321,24 @@ test "a saving is promised if the discarded code would go with it" {
     "If log.o stopped using fmt, 2 pieces would go, and free 2,118 bytes of flash and 200 bytes of working memory.",
     "That covers FLASH's overflow of 464 bytes.",
   ]
+}
+
+test "a request for a discarded symbol has the linker read its piece too" {
+  tab = open_map(dead_first.replace("libx.a(crc.o) (dtoa_hex)", "(dtoa_hex)"))
+  tab.click(css(".call code", text: "fmt"))
+  expect tab.texts(css(".still-read")) == [
+    "Since link command needs dtoa_hex discarded, the linker would still read dtoa.o, {proviso}",
+  ]
+}
+
+test "so does discarded code that's a --whole-archive member, or that a piece which stays names" {
+  tab = open_map(
+    each(
+      inner_dead.replace("libh.a(fmt.o) (hex)", "(--whole-archive)"),
+      inner_dead.replace("libh.a(fmt.o) (hex)", "libh.a(crc.o) (hex)"),
+    )
+  )
+  tab.click(css(".call code", text: "fmt"))
+  expect tab.texts(css(".still-read"))
+    == ["Since hex.o discarded needs dtoa, the linker would still read dtoa.o, {proviso}"]
 }

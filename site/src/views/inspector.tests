@@ -80,7 +80,9 @@ test "a discarded piece is marked among the others that need a piece" {
   tab = open_map(with_debug)
   click_piece(tab, "dtoa.o")
   expect tab.texts(css(".users li > *")) == ["big.o discarded", "needs dtoa"]
-  expect tab.count(css("aside .discarded")) == 1
+
+  // The saving's warning comes first.
+  expect tab.texts(css("aside .discarded")) == ["debug.o discarded", "big.o discarded"]
 }
 
 test "a discarded piece says so, and neither promises a saving nor is said to be kept" {
@@ -182,7 +184,9 @@ test "a reference to a discarded symbol is off the chain, and only the symbol is
   click_piece(tab, "dtoa.o")
   expect tab.texts(css(".chain .piece-link")) == ["log.o", "fmt.o", "dtoa.o"]
   expect tab.texts(css(".users li > *")) == ["crc.o", "needs dtoa_hex discarded"]
-  expect tab.texts(css(".discarded")) == ["dtoa_hex discarded"]
+
+  // The saving's warning has that reference too.
+  expect tab.texts(css(".discarded")) == ["dtoa_hex discarded", "dtoa_hex discarded"]
 }
 
 test "a chain has a discarded symbol as a last resort, and then promises no saving" {

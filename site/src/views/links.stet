@@ -1,4 +1,4 @@
-import ../rules/map { link_command }
+import ../rules/map { Reference, link_command }
 import ../rules/pieces { short_name }
 import ../selection
 import ../session
@@ -18,6 +18,18 @@ view PieceButton(piece: Str) {
   <button class="link piece-link" title={piece} on.click={selection.choose_piece(piece)}>
     {short_name(piece)}
   </button>
+}
+
+pub view Need(link: Reference) {
+  <span class="need">
+    if link.caller is some(caller) { <code>{caller}</code> " " }
+    "needs "
+    if session.build.firmware.map.is_to_discarded_symbol(link) {
+      <Discarded><code>{link.symbol}</code></Discarded>
+    } else {
+      <code>{link.symbol}</code>
+    }
+  </span>
 }
 
 // Marks the name of a discarded piece or symbol.

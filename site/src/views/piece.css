@@ -13,6 +13,6 @@ dd { margin: 0; color: var(--foreground); font-size: 1.15rem; font-weight: 650; 
 .chain li::after { top: 20px; bottom: -2px; left: 7px; width: 2px; opacity: 0.45; }
 .chain li:last-child::before { outline: 2px solid var(--foreground); outline-offset: 1px; }
 
-.need, small { color: var(--muted-foreground); }
-.need code { color: var(--foreground); }
+li :global(.need), small { color: var(--muted-foreground); }
+li :global(.need code) { color: var(--foreground); }
 section.places:not(:has(li)) { display: none; }

@@ -7,7 +7,7 @@ import ../session
 import ../wording { bytes, hex }
 import ../zoom
 import ./costs { WithoutTheCall }
-import ./links { Discarded, PieceLink }
+import ./links { Discarded, Need, PieceLink }
 
 pub view PieceDetails(piece: Str) {
   live footprint = session.build.firmware.footprint(piece)
@@ -84,18 +84,6 @@ view Chain(links: [Reference]) {
       " in the linker script, asks for " <code>{first.symbol}</code> "."
     </p>
   }
-}
-
-view Need(link: Reference) {
-  <span class="need">
-    if link.caller is some(caller) { <code>{caller}</code> " " }
-    "needs "
-    if session.build.firmware.map.is_to_discarded_symbol(link) {
-      <Discarded><code>{link.symbol}</code></Discarded>
-    } else {
-      <code>{link.symbol}</code>
-    }
-  </span>
 }
 
 // The chain is one reason among what may be several, and these are the rest.

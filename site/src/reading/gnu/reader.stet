@@ -3,7 +3,7 @@ import ../../rules/map { MapFile, Reference }
 import ../problem { Problem }
 import ./listing { Line, read_discarded, read_outputs }
 import ./memory { wholly_discarded }
-import ./references { find_definitions, read_cross_references, read_inclusions }
+import ./references { find_definitions, read_cross_references, read_inclusions, whole_archive }
 import ./regions { read_regions }
 import ./sections { add_sections }
 
@@ -42,7 +42,9 @@ pub fn read_gnu_map(text: Str) -> MapFile {
   discarded = read_discarded(chapters[Int(Chapter.discarded)])
   map.discarded = wholly_discarded(discarded, outputs)
 
-  inclusions = read_inclusions(chapters[Int(Chapter.inclusions)])
+  entries = read_inclusions(chapters[Int(Chapter.inclusions)])
+  map.whole_members = Set.of(entries.filter(it => it.symbol == whole_archive).map(it => it.to))
+  inclusions = entries.filter(it => it.symbol != whole_archive)
   definitions = find_definitions(outputs, discarded, inclusions)
   map.discarded_symbols =
     Set.of(definitions.filter(it => it.is_discarded).map(it => (it.piece, it.symbol)))

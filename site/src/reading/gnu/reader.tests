@@ -184,6 +184,12 @@ test references_in {
   "l.a(x.o)\n   (--whole-archive)" => []
 }
 
+test "a member that --whole-archive included is known, on one line or two" {
+  entry = each("l.a(x.o)  (--whole-archive)", "l.a(x.o)\n   (--whole-archive)")
+  expect read_gnu_map("{real}\nArchive member included\n{entry}").whole_members.keys()
+    == ["l.a(x.o)"]
+}
+
 // Whether crc.o's reference to `symbol` in dtoa.o is to a discarded symbol.
 fn is_symbol_discarded(symbol: Str, section: Str, member: Str) -> Bool {
   entry = " {section} 0x0 0x4 libx.a({member})\nMemory Configuration"

@@ -6,6 +6,9 @@ import ./listing { Input, Line, Output }
 // itself.
 const member_width = 30
 
+// ld writes this in place of a request's symbol, though it's neither a request nor a reference.
+pub const whole_archive = "--whole-archive"
+
 // Each entry is "libc.a(puts.o)   main.o (puts)". A name may have spaces and brackets of its own,
 // as in "Door (rev B)/main.o", and a thin archive's member has no brackets at all.
 pub fn read_inclusions(lines: [Line]) -> List<Reference> {
@@ -36,7 +39,6 @@ fn split_columns(text: Str) -> (Str, Str)? {
 
 // Returns who asked for the member, and by which symbol. There's no file if the link command did.
 fn split_cause(cause: Str) -> (Text, Text)? {
-  if cause == "(--whole-archive)" { return none }
   at = try last_brackets(cause)
   from: Text = if at == 0 { link_command } else { try cause[..at].strip_suffix(" ") }
   (from, cause[at + 1..cause.size - 1])

@@ -13,6 +13,7 @@ const symbols: List<Text> = [
   "f(int, char)",
   "Motor::operator()(int) const",
   "(anonymous namespace)::run(void (*)(int))",
+  "--whole-archive",
 ]
 
 type Folder = Int where 0 <= it < folders.size

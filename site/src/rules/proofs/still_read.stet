@@ -1,0 +1,47 @@
+// The lemmas behind the claim on what's still read.
+part of still_read
+
+// A reference that isn't dropped has the linker read its piece, if it reads the one that it's from.
+proof fn reading_spreads(
+  link: Reference,
+  dropped: [Reference],
+  leaving: [Text],
+  firmware: Firmware,
+) {
+  require firmware.map.references.has(link) and not dropped.has(link) and is_library(link.to)
+  require is_read(link.from, dropped, leaving, firmware)
+  claim is_read(link.to, dropped, leaving, firmware)
+
+  if needs_no_reference(link.from, leaving, firmware) {
+    prove is_route_to(link.to, Route { path: [link] }.path, dropped, leaving, firmware)
+  } else {
+    prove every route: Route {
+      if is_route_to(link.from, route.path, dropped, leaving, firmware) {
+        is_route_to(link.to, Route { path: route.path + [link] }.path, dropped, leaving, firmware)
+      }
+    }
+  }
+}
+
+// If each piece in `seen` needs a reference, and only the others have any, no route leads in.
+proof fn no_route_leads_in(
+  seen: Set<Text>,
+  piece: Str,
+  path: [Reference],
+  dropped: [Reference],
+  leaving: [Text],
+  firmware: Firmware,
+) {
+  require every other in seen { not needs_no_reference(other, leaving, firmware) }
+  require every link in firmware.map.references {
+    if seen.has(link.to) and not dropped.has(link) { seen.has(link.from) }
+  }
+
+  require is_route_to(piece, path, dropped, leaving, firmware)
+  claim not seen.has(piece)
+
+  last = path.size - 1
+  if last > 0 {
+    no_route_leads_in(seen, path[last].from, path[..last], dropped, leaving, firmware)
+  }
+}
