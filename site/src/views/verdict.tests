@@ -8,6 +8,9 @@ const unclear = embed "../reading/gnu/unclear/"
 // It ends with a NOLOAD buffer in a region of its own, `AT> FLASH`. ld had 48 bytes to spare.
 const ethernet: Str = embed "../reading/gnu/ethernet.map"
 
+// A vector table and a configuration field each have a region of just their size. It links cleanly.
+const config: Str = embed "../reading/gnu/config.map"
+
 fn map_of(link: Str) -> Text {
   (_, bytes) = unclear.first_where(it => it.0 == "{link}.txt") else panic("relink.py saved it")
   bytes.utf8_lossy().cut_last_text("----\n").1 else panic("the map comes last")
@@ -107,4 +110,32 @@ test "one that's named like code or data, as its inputs are, is sure" {
   tab = open_map(ethernet.replace(".lwip_sec", section).replace(".RxDecripSection", input))
   expect verdict(tab) == ["FLASH overflows by 464 bytes"]
   expect guesses_listed(tab).is_empty()
+}
+
+test "a region that's made for one section raises no doubt" {
+  tab = open_map(config)
+  expect verdict(tab) == ["Every region fits"]
+  expect tab.texts(css(".sum > b:first-child"))[..3] == ["1,024", "16", "2,441"]
+  expect guesses_listed(tab).is_empty()
+}
+
+test "nor does it cast any on the next region's overflow" {
+  tab = open_map(config.replace("0x0000000000007bf0", "0x0000000000000800"))
+  expect verdict(tab) == ["m_text overflows by 480 bytes"]
+  expect guesses_listed(tab).is_empty()
+}
+
+test "so a link that overflowed just there is said to fit" {
+  expect verdict(open_map(map_of("overflow-at-next").replace("0x12d", "0x130")))
+    == ["Every region fits"]
+}
+
+test "a region is still doubted if its first section leaves a byte, or it takes two to fill it" {
+  text = each(
+    ".text 0x08000000 0x12f",
+    ".text 0x08000001 0x12f",
+    ".vectors 0x08000000 0x40\n.text 0x08000040 0xf0",
+  )
+  map = map_of("overflow-at-next").replace(".text           0x0000000008000000      0x12d", text)
+  expect verdict(open_map(map)) == verdict_on("overflow-at-next")
 }
