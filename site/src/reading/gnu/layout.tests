@@ -28,8 +28,9 @@ type Words = Int where 1 <= it <= 8
 // A section goes in the first flash or working memory, or else in the second.
 data Drawn { kind: Kind, words: Words, is_in_second: Bool = false }
 
-// `next` is where the linker will put the region's next section.
-data Area { name: Text, origin: Int, size: Int, next: Int }
+// `next` is where the linker will put the region's next section, and `sections` has the sizes of
+// those so far.
+data Area { name: Text, origin: Int, size: Int, next: Int, sections: List<Int> = [] }
 
 fn area(name: Text, origin: Int, size: Int) -> Area { Area { name, origin, size, next: origin } }
 
@@ -37,6 +38,7 @@ fn area(name: Text, origin: Int, size: Int) -> Area { Area { name, origin, size,
 fn Area.claim_room(edit self, size: Int) -> Int {
   address = @next.round_up(4)
   @next = address + size
+  @sections.push(size)
   address
 }
 
@@ -46,10 +48,13 @@ fn entry(kind: Kind, address: Int, size: Int, load: Int? = none) -> Text {
   "{kind.section} {numbers}{stored}\n {kind.input} {numbers} main.o\n"
 }
 
-// Returns the map. The areas are a flash and a working memory, and then any second ones.
-fn link(edit areas: List<Area>, sections: [Drawn]) -> Text {
+// Returns the map. The areas are a flash and a working memory, and then any second ones. Each of
+// the `headers` is a region that's made for one section.
+fn link(edit areas: List<Area>, sections: [Drawn], headers: [Area] = []) -> Text {
+  var listing = headers.map(it => entry(:vectors, it.origin, it.size)).join("")
+
   // A section gets a load address from the one before it, if that's in its region and has one.
-  var listing = "", copied_to: Int? = none
+  var copied_to: Int? = none
   for section in sections {
     (kind, size) = (section.kind, section.words * 4)
     (flash, ram) = if section.is_in_second and areas.size > 2 { (2, 3) } else { (0, 1) }
@@ -71,7 +76,8 @@ fn link(edit areas: List<Area>, sections: [Drawn]) -> Text {
     }
   }
 
-  regions = areas.map(it => "{it.name} 0x{it.origin.hex(8)} 0x{it.size.hex(8)}").join("\n")
+  regions =
+    (areas + headers).map(it => "{it.name} 0x{it.origin.hex(8)} 0x{it.size.hex(8)}").join("\n")
   "Memory Configuration\n{regions}\nLinker script and memory map\n{listing}OUTPUT(toy.elf)"
 }
 
@@ -95,8 +101,20 @@ fn is_doubted(region: Str, firmware: Firmware) -> Bool {
   findings_of(firmware).any(it => it.severity is :warning and it.text.contains("room in {region}."))
 }
 
-fn expect_right_or_doubted(drawn: List<Drawn>, room: Words) {
-  (flash, ram, size) = (0x800_0000, 0x2000_0000, 32 + room * 8)
+// The owner accepts one mistake. If a region overflows after a first section that fills it exactly,
+// the rest is taken to be in the region that begins where it ends.
+fn is_excused(region: Area, areas: [Area]) -> Bool {
+  areas.any(
+    full => full.sections.first() == full.size
+      and full.sections.size > 1
+      and areas.any(
+        next => next.origin == full.origin + full.size and (region == full or region == next)
+      )
+  )
+}
+
+fn expect_right_or_doubted(drawn: List<Drawn>, size: Int) {
+  (flash, ram) = (0x800_0000, 0x2000_0000)
 
   // The second regions follow the first ones, begin with them, or are far away.
   (second_flash, second_ram) = each((flash + size, ram + size), (flash, ram), (0x900_0000, 0))
@@ -115,6 +133,7 @@ fn expect_right_or_doubted(drawn: List<Drawn>, room: Words) {
   for i, usage in firmware.usages {
     expect usage.overflow == max(0, areas[i].next - usage.region.end())
       or is_doubted(usage.region.name, firmware)
+      or is_excused(areas[i], areas)
   }
 }
 
@@ -122,7 +141,8 @@ test "each region overflows by what the page says, unless the page says that it 
   drawn: List<Drawn>,
   room: Words,
 ) {
-  expect_right_or_doubted(drawn, room)
+  // One section can fill a region of the second size.
+  expect_right_or_doubted(drawn, each(32 + room * 8, room * 4))
 }
 
 fn first(kind: Kind, words: Words) -> Drawn { Drawn { kind, words } }
@@ -135,21 +155,21 @@ test "a section that overflows may be stored just where one of the next region's
       first(:fast_code, 3), first(:fast_code, 7), second(:code, 3), first(:fast_code, 4),
       second(:vectors, 1), first(:code, 3),
     ],
-    2,
+    48,
   )
 }
 
 test "zeros at address 0 aren't mistaken for the log strings before them" {
   expect_right_or_doubted(
     [first(:log_strings, 6), second(:zeros, 6), second(:can_stack, 1), second(:fast_code, 1)],
-    1,
+    40,
   )
 }
 
 test "buffers that overflow to the next region's start may still have nothing to load" {
   expect_right_or_doubted(
     [first(:code, 3), first(:buffers, 7), first(:fast_code, 7), first(:buffers, 3)],
-    3,
+    56,
   )
 }
 
@@ -167,4 +187,23 @@ test "an ordinary layout leaves no doubt, whether or not it fits" (
     expect usage.overflow == max(0, areas[i].next - usage.region.end())
     expect not is_doubted(usage.region.name, firmware)
   }
+}
+
+test "nor does one whose flash begins with regions that are each made for one section" (
+  sizes: List<Words>,
+  drawn: List<Drawn>,
+  room: Words,
+) {
+  var headers = List<Area>(), origin = each(0, 0x800_0000)
+  for i, words in sizes {
+    headers.push(area("HEADER{i}", origin, words * 4))
+    origin += words * 4
+  }
+
+  var areas: List<Area> = [area("FLASH", origin, 32 + room * 8), area("RAM", 0x2000_0000, room * 8)]
+  sections = program + drawn.filter(it => it.kind is :code | :variables | :zeros | :comment)
+  firmware = Firmware(read_gnu_map(link(edit areas, sections, headers: headers)))
+  expect firmware.map.guesses.is_empty()
+  expect firmware.usages.map(it => it.overflow)
+    == (areas + headers).map(it => max(0, it.next - it.origin - it.size))
 }
