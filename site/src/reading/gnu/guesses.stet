@@ -16,7 +16,8 @@ pub fn Placement.new(
   Placement { output, address, counted_in: counted?.region, is_sure }
 }
 
-// `ends` has each address at which the region's latest section might have ended.
+// `ends` has each address at which the region's latest section might have ended, or its origin if
+// it might have none yet. There are none once it's known to be made for one section.
 type Track { region: Region, ends: List<Int> }
 
 // `placements` have to be in the map's order.
@@ -31,18 +32,30 @@ pub fn find_guesses(placements: [Placement], regions: [Region]) -> List<Guess> {
     for edit track in tracks {
       name = copy track.region.name
       if not possible.has(name) { continue }
+      ends: List<Int> = if is_closed_after(placement, track, regions) { [] } else { [end] }
       if placement.is_sure and possible.size == 1 {
-        track.ends = [end]
+        track.ends = ends
         continue
       }
 
-      track.ends.push(end)
+      track.ends += ends
       is_counted = placement.counted_in == name
       guesses.push(Guess { section: output.name, region: name, end, is_counted, line: output.line })
     }
   }
 
   guesses
+}
+
+// A region that its first section fills exactly is taken to be made for it, as for a vector table.
+// If another region begins where it ends, no later section is guessed to continue it.
+fn is_closed_after(placement: Placement, track: Track, regions: [Region]) -> Bool {
+  region = track.region
+  is_filled = placement.address == region.origin and placement.output.size == region.size
+  track.ends.is_empty()
+    or (is_filled
+      and track.ends.has(region.origin)
+      and regions.any(it => it.origin == region.end()))
 }
 
 // The regions that might have a section at `address`, by the surest sign that any of them shows.
