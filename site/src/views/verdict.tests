@@ -11,6 +11,10 @@ const ethernet: Str = embed "../reading/gnu/ethernet.map"
 // A vector table and a configuration field each have a region of just their size. It links cleanly.
 const config: Str = embed "../reading/gnu/config.map"
 
+// .tuning comes last, and has a load address. In `two_guesses`, so does .stack_limits after it.
+const one_byte: Str = embed "../reading/gnu/one-byte.map"
+const two_guesses: Str = embed "../reading/gnu/two-guesses.map"
+
 fn map_of(link: Str) -> Text {
   (_, bytes) = unclear.first_where(it => it.0 == "{link}.txt") else panic("relink.py saved it")
   bytes.utf8_lossy().cut_last_text("----\n").1 else panic("the map comes last")
@@ -63,6 +67,21 @@ test "an overflow that rests on a guess says so" {
   expect verdict_on(link) == [
     "{region} seems to overflow by {overflow} bytes",
     "The map doesn't show whether {section} takes room in {region}. If it doesn't, {region} fits, or overflows by less.",
+  ]
+}
+
+test "another reading is told even if it overflows by one byte" {
+  expect verdict(open_map(one_byte)) == [
+    "Every region seems to fit",
+    "The map doesn't show whether .tuning takes room in FLASH. If it does, FLASH overflows by 1 byte.",
+  ]
+}
+
+test "a region that's in doubt both ways has both warnings" {
+  expect verdict(open_map(two_guesses)) == [
+    "FLASH seems to overflow by 16 bytes",
+    "The map doesn't show whether .tuning takes room in FLASH. If it doesn't, FLASH fits, or overflows by less.",
+    "The map doesn't show whether .stack_limits takes room in FLASH. If it does, FLASH overflows by 48 bytes.",
   ]
 }
 
