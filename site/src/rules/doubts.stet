@@ -19,11 +19,15 @@ spec fn could_take_away(guess: Guess, usage: Usage) -> Bool {
 // are none if the overflow is the same whichever way each guess goes.
 pub fn doubts_about(usage: Usage, guesses: [Guess]) -> List<Guess> {
   claim every guess in guesses {
-    if could_add(guess, usage) { any told in result { told.end >= guess.end } }
+    if could_add(guess, usage) {
+      any told in result { told.end >= guess.end }
+    }
   }
 
   claim every guess in guesses {
-    if could_take_away(guess, usage) { any told in result { could_take_away(told, usage) } }
+    if could_take_away(guess, usage) {
+      any told in result { could_take_away(told, usage) }
+    }
   }
 
   claim every told in result {
