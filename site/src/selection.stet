@@ -15,7 +15,7 @@ pub live chain = if @piece is some(name) { session.build.firmware.chain_to(name)
 pub live saving = if @piece is some(name)
     and session.build.firmware.kept.pulls.has(name)
     and @chain?.first() is some(first)
-    and first.is_library_call() {
+    and first.is_library_call(session.build.firmware.own) {
   session.savings.first_where(it => it.piece == first.to)
 } else {
   none

@@ -17,9 +17,9 @@ pub table Look | label: Str {
   free         | "Free"
 }
 
-pub fn look_of(run: Run) -> Look {
+pub fn look_of(run: Run, own: Set<Text>) -> Look {
   match run.fill {
-    :used => if is_library(run.owner?.piece else "") { :library } else { :application }
+    :used => if is_library(run.owner?.piece else "", own) { :library } else { :application }
     :overlap => :overlap
     :padding => :padding
     :gap => :gap

@@ -2,7 +2,7 @@
 import ./blocks { blocks_in }
 import ./charges { bytes_owned, charges }
 import ./map { MapFile, Memory, Reference }
-import ./pieces { is_library }
+import ./pieces { is_library, is_member }
 import ./trace { Trace, is_chain_to, is_no_worse, no_chain_is_better, no_chain_is_missed }
 import ./usage { Usage, measure }
 
@@ -42,18 +42,21 @@ spec fn account_for(pieces: Map<Text, Footprint>, usages: [Usage]) -> Bool {
 }
 
 // `recorded` follows every reference in the map, and `kept` only those that can keep a piece.
+// Nothing else depends on `own`, the archives that are marked as the application's.
 pub type Firmware {
   pub readonly map: MapFile,
   pub readonly usages: List<Usage>,
   pub readonly pieces: Map<Text, Footprint>,
+  pub readonly own: Set<Text>,
   pub readonly recorded: Trace,
   pub readonly kept: Trace,
 }
   claim account_for(@pieces, @usages)
   claim @recorded.references == @map.references
   claim @kept.references == @map.references.filter(link => @map.is_kept(link))
+  claim identical(@recorded.own, @own) and identical(@kept.own, @own)
 
-pub fn Firmware.new(take map: MapFile) -> Firmware {
+pub fn Firmware.new(take map: MapFile, own: Set<Text> = Set()) -> Firmware {
   // Only regions and sections go into the totals, so no number of symbols can change them.
   claim result.usages.size == map.regions.size
   claim every i, usage in result.usages {
@@ -61,15 +64,28 @@ pub fn Firmware.new(take map: MapFile) -> Firmware {
   }
 
   claim result.map.references == map.references and result.map.discarded == map.discarded
-  claim result.map.discarded_symbols == map.discarded_symbols
+  claim result.map.discarded_symbols == map.discarded_symbols and identical(result.own, own)
 
   usages = map.regions.map(region => measure(region, map.sections))
-  recorded = Trace(map.references)
-  kept = Trace(map.references.filter(link => map.is_kept(link)))
-  Firmware { pieces: footprints(usages, map), recorded, kept, usages, map }
+  recorded = Trace(map.references, own)
+  kept = Trace(map.references.filter(link => map.is_kept(link)), own)
+  Firmware { pieces: footprints(usages, map), own, recorded, kept, usages, map }
 }
 
-// A piece is listed even if it's charged nothing, since it may still be a link in a chain.
+// Takes just these archives to be the application's own code.
+pub fn Firmware.set_own(edit self, own: Set<Text>) {
+  claim identical(@own, own)
+
+  // No mark changes any bytes, or which pieces are listed.
+  claim identical(@map, old @map) and identical(@usages, old @usages)
+  claim identical(@pieces, old @pieces)
+
+  @own = own
+  @recorded = Trace(@recorded.references, own)
+  @kept = Trace(@kept.references, own)
+}
+
+// A member is listed even if it's charged nothing, since it may still be a link in a chain.
 fn footprints(usages: [Usage], map: MapFile) -> Map<Text, Footprint> {
   claim account_for(result, usages)
 
@@ -89,7 +105,7 @@ fn footprints(usages: [Usage], map: MapFile) -> Map<Text, Footprint> {
   for link in map.references {
     invariant account_for(pieces, usages)
 
-    if is_library(link.to) { _ = pieces.get_or_insert(link.to, Footprint {}) }
+    if is_member(link.to) { _ = pieces.get_or_insert(link.to, Footprint {}) }
   }
 
   pieces
@@ -138,13 +154,13 @@ pub fn Firmware.footprint(self, piece: Str) -> Footprint {
 
 // Whether it's a library piece that no chain keeps.
 pub fn Firmware.is_unexplained(self, piece: Str) -> Bool {
-  is_library(piece) and not @kept.pulls.has(piece)
+  is_library(piece, @own) and not @kept.pulls.has(piece)
 }
 
 // A request is the shortest chain there can be, and wins a tie, so it's always the piece's pull.
 pub fn Firmware.is_requested(self, piece: Str) -> Bool {
   claim result
-    == (is_library(piece)
+    == (is_library(piece, @own)
       and any link in @kept.references { link.is_request() and link.to == piece })
 
   @kept.pulls.get(piece) is some(pull) and pull.reference.is_request()
@@ -152,7 +168,7 @@ pub fn Firmware.is_requested(self, piece: Str) -> Bool {
 
 // The chain to show for `piece`. It has a discarded piece or symbol in it only if every chain does.
 pub fn Firmware.chain_to(self, piece: Str) -> List<Reference>? {
-  claim if result is some(chain) { is_chain_to(piece, chain, @map.references) }
+  claim if result is some(chain) { is_chain_to(piece, chain, @map.references, @own) }
   claim if @kept.pulls.has(piece) { result is some(chain) and avoids_discarded(chain, @map) }
 
   if @kept.pulls.has(piece) { @kept.chain_to(piece) } else { @recorded.chain_to(piece) }
@@ -169,7 +185,7 @@ spec fn avoids_discarded(chain: [Reference], map: MapFile) -> Bool {
 // If the map records any chain to a piece, one is shown, and it blames nothing that was discarded
 // unless that chain does too.
 pub proof fn no_needless_blame(firmware: Firmware, piece: Str, chain: [Reference]) {
-  require is_chain_to(piece, chain, firmware.map.references)
+  require is_chain_to(piece, chain, firmware.map.references, firmware.own)
   claim firmware.chain_to(piece) is not none
   claim if avoids_discarded(chain, firmware.map) {
     firmware.chain_to(piece) is some(shown) and avoids_discarded(shown, firmware.map)
@@ -182,7 +198,7 @@ pub proof fn no_needless_blame(firmware: Firmware, piece: Str, chain: [Reference
 // The chain that's shown is a shortest one, and the link command wins a tie. Only a chain that has
 // discarded code in it can be better, and then the one that's shown has none.
 pub proof fn shown_chain_is_best(firmware: Firmware, piece: Str, chain: [Reference]) {
-  require is_chain_to(piece, chain, firmware.map.references)
+  require is_chain_to(piece, chain, firmware.map.references, firmware.own)
   claim firmware.chain_to(piece) is some(shown)
     and (is_no_worse(shown, chain)
       or (avoids_discarded(shown, firmware.map) and not avoids_discarded(chain, firmware.map)))

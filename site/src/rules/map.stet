@@ -49,8 +49,8 @@ pub const link_command = "link command"
 pub fn Reference.is_request(self) -> Bool { @from == link_command }
 
 // Whether it's from the application to a library.
-pub fn Reference.is_library_call(self) -> Bool {
-  not @is_request() and not is_library(@from) and is_library(@to)
+pub fn Reference.is_library_call(self, own: Set<Text>) -> Bool {
+  not @is_request() and not is_library(@from, own) and is_library(@to, own)
 }
 
 // The map doesn't show whether `section` takes room in `region`, where it would reach `end`.

@@ -23,31 +23,39 @@ pub data Saving {
 spec fn stays(keeper: Str, leaving: [Text], firmware: Firmware) -> Bool {
   charged = firmware.footprint(keeper)
   keeper == link_command
-    or (is_library(keeper) and charged.flash + charged.ram > 0 and not leaving.has(keeper))
+    or (is_library(keeper, firmware.own)
+      and charged.flash + charged.ram > 0
+      and not leaving.has(keeper))
 }
 
 // Whether `link` is one of the application's calls to the library piece `called`.
-spec fn is_call_to(called: Str, link: Reference) -> Bool {
+spec fn is_call_to(called: Str, link: Reference, own: Set<Text>) -> Bool {
   link.to == called
-    and is_library(called)
-    and not is_library(link.from)
+    and is_library(called, own)
+    and not is_library(link.from, own)
     and link.from != link_command
 }
 
-spec fn are_the_calls_to(called: Str, uses: [Reference], references: [Reference]) -> Bool {
-  uses.size > 0 and uses == references.filter(link => is_call_to(called, link))
+spec fn are_the_calls_to(
+  called: Str,
+  uses: [Reference],
+  references: [Reference],
+  own: Set<Text>,
+) -> Bool {
+  uses.size > 0 and uses == references.filter(link => is_call_to(called, link, own))
 }
 
 // Whether `link` is still there once the calls to `called` and the pieces in `leaving` have gone.
 spec fn survives(link: Reference, called: Str, leaving: [Text], firmware: Firmware) -> Bool {
-  stays(link.from, leaving, firmware) or (not is_library(link.from) and link.to != called)
+  stays(link.from, leaving, firmware)
+    or (not is_library(link.from, firmware.own) and link.to != called)
 }
 
 // No piece is said to go while something that stays needs it, directly or through others.
 spec fn nothing_that_stays_needs(called: Str, leaving: [Text], firmware: Firmware) -> Bool {
   every piece in leaving {
     every path: List<Reference> {
-      if is_path_to(piece, path, firmware.kept.references) {
+      if is_path_to(piece, path, firmware.kept.references, firmware.own) {
         not survives(path[0], called, leaving, firmware)
       }
     }
@@ -57,13 +65,14 @@ spec fn nothing_that_stays_needs(called: Str, leaving: [Text], firmware: Firmwar
 // Whether `link` needs nothing else to keep it, once the calls to `called` have gone. Library
 // pieces that only keep each other have no such reference.
 spec fn stands_alone(link: Reference, called: Str, firmware: Firmware) -> Bool {
-  if not is_library(link.from) { return not is_call_to(called, link) }
+  if not is_library(link.from, firmware.own) { return not is_call_to(called, link, firmware.own) }
   not firmware.kept.pulls.has(link.from) and firmware.footprint(link.from) != Footprint {}
 }
 
 spec fn is_still_needed(piece: Str, called: Str, firmware: Firmware) -> Bool {
   any path: List<Reference> {
-    is_path_to(piece, path, firmware.kept.references) and stands_alone(path[0], called, firmware)
+    is_path_to(piece, path, firmware.kept.references, firmware.own)
+      and stands_alone(path[0], called, firmware)
   }
 }
 
@@ -112,18 +121,19 @@ pub fn savings_of(firmware: Firmware) -> List<Saving> {
 
   // Every call that's kept has a saving, and just one, which lists all the calls to its piece.
   claim every link in firmware.kept.references {
-    if is_call_to(link.to, link) {
+    if is_call_to(link.to, link, firmware.own) {
       any saving in result { saving.piece == link.to }
     }
   }
 
   claim result.all_distinct(saving => saving.piece)
   claim every saving in result {
-    are_the_calls_to(saving.piece, saving.uses, firmware.kept.references)
+    are_the_calls_to(saving.piece, saving.uses, firmware.kept.references, firmware.own)
   }
 
-  anchored = firmware.kept.references.filter(link => is_library(link.to)) + anchors(firmware)
-  calls = calls_by_piece(firmware.kept.references)
+  anchored =
+    firmware.kept.references.filter(link => is_library(link.to, firmware.own)) + anchors(firmware)
+  calls = calls_by_piece(firmware.kept.references, firmware.own)
   incoming = group_by_target(firmware.map.references)
   var savings = List<Saving>()
   for piece, uses in calls {
@@ -155,12 +165,16 @@ pub fn savings_of(firmware: Firmware) -> List<Saving> {
 // The pieces that nothing would lead to without the application's calls to `called`.
 fn leaving_without(called: Str, anchored: [Reference], firmware: Firmware) -> List<Text> {
   proved require anchored
-    == firmware.kept.references.filter(link => is_library(link.to)) + anchors(firmware)
+    == firmware.kept.references.filter(link => is_library(link.to, firmware.own))
+      + anchors(firmware)
   claim result.all_distinct(piece => piece)
   claim all_the_rest_go(called, result, firmware)
   claim nothing_that_stays_needs(called, result, firmware)
 
-  without = Trace(anchored.filter(link => link.to != called or not link.is_library_call()))
+  without = Trace(
+    anchored.filter(link => link.to != called or not link.is_library_call(firmware.own)),
+    firmware.own,
+  )
   leaving = firmware.kept.pulls.keys().filter(other => not without.pulls.has(other))
   proof nothing_needed_leaves(firmware, called, without, leaving)
 
@@ -176,22 +190,22 @@ fn leaving_without(called: Str, anchored: [Reference], firmware: Firmware) -> Li
   leaving
 }
 
-fn calls_by_piece(references: [Reference]) -> Map<Text, List<Reference>> {
+fn calls_by_piece(references: [Reference], own: Set<Text>) -> Map<Text, List<Reference>> {
   claim every link in references {
-    if is_call_to(link.to, link) { result.has(link.to) }
+    if is_call_to(link.to, link, own) { result.has(link.to) }
   }
 
-  claim every piece, uses in result { are_the_calls_to(piece, uses, references) }
+  claim every piece, uses in result { are_the_calls_to(piece, uses, references, own) }
 
   var calls = Map<Text, List<Reference>>()
   for at, link in references {
     invariant every piece: Text {
-      (calls.get(piece) else []) == references[..at].filter(it => is_call_to(piece, it))
+      (calls.get(piece) else []) == references[..at].filter(it => is_call_to(piece, it, own))
     }
 
     invariant every _, uses in calls { uses.size > 0 }
 
-    if link.is_library_call() { calls.get_or_insert(link.to, []).push(link) }
+    if link.is_library_call(own) { calls.get_or_insert(link.to, []).push(link) }
   }
 
   calls

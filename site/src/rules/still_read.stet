@@ -12,7 +12,7 @@ pub type Cause = whole_archive(piece: Text) | reference(Reference)
 
 // Whether it's the application's, the link command, a --whole-archive member, or stays in memory.
 spec fn needs_no_reference(piece: Str, leaving: [Text], firmware: Firmware) -> Bool {
-  not is_library(piece)
+  not is_library(piece, firmware.own)
     or firmware.map.whole_members.has(piece)
     or (firmware.footprint(piece) != Footprint {} and not leaving.has(piece))
 }
@@ -25,7 +25,7 @@ spec fn is_route_to(
   leaving: [Text],
   firmware: Firmware,
 ) -> Bool {
-  is_path_to(piece, path, firmware.map.references)
+  is_path_to(piece, path, firmware.map.references, firmware.own)
     and (every link in path { not dropped.has(link) })
     and needs_no_reference(path[0].from, leaving, firmware)
 }
@@ -92,7 +92,7 @@ pub fn why_still_read(
   firmware: Firmware,
 ) -> Cause? {
   proved require are_by_target(incoming, firmware.map.references)
-  proved require every piece in leaving { is_library(piece) }
+  proved require every piece in leaving { is_library(piece, firmware.own) }
   claim is_right_cause(result, dropped, leaving, firmware)
 
   if leaving.first_where(it => firmware.map.whole_members.has(it)) is some(piece) {
@@ -126,7 +126,7 @@ pub fn why_still_read(
     Lead { piece, entry } = copy leads[next]
     next += 1
     if seen.has(piece) { continue }
-    if not is_library(piece)
+    if not is_library(piece, firmware.own)
         or firmware.map.whole_members.has(piece)
         or firmware.footprint(piece) != Footprint {} {
       return :reference(entry)

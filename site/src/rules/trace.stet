@@ -8,15 +8,25 @@ import ./pieces { is_library }
 pub data Pull { reference: Reference, distance: Int, begins_with_request: Bool }
 
 // Whether `path` leads through library pieces to `piece`, by recorded references alone.
-pub spec fn is_path_to(piece: Str, path: [Reference], references: [Reference]) -> Bool {
+pub spec fn is_path_to(
+  piece: Str,
+  path: [Reference],
+  references: [Reference],
+  own: Set<Text>,
+) -> Bool {
   path.size > 0
     and path[path.size - 1].to == piece
-    and (every link in path { references.has(link) and is_library(link.to) })
+    and (every link in path { references.has(link) and is_library(link.to, own) })
     and every i in 1..path.size { path[i - 1].to == path[i].from }
 }
 
-pub spec fn is_chain_to(piece: Str, chain: [Reference], references: [Reference]) -> Bool {
-  is_path_to(piece, chain, references) and not is_library(chain[0].from)
+pub spec fn is_chain_to(
+  piece: Str,
+  chain: [Reference],
+  references: [Reference],
+  own: Set<Text>,
+) -> Bool {
+  is_path_to(piece, chain, references, own) and not is_library(chain[0].from, own)
 }
 
 // Whether `chain` is as short as `other`, and doesn't lose a tie to the link command.
@@ -32,11 +42,16 @@ spec fn Pull.rank(self) -> Int {
 }
 
 // Each pull starts a chain, or adds one reference to the chain of the piece that it comes from.
-spec fn leads_back(pull: Pull, pulls: Map<Text, Pull>, references: [Reference]) -> Bool {
+spec fn leads_back(
+  pull: Pull,
+  pulls: Map<Text, Pull>,
+  references: [Reference],
+  own: Set<Text>,
+) -> Bool {
   from = pull.reference.from
   references.has(pull.reference)
     and pull.distance >= 0
-    and if is_library(from) {
+    and if is_library(from, own) {
       pulls.get(from) is some(earlier)
         and pull.distance == earlier.distance + 1
         and pull.begins_with_request == earlier.begins_with_request
@@ -46,23 +61,29 @@ spec fn leads_back(pull: Pull, pulls: Map<Text, Pull>, references: [Reference]) 
 }
 
 // `pulls` has every library piece that a chain leads to.
-pub type Trace { pub readonly references: List<Reference>, pub readonly pulls: Map<Text, Pull> }
+pub type Trace {
+  pub readonly references: List<Reference>,
+  pub readonly own: Set<Text>,
+  pub readonly pulls: Map<Text, Pull>,
+}
   claim every piece, pull in @pulls {
-    is_library(piece) and pull.reference.to == piece and leads_back(pull, @pulls, @references)
+    is_library(piece, @own)
+      and pull.reference.to == piece
+      and leads_back(pull, @pulls, @references, @own)
   }
   claim every link in @references {
-    if is_library(link.to) and (not is_library(link.from) or @pulls.has(link.from)) {
+    if is_library(link.to, @own) and (not is_library(link.from, @own) or @pulls.has(link.from)) {
       @pulls.has(link.to)
     }
   }
-  claim every link in @references { is_no_shortcut(link, @pulls) }
+  claim every link in @references { is_no_shortcut(link, @pulls, @own) }
   // So a chain always fits in a list, and a proof can count on `chain_to` to return one.
   claim every _, pull in @pulls { pull.distance < @pulls.size }
 
 // Whether the pull of the piece that `link` leads to is as good as `link` itself would be.
-spec fn is_no_shortcut(link: Reference, pulls: Map<Text, Pull>) -> Bool {
+spec fn is_no_shortcut(link: Reference, pulls: Map<Text, Pull>, own: Set<Text>) -> Bool {
   pull = pulls.get(link.to) else return true
-  if not is_library(link.from) {
+  if not is_library(link.from, own) {
     return pull.rank() <= (if link.is_request() { 0 } else { 1 })
   }
 
@@ -71,12 +92,12 @@ spec fn is_no_shortcut(link: Reference, pulls: Map<Text, Pull>) -> Bool {
 
 // The search is breadth first, so each piece gets one of its shortest chains. Requests go first,
 // so that the link command wins a tie.
-pub fn Trace.new(take references: List<Reference>) -> Trace {
-  claim result.references == references
+pub fn Trace.new(take references: List<Reference>, own: Set<Text>) -> Trace {
+  claim result.references == references and identical(result.own, own)
 
   outgoing = group_by_source(references)
   var queue = references
-    .filter(link => not is_library(link.from))
+    .filter(link => not is_library(link.from, own))
     .sorted_by(link => not link.is_request())
     .map(link => Pull { reference: link, distance: 0, begins_with_request: link.is_request() })
   var pulls = Map<Text, Pull>(), next = 0
@@ -84,20 +105,20 @@ pub fn Trace.new(take references: List<Reference>) -> Trace {
   // The rank of the last pull that was taken from the queue.
   spec var reached = 0
   while next < queue.size {
-    invariant every pull in queue { leads_back(pull, pulls, references) }
+    invariant every pull in queue { leads_back(pull, pulls, references, own) }
 
     invariant every pull in queue { pull.distance <= pulls.size }
     invariant every _, pull in pulls { pull.distance < pulls.size }
 
     // Each reference that can be followed is in the queue, so none is left when that runs out.
     invariant every i in 0..next {
-      if is_library(queue[i].reference.to) {
+      if is_library(queue[i].reference.to, own) {
         pulls.get(queue[i].reference.to) is some(best) and best.rank() <= queue[i].rank()
       }
     }
 
     invariant every link in references {
-      if not is_library(link.from) or pulls.has(link.from) {
+      if not is_library(link.from, own) or pulls.has(link.from) {
         any pull in queue { pull.reference == link }
       }
     }
@@ -114,7 +135,7 @@ pub fn Trace.new(take references: List<Reference>) -> Trace {
     spec reached = pull.rank()
     piece = pull.reference.to
     next += 1
-    if not is_library(piece) or pulls.has(piece) { continue }
+    if not is_library(piece, own) or pulls.has(piece) { continue }
     pulls[piece] = pull
     if outgoing.get(piece) is some(links) {
       queue += links.map(link => Pull {
@@ -125,7 +146,7 @@ pub fn Trace.new(take references: List<Reference>) -> Trace {
     }
   }
 
-  Trace { references, pulls }
+  Trace { references, own, pulls }
 }
 
 fn group_by_source(references: [Reference]) -> Map<Text, List<Reference>> {
@@ -141,7 +162,7 @@ fn group_by_source(references: [Reference]) -> Map<Text, List<Reference>> {
 
 // The references that lead from the application to `piece`, or none if no such chain exists.
 pub fn Trace.chain_to(self, piece: Str) -> List<Reference>? {
-  claim if result is some(chain) { is_chain_to(piece, chain, @references) }
+  claim if result is some(chain) { is_chain_to(piece, chain, @references, @own) }
   claim (result is none) == not @pulls.has(piece)
   claim if result is some(chain) and @pulls.get(piece) is some(last) {
     chain.size == last.distance + 1 and chain[0].is_request() == last.begins_with_request
@@ -152,9 +173,9 @@ pub fn Trace.chain_to(self, piece: Str) -> List<Reference>? {
 
   var pull = copy (try @pulls.get(piece))
   var chain: List<Reference> = [pull.reference]
-  while is_library(pull.reference.from) {
+  while is_library(pull.reference.from, @own) {
     decreases pull.distance
-    invariant leads_back(pull, @pulls, @references)
+    invariant leads_back(pull, @pulls, @references, @own)
     invariant chain.size > 0 and chain[0] == pull.reference and chain[chain.size - 1].to == piece
     invariant chain.size + pull.distance == @pulls[piece].distance + 1
     invariant pull.begins_with_request == @pulls[piece].begins_with_request
@@ -169,8 +190,8 @@ pub fn Trace.chain_to(self, piece: Str) -> List<Reference>? {
 // If the references hold any chain to a piece, or a path from a piece that has one, then `chain_to`
 // finds one.
 pub proof fn no_chain_is_missed(trace: Trace, piece: Str, path: [Reference]) {
-  require is_path_to(piece, path, trace.references)
-  require not is_library(path[0].from) or trace.pulls.has(path[0].from)
+  require is_path_to(piece, path, trace.references, trace.own)
+  require not is_library(path[0].from, trace.own) or trace.pulls.has(path[0].from)
   claim trace.pulls.has(piece)
 
   last = path.size - 1
@@ -179,14 +200,14 @@ pub proof fn no_chain_is_missed(trace: Trace, piece: Str, path: [Reference]) {
 
 // No chain to a piece is better than the one that `chain_to` finds.
 pub proof fn no_chain_is_better(trace: Trace, piece: Str, chain: [Reference]) {
-  require is_chain_to(piece, chain, trace.references)
+  require is_chain_to(piece, chain, trace.references, trace.own)
   claim trace.chain_to(piece) is some(found) and is_no_worse(found, chain)
 
   no_chain_outranks(trace, piece, chain)
 }
 
 proof fn no_chain_outranks(trace: Trace, piece: Str, chain: [Reference]) {
-  require is_chain_to(piece, chain, trace.references)
+  require is_chain_to(piece, chain, trace.references, trace.own)
   claim trace.pulls.get(piece) is some(pull)
     and pull.rank() <= 2 * (chain.size - 1) + (if chain[0].is_request() { 0 } else { 1 })
 

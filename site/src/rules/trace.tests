@@ -5,7 +5,7 @@ type Node = Int where 0 <= it <= 6
 fn link(from: Str, to: Str) -> Reference { Reference { from, to, symbol: "f" } }
 
 fn route(references: List<Reference>, piece: Str) -> List<Text>? {
-  Trace(references).chain_to(piece).map(chain => chain.map(it => it.from))
+  Trace(references, Set()).chain_to(piece).map(chain => chain.map(it => it.from))
 }
 
 test "the shortest chain is chosen, wherever it is in the file" {
@@ -49,7 +49,8 @@ test "a chain begins at the link command unless the application has a shorter on
   requests = requested.map(node => link(link_command, name_of(node)))
   for node in 2..7 {
     piece = name_of(node)
-    by_request = route(others.filter(it => is_library(it.from)) + requests, piece) else continue
+    by_request =
+      route(others.filter(it => is_library(it.from, Set())) + requests, piece) else continue
     by_call = Int(route(others, piece)?.size else 99)
     shown = route(others + requests, piece) else panic("there's a chain")
     expect shown.size == min(Int(by_request.size), by_call)

@@ -25,7 +25,8 @@ pub view CostlyCalls() {
     </p>
   </hgroup>
   if @ranked.is_empty() {
-    if session.build.firmware.map.references.any(link => link.is_library_call()) {
+    firmware = session.build.firmware
+    if firmware.map.references.any(link => link.is_library_call(firmware.own)) {
       <p>"Every library call that this map records was discarded."</p>
     } else {
       <p>"This map records no references from the application to a library."</p>

@@ -48,7 +48,7 @@ view RunDetails(region: Str, run: Run) {
   usage = session.build.firmware.usages.first_where(it => it.region.name == region) else return
 
   <hgroup>
-    <h2>"{look_of(run).label}: {bytes(run.size())}"</h2>
+    <h2>"{look_of(run, session.build.firmware.own).label}: {bytes(run.size())}"</h2>
     <p>"{region}, " <code>{address_range(run.start, run.end)}</code></p>
   </hgroup>
   <p>{meaning(run.fill)}</p>

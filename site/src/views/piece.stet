@@ -12,13 +12,14 @@ import ./links { Discarded, Need, PieceLink }
 pub view PieceDetails(piece: Str) {
   live footprint = session.build.firmware.footprint(piece)
   live is_discarded = session.build.firmware.map.discarded.has(piece)
+  live is_in_library = is_library(piece, session.build.firmware.own)
 
   <hgroup>
     <h2>
       if @is_discarded { <Discarded>{short_name(piece)}</Discarded> } else { {short_name(piece)} }
     </h2>
     <p>
-      if is_library(piece) { "Library piece " } else { "Application piece " } <code>{piece}</code>
+      if @is_in_library { "Library piece " } else { "Application piece " } <code>{piece}</code>
     </p>
   </hgroup>
   <dl class="footprint">
@@ -30,7 +31,7 @@ pub view PieceDetails(piece: Str) {
     if selection.chain is some(chain) {
       <section><h3>"Why the linker read it"</h3><Chain links={chain}/></section>
     }
-  } else if is_library(piece) {
+  } else if @is_in_library {
     <section>
       <h3>"Why it's here"</h3>
       if selection.chain is some(chain) {
@@ -72,8 +73,9 @@ view Chain(links: [Reference]) {
       <Need link={first}/>
     </li>
     for i, link in links key link.to {
+      library = library_of(link.to, session.build.firmware.own) else ""
       <li>
-        <div><PieceLink piece={link.to}/> <small>" in {library_of(link.to) else ""}"</small></div>
+        <div><PieceLink piece={link.to}/> <small>" in {library}"</small></div>
         if links.get(i + 1) is some(next) { <Need link={next}/> }
       </li>
     }

@@ -13,7 +13,7 @@ fn rows_of(firmware: Firmware) -> List<Row> {
   firmware.pieces.map((piece, footprint) => Row {
     piece,
     name: short_name(piece),
-    library: library_of(piece) else "Application",
+    library: library_of(piece, firmware.own) else "Application",
     flash: footprint.flash,
     ram: footprint.ram,
     origin: origin_of(piece, firmware),
@@ -22,7 +22,7 @@ fn rows_of(firmware: Firmware) -> List<Row> {
 
 // The application's piece at the start of a library piece's chain.
 pub fn origin_of(piece: Str, firmware: Firmware) -> Text {
-  if not is_library(piece) { return "" }
+  if not is_library(piece, firmware.own) { return "" }
   chain = firmware.chain_to(piece) else return "Not recorded"
   short_name(chain[0].from)
 }

@@ -113,7 +113,7 @@ view Marks(usage: Usage, viewport: Viewport) {
   <div class="marks" aria-hidden="true">
     for mark in marks(usage.runs, viewport) key mark.run.start {
       <div
-        class="mark look-{look_of(mark.run).name}"
+        class="mark look-{look_of(mark.run, session.build.firmware.own).name}"
         class.edged={mark.extent.width > 0.4}
         class.dimmed={is_dimmed(mark.run)}
         style.left="{mark.extent.left}%"
@@ -178,7 +178,7 @@ fn is_dimmed(run: Run) -> Bool {
 
 fn title_of(run: Run) -> Text {
   if run.fill is :used and run.owner?.piece is some(piece) { return short_name(piece) }
-  look_of(run).label
+  look_of(run, session.build.firmware.own).label
 }
 
 fn describe(run: Run) -> Text { "{title_of(run)}: {bytes(run.size())} at {hex(run.start)}" }

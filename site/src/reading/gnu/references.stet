@@ -1,5 +1,6 @@
 // Reads the two lists of references that GNU ld's map can have.
 import ../../rules/map { Reference, link_command }
+import ../../rules/pieces { last_brackets }
 import ./listing { Input, Line, Output }
 
 // ld pads a member's name to this width. One that leaves no room for two spaces has a line to
@@ -42,19 +43,6 @@ fn split_cause(cause: Str) -> (Text, Text)? {
   at = try last_brackets(cause)
   from: Text = if at == 0 { link_command } else { try cause[..at].strip_suffix(" ") }
   (from, cause[at + 1..cause.size - 1])
-}
-
-// Where the brackets that end `text` open. A C++ symbol has others inside them, in pairs.
-fn last_brackets(text: Str) -> Int? {
-  if not text.ends_with(")") { return none }
-  var depth = 0
-  for at in reverse 0..text.size {
-    if text[at] == ')' { depth += 1 }
-    if text[at] == '(' { depth -= 1 }
-    if depth == 0 { return at }
-  }
-
-  none
 }
 
 fn single_spaced(text: Str) -> Text { text.words().list().join(" ") }

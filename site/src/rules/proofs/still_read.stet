@@ -8,7 +8,9 @@ proof fn reading_spreads(
   leaving: [Text],
   firmware: Firmware,
 ) {
-  require firmware.map.references.has(link) and not dropped.has(link) and is_library(link.to)
+  require firmware.map.references.has(link)
+    and not dropped.has(link)
+    and is_library(link.to, firmware.own)
   require is_read(link.from, dropped, leaving, firmware)
   claim is_read(link.to, dropped, leaving, firmware)
 
