@@ -3,6 +3,7 @@ import widgets/tabs
 import ./navigation { Tab }
 import ./selection
 import ./session
+import ./views/archive_table { ArchiveTable }
 import ./views/comparison { Comparison }
 import ./views/finding_list { FindingList }
 import ./views/inspector { Inspector }
@@ -53,6 +54,7 @@ view Views() {
     match navigation.tab {
       :memory => <Regions/>
       :pieces => <PieceTable/>
+      :archives => <ArchiveTable/>
       :symbols => <SymbolTable/>
       :changes => <Comparison/>
       :findings => <FindingList/>

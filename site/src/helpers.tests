@@ -55,6 +55,13 @@ pub const lto: Str = embed "reading/gnu/lto.map"
 pub const brackets: Str = embed "reading/gnu/brackets.map"
 pub const thin: Str = embed "reading/gnu/thin.map"
 
+// All but startup.o is in archives. app/libapp.a and bsp/libbsp.a are the application's own, and
+// only libx.a's fmt.o needs the second.
+pub const archived: Str = embed "reading/gnu/archived.map"
+
+// Two archives have one file name, and a member of one name. No piece is outside an archive.
+pub const twins: Str = embed "reading/twins.map"
+
 pub fn drop_map(tab: BrowserTab, name: Str, text: Str) {
   tab.add_file(name, "text/plain", text.bytes)
   tab.drop_files(css("h1"), [name])

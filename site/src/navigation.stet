@@ -3,6 +3,7 @@
 pub table Tab | label: Str {
   memory      | "Memory"
   pieces      | "Pieces"
+  archives    | "Archives"
   symbols     | "Symbols"
   changes     | "Changes"
   findings    | "Findings"

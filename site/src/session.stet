@@ -4,6 +4,7 @@ import ./navigation
 import ./reading/gnu/reader { is_gnu_map, read_gnu_map }
 import ./reading/problem { Problem }
 import ./reading/simple { read_map }
+import ./rules/archives { archive_totals }
 import ./rules/changes { changes_between }
 import ./rules/doubts { doubts_about }
 import ./rules/firmware { Firmware }
@@ -24,6 +25,7 @@ pub var build = sample_build(:too_large)
 pub var earlier: Build? = sample_build(:fitting)
 pub var files_opened = 0
 
+pub live archives = archive_totals(@build.firmware)
 pub live findings = findings_of(@build.firmware)
 pub live savings = savings_of(@build.firmware)
 pub live changes = @earlier.map(it => changes_between(it.firmware.pieces, @build.firmware.pieces))

@@ -1,0 +1,1 @@
+code { overflow-wrap: anywhere; }
