@@ -73,6 +73,23 @@ pub fn open_map(text: Str) -> BrowserTab {
   tab
 }
 
+pub fn compare_with(tab: BrowserTab, text: Str) {
+  tab.click("Changes")
+  tab.add_file("old.map", "text/plain", text.bytes)
+  tab.type(css("[role=tabpanel] input[type=file]"), "old.map")
+}
+
+// Clicks the archive's checkbox, which marks it or unmarks it.
+pub fn toggle_archive(tab: BrowserTab, path: Str) {
+  tab.click("Archives")
+  tab.click("My own code: {path}")
+}
+
+// Each ranked call's symbols, figure and callers.
+pub fn ranking(tab: BrowserTab) -> List<Text> {
+  tab.texts(css(".call :is(code, b, small)")).chunks(3).map(call => call.join(" | "))
+}
+
 // Clicks `share` of the way across a region's strip.
 pub fn click_strip(tab: BrowserTab, region: Str, share: F64) {
   strip = "{region} strip"

@@ -1,4 +1,6 @@
-// Which map file is open, and which earlier one it's compared with.
+// Which map file is open, which earlier one it's compared with, and which archives are marked.
+import json { Json }
+import storage
 import ./findings { findings_of }
 import ./navigation
 import ./reading/gnu/reader { is_gnu_map, read_gnu_map }
@@ -21,6 +23,19 @@ pub table Sample | file_name: Str | label: Str  | text: Str {
   fitting        | "door-417.map" | "Fitting"   | samples.fitting
 }
 
+// The paths of the archives that are marked as the person's own code, in any map.
+data OwnArchives { paths: Set<Text> = Set() }
+OwnArchives is Json
+
+live own_archives = storage.slot(
+  "own-archives",
+  OwnArchives {},
+  shows_notice: false,
+  on.outside_change: apply_marks(),
+)
+
+pub live are_marks_unsaved = @own_archives.has_failed
+
 pub var build = sample_build(:too_large)
 pub var earlier: Build? = sample_build(:fitting)
 pub var files_opened = 0
@@ -40,7 +55,7 @@ pub fn is_in_doubt(usage: Usage) -> Bool {
 
 fn read_build(name: Str, text: Str, is_sample: Bool = false) -> Build {
   map = if is_gnu_map(text) { read_gnu_map(text) } else { read_map(text) }
-  Build { name, text, firmware: Firmware(map), is_sample }
+  Build { name, text, firmware: Firmware(map, own: @own_archives.value.paths), is_sample }
 }
 
 fn sample_build(sample: Sample) -> Build {
@@ -75,6 +90,22 @@ pub action open_earlier(files: List<File>) {
 pub fn stop_comparing() {
   open_earlier.stop()
   @earlier = none
+}
+
+pub fn mark_archives(paths: [Text], is_own: Bool) {
+  @own_archives.change(own => {
+    for path in paths {
+      if is_own { own.paths.add(path) } else { own.paths.swap_remove(path) }
+    }
+  })
+
+  apply_marks()
+}
+
+fn apply_marks() {
+  own = copy @own_archives.value.paths
+  @build.firmware.set_own(own)
+  if edit @earlier is some(earlier) { earlier.firmware.set_own(own) }
 }
 
 fn show(take opened: Build) {

@@ -1,7 +1,20 @@
-import test_tabs { css, wait }
-import ../helpers { archived, open_map, table_rows, twins }
+import test_tabs { BrowserTab, css, wait }
+import ../helpers { archived, click_piece, open_map, ranking, table_rows, toggle_archive, twins }
 
 with test_tabs
+
+// In `archived_whole`, --whole-archive included both of the application's archives, and with them
+// isr.o, which needs scale.o. In `archived_debug`, the discarded debug.o calls fmt too.
+const archived_whole: Str = embed "../reading/gnu/archived-whole.map"
+const archived_debug: Str = embed "../reading/gnu/archived-debug.map"
+
+const app = "app/libapp.a"
+const bsp = "bsp/libbsp.a"
+
+fn findings(tab: BrowserTab) -> List<Text> {
+  tab.click("Findings")
+  tab.texts(css(".findings p"))
+}
 
 test "the archives' rows add up to what's used" {
   tab = open_map(archived)
@@ -37,4 +50,150 @@ test "a map with no archive has only the row for the other pieces" {
   tab = open_map("REGIONS\nROM 0 1K flash\nSECTIONS\n.text 0 ROM\n0 12 main.o")
   tab.click("Archives")
   expect table_rows(tab) == ["Outside archives | 12 | 0"]
+}
+
+test "chains and ranked calls begin at a marked archive's members" {
+  tab = open_map(archived)
+  expect tab.texts(css("h1")) == ["FLASH overflows by 624 bytes"]
+  expect ranking(tab) == ["main | 2,599 bytes | From startup.o · 7 pieces"]
+  tab.click("Archives")
+  rows = table_rows(tab)
+  expect tab.count(css("tbody input[type=checkbox]")) == 3
+  toggle_archive(tab, app)
+  expect table_rows(tab) == rows
+  expect ranking(tab)
+    == ["fmt | 2,281 bytes | From log.o · 4 pieces", "crc | 267 bytes | From main.o · 1 piece"]
+
+  click_piece(tab, "dtoa.o")
+  expect tab.texts(css(".chain li > div"))
+    == ["log.o in the application", "fmt.o in libx.a", "dtoa.o in libx.a"]
+  expect tab.texts(css(".without p")) == [
+    "If log.o stopped using fmt, 4 pieces would go, and free 2,281 bytes of flash and 264 bytes of working memory.",
+    "That covers FLASH's overflow of 624 bytes.",
+  ]
+}
+
+test "a marked member is an application piece in the table, the explanation and the strips" {
+  tab = open_map(archived)
+  click_piece(tab, "log.o")
+  tab.click("FLASH .text")
+  zoomed = tab.texts(css(".in-view"))
+  expect tab.texts(css(".look-library .label span")).has("log.o")
+  toggle_archive(tab, app)
+  tab.click("Pieces")
+  expect table_rows(tab) == [
+    "dtoa.o | libx.a | log.o | 2018 | 120",
+    "startup.o | Application | 1029 | 0",
+    "crc.o | libx.a | main.o | 267 | 0",
+    "udiv.o | libx.a | log.o | 139 | 0",
+    "fmt.o | libx.a | log.o | 107 | 80",
+    "main.o | Application | 41 | 304",
+    "uart.o | libbsp.a | log.o | 17 | 64",
+    "log.o | Application | 10 | 0",
+  ]
+  expect tab.texts(css("aside hgroup p")) == ["Application piece app/libapp.a(log.o)"]
+  expect tab.count(css(".chain, .no-chain, .without")) == 0
+  tab.click("Memory")
+  expect tab.texts(css(".look-application .label span")).has("log.o")
+  expect tab.texts(css(".in-view")) == zoomed
+}
+
+test "a marked member stays even if only a library needs it, until it's unmarked" {
+  tab = open_map(archived)
+  toggle_archive(tab, app)
+  click_piece(tab, "dtoa.o")
+  toggle_archive(tab, bsp)
+  expect tab.texts(css("aside h2")) == ["dtoa.o"]
+  expect tab.texts(css(".without p"))[0]
+    == "If log.o stopped using fmt, 2 pieces would go, and free 2,125 bytes of flash and 200 bytes of working memory."
+
+  tab.click("Close the explanation")
+  udiv = "udiv | 139 bytes | From uart.o · 1 piece"
+  expect ranking(tab) == [
+    "fmt | 2,125 bytes | From log.o · 2 pieces",
+    "crc | 267 bytes | From main.o · 1 piece",
+    udiv,
+  ]
+  toggle_archive(tab, app)
+  expect ranking(tab) == ["main | 2,443 bytes | From startup.o · 5 pieces", udiv]
+  toggle_archive(tab, bsp)
+  expect ranking(tab) == ["main | 2,599 bytes | From startup.o · 7 pieces"]
+}
+
+test "--whole-archive on a marked archive raises no doubt, and leaves nothing unexplained" {
+  tab = open_map(archived_whole)
+  expect tab.texts(css(".call :is(code, b)")) == ["main", "at most 2,599 bytes"]
+  before = findings(tab)
+  toggle_archive(tab, app)
+  toggle_archive(tab, bsp)
+  after = findings(tab)
+  expect after.size == before.size - 2
+    and before.filter(it => not after.has(it)) == [
+      "No recorded reference leads from the application to isr.o.",
+      "No recorded reference leads from the application to scale.o.",
+    ]
+  expect ranking(tab) == [
+    "fmt | 2,125 bytes | From log.o · 2 pieces",
+    "scale | 411 bytes | From isr.o · 1 piece",
+    "crc | 267 bytes | From main.o · 1 piece",
+    "udiv | 139 bytes | From uart.o · 1 piece",
+  ]
+  tab.click(css(".call code", text: "fmt"))
+  expect tab.texts(css(".without p"))[1..] == ["That covers FLASH's overflow of 1,056 bytes."]
+}
+
+test "a marked member that's discarded keeps its row, and is still read" {
+  tab = open_map(archived_debug)
+  toggle_archive(tab, app)
+  toggle_archive(tab, bsp)
+  expect ranking(tab)[0] == "fmt | at most 2,125 bytes | From log.o · 2 pieces"
+  tab.click(css(".call code", text: "fmt"))
+  expect tab.texts(css(".without p"))[1] == "That may cover FLASH's overflow of 624 bytes."
+  expect tab.texts(css(".still-read .discarded")) == ["debug.o discarded"]
+  tab.click("Pieces")
+  expect table_rows(tab).last() == "debug.o discarded | Application | 0 | 0"
+}
+
+test "all that a search matches can be marked at once, and no more" {
+  tab = open_map(twins)
+  expect ranking(tab).is_empty()
+  expect findings(tab).count(it => it.starts_with("No recorded reference leads")) == 3
+  tab.click("Archives")
+  tab.type(css("input[type=search]"), "body")
+  tab.click("Mark all shown")
+  expect tab.value(css("input[type=search]")) == "body" and tab.is_focused("Mark all shown")
+  expect ranking(tab) == ["clamp | 230 bytes | From util.o · 2 pieces"]
+  tab.type(css("input[type=search]"), "")
+  expect tab.texts(css("tr:has(:checked) code")) == ["body/libutil.a"]
+  expect findings(tab) == ["FLASH has an overlap of 20 bytes, at 0x00000050–0x00000063."]
+
+  tab.click("Archives")
+  tab.click("Mark all shown")
+  expect tab.count(css("tbody :checked")) == 3
+  expect tab.is_visible("This map records no references from the application to a library.")
+  tab.type(css("input[type=search]"), "libutil")
+  tab.click("Unmark all shown")
+  tab.type(css("input[type=search]"), "")
+  expect tab.texts(css("tr:has(:checked) code")) == ["libc.a"]
+}
+
+test "marking all that's shown reaches the table's later pages" {
+  parts = List.filled_by(60, i => "{i} 1 lib{i}.a(part.o)").join("\n")
+  tab = open_map("REGIONS\nROM 0 60 flash\nSECTIONS\n.text 0 ROM\n{parts}")
+  expect not findings(tab).is_empty()
+  tab.click("Archives")
+  expect table_rows(tab).size < 60
+  tab.click("Mark all shown")
+  expect findings(tab).is_empty()
+}
+
+test "the keyboard marks an archive, and keeps its place" {
+  tab = open_map(archived)
+  tab.press_in("Pieces", "right")
+  tab.type(css("input[type=search]"), "libapp")
+  tab.press_in("My own code: {app}", "space")
+  expect tab.is_focused("My own code: {app}") and tab.value(css("input[type=search]")) == "libapp"
+  expect tab.texts(css(".call code")) == ["fmt", "crc"]
+  tab.press("space")
+  expect tab.texts(css(".call code")) == ["main"]
 }

@@ -1,15 +1,9 @@
-import test_tabs { BrowserTab, css, open_tab }
+import test_tabs { css, open_tab }
 import ../helpers {
-  debug_kept, drop_map, open_map, small_map, table_rows, with_debug, without_debug,
+  compare_with, debug_kept, drop_map, open_map, small_map, table_rows, with_debug, without_debug,
 }
 
 with test_tabs
-
-fn compare_with(tab: BrowserTab, text: Str) {
-  tab.click("Changes")
-  tab.add_file("old.map", "text/plain", text.bytes)
-  tab.type(css("[role=tabpanel] input[type=file]"), "old.map")
-}
 
 test "the first sample is compared with the build before it" {
   tab = open_tab("/")
