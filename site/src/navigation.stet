@@ -17,6 +17,12 @@ pub var marked_line: Int? = none
 
 pub fn show(chosen: Tab) { @tab = chosen }
 
+// The focus goes to the tab too, which scrolls it into view.
+pub fn show_archives() {
+  @tab = :archives
+  Window.focus("views-tab")
+}
+
 pub fn show_line(line: Int) {
   @tab = :source
   @marked_line = line

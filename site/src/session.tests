@@ -18,8 +18,10 @@ test "marks outlast a reload, change no comparison, and are left alone by a map 
   tab = open_map(archived)
   toggle_archive(tab, app)
   toggle_archive(tab, bsp)
+  expect tab.texts(css(".own-archives")) == ["2 archives are marked as your own code"]
   tab.reload()
   drop_map(tab, "next.map", archived_next)
+  expect tab.texts(css(".own-archives")) == ["1 archive is marked as your own code"]
   expect ranking(tab) == ["crc | 267 bytes | From main.o · 1 piece"]
 
   compare_with(tab, archived)
@@ -35,6 +37,7 @@ test "marks outlast a reload, change no comparison, and are left alone by a map 
   expect table_rows(tab) == ["log.o | Resized | −6 | 0"] + gone
   tab.click("Archives")
   tab.click("Unmark all shown")
+  expect tab.texts(css(".own-archives")) == ["Is your own code in an archive?"]
   tab.click("Changes")
   expect tab.texts(css(".growth")) == growth
 

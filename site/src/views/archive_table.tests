@@ -46,10 +46,20 @@ test "archives are told apart by their whole paths, and can be sorted and search
   expect table_rows(tab) == ["vendor/libutil.a | 30 | 0"]
 }
 
-test "a map with no archive has only the row for the other pieces" {
+test "a map with no archive has only the row for the other pieces, and no line above the calls" {
   tab = open_map("REGIONS\nROM 0 1K flash\nSECTIONS\n.text 0 ROM\n0 12 main.o")
   tab.click("Archives")
   expect table_rows(tab) == ["Outside archives | 12 | 0"]
+  expect tab.count(css(".own-archives")) == 0
+}
+
+test "the line above the calls leads to the tab, by keyboard and on a phone" {
+  tab = open_map(archived)
+  tab.resize(390, 600)
+  tab.press_in("Is your own code in an archive?", "enter")
+  wait(1s)
+  expect table_rows(tab).size == 4 and tab.is_focused("Archives")
+  expect 0.0 <= tab.bounding_box("Archives").y < 400.0
 }
 
 test "chains and ranked calls begin at a marked archive's members" {
@@ -61,6 +71,7 @@ test "chains and ranked calls begin at a marked archive's members" {
   expect tab.count(css("tbody input[type=checkbox]")) == 3
   toggle_archive(tab, app)
   expect table_rows(tab) == rows
+  expect tab.texts(css(".own-archives")) == ["1 archive is marked as your own code"]
   expect ranking(tab)
     == ["fmt | 2,281 bytes | From log.o · 4 pieces", "crc | 267 bytes | From main.o · 1 piece"]
 
@@ -170,6 +181,7 @@ test "all that a search matches can be marked at once, and no more" {
   tab.click("Archives")
   tab.click("Mark all shown")
   expect tab.count(css("tbody :checked")) == 3
+  expect tab.texts(css(".own-archives")) == ["3 archives are marked as your own code"]
   expect tab.is_visible("This map records no references from the application to a library.")
   tab.type(css("input[type=search]"), "libutil")
   tab.click("Unmark all shown")

@@ -1,4 +1,5 @@
 // What each of the application's library calls costs.
+import ../navigation
 import ../rules/freeing { relief }
 import ../rules/map { Memory }
 import ../rules/pieces { names_for, short_name }
@@ -24,6 +25,7 @@ pub view CostlyCalls() {
       "Click a call, or a piece on a strip, to see why it's here."
     </p>
   </hgroup>
+  <OwnArchives/>
   if @ranked.is_empty() {
     firmware = session.build.firmware
     if firmware.map.references.any(link => link.is_library_call(firmware.own)) {
@@ -54,6 +56,23 @@ pub view CostlyCalls() {
       </button>
     }
   </div>
+}
+
+// Marks may be left from another day, and they change which calls are ranked.
+view OwnArchives() {
+  live paths = session.archives.keys().filter_map(path => path)
+  live marked = @paths.count(path => session.build.firmware.own.has(path))
+
+  if @paths.is_empty() { return }
+  <p class="own-archives">
+    <button class="link" on.click={navigation.show_archives()}>
+      if @marked == 0 {
+        "Is your own code in an archive?"
+      } else {
+        "{@marked.with_noun("archive is", "archives are")} marked as your own code"
+      }
+    </button>
+  </p>
 }
 
 // What would happen to `piece`, and to the firmware, without the call that its chain begins with.
