@@ -45,9 +45,8 @@ main {
   main:has(.has-choice) { padding-bottom: 57dvh; }
 }
 
-@media (width < 30rem) {
-  [role="tablist"] { gap: 0; justify-content: space-between; }
-}
+/* On a phone the tabs take two rows, so that none is hidden off the side. */
+[role="tablist"] { flex-wrap: wrap; row-gap: 0; }
 
 .workspace, .panel { display: grid; grid-template-columns: minmax(0, 1fr); gap: 0.85rem; align-content: start; }
 

@@ -153,6 +153,18 @@ test "every tab fits a phone" {
   }
 }
 
+test "all the tabs are in view on a phone, with room between them" {
+  tab = open_tab("/")
+  width = each(320, 390)
+  tab.resize(width, 800)
+  boxes = tab.bounding_boxes(css("[role=tab]"))
+  expect boxes.size == 7
+  for i, box in boxes {
+    expect box.x >= 0.0 and box.x + box.width <= F64(width)
+    if boxes.get(i + 1) is some(next) { expect next.y > box.y or next.x >= box.x + box.width + 8.0 }
+  }
+}
+
 test "clicking at random breaks nothing" {
   tab = open_tab("/")
   tab.run_random_steps(80)

@@ -199,6 +199,16 @@ test "marking all that's shown reaches the table's later pages" {
   expect findings(tab).is_empty()
 }
 
+test "an archive with a long path can be marked on a phone" {
+  path = "/{"very_long_folder_name/".repeat(8)}libapp.a"
+  tab = open_map(twins.replace("body/libutil.a", path))
+  tab.resize(320, 800)
+  toggle_archive(tab, path)
+  expect tab.texts(css(".call code")) == ["clamp"]
+  box = tab.bounding_box(css("tr:has(:checked) code"))
+  expect box.x + box.width <= 320.0 and not tab.overflows_horizontally(css("html"))
+}
+
 test "the keyboard marks an archive, and keeps its place" {
   tab = open_map(archived)
   tab.press_in("Pieces", "right")
