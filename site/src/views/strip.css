@@ -48,8 +48,11 @@
 .pin { width: 1.15rem; min-width: 0; padding: 0; translate: -50%; }
 .pin:hover { scale: 1.35; }
 
-.ruler { height: 1.1rem; border-top: 1px solid var(--border); color: var(--muted-foreground); font: 0.74rem/1.5 var(--font-code); }
-.ruler > span { container: tick / inline-size; right: 0; padding-left: 3px; border-left: 1px solid var(--input); }
+.ruler { height: calc(1.1rem + 4px); border-top: 1px solid var(--border); color: var(--muted-foreground); font: 0.74rem/1.5 var(--font-code); }
+
+/* The addresses are below the tick marks, since one may be wider than the space between two. */
+.ruler > span { container: tick / inline-size; right: 0; height: 4px; border-left: 1px solid var(--input); }
+.ruler span span { position: absolute; top: 100%; left: -1px; }
 
 /* An address is left out if it would run off the end, or into its neighbor. */
 @container tick (width < 5rem) {
@@ -58,6 +61,10 @@
 
 @container (width < 44rem) {
   .ruler > span:nth-child(even) { font-size: 0; }
+}
+
+@container (width < 19rem) {
+  .ruler { font-size: 0.64rem; }
 }
 
 .legend { display: flex; flex-wrap: wrap; gap: 0.25rem 0.9rem; color: var(--muted-foreground); font-size: 0.88rem; }

@@ -102,3 +102,18 @@ test "the wheel pans sideways, and leaves up and down to the page" {
   tab.scroll_by(bar, 2000.0, 0.0)
   expect shown(tab) == "0x000001f4–0x000003e7"
 }
+
+test "no tick mark runs through an address, and no address into the next" {
+  tab = open_map("REGIONS\nROM 0x20000000 8K flash")
+  for width in [320, 390, 600, 780, 1280] {
+    tab.resize(width, 800)
+    ticks = tab.bounding_boxes(in_rom(".ruler > span"))
+    labels = tab.bounding_boxes(in_rom(".ruler span span")).filter(box => box.width > 0.0)
+    expect labels.size >= 2
+    for i, label in labels {
+      end = label.x + label.width
+      expect not ticks.any(tick => label.x <= tick.x <= end and tick.y + tick.height > label.y)
+      if labels.get(i + 1) is some(next) { expect end + 2.0 <= next.x }
+    }
+  }
+}
