@@ -131,8 +131,7 @@ pub fn savings_of(firmware: Firmware) -> List<Saving> {
     are_the_calls_to(saving.piece, saving.uses, firmware.kept.references, firmware.own)
   }
 
-  anchored =
-    firmware.kept.references.filter(link => is_library(link.to, firmware.own)) + anchors(firmware)
+  going = leaving_by_call(firmware)
   calls = calls_by_piece(firmware.kept.references, firmware.own)
   incoming = group_by_target(firmware.map.references)
   var savings = List<Saving>()
@@ -145,7 +144,7 @@ pub fn savings_of(firmware: Firmware) -> List<Saving> {
       _rest.has(called) or any saving in savings { saving.piece == called }
     }
 
-    leaving = leaving_without(piece, anchored, firmware)
+    leaving = going.get(piece) else []
     freed = Footprint {
       flash: memory_freed(firmware.usages, leaving, :flash),
       ram: memory_freed(firmware.usages, leaving, :ram),
@@ -162,32 +161,35 @@ pub fn savings_of(firmware: Firmware) -> List<Saving> {
   savings
 }
 
-// The pieces that nothing would lead to without the application's calls to `called`.
-fn leaving_without(called: Str, anchored: [Reference], firmware: Firmware) -> List<Text> {
-  proved require anchored
-    == firmware.kept.references.filter(link => is_library(link.to, firmware.own))
-      + anchors(firmware)
-  claim result.all_distinct(piece => piece)
-  claim all_the_rest_go(called, result, firmware)
-  claim nothing_that_stays_needs(called, result, firmware)
+// For each piece that's called, those that nothing would lead to without the application's calls to
+// it. A piece can go only with the root of its chain, so one more search serves for all the calls.
+// It has none of them, and takes a reference from under another root to be a request, since
+// whatever makes it would stay.
+fn leaving_by_call(firmware: Firmware) -> Map<Text, List<Text>> {
+  claim every called: Text {
+    are_those_that_go(called, result.get(called) else [], firmware)
+  }
 
-  without = Trace(
-    anchored.filter(link => link.to != called or not link.is_library_call(firmware.own)),
-    firmware.own,
-  )
-  leaving = firmware.kept.pulls.keys().filter(other => not without.pulls.has(other))
-  proof nothing_needed_leaves(firmware, called, without, leaving)
+  held = Trace(firmware.kept.references + anchors(firmware), firmware.own)
+  others = held.references.filter(link => not link.is_library_call(firmware.own))
+  without = Trace(others.map(link => as_seen_by_root(link, held)), firmware.own)
 
-  // What's left has a chain in `without`, and that shows what still needs it.
-  prove every piece, _ in firmware.kept.pulls {
-    if without.pulls.has(piece) { is_still_needed(piece, called, firmware) }
-  } by {
-    if without.chain_to(piece) is some(chain) {
-      chain_shows_need(firmware, called, without, piece, chain)
+  var leaving = Map<Text, List<Text>>()
+  for piece, _ in firmware.kept.pulls {
+    if held.pulls.get(piece) is some(pull) and not without.pulls.has(piece) {
+      leaving.get_or_insert(pull.root, []).push(piece)
     }
   }
 
   leaving
+}
+
+fn as_seen_by_root(link: Reference, held: Trace) -> Reference {
+  if held.pulls.get(link.from) is some(pull) and held.pulls.get(link.to)?.root != pull.root {
+    return Reference { ..link, from: link_command }
+  }
+
+  link
 }
 
 fn calls_by_piece(references: [Reference], own: Set<Text>) -> Map<Text, List<Reference>> {

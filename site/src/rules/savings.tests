@@ -38,3 +38,36 @@ test "an unexplained piece in either memory keeps what it needs, even through an
   savings = savings_of(Firmware(read_map("{text.replace("main.o -> c(copy)", "#")}\n{more}")))
   expect savings.map(it => (it.piece, it.freed.flash)) == [("c(print)", 21)]
 }
+
+type Node = Int where 0 <= it <= 8
+
+// Node 0 is the link command, and 1 is the application.
+fn name_of(node: Int) -> Text {
+  if node == 0 { link_command } else if node == 1 { "main.o" } else { "c({node})" }
+}
+
+// The slow way: a search of its own for each call.
+fn leaving_without(called: Str, firmware: Firmware) -> List<Text> {
+  others = firmware.kept.references.filter(link => link.to != called or link.from != "main.o")
+  without = Trace(others + anchors(firmware), Set())
+  firmware.kept.pulls.keys().filter(piece => not without.pulls.has(piece))
+}
+
+test "the pieces that go are those that a search without the call loses, in the same order" (
+  drawn: List<(Node, Node)>,
+  placed: List<(Node, Node)>,
+) {
+  parts = placed.filter(it => it.0 > 0).map(((node, at)) => "{at * 2} 3 {name_of(node)}")
+  var map = read_map("REGIONS\nROM 0 1K flash\nSECTIONS\n.text 0 ROM\n{parts.join("\n")}")
+  edges: List<(Node, Node)> = [(1, 2), (2, 3), (3, 4), (1, 5), (5, 6)]
+  map.references = (drawn + edges).map(((from, to)) => Reference {
+    from: name_of(from),
+    to: name_of(to),
+    symbol: "f",
+  })
+
+  firmware = Firmware(map)
+  for saving in savings_of(firmware) {
+    expect saving.leaving == leaving_without(saving.piece, firmware)
+  }
+}

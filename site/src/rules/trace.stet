@@ -4,8 +4,9 @@ import ./map { Reference }
 import ./pieces { is_library }
 
 // The reference that pulls a library piece in, and how many references come before it in its
-// chain. Only the proofs need to know whether that chain begins with a request.
-pub data Pull { reference: Reference, distance: Int, begins_with_request: Bool }
+// chain. `root` is that chain's first library piece. Only the proofs need to know whether it begins
+// with a request.
+pub data Pull { reference: Reference, distance: Int, root: Text, begins_with_request: Bool }
 
 // Whether `path` leads through library pieces to `piece`, by recorded references alone.
 pub spec fn is_path_to(
@@ -54,9 +55,12 @@ spec fn leads_back(
     and if is_library(from, own) {
       pulls.get(from) is some(earlier)
         and pull.distance == earlier.distance + 1
+        and pull.root == earlier.root
         and pull.begins_with_request == earlier.begins_with_request
     } else {
-      pull.distance == 0 and pull.begins_with_request == pull.reference.is_request()
+      pull.distance == 0
+        and pull.root == pull.reference.to
+        and pull.begins_with_request == pull.reference.is_request()
     }
 }
 
@@ -99,7 +103,13 @@ pub fn Trace.new(take references: List<Reference>, own: Set<Text>) -> Trace {
   var queue = references
     .filter(link => not is_library(link.from, own))
     .sorted_by(link => not link.is_request())
-    .map(link => Pull { reference: link, distance: 0, begins_with_request: link.is_request() })
+    .map(link => Pull {
+      reference: link,
+      distance: 0,
+      root: link.to,
+      begins_with_request: link.is_request(),
+    })
+
   var pulls = Map<Text, Pull>(), next = 0
 
   // The rank of the last pull that was taken from the queue.
@@ -141,6 +151,7 @@ pub fn Trace.new(take references: List<Reference>, own: Set<Text>) -> Trace {
       queue += links.map(link => Pull {
         reference: link,
         distance: pull.distance + 1,
+        root: pull.root,
         begins_with_request: pull.begins_with_request,
       })
     }

@@ -9,6 +9,12 @@ spec fn is_true_of(saving: Saving, firmware: Firmware) -> Bool {
     and is_right_cause(saving.still_read, saving.uses, saving.leaving, firmware)
 }
 
+spec fn are_those_that_go(called: Str, leaving: [Text], firmware: Firmware) -> Bool {
+  leaving.all_distinct(piece => piece)
+    and all_the_rest_go(called, leaving, firmware)
+    and nothing_that_stays_needs(called, leaving, firmware)
+}
+
 spec fn names_nothing_discarded(saving: Saving, firmware: Firmware) -> Bool {
   not firmware.map.discarded.has(saving.piece)
     and (every link in saving.uses { firmware.map.is_kept(link) })
