@@ -27,13 +27,48 @@ pub spec fn freed_in(usages: [Usage], leaving: [Text], memory: Memory) -> Int {
   })
 }
 
-pub fn memory_freed(usages: [Usage], leaving: [Text], memory: Memory) -> Int {
-  claim result == freed_in(usages, leaving, memory)
+// A region's runs by the piece that's charged for them, so that a saving need look at no others.
+pub fn runs_by_owner(runs: [Run]) -> Map<Text, List<Run>> {
+  claim are_by_owner(result, runs)
 
-  usages.sum(it => if it.region.memory == memory { bytes_freed(it, leaving) } else { 0 })
+  var owned = Map<Text, List<Run>>()
+  for at, run in runs {
+    invariant are_by_owner(owned, runs[..at])
+
+    if run.owner?.piece is some(piece) { owned.get_or_insert(piece, []).push(run) }
+  }
+
+  owned
 }
 
-fn bytes_freed(usage: Usage, leaving: [Text]) -> Int {
+spec fn are_by_owner(owned: Map<Text, List<Run>>, runs: [Run]) -> Bool {
+  every piece: Text {
+    (owned.get(piece) else []) == runs.filter(run => run.owner?.piece == piece)
+  }
+}
+
+pub fn memory_freed(
+  usages: [Usage],
+  owned: [Map<Text, List<Run>>],
+  leaving: [Text],
+  memory: Memory,
+) -> Int {
+  proved require owned.size == usages.size
+  proved require every i, usage in usages { are_by_owner(owned[i], usage.runs) }
+  claim result == freed_in(usages, leaving, memory)
+
+  var freed = 0
+  for i, usage in usages {
+    invariant freed == freed_in(usages[..i], leaving, memory)
+
+    if usage.region.memory == memory { freed += bytes_freed(usage, owned[i], leaving) }
+  }
+
+  freed
+}
+
+fn bytes_freed(usage: Usage, owned: Map<Text, List<Run>>, leaving: [Text]) -> Int {
+  proved require are_by_owner(owned, usage.runs)
   claim result == count_freed(usage.blocks, leaving, usage.region.origin, usage.top())
 
   gone = Set.of(leaving)
@@ -44,7 +79,11 @@ fn bytes_freed(usage: Usage, leaving: [Text]) -> Int {
     owner_decides(run, usage.blocks)
   }
 
-  usage.runs.sum(run => if frees(run, usage.blocks, gone) { run.size() } else { 0 })
+  gone.keys().sum(piece => freed_among(owned.get(piece) else [], usage.blocks, gone))
+}
+
+fn freed_among(runs: [Run], blocks: [Block], gone: Set<Text>) -> Int {
+  runs.sum(run => if frees(run, blocks, gone) { run.size() } else { 0 })
 }
 
 // What a saving would do for a region's overflow.
@@ -55,7 +94,7 @@ const wide_gap = 32
 
 // Bytes that are freed before a fixed address bring nothing beyond it any lower.
 pub fn relief(usage: Usage, leaving: [Text]) -> Relief {
-  freed = bytes_freed(usage, leaving)
+  freed = bytes_freed(usage, runs_by_owner(usage.runs), leaving)
   if freed < usage.overflow { return :falls_short(usage.overflow - freed) }
   fixed = usage.runs.filter_map(fixed_address).last() else return :covers
   gone = Set.of(leaving)

@@ -1,6 +1,6 @@
 // What the firmware would lose if the application stopped using a library piece.
 import ./firmware { Firmware, Footprint }
-import ./freeing { freed_in, memory_freed }
+import ./freeing { freed_in, memory_freed, runs_by_owner }
 import ./map { Reference, link_command }
 import ./pieces { is_library }
 import ./still_read { Cause, group_by_target, is_right_cause, why_still_read }
@@ -134,6 +134,7 @@ pub fn savings_of(firmware: Firmware) -> List<Saving> {
   going = leaving_by_call(firmware)
   calls = calls_by_piece(firmware.kept.references, firmware.own)
   incoming = group_by_target(firmware.map.references)
+  owned = firmware.usages.map(usage => runs_by_owner(usage.runs))
   var savings = List<Saving>()
   for piece, uses in calls {
     invariant every saving in savings {
@@ -146,8 +147,8 @@ pub fn savings_of(firmware: Firmware) -> List<Saving> {
 
     leaving = going.get(piece) else []
     freed = Footprint {
-      flash: memory_freed(firmware.usages, leaving, :flash),
-      ram: memory_freed(firmware.usages, leaving, :ram),
+      flash: memory_freed(firmware.usages, owned, leaving, :flash),
+      ram: memory_freed(firmware.usages, owned, leaving, :ram),
     }
 
     still_read = why_still_read(uses, leaving, incoming, firmware)
