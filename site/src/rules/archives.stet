@@ -25,6 +25,19 @@ pub fn archive_totals(firmware: Firmware) -> Map<Text?, Footprint> {
   var totals = Map<Text?, Footprint>()
   totals[none] = Footprint {}
   for piece, footprint in firmware.pieces {
+    invariant every archive: Text? {
+      every memory: Memory {
+        (totals.get(archive) else Footprint {}).of(memory)
+          == taken_in(archive, firmware.pieces.entry_list(), memory)
+            - taken_in(archive, _rest.entry_list(), memory)
+      }
+    }
+
+    invariant every memory: Memory {
+      totals.values().sum(total => total.of(memory))
+        == taken_by_all(firmware.pieces, memory) - _rest.entry_list().sum(it => it.value.of(memory))
+    }
+
     edit total = totals.get_or_insert(archive_of(piece), Footprint {})
     total.flash += footprint.flash
     total.ram += footprint.ram

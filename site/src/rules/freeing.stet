@@ -73,16 +73,24 @@ fn bytes_freed(usage: Usage, owned: Map<Text, List<Run>>, leaving: [Text]) -> In
 
   gone = Set.of(leaving)
   proof freed_runs_add_up(usage.runs, usage.blocks, leaving, usage.region.origin, usage.top())
-  prove every run in usage.runs {
-    frees(run, usage.blocks, gone) == is_freed(run.start, usage.blocks, leaving)
-  } by {
-    owner_decides(run, usage.blocks)
+  proof owned_runs_are_all(usage.runs, usage.blocks, leaving, gone)
+  proof owners_add_up(gone.keys(), usage.runs, owned, usage.blocks, gone)
+
+  var freed = 0
+  pieces = gone.keys()
+  for at, piece in pieces {
+    invariant freed
+      == pieces[..at].sum(it => freed_length(owned.get(it) else [], usage.blocks, gone))
+
+    if owned.get(piece) is some(runs) { freed += freed_among(runs, usage.blocks, gone) }
   }
 
-  gone.keys().sum(piece => freed_among(owned.get(piece) else [], usage.blocks, gone))
+  freed
 }
 
 fn freed_among(runs: [Run], blocks: [Block], gone: Set<Text>) -> Int {
+  claim result == freed_length(runs, blocks, gone)
+
   runs.sum(run => if frees(run, blocks, gone) { run.size() } else { 0 })
 }
 

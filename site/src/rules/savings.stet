@@ -4,7 +4,7 @@ import ./freeing { freed_in, memory_freed, runs_by_owner }
 import ./map { Reference, link_command }
 import ./pieces { is_library }
 import ./still_read { Cause, group_by_target, is_right_cause, why_still_read }
-import ./trace { Trace, is_chain_to, is_path_to, no_chain_is_missed }
+import ./trace { Route, Trace, is_path_to, no_chain_is_missed }
 
 part proofs/savings
 
@@ -69,11 +69,13 @@ spec fn stands_alone(link: Reference, called: Str, firmware: Firmware) -> Bool {
   not firmware.kept.pulls.has(link.from) and firmware.footprint(link.from) != Footprint {}
 }
 
+spec fn shows_need(path: [Reference], piece: Str, called: Str, firmware: Firmware) -> Bool {
+  is_path_to(piece, path, firmware.kept.references, firmware.own)
+    and stands_alone(path[0], called, firmware)
+}
+
 spec fn is_still_needed(piece: Str, called: Str, firmware: Firmware) -> Bool {
-  any path: List<Reference> {
-    is_path_to(piece, path, firmware.kept.references, firmware.own)
-      and stands_alone(path[0], called, firmware)
-  }
+  any route: Route { shows_need(route.path, piece, called, firmware) }
 }
 
 // Only a piece that a chain keeps now is said to go, and each is, unless it would still be needed.
@@ -177,9 +179,27 @@ fn leaving_by_call(firmware: Firmware) -> Map<Text, List<Text>> {
 
   var leaving = Map<Text, List<Text>>()
   for piece, _ in firmware.kept.pulls {
+    invariant every called: Text { (leaving.get(called) else []).all_distinct(it => it) }
+    invariant every called: Text {
+      every other: Text {
+        (leaving.get(called) else []).has(other)
+          == (firmware.kept.pulls.has(other)
+            and not _rest.has(other)
+            and held.pulls.get(other)?.root == called
+            and not without.pulls.has(other))
+      }
+    }
+
     if held.pulls.get(piece) is some(pull) and not without.pulls.has(piece) {
       leaving.get_or_insert(pull.root, []).push(piece)
     }
+  }
+
+  prove are_the_searches(held, without, firmware)
+  prove every called: Text {
+    are_those_that_go(called, leaving.get(called) else [], firmware)
+  } by {
+    right_pieces_go(called, leaving.get(called) else [], held, without, firmware)
   }
 
   leaving

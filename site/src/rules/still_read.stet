@@ -3,7 +3,7 @@
 import ./firmware { Firmware, Footprint }
 import ./map { Reference }
 import ./pieces { is_library }
-import ./trace { is_path_to }
+import ./trace { Route, is_path_to }
 
 part proofs/still_read
 
@@ -29,9 +29,6 @@ spec fn is_route_to(
     and (every link in path { not dropped.has(link) })
     and needs_no_reference(path[0].from, leaving, firmware)
 }
-
-// In a `spec data`, a list may be of any length.
-spec data Route { path: List<Reference> }
 
 spec fn is_read(piece: Str, dropped: [Reference], leaving: [Text], firmware: Firmware) -> Bool {
   needs_no_reference(piece, leaving, firmware)

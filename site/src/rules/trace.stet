@@ -8,6 +8,9 @@ import ./pieces { is_library }
 // with a request.
 pub data Pull { reference: Reference, distance: Int, root: Text, begins_with_request: Bool }
 
+// In a `spec data`, a list may be of any length.
+pub spec data Route { path: List<Reference> }
+
 // Whether `path` leads through library pieces to `piece`, by recorded references alone.
 pub spec fn is_path_to(
   piece: Str,

@@ -41,3 +41,60 @@ proof fn run_is_freed_whole(run: Run, blocks: [Block], leaving: [Text], start: I
   if end == run.start { return }
   run_is_freed_whole(run, blocks, leaving, start, end - 1)
 }
+
+spec fn freed_length(runs: [Run], blocks: [Block], gone: Set<Text>) -> Int {
+  runs.sum(run => if frees(run, blocks, gone) { run.end - run.start } else { 0 })
+}
+
+// Adding up each piece's runs in turn comes to the same as adding up all of theirs at once.
+proof fn owners_add_up(
+  pieces: [Text],
+  runs: [Run],
+  owned: Map<Text, List<Run>>,
+  blocks: [Block],
+  gone: Set<Text>,
+) {
+  require pieces.all_distinct(piece => piece) and are_by_owner(owned, runs)
+  claim pieces.sum(piece => freed_length(owned.get(piece) else [], blocks, gone))
+    == freed_from(pieces, runs, blocks, gone)
+
+  last = pieces.last() else return
+  owners_add_up(pieces[..pieces.size - 1], runs, owned, blocks, gone)
+  owner_adds_its_runs(pieces, runs, blocks, gone)
+}
+
+spec fn freed_from(pieces: [Text], runs: [Run], blocks: [Block], gone: Set<Text>) -> Int {
+  runs.sum(
+    run => if run.owner?.piece is some(piece) and pieces.has(piece) and frees(run, blocks, gone) {
+      run.end - run.start
+    } else {
+      0
+    }
+  )
+}
+
+proof fn owner_adds_its_runs(pieces: [Text], runs: [Run], blocks: [Block], gone: Set<Text>) {
+  require pieces.size > 0 and pieces.all_distinct(piece => piece)
+
+  spec last = pieces.size - 1
+  claim freed_from(pieces, runs, blocks, gone)
+    == freed_from(pieces[..last], runs, blocks, gone)
+      + freed_length(runs.filter(run => run.owner?.piece == pieces[last]), blocks, gone)
+
+  if not runs.is_empty() {
+    owner_adds_its_runs(pieces, runs[..runs.size - 1], blocks, gone)
+  }
+}
+
+// The runs of the pieces that go have all the freed ones among them.
+proof fn owned_runs_are_all(runs: [Run], blocks: [Block], leaving: [Text], gone: Set<Text>) {
+  require every run in runs { describes(run, blocks) }
+  require every piece: Text { gone.has(piece) == leaving.has(piece) }
+  claim freed_from(gone.keys(), runs, blocks, gone)
+    == runs.sum(run => if is_freed(run.start, blocks, leaving) { run.end - run.start } else { 0 })
+
+  last = runs.last() else return
+  owned_runs_are_all(runs[..runs.size - 1], blocks, leaving, gone)
+  owner_decides(last, blocks)
+  prove frees(last, blocks, gone) == is_freed(last.start, blocks, leaving)
+}

@@ -28,23 +28,71 @@ proof fn kept_code_is_not_discarded(saving: Saving, firmware: Firmware) {
   prove saving.uses[0].to == saving.piece and firmware.map.is_kept(saving.uses[0])
 }
 
-// If `without` leaves out only the calls to `called`, it loses nothing that's still needed.
-proof fn nothing_needed_leaves(firmware: Firmware, called: Str, without: Trace, leaving: [Text]) {
-  require every link in firmware.kept.references {
-    if is_library(link.to, firmware.own) and not is_call_to(called, link, firmware.own) {
-      without.references.has(link)
+// Whether `held` and `without` are the two searches that `leaving_by_call` makes.
+spec fn are_the_searches(held: Trace, without: Trace, firmware: Firmware) -> Bool {
+  identical(held.own, firmware.own)
+    and identical(without.own, firmware.own)
+    and (every link in firmware.kept.references { held.references.has(link) })
+    and (every link in held.references {
+      firmware.kept.references.has(link) or (link.is_request() and is_anchored(link.to, firmware))
+    })
+    and (every piece: Text {
+      if is_anchored(piece, firmware) {
+        any link in held.references { link.is_request() and link.to == piece }
+      }
+    })
+    and (every link in held.references {
+      link.is_library_call(firmware.own) or without.references.has(as_seen_by_root(link, held))
+    })
+    and every seen in without.references {
+      any link in held.references {
+        not link.is_library_call(firmware.own) and seen == as_seen_by_root(link, held)
+      }
+    }
+}
+
+spec fn is_anchored(piece: Str, firmware: Firmware) -> Bool {
+  firmware.is_unexplained(piece) and firmware.footprint(piece) != Footprint {}
+}
+
+// Whether the searches say that `piece` outlasts the calls to `called`.
+spec fn outlasts(piece: Str, called: Str, held: Trace, without: Trace) -> Bool {
+  held.pulls.get(piece) is some(pull) and (pull.root != called or without.pulls.has(piece))
+}
+
+proof fn right_pieces_go(
+  called: Str,
+  leaving: [Text],
+  held: Trace,
+  without: Trace,
+  firmware: Firmware,
+) {
+  require are_the_searches(held, without, firmware)
+  require every piece: Text {
+    leaving.has(piece)
+      == (firmware.kept.pulls.has(piece)
+        and held.pulls.get(piece)?.root == called
+        and not without.pulls.has(piece))
+  }
+
+  claim all_the_rest_go(called, leaving, firmware)
+  claim nothing_that_stays_needs(called, leaving, firmware)
+
+  prove every piece, _ in firmware.kept.pulls { held.pulls.has(piece) } by {
+    kept_is_held(piece, held, firmware)
+  }
+
+  prove every piece, _ in firmware.kept.pulls {
+    leaving.has(piece) or is_still_needed(piece, called, firmware)
+  } by {
+    if not leaving.has(piece) {
+      what_outlasts_is_needed(piece, called, held, without, firmware)
     }
   }
 
-  require identical(without.own, firmware.own)
-  require every link in anchors(firmware) { without.references.has(link) }
-  require leaving == firmware.kept.pulls.keys().filter(other => not without.pulls.has(other))
-  claim nothing_that_stays_needs(called, leaving, firmware)
-
-  // Whatever stays has a chain in `without`, so all that it needs has one too.
   prove every keeper: Text {
     if stays(keeper, leaving, firmware) and is_library(keeper, firmware.own) {
-      without.pulls.has(keeper)
+      outlasts(keeper, called, held, without)
     }
   }
 
@@ -57,29 +105,135 @@ proof fn nothing_needed_leaves(firmware: Firmware, called: Str, without: Trace, 
   } by {
     if is_path_to(piece, path, firmware.kept.references, firmware.own)
         and survives(path[0], called, leaving, firmware) {
-      no_chain_is_missed(without, piece, path)
+      what_is_needed_outlasts(piece, path, called, held, without, firmware)
     }
   }
 }
 
-// A chain in `without` is a path that stands alone, once any made-up request is taken off it.
-proof fn chain_shows_need(
-  firmware: Firmware,
-  called: Str,
-  without: Trace,
+proof fn kept_is_held(piece: Str, held: Trace, firmware: Firmware) {
+  require identical(held.own, firmware.own) and firmware.kept.pulls.has(piece)
+  require every link in firmware.kept.references { held.references.has(link) }
+  claim held.pulls.has(piece)
+
+  if firmware.kept.chain_to(piece) is some(chain) { no_chain_is_missed(held, piece, chain) }
+}
+
+proof fn reached_is_held(piece: Str, held: Trace, without: Trace, firmware: Firmware) {
+  require are_the_searches(held, without, firmware) and without.pulls.has(piece)
+
+  decreases without.pulls[piece].distance
+
+  claim held.pulls.has(piece)
+
+  from = without.pulls[piece].reference.from
+  if is_library(from, firmware.own) { reached_is_held(from, held, without, firmware) }
+}
+
+proof fn what_is_needed_outlasts(
   piece: Str,
-  chain: [Reference],
+  path: [Reference],
+  called: Str,
+  held: Trace,
+  without: Trace,
+  firmware: Firmware,
 ) {
-  require every link in without.references {
-    anchors(firmware).has(link)
-      or (firmware.kept.references.has(link) and not is_call_to(called, link, firmware.own))
+  require are_the_searches(held, without, firmware)
+  require is_path_to(piece, path, firmware.kept.references, firmware.own)
+  require outlasts(path[0].from, called, held, without)
+    or (not is_library(path[0].from, firmware.own)
+      and not is_call_to(called, path[0], firmware.own))
+  claim outlasts(piece, called, held, without)
+
+  last = path.size - 1
+  if last > 0 {
+    what_is_needed_outlasts(path[last].from, path[..last], called, held, without, firmware)
   }
 
-  require is_chain_to(piece, chain, without.references, firmware.own)
-    and firmware.kept.pulls.has(piece)
-  claim is_still_needed(piece, called, firmware)
+  outlasting_spreads(path[last], called, held, without, firmware)
+}
 
-  path = if anchors(firmware).has(chain[0]) { chain[1..] } else { chain }
-  prove is_path_to(piece, path, firmware.kept.references, firmware.own)
-    and stands_alone(path[0], called, firmware)
+proof fn outlasting_spreads(
+  link: Reference,
+  called: Str,
+  held: Trace,
+  without: Trace,
+  firmware: Firmware,
+) {
+  require are_the_searches(held, without, firmware)
+  require held.references.has(link) and is_library(link.to, firmware.own)
+  require outlasts(link.from, called, held, without)
+    or (not is_library(link.from, firmware.own) and not is_call_to(called, link, firmware.own))
+  claim outlasts(link.to, called, held, without)
+}
+
+// A piece under another root is needed by way of its own chain.
+proof fn other_roots_are_needed(
+  piece: Str,
+  called: Str,
+  held: Trace,
+  without: Trace,
+  firmware: Firmware,
+) {
+  require are_the_searches(held, without, firmware)
+  require held.pulls.has(piece) and held.pulls[piece].root != called
+
+  decreases held.pulls[piece].distance
+
+  claim is_anchored(piece, firmware) or is_still_needed(piece, called, firmware)
+
+  link = held.pulls[piece].reference
+  if is_library(link.from, firmware.own) {
+    other_roots_are_needed(link.from, called, held, without, firmware)
+  }
+
+  if firmware.kept.references.has(link) { need_spreads(link, called, firmware) }
+}
+
+// One under `called` is needed by way of its chain in `without`.
+proof fn what_outlasts_is_needed(
+  piece: Str,
+  called: Str,
+  held: Trace,
+  without: Trace,
+  firmware: Firmware,
+) {
+  require are_the_searches(held, without, firmware) and outlasts(piece, called, held, without)
+
+  decreases without.pulls.get(piece)?.distance else 0
+
+  claim is_anchored(piece, firmware) or is_still_needed(piece, called, firmware)
+
+  if held.pulls[piece].root != called {
+    other_roots_are_needed(piece, called, held, without, firmware)
+    return
+  }
+
+  seen = without.pulls[piece].reference
+  link = held.references.first_where(
+    it => not it.is_library_call(firmware.own) and seen == as_seen_by_root(it, held)
+  ) else return
+  if seen != link {
+    other_roots_are_needed(link.from, called, held, without, firmware)
+  } else if is_library(link.from, firmware.own) {
+    reached_is_held(link.from, held, without, firmware)
+    what_outlasts_is_needed(link.from, called, held, without, firmware)
+  }
+
+  if firmware.kept.references.has(link) { need_spreads(link, called, firmware) }
+}
+
+proof fn need_spreads(link: Reference, called: Str, firmware: Firmware) {
+  require firmware.kept.references.has(link) and is_library(link.to, firmware.own)
+  require stands_alone(link, called, firmware) or is_still_needed(link.from, called, firmware)
+  claim is_still_needed(link.to, called, firmware)
+
+  if stands_alone(link, called, firmware) {
+    prove shows_need(Route { path: [link] }.path, link.to, called, firmware)
+  } else {
+    prove every route: Route {
+      if shows_need(route.path, link.from, called, firmware) {
+        shows_need(Route { path: route.path + [link] }.path, link.to, called, firmware)
+      }
+    }
+  }
 }
