@@ -2,7 +2,7 @@
 import ./blocks { blocks_in }
 import ./charges { bytes_owned, charges }
 import ./map { MapFile, Memory, Reference }
-import ./pieces { is_library, is_member }
+import ./pieces { is_library, is_marked, is_member }
 import ./trace { Trace, is_chain_to, is_no_worse, no_chain_is_better, no_chain_is_missed }
 import ./usage { Usage, measure }
 
@@ -193,6 +193,15 @@ pub proof fn no_needless_blame(firmware: Firmware, piece: Str, chain: [Reference
 
   no_chain_is_missed(firmware.recorded, piece, chain)
   if avoids_discarded(chain, firmware.map) { no_chain_is_missed(firmware.kept, piece, chain) }
+}
+
+// A marked archive's member needs no explanation, and a chain can only begin with it.
+pub proof fn marked_member_is_not_pulled_in(firmware: Firmware, member: Str, piece: Str) {
+  require is_marked(member, firmware.own)
+  claim not firmware.is_unexplained(member) and firmware.chain_to(member) is none
+  claim if firmware.chain_to(piece) is some(chain) {
+    every link in chain { link.to != member }
+  }
 }
 
 // The chain that's shown is a shortest one, and the link command wins a tie. Only a chain that has

@@ -9,6 +9,10 @@ pub fn is_library(piece: Str, own: Set<Text>) -> Bool {
   archive_of(piece) is some(archive) and not own.has(archive)
 }
 
+pub spec fn is_marked(piece: Str, own: Set<Text>) -> Bool {
+  archive_of(piece) is some(archive) and own.has(archive)
+}
+
 // The archive's whole path, as in "lib/libc.a". A member's name may have pairs of brackets too.
 pub fn archive_of(piece: Str) -> Str? {
   if not is_member(piece) { return none }

@@ -2,7 +2,7 @@
 import ./firmware { Firmware, Footprint }
 import ./freeing { freed_in, memory_freed, runs_by_owner }
 import ./map { Reference, link_command }
-import ./pieces { is_library }
+import ./pieces { is_library, is_marked }
 import ./still_read { Cause, group_by_target, is_right_cause, why_still_read }
 import ./trace { Route, Trace, is_path_to, no_chain_is_missed }
 
@@ -106,6 +106,12 @@ pub fn savings_of(firmware: Firmware) -> List<Saving> {
   // Nor is a discarded symbol called.
   claim every saving in result {
     every link in saving.uses { not firmware.map.is_to_discarded_symbol(link) }
+  }
+
+  // Nobody is told to stop using their own code, or that it would go.
+  claim every saving in result {
+    not is_marked(saving.piece, firmware.own)
+      and every piece in saving.leaving { not is_marked(piece, firmware.own) }
   }
 
   // Just the right pieces go, and free just their own bytes.
