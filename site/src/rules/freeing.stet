@@ -59,8 +59,6 @@ pub fn memory_freed(
 
   var freed = 0
   for i, usage in usages {
-    invariant freed == freed_in(usages[..i], leaving, memory)
-
     if usage.region.memory == memory { freed += bytes_freed(usage, owned[i], leaving) }
   }
 

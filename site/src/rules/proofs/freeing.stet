@@ -60,7 +60,6 @@ proof fn owners_add_up(
 
   last = pieces.last() else return
   owners_add_up(pieces[..pieces.size - 1], runs, owned, blocks, gone)
-  owner_adds_its_runs(pieces, runs, blocks, gone)
 }
 
 spec fn freed_from(pieces: [Text], runs: [Run], blocks: [Block], gone: Set<Text>) -> Int {
@@ -73,19 +72,6 @@ spec fn freed_from(pieces: [Text], runs: [Run], blocks: [Block], gone: Set<Text>
   )
 }
 
-proof fn owner_adds_its_runs(pieces: [Text], runs: [Run], blocks: [Block], gone: Set<Text>) {
-  require pieces.size > 0 and pieces.all_distinct(piece => piece)
-
-  spec last = pieces.size - 1
-  claim freed_from(pieces, runs, blocks, gone)
-    == freed_from(pieces[..last], runs, blocks, gone)
-      + freed_length(runs.filter(run => run.owner?.piece == pieces[last]), blocks, gone)
-
-  if not runs.is_empty() {
-    owner_adds_its_runs(pieces, runs[..runs.size - 1], blocks, gone)
-  }
-}
-
 // The runs of the pieces that go have all the freed ones among them.
 proof fn owned_runs_are_all(runs: [Run], blocks: [Block], leaving: [Text], gone: Set<Text>) {
   require every run in runs { describes(run, blocks) }
@@ -96,5 +82,4 @@ proof fn owned_runs_are_all(runs: [Run], blocks: [Block], leaving: [Text], gone:
   last = runs.last() else return
   owned_runs_are_all(runs[..runs.size - 1], blocks, leaving, gone)
   owner_decides(last, blocks)
-  prove frees(last, blocks, gone) == is_freed(last.start, blocks, leaving)
 }

@@ -213,6 +213,7 @@ proof fn what_outlasts_is_needed(
     it => not it.is_library_call(firmware.own) and seen == as_seen_by_root(it, held)
   ) else return
   if seen != link {
+    // It was taken to be a request, so it's from under another root.
     other_roots_are_needed(link.from, called, held, without, firmware)
   } else if is_library(link.from, firmware.own) {
     reached_is_held(link.from, held, without, firmware)
