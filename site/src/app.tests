@@ -166,6 +166,7 @@ test "all the tabs are in view on a phone, with room between them" {
 }
 
 test "clicking at random breaks nothing" {
+  set_time_limit(120s)
   tab = open_tab("/")
   tab.run_random_steps(80)
   expect tab.count(css("h1")) == 1
