@@ -1,6 +1,6 @@
 import test_tabs { css, open_tab, wait }
 import ./helpers {
-  click_piece, debug_kept, drop_map, forced, open_map, small_map, table_rows, with_debug,
+  archived, click_piece, debug_kept, drop_map, forced, open_map, small_map, table_rows, with_debug,
 }
 
 with test_tabs
@@ -65,12 +65,12 @@ test "a discarded piece is marked in the table, and isn't blamed for a kept one"
   tab = open_map(with_debug)
   tab.click("Pieces")
   expect table_rows(tab) == [
-    "dtoa.o | libx.a | log.o | 2018 | 120",
+    "dtoa.o | libx.a | log.o | 2,018 | 120",
     "main.o | Application | 343 | 628",
     "crc.o | libx.a | main.o | 267 | 0",
     "fmt.o | libx.a | log.o | 109 | 80",
     "log.o | Application | 10 | 0",
-    "linker script | Application | 0 | 1536",
+    "linker script | Application | 0 | 1,536",
     "big.o discarded | libx.a | debug.o discarded | 0 | 0",
   ]
 
@@ -89,13 +89,13 @@ test "the link command is blamed for what it pulled in, but has no row" {
   tab = open_map(forced)
   tab.click("Pieces")
   expect table_rows(tab) == [
-    "dtoa.o | libx.a | link command | 2018 | 120",
+    "dtoa.o | libx.a | link command | 2,018 | 120",
     "main.o | Application | 343 | 628",
     "crc.o | libx.a | main.o | 267 | 0",
     "fmt.o | libx.a | log.o | 112 | 80",
     "float.o | libx.a | link command | 15 | 0",
     "log.o | Application | 10 | 0",
-    "linker script | Application | 0 | 1536",
+    "linker script | Application | 0 | 1,536",
   ]
 }
 
@@ -113,6 +113,50 @@ test "two names for the same bytes share a row, and a search ends with its file"
   expect table_rows(tab).size == 1
   drop_map(tab, "next.map", small_map)
   expect table_rows(tab).size == 3
+}
+
+test "the tables' byte counts have commas, and still sort as numbers" {
+  tab = open_map(archived)
+  tab.click("Archives")
+  expect table_rows(tab)[0] == "libx.a | 2,531 | 200"
+  tab.click("Pieces")
+  expect table_rows(tab)[..3] == [
+    "dtoa.o | libx.a | startup.o | 2,018 | 120",
+    "startup.o | Application | 1,029 | 0",
+    "crc.o | libx.a | startup.o | 267 | 0",
+  ]
+}
+
+test "a byte count is found with or without its commas" {
+  text = """
+    REGIONS
+    ROM 0 64K flash
+    RAM 0x100000 4096K ram
+    SECTIONS
+    .text 0 ROM
+      0 900 a.o
+      900 12345 b.o
+    .bss 0x100000 RAM
+      0x100000 2000000 a.o
+    SYMBOLS
+    0 900 a.o small
+    900 12345 b.o large
+    """
+  tab = open_map(text)
+  (shown, search, row) = each(
+    ("Pieces", "12,345", "b.o | Application | 12,345 | 0"),
+    ("Pieces", "2,000,000", "a.o | Application | 900 | 2,000,000"),
+    ("Symbols", "12,345", "large | b.o | 0x00000384 | 12,345"),
+  )
+  tab.click(css("[role=tab]", text: shown))
+  for typed in [search, search.replace(",", "")] {
+    tab.type(css("input[type=search]"), typed)
+    wait(1s)
+    expect table_rows(tab) == [row]
+  }
+
+  tab.click("Archives")
+  expect table_rows(tab) == ["Outside archives | 13,245 | 2,000,000"]
 }
 
 test "a sample can be read, downloaded and opened again" {

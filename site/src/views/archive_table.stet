@@ -44,6 +44,8 @@ pub view ArchiveTable() {
       match field {
         "name" if row.path is some(path) => <code>{path}</code>
         "own" => if row.path is some(path) { <OwnCheckbox path={path}/> }
+        "flash" => "{row.flash.with_commas()}"
+        "ram" => "{row.ram.with_commas()}"
         else => "{@table.cell_text(row, field)}"
       }
     }

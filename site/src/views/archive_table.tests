@@ -22,8 +22,8 @@ test "the archives' rows add up to what's used" {
   expect tab.texts(css(".sum > :first-child")) == ["3,628", "568"]
   tab.click("Archives")
   expect table_rows(tab) == [
-    "libx.a | 2531 | 200",
-    "Outside archives | 1029 | 0",
+    "libx.a | 2,531 | 200",
+    "Outside archives | 1,029 | 0",
     "app/libapp.a | 51 | 304",
     "bsp/libbsp.a | 17 | 64",
   ]
@@ -93,8 +93,8 @@ test "a marked member is an application piece in the table, the explanation and 
   toggle_archive(tab, app)
   tab.click("Pieces")
   expect table_rows(tab) == [
-    "dtoa.o | libx.a | log.o | 2018 | 120",
-    "startup.o | Application | 1029 | 0",
+    "dtoa.o | libx.a | log.o | 2,018 | 120",
+    "startup.o | Application | 1,029 | 0",
     "crc.o | libx.a | main.o | 267 | 0",
     "udiv.o | libx.a | log.o | 139 | 0",
     "fmt.o | libx.a | log.o | 107 | 80",

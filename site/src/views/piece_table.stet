@@ -54,6 +54,8 @@ pub view PieceTable() {
       match field {
         "name" => <PieceLink piece={row.piece}/>
         "origin" => <Origin piece={row.piece} text={row.origin}/>
+        "flash" => "{row.flash.with_commas()}"
+        "ram" => "{row.ram.with_commas()}"
         else => "{@table.cell_text(row, field)}"
       }
     }

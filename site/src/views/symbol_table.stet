@@ -38,6 +38,7 @@ pub view SymbolTable() {
         "names" => <code>{row.names}</code>
         "piece" => <PieceLink piece={row.piece}/>
         "address" => <code>{row.hex_address}</code>
+        "size" => "{row.size.with_commas()}"
         else => "{@table.cell_text(row, field)}"
       }
     }
