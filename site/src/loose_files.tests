@@ -65,14 +65,14 @@ fn answers(firmware: Firmware, loose: Set<Text>) -> List<Text> {
   }
 
   for saving in savings_of(firmware) {
-    cause: Text = match saving.still_read {
+    cause: Text = match saving.outcome.still_read {
       some(:whole_archive(piece)) => piece
       some(:reference(link)) => described(link)
       none => ""
     }
 
-    lines.push("{saving.uses.map(described).join(", ")} keep {saving.leaving.join(", ")}")
-    lines.push("{saving.piece} frees {saving.freed.flash}, but for {cause}")
+    lines.push("{saving.uses.map(described).join(", ")} keep {saving.outcome.leaving.join(", ")}")
+    lines.push("{saving.piece} frees {saving.outcome.freed.flash}, but for {cause}")
   }
 
   lines += findings_of(firmware).map(finding => finding.text)

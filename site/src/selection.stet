@@ -22,7 +22,7 @@ pub live saving = if @piece is some(name)
 }
 
 // The pieces that stay bright on the strips: the chain, and all that would go with its first call.
-pub live lit = Set.of((@chain else []).map(link => link.from) + (@saving?.leaving else []))
+pub live lit = Set.of((@chain else []).map(link => link.from) + (@saving?.outcome.leaving else []))
 
 pub fn choose_piece(name: Str) { choose(:piece(name)) }
 

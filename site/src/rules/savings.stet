@@ -8,16 +8,12 @@ import ./trace { Route, Trace, is_path_to, no_chain_is_missed }
 
 part proofs/savings
 
-// `uses` are the application's own references to `piece`. Without them, nothing would lead to the
-// pieces in `leaving`, and only they have the `freed` bytes. If the linker would still read one of
-// them, `still_read` says why, and less may be freed.
-pub data Saving {
-  key piece: Text,
-  uses: List<Reference>,
-  leaving: List<Text>,
-  freed: Footprint,
-  still_read: Cause?,
-}
+// Without some calls, nothing would lead to the pieces in `leaving`, and only they have the `freed`
+// bytes. If the linker would still read one of them, `still_read` says why, and less may be freed.
+pub data Outcome { leaving: List<Text>, freed: Footprint, still_read: Cause? }
+
+// `uses` are the application's own references to `piece`, and `outcome` is that of dropping them.
+pub data Saving { key piece: Text, uses: List<Reference>, outcome: Outcome }
 
 // Whether `keeper` is the link command, or a library piece that's left in memory.
 spec fn stays(keeper: Str, leaving: [Text], firmware: Firmware) -> Bool {
@@ -87,10 +83,10 @@ spec fn all_the_rest_go(called: Str, leaving: [Text], firmware: Firmware) -> Boo
 }
 
 // Each piece goes once, and the bytes that are freed are those that no other piece has.
-spec fn frees_their_bytes(saving: Saving, firmware: Firmware) -> Bool {
-  saving.leaving.all_distinct(piece => piece)
-    and saving.freed.flash == freed_in(firmware.usages, saving.leaving, :flash)
-    and saving.freed.ram == freed_in(firmware.usages, saving.leaving, :ram)
+spec fn frees_their_bytes(outcome: Outcome, firmware: Firmware) -> Bool {
+  outcome.leaving.all_distinct(piece => piece)
+    and outcome.freed.flash == freed_in(firmware.usages, outcome.leaving, :flash)
+    and outcome.freed.ram == freed_in(firmware.usages, outcome.leaving, :ram)
 }
 
 // There's a saving for each library piece that the application refers to directly.
@@ -100,7 +96,7 @@ pub fn savings_of(firmware: Firmware) -> List<Saving> {
   claim every saving in result {
     not discarded.has(saving.piece)
       and (every link in saving.uses { not discarded.has(link.from) })
-      and every piece in saving.leaving { not discarded.has(piece) }
+      and every piece in saving.outcome.leaving { not discarded.has(piece) }
   }
 
   // Nor is a discarded symbol called.
@@ -111,20 +107,23 @@ pub fn savings_of(firmware: Firmware) -> List<Saving> {
   // Nobody is told to stop using their own code, or that it would go.
   claim every saving in result {
     not is_marked(saving.piece, firmware.own)
-      and every piece in saving.leaving { not is_marked(piece, firmware.own) }
+      and every piece in saving.outcome.leaving { not is_marked(piece, firmware.own) }
   }
 
   // Just the right pieces go, and free just their own bytes.
   claim every saving in result {
-    nothing_that_stays_needs(saving.piece, saving.leaving, firmware)
+    nothing_that_stays_needs(saving.piece, saving.outcome.leaving, firmware)
   }
 
-  claim every saving in result { all_the_rest_go(saving.piece, saving.leaving, firmware) }
-  claim every saving in result { frees_their_bytes(saving, firmware) }
+  claim every saving in result {
+    all_the_rest_go(saving.piece, saving.outcome.leaving, firmware)
+  }
+
+  claim every saving in result { frees_their_bytes(saving.outcome, firmware) }
 
   // A saving is promised outright just when the linker would read none of the pieces that go.
   claim every saving in result {
-    is_right_cause(saving.still_read, saving.uses, saving.leaving, firmware)
+    is_right_cause(saving.outcome.still_read, saving.uses, saving.outcome.leaving, firmware)
   }
 
   // Every call that's kept has a saving, and just one, which lists all the calls to its piece.
@@ -160,7 +159,7 @@ pub fn savings_of(firmware: Firmware) -> List<Saving> {
     }
 
     still_read = why_still_read(uses, leaving, incoming, firmware)
-    savings.push(Saving { piece, uses, freed, leaving, still_read })
+    savings.push(Saving { piece, uses, outcome: Outcome { leaving, freed, still_read } })
   }
 
   prove every saving in savings { names_nothing_discarded(saving, firmware) } by {

@@ -19,8 +19,9 @@ const text = """
 
 test "a piece that something else still needs isn't counted as saved" {
   savings = savings_of(Firmware(read_map(text)))
-  expect savings.map(it => (it.piece, Int(it.uses.size), it.leaving.join(" "), it.freed.flash))
-    == [("c(print)", 2, "c(print) c(format)", 21), ("c(copy)", 1, "", 0)]
+  expect savings.map(
+    it => (it.piece, Int(it.uses.size), it.outcome.leaving.join(" "), it.outcome.freed.flash)
+  ) == [("c(print)", 2, "c(print) c(format)", 21), ("c(copy)", 1, "", 0)]
 }
 
 test "an unexplained piece in either memory keeps what it needs, even through an empty piece" {
@@ -36,7 +37,7 @@ test "an unexplained piece in either memory keeps what it needs, even through an
     c(empty) -> c(copy) copy
     """
   savings = savings_of(Firmware(read_map("{text.replace("main.o -> c(copy)", "#")}\n{more}")))
-  expect savings.map(it => (it.piece, it.freed.flash)) == [("c(print)", 21)]
+  expect savings.map(it => (it.piece, it.outcome.freed.flash)) == [("c(print)", 21)]
 }
 
 type Node = Int where 0 <= it <= 8
@@ -68,6 +69,6 @@ test "the pieces that go are those that a search without the call loses, in the 
 
   firmware = Firmware(map)
   for saving in savings_of(firmware) {
-    expect saving.leaving == leaving_without(saving.piece, firmware)
+    expect saving.outcome.leaving == leaving_without(saving.piece, firmware)
   }
 }

@@ -3,7 +3,7 @@ import ../navigation
 import ../rules/freeing { relief }
 import ../rules/map { Memory }
 import ../rules/pieces { names_for, short_name }
-import ../rules/savings { Saving }
+import ../rules/savings { Outcome, Saving }
 import ../rules/still_read { Cause }
 import ../rules/usage { Usage }
 import ../selection
@@ -15,8 +15,8 @@ pub view CostlyCalls() {
   // The calls are ranked by the kind of memory that has run out.
   live memory = session.build.firmware.usages.first_where(it => it.overflow > 0)?.region.memory
     else Memory.flash
-  live ranked = session.savings.sorted_by(saving => -saving.freed.of(@memory))
-  live largest = max(1, @ranked.first()?.freed.of(@memory) else 0)
+  live ranked = session.savings.sorted_by(saving => -saving.outcome.freed.of(@memory))
+  live largest = max(1, @ranked.first()?.outcome.freed.of(@memory) else 0)
 
   <hgroup>
     <h2>"What library calls cost"</h2>
@@ -39,18 +39,18 @@ pub view CostlyCalls() {
     for saving in @ranked {
       <button class="plain call" on.click={selection.choose_piece(saving.piece)}>
         <code>{symbols_used(saving)}</code>
-        <b>{bytes_freed(saving, @memory)}</b>
+        <b>{bytes_freed(saving.outcome, @memory)}</b>
         <span class="meter">
-          <i style.width="{F64(saving.freed.of(@memory)) * 100.0 / F64(@largest)}%"></i>
+          <i style.width="{F64(saving.outcome.freed.of(@memory)) * 100.0 / F64(@largest)}%"></i>
         </span>
         <small>
           "From {users(saving)} · "
           if session.build.firmware.is_requested(saving.piece) {
             "the link command asks for it too"
-          } else if saving.leaving.is_empty() {
+          } else if saving.outcome.leaving.is_empty() {
             "a library needs it too"
           } else {
-            {saving.leaving.size.with_noun("piece", "pieces")}
+            {saving.outcome.leaving.size.with_noun("piece", "pieces")}
           }
         </small>
       </button>
@@ -81,25 +81,34 @@ pub view WithoutTheCall(saving: Saving, piece: Str) {
     <h3>"Without the application's call"</h3>
     <p>
       "If {users(saving)} stopped using " <code>{symbols_used(saving)}</code>
-      if saving.leaving.is_empty() {
-        ", nothing would be freed."
-      } else {
-        ", {saving.leaving.size.with_noun("piece", "pieces")} would go, and free "
-        <b>"{bytes_freed(saving, :flash)} of flash"</b>
-        " and {bytes(saving.freed.ram)} of working memory."
-      }
+      <WhatGoes outcome={saving.outcome}/>
     </p>
-    if not saving.leaving.has(piece) {
+    if not saving.outcome.leaving.has(piece) {
       <p>"{short_name(piece)} would stay, since other code needs it too."</p>
     }
-    for usage in session.build.firmware.usages key usage.region.name {
-      if usage.overflow > 0 and not saving.leaving.is_empty() {
-        <Relief saving={saving} usage={usage}/>
-      }
-    }
-    if saving.still_read is some(cause) { <StillRead cause={cause}/> }
+    <Overflows outcome={saving.outcome}/>
+    if saving.outcome.still_read is some(cause) { <StillRead cause={cause}/> }
     <Caveat/>
   </section>
+}
+
+// Ends a sentence that has named the calls.
+view WhatGoes(outcome: Outcome) {
+  if outcome.leaving.is_empty() {
+    ", nothing would be freed."
+  } else {
+    ", {outcome.leaving.size.with_noun("piece", "pieces")} would go, and free "
+    <b>"{bytes_freed(outcome, :flash)} of flash"</b>
+    " and {bytes(outcome.freed.ram)} of working memory."
+  }
+}
+
+view Overflows(outcome: Outcome) {
+  for usage in session.build.firmware.usages key usage.region.name {
+    if usage.overflow > 0 and not outcome.leaving.is_empty() {
+      <Relief outcome={outcome} usage={usage}/>
+    }
+  }
 }
 
 view StillRead(cause: Cause) {
@@ -128,12 +137,12 @@ view Caveat() {
   }
 }
 
-view Relief(saving: Saving, usage: Usage) {
+view Relief(outcome: Outcome, usage: Usage) {
   name = usage.region.name
   overflow = "{name}'s overflow of {bytes(usage.overflow)}"
-  is_promised = saving.still_read is none
+  is_promised = outcome.still_read is none
 
-  match relief(usage, saving.leaving) {
+  match relief(usage, outcome.leaving) {
     :covers if is_promised => <p class="success">"That covers {overflow}."</p>
     :covers => <p class="warning">"That may cover {overflow}."</p>
     :covers_if_moved(address) => <p class="warning">
@@ -144,9 +153,9 @@ view Relief(saving: Saving, usage: Usage) {
   }
 }
 
-fn bytes_freed(saving: Saving, memory: Memory) -> Text {
-  figure = bytes(saving.freed.of(memory))
-  if saving.still_read is none { figure } else { "at most {figure}" }
+fn bytes_freed(outcome: Outcome, memory: Memory) -> Text {
+  figure = bytes(outcome.freed.of(memory))
+  if outcome.still_read is none { figure } else { "at most {figure}" }
 }
 
 fn symbols_used(saving: Saving) -> Text { listed_briefly(saving.uses.map(link => link.symbol)) }

@@ -106,7 +106,10 @@ fn map_of(program: Program) -> Text {
 }
 
 fn bytes_said_to_be_freed(program: Program) -> Map<Text, Int> {
-  Map.of(savings_of(Firmware(read_gnu_map(map_of(program)))), it => (it.piece, it.freed.flash))
+  Map.of(
+    savings_of(Firmware(read_gnu_map(map_of(program)))),
+    it => (it.piece, it.outcome.freed.flash),
+  )
 }
 
 fn without_calls_to(piece: Str, program: Program) -> Program {
@@ -193,7 +196,7 @@ test "in any program, each piece that's said to go is gone from the second link"
   program = Program { calls: drawn + costly_call, requests: requests.map(it => Int(it)) }
   for saving in savings_of(Firmware(read_gnu_map(map_of(program)))) {
     left = kept_functions(without_calls_to(saving.piece, program)).map(it => name_of(piece_of(it)))
-    expect not saving.leaving.any(piece => left.has(piece))
+    expect not saving.outcome.leaving.any(piece => left.has(piece))
   }
 }
 
@@ -215,7 +218,7 @@ fn is_any_read_again(saving: Saving, program: Program) -> Bool {
     )
   )
   (loaded, _) = read_pieces(Program { ..program, calls })
-  loaded.any(piece => saving.leaving.has(name_of(piece)))
+  loaded.any(piece => saving.outcome.leaving.has(name_of(piece)))
 }
 
 test "a second link reads no piece of a saving that's promised outright, whatever is kept" (
@@ -232,7 +235,7 @@ test "a second link reads no piece of a saving that's promised outright, whateve
   }
 
   for saving in savings_of(Firmware(read_gnu_map(map_of(program)))) {
-    expect saving.still_read is not none or not is_any_read_again(saving, program)
+    expect saving.outcome.still_read is not none or not is_any_read_again(saving, program)
   }
 }
 
@@ -244,7 +247,7 @@ test "a saving is doubted just when a second link reads one of its pieces" (
 ) {
   program = Program { calls: drawn + costly_call, spares: each([], spares.map(it => Int(it))) }
   for saving in savings_of(Firmware(read_gnu_map(map_of(program)))) {
-    expect (saving.still_read is not none) == is_any_read_again(saving, program)
+    expect (saving.outcome.still_read is not none) == is_any_read_again(saving, program)
   }
 }
 

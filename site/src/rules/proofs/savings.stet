@@ -3,10 +3,10 @@ part of savings
 
 spec fn is_true_of(saving: Saving, firmware: Firmware) -> Bool {
   are_the_calls_to(saving.piece, saving.uses, firmware.kept.references, firmware.own)
-    and nothing_that_stays_needs(saving.piece, saving.leaving, firmware)
-    and all_the_rest_go(saving.piece, saving.leaving, firmware)
-    and frees_their_bytes(saving, firmware)
-    and is_right_cause(saving.still_read, saving.uses, saving.leaving, firmware)
+    and nothing_that_stays_needs(saving.piece, saving.outcome.leaving, firmware)
+    and all_the_rest_go(saving.piece, saving.outcome.leaving, firmware)
+    and frees_their_bytes(saving.outcome, firmware)
+    and is_right_cause(saving.outcome.still_read, saving.uses, saving.outcome.leaving, firmware)
 }
 
 spec fn are_those_that_go(called: Str, leaving: [Text], firmware: Firmware) -> Bool {
@@ -18,7 +18,7 @@ spec fn are_those_that_go(called: Str, leaving: [Text], firmware: Firmware) -> B
 spec fn names_nothing_discarded(saving: Saving, firmware: Firmware) -> Bool {
   not firmware.map.discarded.has(saving.piece)
     and (every link in saving.uses { firmware.map.is_kept(link) })
-    and every piece in saving.leaving { not firmware.map.discarded.has(piece) }
+    and every piece in saving.outcome.leaving { not firmware.map.discarded.has(piece) }
 }
 
 proof fn kept_code_is_not_discarded(saving: Saving, firmware: Firmware) {
