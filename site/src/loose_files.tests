@@ -1,8 +1,9 @@
-// Marking an archive has to give the answers that naming its members as loose files does.
+// Marking an archive has to give the answers that naming its members as loose files does. The same
+// random maps check the totals.
 import ./findings { findings_of }
 import ./rules/firmware { Firmware }
 import ./rules/map { MapFile, Part, Place, Reference, Region, Section, link_command }
-import ./rules/savings { savings_of }
+import ./rules/savings { savings_of, total_of }
 
 // Two pieces are in each archive, and the last two are in none.
 const archives: List<Text> = ["a/lib.a", "b/lib.a", "lib.a", "lib (2)/c.a"]
@@ -99,4 +100,19 @@ test "a marked archive's members are like loose files, whatever was marked befor
   firmware.set_own(own)
   expect answers(firmware, Set()) == expected
   expect firmware.pieces.keys() == Firmware(map_of(program, Set())).pieces.keys()
+}
+
+test "one call's total is its saving, down to the warning, and no total depends on the order" (
+  program: Program,
+  marked: Set<Archive>,
+  ticked: List<Piece>,
+) {
+  own = Set.of(marked.keys().map(it => archives[it]))
+  firmware = Firmware(map_of(program, Set()), own: own)
+  for saving in savings_of(firmware) {
+    expect total_of([copy saving.piece], firmware) == saving.outcome
+  }
+
+  called = ticked.map(piece => name_of(piece, Set()))
+  expect total_of(called, firmware) == total_of(Set.of(called).keys().sorted(), firmware)
 }

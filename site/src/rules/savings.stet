@@ -169,6 +169,32 @@ pub fn savings_of(firmware: Firmware) -> List<Saving> {
   savings
 }
 
+// What would happen without all the application's calls to the `called` pieces. It can be more than
+// their savings add up to, since what several of them share goes with none of them alone.
+pub fn total_of(called: [Text], firmware: Firmware) -> Outcome {
+  pieces = Set.of(called)
+  uses = firmware.kept.references.filter(
+    link => link.is_library_call(firmware.own) and pieces.has(link.to)
+  )
+  without_calls(uses, firmware)
+}
+
+fn without_calls(uses: [Reference], firmware: Firmware) -> Outcome {
+  dropped = Set.of(uses)
+  others = firmware.kept.references.filter(link => not dropped.has(link))
+  without = Trace(others + anchors(firmware), firmware.own)
+  leaving = firmware.kept.pulls.keys().filter(piece => not without.pulls.has(piece))
+
+  owned = firmware.usages.map(usage => runs_by_owner(usage.runs))
+  freed = Footprint {
+    flash: memory_freed(firmware.usages, owned, leaving, :flash),
+    ram: memory_freed(firmware.usages, owned, leaving, :ram),
+  }
+
+  still_read = why_still_read(uses, leaving, group_by_target(firmware.map.references), firmware)
+  Outcome { leaving, freed, still_read }
+}
+
 // For each piece that's called, those that nothing would lead to without the application's calls to
 // it. A piece can go only with the root of its chain, so one more search serves for all the calls.
 // It has none of them, and takes a reference from under another root to be a request, since

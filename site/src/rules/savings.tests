@@ -40,6 +40,34 @@ test "an unexplained piece in either memory keeps what it needs, even through an
   expect savings.map(it => (it.piece, it.outcome.freed.flash)) == [("c(print)", 21)]
 }
 
+test "a total has the piece that only its calls need, which goes with neither alone" {
+  firmware = Firmware(read_map(text))
+  expect total_of(["c(print)", "c(copy)"], firmware) == Outcome {
+    leaving: ["c(print)", "c(copy)", "c(format)"],
+    freed: Footprint { flash: 321 },
+    still_read: none,
+  }
+
+  expect total_of([], firmware).leaving.is_empty()
+}
+
+test "a total has the bytes that its pieces share, once" {
+  twins = """
+    REGIONS
+    ROM 0 1K flash
+    SECTIONS
+    .text 0 ROM
+      0 100 c(copy)
+      5 97 c(move)
+    REFERENCES
+    main.o -> c(copy) copy
+    main.o -> c(move) move
+    """
+  firmware = Firmware(read_map(twins))
+  expect savings_of(firmware).map(it => it.outcome.freed.flash) == [5, 2]
+  expect total_of(["c(copy)", "c(move)"], firmware).freed.flash == 102
+}
+
 type Node = Int where 0 <= it <= 8
 
 // Node 0 is the link command, and 1 is the application.

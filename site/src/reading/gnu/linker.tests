@@ -1,6 +1,7 @@
 // A toy linker, which says what --gc-sections really keeps, and writes its map as GNU ld does.
 import ../../rules/firmware { Firmware }
-import ../../rules/savings { Saving, savings_of }
+import ../../rules/map { Reference }
+import ../../rules/savings { savings_of, total_of }
 import ./reader { read_gnu_map }
 
 // Function n takes 2^n bytes, so a total tells just which functions it counts. The program starts
@@ -209,16 +210,16 @@ test "what wholly discarded code calls never changes what a call is said to free
   expect bytes_said_to_be_freed(program) == bytes_said_to_be_freed(Program { calls })
 }
 
-// Links again without just the calls that the saving lists, and tells whether any piece that's said
-// to go is read.
-fn is_any_read_again(saving: Saving, program: Program) -> Bool {
+// Links again without just the calls that are listed, and tells whether any piece that's said to go
+// is read.
+fn is_any_read_again(uses: [Reference], leaving: [Text], program: Program) -> Bool {
   calls = program.calls.filter(
-    call => not saving.uses.any(
+    call => not uses.any(
       link => link.from == name_of(piece_of(call.from)) and link.symbol == "f{call.to}"
     )
   )
   (loaded, _) = read_pieces(Program { ..program, calls })
-  loaded.any(piece => saving.outcome.leaving.has(name_of(piece)))
+  loaded.any(piece => leaving.has(name_of(piece)))
 }
 
 test "a second link reads no piece of a saving that's promised outright, whatever is kept" (
@@ -235,7 +236,8 @@ test "a second link reads no piece of a saving that's promised outright, whateve
   }
 
   for saving in savings_of(Firmware(read_gnu_map(map_of(program)))) {
-    expect saving.outcome.still_read is not none or not is_any_read_again(saving, program)
+    expect saving.outcome.still_read is not none
+      or not is_any_read_again(saving.uses, saving.outcome.leaving, program)
   }
 }
 
@@ -247,8 +249,44 @@ test "a saving is doubted just when a second link reads one of its pieces" (
 ) {
   program = Program { calls: drawn + costly_call, spares: each([], spares.map(it => Int(it))) }
   for saving in savings_of(Firmware(read_gnu_map(map_of(program)))) {
-    expect (saving.outcome.still_read is not none) == is_any_read_again(saving, program)
+    expect (saving.outcome.still_read is not none)
+      == is_any_read_again(saving.uses, saving.outcome.leaving, program)
   }
+}
+
+type LibraryPiece = Int where 3 <= it < piece_count
+
+// Pieces 3 and 5 are called, and both need piece 4.
+const sharing_calls: List<Call> = costly_call + [Call { from: 0, to: 5 }, Call { from: 5, to: 4 }]
+
+test "a total is what linking again without all its calls frees" (
+  drawn: List<(FirstFunction, FirstFunction)>,
+  requests: List<FirstFunction>,
+  ticked: List<LibraryPiece>,
+) {
+  program = Program {
+    calls: plain_calls(drawn) + sharing_calls,
+    requests: each([], requests.map(it => Int(it))),
+  }
+
+  called = ticked.map(piece => name_of(piece))
+  var second = copy program
+  for piece in called { second = without_calls_to(piece, second) }
+  expect total_of(called, Firmware(read_gnu_map(map_of(program)))).freed.flash
+    == flash_used(program) - flash_used(second)
+}
+
+test "a total is doubted just when a second link reads one of its pieces" (
+  drawn: List<Call>,
+  spares: List<Function>,
+  ticked: List<LibraryPiece>,
+) {
+  program = Program { calls: drawn + sharing_calls, spares: each([], spares.map(it => Int(it))) }
+  firmware = Firmware(read_gnu_map(map_of(program)))
+  called = ticked.map(piece => name_of(piece))
+  uses = savings_of(firmware).filter(it => called.has(it.piece)).flat_map(it => it.uses)
+  total = total_of(called, firmware)
+  expect (total.still_read is not none) == is_any_read_again(uses, total.leaving, program)
 }
 
 // A piece that's optimized at link time is known by a stand-in, which has a mark after its name.
