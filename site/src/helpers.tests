@@ -59,6 +59,9 @@ pub const thin: Str = embed "reading/gnu/thin.map"
 // only libx.a's fmt.o needs the second.
 pub const archived: Str = embed "reading/gnu/archived.map"
 
+// The same, but the discarded debug.o calls fmt too.
+pub const archived_debug: Str = embed "reading/gnu/archived-debug.map"
+
 // Two archives have one file name, and a member of one name. No piece is outside an archive.
 pub const twins: Str = embed "reading/twins.map"
 

@@ -14,6 +14,7 @@ import ./rules/savings { savings_of }
 import ./rules/usage { Usage }
 import ./samples
 import ./selection
+import ./ticks
 import ./zoom
 
 pub data Build { name: Text, text: Text, firmware: Firmware, is_sample: Bool }
@@ -106,6 +107,7 @@ fn apply_marks() {
   own = copy @own_archives.value.paths
   @build.firmware.set_own(own)
   if edit @earlier is some(earlier) { earlier.firmware.set_own(own) }
+  ticks.drop_unranked()
 }
 
 fn show(take opened: Build) {
@@ -114,6 +116,7 @@ fn show(take opened: Build) {
   @refusal = none
   navigation.unmark_line()
   selection.clear()
+  ticks.clear()
   zoom.reset()
 }
 

@@ -1,12 +1,11 @@
 import test_tabs { BrowserTab, css, wait }
-import ../helpers { archived, click_piece, open_map, ranking, table_rows, toggle_archive, twins }
+import ../helpers { archived, archived_debug, click_piece, open_map, ranking, table_rows, toggle_archive, twins }
 
 with test_tabs
 
 // In `archived_whole`, --whole-archive included both of the application's archives, and with them
-// isr.o, which needs scale.o. In `archived_debug`, the discarded debug.o calls fmt too.
+// isr.o, which needs scale.o.
 const archived_whole: Str = embed "../reading/gnu/archived-whole.map"
-const archived_debug: Str = embed "../reading/gnu/archived-debug.map"
 
 const app = "app/libapp.a"
 const bsp = "bsp/libbsp.a"

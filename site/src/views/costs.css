@@ -1,4 +1,8 @@
 .calls { display: grid; margin: -0.4rem -0.5rem; }
+.ranked { display: grid; grid-template-columns: auto minmax(0, 1fr); }
+
+/* All of the row's start ticks it, so that a finger needn't hit the box. */
+.tick { align-items: start; margin: 0; padding: 0.6rem 0.5rem; cursor: pointer; }
 
 .call {
   display: grid;
@@ -16,3 +20,12 @@
 .meter, .meter i { display: block; height: 6px; border-radius: 3px; background: var(--accent); }
 .meter i { background: var(--library); }
 .success, .danger { font-weight: 600; }
+
+.total {
+  display: grid;
+  gap: 0.4rem;
+  justify-items: start;
+  padding: 0.6rem 0.75rem;
+  border-radius: 0.5rem;
+  background: var(--secondary);
+}

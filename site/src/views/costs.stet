@@ -8,6 +8,7 @@ import ../rules/still_read { Cause }
 import ../rules/usage { Usage }
 import ../selection
 import ../session
+import ../ticks
 import ../wording { bytes, hex, listed_briefly }
 import ./links { Need, PieceLink }
 
@@ -22,7 +23,7 @@ pub view CostlyCalls() {
     <h2>"What library calls cost"</h2>
     <p>
       "The {@memory.label} that would be freed if the application stopped using each one. "
-      "Click a call, or a piece on a strip, to see why it's here."
+      "Click a call, or a piece on a strip, to see why it's here. Tick several to see their total."
     </p>
   </hgroup>
   <OwnArchives/>
@@ -34,28 +35,58 @@ pub view CostlyCalls() {
       <p>"This map records no references from the application to a library."</p>
     }
   }
+  <Total/>
   <Caveat/>
   <div class="calls">
     for saving in @ranked {
-      <button class="plain call" on.click={selection.choose_piece(saving.piece)}>
-        <code>{symbols_used(saving)}</code>
-        <b>{bytes_freed(saving.outcome, @memory)}</b>
-        <span class="meter">
-          <i style.width="{F64(saving.outcome.freed.of(@memory)) * 100.0 / F64(@largest)}%"></i>
-        </span>
-        <small>
-          "From {users(saving)} · "
-          if session.build.firmware.is_requested(saving.piece) {
-            "the link command asks for it too"
-          } else if saving.outcome.leaving.is_empty() {
-            "a library needs it too"
-          } else {
-            {saving.outcome.leaving.size.with_noun("piece", "pieces")}
-          }
-        </small>
-      </button>
+      <div class="ranked">
+        <Tick saving={saving}/>
+        <button class="plain call" on.click={selection.choose_piece(saving.piece)}>
+          <code>{symbols_used(saving)}</code>
+          <b>{bytes_freed(saving.outcome, @memory)}</b>
+          <span class="meter">
+            <i style.width="{F64(saving.outcome.freed.of(@memory)) * 100.0 / F64(@largest)}%"></i>
+          </span>
+          <small>
+            "From {users(saving)} · "
+            if session.build.firmware.is_requested(saving.piece) {
+              "the link command asks for it too"
+            } else if saving.outcome.leaving.is_empty() {
+              "a library needs it too"
+            } else {
+              {saving.outcome.leaving.size.with_noun("piece", "pieces")}
+            }
+          </small>
+        </button>
+      </div>
     }
   </div>
+}
+
+view Tick(saving: Saving) {
+  <label class="tick">
+    <input
+      type="checkbox"
+      aria-label="Add {symbols_used(saving)} to the total"
+      checked={ticks.called.has(saving.piece)}
+      on.change={ticks.set(saving.piece, checked)}
+    />
+  </label>
+}
+
+view Total() {
+  total = ticks.total else return
+  count = ticks.called.size
+
+  <div class="total">
+    <p>
+      if count == 1 { "Without this call" } else { "Without these {count.with_commas()} calls" }
+      <WhatGoes outcome={total}/>
+    </p>
+    <Overflows outcome={total}/>
+    <button class="small" on.click={ticks.clear()}>"Untick all"</button>
+  </div>
+  if total.still_read is some(cause) { <StillRead cause={cause}/> }
 }
 
 // Marks may be left from another day, and they change which calls are ranked.
