@@ -1,4 +1,4 @@
-import test_tabs { BrowserTab, css, open_tab }
+import test_tabs { BrowserTab, css, open_tab, wait }
 import ./helpers {
   archived, archived_debug, compare_with, drop_map, no_cref, open_map, ranking, toggle_archive,
 }
@@ -166,4 +166,61 @@ test "a total is followed by the warning that the map has only first references,
   expect total_lines(tab)[2..] == [
     "This map records only the first reference to each piece, so less may be freed. Link with --cref to record them all.",
   ]
+}
+
+// main.o calls f0 to f299, which take 10 bytes each and need nothing.
+fn many_calls() -> Text {
+  parts = List.filled_by(300, i => "{10 * i} 10 l.a({i}.o)").join("\n")
+  calls = List.filled_by(300, i => "main.o -> l.a({i}.o) f{i}").join("\n")
+  "REGIONS\nROM 0 2900 flash\nSECTIONS\n.text 0 ROM\n{parts}\nREFERENCES\n{calls}"
+}
+
+// Whether all of the total is in the window, and the call's box is in the window below it.
+fn are_in_sight(tab: BrowserTab, symbol: Str, height: Int) -> Bool {
+  wait(1s)
+  (pinned, box) = (tab.bounding_box(css(".total")), tab.bounding_box(box_of(symbol)))
+  top = max(0.0, tab.bounding_box(css("aside")).y)
+  top <= pinned.y and pinned.y + pinned.height <= box.y and box.y + box.height <= F64(height)
+}
+
+test "the total stays in sight at the last of 300 calls, on a phone too" {
+  set_time_limit(120s)
+  tab = open_map(many_calls())
+  (width, height) = each((1280, 800), (390, 800), (800, 390))
+  tab.resize(width, height)
+  toggle(tab, ["f0", "f299"])
+  expect total_lines(tab) == [
+    sentence("these 2 calls", "2 pieces", "20", "0"),
+    "That's 80 bytes short of ROM's overflow.",
+  ]
+  expect are_in_sight(tab, "f299", height) and tab.bounding_box(box_of("f0")).y < 0.0
+  expect not tab.overflows_horizontally(css("html"))
+}
+
+test "the total never hides the keyboard's focus, and the keyboard can untick all" {
+  set_time_limit(120s)
+  tab = open_map(many_calls())
+  tab.resize(each(1280, 390), 500)
+
+  // Going back up the list brings the focus to its top edge, where the total then appears.
+  tab.focus(box_of("f150"))
+  var at = 150
+  while tab.bounding_box(box_of("f{at}")).y > 90.0 {
+    for _ in 0..2 { tab.press("shift+tab") }
+    at -= 1
+  }
+
+  for _ in 0..5 {
+    tab.press("space")
+    expect tab.is_focused(box_of("f{at}")) and are_in_sight(tab, "f{at}", 500)
+    for _ in 0..2 { tab.press("shift+tab") }
+    at -= 1
+    expect are_in_sight(tab, "f{at}", 500)
+  }
+
+  expect total_lines(tab)[0] == sentence("these 5 calls", "5 pieces", "50", "0")
+  tab.press_in("Untick all", "enter")
+  expect total_lines(tab).is_empty() and tab.is_focused(css(".ranking"))
+  tab.press("tab")
+  expect tab.is_focused(box_of("f0"))
 }

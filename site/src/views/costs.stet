@@ -35,41 +35,53 @@ pub view CostlyCalls() {
       <p>"This map records no references from the application to a library."</p>
     }
   }
-  <Total/>
-  <Caveat/>
-  <div class="calls">
-    for saving in @ranked {
-      <div class="ranked">
-        <Tick saving={saving}/>
-        <button class="plain call" on.click={selection.choose_piece(saving.piece)}>
-          <code>{symbols_used(saving)}</code>
-          <b>{bytes_freed(saving.outcome, @memory)}</b>
-          <span class="meter">
-            <i style.width="{F64(saving.outcome.freed.of(@memory)) * 100.0 / F64(@largest)}%"></i>
-          </span>
-          <small>
-            "From {users(saving)} · "
-            if session.build.firmware.is_requested(saving.piece) {
-              "the link command asks for it too"
-            } else if saving.outcome.leaving.is_empty() {
-              "a library needs it too"
-            } else {
-              {saving.outcome.leaving.size.with_noun("piece", "pieces")}
-            }
-          </small>
-        </button>
-      </div>
-    }
+  <div class="ranking" tabindex="-1">
+    <div class="pinned" aria-live="polite"><Total/></div>
+    if ticks.total?.still_read is some(cause) { <StillRead cause={cause}/> }
+    <Caveat/>
+    <div class="calls">
+      for saving in @ranked {
+        <div class="ranked">
+          <Tick saving={saving}/>
+          <button class="plain call" on.click={selection.choose_piece(saving.piece)}>
+            <code>{symbols_used(saving)}</code>
+            <b>{bytes_freed(saving.outcome, @memory)}</b>
+            <span class="meter">
+              <i style.width="{F64(saving.outcome.freed.of(@memory)) * 100.0 / F64(@largest)}%"></i>
+            </span>
+            <small>
+              "From {users(saving)} · "
+              if session.build.firmware.is_requested(saving.piece) {
+                "the link command asks for it too"
+              } else if saving.outcome.leaving.is_empty() {
+                "a library needs it too"
+              } else {
+                {saving.outcome.leaving.size.with_noun("piece", "pieces")}
+              }
+            </small>
+          </button>
+        </div>
+      }
+    </div>
   </div>
 }
 
 view Tick(saving: Saving) {
+  live id: HtmlName = "tick-{saving.piece}"
+
+  // The total grows, and may cover the box or push it out of sight.
+  fn set(is_ticked: Bool) {
+    ticks.set(saving.piece, is_ticked)
+    Window.scroll_into_view(@id)
+  }
+
   <label class="tick">
     <input
+      id={@id}
       type="checkbox"
       aria-label="Add {symbols_used(saving)} to the total"
       checked={ticks.called.has(saving.piece)}
-      on.change={ticks.set(saving.piece, checked)}
+      on.change={set(checked)}
     />
   </label>
 }
@@ -86,7 +98,6 @@ view Total() {
     <Overflows outcome={total}/>
     <button class="small" on.click={ticks.clear()}>"Untick all"</button>
   </div>
-  if total.still_read is some(cause) { <StillRead cause={cause}/> }
 }
 
 // Marks may be left from another day, and they change which calls are ranked.

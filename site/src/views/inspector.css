@@ -1,4 +1,5 @@
 aside {
+  --pinned-top: -0.85rem; /* The panel's padding, through which the calls would show. */
   position: sticky;
   top: 1rem;
   max-height: calc(100dvh - 6rem);
@@ -21,6 +22,9 @@ aside :global(h3) {
 /* With no room beside the strips, an explanation rises from the bottom of the window. */
 @media (width < 62rem) {
   aside { position: static; max-height: none; }
+
+  /* The calls scroll with the page here, so their total sticks to the window. */
+  aside:not(.has-choice) { --pinned-top: 0; overflow-y: visible; }
 
   aside.has-choice {
     position: fixed;
