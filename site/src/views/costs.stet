@@ -42,7 +42,7 @@ pub view CostlyCalls() {
     <div class="calls">
       for saving in @ranked {
         <div class="ranked">
-          <Tick saving={saving}/>
+          <Tick piece={saving.piece} symbols={symbols_used(saving)}/>
           <button class="plain call" on.click={selection.choose_piece(saving.piece)}>
             <code>{symbols_used(saving)}</code>
             <b>{bytes_freed(saving.outcome, @memory)}</b>
@@ -66,12 +66,12 @@ pub view CostlyCalls() {
   </div>
 }
 
-view Tick(saving: Saving) {
-  live id: HtmlName = "tick-{saving.piece}"
+view Tick(piece: Str, symbols: Str) {
+  live id: HtmlName = "tick-{piece}"
 
   // The total grows, and may cover the box or push it out of sight.
   fn set(is_ticked: Bool) {
-    ticks.set(saving.piece, is_ticked)
+    ticks.set(piece, is_ticked)
     Window.scroll_into_view(@id)
   }
 
@@ -79,8 +79,8 @@ view Tick(saving: Saving) {
     <input
       id={@id}
       type="checkbox"
-      aria-label="Add {symbols_used(saving)} to the total"
-      checked={ticks.called.has(saving.piece)}
+      aria-label="Add {symbols} to the total"
+      checked={ticks.called.has(piece)}
       on.change={set(checked)}
     />
   </label>
