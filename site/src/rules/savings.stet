@@ -1,9 +1,9 @@
 // What the firmware would lose if the application stopped using a library piece.
 import ./firmware { Firmware, Footprint }
-import ./freeing { freed_in, memory_freed, runs_by_owner }
+import ./freeing { freed_in, memory_freed, runs_by_owner, same_pieces_free_the_same }
 import ./map { Reference, link_command }
 import ./pieces { is_library, is_marked }
-import ./still_read { Cause, group_by_target, is_right_cause, why_still_read }
+import ./still_read { Cause, doubt_is_shared, group_by_target, is_right_cause, why_still_read }
 import ./trace { Route, Trace, is_path_to, no_chain_is_missed }
 
 part proofs/savings
@@ -32,6 +32,10 @@ spec fn is_call_to(called: Str, link: Reference, own: Set<Text>) -> Bool {
     and link.from != link_command
 }
 
+spec fn is_call_to_any(called: [Text], link: Reference, own: Set<Text>) -> Bool {
+  called.has(link.to) and is_call_to(link.to, link, own)
+}
+
 spec fn are_the_calls_to(
   called: Str,
   uses: [Reference],
@@ -42,17 +46,17 @@ spec fn are_the_calls_to(
 }
 
 // Whether `link` is still there once the calls to `called` and the pieces in `leaving` have gone.
-spec fn survives(link: Reference, called: Str, leaving: [Text], firmware: Firmware) -> Bool {
+spec fn survives(link: Reference, called: [Text], leaving: [Text], firmware: Firmware) -> Bool {
   stays(link.from, leaving, firmware)
-    or (not is_library(link.from, firmware.own) and link.to != called)
+    or (not is_library(link.from, firmware.own) and not called.has(link.to))
 }
 
 // No piece is said to go while something that stays needs it, directly or through others.
-spec fn nothing_that_stays_needs(called: Str, leaving: [Text], firmware: Firmware) -> Bool {
+spec fn nothing_that_stays_needs(called: [Text], leaving: [Text], firmware: Firmware) -> Bool {
   every piece in leaving {
-    every path: List<Reference> {
-      if is_path_to(piece, path, firmware.kept.references, firmware.own) {
-        not survives(path[0], called, leaving, firmware)
+    every route: Route {
+      if is_path_to(piece, route.path, firmware.kept.references, firmware.own) {
+        not survives(route.path[0], called, leaving, firmware)
       }
     }
   }
@@ -60,22 +64,25 @@ spec fn nothing_that_stays_needs(called: Str, leaving: [Text], firmware: Firmwar
 
 // Whether `link` needs nothing else to keep it, once the calls to `called` have gone. Library
 // pieces that only keep each other have no such reference.
-spec fn stands_alone(link: Reference, called: Str, firmware: Firmware) -> Bool {
-  if not is_library(link.from, firmware.own) { return not is_call_to(called, link, firmware.own) }
+spec fn stands_alone(link: Reference, called: [Text], firmware: Firmware) -> Bool {
+  if not is_library(link.from, firmware.own) {
+    return not is_call_to_any(called, link, firmware.own)
+  }
+
   not firmware.kept.pulls.has(link.from) and firmware.footprint(link.from) != Footprint {}
 }
 
-spec fn shows_need(path: [Reference], piece: Str, called: Str, firmware: Firmware) -> Bool {
+spec fn shows_need(path: [Reference], piece: Str, called: [Text], firmware: Firmware) -> Bool {
   is_path_to(piece, path, firmware.kept.references, firmware.own)
     and stands_alone(path[0], called, firmware)
 }
 
-spec fn is_still_needed(piece: Str, called: Str, firmware: Firmware) -> Bool {
+spec fn is_still_needed(piece: Str, called: [Text], firmware: Firmware) -> Bool {
   any route: Route { shows_need(route.path, piece, called, firmware) }
 }
 
 // Only a piece that a chain keeps now is said to go, and each is, unless it would still be needed.
-spec fn all_the_rest_go(called: Str, leaving: [Text], firmware: Firmware) -> Bool {
+spec fn all_the_rest_go(called: [Text], leaving: [Text], firmware: Firmware) -> Bool {
   (every piece in leaving { firmware.kept.pulls.has(piece) })
     and every piece, _ in firmware.kept.pulls {
       leaving.has(piece) or is_still_needed(piece, called, firmware)
@@ -112,11 +119,11 @@ pub fn savings_of(firmware: Firmware) -> List<Saving> {
 
   // Just the right pieces go, and free just their own bytes.
   claim every saving in result {
-    nothing_that_stays_needs(saving.piece, saving.outcome.leaving, firmware)
+    nothing_that_stays_needs([saving.piece], saving.outcome.leaving, firmware)
   }
 
   claim every saving in result {
-    all_the_rest_go(saving.piece, saving.outcome.leaving, firmware)
+    all_the_rest_go([saving.piece], saving.outcome.leaving, firmware)
   }
 
   claim every saving in result { frees_their_bytes(saving.outcome, firmware) }
@@ -172,18 +179,46 @@ pub fn savings_of(firmware: Firmware) -> List<Saving> {
 // What would happen without all the application's calls to the `called` pieces. It can be more than
 // their savings add up to, since what several of them share goes with none of them alone.
 pub fn total_of(called: [Text], firmware: Firmware) -> Outcome {
+  // Just the right pieces go, and free just their own bytes, by the rules for one call's saving.
+  claim nothing_that_stays_needs(called, result.leaving, firmware)
+  claim all_the_rest_go(called, result.leaving, firmware)
+  claim frees_their_bytes(result, firmware)
+
+  spec calls = firmware.kept.references.filter(link => is_call_to_any(called, link, firmware.own))
+  claim is_right_cause(result.still_read, calls, result.leaving, firmware)
+
+  // Nobody is told that their own code would go, or that code which was discarded would.
+  claim every piece in result.leaving {
+    is_library(piece, firmware.own) and not firmware.map.discarded.has(piece)
+  }
+
   pieces = Set.of(called)
   uses = firmware.kept.references.filter(
     link => link.is_library_call(firmware.own) and pieces.has(link.to)
   )
+  prove are_dropped(called, uses, firmware)
   without_calls(uses, firmware)
 }
 
 fn without_calls(uses: [Reference], firmware: Firmware) -> Outcome {
+  claim every called: List<Text> {
+    if are_dropped(called, uses, firmware) { are_those_that_go(called, result.leaving, firmware) }
+  }
+
+  claim frees_their_bytes(result, firmware)
+  claim is_right_cause(result.still_read, uses, result.leaving, firmware)
+
   dropped = Set.of(uses)
   others = firmware.kept.references.filter(link => not dropped.has(link))
   without = Trace(others + anchors(firmware), firmware.own)
   leaving = firmware.kept.pulls.keys().filter(piece => not without.pulls.has(piece))
+  prove every called: List<Text> {
+    if are_dropped(called, uses, firmware) { are_those_that_go(called, leaving, firmware) }
+  } by {
+    if are_dropped(called, uses, firmware) {
+      what_the_search_loses_goes(called, leaving, without, firmware)
+    }
+  }
 
   owned = firmware.usages.map(usage => runs_by_owner(usage.runs))
   freed = Footprint {
@@ -195,13 +230,45 @@ fn without_calls(uses: [Reference], firmware: Firmware) -> Outcome {
   Outcome { leaving, freed, still_read }
 }
 
+// A total depends only on which calls are ticked.
+pub proof fn total_ignores_order(first: [Text], second: [Text], firmware: Firmware) {
+  require every piece: Text { first.has(piece) == second.has(piece) }
+  claim total_of(first, firmware) == total_of(second, firmware)
+}
+
+// One call's total has the pieces and the bytes of its saving, and is in doubt just when that is.
+pub proof fn one_total_is_the_saving(saving: Saving, firmware: Firmware) {
+  require savings_of(firmware).has(saving)
+
+  spec total = total_of([saving.piece], firmware)
+  claim every piece: Text {
+    total.leaving.has(piece) == saving.outcome.leaving.has(piece)
+  }
+
+  claim total.freed == saving.outcome.freed
+  claim (total.still_read is none) == (saving.outcome.still_read is none)
+
+  same_pieces_go([saving.piece], total.leaving, saving.outcome.leaving, firmware)
+  same_pieces_free_the_same(firmware.usages, total.leaving, saving.outcome.leaving)
+  prove saving.uses
+    == firmware.kept.references.filter(link => is_call_to_any([saving.piece], link, firmware.own))
+  doubt_is_shared(
+    total.still_read, saving.outcome.still_read, saving.uses, total.leaving, saving.outcome.leaving,
+    firmware,
+  )
+  doubt_is_shared(
+    saving.outcome.still_read, total.still_read, saving.uses, saving.outcome.leaving, total.leaving,
+    firmware,
+  )
+}
+
 // For each piece that's called, those that nothing would lead to without the application's calls to
 // it. A piece can go only with the root of its chain, so one more search serves for all the calls.
 // It has none of them, and takes a reference from under another root to be a request, since
 // whatever makes it would stay.
 fn leaving_by_call(firmware: Firmware) -> Map<Text, List<Text>> {
   claim every called: Text {
-    are_those_that_go(called, result.get(called) else [], firmware)
+    are_those_that_go([called], result.get(called) else [], firmware)
   }
 
   held = Trace(firmware.kept.references + anchors(firmware), firmware.own)
@@ -228,7 +295,7 @@ fn leaving_by_call(firmware: Firmware) -> Map<Text, List<Text>> {
 
   prove are_the_searches(held, without, firmware)
   prove every called: Text {
-    are_those_that_go(called, leaving.get(called) else [], firmware)
+    are_those_that_go([called], leaving.get(called) else [], firmware)
   } by {
     right_pieces_go(called, leaving.get(called) else [], held, without, firmware)
   }

@@ -1,5 +1,7 @@
 import test_tabs { BrowserTab, css, wait }
-import ../helpers { archived, archived_debug, click_piece, open_map, ranking, table_rows, toggle_archive, twins }
+import ../helpers {
+  archived, archived_debug, click_piece, open_map, ranking, table_rows, toggle_archive, twins,
+}
 
 with test_tabs
 

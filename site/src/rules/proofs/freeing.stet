@@ -83,3 +83,10 @@ proof fn owned_runs_are_all(runs: [Run], blocks: [Block], leaving: [Text], gone:
   owned_runs_are_all(runs[..runs.size - 1], blocks, leaving, gone)
   owner_decides(last, blocks)
 }
+
+pub proof fn same_pieces_free_the_same(usages: [Usage], first: [Text], second: [Text]) {
+  require every piece: Text { first.has(piece) == second.has(piece) }
+  claim every memory: Memory {
+    freed_in(usages, first, memory) == freed_in(usages, second, memory)
+  }
+}

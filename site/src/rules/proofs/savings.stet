@@ -3,13 +3,13 @@ part of savings
 
 spec fn is_true_of(saving: Saving, firmware: Firmware) -> Bool {
   are_the_calls_to(saving.piece, saving.uses, firmware.kept.references, firmware.own)
-    and nothing_that_stays_needs(saving.piece, saving.outcome.leaving, firmware)
-    and all_the_rest_go(saving.piece, saving.outcome.leaving, firmware)
+    and nothing_that_stays_needs([saving.piece], saving.outcome.leaving, firmware)
+    and all_the_rest_go([saving.piece], saving.outcome.leaving, firmware)
     and frees_their_bytes(saving.outcome, firmware)
     and is_right_cause(saving.outcome.still_read, saving.uses, saving.outcome.leaving, firmware)
 }
 
-spec fn are_those_that_go(called: Str, leaving: [Text], firmware: Firmware) -> Bool {
+spec fn are_those_that_go(called: [Text], leaving: [Text], firmware: Firmware) -> Bool {
   leaving.all_distinct(piece => piece)
     and all_the_rest_go(called, leaving, firmware)
     and nothing_that_stays_needs(called, leaving, firmware)
@@ -56,12 +56,12 @@ spec fn is_anchored(piece: Str, firmware: Firmware) -> Bool {
 }
 
 // Whether the searches say that `piece` outlasts the calls to `called`.
-spec fn outlasts(piece: Str, called: Str, held: Trace, without: Trace) -> Bool {
+spec fn outlasts(piece: Str, called: Text, held: Trace, without: Trace) -> Bool {
   held.pulls.get(piece) is some(pull) and (pull.root != called or without.pulls.has(piece))
 }
 
 proof fn right_pieces_go(
-  called: Str,
+  called: Text,
   leaving: [Text],
   held: Trace,
   without: Trace,
@@ -75,15 +75,15 @@ proof fn right_pieces_go(
         and not without.pulls.has(piece))
   }
 
-  claim all_the_rest_go(called, leaving, firmware)
-  claim nothing_that_stays_needs(called, leaving, firmware)
+  claim all_the_rest_go([called], leaving, firmware)
+  claim nothing_that_stays_needs([called], leaving, firmware)
 
   prove every piece, _ in firmware.kept.pulls { held.pulls.has(piece) } by {
     kept_is_held(piece, held, firmware)
   }
 
   prove every piece, _ in firmware.kept.pulls {
-    leaving.has(piece) or is_still_needed(piece, called, firmware)
+    leaving.has(piece) or is_still_needed(piece, [called], firmware)
   } by {
     if not leaving.has(piece) {
       what_outlasts_is_needed(piece, called, held, without, firmware)
@@ -97,15 +97,15 @@ proof fn right_pieces_go(
   }
 
   prove every piece in leaving {
-    every path: List<Reference> {
-      if is_path_to(piece, path, firmware.kept.references, firmware.own) {
-        not survives(path[0], called, leaving, firmware)
+    every route: Route {
+      if is_path_to(piece, route.path, firmware.kept.references, firmware.own) {
+        not survives(route.path[0], [called], leaving, firmware)
       }
     }
   } by {
-    if is_path_to(piece, path, firmware.kept.references, firmware.own)
-        and survives(path[0], called, leaving, firmware) {
-      what_is_needed_outlasts(piece, path, called, held, without, firmware)
+    if is_path_to(piece, route.path, firmware.kept.references, firmware.own)
+        and survives(route.path[0], [called], leaving, firmware) {
+      what_is_needed_outlasts(piece, route.path, called, held, without, firmware)
     }
   }
 }
@@ -132,7 +132,7 @@ proof fn reached_is_held(piece: Str, held: Trace, without: Trace, firmware: Firm
 proof fn what_is_needed_outlasts(
   piece: Str,
   path: [Reference],
-  called: Str,
+  called: Text,
   held: Trace,
   without: Trace,
   firmware: Firmware,
@@ -154,7 +154,7 @@ proof fn what_is_needed_outlasts(
 
 proof fn outlasting_spreads(
   link: Reference,
-  called: Str,
+  called: Text,
   held: Trace,
   without: Trace,
   firmware: Firmware,
@@ -169,7 +169,7 @@ proof fn outlasting_spreads(
 // A piece under another root is needed by way of its own chain.
 proof fn other_roots_are_needed(
   piece: Str,
-  called: Str,
+  called: Text,
   held: Trace,
   without: Trace,
   firmware: Firmware,
@@ -179,20 +179,20 @@ proof fn other_roots_are_needed(
 
   decreases held.pulls[piece].distance
 
-  claim is_anchored(piece, firmware) or is_still_needed(piece, called, firmware)
+  claim is_anchored(piece, firmware) or is_still_needed(piece, [called], firmware)
 
   link = held.pulls[piece].reference
   if is_library(link.from, firmware.own) {
     other_roots_are_needed(link.from, called, held, without, firmware)
   }
 
-  if firmware.kept.references.has(link) { need_spreads(link, called, firmware) }
+  if firmware.kept.references.has(link) { need_spreads(link, [called], firmware) }
 }
 
 // One under `called` is needed by way of its chain in `without`.
 proof fn what_outlasts_is_needed(
   piece: Str,
-  called: Str,
+  called: Text,
   held: Trace,
   without: Trace,
   firmware: Firmware,
@@ -201,7 +201,7 @@ proof fn what_outlasts_is_needed(
 
   decreases without.pulls.get(piece)?.distance else 0
 
-  claim is_anchored(piece, firmware) or is_still_needed(piece, called, firmware)
+  claim is_anchored(piece, firmware) or is_still_needed(piece, [called], firmware)
 
   if held.pulls[piece].root != called {
     other_roots_are_needed(piece, called, held, without, firmware)
@@ -220,10 +220,10 @@ proof fn what_outlasts_is_needed(
     what_outlasts_is_needed(link.from, called, held, without, firmware)
   }
 
-  if firmware.kept.references.has(link) { need_spreads(link, called, firmware) }
+  if firmware.kept.references.has(link) { need_spreads(link, [called], firmware) }
 }
 
-proof fn need_spreads(link: Reference, called: Str, firmware: Firmware) {
+proof fn need_spreads(link: Reference, called: [Text], firmware: Firmware) {
   require firmware.kept.references.has(link) and is_library(link.to, firmware.own)
   require stands_alone(link, called, firmware) or is_still_needed(link.from, called, firmware)
   claim is_still_needed(link.to, called, firmware)
@@ -235,6 +235,111 @@ proof fn need_spreads(link: Reference, called: Str, firmware: Firmware) {
       if shows_need(route.path, link.from, called, firmware) {
         shows_need(Route { path: route.path + [link] }.path, link.to, called, firmware)
       }
+    }
+  }
+}
+
+// Whether `uses` has just the application's calls to the `called` pieces.
+spec fn are_dropped(called: [Text], uses: [Reference], firmware: Firmware) -> Bool {
+  every link in firmware.kept.references {
+    uses.has(link) == is_call_to_any(called, link, firmware.own)
+  }
+}
+
+// Whether `without` is the search that `without_calls` makes.
+spec fn is_search_without(called: [Text], without: Trace, firmware: Firmware) -> Bool {
+  identical(without.own, firmware.own)
+    and (every link in firmware.kept.references {
+      is_call_to_any(called, link, firmware.own) or without.references.has(link)
+    })
+    and (every piece: Text {
+      if is_anchored(piece, firmware) {
+        any link in without.references { link.is_request() and link.to == piece }
+      }
+    })
+    and every link in without.references {
+      (firmware.kept.references.has(link) and not is_call_to_any(called, link, firmware.own))
+        or (link.is_request() and is_anchored(link.to, firmware))
+    }
+}
+
+proof fn what_the_search_loses_goes(
+  called: [Text],
+  leaving: [Text],
+  without: Trace,
+  firmware: Firmware,
+) {
+  require is_search_without(called, without, firmware)
+  require every piece: Text {
+    leaving.has(piece) == (firmware.kept.pulls.has(piece) and not without.pulls.has(piece))
+  }
+
+  claim all_the_rest_go(called, leaving, firmware)
+  claim nothing_that_stays_needs(called, leaving, firmware)
+
+  prove every piece, _ in firmware.kept.pulls {
+    leaving.has(piece) or is_still_needed(piece, called, firmware)
+  } by {
+    if not leaving.has(piece) { what_is_found_is_needed(piece, called, without, firmware) }
+  }
+
+  // Whatever stays has a chain in `without`, so all that it needs has one too.
+  prove every keeper: Text {
+    if stays(keeper, leaving, firmware) and is_library(keeper, firmware.own) {
+      without.pulls.has(keeper)
+    }
+  }
+
+  prove every piece in leaving {
+    every route: Route {
+      if is_path_to(piece, route.path, firmware.kept.references, firmware.own) {
+        not survives(route.path[0], called, leaving, firmware)
+      }
+    }
+  } by {
+    if is_path_to(piece, route.path, firmware.kept.references, firmware.own)
+        and survives(route.path[0], called, leaving, firmware) {
+      no_chain_is_missed(without, piece, route.path)
+    }
+  }
+}
+
+proof fn what_is_found_is_needed(piece: Str, called: [Text], without: Trace, firmware: Firmware) {
+  require is_search_without(called, without, firmware) and without.pulls.has(piece)
+
+  decreases without.pulls[piece].distance
+
+  claim is_anchored(piece, firmware) or is_still_needed(piece, called, firmware)
+
+  link = without.pulls[piece].reference
+  if is_library(link.from, firmware.own) {
+    what_is_found_is_needed(link.from, called, without, firmware)
+  }
+
+  if firmware.kept.references.has(link) { need_spreads(link, called, firmware) }
+}
+
+// The rules leave no choice of which pieces go.
+proof fn same_pieces_go(called: [Text], first: [Text], second: [Text], firmware: Firmware) {
+  require are_those_that_go(called, first, firmware) and are_those_that_go(called, second, firmware)
+  claim every piece: Text { first.has(piece) == second.has(piece) }
+
+  prove every piece in first { second.has(piece) } by {
+    what_goes_is_not_needed(piece, called, first, firmware)
+  }
+
+  prove every piece in second { first.has(piece) } by {
+    what_goes_is_not_needed(piece, called, second, firmware)
+  }
+}
+
+proof fn what_goes_is_not_needed(piece: Str, called: [Text], leaving: [Text], firmware: Firmware) {
+  require are_those_that_go(called, leaving, firmware) and leaving.has(piece)
+  claim not is_still_needed(piece, called, firmware)
+
+  prove every route: Route {
+    if shows_need(route.path, piece, called, firmware) {
+      survives(route.path[0], called, leaving, firmware)
     }
   }
 }

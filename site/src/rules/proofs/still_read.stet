@@ -47,3 +47,24 @@ proof fn no_route_leads_in(
     no_route_leads_in(seen, path[last].from, path[..last], dropped, leaving, firmware)
   }
 }
+
+// If one list of the going pieces has a cause for doubt, so has any other list of them.
+pub proof fn doubt_is_shared(
+  cause: Cause?,
+  other_cause: Cause?,
+  dropped: [Reference],
+  leaving: [Text],
+  other: [Text],
+  firmware: Firmware,
+) {
+  require every piece: Text { leaving.has(piece) == other.has(piece) }
+  require every piece in leaving { is_library(piece, firmware.own) }
+  require is_right_cause(cause, dropped, leaving, firmware)
+  require is_right_cause(other_cause, dropped, other, firmware)
+  claim cause is none or other_cause is not none
+
+  if cause is some(:reference(link)) {
+    prove is_read(link.from, dropped, other, firmware)
+    reading_spreads(link, dropped, other, firmware)
+  }
+}
