@@ -63,8 +63,5 @@ pub proof fn doubt_is_shared(
   require is_right_cause(other_cause, dropped, other, firmware)
   claim cause is none or other_cause is not none
 
-  if cause is some(:reference(link)) {
-    prove is_read(link.from, dropped, other, firmware)
-    reading_spreads(link, dropped, other, firmware)
-  }
+  if cause is some(:reference(link)) { reading_spreads(link, dropped, other, firmware) }
 }
