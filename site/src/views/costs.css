@@ -27,7 +27,10 @@
 
 /* The total stays over the calls as they scroll, and the keyboard's focus stays clear of it. */
 .pinned { position: sticky; top: var(--pinned-top); z-index: 1; }
-.pinned:has(.total) ~ .calls :focus-visible { scroll-margin-top: calc(var(--total-height) + 1rem); }
+
+.pinned:has(.total) ~ :is(.still-read, .calls) :global(:focus-visible) {
+  scroll-margin-top: calc(var(--total-height) + 1rem);
+}
 
 .total {
   display: grid;
