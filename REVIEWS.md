@@ -94,3 +94,102 @@ I tried each of these, and each misleads with no warning. README.md names the fi
 | Code is copied into `FLASH_DRV_RAM (rwx)` | its 80 bytes count twice as flash | they're in flash and in RAM |
 | can.o and lin.o each define one weak table, which the map credits to can.o alone | "That covers" 576 | still 544 over |
 | The file is cut short in its cross reference table | "That covers" 108 | the whole file shows that nothing is freed |
+
+## 2027-01-08, at 5358409
+
+A second review of the same code, which looked where the first didn't: load addresses that are given by `AT(…)`, sections
+that take no memory, aliases, optimized and C++ libraries, comparing builds, and the tabs. I opened about 50 real links
+by GNU ld 2.40 in the built page, in Chromium. Five more bugs turned up, all with ld's maps.
+
+These were right:
+
+- 32-bit maps, `--wrap` in the application and in a library, thread-local variables, and log strings at address 0.
+- Zooming by button and by double click, the strip's tip, an explanation on a phone, searching Symbols by address, and
+  going from the last of 299 gaps in Findings to its bytes.
+- Three links of 13 to 14 MB with 60,000 symbols, whose overflows were ld's to the byte. They opened in 2 to 6 s, and
+  every tab worked.
+
+### Bugs, worst first
+
+The flags and the script are the first review's, with 1K of FLASH at 0x08000000 unless a case says otherwise. `.text`
+ends with `. = ALIGN(4); _etext = .;`.
+
+**1. "Every region fits", and no overlap is marked, when two sections are stored at one address.** FLASH is 256 bytes,
+and a second section of variables has been added by copying the first one's line.
+
+    /* main.c */ int v[100] = {1}; char z[1001]; __attribute__((section(".data2"))) int w[5] = {1};
+                 void reset(void) { v[z[1]] += w[z[2]]; }
+
+    .data  : AT(_etext) { *(.data .data.*) } >RAM
+    .data2 : AT(_etext) { *(.data2) } >RAM
+
+- Right: SPEC.md counts initialized variables against flash, and marks overlaps. The map gives both sections the load
+  address 0x08000020, so they overlap by 20 bytes, and `.data` ends 176 bytes past FLASH. The link fails with "section
+  .data2 LMA … overlaps section .data LMA".
+- Seen: a green "Every region fits", "51 used + 1 padding + 204 free", and no overlap. No guess is listed for `.data`.
+  Findings says "The map doesn't say where the initial values of .data are stored", though the line that it links to does.
+- The overlap is missed too if `.data : AT(_etext)` is followed by `.version : { KEEP(*(.version)) } >FLASH`, which ld
+  refuses in the same way. That one is listed as a guess, but with 1K of flash the headline is still green.
+
+**2. A link that fits is said outright to overflow, by bytes that are never in memory.** main.c is
+`int v[100] = {1}; char z[1001]; void reset(void) { v[z[1]]++; }`. Each of these ends the script, and each links cleanly.
+
+| The script's last lines | Also | The page's headline |
+|-|-|-|
+| `.comment : { *(.comment) } >FLASH` | FLASH is 420 bytes | FLASH overflows by 35 bytes |
+| `.debug_info : { *(.debug_info) } >FLASH`, and `.debug_str` likewise | `-g3` | FLASH overflows by 10,540 bytes |
+| `.logstr 1 (INFO) : { KEEP(*(.logstr)) }` | FLASH is at 0, and main.o has 3,000 bytes in `.logstr` | FLASH overflows by 2,008 bytes |
+
+- Right: every region fits. ld counts 416 bytes of FLASH in all three, and objdump shows that none of those sections is
+  allocated. README.md says "What only a debugger reads isn't in memory", and gives a limit only for address 0.
+- Seen: those headlines, with no "seems to" and no guess. main.o is charged for the bytes, and the last two also have an
+  overlap that doesn't exist.
+
+**3. A call that would end the overflow is ranked at 0 bytes, if two C++ members share an inline function.** main.o's
+`reset` calls `can` and `lin`, which are in libx.a.
+
+    /* both */    __attribute__((noinline)) inline int clamp(int i) { return i < 0 ? 0 : i; }
+    /* can.cpp */ const char tab[2000] = {1}; int can(int i) { return tab[clamp(i)]; }
+    /* lin.cpp */ int lin(int i) { return clamp(i) + 1; }
+
+- Right: lin.o doesn't need can.o. It has its own `clamp`, which the map lists as discarded. Without the call to `can`,
+  the firmware falls from 2,096 bytes to 40, and fits.
+- Seen: `can(int)` is ranked last, at "0 bytes", since "a library needs it too". Its explanation says "nothing would be
+  freed. can.o would stay, since other code needs it too." There's no warning. A shared template does the same.
+- It's akin to the first review's bug 3, but needs no weak handler, only a header that two members include.
+
+**4. With link-time optimization, a library's call is said to free nothing.** Both files are compiled and linked with
+`gcc -flto`, and big.o is put in libx.a by `gcc-ar`.
+
+    /* main.c */ void big(void); void reset(void) { big(); }
+    /* big.c */  const char tab[2000] = {1}; volatile int v; void big(void) { v = tab[v]; }
+
+- Right: without the call, the firmware falls from 2,032 bytes to 4, and fits. The map can't give that figure, so the
+  page should say that it can't tell. README.md warns only that a listed call may have been optimized away.
+- Seen: "1 piece would go, and free 0 bytes of flash and 0 bytes of working memory. That's 1,008 bytes short of FLASH's
+  overflow." There's no warning or finding. The library's bytes are shown as the application's, in a temporary file.
+
+**5. A saving "covers" an overflow, though the application still uses the piece through an alias.** The link has
+`--defsym=irq=dflt`. main.c is as in 4, and big.c also has `void dflt(void) { v = tab[v + 1]; }`.
+
+    /* vec.c */ void irq(void); __attribute__((section(".vectors"))) void (*const vec[])(void) = { irq };
+
+- Right: big.o stays. The map lists `irq = dflt`, and vec.o as a user of `irq`. A second link without the call to `big`
+  overflows by the same 1,040 bytes. Unlike with `-u`, which README.md excuses, the map does record this.
+- Seen: "1 piece would go, and free 2,045 bytes of flash", and "That covers FLASH's overflow of 1,040 bytes.", with no
+  "at most" and no warning.
+- The page says the same with `PROVIDE(irq = dflt);` in the script. The second link then fails, as `dflt` is undefined.
+
+### Gaps for the owner to decide
+
+I tried each of these. They follow from rules that README.md gives, or look deliberate, but each could mislead.
+
+| Case | The page | ld |
+|-|-|-|
+| A call's 200 bytes come before a buffer that's aligned to 512, in one section | "That covers" 88 | still 88 over |
+| `.bss` grows into a `.stack` that's fixed at the top of RAM | a green "Every region fits", with an overlap of 393 | the link fails |
+| The earlier build has `.fast` last, where it's guessed to take no flash, and the open one has it before `.data` | "400 bytes more flash", and the earlier build's guess is shown nowhere | 472 bytes in both |
+| `.data : AT(_etext)`, with its room kept by `.image (NOLOAD) : { . += SIZEOF(.data); } >FLASH` | main.o's 400 bytes of flash are charged to "linker script" | they're main.o's first values |
+| A stack is reserved by `. += 4096;` at the end of `.bss` | 4,096 bytes of padding | it's the stack |
+| A static table follows a global of 4 bytes, without `-fdata-sections` | Symbols gives that global 2,032 bytes | it has 4 |
+| 30,000 functions each have an output section, and two regions share their addresses | takes 41 s to open | |
