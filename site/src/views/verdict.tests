@@ -15,6 +15,12 @@ const config: Str = embed "../reading/gnu/config.map"
 const one_byte: Str = embed "../reading/gnu/one-byte.map"
 const two_guesses: Str = embed "../reading/gnu/two-guesses.map"
 
+// Each ends as ARM's CMSIS scripts do, with a heap and a stack that are listed at one address. Its
+// 8K of RAM has 2K of variables, and those two have 4K, 2K or 3K each.
+const stack_short: Str = embed "../reading/gnu/stack-short.map"
+const stack_fits: Str = embed "../reading/gnu/stack-fits.map"
+const stack_exact: Str = embed "../reading/gnu/stack-exact.map"
+
 fn map_of(link: Str) -> Text {
   (_, bytes) = unclear.first_where(it => it.0 == "{link}.txt") else panic("relink.py saved it")
   bytes.utf8_lossy().cut_last_text("----\n").1 else panic("the map comes last")
@@ -157,4 +163,22 @@ test "a region is still doubted if its first section leaves a byte, or it takes 
   )
   map = map_of("overflow-at-next").replace(".text           0x0000000008000000      0x12d", text)
   expect verdict(open_map(map)) == verdict_on("overflow-at-next")
+}
+
+test "a stack that's listed at the heap's address is counted after the heap" {
+  (text, headline, ram) = each(
+    (
+      stack_short,
+      "RAM overflows by 2,048 bytes",
+      "10,240 used + 0 padding + 0 in gaps = 8,192 bytes + 2,048 over",
+    ),
+    (stack_fits, "Every region fits", "6,144 used + 0 padding + 2,048 free = 8,192 bytes"),
+    (stack_exact, "Every region fits", "8,192 used + 0 padding + 0 free = 8,192 bytes"),
+  )
+
+  tab = open_map(text)
+  expect verdict(tab) == [headline]
+  expect tab.texts(css(".sum")) == ["15 used + 1 padding + 1,008 free = 1,024 bytes", ram]
+  expect tab.count(css(".region .badge.warning")) == 0
+  expect guesses_listed(tab).is_empty()
 }
