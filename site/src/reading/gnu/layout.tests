@@ -49,8 +49,14 @@ fn entry(kind: Kind, address: Int, size: Int, load: Int? = none) -> Text {
 }
 
 // Returns the map. The areas are a flash and a working memory, and then any second ones. Each of
-// the `headers` is a region that's made for one section.
-fn link(edit areas: List<Area>, sections: [Drawn], headers: [Area] = []) -> Text {
+// the `headers` is a region that's made for one section. The `reserves` are the names and sizes of
+// (COPY) sections, which end the working memory, and are all listed at one address.
+fn link(
+  edit areas: List<Area>,
+  sections: [Drawn],
+  headers: [Area] = [],
+  reserves: [(Text, Int)] = [],
+) -> Text {
   var listing = headers.map(it => entry(:vectors, it.origin, it.size)).join("")
 
   // A section gets a load address from the one before it, if that's in its region and has one.
@@ -74,6 +80,13 @@ fn link(edit areas: List<Area>, sections: [Drawn], headers: [Area] = []) -> Text
       // One that's just as long as the real section at address 0 couldn't be told from it.
       :for_debugger => entry(kind, 0, size + 1)
     }
+  }
+
+  address = areas[1].next
+  for (name, size) in reserves {
+    _ = areas[1].claim_room(size)
+    numbers = "0x{address.hex(8)} 0x{size.hex(1)}"
+    listing += "{name} {numbers} load address 0x{areas[0].next.hex(8)}\n {name} {numbers} main.o\n"
   }
 
   regions =
@@ -206,4 +219,43 @@ test "nor does one whose flash begins with regions that are each made for one se
   expect firmware.map.guesses.is_empty()
   expect firmware.usages.map(it => it.overflow)
     == (areas + headers).map(it => max(0, it.next - it.origin - it.size))
+}
+
+// The bytes that were claimed in each region are its used bytes, with nothing to warn of.
+fn expect_just_as_linked(areas: [Area], firmware: Firmware) {
+  expect firmware.usages.map(it => (it.used, it.overlapping, it.overflow))
+    == areas.map(it => (it.sections.sum(), 0, max(0, it.next - it.origin - it.size)))
+  expect firmware.map.remarks.is_empty()
+}
+
+test "a heap and a stack at one address each take their own working memory, and no flash" (
+  drawn: List<Drawn>,
+  room: Words,
+  heap: Words?,
+  stack: Words,
+) {
+  sections = program + drawn.filter(it => it.kind is :code | :variables | :zeros | :comment)
+  (heap_name, stack_name) = each((".heap", ".stack_dummy"), ("HEAP", ".ustack"))
+  pair: List<(Text, Int)> = [(heap_name, (heap else 0) * 4), (stack_name, stack * 4)]
+  reserves = each(pair, pair.reversed(), pair + [(".irq_stack", 8)])
+  var areas: List<Area> = [area("FLASH", 0x800_0000, 64), area("RAM", 0x2000_0000, room * 8)]
+  firmware = Firmware(read_gnu_map(link(edit areas, sections, reserves: reserves)))
+  expect_just_as_linked(areas, firmware)
+  expect firmware.map.guesses.is_empty()
+
+  in_ram = firmware.usages[1].blocks.map(it => it.section)
+  expect heap is none or in_ram.find(stack_name) == in_ram.find(heap_name).map(at => at + 1)
+}
+
+test "a stack stays in the heap's region, though the heap ends where the next region begins" {
+  var areas: List<Area> = [
+    area("FLASH", 0x800_0000, 64),
+    area("RAM", 0x2000_0000, 32),
+    area("SRAM2", 0x2000_0020, 32),
+  ]
+
+  text = link(edit areas, program, reserves: [(".heap", 32), (".stack", 8)])
+  firmware = Firmware(read_gnu_map(text))
+  expect_just_as_linked(areas, firmware)
+  expect firmware.map.guesses.is_empty()
 }
