@@ -182,3 +182,9 @@ test "a stack that's listed at the heap's address is counted after the heap" {
   expect tab.count(css(".region .badge.warning")) == 0
   expect guesses_listed(tab).is_empty()
 }
+
+test "they still overlap in flash, or if either has some other name" {
+  (name, other) = each(("RAM  ", "ROM  "), (".heap ", ".pool "), (".stack_dummy", ".scratch"))
+  tab = open_map(stack_fits.replace(name, other))
+  expect tab.texts(css(".region .badge")).has("Overlap of 2,048 bytes")
+}

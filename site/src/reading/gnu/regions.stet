@@ -53,6 +53,10 @@ fn memory_named(name: Str) -> Memory? {
   if lower.contains("program") { :flash } else { none }
 }
 
+pub fn is_working_memory(name: Str, regions: [Region]) -> Bool {
+  regions.any(region => region.name == name and region.memory is :ram)
+}
+
 // A region that's written to at startup is working memory, unless its name says that it's flash.
 pub fn mark_as_written(edit regions: List<Region>, name: Str) {
   for edit region in regions {

@@ -4,7 +4,8 @@ import ./contents { has_contents }
 import ./guesses { Placement, find_guesses }
 import ./listing { Input, Output, script_piece }
 import ./memory { in_memory, unclear_at_zero }
-import ./regions { Placer, mark_as_written }
+import ./regions { Placer, is_working_memory, mark_as_written }
+import ./stacks { heaps_with_stacks, is_heap_or_stack }
 
 pub fn add_sections(edit map: MapFile, listed: [Output]) {
   outputs = in_memory(listed)
@@ -12,8 +13,22 @@ pub fn add_sections(edit map: MapFile, listed: [Output]) {
   left_out = unclear[min(1, unclear.size)..]
   var placer = Placer(copy map.regions)
   var placements = left_out.map(output => Placement(output, 0, none, is_sure: false))
+
+  // A heap of no size isn't in memory, but still shows what the stack beside it is.
+  var groups = heaps_with_stacks(outputs + listed.filter(it => it.size == 0))
+  var grouped_lines = Set<Int>()
   for i, output in outputs {
+    if grouped_lines.has(output.line) { continue }
     home = placer.place(output.address, output.size)
+    if is_heap_or_stack(output)
+        and groups.swap_remove(output.address) is some(group)
+        and home is some(place)
+        and is_working_memory(place.region, map.regions) {
+      placements.push(add_end_to_end(edit map, group.filter(it => it.size > 0), place))
+      for member in group { grouped_lines.add(member.line) }
+      continue
+    }
+
     contents = has_contents(outputs, i, map.regions)
     stored_at = if contents is :surely | :probably { output.load } else { none }
     load: Place? = if stored_at is some(address) {
@@ -53,6 +68,26 @@ pub fn add_sections(edit map: MapFile, listed: [Output]) {
   }
 
   map.guesses = find_guesses(placements, map.regions)
+}
+
+// Counts each section straight after the last, and in no other memory. They're placed as one, so
+// that none is taken to begin the next region. Their symbols keep the map's addresses.
+fn add_end_to_end(edit map: MapFile, outputs: [Output], start: Place) -> Placement {
+  var size = 0
+  for output in outputs {
+    inputs = without_merged_bytes(output)
+    map.symbols += inputs.flat_map(symbols_of)
+    map.sections.push(Section {
+      name: output.name,
+      home: Place { ..start, address: start.address + size },
+      parts: parts_of(output, inputs),
+      line: output.line,
+    })
+
+    size += output.size
+  }
+
+  Placement(Output { ..outputs[0], size }, start.address, start, is_sure: true)
 }
 
 // A string that was merged with another keeps its old size in the listing. The inputs of one
