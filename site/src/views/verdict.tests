@@ -21,6 +21,10 @@ const stack_short: Str = embed "../reading/gnu/stack-short.map"
 const stack_fits: Str = embed "../reading/gnu/stack-fits.map"
 const stack_exact: Str = embed "../reading/gnu/stack-exact.map"
 
+// Both fit. One of the first's three assertions failed, and the second has only ones that held.
+const assert_fails: Str = embed "../reading/gnu/assert-fails.map"
+const assert_holds: Str = embed "../reading/gnu/assert-holds.map"
+
 fn map_of(link: Str) -> Text {
   (_, bytes) = unclear.first_where(it => it.0 == "{link}.txt") else panic("relink.py saved it")
   bytes.utf8_lossy().cut_last_text("----\n").1 else panic("the map comes last")
@@ -187,4 +191,35 @@ test "they still overlap in flash, or if either has some other name" {
   (name, other) = each(("RAM  ", "ROM  "), (".heap ", ".pool "), (".stack_dummy", ".scratch"))
   tab = open_map(stack_fits.replace(name, other))
   expect tab.texts(css(".region .badge")).has("Overlap of 2,048 bytes")
+}
+
+fn failures(tab: BrowserTab) -> List<Text> { tab.texts(css(".verdict p.danger")) }
+
+fn errors_listed(tab: BrowserTab) -> List<Text> {
+  tab.click("Findings")
+  tab.texts(css(".findings li:has(.badge.danger) p"))
+}
+
+test "an assertion that failed is quoted, and then nothing says that every region fits" {
+  tab = open_map(assert_fails)
+  quoted: List<Text> = ["The link failed an assertion: “boot code too large”"]
+  expect verdict(tab) == ["Every region seems to fit"] and failures(tab) == quoted
+  expect tab.texts(css(".region .badge")) == ["Seems to fit", "Seems to fit"]
+  expect tab.texts(css(".sum"))[0] == "416 used + 0 padding + 608 free = 1,024 bytes"
+  expect errors_listed(tab) == quoted and tab.is_visible("Line 58")
+  expect not tab.screen().contains("holds")
+}
+
+test "it's quoted beside an overflow too" {
+  tab = open_map(stack_short)
+  quoted = "The link failed an assertion: “region RAM overflowed with stack”"
+  expect failures(tab) == [quoted]
+  expect errors_listed(tab) == ["RAM has 8,192 bytes, and needs 2,048 more.", quoted]
+}
+
+test "assertions that held aren't shown" {
+  tab = open_map(assert_holds)
+  expect verdict(tab) == ["Every region fits"] and failures(tab).is_empty()
+  expect tab.texts(css(".sum"))[0] == "416 used + 0 padding + 608 free = 1,024 bytes"
+  expect errors_listed(tab).is_empty()
 }
