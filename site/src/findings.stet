@@ -21,6 +21,7 @@ pub data Finding { severity: Severity, text: Text, line: Int? = none, subject: S
 pub fn findings_of(firmware: Firmware) -> List<Finding> {
   usages = firmware.usages
   usages.filter_map(overflow)
+    + link_failures(firmware)
     + doubts(firmware)
     + collisions(usages)
     + usages.flat_map(usage => stretches(usage, :overlap, :warning, "an overlap"))
@@ -38,6 +39,14 @@ fn overflow(usage: Usage) -> Finding? {
     text: "{region.name} has {bytes(region.size)}, and needs {usage.overflow.with_commas()} more.",
     line: region.line,
   }
+}
+
+pub fn link_failures(firmware: Firmware) -> List<Finding> {
+  firmware.map.failed_assertions.map(assertion => Finding {
+    severity: :error,
+    text: "The link failed an assertion: “{assertion.message}”",
+    line: assertion.line,
+  })
 }
 
 // The guesses that could change an overflow.

@@ -46,6 +46,10 @@ pub live findings = findings_of(@build.firmware)
 pub live savings = savings_of(@build.firmware)
 pub live changes = @earlier.map(it => changes_between(it.firmware.pieces, @build.firmware.pieces))
 
+// The link failed though no region is seen to overflow, so none is sure to fit.
+pub live has_unseen_failure = not @build.firmware.map.failed_assertions.is_empty()
+  and @build.firmware.usages.all(usage => usage.overflow == 0)
+
 // Why the last file couldn't be opened.
 pub var refusal: Text? = none
 

@@ -56,6 +56,9 @@ pub fn Reference.is_library_call(self, own: Set<Text>) -> Bool {
 // The map doesn't show whether `section` takes room in `region`, where it would reach `end`.
 pub data Guess { section: Text, region: Text, end: Int, is_counted: Bool, line: Int }
 
+// An ASSERT in the linker script that failed the link.
+pub data FailedAssertion { message: Text, line: Int }
+
 // `remarks` tell of anything that couldn't be counted. Some maps record only the reference that
 // first pulled each piece in, and not the others that would keep it there. The linker read the
 // pieces in `discarded`, but put none of their bytes in memory. Each of `discarded_symbols` is a
@@ -71,6 +74,7 @@ pub data MapFile {
   whole_members: Set<Text> = Set(),
   remarks: List<Text> = [],
   guesses: List<Guess> = [],
+  failed_assertions: List<FailedAssertion> = [],
   has_only_first_references: Bool = false,
 }
 

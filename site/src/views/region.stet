@@ -23,7 +23,7 @@ view RegionCard(usage: Usage) {
       <span class="muted">{@region.memory.label}</span>
       if usage.overflow > 0 {
         <span class="badge danger">"{bytes(usage.overflow)} over"</span>
-      } else if session.is_in_doubt(usage) {
+      } else if session.is_in_doubt(usage) or session.has_unseen_failure {
         <span class="badge warning">"Seems to fit"</span>
       } else {
         <span class="badge success">"Fits"</span>

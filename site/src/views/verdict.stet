@@ -1,5 +1,5 @@
 // The headline, which says whether the firmware fits.
-import ../findings { doubts }
+import ../findings { doubts, link_failures }
 import ../session
 import ../wording { bytes, listed }
 import ./comparison { Growth }
@@ -10,6 +10,7 @@ pub view Verdict() {
     "{usage.region.name} {verb} by {bytes(usage.overflow)}"
   })
 
+  live failures = link_failures(session.build.firmware).map(it => it.text)
   live warnings =
     doubts(session.build.firmware).map(it => it.text) + session.build.firmware.map.remarks
 
@@ -22,11 +23,12 @@ pub view Verdict() {
     </p>
     if not @overflows.is_empty() {
       <h1 class="danger">{listed(@overflows)}</h1>
-    } else if @warnings.is_empty() {
+    } else if @failures.is_empty() and @warnings.is_empty() {
       <h1 class="success">"Every region fits"</h1>
     } else {
       <h1 class="warning">"Every region seems to fit"</h1>
     }
+    for i, failure in @failures key i { <p class="danger">{failure}</p> }
     <Growth/>
     for i, warning in @warnings key i { <p class="warning">{warning}</p> }
   </div>

@@ -1,6 +1,7 @@
 // Reads the map that GNU ld writes with -Map.
 import ../../rules/map { MapFile, Reference }
 import ../problem { Problem }
+import ./assertions { failed_assertions }
 import ./listing { Line, read_discarded, read_outputs }
 import ./memory { wholly_discarded }
 import ./references { find_definitions, read_cross_references, read_inclusions, whole_archive }
@@ -37,6 +38,7 @@ pub fn read_gnu_map(text: Str) -> MapFile {
     fail Problem { line: none, message: "It ends before its list of sections does." }
   }
 
+  map.failed_assertions = failed_assertions(listing)
   outputs = read_outputs(listing)
   add_sections(edit map, outputs)
   discarded = read_discarded(chapters[Int(Chapter.discarded)])
