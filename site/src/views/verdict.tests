@@ -1,5 +1,5 @@
 import test_tabs { BrowserTab, css }
-import ../helpers { drop_map, open_map, with_debug }
+import ../helpers { drop_map, open_map, table_rows, with_debug }
 
 with test_tabs
 
@@ -24,6 +24,12 @@ const stack_exact: Str = embed "../reading/gnu/stack-exact.map"
 // Both fit. One of the first's three assertions failed, and the second has only ones that held.
 const assert_fails: Str = embed "../reading/gnu/assert-fails.map"
 const assert_holds: Str = embed "../reading/gnu/assert-holds.map"
+
+// Each has `.data : AT(_etext)`. ld refused the first two, since .data2 or .version is stored there
+// as well. In `image`, the script only reserves that room.
+const one_load: Str = embed "../reading/gnu/one-load.map"
+const version: Str = embed "../reading/gnu/version.map"
+const image: Str = embed "../reading/gnu/image.map"
 
 fn map_of(link: Str) -> Text {
   (_, bytes) = unclear.first_where(it => it.0 == "{link}.txt") else panic("relink.py saved it")
@@ -222,4 +228,30 @@ test "assertions that held aren't shown" {
   expect verdict(tab) == ["Every region fits"] and failures(tab).is_empty()
   expect tab.texts(css(".sum"))[0] == "416 used + 0 padding + 608 free = 1,024 bytes"
   expect errors_listed(tab).is_empty()
+}
+
+fn warnings_listed(tab: BrowserTab) -> List<Text> {
+  tab.click("Findings")
+  tab.texts(css(".findings li:has(.badge.warning) p"))
+}
+
+test ".data takes flash though a second section of variables is stored at its address" {
+  tab = open_map(one_load)
+  expect verdict(tab) == ["FLASH overflows by 176 bytes"]
+  expect tab.texts(css(".sum"))[0] == "431 used + 1 padding + 0 in gaps = 256 bytes + 176 over"
+  expect warnings_listed(tab) == ["FLASH has an overlap of 20 bytes, at 0x08000020–0x08000033."]
+}
+
+test "or though a section of constants is" {
+  tab = open_map(version)
+  expect tab.texts(css(".sum"))[0] == "416 used + 0 padding + 608 free = 1,024 bytes"
+  expect warnings_listed(tab) == ["FLASH has an overlap of 16 bytes, at 0x08000010–0x0800001f."]
+}
+
+test "room that the script reserves for .data is charged to its variables, and is no overlap" {
+  tab = open_map(image)
+  expect tab.texts(css(".sum"))[0] == "416 used + 0 padding + 608 free = 1,024 bytes"
+  expect warnings_listed(tab).is_empty() and guesses_listed(tab).is_empty()
+  tab.click("Pieces")
+  expect table_rows(tab) == ["main.o | Application | 416 | 1,401"]
 }
