@@ -259,3 +259,69 @@ test "a stack stays in the heap's region, though the heap ends where the next re
   expect_just_as_linked(areas, firmware)
   expect firmware.map.guesses.is_empty()
 }
+
+// After `.data : AT(_etext)`, ld's next address in flash is still the one where .data is stored. So
+// more variables or code can be stored there too, and constants or reserved room follow on from it.
+type Follower = variables | fast_code | constants | reserved
+
+// Returns the map, and how many sections are stored at each address of FLASH. Code comes first.
+fn link_at_one_load(
+  regions: Str,
+  code: Int,
+  data: Int,
+  followers: [(Follower, Words)],
+) -> (Text, List<Int>) {
+  (flash, ram) = (0x800_0000, 0x2000_0000)
+  var listing = entry(:code, flash, code) + entry(:variables, ram, data, load: flash + code)
+  var stored: List<(Int, Int)> = [(0, code), (code, data)], next = code, next_in_ram = ram + data
+  for (follower, words) in followers {
+    size = words * 4
+    if follower is :variables | :fast_code {
+      kind: Kind = if follower is :variables { :variables } else { :fast_code }
+      listing += entry(kind, next_in_ram, size, load: flash + code).replace(".data", ".data2")
+      stored.push((code, size))
+      next_in_ram += size
+      continue
+    }
+
+    if follower is :constants {
+      listing += entry(:vectors, flash + next, size)
+      stored.push((next, size))
+    } else {
+      listing += ".image 0x{(flash + next).hex(8)} 0x{size.hex(1)}\n"
+      stored.push((next + size, 0))
+    }
+
+    next += size
+  }
+
+  end = stored.map(((start, size)) => start + size).max() else 0
+  (
+    "Memory Configuration\n{regions}\nLinker script and memory map\n{listing}OUTPUT(toy.elf)",
+    List.filled_by(end, at => Int(stored.count(((start, size)) => start <= at < start + size))),
+  )
+}
+
+test ".data takes both memories, and just what's stored with it overlaps it, whatever follows" (
+  code: Words,
+  data: Words,
+  followers: List<(Follower, Words)>,
+  room: Words,
+) {
+  // FLASH may end before .data does, or before it begins, and another region may begin there.
+  size = room * 8 + 2
+  next = each("", "CAL 0x{(0x800_0000 + size).hex(8)} 0x1000")
+  regions = "FLASH 0x08000000 0x{size.hex(1)}\nRAM 0x20000000 0x1000\n{next}"
+  (text, depths) = link_at_one_load(regions, code * 4, data * 32, followers)
+  firmware = Firmware(read_gnu_map(text))
+  for usage in firmware.usages[..2] {
+    expect usage.blocks.filter(it => it.section == ".data").map(it => (it.end - it.start, it.piece))
+      == [(data * 32, some("main.o"))]
+  }
+
+  flash = firmware.usages[0]
+  expect (flash.used, flash.overflow) == (depths.size, max(0, depths.size - size))
+  expect flash.overlapping == depths.count(depth => depth > 1)
+  expect firmware.footprint("main.o").flash == depths.count(depth => depth > 0)
+  expect firmware.map.remarks.is_empty()
+}
