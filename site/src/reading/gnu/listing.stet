@@ -38,6 +38,8 @@ pub fn Output.is_named(self, words: [Text]) -> Bool {
   words.any(word => name.contains(word))
 }
 
+pub fn Output.is_data(self) -> Bool { @name == ".data" }
+
 pub fn read_outputs(lines: [Line]) -> List<Output> {
   var outputs = List<Output>()
   for line in unwrapped(lines) {

@@ -211,3 +211,37 @@ test is_symbol_discarded {
   "dtoa", ".text.unlikely.dtoa", "dtoa.o"        => false
   "main", ".text.main", "dtoa.o"                 => false
 }
+
+// The script's bytes of FLASH, and the bytes that overlap, with these sections after the others.
+// .data is stored at 0x08000060, and has 22 bytes.
+fn reserved_by(sections: Str) -> (Int, Int) {
+  firmware = Firmware(read_gnu_map(real.replace("/DISCARD/", sections)))
+  (firmware.footprint("linker script").flash - 4, firmware.usages[0].overlapping)
+}
+
+const second_image: Str =
+  ".data2 0x200001b0 0x4 load address 0x08000076\n .data 0x200001b0 0x4 main.o"
+
+test reserved_by {
+  ".image 0x08000060 0x8"                           => (0, 0)
+  ".image 0x08000060 0x20"                          => (10, 0)
+  ".image 0x08000060 0x20\n{second_image}"          => (6, 0)
+  ".image 0x08000060 0x4\n 0x08000060 0x4 LONG 0x1" => (0, 4)
+  ".page 0x08000078 0x8\n{second_image}"            => (6, 2)
+}
+
+test "a buffer that's given .data's load address isn't stored there, if zeros after it have it too" {
+  sections = """
+    .buffers 0x200001b0 0x4 load address 0x08000060
+     .buffers 0x200001b0 0x4 main.o
+    .zeros 0x200001b4 0x4 load address 0x08000060
+     .bss 0x200001b4 0x4 main.o
+    """
+  expect reserved_by(sections) == (0, 0)
+}
+
+test "room can be reserved before .data is listed, even past the end of the region" {
+  firmware = Firmware(read_gnu_map(real.replace("\n.data ", "\n.image 0x08000060 0x16\n.data ")))
+  expect firmware.pieces == Firmware(read_gnu_map(real)).pieces
+  expect firmware.map.remarks.is_empty()
+}

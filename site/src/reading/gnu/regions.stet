@@ -1,7 +1,7 @@
 // GNU ld's map lists the regions, but doesn't say which are flash, or which one a section is in.
 import ../../rules/map { Length, Memory, Place, Region }
 import ../problem { Problem }
-import ./listing { Line, number }
+import ./listing { Line, Output, number }
 
 // Alignment leaves no more than this between a section and the next.
 pub const max_alignment_gap = 4096
@@ -65,7 +65,8 @@ pub fn mark_as_written(edit regions: List<Region>, name: Str) {
 }
 
 // Follows the linker through its sections. `next` has where each region's latest section ended.
-pub type Placer { regions: List<Region>, next: Map<Text, Int> = Map() }
+// AT(address) doesn't move ld on, so a section may also follow on from where .data is stored.
+pub type Placer { regions: List<Region>, next: Map<Text, Int> = Map(), data_load: Place? = none }
 
 pub fn Placer.new(take regions: List<Region>) -> Placer { Placer { regions } }
 
@@ -90,11 +91,29 @@ pub fn Placer.place(edit self, address: Int, size: Int) -> Place? {
   Place { region, address }
 }
 
+// The place of a section's first values. Any that have .data's address are in its region. They may
+// be among a region's earlier sections, even those that have overflowed it.
+pub fn Placer.store(edit self, output: Output, address: Int) -> Place? {
+  if @data_load?.address == address { return @data_load }
+  place = @place(address, output.size) else @place_in_overflow(address)
+  if output.is_data() { @data_load = place }
+  place
+}
+
+fn Placer.place_in_overflow(self, address: Int) -> Place? {
+  region = try @regions.first_where(it => it.end() <= address < (@next.get(it.name) else 0))
+  Place { region: region.name, address }
+}
+
 fn Placer.distance(self, region: Region, address: Int) -> Int? {
   if address < region.origin { return none }
   next = @next.get(region.name) else region.origin
   distance = address - (if next <= address { next } else { region.origin })
   continues = region.origin < next <= address and distance <= max_alignment_gap
+  if @data_load is some(load) and load.region == region.name and follows_on(address, load.address) {
+    return min(distance, address - load.address)
+  }
+
   if address < region.end() or continues { distance } else { none }
 }
 

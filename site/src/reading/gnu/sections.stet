@@ -5,6 +5,7 @@ import ./guesses { Placement, find_guesses }
 import ./listing { Input, Output, script_piece }
 import ./memory { in_memory, unclear_at_zero }
 import ./regions { Placer, is_working_memory, mark_as_written }
+import ./reserved { Image, give_way }
 import ./stacks { heaps_with_stacks, is_heap_or_stack }
 
 pub fn add_sections(edit map: MapFile, listed: [Output]) {
@@ -16,7 +17,7 @@ pub fn add_sections(edit map: MapFile, listed: [Output]) {
 
   // A heap of no size isn't in memory, but still shows what the stack beside it is.
   var groups = heaps_with_stacks(outputs + listed.filter(it => it.size == 0))
-  var grouped_lines = Set<Int>()
+  var grouped_lines = Set<Int>(), images = List<Image>(), reserved = List<(Int, Int)>()
   for i, output in outputs {
     if grouped_lines.has(output.line) { continue }
     home = placer.place(output.address, output.size)
@@ -31,10 +32,9 @@ pub fn add_sections(edit map: MapFile, listed: [Output]) {
 
     contents = has_contents(outputs, i, map.regions)
     stored_at = if contents is :surely | :probably { output.load } else { none }
-    load: Place? = if stored_at is some(address) {
-      placer.place(address, output.size)
-    } else {
-      none
+    load: Place? = if stored_at is some(address) { placer.store(output, address) } else { none }
+    if load is some(place) {
+      images.push(Image { place, size: output.size, is_data: output.is_data() })
     }
 
     is_sure = output.line != unclear.first()?.line
@@ -57,6 +57,10 @@ pub fn add_sections(edit map: MapFile, listed: [Output]) {
       if is_copied_in or is_zeroed { mark_as_written(edit map.regions, place.region) }
     }
 
+    if home is not none and load is none and inputs.all(input => input.piece is none) {
+      reserved.push((map.sections.size, output.size))
+    }
+
     map.symbols += inputs.flat_map(symbols_of)
     map.sections.push(Section {
       name: output.name,
@@ -67,6 +71,7 @@ pub fn add_sections(edit map: MapFile, listed: [Output]) {
     })
   }
 
+  for (at, size) in reserved { give_way(edit map.sections[at], size, images) }
   map.guesses = find_guesses(placements, map.regions)
 }
 
