@@ -31,6 +31,10 @@ const one_load: Str = embed "../reading/gnu/one-load.map"
 const version: Str = embed "../reading/gnu/version.map"
 const image: Str = embed "../reading/gnu/image.map"
 
+// Both link cleanly, with 416 bytes of FLASH, though the script puts .comment or .debug_* there.
+const comment: Str = embed "../reading/gnu/comment.map"
+const debug_info: Str = embed "../reading/gnu/debug-info.map"
+
 fn map_of(link: Str) -> Text {
   (_, bytes) = unclear.first_where(it => it.0 == "{link}.txt") else panic("relink.py saved it")
   bytes.utf8_lossy().cut_last_text("----\n").1 else panic("the map comes last")
@@ -251,6 +255,16 @@ test "or though a section of constants is" {
 test "room that the script reserves for .data is charged to its variables, and is no overlap" {
   tab = open_map(image)
   expect tab.texts(css(".sum"))[0] == "416 used + 0 padding + 608 free = 1,024 bytes"
+  expect warnings_listed(tab).is_empty() and guesses_listed(tab).is_empty()
+  tab.click("Pieces")
+  expect table_rows(tab) == ["main.o | Application | 416 | 1,401"]
+}
+
+test "what only a tool reads takes no flash, though the script gives it an address there" {
+  (text, sum) = each((comment, "4 free = 420 bytes"), (debug_info, "608 free = 1,024 bytes"))
+  tab = open_map(text)
+  expect verdict(tab) == ["Every region fits"]
+  expect tab.texts(css(".sum"))[0] == "416 used + 0 padding + {sum}"
   expect warnings_listed(tab).is_empty() and guesses_listed(tab).is_empty()
   tab.click("Pieces")
   expect table_rows(tab) == ["main.o | Application | 416 | 1,401"]
