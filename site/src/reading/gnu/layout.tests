@@ -325,3 +325,49 @@ test ".data takes both memories, and just what's stored with it overlaps it, wha
   expect firmware.footprint("main.o").flash == depths.count(depth => depth > 0)
   expect firmware.map.remarks.is_empty()
 }
+
+const for_tools: List<Text> = [
+  ".comment", ".debug", ".debug_info", ".debug_line_str", ".debug_rnglists", ".zdebug_str", ".stab",
+  ".stabstr", ".ARM.attributes", ".riscv.attributes", ".gnu.attributes",
+]
+
+type ForTools = Int where 0 <= it < for_tools.size
+type Spot = zero | in_flash | in_ram | in_ram_with_load | outside
+
+fn extra_section(name: Str, spot: Spot, offset: Int, size: Int) -> Text {
+  (flash, ram) = (0x800_0000 + offset, 0x2000_0000 + offset)
+  listed = match spot {
+    :zero => entry(:comment, 0, size)
+    :in_flash => entry(:comment, flash, size)
+    :in_ram => entry(:comment, ram, size)
+    :in_ram_with_load => entry(:comment, ram, size, load: flash)
+    :outside => entry(:comment, 0x9000_0000, size)
+  }
+
+  listed.replace(".comment", name).replace("main.o", "extra.o")
+}
+
+test "a tool's sections change no figure or finding, at any address" (
+  drawn: List<Drawn>,
+  extras: List<(ForTools, Spot, u8, Words)>,
+  room: Words,
+) {
+  sections = program + drawn.filter(it => it.kind is :code | :variables | :zeros)
+  var areas: List<Area> = [area("FLASH", 0x800_0000, 32 + room * 8), area("RAM", 0x2000_0000, 64)]
+  listing = extras
+    .map(((name, spot, offset, words)) => extra_section(for_tools[name], spot, offset, words * 4))
+    .join("")
+  text = link(edit areas, sections)
+  plain = Firmware(read_gnu_map(text))
+  firmware = Firmware(read_gnu_map(text.replace("OUTPUT(", "{listing}OUTPUT(")))
+  expect_just_as_linked(areas, firmware)
+  expect firmware.pieces == plain.pieces and findings_of(firmware) == findings_of(plain)
+}
+
+test "a section whose name is only like a tool's is in memory" {
+  name = each(".debug_monitor", ".debug_info_table", ".comments", ".stable", ".ble.attributes")
+  var areas: List<Area> = [area("FLASH", 0x800_0000, 256), area("RAM", 0x2000_0000, 64)]
+  extra = extra_section(name, each(:in_flash, :in_ram), 48, 8)
+  firmware = Firmware(read_gnu_map(link(edit areas, program).replace("OUTPUT(", "{extra}OUTPUT(")))
+  expect firmware.usages.sum(it => it.used) == 48 + 8
+}
