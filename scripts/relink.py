@@ -174,6 +174,20 @@ LAYOUTS = {
         [region("FLASH (rx)", 0, 256), ram()],
         [section(".log_strings", "", "0 (INFO)"), TEXT, BSS],
     ),
+    "tools-in-memory": (
+        [flash(340), ram(200)],
+        [TEXT, section(".debug_info", ">FLASH"), DATA, BSS, section(".comment", ">RAM")],
+    ),
+    # Only .comment's address shows whether the section before it took flash.
+    "copied-before-comment": (
+        [flash(), ram()],
+        [TEXT, DATA, BSS, section(".fast", COPIED), section(".comment", ">FLASH")],
+    ),
+    "nothing-to-load-before-comment": (
+        [flash(), ram()],
+        [TEXT, DATA, section(".shared_data", ">RAM", "(NOLOAD)", ".tables"),
+         section(".comment", ">FLASH")],
+    ),
     "thread-zeros-renamed": (
         [flash(308), ram()],
         [TEXT, section(".crc", ">FLASH"), section("tbss", ">FLASH", holding=".tbss.errno"), BSS],

@@ -2,7 +2,30 @@
 import ./listing { Input, Output }
 import ./regions { follows_on }
 
+// At address 0, part of a name is sign enough. Elsewhere it has to be whole, since firmware may
+// well have a .debug_monitor.
 const unloaded_words: List<Text> = [".debug", ".comment", ".stab", ".attributes"]
+
+const tool_sections: List<Text> = [
+  ".comment", ".debug", ".line", ".stab", ".stabstr", ".stab.excl", ".stab.exclstr", ".stab.index",
+  ".stab.indexstr", ".gnu_debuglink", ".gnu_debugaltlink", ".gnu.attributes",
+  ".gnu.build.attributes", ".ARM.attributes", ".ARC.attributes", ".c6xabi.attributes",
+  ".csky.attributes", ".MSP430.attributes", ".riscv.attributes",
+]
+
+// Each follows ".debug_", or ".zdebug_" if it's compressed.
+const dwarf_sections: List<Text> = [
+  "abbrev", "addr", "aranges", "cu_index", "frame", "funcnames", "gnu_pubnames", "gnu_pubtypes",
+  "info", "line", "line_str", "loc", "loclists", "macinfo", "macro", "names", "pubnames", "pubtypes",
+  "ranges", "rnglists", "sfnames", "srcinfo", "str", "str_offsets", "sup", "tu_index", "typenames",
+  "types", "varnames", "weaknames",
+]
+
+// Whether only a debugger or another tool reads it, wherever it's listed.
+pub fn is_for_tools(output: Output) -> Bool {
+  kind = output.name.strip_prefix(".debug_") else output.name.strip_prefix(".zdebug_")
+  if kind is some(name) { dwarf_sections.has(name) } else { tool_sections.has(output.name) }
+}
 
 // The pieces that are named in `discarded`, and have no bytes in memory. Bytes can be in memory
 // without being charged to the piece: outside every region, in a merged string, or in the .tbss
@@ -18,8 +41,11 @@ pub fn wholly_discarded(discarded: [Input], listed: [Output]) -> Set<Text> {
   pieces
 }
 
-// ld also lists what only a debugger reads, at address 0.
-pub fn in_memory(listed: [Output]) -> List<Output> {
+fn in_memory(listed: [Output]) -> List<Output> { located(listed).filter(it => not is_for_tools(it)) }
+
+// The sections in memory, and any tool's that the script gave an address. That takes no room, but
+// shows how far its region had been filled. ld lists the rest of what's not in memory at address 0.
+pub fn located(listed: [Output]) -> List<Output> {
   real_line = match at_zero(listed) {
     :known(output) => some(output.line)
     :unclear(candidates) => candidates.first()?.line
@@ -51,7 +77,7 @@ type AtZero = known(Output) | unclear(List<Output>)
 
 // The best sign is that the next section begins where it ends.
 fn at_zero(listed: [Output]) -> AtZero {
-  outputs = listed.filter(takes_room)
+  outputs = listed.filter(it => takes_room(it) and not is_for_tools(it))
   candidates = outputs.filter(
     it => it.address == 0 and (it.load is not none or not it.is_named(unloaded_words))
   )

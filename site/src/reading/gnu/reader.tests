@@ -115,6 +115,7 @@ fn is_discarded_despite(section: Str, address: Str, size: Str) -> Bool {
 test is_discarded_despite {
   ".debug_info", "0x0", "0x8"        => true
   ".ARM.attributes", "0x0", "0x8"    => true
+  ".comment", "0x08000af8", "0x8"    => true
   ".init_array", "0x08000af8", "0x0" => true
   ".init_array", "0x08000af8", "0x8" => false
   ".options", "0x1fff7800", "0x8"    => false

@@ -3,13 +3,13 @@ import ../../rules/map { MapFile, Part, Place, Section, Symbol }
 import ./contents { has_contents }
 import ./guesses { Placement, find_guesses }
 import ./listing { Input, Output, script_piece }
-import ./memory { in_memory, unclear_at_zero }
+import ./memory { is_for_tools, located, unclear_at_zero }
 import ./regions { Placer, is_working_memory, mark_as_written }
 import ./reserved { Image, give_way }
 import ./stacks { heaps_with_stacks, is_heap_or_stack }
 
 pub fn add_sections(edit map: MapFile, listed: [Output]) {
-  outputs = in_memory(listed)
+  outputs = located(listed)
   unclear = unclear_at_zero(listed)
   left_out = unclear[min(1, unclear.size)..]
   var placer = Placer(copy map.regions)
@@ -19,7 +19,7 @@ pub fn add_sections(edit map: MapFile, listed: [Output]) {
   var groups = heaps_with_stacks(outputs + listed.filter(it => it.size == 0))
   var grouped_lines = Set<Int>(), images = List<Image>(), reserved = List<(Int, Int)>()
   for i, output in outputs {
-    if grouped_lines.has(output.line) { continue }
+    if is_for_tools(output) or grouped_lines.has(output.line) { continue }
     home = placer.place(output.address, output.size)
     if is_heap_or_stack(output)
         and groups.swap_remove(output.address) is some(group)

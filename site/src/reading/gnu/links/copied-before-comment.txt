@@ -1,0 +1,52 @@
+Working memory: RAM
+----
+Memory region         Used Size  Region Size  %age Used
+           FLASH:         421 B         1 KB     41.11%
+             RAM:         275 B         1 KB     26.86%
+----
+
+a.out:     file format elf64-x86-64
+
+Sections:
+Idx Name          Size      VMA               LMA               File off  Algn  Flags
+  0 .text         0000012d  0000000008000000  0000000008000000  00001000  2**2  CONTENTS, ALLOC, LOAD, READONLY, CODE
+  1 .data         00000025  0000000020000000  000000000800012d  00002000  2**2  CONTENTS, ALLOC, LOAD, DATA
+  2 .bss          00000096  0000000020000028  0000000008000152  00002028  2**3  ALLOC
+  3 .fast         00000053  00000000200000c0  0000000008000152  000020c0  2**2  CONTENTS, ALLOC, LOAD, READONLY, CODE
+  4 .comment      00000027  00000000080001a5  00000000080001a5  00002113  2**0  CONTENTS, READONLY
+----
+
+Memory Configuration
+
+Name             Origin             Length             Attributes
+FLASH            0x0000000008000000 0x0000000000000400 xr
+RAM              0x0000000020000000 0x0000000000000400 xrw
+*default*        0x0000000000000000 0xffffffffffffffff
+
+Linker script and memory map
+
+
+.text           0x0000000008000000      0x12d
+ *(.text)
+ .text          0x0000000008000000      0x12d main.o
+
+.data           0x0000000020000000       0x25 load address 0x000000000800012d
+ *(.data)
+ .data          0x0000000020000000       0x25 main.o
+
+.bss            0x0000000020000028       0x96 load address 0x0000000008000152
+ *(.bss)
+ .bss           0x0000000020000028       0x96 main.o
+
+.fast           0x00000000200000c0       0x53 load address 0x0000000008000152
+ *(.fast)
+ .fast          0x00000000200000c0       0x53 main.o
+
+.comment        0x00000000080001a5       0x27
+ *(.comment)
+ .comment       0x00000000080001a5       0x27 main.o
+
+/DISCARD/
+ *(*)
+LOAD main.o
+OUTPUT(a.out elf64-x86-64)
