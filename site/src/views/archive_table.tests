@@ -9,6 +9,9 @@ with test_tabs
 // isr.o, which needs scale.o.
 const archived_whole: Str = embed "../reading/gnu/archived-whole.map"
 
+// libx.a has the member "can (1).o".
+const bracketed_member: Str = embed "../reading/gnu/bracketed-member.map"
+
 const app = "app/libapp.a"
 const bsp = "bsp/libbsp.a"
 
@@ -45,6 +48,15 @@ test "archives are told apart by their whole paths, and can be sorted and search
   tab.type(css("input[type=search]"), "vendor")
   wait(1s)
   expect table_rows(tab) == ["vendor/libutil.a | 30 | 0"]
+}
+
+test "a member may have brackets in its name, and so may its archive's folder" {
+  path = each("libx.a", "C:/Program Files (x86)/gcc/libx.a")
+  tab = open_map(bracketed_member.replace("libx.a", path))
+  tab.click("Pieces")
+  expect table_rows(tab)[0] == "can (1).o | libx.a | main.o | 111 | 0"
+  tab.click("Archives")
+  expect table_rows(tab) == ["{path} | 111 | 0", "Outside archives | 10 | 0"]
 }
 
 test "a map with no archive has only the row for the other pieces, and no line above the calls" {
