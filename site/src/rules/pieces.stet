@@ -35,16 +35,13 @@ pub fn last_brackets(text: Str) -> Int? {
 // The library's file name, as in "libc.a".
 pub fn library_of(piece: Str, own: Set<Text>) -> Str? {
   if not is_library(piece, own) { return none }
-  without_folders(piece.cut_last('(').0)
+  without_folders(try archive_of(piece))
 }
 
 // The piece's own file name, as in "memcpy.o".
 pub fn short_name(piece: Str) -> Str {
-  if piece.strip_suffix(")") is some(opened) and opened.cut_last('(').1 is some(member) {
-    return member
-  }
-
-  without_folders(piece)
+  archive = archive_of(piece) else return without_folders(piece)
+  piece[archive.size + 1..piece.size - 1]
 }
 
 // A name for each piece, to show them side by side. They're short unless two would be alike.
@@ -77,5 +74,6 @@ expect not is_library("app/lib.a(log.o)", Set.of(["app/lib.a"]))
 expect is_library("app/lib.a(log.o)", Set.of(["lib.a", "app", "APP/lib.a", "./app/lib.a"]))
 expect library_of("/opt/arm (x86)/lib/libc.a(memcpy.o)", Set()) == "libc.a"
 expect short_name("/opt/arm (x86)/lib/libc.a(memcpy.o)") == "memcpy.o"
+expect short_name("app.a(log).o)") == "log).o"
 expect library_of("build (2)/main.o", Set()) is none
 expect short_name(`build\app\main.o`) == "main.o"
