@@ -1,7 +1,7 @@
 import test_tabs { css, open_tab }
 import ../helpers {
   brackets, click_piece, dead_first, dead_symbol, debug_kept, drop_map, forced, lto, no_cref,
-  open_map, small_map, thin, whole, with_debug, without_debug,
+  open_map, ranking, small_map, thin, whole, with_debug, without_debug,
 }
 
 with test_tabs
@@ -14,6 +14,16 @@ with test_tabs
 const whole_kept: Str = embed "../reading/gnu/whole-kept.map"
 const constructor: Str = embed "../reading/gnu/constructor.map"
 const inner_dead: Str = embed "../reading/gnu/inner-dead.map"
+
+// startup.o has a weak uart_irq, and uart.o has the real one. In `weak_handler`, main.o calls
+// log.o, which needs uart.o. In `weak_whole`, only --whole-archive included it.
+const weak_handler: Str = embed "../reading/gnu/weak-handler.map"
+const weak_whole: Str = embed "../reading/gnu/weak-whole.map"
+
+// main.o calls two members. In `inline`, each has the C++ function clamp. In `weak_late`, b.o has a
+// weak copy of a.o's hook, which the cross reference table leaves out.
+const inline: Str = embed "../reading/gnu/inline.map"
+const weak_late: Str = embed "../reading/gnu/weak-late.map"
 
 const proviso = "which goes only with --gc-sections, and only if the script keeps none of it."
 
@@ -341,4 +351,60 @@ test "so does discarded code that's a --whole-archive member, or that a piece wh
   tab.click(css(".call code", text: "fmt"))
   expect tab.texts(css(".still-read"))
     == ["Since hex.o discarded needs dtoa, the linker would still read dtoa.o, {proviso}"]
+}
+
+fn copy_warning(copies: Str) -> Text {
+  "The linker would bring back {copies}, which it now discards, so less may be freed."
+}
+
+test "a default handler isn't blamed for a piece, and the call that pulled it in is" {
+  tab = open_map(weak_handler)
+  expect ranking(tab) == ["log_init | at most 2,050 bytes | From main.o · 2 pieces"]
+  freed = "2 pieces would go, and free at most 2,050 bytes of flash and 4 bytes of working memory."
+  rest: List<Text> = [
+    "That may cover FLASH's overflow of 1,104 bytes.",
+    copy_warning("startup.o's uart_irq"),
+  ]
+
+  tab.click("Add log_init to the total")
+  expect tab.texts(css(".ranking p")) == ["Without this call, {freed}"] + rest
+  click_piece(tab, "uart.o")
+  expect tab.texts(css(".chain .piece-link")) == ["main.o", "log.o", "uart.o"]
+  expect tab.texts(css(".chain .need")) == ["needs log_init", "needs uart_init"]
+  expect tab.texts(css(".without p")) == ["If main.o stopped using log_init, {freed}"] + rest
+}
+
+test "a default handler still counts if no other chain reaches its piece" {
+  tab = open_map(weak_whole)
+  expect ranking(tab) == ["uart_irq | at most 2,024 bytes | From startup.o · 1 piece"]
+  tab.click(css(".call"))
+  expect tab.texts(css(".without p"))[1..] == [
+    "That may cover FLASH's overflow of 1,040 bytes.",
+    "Since --whole-archive included it, the linker would still read uart.o, {proviso}",
+  ]
+}
+
+test "or if the map shows no copy of it" {
+  expect ranking(
+    open_map(
+      weak_handler.replace(" .text.uart_irq\n                0x0000000000000000 ", " .text 0x0 ")
+    )
+  )
+    == [
+      "log_init | 5 bytes | From main.o · 1 piece",
+      "uart_irq | 0 bytes | From startup.o · a library needs it too",
+    ]
+}
+
+test "a library's own copy holds back no saving either, and is named though no reference shows it" {
+  (text, call, copy_name) = each(
+    (inline, "can(int) | at most 2,025 bytes | From main.o · 1 piece", "lin.o's clamp(int)"),
+    (weak_late, "a | at most 2,036 bytes | From main.o · 1 piece", "b.o's hook"),
+  )
+
+  tab = open_map(text)
+  expect ranking(tab)[0] == call and not ranking(tab)[1].contains("at most")
+  tab.click(css(".ranked:first-child .call"))
+  expect tab.texts(css(".without p"))[1..]
+    == ["That may cover FLASH's overflow of 1,072 bytes.", copy_warning(copy_name)]
 }
