@@ -14,13 +14,16 @@ data Call { from: Function, to: Function }
 
 // `requests` are the functions that -u asks for. The script keeps the `hooks`, whose pieces are
 // linked with --whole-archive, as those of the `spares` are. It keeps the `constructors` of each
-// piece that's read. Without --gc-sections, it's as if every function were one.
+// piece that's read. Without --gc-sections, it's as if every function were one. Each of the
+// `defaults` is a call from a piece that has its own weak copy, which only a piece that's read
+// anyway replaces.
 data Program {
   calls: List<Call>,
   requests: List<Int> = [],
   hooks: List<Int> = [],
   spares: List<Int> = [],
   constructors: List<Int> = [],
+  defaults: List<Call> = [],
 }
 
 fn piece_of(function: Int) -> Int { function % piece_count }
@@ -51,11 +54,17 @@ fn read_pieces(program: Program) -> (List<Int>, Text) {
   (loaded, inclusions)
 }
 
+fn replaced_defaults(program: Program) -> List<Call> {
+  (loaded, _) = read_pieces(program)
+  program.defaults.filter(it => loaded.has(piece_of(it.from)) and loaded.has(piece_of(it.to)))
+}
+
 fn kept_functions(program: Program) -> List<Int> {
   (loaded, _) = read_pieces(program)
   constructors = program.constructors.filter(it => loaded.has(piece_of(it)))
   var kept = Set.of(program.requests + program.hooks + constructors + [0])
-  while program.calls.first_where(it => kept.has(it.from) and not kept.has(it.to)) is some(call) {
+  calls = program.calls + replaced_defaults(program)
+  while calls.first_where(it => kept.has(it.from) and not kept.has(it.to)) is some(call) {
     kept.add(call.to)
   }
 
@@ -65,7 +74,8 @@ fn kept_functions(program: Program) -> List<Int> {
 fn flash_used(program: Program) -> Int { kept_functions(program).sum(function => 1 << function) }
 
 fn map_of(program: Program) -> Text {
-  calls = program.calls
+  defaults = replaced_defaults(program)
+  calls = program.calls + defaults
   (loaded, inclusions) = read_pieces(program)
   kept = kept_functions(program)
   var discarded = "", placed = "", cross_references = "", address = 0
@@ -78,6 +88,10 @@ fn map_of(program: Program) -> Text {
       address += size
     } else {
       discarded += " .text.f{function} 0x0 0x{size.hex(1)} {piece}\n"
+    }
+
+    for call in defaults.filter(it => it.from == function) {
+      discarded += " .text.f{call.to} 0x0 0x2 {piece}\n"
     }
 
     discarded += " .note.GNU-stack\n    0x0 0x0 {piece}\n"
@@ -288,6 +302,45 @@ test "a total is doubted just when a second link reads one of its pieces" (
   total = total_of(called, firmware)
   expect (total.still_read is not none) == is_any_read_again(uses, total.leaving, program)
 }
+
+// Each default is for a library piece's second function. There's no dead call, so the linker reads
+// just the library pieces that it keeps.
+fn with_defaults(calls: [Call], drawn: [(FirstFunction, LibraryPiece)]) -> Program {
+  kept = kept_functions(Program { calls })
+  Program {
+    calls: calls.filter(it => kept.has(it.from)),
+    defaults: drawn
+      .filter(((from, to)) => from != to and kept.has(from))
+      .map(((from, to)) => Call { from, to: to + piece_count }),
+  }
+}
+
+fn pieces_lost(first: Program, second: Program) -> List<Text> {
+  read_pieces(first).0.filter(it => not read_pieces(second).0.has(it)).map(name_of).sorted()
+}
+
+test "default handlers change no chain or call, and the pieces that go are a second link's" (
+  drawn: List<(FirstFunction, FirstFunction)>,
+  handlers: List<(FirstFunction, LibraryPiece)>,
+) {
+  program = with_defaults(plain_calls(drawn) + sharing_calls, handlers)
+  firmware = Firmware(read_gnu_map(map_of(program)))
+  plain = Firmware(read_gnu_map(map_of(Program { ..program, defaults: [] })))
+  for piece in 3..piece_count {
+    expect described(firmware.chain_to(name_of(piece)) else [])
+      == described(plain.chain_to(name_of(piece)) else [])
+  }
+
+  savings = savings_of(firmware)
+  expect savings.map(it => described(it.uses)) == savings_of(plain).map(it => described(it.uses))
+  for saving in savings {
+    second = without_calls_to(saving.piece, program)
+    expect saving.outcome.leaving.sorted() == pieces_lost(program, second)
+    expect saving.outcome.still_read is none
+  }
+}
+
+fn described(links: [Reference]) -> List<Text> { links.map(it => "{it.from} {it.symbol}") }
 
 // A piece that's optimized at link time is known by a stand-in, which has a mark after its name.
 // Its sections are in a temporary file, and any of the stand-in's own are discarded.
