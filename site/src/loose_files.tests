@@ -18,6 +18,7 @@ data Program {
   discarded: Piece?,
   discarded_symbol: Piece?,
   whole_member: Piece?,
+  copies: List<(Piece, Piece)>,
 }
 
 fn name_of(piece: Int, loose: Set<Text>) -> Text {
@@ -38,6 +39,11 @@ fn map_of(program: Program, loose: Set<Text>) -> MapFile {
     } else if not program.empty.has(piece) {
       parts.push(Part { offset: 1 << piece, size: 1 << piece, piece: name })
     }
+  }
+
+  for (holder, owner) in program.copies {
+    edit spares = map.spare_copies.get_or_insert(name_of(owner, loose), Map())
+    spares[(name_of(holder, loose), "f")] = :recorded
   }
 
   map.sections = [Section { name: ".text", home: Place { region: "ROM", address: 0 }, parts }]
@@ -74,6 +80,7 @@ fn answers(firmware: Firmware, loose: Set<Text>) -> List<Text> {
 
     lines.push("{saving.uses.map(described).join(", ")} keep {saving.outcome.leaving.join(", ")}")
     lines.push("{saving.piece} frees {saving.outcome.freed.flash}, but for {cause}")
+    lines += saving.outcome.returning.map(it => "{it.piece} has {it.owner}'s copy back")
   }
 
   lines += findings_of(firmware).map(finding => finding.text)

@@ -1,9 +1,10 @@
 // One build of a firmware: its map, and what's worked out from that.
 import ./blocks { blocks_in }
 import ./charges { bytes_owned, charges }
+import ./copies { is_firm_chain, pulls_nothing, references_that_pull }
 import ./map { MapFile, Memory, Reference }
 import ./pieces { is_library, is_marked, is_member }
-import ./trace { Trace, is_chain_to, is_no_worse, no_chain_is_better, no_chain_is_missed }
+import ./trace { Route, Trace, is_chain_to, is_no_worse, no_chain_is_better, no_chain_is_missed }
 import ./usage { Usage, measure }
 
 // Bytes of flash and of working memory, over all the regions of each kind.
@@ -41,7 +42,8 @@ spec fn account_for(pieces: Map<Text, Footprint>, usages: [Usage]) -> Bool {
   }
 }
 
-// `recorded` follows every reference in the map, and `kept` only those that can keep a piece.
+// `recorded` follows every reference that can make the linker read a piece, and `kept` only those
+// of them that can keep one.
 // Nothing else depends on `own`, the archives that are marked as the application's.
 pub type Firmware {
   pub readonly map: MapFile,
@@ -52,8 +54,11 @@ pub type Firmware {
   pub readonly kept: Trace,
 }
   claim account_for(@pieces, @usages)
-  claim @recorded.references == @map.references
-  claim @kept.references == @map.references.filter(link => @map.is_kept(link))
+  claim every link: Reference {
+    @recorded.references.has(link)
+      == (@map.references.has(link) and not pulls_nothing(link, @map, @own))
+  }
+  claim @kept.references == @recorded.references.filter(link => @map.is_kept(link))
   claim identical(@recorded.own, @own) and identical(@kept.own, @own)
 
 pub fn Firmware.new(take map: MapFile, own: Set<Text> = Set()) -> Firmware {
@@ -67,8 +72,8 @@ pub fn Firmware.new(take map: MapFile, own: Set<Text> = Set()) -> Firmware {
   claim result.map.discarded_symbols == map.discarded_symbols and identical(result.own, own)
 
   usages = map.regions.map(region => measure(region, map.sections))
-  recorded = Trace(map.references, own)
-  kept = Trace(map.references.filter(link => map.is_kept(link)), own)
+  recorded = Trace(references_that_pull(map, own), own)
+  kept = Trace(recorded.references.filter(link => map.is_kept(link)), own)
   Firmware { pieces: footprints(usages, map), own, recorded, kept, usages, map }
 }
 
@@ -81,8 +86,8 @@ pub fn Firmware.set_own(edit self, own: Set<Text>) {
   claim identical(@pieces, old @pieces)
 
   @own = own
-  @recorded = Trace(@recorded.references, own)
-  @kept = Trace(@kept.references, own)
+  @recorded = Trace(references_that_pull(@map, own), own)
+  @kept = Trace(@recorded.references.filter(link => @map.is_kept(link)), own)
 }
 
 // A member is listed even if it's charged nothing, since it may still be a link in a chain.
@@ -168,7 +173,7 @@ pub fn Firmware.is_requested(self, piece: Str) -> Bool {
 
 // The chain to show for `piece`. It has a discarded piece or symbol in it only if every chain does.
 pub fn Firmware.chain_to(self, piece: Str) -> List<Reference>? {
-  claim if result is some(chain) { is_chain_to(piece, chain, @map.references, @own) }
+  claim if result is some(chain) { is_chain_to(piece, chain, @recorded.references, @own) }
   claim if @kept.pulls.has(piece) { result is some(chain) and avoids_discarded(chain, @map) }
 
   if @kept.pulls.has(piece) { @kept.chain_to(piece) } else { @recorded.chain_to(piece) }
@@ -191,8 +196,30 @@ pub proof fn no_needless_blame(firmware: Firmware, piece: Str, chain: [Reference
     firmware.chain_to(piece) is some(shown) and avoids_discarded(shown, firmware.map)
   }
 
-  no_chain_is_missed(firmware.recorded, piece, chain)
-  if avoids_discarded(chain, firmware.map) { no_chain_is_missed(firmware.kept, piece, chain) }
+  no_piece_loses_its_chain(firmware, piece, chain)
+}
+
+// A reference that pulls nothing in can be done without, since another chain reaches its piece.
+proof fn no_piece_loses_its_chain(firmware: Firmware, piece: Str, chain: [Reference]) {
+  require is_chain_to(piece, chain, firmware.map.references, firmware.own)
+  claim firmware.recorded.pulls.has(piece)
+  claim if avoids_discarded(chain, firmware.map) { firmware.kept.pulls.has(piece) }
+
+  last = chain.size - 1
+  if last > 0 {
+    no_piece_loses_its_chain(firmware, chain[last].from, chain[..last])
+  }
+
+  prove every route: Route {
+    if is_firm_chain(piece, route.path, firmware.map, firmware.own) {
+      firmware.recorded.pulls.has(piece) and firmware.kept.pulls.has(piece)
+    }
+  } by {
+    if is_firm_chain(piece, route.path, firmware.map, firmware.own) {
+      no_chain_is_missed(firmware.recorded, piece, route.path)
+      no_chain_is_missed(firmware.kept, piece, route.path)
+    }
+  }
 }
 
 // A marked archive's member needs no explanation, and a chain can only begin with it.
@@ -207,7 +234,7 @@ pub proof fn marked_member_is_not_pulled_in(firmware: Firmware, member: Str, pie
 // The chain that's shown is a shortest one, and the link command wins a tie. Only a chain that has
 // discarded code in it can be better, and then the one that's shown has none.
 pub proof fn shown_chain_is_best(firmware: Firmware, piece: Str, chain: [Reference]) {
-  require is_chain_to(piece, chain, firmware.map.references, firmware.own)
+  require is_chain_to(piece, chain, firmware.recorded.references, firmware.own)
   claim firmware.chain_to(piece) is some(shown)
     and (is_no_worse(shown, chain)
       or (avoids_discarded(shown, firmware.map) and not avoids_discarded(chain, firmware.map)))

@@ -56,6 +56,9 @@ pub fn Reference.is_library_call(self, own: Set<Text>) -> Bool {
 // The map doesn't show whether `section` takes room in `region`, where it would reach `end`.
 pub data Guess { section: Text, region: Text, end: Int, is_counted: Bool, line: Int }
 
+// Whether the map shows that a piece refers to a symbol of which it has its own copy.
+pub type CopyUse = recorded | unrecorded
+
 // An ASSERT in the linker script that failed the link.
 pub data FailedAssertion { message: Text, line: Int }
 
@@ -63,7 +66,8 @@ pub data FailedAssertion { message: Text, line: Int }
 // first pulled each piece in, and not the others that would keep it there. The linker read the
 // pieces in `discarded`, but put none of their bytes in memory. Each of `discarded_symbols` is a
 // piece, and a symbol of its own that the linker left out. --whole-archive included the
-// `whole_members`, whether or not anything refers to them.
+// `whole_members`, whether or not anything refers to them. Under each piece, `spare_copies` has the
+// other pieces whose own copy of a symbol was discarded for that one's, each with the symbol.
 pub data MapFile {
   regions: List<Region> = [],
   sections: List<Section> = [],
@@ -72,6 +76,7 @@ pub data MapFile {
   discarded: Set<Text> = Set(),
   discarded_symbols: Set<(Text, Text)> = Set(),
   whole_members: Set<Text> = Set(),
+  spare_copies: Map<Text, Map<(Text, Text), CopyUse>> = Map(),
   remarks: List<Text> = [],
   guesses: List<Guess> = [],
   failed_assertions: List<FailedAssertion> = [],
@@ -80,6 +85,10 @@ pub data MapFile {
 
 pub fn MapFile.is_to_discarded_symbol(self, link: Reference) -> Bool {
   @discarded_symbols.has((link.to, link.symbol))
+}
+
+pub fn MapFile.has_own_copy(self, link: Reference) -> Bool {
+  @spare_copies.get(link.to) is some(spares) and spares.has((link.from, link.symbol))
 }
 
 // A reference keeps nothing if its symbol was discarded, or the piece at either end of it.

@@ -1,4 +1,5 @@
 // What the firmware would lose if the application stopped using a library piece.
+import ./copies { SpareCopy, are_brought_back, brought_back }
 import ./firmware { Firmware, Footprint }
 import ./freeing { freed_in, memory_freed, runs_by_owner, same_pieces_free_the_same }
 import ./map { Reference, link_command }
@@ -10,7 +11,16 @@ part proofs/savings
 
 // Without some calls, nothing would lead to the pieces in `leaving`, and only they have the `freed`
 // bytes. If the linker would still read one of them, `still_read` says why, and less may be freed.
-pub data Outcome { leaving: List<Text>, freed: Footprint, still_read: Cause? }
+// So it may if any copies are `returning` in place of their symbols.
+pub data Outcome {
+  leaving: List<Text>,
+  freed: Footprint,
+  still_read: Cause?,
+  returning: List<SpareCopy> = [],
+}
+
+// Whether all the `freed` bytes can be counted on.
+pub fn Outcome.is_promised(self) -> Bool { @still_read is none and @returning.is_empty() }
 
 // `uses` are the application's own references to `piece`, and `outcome` is that of dropping them.
 pub data Saving { key piece: Text, uses: List<Reference>, outcome: Outcome }
@@ -128,9 +138,14 @@ pub fn savings_of(firmware: Firmware) -> List<Saving> {
 
   claim every saving in result { frees_their_bytes(saving.outcome, firmware) }
 
-  // A saving is promised outright just when the linker would read none of the pieces that go.
+  // A saving has a cause for doubt just when the linker would still read a piece that goes.
   claim every saving in result {
     is_right_cause(saving.outcome.still_read, saving.uses, saving.outcome.leaving, firmware)
+  }
+
+  // It lists just the copies that it would bring back.
+  claim every saving in result {
+    are_brought_back(saving.outcome.returning, saving.uses, saving.outcome.leaving, firmware)
   }
 
   // Every call that's kept has a saving, and just one, which lists all the calls to its piece.
@@ -147,7 +162,7 @@ pub fn savings_of(firmware: Firmware) -> List<Saving> {
 
   going = leaving_by_call(firmware)
   calls = calls_by_piece(firmware.kept.references, firmware.own)
-  incoming = group_by_target(firmware.map.references)
+  incoming = group_by_target(firmware.recorded.references)
   owned = firmware.usages.map(usage => runs_by_owner(usage.runs))
   var savings = List<Saving>()
   for piece, uses in calls {
@@ -166,7 +181,8 @@ pub fn savings_of(firmware: Firmware) -> List<Saving> {
     }
 
     still_read = why_still_read(uses, leaving, incoming, firmware)
-    savings.push(Saving { piece, uses, outcome: Outcome { leaving, freed, still_read } })
+    returning = brought_back(uses, leaving, firmware)
+    savings.push(Saving { piece, uses, outcome: Outcome { leaving, freed, still_read, returning } })
   }
 
   prove every saving in savings { names_nothing_discarded(saving, firmware) } by {
@@ -186,6 +202,7 @@ pub fn total_of(called: [Text], firmware: Firmware) -> Outcome {
 
   spec calls = firmware.kept.references.filter(link => is_call_to_any(called, link, firmware.own))
   claim is_right_cause(result.still_read, calls, result.leaving, firmware)
+  claim are_brought_back(result.returning, calls, result.leaving, firmware)
 
   // Nobody is told that their own code would go, or that code which was discarded would.
   claim every piece in result.leaving {
@@ -207,6 +224,7 @@ fn without_calls(uses: [Reference], firmware: Firmware) -> Outcome {
 
   claim frees_their_bytes(result, firmware)
   claim is_right_cause(result.still_read, uses, result.leaving, firmware)
+  claim are_brought_back(result.returning, uses, result.leaving, firmware)
 
   dropped = Set.of(uses)
   others = firmware.kept.references.filter(link => not dropped.has(link))
@@ -226,8 +244,9 @@ fn without_calls(uses: [Reference], firmware: Firmware) -> Outcome {
     ram: memory_freed(firmware.usages, owned, leaving, :ram),
   }
 
-  still_read = why_still_read(uses, leaving, group_by_target(firmware.map.references), firmware)
-  Outcome { leaving, freed, still_read }
+  still_read =
+    why_still_read(uses, leaving, group_by_target(firmware.recorded.references), firmware)
+  Outcome { leaving, freed, still_read, returning: brought_back(uses, leaving, firmware) }
 }
 
 // A total depends only on which calls are ticked.
@@ -247,6 +266,9 @@ pub proof fn one_total_is_the_saving(saving: Saving, firmware: Firmware) {
 
   claim total.freed == saving.outcome.freed
   claim (total.still_read is none) == (saving.outcome.still_read is none)
+  claim every spare: SpareCopy {
+    total.returning.has(spare) == saving.outcome.returning.has(spare)
+  }
 
   same_pieces_go([saving.piece], total.leaving, saving.outcome.leaving, firmware)
   same_pieces_free_the_same(firmware.usages, total.leaving, saving.outcome.leaving)

@@ -1,5 +1,6 @@
 // What each of the application's library calls costs.
 import ../navigation
+import ../rules/copies { SpareCopy }
 import ../rules/freeing { relief }
 import ../rules/map { Memory }
 import ../rules/pieces { names_for, short_name }
@@ -29,15 +30,17 @@ pub view CostlyCalls() {
   <OwnArchives/>
   if @ranked.is_empty() {
     firmware = session.build.firmware
-    if firmware.map.references.any(link => link.is_library_call(firmware.own)) {
+    if firmware.recorded.references.any(link => link.is_library_call(firmware.own)) {
       <p>"Every library call that this map records was discarded."</p>
+    } else if firmware.map.references.any(link => link.is_library_call(firmware.own)) {
+      <p>"The application has its own copy of each library symbol that it refers to."</p>
     } else {
       <p>"This map records no references from the application to a library."</p>
     }
   }
   <div class="ranking" tabindex="-1">
     <div class="pinned" aria-live="polite"><Total/></div>
-    if ticks.total?.still_read is some(cause) { <StillRead cause={cause}/> }
+    if ticks.total is some(total) { <Warnings outcome={total}/> }
     <Caveat/>
     <div class="calls">
       for saving in @ranked {
@@ -129,7 +132,7 @@ pub view WithoutTheCall(saving: Saving, piece: Str) {
       <p>"{short_name(piece)} would stay, since other code needs it too."</p>
     }
     <Overflows outcome={saving.outcome}/>
-    if saving.outcome.still_read is some(cause) { <StillRead cause={cause}/> }
+    <Warnings outcome={saving.outcome}/>
     <Caveat/>
   </section>
 }
@@ -150,6 +153,16 @@ view Overflows(outcome: Outcome) {
     if usage.overflow > 0 and not outcome.leaving.is_empty() {
       <Relief outcome={outcome} usage={usage}/>
     }
+  }
+}
+
+view Warnings(outcome: Outcome) {
+  if outcome.still_read is some(cause) { <StillRead cause={cause}/> }
+  if not outcome.returning.is_empty() {
+    <p class="warning">
+      "The linker would bring back {copies_named(outcome.returning)}, which it now discards, "
+      "so less may be freed."
+    </p>
   }
 }
 
@@ -182,7 +195,7 @@ view Caveat() {
 view Relief(outcome: Outcome, usage: Usage) {
   name = usage.region.name
   overflow = "{name}'s overflow of {bytes(usage.overflow)}"
-  is_promised = outcome.still_read is none
+  is_promised = outcome.is_promised()
 
   match relief(usage, outcome.leaving) {
     :covers if is_promised => <p class="success">"That covers {overflow}."</p>
@@ -197,11 +210,16 @@ view Relief(outcome: Outcome, usage: Usage) {
 
 fn bytes_freed(outcome: Outcome, memory: Memory) -> Text {
   figure = bytes(outcome.freed.of(memory))
-  if outcome.still_read is none { figure } else { "at most {figure}" }
+  if outcome.is_promised() { figure } else { "at most {figure}" }
 }
 
 fn symbols_used(saving: Saving) -> Text { listed_briefly(saving.uses.map(link => link.symbol)) }
 
 fn users(saving: Saving) -> Text {
   listed_briefly(names_for(saving.uses.map(link => link.from)))
+}
+
+fn copies_named(copies: [SpareCopy]) -> Text {
+  pieces = names_for(copies.map(it => it.piece))
+  listed_briefly(List.filled_by(copies.size, i => "{pieces[i]}'s {copies[i].symbol}"))
 }

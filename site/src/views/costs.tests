@@ -408,3 +408,31 @@ test "a library's own copy holds back no saving either, and is named though no r
   expect tab.texts(css(".without p"))[1..]
     == ["That may cover FLASH's overflow of 1,072 bytes.", copy_warning(copy_name)]
 }
+
+test "a copy doesn't come back if its own piece goes too" {
+  tab = open_map(inline)
+  tab.click("Add can(int) to the total")
+  tab.click("Add lin(int) to the total")
+  expect tab.texts(css(".ranking p"))[1..] == ["That covers FLASH's overflow of 1,072 bytes."]
+}
+
+test "a discarded function that only shares a symbol's name raises no doubt, if the table shows that" {
+  is_listed = "\n                                                  startup.o\nv "
+  expect ranking(open_map(weak_handler.replace(is_listed, "\nv ")))
+    == ["log_init | 2,050 bytes | From main.o · 2 pieces"]
+  expect ranking(open_map(weak_handler.cut_text("Cross Reference").0))
+    == ["log_init | at most 2,050 bytes | From main.o · 2 pieces"]
+}
+
+test "a map whose only library calls are default handlers' says so" {
+  tab = open_map(weak_whole.replace("(--whole-archive)", "(uart_irq)"))
+  expect tab.is_visible(
+    "The application has its own copy of each library symbol that it refers to."
+  )
+}
+
+test "a copy that no reference records raises no doubt in a firmware that fits" {
+  (text, call) = each((weak_late, "a | 2,036 bytes"), (inline, "can(int) | at most 2,025 bytes"))
+  tab = open_map(text.replace("0x0000000000000400 xr", "0x0000000000001000 xr"))
+  expect ranking(tab)[0] == "{call} | From main.o · 1 piece"
+}

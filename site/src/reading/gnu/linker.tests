@@ -337,6 +337,14 @@ test "default handlers change no chain or call, and the pieces that go are a sec
     second = without_calls_to(saving.piece, program)
     expect saving.outcome.leaving.sorted() == pieces_lost(program, second)
     expect saving.outcome.still_read is none
+
+    // A copy is back if the second link has the piece that holds it, and doesn't replace it.
+    back = replaced_defaults(program)
+      .filter(it => not replaced_defaults(second).has(it) and read_pieces(second).0.has(it.from))
+    expect Set.of(saving.outcome.returning.map(it => (it.piece, it.symbol)))
+      == Set.of(back.map(it => (name_of(it.from), "f{it.to}")))
+    expect saving.outcome.is_promised() == back.is_empty()
+    expect total_of([copy saving.piece], firmware) == saving.outcome
   }
 }
 

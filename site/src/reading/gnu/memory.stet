@@ -16,9 +16,9 @@ const tool_sections: List<Text> = [
 // Each follows ".debug_", or ".zdebug_" if it's compressed.
 const dwarf_sections: List<Text> = [
   "abbrev", "addr", "aranges", "cu_index", "frame", "funcnames", "gnu_pubnames", "gnu_pubtypes",
-  "info", "line", "line_str", "loc", "loclists", "macinfo", "macro", "names", "pubnames", "pubtypes",
-  "ranges", "rnglists", "sfnames", "srcinfo", "str", "str_offsets", "sup", "tu_index", "typenames",
-  "types", "varnames", "weaknames",
+  "info", "line", "line_str", "loc", "loclists", "macinfo", "macro", "names", "pubnames",
+  "pubtypes", "ranges", "rnglists", "sfnames", "srcinfo", "str", "str_offsets", "sup", "tu_index",
+  "typenames", "types", "varnames", "weaknames",
 ]
 
 // Whether only a debugger or another tool reads it, wherever it's listed.
@@ -41,7 +41,9 @@ pub fn wholly_discarded(discarded: [Input], listed: [Output]) -> Set<Text> {
   pieces
 }
 
-fn in_memory(listed: [Output]) -> List<Output> { located(listed).filter(it => not is_for_tools(it)) }
+fn in_memory(listed: [Output]) -> List<Output> {
+  located(listed).filter(it => not is_for_tools(it))
+}
 
 // The sections in memory, and any tool's that the script gave an address. That takes no room, but
 // shows how far its region had been filled. ld lists the rest of what's not in memory at address 0.

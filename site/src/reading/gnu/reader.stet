@@ -2,6 +2,7 @@
 import ../../rules/map { MapFile, Reference }
 import ../problem { Problem }
 import ./assertions { failed_assertions }
+import ./copies { add_spare_copies }
 import ./listing { Line, read_discarded, read_outputs }
 import ./memory { wholly_discarded }
 import ./references { find_definitions, read_cross_references, read_inclusions, whole_archive }
@@ -54,6 +55,7 @@ pub fn read_gnu_map(text: Str) -> MapFile {
   map.references =
     without_repeats(inclusions + read_cross_references(cross_references, definitions))
   map.has_only_first_references = cross_references.is_empty()
+  add_spare_copies(edit map, outputs, discarded)
   map
 }
 

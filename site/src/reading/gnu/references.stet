@@ -72,7 +72,7 @@ pub fn find_definitions(
 
 // -ffunction-sections and -fdata-sections give names such as ".text.puts". Either half may have
 // dots of its own, as in ".text.unlikely.puts" and ".text.puts.lto_priv.0".
-fn discarded_definitions(input: Input) -> List<Definition> {
+pub fn discarded_definitions(input: Input) -> List<Definition> {
   piece = input.piece else return []
   var definitions = List<Definition>()
   for at in 1..input.name.size {

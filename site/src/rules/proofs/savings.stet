@@ -7,6 +7,7 @@ spec fn is_true_of(saving: Saving, firmware: Firmware) -> Bool {
     and all_the_rest_go([saving.piece], saving.outcome.leaving, firmware)
     and frees_their_bytes(saving.outcome, firmware)
     and is_right_cause(saving.outcome.still_read, saving.uses, saving.outcome.leaving, firmware)
+    and are_brought_back(saving.outcome.returning, saving.uses, saving.outcome.leaving, firmware)
 }
 
 spec fn are_those_that_go(called: [Text], leaving: [Text], firmware: Firmware) -> Bool {

@@ -1,0 +1,124 @@
+// A piece that has its own copy of a symbol, such as a weak default handler, uses another's only if
+// that's in the link anyway. The copy comes back if the other piece goes.
+import ./firmware { Firmware }
+import ./map { MapFile, Reference }
+import ./trace { Route, Trace, is_chain_to, no_chain_is_missed }
+
+// The linker discarded `piece`'s own `symbol`, and kept `owner`'s.
+pub data SpareCopy { piece: Text, symbol: Text, owner: Text }
+
+// Whether it's a chain that keeps `piece`, with no reference from a piece that has its own copy.
+pub spec fn is_firm_chain(piece: Str, chain: [Reference], map: MapFile, own: Set<Text>) -> Bool {
+  is_chain_to(piece, chain, map.references, own)
+    and every link in chain { map.is_kept(link) and not map.has_own_copy(link) }
+}
+
+// If nothing else explains a piece, a reference that has its own copy is the best answer there is.
+pub spec fn pulls_nothing(link: Reference, map: MapFile, own: Set<Text>) -> Bool {
+  map.has_own_copy(link) and any route: Route { is_firm_chain(link.to, route.path, map, own) }
+}
+
+pub fn references_that_pull(map: MapFile, own: Set<Text>) -> List<Reference> {
+  claim every link: Reference {
+    result.has(link) == (map.references.has(link) and not pulls_nothing(link, map, own))
+  }
+
+  if not map.references.any(link => map.has_own_copy(link)) { return copy map.references }
+  firm = Trace(map.references.filter(link => map.is_kept(link) and not map.has_own_copy(link)), own)
+  prove every piece: Text {
+    firm.pulls.has(piece) == any route: Route { is_firm_chain(piece, route.path, map, own) }
+  } by {
+    firm_chains_are_found(piece, firm, map)
+  }
+
+  map.references.filter(link => not map.has_own_copy(link) or not firm.pulls.has(link.to))
+}
+
+proof fn firm_chains_are_found(piece: Str, firm: Trace, map: MapFile) {
+  require every link: Reference {
+    firm.references.has(link)
+      == (map.references.has(link) and map.is_kept(link) and not map.has_own_copy(link))
+  }
+
+  claim firm.pulls.has(piece)
+    == any route: Route { is_firm_chain(piece, route.path, map, firm.own) }
+
+  if firm.chain_to(piece) is some(chain) {
+    prove is_firm_chain(piece, Route { path: chain }.path, map, firm.own)
+  } else {
+    prove every route: Route { not is_firm_chain(piece, route.path, map, firm.own) } by {
+      if is_firm_chain(piece, route.path, map, firm.own) {
+        no_chain_is_missed(firm, piece, route.path)
+      }
+    }
+  }
+}
+
+// A copy that no reference records may be unused, so it's only worth a doubt if the firmware has an
+// overflow to cover.
+spec fn is_spare(spare: SpareCopy, firmware: Firmware) -> Bool {
+  spares = firmware.map.spare_copies.get(spare.owner) else return false
+  use = spares.get((spare.piece, spare.symbol)) else return false
+  use is :recorded or any usage in firmware.usages { usage.overflow > 0 }
+}
+
+// A copy is needed again if its owner goes and its piece stays, unless its use is among the calls
+// that are dropped.
+pub spec fn are_brought_back(
+  copies: [SpareCopy],
+  dropped: [Reference],
+  leaving: [Text],
+  firmware: Firmware,
+) -> Bool {
+  every spare: SpareCopy {
+    copies.has(spare)
+      == (is_spare(spare, firmware)
+        and leaving.has(spare.owner)
+        and not leaving.has(spare.piece)
+        and not firmware.map.discarded.has(spare.piece)
+        and not any link in dropped {
+          link.from == spare.piece and link.symbol == spare.symbol and link.to == spare.owner
+        })
+  }
+}
+
+pub fn brought_back(dropped: [Reference], leaving: [Text], firmware: Firmware) -> List<SpareCopy> {
+  claim are_brought_back(result, dropped, leaving, firmware)
+
+  gone = Set.of(leaving)
+  unused = Set.of(dropped.map(it => SpareCopy { piece: it.from, symbol: it.symbol, owner: it.to }))
+  var replaced = List<SpareCopy>()
+  for at, owner in leaving {
+    invariant every spare: SpareCopy {
+      replaced.has(spare) == (leaving[..at].has(spare.owner) and is_spare(spare, firmware))
+    }
+
+    replaced += copies_replaced_by(owner, firmware)
+  }
+
+  replaced.filter(
+    it => not gone.has(it.piece) and not firmware.map.discarded.has(it.piece) and not unused.has(it)
+  )
+}
+
+fn copies_replaced_by(owner: Str, firmware: Firmware) -> List<SpareCopy> {
+  claim every spare: SpareCopy {
+    result.has(spare) == (spare.owner == owner and is_spare(spare, firmware))
+  }
+
+  spares = firmware.map.spare_copies.get(owner) else return []
+  is_too_large = firmware.usages.any(usage => usage.overflow > 0)
+  var found = List<SpareCopy>()
+  for (piece, symbol), use in spares {
+    invariant every spare: SpareCopy {
+      found.has(spare)
+        == (spare.owner == owner
+          and is_spare(spare, firmware)
+          and not _rest.has((spare.piece, spare.symbol)))
+    }
+
+    if use is :recorded or is_too_large { found.push(SpareCopy { piece, symbol, owner }) }
+  }
+
+  found
+}
