@@ -1,4 +1,4 @@
-import test_tabs { css, open_tab }
+import test_tabs { BrowserTab, css, open_tab }
 import ../helpers {
   brackets, click_piece, dead_first, dead_symbol, debug_kept, drop_map, forced, lto, no_cref,
   open_map, ranking, small_map, thin, whole, with_debug, without_debug,
@@ -24,6 +24,11 @@ const weak_whole: Str = embed "../reading/gnu/weak-whole.map"
 // weak copy of a.o's hook, which the cross reference table leaves out.
 const inline: Str = embed "../reading/gnu/inline.map"
 const weak_late: Str = embed "../reading/gnu/weak-late.map"
+
+// In `optimized`, main.o and libx.a's big.o were both built with -flto. In `lto_member`, only
+// libx.a's fmt.o was, and it needs dtoa.o.
+const optimized: Str = embed "../reading/gnu/optimized.map"
+const lto_member: Str = embed "../reading/gnu/lto-member.map"
 
 const proviso = "which goes only with --gc-sections, and only if the script keeps none of it."
 
@@ -435,4 +440,53 @@ test "a copy that no reference records raises no doubt in a firmware that fits" 
   (text, call) = each((weak_late, "a | 2,036 bytes"), (inline, "can(int) | at most 2,025 bytes"))
   tab = open_map(text.replace("0x0000000000000400 xr", "0x0000000000001000 xr"))
   expect ranking(tab)[0] == "{call} | From main.o · 1 piece"
+}
+
+fn untold(members: Str) -> Text {
+  "Link-time optimization moved the bytes of {members} into the optimizer's files."
+}
+
+fn optimizer_warnings(tab: BrowserTab) -> List<Text> {
+  tab.click("Findings")
+  tab.texts(css(".findings li:has(.badge.warning) p")).filter(text => text.contains("-flto"))
+}
+
+test "the map can't tell what a call to an optimized member costs" {
+  tab = open_map(optimized)
+  expect tab.texts(css("h1")) == ["FLASH overflows by 1,008 bytes"]
+  expect ranking(tab) == ["big | can't tell | From main.o · 1 piece"]
+  going = "1 piece would go, but the map can't tell what would be freed."
+  tab.click("Add big to the total")
+  expect tab.texts(css(".ranking p")) == ["Without this call, {going}", untold("big.o")]
+  tab.click(css(".call"))
+  expect tab.texts(css(".without p")) == ["If main.o stopped using big, {going}", untold("big.o")]
+  expect optimizer_warnings(tab) == [
+    "The bytes of library members that were built for link-time optimization are shown under the optimizer's files. This map has 1 of them: big.o. Link without -flto to see what each takes.",
+  ]
+}
+
+test "there's no such warning if only the application was optimized" {
+  expect optimizer_warnings(open_map(lto)).is_empty()
+}
+
+test "an optimized member's call is ranked last, and what it needs is the optimizer's file's call" {
+  tab = open_map(lto_member)
+  expect ranking(tab) == [
+    "dtoa | 2,011 bytes | From fw.ltrans0.ltrans.o · 1 piece",
+    "fmt | can't tell | From main.o · 1 piece",
+  ]
+
+  tab.click("Add dtoa to the total")
+  expect tab.texts(css(".ranking p")) == [
+    "Without this call, 1 piece would go, and free 2,011 bytes of flash and 0 bytes of working memory.",
+  ]
+  tab.click("Add fmt to the total")
+  expect tab.texts(css(".ranking p")) == [
+    "Without these 2 calls, 2 pieces would go, but the map can't tell what would be freed.",
+    untold("fmt.o"),
+  ]
+
+  click_piece(tab, "dtoa.o")
+  expect tab.texts(css(".origin > div")) == ["fw.ltrans0.ltrans.o in the application"]
+  expect not tab.texts(css("aside"))[0].contains("fmt.o")
 }
