@@ -1,7 +1,10 @@
 // A toy linker, which says what --gc-sections really keeps, and writes its map as GNU ld does.
+import test_tabs
+import ../../helpers { open_map, ranking }
 import ../../rules/firmware { Firmware }
 import ../../rules/map { Reference }
 import ../../rules/savings { savings_of, total_of }
+import ../../wording { bytes }
 import ./reader { read_gnu_map }
 
 // Function n takes 2^n bytes, so a total tells just which functions it counts. The program starts
@@ -24,6 +27,7 @@ data Program {
   spares: List<Int> = [],
   constructors: List<Int> = [],
   defaults: List<Call> = [],
+  optimized_members: List<Int> = [],
 }
 
 fn piece_of(function: Int) -> Int { function % piece_count }
@@ -32,6 +36,17 @@ fn is_application(piece: Int) -> Bool { piece <= 2 }
 
 fn name_of(piece: Int) -> Text {
   if is_application(piece) { "{piece}.o" } else { "lib.a({piece}.o)" }
+}
+
+const optimizer_file = "fw.ltrans0.ltrans.o"
+
+// An optimized member's symbols are credited to a stand-in, which lacks the archive's name.
+fn credited(piece: Int, program: Program) -> Text {
+  if program.optimized_members.has(piece) {
+    "{piece}.o (symbol from plugin)"
+  } else {
+    name_of(piece)
+  }
 }
 
 // The pieces that the linker reads, and its list of included members.
@@ -48,7 +63,8 @@ fn read_pieces(program: Program) -> (List<Int>, Text) {
   while calls.first_where(it => loaded.has(piece_of(it.from)) and not loaded.has(piece_of(it.to)))
       is some(call) {
     loaded.push(piece_of(call.to))
-    inclusions += "{name_of(piece_of(call.to))}  {name_of(piece_of(call.from))} (f{call.to})\n"
+    from = credited(piece_of(call.from), program)
+    inclusions += "{name_of(piece_of(call.to))}  {from} (f{call.to})\n"
   }
 
   (loaded, inclusions)
@@ -80,7 +96,8 @@ fn map_of(program: Program) -> Text {
   kept = kept_functions(program)
   var discarded = "", placed = "", cross_references = "", address = 0
   for function in loaded.flat_map(piece => [piece, piece + piece_count]) {
-    piece = name_of(piece_of(function))
+    is_optimized = program.optimized_members.has(piece_of(function))
+    piece: Text = if is_optimized { optimizer_file } else { name_of(piece_of(function)) }
     size = 1 << function
     if kept.has(function) {
       placed += " .text.f{function} 0x{address.hex(8)} 0x{size.hex(1)} {piece}\n"
@@ -96,10 +113,20 @@ fn map_of(program: Program) -> Text {
 
     discarded += " .note.GNU-stack\n    0x0 0x0 {piece}\n"
     cross_references += "f{function}  {piece}\n"
+    if is_optimized {
+      cross_references += "    {credited(piece_of(function), program)}\n"
+    } else if calls.any(
+      it => it.to == function
+        and kept.has(it.from)
+        and program.optimized_members.has(piece_of(it.from))
+    ) {
+      cross_references += "    {optimizer_file}\n"
+    }
+
     for user in reverse loaded {
       if user == piece_of(function) { continue }
       if calls.any(it => piece_of(it.from) == user and it.to == function) {
-        cross_references += "    {name_of(user)}\n"
+        cross_references += "    {credited(user, program)}\n"
       }
     }
   }
@@ -385,5 +412,42 @@ test "each kept call names its caller, whichever pieces are optimized at link ti
     expect uses.any(
       link => link.from == name_of(piece_of(call.from)) and link.symbol == "f{call.to}"
     )
+  }
+}
+
+test "no member is taken for the application's, whichever are optimized at link time" (
+  drawn: List<Call>,
+  members: List<LibraryPiece>,
+) {
+  program = Program { calls: drawn + sharing_calls, optimized_members: members.map(it => Int(it)) }
+  text = map_of(program)
+  firmware = Firmware(read_gnu_map(each(text, text.cut_text("Cross Reference").0)))
+  application: List<Text> = ["0.o", "1.o", "2.o", optimizer_file]
+  for link in firmware.map.references {
+    expect link.from.starts_with("lib.a(") or application.has(link.from)
+  }
+}
+
+test "each figure in the ranking is what a second link frees, whichever members are optimized" (
+  drawn: List<(FirstFunction, FirstFunction)>,
+  members: List<LibraryPiece>,
+) with test_tabs {
+  var program = with_defaults(plain_calls(drawn) + sharing_calls, [])
+  program.optimized_members = members.map(it => Int(it))
+  var is_past_figures = false
+  for row in ranking(open_map(map_of(program))) {
+    [symbol, figure, _] = row.split_text(" | ").list() else panic("a row has three parts")
+    if not figure.contains("byte") {
+      expect not members.is_empty()
+      is_past_figures = true
+      continue
+    }
+
+    // The optimizer's file is the application's, and makes the optimized members' calls.
+    calls = program.calls.filter(
+      it => "f{it.to}" != symbol or not (is_application(it.from) or members.any(m => m == it.from))
+    )
+    expect figure == bytes(flash_used(program) - flash_used(Program { calls }))
+    expect not is_past_figures
   }
 }
