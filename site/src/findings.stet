@@ -2,10 +2,10 @@
 import ./rules/doubts { doubts_about }
 import ./rules/firmware { Firmware }
 import ./rules/map { Guess, Region, Section }
-import ./rules/pieces { short_name }
+import ./rules/pieces { is_library, names_for, short_name }
 import ./rules/runs { Fill, Run }
 import ./rules/usage { Usage }
-import ./wording { address_range, bytes }
+import ./wording { address_range, bytes, listed_briefly }
 
 // Something that can be explained. `bytes` is a run that isn't simply one piece's, such as a gap.
 pub type Subject = piece(Text) | bytes(region: Text, run: Run)
@@ -26,6 +26,7 @@ pub fn findings_of(firmware: Firmware) -> List<Finding> {
     + collisions(usages)
     + usages.flat_map(usage => stretches(usage, :overlap, :warning, "an overlap"))
     + firmware.map.sections.filter_map(section => missing_values(section, firmware.map.regions))
+    + optimized_members(firmware)
     + unexplained(firmware)
     + other_guesses(firmware)
     + usages.flat_map(usage => stretches(usage, :gap, :note, "a gap"))
@@ -115,6 +116,15 @@ fn missing_values(section: Section, regions: [Region]) -> Finding? {
     text: "The map doesn't say where the initial values of {section.name} are stored, so no flash is counted for them.",
     line: section.line,
   }
+}
+
+fn optimized_members(firmware: Firmware) -> List<Finding> {
+  members = firmware.map.optimized_members.keys().filter(it => is_library(it, firmware.own))
+  if members.is_empty() { return [] }
+  text = "The bytes of library members that were built for link-time optimization are shown under the optimizer's files. "
+    + "This map has {members.size.with_commas()} of them: {listed_briefly(names_for(members))}. "
+    + "Link without -flto to see what each takes."
+  [Finding { severity: :warning, text }]
 }
 
 fn unexplained(firmware: Firmware) -> List<Finding> {

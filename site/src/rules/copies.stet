@@ -9,8 +9,11 @@ pub data SpareCopy { piece: Text, symbol: Text, owner: Text }
 
 // Whether it's a chain that keeps `piece`, with no reference from a piece that has its own copy.
 pub spec fn is_firm_chain(piece: Str, chain: [Reference], map: MapFile, own: Set<Text>) -> Bool {
-  is_chain_to(piece, chain, map.references, own)
-    and every link in chain { map.is_kept(link) and not map.has_own_copy(link) }
+  is_chain_to(piece, chain, map.references, own) and every link in chain { is_firm(link, map, own) }
+}
+
+fn is_firm(link: Reference, map: MapFile, own: Set<Text>) -> Bool {
+  map.is_kept(link) and not map.has_own_copy(link) and not link.is_left_out(own)
 }
 
 // If nothing else explains a piece, a reference that has its own copy is the best answer there is.
@@ -20,24 +23,27 @@ pub spec fn pulls_nothing(link: Reference, map: MapFile, own: Set<Text>) -> Bool
 
 pub fn references_that_pull(map: MapFile, own: Set<Text>) -> List<Reference> {
   claim every link: Reference {
-    result.has(link) == (map.references.has(link) and not pulls_nothing(link, map, own))
+    result.has(link)
+      == (map.references.has(link)
+        and not link.is_left_out(own)
+        and not pulls_nothing(link, map, own))
   }
 
-  if not map.references.any(link => map.has_own_copy(link)) { return copy map.references }
-  firm = Trace(map.references.filter(link => map.is_kept(link) and not map.has_own_copy(link)), own)
+  recorded = map.references.filter(link => not link.is_left_out(own))
+  if not recorded.any(link => map.has_own_copy(link)) { return recorded }
+  firm = Trace(map.references.filter(link => is_firm(link, map, own)), own)
   prove every piece: Text {
     firm.pulls.has(piece) == any route: Route { is_firm_chain(piece, route.path, map, own) }
   } by {
     firm_chains_are_found(piece, firm, map)
   }
 
-  map.references.filter(link => not map.has_own_copy(link) or not firm.pulls.has(link.to))
+  recorded.filter(link => not map.has_own_copy(link) or not firm.pulls.has(link.to))
 }
 
 proof fn firm_chains_are_found(piece: Str, firm: Trace, map: MapFile) {
   require every link: Reference {
-    firm.references.has(link)
-      == (map.references.has(link) and map.is_kept(link) and not map.has_own_copy(link))
+    firm.references.has(link) == (map.references.has(link) and is_firm(link, map, firm.own))
   }
 
   claim firm.pulls.has(piece)

@@ -56,7 +56,9 @@ pub type Firmware {
   claim account_for(@pieces, @usages)
   claim every link: Reference {
     @recorded.references.has(link)
-      == (@map.references.has(link) and not pulls_nothing(link, @map, @own))
+      == (@map.references.has(link)
+        and not link.is_left_out(@own)
+        and not pulls_nothing(link, @map, @own))
   }
   claim @kept.references == @recorded.references.filter(link => @map.is_kept(link))
   claim identical(@recorded.own, @own) and identical(@kept.own, @own)
@@ -191,6 +193,7 @@ spec fn avoids_discarded(chain: [Reference], map: MapFile) -> Bool {
 // unless that chain does too.
 pub proof fn no_needless_blame(firmware: Firmware, piece: Str, chain: [Reference]) {
   require is_chain_to(piece, chain, firmware.map.references, firmware.own)
+  require every link in chain { not link.is_left_out(firmware.own) }
   claim firmware.chain_to(piece) is not none
   claim if avoids_discarded(chain, firmware.map) {
     firmware.chain_to(piece) is some(shown) and avoids_discarded(shown, firmware.map)
@@ -202,6 +205,7 @@ pub proof fn no_needless_blame(firmware: Firmware, piece: Str, chain: [Reference
 // A reference that pulls nothing in can be done without, since another chain reaches its piece.
 proof fn no_piece_loses_its_chain(firmware: Firmware, piece: Str, chain: [Reference]) {
   require is_chain_to(piece, chain, firmware.map.references, firmware.own)
+  require every link in chain { not link.is_left_out(firmware.own) }
   claim firmware.recorded.pulls.has(piece)
   claim if avoids_discarded(chain, firmware.map) { firmware.kept.pulls.has(piece) }
 

@@ -39,8 +39,21 @@ pub data Section {
 pub data Symbol { name: Text, address: Address, size: Address, piece: Text, line: Int = 0 }
 
 // The piece `from` needs `symbol`, which is in the piece `to`. `caller` is the function or the
-// variable that needs it, if the map says.
-pub data Reference { from: Text, to: Text, symbol: Text, caller: Text? = none, line: Int = 0 }
+// variable that needs it, if the map says. It `is_repeated` if `from` is a member that was built
+// for link-time optimization, and one of the optimizer's files makes the same reference.
+pub data Reference {
+  from: Text,
+  to: Text,
+  symbol: Text,
+  caller: Text? = none,
+  is_repeated: Bool = false,
+  line: Int = 0,
+}
+
+// The optimizer's file speaks for a library's member. A marked one is named, as a loose file is.
+pub fn Reference.is_left_out(self, own: Set<Text>) -> Bool {
+  @is_repeated and is_library(@from, own)
+}
 
 // A request is a reference that the link itself makes, as with -u. This is its `from`, though it
 // isn't a piece.
@@ -67,7 +80,8 @@ pub data FailedAssertion { message: Text, line: Int }
 // pieces in `discarded`, but put none of their bytes in memory. Each of `discarded_symbols` is a
 // piece, and a symbol of its own that the linker left out. --whole-archive included the
 // `whole_members`, whether or not anything refers to them. Under each piece, `spare_copies` has the
-// other pieces whose own copy of a symbol was discarded for that one's, each with the symbol.
+// other pieces whose own copy of a symbol was discarded for that one's, each with the symbol. The
+// `optimized_members` were built for link-time optimization, so their bytes are under other names.
 pub data MapFile {
   regions: List<Region> = [],
   sections: List<Section> = [],
@@ -77,6 +91,7 @@ pub data MapFile {
   discarded_symbols: Set<(Text, Text)> = Set(),
   whole_members: Set<Text> = Set(),
   spare_copies: Map<Text, Map<(Text, Text), CopyUse>> = Map(),
+  optimized_members: Set<Text> = Set(),
   remarks: List<Text> = [],
   guesses: List<Guess> = [],
   failed_assertions: List<FailedAssertion> = [],

@@ -2,7 +2,7 @@
 import ./copies { SpareCopy, are_brought_back, brought_back }
 import ./firmware { Firmware, Footprint }
 import ./freeing { freed_in, memory_freed, runs_by_owner, same_pieces_free_the_same }
-import ./map { Reference, link_command }
+import ./map { Memory, Reference, link_command }
 import ./pieces { is_library, is_marked }
 import ./still_read { Cause, doubt_is_shared, group_by_target, is_right_cause, why_still_read }
 import ./trace { Route, Trace, is_path_to, no_chain_is_missed }
@@ -11,19 +11,35 @@ part proofs/savings
 
 // Without some calls, nothing would lead to the pieces in `leaving`, and only they have the `freed`
 // bytes. If the linker would still read one of them, `still_read` says why, and less may be freed.
-// So it may if any copies are `returning` in place of their symbols.
+// So it may if any copies are `returning` in place of their symbols. The map doesn't show the bytes
+// of the going members that are `optimized`, so with any of those `freed` says nothing.
 pub data Outcome {
   leaving: List<Text>,
   freed: Footprint,
   still_read: Cause?,
   returning: List<SpareCopy> = [],
+  optimized: List<Text> = [],
 }
 
-// Whether all the `freed` bytes can be counted on.
-pub fn Outcome.is_promised(self) -> Bool { @still_read is none and @returning.is_empty() }
+// What can be said of the `freed` bytes.
+pub type Certainty = promised | at_most | unknown
+
+pub fn Outcome.certainty(self) -> Certainty {
+  if not @optimized.is_empty() { return :unknown }
+  if @still_read is none and @returning.is_empty() { :promised } else { :at_most }
+}
+
+pub fn Outcome.figure(self, memory: Memory) -> Int? {
+  if @certainty() is :unknown { none } else { @freed.of(memory) }
+}
 
 // `uses` are the application's own references to `piece`, and `outcome` is that of dropping them.
 pub data Saving { key piece: Text, uses: List<Reference>, outcome: Outcome }
+
+// The costliest come first, and those that have no figure last.
+pub fn by_cost(savings: [Saving], memory: Memory) -> List<Saving> {
+  savings.sorted_by(saving => -(saving.outcome.figure(memory) else -1))
+}
 
 // Whether `keeper` is the link command, or a library piece that's left in memory.
 spec fn stays(keeper: Str, leaving: [Text], firmware: Firmware) -> Bool {
@@ -106,6 +122,19 @@ spec fn frees_their_bytes(outcome: Outcome, firmware: Firmware) -> Bool {
     and outcome.freed.ram == freed_in(firmware.usages, outcome.leaving, :ram)
 }
 
+// The bytes are unknown just when an optimized member goes, and otherwise promised just when no
+// piece is still read and no copy comes back.
+spec fn is_as_sure_as_it_can_be(outcome: Outcome, firmware: Firmware) -> Bool {
+  is_hidden = any piece in outcome.leaving { firmware.map.optimized_members.has(piece) }
+  (outcome.certainty() is :unknown) == is_hidden
+    and (outcome.certainty() is :promised)
+      == (not is_hidden and outcome.still_read is none and outcome.returning.is_empty())
+}
+
+fn optimized_among(pieces: [Text], firmware: Firmware) -> List<Text> {
+  pieces.filter(piece => firmware.map.optimized_members.has(piece))
+}
+
 // There's a saving for each library piece that the application refers to directly.
 pub fn savings_of(firmware: Firmware) -> List<Saving> {
   // No discarded piece makes a call, is called, or is among those that would go.
@@ -148,6 +177,8 @@ pub fn savings_of(firmware: Firmware) -> List<Saving> {
     are_brought_back(saving.outcome.returning, saving.uses, saving.outcome.leaving, firmware)
   }
 
+  claim every saving in result { is_as_sure_as_it_can_be(saving.outcome, firmware) }
+
   // Every call that's kept has a saving, and just one, which lists all the calls to its piece.
   claim every link in firmware.kept.references {
     if is_call_to(link.to, link, firmware.own) {
@@ -182,7 +213,9 @@ pub fn savings_of(firmware: Firmware) -> List<Saving> {
 
     still_read = why_still_read(uses, leaving, incoming, firmware)
     returning = brought_back(uses, leaving, firmware)
-    savings.push(Saving { piece, uses, outcome: Outcome { leaving, freed, still_read, returning } })
+    optimized = optimized_among(leaving, firmware)
+    outcome = Outcome { leaving, freed, still_read, returning, optimized }
+    savings.push(Saving { piece, uses, outcome })
   }
 
   prove every saving in savings { names_nothing_discarded(saving, firmware) } by {
@@ -203,6 +236,7 @@ pub fn total_of(called: [Text], firmware: Firmware) -> Outcome {
   spec calls = firmware.kept.references.filter(link => is_call_to_any(called, link, firmware.own))
   claim is_right_cause(result.still_read, calls, result.leaving, firmware)
   claim are_brought_back(result.returning, calls, result.leaving, firmware)
+  claim is_as_sure_as_it_can_be(result, firmware)
 
   // Nobody is told that their own code would go, or that code which was discarded would.
   claim every piece in result.leaving {
@@ -225,6 +259,7 @@ fn without_calls(uses: [Reference], firmware: Firmware) -> Outcome {
   claim frees_their_bytes(result, firmware)
   claim is_right_cause(result.still_read, uses, result.leaving, firmware)
   claim are_brought_back(result.returning, uses, result.leaving, firmware)
+  claim is_as_sure_as_it_can_be(result, firmware)
 
   dropped = Set.of(uses)
   others = firmware.kept.references.filter(link => not dropped.has(link))
@@ -246,7 +281,8 @@ fn without_calls(uses: [Reference], firmware: Firmware) -> Outcome {
 
   still_read =
     why_still_read(uses, leaving, group_by_target(firmware.recorded.references), firmware)
-  Outcome { leaving, freed, still_read, returning: brought_back(uses, leaving, firmware) }
+  returning = brought_back(uses, leaving, firmware)
+  Outcome { leaving, freed, still_read, returning, optimized: optimized_among(leaving, firmware) }
 }
 
 // A total depends only on which calls are ticked.
@@ -270,6 +306,8 @@ pub proof fn one_total_is_the_saving(saving: Saving, firmware: Firmware) {
     total.returning.has(spare) == saving.outcome.returning.has(spare)
   }
 
+  claim total.certainty() == saving.outcome.certainty()
+
   same_pieces_go([saving.piece], total.leaving, saving.outcome.leaving, firmware)
   same_pieces_free_the_same(firmware.usages, total.leaving, saving.outcome.leaving)
   prove saving.uses
@@ -282,6 +320,7 @@ pub proof fn one_total_is_the_saving(saving: Saving, firmware: Firmware) {
     saving.outcome.still_read, total.still_read, saving.uses, saving.outcome.leaving, total.leaving,
     firmware,
   )
+  certainty_is_shared(total, saving.outcome, firmware)
 }
 
 // For each piece that's called, those that nothing would lead to without the application's calls to

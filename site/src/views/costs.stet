@@ -4,7 +4,7 @@ import ../rules/copies { SpareCopy }
 import ../rules/freeing { relief }
 import ../rules/map { Memory }
 import ../rules/pieces { names_for, short_name }
-import ../rules/savings { Outcome, Saving }
+import ../rules/savings { Outcome, Saving, by_cost }
 import ../rules/still_read { Cause }
 import ../rules/usage { Usage }
 import ../selection
@@ -17,8 +17,8 @@ pub view CostlyCalls() {
   // The calls are ranked by the kind of memory that has run out.
   live memory = session.build.firmware.usages.first_where(it => it.overflow > 0)?.region.memory
     else Memory.flash
-  live ranked = session.savings.sorted_by(saving => -saving.outcome.freed.of(@memory))
-  live largest = max(1, @ranked.first()?.outcome.freed.of(@memory) else 0)
+  live ranked = by_cost(session.savings, @memory)
+  live largest = max(1, @ranked.first()?.outcome.figure(@memory) else 0)
 
   <hgroup>
     <h2>"What library calls cost"</h2>
@@ -50,7 +50,9 @@ pub view CostlyCalls() {
             <code>{symbols_used(saving)}</code>
             <b>{bytes_freed(saving.outcome, @memory)}</b>
             <span class="meter">
-              <i style.width="{F64(saving.outcome.freed.of(@memory)) * 100.0 / F64(@largest)}%"></i>
+              if saving.outcome.figure(@memory) is some(count) {
+                <i style.width="{F64(count) * 100.0 / F64(@largest)}%"></i>
+              }
             </span>
             <small>
               "From {users(saving)} · "
@@ -139,24 +141,33 @@ pub view WithoutTheCall(saving: Saving, piece: Str) {
 
 // Ends a sentence that has named the calls.
 view WhatGoes(outcome: Outcome) {
+  going = outcome.leaving.size.with_noun("piece", "pieces")
+
   if outcome.leaving.is_empty() {
     ", nothing would be freed."
+  } else if outcome.certainty() is :unknown {
+    ", {going} would go, but " <b>"the map can't tell what would be freed"</b> "."
   } else {
-    ", {outcome.leaving.size.with_noun("piece", "pieces")} would go, and free "
+    ", {going} would go, and free "
     <b>"{bytes_freed(outcome, :flash)} of flash"</b>
     " and {bytes(outcome.freed.ram)} of working memory."
   }
 }
 
 view Overflows(outcome: Outcome) {
+  if outcome.leaving.is_empty() or outcome.certainty() is :unknown { return }
   for usage in session.build.firmware.usages key usage.region.name {
-    if usage.overflow > 0 and not outcome.leaving.is_empty() {
-      <Relief outcome={outcome} usage={usage}/>
-    }
+    if usage.overflow > 0 { <Relief outcome={outcome} usage={usage}/> }
   }
 }
 
 view Warnings(outcome: Outcome) {
+  if not outcome.optimized.is_empty() {
+    <p class="warning">
+      "Link-time optimization moved the bytes of {listed_briefly(names_for(outcome.optimized))} "
+      "into the optimizer's files."
+    </p>
+  }
   if outcome.still_read is some(cause) { <StillRead cause={cause}/> }
   if not outcome.returning.is_empty() {
     <p class="warning">
@@ -195,7 +206,7 @@ view Caveat() {
 view Relief(outcome: Outcome, usage: Usage) {
   name = usage.region.name
   overflow = "{name}'s overflow of {bytes(usage.overflow)}"
-  is_promised = outcome.is_promised()
+  is_promised = outcome.certainty() is :promised
 
   match relief(usage, outcome.leaving) {
     :covers if is_promised => <p class="success">"That covers {overflow}."</p>
@@ -209,8 +220,8 @@ view Relief(outcome: Outcome, usage: Usage) {
 }
 
 fn bytes_freed(outcome: Outcome, memory: Memory) -> Text {
-  figure = bytes(outcome.freed.of(memory))
-  if outcome.is_promised() { figure } else { "at most {figure}" }
+  count = outcome.figure(memory) else return "can't tell"
+  if outcome.certainty() is :promised { bytes(count) } else { "at most {bytes(count)}" }
 }
 
 fn symbols_used(saving: Saving) -> Text { listed_briefly(saving.uses.map(link => link.symbol)) }

@@ -1,7 +1,7 @@
 import test_tabs { BrowserTab, css, open_tab }
 import ../helpers {
   brackets, click_piece, dead_first, dead_symbol, debug_kept, drop_map, forced, lto, no_cref,
-  open_map, ranking, small_map, thin, whole, with_debug, without_debug,
+  open_map, ranking, small_map, thin, toggle_archive, whole, with_debug, without_debug,
 }
 
 with test_tabs
@@ -489,4 +489,43 @@ test "an optimized member's call is ranked last, and what it needs is the optimi
   click_piece(tab, "dtoa.o")
   expect tab.texts(css(".origin > div")) == ["fw.ltrans0.ltrans.o in the application"]
   expect not tab.texts(css("aside"))[0].contains("fmt.o")
+}
+
+test "a call that has no figure comes after one that frees nothing" {
+  text = lto_member.replace(
+    "libx.a(dtoa.o)                fmt.o (symbol from plugin)",
+    "libx.a(dtoa.o)  ",
+  )
+  expect ranking(open_map(text)).map(row => "{row.cut_text(" | From").0}")
+    == ["dtoa | 0 bytes", "fmt | can't tell"]
+}
+
+test "without a cross reference table, the member is still known, and keeps its reference" {
+  tab = open_map(lto_member.cut_text("Cross Reference").0)
+  expect ranking(tab) == ["fmt | can't tell | From main.o · 2 pieces"]
+  click_piece(tab, "dtoa.o")
+  expect tab.texts(css(".chain li > div"))
+    == ["main.o in the application", "fmt.o in libx.a", "dtoa.o in libx.a"]
+}
+
+test "an optimized member that's marked as one's own is a caller, as a loose file is" {
+  tab = open_map(lto_member.replace("libx.a(dtoa.o)", "liby.a(dtoa.o)"))
+  toggle_archive(tab, "libx.a")
+  expect ranking(tab) == ["dtoa | 2,011 bytes | From fmt.o and fw.ltrans0.ltrans.o · 1 piece"]
+  expect optimizer_warnings(tab).is_empty()
+}
+
+test "a loose file that has the member's name keeps its own references" {
+  // It's optimized too, or else has sections and no mark.
+  text = each(
+    lto_member.replace("LOAD main.o", "LOAD main.o\nLOAD fmt.o"),
+    lto_member.replace("LOAD main.o", "LOAD fmt.o").replace(" main.o", " fmt.o")
+      + "dtoa  libx.a(dtoa.o)\n    fmt.o",
+  )
+  expect ranking(open_map(text))[0].contains("fmt.o")
+}
+
+test "a plain member isn't taken for an optimized file that has its name" {
+  tab = open_map(lto.replace("log.o", "crc.o"))
+  expect ranking(tab)[1].starts_with("crc | 267 bytes") and optimizer_warnings(tab).is_empty()
 }

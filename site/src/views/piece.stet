@@ -91,7 +91,10 @@ view Chain(links: [Reference]) {
 // The chain is one reason among what may be several, and these are the rest.
 view OtherUsers(piece: Str) {
   live others = session.build.firmware.map.references.filter(
-    link => link.to == piece and link.from != piece and not (selection.chain?.has(link) else false)
+    link => link.to == piece
+      and link.from != piece
+      and not link.is_left_out(session.build.firmware.own)
+      and not (selection.chain?.has(link) else false)
   )
 
   if @others.is_empty() { return }

@@ -1,10 +1,7 @@
 // A toy linker, which says what --gc-sections really keeps, and writes its map as GNU ld does.
-import test_tabs
-import ../../helpers { open_map, ranking }
 import ../../rules/firmware { Firmware }
 import ../../rules/map { Reference }
-import ../../rules/savings { savings_of, total_of }
-import ../../wording { bytes }
+import ../../rules/savings { by_cost, savings_of, total_of }
 import ./reader { read_gnu_map }
 
 // Function n takes 2^n bytes, so a total tells just which functions it counts. The program starts
@@ -19,7 +16,7 @@ data Call { from: Function, to: Function }
 // linked with --whole-archive, as those of the `spares` are. It keeps the `constructors` of each
 // piece that's read. Without --gc-sections, it's as if every function were one. Each of the
 // `defaults` is a call from a piece that has its own weak copy, which only a piece that's read
-// anyway replaces.
+// anyway replaces. The `optimized_members` are built for link-time optimization.
 data Program {
   calls: List<Call>,
   requests: List<Int> = [],
@@ -370,7 +367,7 @@ test "default handlers change no chain or call, and the pieces that go are a sec
       .filter(it => not replaced_defaults(second).has(it) and read_pieces(second).0.has(it.from))
     expect Set.of(saving.outcome.returning.map(it => (it.piece, it.symbol)))
       == Set.of(back.map(it => (name_of(it.from), "f{it.to}")))
-    expect saving.outcome.is_promised() == back.is_empty()
+    expect (saving.outcome.certainty() is :promised) == back.is_empty()
     expect total_of([copy saving.piece], firmware) == saving.outcome
   }
 }
@@ -431,13 +428,12 @@ test "no member is taken for the application's, whichever are optimized at link 
 test "each figure in the ranking is what a second link frees, whichever members are optimized" (
   drawn: List<(FirstFunction, FirstFunction)>,
   members: List<LibraryPiece>,
-) with test_tabs {
+) {
   var program = with_defaults(plain_calls(drawn) + sharing_calls, [])
   program.optimized_members = members.map(it => Int(it))
   var is_past_figures = false
-  for row in ranking(open_map(map_of(program))) {
-    [symbol, figure, _] = row.split_text(" | ").list() else panic("a row has three parts")
-    if not figure.contains("byte") {
+  for saving in by_cost(savings_of(Firmware(read_gnu_map(map_of(program)))), :flash) {
+    figure = saving.outcome.figure(:flash) else {
       expect not members.is_empty()
       is_past_figures = true
       continue
@@ -445,9 +441,10 @@ test "each figure in the ranking is what a second link frees, whichever members 
 
     // The optimizer's file is the application's, and makes the optimized members' calls.
     calls = program.calls.filter(
-      it => "f{it.to}" != symbol or not (is_application(it.from) or members.any(m => m == it.from))
+      it => name_of(it.to) != saving.piece
+        or not (is_application(it.from) or members.any(m => m == it.from))
     )
-    expect figure == bytes(flash_used(program) - flash_used(Program { calls }))
+    expect figure == flash_used(program) - flash_used(Program { calls })
     expect not is_past_figures
   }
 }

@@ -6,7 +6,8 @@ import ../problem { Problem }
 // The piece that's charged for what the linker script itself stores or reserves.
 pub const script_piece = "linker script"
 
-pub data Line { number: Int, text: Text }
+// A line `has_stand_in` if the piece that it names was built for link-time optimization.
+pub data Line { number: Int, text: Text, has_stand_in: Bool = false }
 
 pub data Label { name: Text, address: Int, line: Int }
 

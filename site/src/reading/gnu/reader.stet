@@ -5,6 +5,7 @@ import ./assertions { failed_assertions }
 import ./copies { add_spare_copies }
 import ./listing { Line, read_discarded, read_outputs }
 import ./memory { wholly_discarded }
+import ./optimizer { credit_members, find_optimized, pieces_with_sections }
 import ./references { find_definitions, read_cross_references, read_inclusions, whole_archive }
 import ./regions { read_regions }
 import ./sections { add_sections }
@@ -52,8 +53,11 @@ pub fn read_gnu_map(text: Str) -> MapFile {
   map.discarded_symbols =
     Set.of(definitions.filter(it => it.is_discarded).map(it => (it.piece, it.symbol)))
   cross_references = chapters[Int(Chapter.cross_references)]
-  map.references =
-    without_repeats(inclusions + read_cross_references(cross_references, definitions))
+  with_sections = pieces_with_sections(outputs, discarded)
+  map.optimized_members = find_optimized(entries.map(it => it.to), with_sections, cross_references)
+  var references = inclusions + read_cross_references(cross_references, definitions)
+  credit_members(edit references, map.optimized_members, with_sections, chapters)
+  map.references = without_repeats(references)
   map.has_only_first_references = cross_references.is_empty()
   add_spare_copies(edit map, outputs, discarded)
   map
@@ -67,8 +71,10 @@ fn split_chapters(text: Str) -> List<List<Line>> {
       current = next
     } else if current is some(chapter) and not line.is_blank() {
       // A stand-in's sections are dropped whether or not the piece's code is kept.
-      if chapter is :discarded and line.contains(plugin_mark) { continue }
-      chapters[Int(chapter)].push(Line { number: i + 1, text: line.replace(plugin_mark, "") })
+      has_stand_in = line.contains(plugin_mark)
+      if chapter is :discarded and has_stand_in { continue }
+      stripped = line.replace(plugin_mark, "")
+      chapters[Int(chapter)].push(Line { number: i + 1, text: stripped, has_stand_in })
     }
   }
 

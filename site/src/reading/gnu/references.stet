@@ -109,6 +109,12 @@ pub fn read_cross_references(lines: [Line], definitions: [Definition]) -> List<R
   references
 }
 
+// The piece on a line of that table.
+pub fn piece_named(line: Line) -> Text {
+  symbol: Str = if line.text.starts_with(" ") { "" } else { first_column(line.text) }
+  single_spaced(line.text[symbol.size..])
+}
+
 // A name that fills its column has just one space after it.
 fn first_column(text: Str) -> Str {
   if text.contains("  ") { text.cut_text("  ").0 } else { text.cut_last(' ').0 }

@@ -8,6 +8,7 @@ spec fn is_true_of(saving: Saving, firmware: Firmware) -> Bool {
     and frees_their_bytes(saving.outcome, firmware)
     and is_right_cause(saving.outcome.still_read, saving.uses, saving.outcome.leaving, firmware)
     and are_brought_back(saving.outcome.returning, saving.uses, saving.outcome.leaving, firmware)
+    and is_as_sure_as_it_can_be(saving.outcome, firmware)
 }
 
 spec fn are_those_that_go(called: [Text], leaving: [Text], firmware: Firmware) -> Bool {
@@ -343,4 +344,15 @@ proof fn what_goes_is_not_needed(piece: Str, called: [Text], leaving: [Text], fi
       survives(route.path[0], called, leaving, firmware)
     }
   }
+}
+
+proof fn certainty_is_shared(first: Outcome, second: Outcome, firmware: Firmware) {
+  require is_as_sure_as_it_can_be(first, firmware) and is_as_sure_as_it_can_be(second, firmware)
+  require every piece: Text { first.leaving.has(piece) == second.leaving.has(piece) }
+  require every spare: SpareCopy { first.returning.has(spare) == second.returning.has(spare) }
+  require (first.still_read is none) == (second.still_read is none)
+  claim first.certainty() == second.certainty()
+
+  prove if first.returning.first() is some(spare) { second.returning.has(spare) }
+  prove if second.returning.first() is some(spare) { first.returning.has(spare) }
 }
