@@ -9,11 +9,13 @@ pub data SpareCopy { piece: Text, symbol: Text, owner: Text }
 
 // Whether it's a chain that keeps `piece`, with no reference from a piece that has its own copy.
 pub spec fn is_firm_chain(piece: Str, chain: [Reference], map: MapFile, own: Set<Text>) -> Bool {
-  is_chain_to(piece, chain, map.references, own) and every link in chain { is_firm(link, map, own) }
-}
-
-fn is_firm(link: Reference, map: MapFile, own: Set<Text>) -> Bool {
-  map.is_kept(link) and not map.has_own_copy(link) and not link.is_left_out(own)
+  is_chain_to(piece, chain, map.references, own) and every link in chain {
+    not map.discarded.has(link.from)
+      and not map.discarded.has(link.to)
+      and not map.discarded_symbols.has((link.to, link.symbol))
+      and not map.has_own_copy(link)
+      and not link.is_left_out(own)
+  }
 }
 
 // If nothing else explains a piece, a reference that has its own copy is the best answer there is.
@@ -39,6 +41,10 @@ pub fn references_that_pull(map: MapFile, own: Set<Text>) -> List<Reference> {
   }
 
   recorded.filter(link => not map.has_own_copy(link) or not firm.pulls.has(link.to))
+}
+
+fn is_firm(link: Reference, map: MapFile, own: Set<Text>) -> Bool {
+  map.is_kept(link) and not map.has_own_copy(link) and not link.is_left_out(own)
 }
 
 proof fn firm_chains_are_found(piece: Str, firm: Trace, map: MapFile) {
