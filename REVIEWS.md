@@ -1,5 +1,8 @@
 # Reviews
 
+Each review describes the page as it was at its commit. Of their bugs, these are still open: the first review's 2 and 4,
+and the second's 5 and the `(INFO)` row of its 2. Of their gaps, only the second's `.image` row has been closed.
+
 ## 2027-01-08, at 470c17c
 
 I drove the built page in Chromium, and compared it with real links by GNU ld 2.40 for x86-64. Five bugs turned up,
