@@ -10,7 +10,7 @@ import subprocess
 import tempfile
 from pathlib import Path
 
-FOLDER = Path(__file__).resolve().parent.parent / "site/src/reading/gnu"
+FOLDER = Path(__file__).resolve().parent.parent / "site/src/test_maps"
 
 CODE, CONSTANTS, VARIABLES = '"ax",@progbits', '"a",@progbits', '"aw",@progbits'
 ZEROS, FOR_DEBUGGER = '"aw",@nobits', '"",@progbits'

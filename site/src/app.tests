@@ -1,7 +1,6 @@
 import test_tabs { css, open_tab, wait }
-import ./helpers {
-  archived, click_piece, debug_kept, drop_map, forced, open_map, small_map, table_rows, with_debug,
-}
+import ./helpers { click_piece, drop_map, open_map, table_rows }
+import ./test_maps { archived, debug_kept, forced, overflowing, small_map, with_debug }
 
 with test_tabs
 
@@ -168,13 +167,11 @@ test "a sample can be read, downloaded and opened again" {
   expect tab.texts(css(".file-name, h1")) == ["copy.map", "FLASH overflows by 1,236 bytes"]
 }
 
-const gnu_map: Str = embed "reading/gnu/overflowing.map"
-
 test "a map from GNU ld opens, with a warning if it has no table of references" {
-  tab = open_map(gnu_map)
+  tab = open_map(overflowing)
   expect tab.texts(css("h1")) == ["FLASH overflows by 38 bytes"]
   expect tab.count(css(".caveat")) == 0
-  drop_map(tab, "plain.map", gnu_map.cut_text("Cross Reference").0)
+  drop_map(tab, "plain.map", overflowing.cut_text("Cross Reference").0)
   expect tab.count(css(".caveat")) == 1
 }
 

@@ -1,70 +1,5 @@
 import test_tabs { BrowserTab, css, open_tab }
 
-// A map that's small enough to work out by hand. Each byte of ROM is a thousandth of its strip.
-pub const small_map = """
-  REGIONS
-  ROM 0 1000 flash
-  RAM 0x1000 200 ram
-  SECTIONS
-  .text 0 ROM
-    0 290 main.o
-    290 10 *fill*
-    300 100 libc.a(puts.o)
-    400 50 libc.a(write.o)
-  .table 430 ROM
-    430 70 tables.o
-  .data 0x1000 RAM from 600 ROM
-    0x1000 40 libc.a(write.o)
-  .bss 0x1028 RAM
-    0x1028 60 main.o
-  SYMBOLS
-  0 290 main.o main
-  300 100 libc.a(puts.o) puts
-  300 100 libc.a(puts.o) _puts_r
-  0x1000 40 libc.a(write.o) files
-  REFERENCES
-  main.o main -> libc.a(puts.o) puts
-  libc.a(puts.o) puts -> libc.a(write.o) write
-  """
-
-// GNU ld linked one firmware four ways, with --gc-sections. Nothing calls debug.o, and only debug.o
-// needs big.o. `debug_kept` was told to keep debug.o's function, and `no_cref` is `with_debug`
-// without --cref.
-pub const with_debug: Str = embed "reading/gnu/with-debug.map"
-pub const without_debug: Str = embed "reading/gnu/without-debug.map"
-pub const debug_kept: Str = embed "reading/gnu/debug-kept.map"
-pub const no_cref: Str = embed "reading/gnu/no-cref.map"
-
-// Linked with `-u _printf_float`, which is in float.o. fmt.o has a weak reference to it.
-pub const forced: Str = embed "reading/gnu/forced.map"
-
-// Linked with --whole-archive. The script keeps hook.o, which nothing refers to, and it needs
-// dtoa.o.
-pub const whole: Str = embed "reading/gnu/whole.map"
-
-// A discarded function in crc.o calls dtoa_hex, a discarded function in dtoa.o. In `dead_first`,
-// that call is what pulled dtoa.o in.
-pub const dead_symbol: Str = embed "reading/gnu/dead-symbol.map"
-pub const dead_first: Str = embed "reading/gnu/dead-first.map"
-
-// `with_debug`, with link-time optimization.
-pub const lto: Str = embed "reading/gnu/lto.map"
-
-// main.o calls fmt.o, which needs hook.o, and crc.o. In `brackets` they're in the folders
-// "Door (rev B)" and "lib (2) old". In `thin`, crc.o is in a thin archive.
-pub const brackets: Str = embed "reading/gnu/brackets.map"
-pub const thin: Str = embed "reading/gnu/thin.map"
-
-// All but startup.o is in archives. app/libapp.a and bsp/libbsp.a are the application's own, and
-// only libx.a's fmt.o needs the second.
-pub const archived: Str = embed "reading/gnu/archived.map"
-
-// The same, but the discarded debug.o calls fmt too.
-pub const archived_debug: Str = embed "reading/gnu/archived-debug.map"
-
-// Two archives have one file name, and a member of one name. No piece is outside an archive.
-pub const twins: Str = embed "reading/twins.map"
-
 pub fn drop_map(tab: BrowserTab, name: Str, text: Str) {
   tab.add_file(name, "text/plain", text.bytes)
   tab.drop_files(css("h1"), [name])

@@ -1,13 +1,8 @@
 import test_tabs { BrowserTab, css, open_blank_tab, open_tab }
-import ./helpers { archived, compare_with, drop_map, open_map, ranking, table_rows, toggle_archive }
+import ./helpers { compare_with, drop_map, open_map, ranking, table_rows, toggle_archive }
+import ./test_maps { app, archived, archived_next, bsp }
 
 with test_tabs
-
-// The build after `archived`, without its call to fmt, and so without bsp/libbsp.a.
-const archived_next: Str = embed "reading/gnu/archived-next.map"
-
-const app = "app/libapp.a"
-const bsp = "bsp/libbsp.a"
 
 fn marked(tab: BrowserTab) -> List<Text> {
   tab.click("Archives")

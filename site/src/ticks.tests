@@ -1,15 +1,8 @@
 import test_tabs { BrowserTab, css, open_tab, wait }
-import ./helpers {
-  archived, archived_debug, compare_with, drop_map, no_cref, open_map, ranking, toggle_archive,
-}
+import ./helpers { compare_with, drop_map, open_map, ranking, toggle_archive }
+import ./test_maps { app, archived, archived_debug, bsp, no_cref, several }
 
 with test_tabs
-
-// FLASH overflows by 210 bytes, and RAM by 50. main.o calls crc, sqrt and rand.
-const several: Str = embed "reading/several.map"
-
-const app = "app/libapp.a"
-const bsp = "bsp/libbsp.a"
 
 fn box_of(symbol: Str) -> Text { "Add {symbol} to the total" }
 

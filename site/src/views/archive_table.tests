@@ -1,19 +1,10 @@
 import test_tabs { BrowserTab, css, wait }
-import ../helpers {
-  archived, archived_debug, click_piece, open_map, ranking, table_rows, toggle_archive, twins,
+import ../helpers { click_piece, open_map, ranking, table_rows, toggle_archive }
+import ../test_maps {
+  app, archived, archived_debug, archived_whole, brackets_in_member, bsp, twins,
 }
 
 with test_tabs
-
-// In `archived_whole`, --whole-archive included both of the application's archives, and with them
-// isr.o, which needs scale.o.
-const archived_whole: Str = embed "../reading/gnu/archived-whole.map"
-
-// libx.a has the member "can (1).o".
-const bracketed_member: Str = embed "../reading/gnu/bracketed-member.map"
-
-const app = "app/libapp.a"
-const bsp = "bsp/libbsp.a"
 
 fn findings(tab: BrowserTab) -> List<Text> {
   tab.click("Findings")
@@ -52,7 +43,7 @@ test "archives are told apart by their whole paths, and can be sorted and search
 
 test "a member may have brackets in its name, and so may its archive's folder" {
   path = each("libx.a", "C:/Program Files (x86)/gcc/libx.a")
-  tab = open_map(bracketed_member.replace("libx.a", path))
+  tab = open_map(brackets_in_member.replace("libx.a", path))
   tab.click("Pieces")
   expect table_rows(tab)[0] == "can (1).o | libx.a | main.o | 111 | 0"
   tab.click("Archives")

@@ -1,7 +1,6 @@
 import test_tabs { css, open_tab }
-import ../helpers {
-  compare_with, debug_kept, drop_map, open_map, small_map, table_rows, with_debug, without_debug,
-}
+import ../helpers { compare_with, drop_map, open_map, table_rows }
+import ../test_maps { debug_kept, small_map, with_debug, without_debug }
 
 with test_tabs
 

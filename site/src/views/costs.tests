@@ -1,34 +1,12 @@
 import test_tabs { BrowserTab, css, open_tab }
-import ../helpers {
-  brackets, click_piece, dead_first, dead_symbol, debug_kept, drop_map, forced, lto, no_cref,
-  open_map, ranking, small_map, thin, toggle_archive, whole, with_debug, without_debug,
+import ../helpers { click_piece, drop_map, open_map, ranking, toggle_archive }
+import ../test_maps {
+  brackets_in_folders, constructor, dead_first, dead_symbol, debug_kept, forced, inline, inner_dead,
+  lto_application, lto_both, lto_member, no_cref, small_map, thin_archive, weak_handler, weak_late,
+  weak_whole, whole_archive, whole_kept, with_debug, without_debug,
 }
 
 with test_tabs
-
-// In each of these, log.o calls fmt.o, which needs dtoa.o. They were linked again without that
-// call. Both pieces stayed in `whole_kept`, which has fmt.o by --whole-archive and
-// no --gc-sections, and in `constructor`, where the discarded debug.o calls fmt.o too, and the
-// script keeps fmt.o's constructor. Both went in `inner_dead`, where only fmt.o refers to the
-// discarded hex.o, which refers to dtoa.o.
-const whole_kept: Str = embed "../reading/gnu/whole-kept.map"
-const constructor: Str = embed "../reading/gnu/constructor.map"
-const inner_dead: Str = embed "../reading/gnu/inner-dead.map"
-
-// startup.o has a weak uart_irq, and uart.o has the real one. In `weak_handler`, main.o calls
-// log.o, which needs uart.o. In `weak_whole`, only --whole-archive included it.
-const weak_handler: Str = embed "../reading/gnu/weak-handler.map"
-const weak_whole: Str = embed "../reading/gnu/weak-whole.map"
-
-// main.o calls two members. In `inline`, each has the C++ function clamp. In `weak_late`, b.o has a
-// weak copy of a.o's hook, which the cross reference table leaves out.
-const inline: Str = embed "../reading/gnu/inline.map"
-const weak_late: Str = embed "../reading/gnu/weak-late.map"
-
-// In `optimized`, main.o and libx.a's big.o were both built with -flto. In `lto_member`, only
-// libx.a's fmt.o was, and it needs dtoa.o.
-const optimized: Str = embed "../reading/gnu/optimized.map"
-const lto_member: Str = embed "../reading/gnu/lto-member.map"
 
 const proviso = "which goes only with --gc-sections, and only if the script keeps none of it."
 
@@ -164,7 +142,7 @@ test "a map whose only references are requests has no library calls" {
 }
 
 test "what an unexplained piece needs would stay" {
-  tab = open_map(whole)
+  tab = open_map(whole_archive)
   expect tab.texts(css(".call :is(code, b)"))
     == ["crc", "at most 267 bytes", "fmt", "at most 109 bytes"]
   click_piece(tab, "dtoa.o")
@@ -223,7 +201,7 @@ test "a call to a discarded symbol isn't ranked" {
 }
 
 test "link-time optimization hides no caller" {
-  expect open_map(lto).texts(css(".call :is(code, b, small)")) == [
+  expect open_map(lto_application).texts(css(".call :is(code, b, small)")) == [
     "fmt",
     "at most 2,139 bytes",
     "From debug.o, fw.ltrans0.ltrans.o and log.o · 2 pieces",
@@ -234,12 +212,12 @@ test "link-time optimization hides no caller" {
 }
 
 test "brackets in a folder's name make up no call" {
-  expect open_map(brackets).texts(css(".call :is(code, b, small)"))
+  expect open_map(brackets_in_folders).texts(css(".call :is(code, b, small)"))
     == ["fmt", "521 bytes", "From main.o · 2 pieces", "crc", "11 bytes", "From main.o · 1 piece"]
 }
 
 test "a call into a thin archive isn't taken for one to the member before it" {
-  expect open_map(thin).texts(css(".call :is(code, b, small)"))
+  expect open_map(thin_archive).texts(css(".call :is(code, b, small)"))
     == ["fmt", "521 bytes", "From main.o · 2 pieces"]
 }
 
@@ -452,7 +430,7 @@ fn optimizer_warnings(tab: BrowserTab) -> List<Text> {
 }
 
 test "the map can't tell what a call to an optimized member costs" {
-  tab = open_map(optimized)
+  tab = open_map(lto_both)
   expect tab.texts(css("h1")) == ["FLASH overflows by 1,008 bytes"]
   expect ranking(tab) == ["big | can't tell | From main.o · 1 piece"]
   going = "1 piece would go, but the map can't tell what would be freed."
@@ -466,7 +444,7 @@ test "the map can't tell what a call to an optimized member costs" {
 }
 
 test "there's no such warning if only the application was optimized" {
-  expect optimizer_warnings(open_map(lto)).is_empty()
+  expect optimizer_warnings(open_map(lto_application)).is_empty()
 }
 
 test "an optimized member's call is ranked last, and what it needs is the optimizer's file's call" {
@@ -526,6 +504,6 @@ test "a loose file that has the member's name keeps its own references" {
 }
 
 test "a plain member isn't taken for an optimized file that has its name" {
-  tab = open_map(lto.replace("log.o", "crc.o"))
+  tab = open_map(lto_application.replace("log.o", "crc.o"))
   expect ranking(tab)[1].starts_with("crc | 267 bytes") and optimizer_warnings(tab).is_empty()
 }

@@ -1,5 +1,6 @@
 import test_tabs { css, open_tab }
-import ../helpers { drop_map, no_cref, open_map, small_map, with_debug }
+import ../helpers { drop_map, open_map }
+import ../test_maps { no_cref, small_map, with_debug }
 
 with test_tabs
 

@@ -1,7 +1,7 @@
 import test_tabs { css, open_tab }
-import ../helpers {
-  click_piece, click_strip, dead_first, dead_symbol, drop_map, forced, lto, no_cref, open_map,
-  small_map, with_debug,
+import ../helpers { click_piece, click_strip, drop_map, open_map }
+import ../test_maps {
+  dead_first, dead_symbol, forced, lto_application, no_cref, small_map, with_debug,
 }
 
 with test_tabs
@@ -198,7 +198,7 @@ test "a chain has a discarded symbol as a last resort, and then promises no savi
 }
 
 test "the plugin's mark is part of no name, whichever piece is clicked" {
-  tab = open_map(lto)
+  tab = open_map(lto_application)
   for piece in ["fmt.o", "dtoa.o", "crc.o", "big.o", "fw.ltrans0.ltrans.o", "linker script"] {
     click_piece(tab, piece)
     expect not tab.screen().contains("plugin") and tab.count(css("[title*=plugin]")) == 0

@@ -1,5 +1,6 @@
 import test_tabs { BrowserTab, css }
-import ../helpers { drop_map, open_map, small_map }
+import ../helpers { drop_map, open_map }
+import ../test_maps { small_map }
 
 with test_tabs
 

@@ -1,49 +1,17 @@
 import test_tabs { BrowserTab, css }
-import ../helpers { drop_map, open_map, table_rows, with_debug }
+import ../helpers { drop_map, open_map, table_rows }
+import ../test_maps {
+  assert_fails, assert_holds, comment_in_flash, config, data_room_reserved, data_with_constants,
+  data_with_variables, debug_info_in_flash, ethernet, one_byte, stack_exact, stack_fits,
+  stack_short, two_guesses, unclear_map, with_debug,
+}
 
 with test_tabs
-
-const unclear = embed "../reading/gnu/unclear/"
-
-// It ends with a NOLOAD buffer in a region of its own, `AT> FLASH`. ld had 48 bytes to spare.
-const ethernet: Str = embed "../reading/gnu/ethernet.map"
-
-// A vector table and a configuration field each have a region of just their size. It links cleanly.
-const config: Str = embed "../reading/gnu/config.map"
-
-// .tuning comes last, and has a load address. In `two_guesses`, so does .stack_limits after it.
-const one_byte: Str = embed "../reading/gnu/one-byte.map"
-const two_guesses: Str = embed "../reading/gnu/two-guesses.map"
-
-// Each ends as ARM's CMSIS scripts do, with a heap and a stack that are listed at one address. Its
-// 8K of RAM has 2K of variables, and those two have 4K, 2K or 3K each.
-const stack_short: Str = embed "../reading/gnu/stack-short.map"
-const stack_fits: Str = embed "../reading/gnu/stack-fits.map"
-const stack_exact: Str = embed "../reading/gnu/stack-exact.map"
-
-// Both fit. One of the first's three assertions failed, and the second has only ones that held.
-const assert_fails: Str = embed "../reading/gnu/assert-fails.map"
-const assert_holds: Str = embed "../reading/gnu/assert-holds.map"
-
-// Each has `.data : AT(_etext)`. ld refused the first two, since .data2 or .version is stored there
-// as well. In `image`, the script only reserves that room.
-const one_load: Str = embed "../reading/gnu/one-load.map"
-const version: Str = embed "../reading/gnu/version.map"
-const image: Str = embed "../reading/gnu/image.map"
-
-// Both link cleanly, with 416 bytes of FLASH, though the script puts .comment or .debug_* there.
-const comment: Str = embed "../reading/gnu/comment.map"
-const debug_info: Str = embed "../reading/gnu/debug-info.map"
-
-fn map_of(link: Str) -> Text {
-  (_, bytes) = unclear.first_where(it => it.0 == "{link}.txt") else panic("relink.py saved it")
-  bytes.utf8_lossy().cut_last_text("----\n").1 else panic("the map comes last")
-}
 
 // The headline, and the warnings under it.
 fn verdict(tab: BrowserTab) -> List<Text> { tab.texts(css(".verdict :is(h1, p.warning)")) }
 
-fn verdict_on(link: Str) -> List<Text> { verdict(open_map(map_of(link))) }
+fn verdict_on(link: Str) -> List<Text> { verdict(open_map(unclear_map(link))) }
 
 fn guesses_listed(tab: BrowserTab) -> List<Text> {
   tab.click("Findings")
@@ -106,12 +74,12 @@ test "a region that's in doubt both ways has both warnings" {
 }
 
 test "only a region that's in doubt loses its badge, and a guess that's harmless is just a note" {
-  tab = open_map(map_of("last-copied"))
+  tab = open_map(unclear_map("last-copied"))
   expect tab.texts(css(".region .badge")) == ["Seems to fit", "Fits"]
   drop_map(
     tab,
     "roomy.map",
-    map_of("last-copied").replace("0x0000000000000190", "0x00000000000001a5"),
+    unclear_map("last-copied").replace("0x0000000000000190", "0x00000000000001a5"),
   )
   expect verdict(tab) == ["Every region fits"]
   tab.click("Findings")
@@ -165,7 +133,7 @@ test "nor does it cast any on the next region's overflow" {
 }
 
 test "so a link that overflowed just there is said to fit" {
-  expect verdict(open_map(map_of("overflow-at-next").replace("0x12d", "0x130")))
+  expect verdict(open_map(unclear_map("overflow-at-next").replace("0x12d", "0x130")))
     == ["Every region fits"]
 }
 
@@ -175,7 +143,8 @@ test "a region is still doubted if its first section leaves a byte, or it takes 
     ".text 0x08000001 0x12f",
     ".vectors 0x08000000 0x40\n.text 0x08000040 0xf0",
   )
-  map = map_of("overflow-at-next").replace(".text           0x0000000008000000      0x12d", text)
+  map = unclear_map("overflow-at-next")
+    .replace(".text           0x0000000008000000      0x12d", text)
   expect verdict(open_map(map)) == verdict_on("overflow-at-next")
 }
 
@@ -240,20 +209,20 @@ fn warnings_listed(tab: BrowserTab) -> List<Text> {
 }
 
 test ".data takes flash though a second section of variables is stored at its address" {
-  tab = open_map(one_load)
+  tab = open_map(data_with_variables)
   expect verdict(tab) == ["FLASH overflows by 176 bytes"]
   expect tab.texts(css(".sum"))[0] == "431 used + 1 padding + 0 in gaps = 256 bytes + 176 over"
   expect warnings_listed(tab) == ["FLASH has an overlap of 20 bytes, at 0x08000020–0x08000033."]
 }
 
 test "or though a section of constants is" {
-  tab = open_map(version)
+  tab = open_map(data_with_constants)
   expect tab.texts(css(".sum"))[0] == "416 used + 0 padding + 608 free = 1,024 bytes"
   expect warnings_listed(tab) == ["FLASH has an overlap of 16 bytes, at 0x08000010–0x0800001f."]
 }
 
 test "room that the script reserves for .data is charged to its variables, and is no overlap" {
-  tab = open_map(image)
+  tab = open_map(data_room_reserved)
   expect tab.texts(css(".sum"))[0] == "416 used + 0 padding + 608 free = 1,024 bytes"
   expect warnings_listed(tab).is_empty() and guesses_listed(tab).is_empty()
   tab.click("Pieces")
@@ -261,7 +230,8 @@ test "room that the script reserves for .data is charged to its variables, and i
 }
 
 test "what only a tool reads takes no flash, though the script gives it an address there" {
-  (text, sum) = each((comment, "4 free = 420 bytes"), (debug_info, "608 free = 1,024 bytes"))
+  (text, sum) =
+    each((comment_in_flash, "4 free = 420 bytes"), (debug_info_in_flash, "608 free = 1,024 bytes"))
   tab = open_map(text)
   expect verdict(tab) == ["Every region fits"]
   expect tab.texts(css(".sum"))[0] == "416 used + 0 padding + {sum}"

@@ -2,14 +2,13 @@
 // scripts/relink.py has each link's layout, and writes these files.
 import ../../rules/firmware { Firmware }
 import ./reader { read_gnu_map }
-
-const files = embed "links/"
+import ../../test_maps { clear_links }
 
 data Link { name: Text, rams: List<Text>, report: Text, headers: Text, firmware: Firmware }
 
 // Runs the rest of a test once for each link. The reader is given nothing but the map.
 fn each_link() -> Link {
-  (name, bytes) = files[each(0..files.size)]
+  (name, bytes) = clear_links[each(0..clear_links.size)]
   text = bytes.utf8_lossy()
   [rams, report, headers, map] = text.split_text("----\n").list() else panic("it has four parts")
   Link { name, rams: words_of(rams)[2..], report, headers, firmware: Firmware(read_gnu_map(map)) }

@@ -1,19 +1,15 @@
-import ../../helpers { dead_first, debug_kept, with_debug, without_debug }
 import ../../rules/firmware { Firmware }
-
-// GNU ld 2.40 wrote this, and said "region `FLASH' overflowed by 38 bytes". Its
-// --print-memory-usage gave 118 bytes of FLASH and 432 of RAM.
-const real: Str = embed "overflowing.map"
+import ../../test_maps { dead_first, debug_kept, overflowing, with_debug, without_debug }
 
 test "the totals agree with the linker's own" {
-  [flash, ram] = Firmware(read_gnu_map(real)).usages else panic("there are two regions")
+  [flash, ram] = Firmware(read_gnu_map(overflowing)).usages else panic("there are two regions")
   expect (flash.overflow, flash.used + flash.padding + flash.gaps) == (38, 118)
   expect (ram.overflow, ram.used + ram.padding + ram.gaps) == (0, 432)
   expect (flash.padding, flash.overlapping, ram.padding) == (7 + 3 + 4, 0, 4)
 }
 
 test "initialized variables take flash, but zeroed ones, the stack and merged strings don't" {
-  pieces = Firmware(read_gnu_map(real)).pieces
+  pieces = Firmware(read_gnu_map(overflowing)).pieces
   expect pieces.map((piece, it) => (piece, it.flash, it.ram)) == [
     ("linker script", 4, 256),
     ("main.o", 6 + 37 + 5 + 4 + 4, 4 + 4 + 132 + 8),
@@ -23,7 +19,11 @@ test "initialized variables take flash, but zeroed ones, the stack and merged st
 }
 
 test "either list gives the references, and both together give each once" {
-  text = each(real, real.cut_text("Cross Reference").0, real.cut_text("Allocating").1 else "")
+  text = each(
+    overflowing,
+    overflowing.cut_text("Cross Reference").0,
+    overflowing.cut_text("Allocating").1 else "",
+  )
   expect read_gnu_map(text).references.map(it => "{it.from} {it.symbol} {it.to}").sorted() == [
     "libfmt.a(format.o) divide_by_ten libfmt.a(divide_with_a_long_name.o)",
     "main.o format_number libfmt.a(format.o)",
@@ -31,37 +31,39 @@ test "either list gives the references, and both together give each once" {
 }
 
 test "two users of a symbol that nothing defines don't need each other" {
-  expect read_gnu_map(real + "weak_hook   libfmt.a(format.o)\n    main.o\n").references.size == 2
+  expect read_gnu_map(overflowing + "weak_hook   libfmt.a(format.o)\n    main.o\n").references.size
+    == 2
 }
 
 test "a symbol lasts until the next, and its other names are as long" {
-  sizes = Map.of(read_gnu_map(real).symbols, it => (it.name, it.size))
+  sizes = Map.of(read_gnu_map(overflowing).symbols, it => (it.name, it.size))
   expect sizes.get(each("divide_by_ten", "div10")) == 11 and sizes.get("history") == 100
 }
 
 test "a last section that follows zeroed ones takes flash only if it's named like code or data" {
   (name, overflow) = each((".buffers", 38), (".ramfunc", 38 + 16))
   section = "{name} 0x200001b0 0x10 load address 0x08000076\n {name} 0x200001b0 0x10 main.o"
-  expect Firmware(read_gnu_map(real.replace("/DISCARD/", section))).usages[0].overflow == overflow
+  expect Firmware(read_gnu_map(overflowing.replace("/DISCARD/", section))).usages[0].overflow
+    == overflow
 }
 
 test "a section that has the thread's zeros among others takes room" {
   inputs = " .tbss 0x200001b0 0x4 main.o\n .bss 0x200001b4 0xc main.o"
   ram = Firmware(
-    read_gnu_map(real.replace("/DISCARD/", ".zeros 0x200001b0 0x10\n{inputs}"))
+    read_gnu_map(overflowing.replace("/DISCARD/", ".zeros 0x200001b0 0x10\n{inputs}"))
   ).usages[1]
   expect ram.used + ram.padding + ram.gaps == 432 + 16
 }
 
 test "a section outside every region is remarked on" {
-  expect read_gnu_map(real).remarks.is_empty()
-  expect read_gnu_map(real.replace("/DISCARD/", ".options 0x1fff7800 0x10")).remarks
+  expect read_gnu_map(overflowing).remarks.is_empty()
+  expect read_gnu_map(overflowing.replace("/DISCARD/", ".options 0x1fff7800 0x10")).remarks
     == [".options has an address outside every region, and isn't counted there."]
 }
 
 test "a section that's used outside every region still takes the flash that stores it, once" {
   section = ".itcm 0x1000 0x10 load address 0x08000076\n .itcm 0x1000 0x10 main.o"
-  firmware = Firmware(read_gnu_map(real.replace("/DISCARD/", section)))
+  firmware = Firmware(read_gnu_map(overflowing.replace("/DISCARD/", section)))
   expect firmware.usages.map(it => (it.region.memory, it.overflow, it.overlapping))
     == [(:flash, 38 + 16, 0), (:ram, 0, 0)]
   expect firmware.map.remarks.size == 1
@@ -69,13 +71,13 @@ test "a section that's used outside every region still takes the flash that stor
 
 test "a section that's stored outside every region still takes working memory" {
   firmware =
-    Firmware(read_gnu_map(real.replace("address 0x0000000008000060", "address 0x90000000")))
+    Firmware(read_gnu_map(overflowing.replace("address 0x0000000008000060", "address 0x90000000")))
   expect firmware.usages.map(it => it.used + it.padding + it.gaps) == [118 - 22, 432]
   expect firmware.map.remarks.size == 1
 }
 
 test "a section that's stored elsewhere in its own region doesn't make that working memory" {
-  text = real
+  text = overflowing
     .replace("FLASH", "APP")
     .replace(
       "/DISCARD/",
@@ -84,19 +86,19 @@ test "a section that's stored elsewhere in its own region doesn't make that work
   expect read_gnu_map(text).regions[0].memory is :flash
 }
 
-expect read_gnu_map(real.cut_text("\n.bss").0) fails Problem { .. }
+expect read_gnu_map(overflowing.cut_text("\n.bss").0) fails Problem { .. }
 
 expect read_gnu_map(
-  real.replace("\nFLASH ", "\n*default* ").replace("\nRAM ", "\n*default* ")
+  overflowing.replace("\nFLASH ", "\n*default* ").replace("\nRAM ", "\n*default* ")
 ) fails Problem { line: none, message: "Its linker script has no MEMORY regions." }
 
-expect read_gnu_map(real.replace("0x0000000000000050", "0x0001000000000001")) fails Problem {
+expect read_gnu_map(overflowing.replace("0x0000000000000050", "0x0001000000000001")) fails Problem {
   line: 28,
   ..,
 }
 
 test "two maps in one file are refused" {
-  expect read_gnu_map(real + real) fails Problem {
+  expect read_gnu_map(overflowing + overflowing) fails Problem {
     line: 184,
     message: "There's already a region called FLASH. Does the file hold two maps?",
   }
@@ -104,7 +106,7 @@ test "two maps in one file are refused" {
 
 test "a piece is discarded only if none of its bytes are left" {
   expect read_gnu_map(with_debug).discarded.keys().sorted() == ["debug.o", "libx.a(big.o)"]
-  expect read_gnu_map(each(real, without_debug, debug_kept)).discarded.is_empty()
+  expect read_gnu_map(each(overflowing, without_debug, debug_kept)).discarded.is_empty()
 }
 
 fn is_discarded_despite(section: Str, address: Str, size: Str) -> Bool {
@@ -129,7 +131,7 @@ test "a piece whose only string was merged with another's isn't discarded" {
 
 test "a discarded piece's line may be wrapped, and its name may have spaces" {
   entry = " .text.a_very_long_name\n    0x0 0x21 My Project/unused.o\nMemory Configuration"
-  expect read_gnu_map(real.replace("Memory Configuration", entry)).discarded.keys()
+  expect read_gnu_map(overflowing.replace("Memory Configuration", entry)).discarded.keys()
     == ["My Project/unused.o"]
 }
 
@@ -172,7 +174,7 @@ test "a plain section's name defines no symbol" {
 }
 
 fn references_in(entry: Str) -> List<Text> {
-  read_gnu_map("{real}\nArchive member included\n{entry}").references
+  read_gnu_map("{overflowing}\nArchive member included\n{entry}").references
     .filter(it => it.to == "l.a(x.o)")
     .map(it => "{it.from}: {it.symbol}")
 }
@@ -187,7 +189,7 @@ test references_in {
 
 test "a member that --whole-archive included is known, on one line or two" {
   entry = each("l.a(x.o)  (--whole-archive)", "l.a(x.o)\n   (--whole-archive)")
-  expect read_gnu_map("{real}\nArchive member included\n{entry}").whole_members.keys()
+  expect read_gnu_map("{overflowing}\nArchive member included\n{entry}").whole_members.keys()
     == ["l.a(x.o)"]
 }
 
@@ -216,7 +218,7 @@ test is_symbol_discarded {
 // The script's bytes of FLASH, and the bytes that overlap, with these sections after the others.
 // .data is stored at 0x08000060, and has 22 bytes.
 fn reserved_by(sections: Str) -> (Int, Int) {
-  firmware = Firmware(read_gnu_map(real.replace("/DISCARD/", sections)))
+  firmware = Firmware(read_gnu_map(overflowing.replace("/DISCARD/", sections)))
   (firmware.footprint("linker script").flash - 4, firmware.usages[0].overlapping)
 }
 
@@ -242,7 +244,8 @@ test "a buffer that's given .data's load address isn't stored there, if zeros af
 }
 
 test "room can be reserved before .data is listed, even past the end of the region" {
-  firmware = Firmware(read_gnu_map(real.replace("\n.data ", "\n.image 0x08000060 0x16\n.data ")))
-  expect firmware.pieces == Firmware(read_gnu_map(real)).pieces
+  firmware =
+    Firmware(read_gnu_map(overflowing.replace("\n.data ", "\n.image 0x08000060 0x16\n.data ")))
+  expect firmware.pieces == Firmware(read_gnu_map(overflowing)).pieces
   expect firmware.map.remarks.is_empty()
 }
