@@ -1,4 +1,5 @@
 import test_tabs { BrowserTab, css, open_tab }
+import ./findings { Severity }
 
 pub fn drop_map(tab: BrowserTab, name: Str, text: Str) {
   tab.add_file(name, "text/plain", text.bytes)
@@ -26,6 +27,18 @@ pub fn toggle_archive(tab: BrowserTab, path: Str) {
 // Each ranked call's symbols, figure and callers.
 pub fn ranking(tab: BrowserTab) -> List<Text> {
   tab.texts(css(".call :is(code, b, small)")).chunks(3).map(call => call.join(" | "))
+}
+
+// The same without the callers.
+pub fn ranked_figures(tab: BrowserTab) -> List<Text> {
+  ranking(tab).map(call => "{call.cut_text(" | From ").0}")
+}
+
+// Opens Findings, and returns them all, or just those of one severity or that have some words.
+pub fn listed_findings(tab: BrowserTab, only: Severity? = none, saying: Str = "") -> List<Text> {
+  tab.click("Findings")
+  badge: Text = if only is some(severity) { ":has(.badge.{severity.tone})" } else { "" }
+  tab.texts(css(".findings li{badge} p")).filter(text => text.contains(saying))
 }
 
 // Clicks `share` of the way across a region's strip.

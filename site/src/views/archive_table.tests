@@ -1,15 +1,12 @@
-import test_tabs { BrowserTab, css, wait }
-import ../helpers { click_piece, open_map, ranking, table_rows, toggle_archive }
+import test_tabs { css, wait }
+import ../helpers {
+  click_piece, listed_findings, open_map, ranked_figures, ranking, table_rows, toggle_archive,
+}
 import ../test_maps {
   app, archived, archived_debug, archived_whole, brackets_in_member, bsp, twins,
 }
 
 with test_tabs
-
-fn findings(tab: BrowserTab) -> List<Text> {
-  tab.click("Findings")
-  tab.texts(css(".findings p"))
-}
 
 test "the archives' rows add up to what's used" {
   tab = open_map(archived)
@@ -137,11 +134,11 @@ test "a marked member stays even if only a library needs it, until it's unmarked
 
 test "--whole-archive on a marked archive raises no doubt, and leaves nothing unexplained" {
   tab = open_map(archived_whole)
-  expect tab.texts(css(".call :is(code, b)")) == ["main", "at most 2,599 bytes"]
-  before = findings(tab)
+  expect ranked_figures(tab) == ["main | at most 2,599 bytes"]
+  before = listed_findings(tab)
   toggle_archive(tab, app)
   toggle_archive(tab, bsp)
-  after = findings(tab)
+  after = listed_findings(tab)
   expect after.size == before.size - 2
     and before.filter(it => not after.has(it)) == [
       "No recorded reference leads from the application to isr.o.",
@@ -172,7 +169,7 @@ test "a marked member that's discarded keeps its row, and is still read" {
 test "all that a search matches can be marked at once, and no more" {
   tab = open_map(twins)
   expect ranking(tab).is_empty()
-  expect findings(tab).count(it => it.starts_with("No recorded reference leads")) == 3
+  expect listed_findings(tab).count(it => it.starts_with("No recorded reference leads")) == 3
   tab.click("Archives")
   tab.type(css("input[type=search]"), "body")
   tab.click("Mark all shown")
@@ -180,7 +177,7 @@ test "all that a search matches can be marked at once, and no more" {
   expect ranking(tab) == ["clamp | 230 bytes | From util.o · 2 pieces"]
   tab.type(css("input[type=search]"), "")
   expect tab.texts(css("tr:has(:checked) code")) == ["body/libutil.a"]
-  expect findings(tab) == ["FLASH has an overlap of 20 bytes, at 0x00000050–0x00000063."]
+  expect listed_findings(tab) == ["FLASH has an overlap of 20 bytes, at 0x00000050–0x00000063."]
 
   tab.click("Archives")
   tab.click("Mark all shown")
@@ -196,11 +193,11 @@ test "all that a search matches can be marked at once, and no more" {
 test "marking all that's shown reaches the table's later pages" {
   parts = List.filled_by(60, i => "{i} 1 lib{i}.a(part.o)").join("\n")
   tab = open_map("REGIONS\nROM 0 60 flash\nSECTIONS\n.text 0 ROM\n{parts}")
-  expect not findings(tab).is_empty()
+  expect not listed_findings(tab).is_empty()
   tab.click("Archives")
   expect table_rows(tab).size < 60
   tab.click("Mark all shown")
-  expect findings(tab).is_empty()
+  expect listed_findings(tab).is_empty()
 }
 
 test "an archive with a long path can be marked on a phone" {

@@ -1,5 +1,7 @@
-import test_tabs { BrowserTab, css, open_tab }
-import ../helpers { click_piece, drop_map, open_map, ranking, toggle_archive }
+import test_tabs { css, open_tab }
+import ../helpers {
+  click_piece, drop_map, listed_findings, open_map, ranked_figures, ranking, toggle_archive,
+}
 import ../test_maps {
   brackets_in_folders, constructor, dead_first, dead_symbol, debug_kept, forced, inline, inner_dead,
   lto_application, lto_both, lto_member, no_cref, small_map, thin_archive, weak_handler, weak_late,
@@ -80,8 +82,8 @@ test "discarded code plays no part in the ranked calls" {
   tab = open_map(text)
   expect tab.texts(css("h1")) == ["FLASH seems to overflow by 760 bytes"]
   expect tab.texts(css(".sum"))[2] == "2,747 used + 57 padding + 4 in gaps = 2,048 bytes + 760 over"
-  expect tab.texts(css(".call :is(code, b, small)"))
-    == ["fmt", freed, "From log.o · 2 pieces", "crc", "267 bytes", "From main.o · 1 piece"]
+  expect ranking(tab)
+    == ["fmt | {freed} | From log.o · 2 pieces", "crc | 267 bytes | From main.o · 1 piece"]
 }
 
 test "a piece would go with the call, though discarded code needs it too" {
@@ -102,14 +104,12 @@ test "a piece would go with the call, though discarded code needs it too" {
 test "the references of a partly discarded piece all count" {
   tab = open_map(debug_kept)
   expect tab.texts(css("h1")) == ["FLASH seems to overflow by 4,424 bytes"]
-  expect tab.texts(css(".call :is(code, b)"))
-    == ["big", "3,620 bytes", "crc", "267 bytes", "fmt", "109 bytes"]
+  expect ranked_figures(tab) == ["big | 3,620 bytes", "crc | 267 bytes", "fmt | 109 bytes"]
 }
 
 test "a piece with no bytes under its own name counts, unless it's listed as discarded" {
   tab = open_map(no_cref.replace("debug.o (fmt)", "ui.o (symbol from plugin) (fmt)"))
-  expect tab.texts(css(".call :is(code, b, small)"))[..3]
-    == ["fmt", "2,127 bytes", "From ui.o · 2 pieces"]
+  expect ranking(tab)[0] == "fmt | 2,127 bytes | From ui.o · 2 pieces"
 }
 
 test "a map whose library calls were all discarded says so" {
@@ -122,16 +122,15 @@ test "no call frees what the link command requested, and a request isn't ranked"
   expect tab.texts(css("h1")) == ["FLASH seems to overflow by 792 bytes"]
   expect tab.texts(css(".sum"))[2]
     == "2,765 used + 59 padding + 16 in gaps = 2,048 bytes + 792 over"
-  expect tab.texts(css(".call :is(code, b, small)"))
-    == ["crc", "267 bytes", "From main.o · 1 piece", "fmt", "112 bytes", "From log.o · 1 piece"]
+  expect ranking(tab)
+    == ["crc | 267 bytes | From main.o · 1 piece", "fmt | 112 bytes | From log.o · 1 piece"]
   click_piece(tab, "fmt.o")
   expect tab.texts(css(".without p"))[1] == "That's 680 bytes short of FLASH's overflow."
 }
 
 test "a call to a requested piece frees nothing, and no library is blamed for that" {
   tab = open_map(forced.replace("log.o (fmt)", "(fmt)"))
-  expect tab.texts(css(".call :is(code, b, small)"))[3..]
-    == ["fmt", "0 bytes", "From log.o · the link command asks for it too"]
+  expect ranking(tab)[1..] == ["fmt | 0 bytes | From log.o · the link command asks for it too"]
 }
 
 test "a map whose only references are requests has no library calls" {
@@ -143,8 +142,7 @@ test "a map whose only references are requests has no library calls" {
 
 test "what an unexplained piece needs would stay" {
   tab = open_map(whole_archive)
-  expect tab.texts(css(".call :is(code, b)"))
-    == ["crc", "at most 267 bytes", "fmt", "at most 109 bytes"]
+  expect ranked_figures(tab) == ["crc | at most 267 bytes", "fmt | at most 109 bytes"]
   click_piece(tab, "dtoa.o")
   expect tab.texts(css(".chain .piece-link")) == ["log.o", "fmt.o", "dtoa.o"]
   expect tab.texts(css(".without p"))[1..] == [
@@ -173,20 +171,16 @@ test "an unexplained piece keeps what it needs only if it's charged some bytes" 
     l.a(a.o) -> l.a(b.o) b
     l.a(c.o) -> l.a(b.o) b
     """
-  expect open_map(text).texts(css(".call :is(code, b)")) == ["a", freed]
+  expect ranked_figures(open_map(text)) == ["a | {freed}"]
 }
 
 test "a reference to a discarded symbol keeps nothing" {
   (text, overflow) = each((dead_symbol, 760), (dead_first, 744))
   tab = open_map(text)
   expect tab.texts(css("h1")) == ["FLASH seems to overflow by {overflow} bytes"]
-  expect tab.texts(css(".call :is(code, b, small)")) == [
-    "fmt",
-    "at most 2,127 bytes",
-    "From log.o · 2 pieces",
-    "crc",
-    "267 bytes",
-    "From main.o · 1 piece",
+  expect ranking(tab) == [
+    "fmt | at most 2,127 bytes | From log.o · 2 pieces",
+    "crc | 267 bytes | From main.o · 1 piece",
   ]
   click_piece(tab, "dtoa.o")
   expect tab.texts(css(".without p"))[1..] == [
@@ -197,28 +191,23 @@ test "a reference to a discarded symbol keeps nothing" {
 
 test "a call to a discarded symbol isn't ranked" {
   tab = open_map(dead_symbol + "dtoa_hex  libx.a(dtoa.o)\n    main.o")
-  expect tab.texts(css(".call :is(code, b)")) == ["fmt", "at most 2,127 bytes", "crc", "267 bytes"]
+  expect ranked_figures(tab) == ["fmt | at most 2,127 bytes", "crc | 267 bytes"]
 }
 
 test "link-time optimization hides no caller" {
-  expect open_map(lto_application).texts(css(".call :is(code, b, small)")) == [
-    "fmt",
-    "at most 2,139 bytes",
-    "From debug.o, fw.ltrans0.ltrans.o and log.o · 2 pieces",
-    "crc",
-    "267 bytes",
-    "From main.o and fw.ltrans0.ltrans.o · 1 piece",
+  expect ranking(open_map(lto_application)) == [
+    "fmt | at most 2,139 bytes | From debug.o, fw.ltrans0.ltrans.o and log.o · 2 pieces",
+    "crc | 267 bytes | From main.o and fw.ltrans0.ltrans.o · 1 piece",
   ]
 }
 
 test "brackets in a folder's name make up no call" {
-  expect open_map(brackets_in_folders).texts(css(".call :is(code, b, small)"))
-    == ["fmt", "521 bytes", "From main.o · 2 pieces", "crc", "11 bytes", "From main.o · 1 piece"]
+  expect ranking(open_map(brackets_in_folders))
+    == ["fmt | 521 bytes | From main.o · 2 pieces", "crc | 11 bytes | From main.o · 1 piece"]
 }
 
 test "a call into a thin archive isn't taken for one to the member before it" {
-  expect open_map(thin_archive).texts(css(".call :is(code, b, small)"))
-    == ["fmt", "521 bytes", "From main.o · 2 pieces"]
+  expect ranking(open_map(thin_archive)) == ["fmt | 521 bytes | From main.o · 2 pieces"]
 }
 
 test "bytes that another piece would still have aren't said to be freed" {
@@ -235,7 +224,7 @@ test "bytes that another piece would still have aren't said to be freed" {
     main.o -> l.a(memmove.o) memmove
     """
   tab = open_map(text)
-  expect tab.texts(css(".call :is(code, b)")) == ["memcpy", "5 bytes", "memmove", "0 bytes"]
+  expect ranked_figures(tab) == ["memcpy | 5 bytes", "memmove | 0 bytes"]
   tab.click(css(".call code", text: "memcpy"))
   expect tab.texts(css(".without p"))[1] == "That's 5 bytes short of FLASH's overflow."
 }
@@ -268,7 +257,7 @@ test "two callers with one file name are both named" {
 test "a saving isn't promised if --whole-archive included a piece that would go" {
   tab = open_map(whole_kept)
   expect tab.texts(css("h1")) == ["FLASH overflows by 464 bytes"]
-  expect tab.texts(css(".call :is(code, b)")) == ["fmt", "at most 2,118 bytes", "crc", "267 bytes"]
+  expect ranked_figures(tab) == ["fmt | at most 2,118 bytes", "crc | 267 bytes"]
   click_piece(tab, "dtoa.o")
   expect tab.texts(css(".without p")) == [
     "If log.o stopped using fmt, 2 pieces would go, and free at most 2,118 bytes of flash and 200 bytes of working memory.",
@@ -286,8 +275,7 @@ test "a saving isn't promised if --whole-archive included a piece that would go"
 test "nor if discarded code refers to one" {
   tab = open_map(constructor)
   expect tab.texts(css("h1")) == ["FLASH overflows by 472 bytes"]
-  expect tab.texts(css(".call :is(code, b, small)"))[..3]
-    == ["fmt", "at most 2,146 bytes", "From log.o · 2 pieces"]
+  expect ranking(tab)[0] == "fmt | at most 2,146 bytes | From log.o · 2 pieces"
   click_piece(tab, "dtoa.o")
   expect tab.texts(css(".chain .piece-link")) == ["log.o", "fmt.o", "dtoa.o"]
   expect tab.texts(css(".without p"))[1..] == [
@@ -308,7 +296,7 @@ test "a saving that needs a section to move isn't said to cover an overflow eith
 
 test "a saving is promised if the discarded code would go with it" {
   tab = open_map(inner_dead)
-  expect tab.texts(css(".call :is(code, b)")) == ["fmt", "2,118 bytes", "crc", "267 bytes"]
+  expect ranked_figures(tab) == ["fmt | 2,118 bytes", "crc | 267 bytes"]
   click_piece(tab, "dtoa.o")
   expect tab.texts(css(".without p")) == [
     "If log.o stopped using fmt, 2 pieces would go, and free 2,118 bytes of flash and 200 bytes of working memory.",
@@ -424,11 +412,6 @@ fn untold(members: Str) -> Text {
   "Link-time optimization moved the bytes of {members} into the optimizer's files."
 }
 
-fn optimizer_warnings(tab: BrowserTab) -> List<Text> {
-  tab.click("Findings")
-  tab.texts(css(".findings li:has(.badge.warning) p")).filter(text => text.contains("-flto"))
-}
-
 test "the map can't tell what a call to an optimized member costs" {
   tab = open_map(lto_both)
   expect tab.texts(css("h1")) == ["FLASH overflows by 1,008 bytes"]
@@ -438,13 +421,13 @@ test "the map can't tell what a call to an optimized member costs" {
   expect tab.texts(css(".ranking p")) == ["Without this call, {going}", untold("big.o")]
   tab.click(css(".call"))
   expect tab.texts(css(".without p")) == ["If main.o stopped using big, {going}", untold("big.o")]
-  expect optimizer_warnings(tab) == [
+  expect listed_findings(tab, only: :warning, saying: "-flto") == [
     "The bytes of library members that were built for link-time optimization are shown under the optimizer's files. This map has 1 of them: big.o. Link without -flto to see what each takes.",
   ]
 }
 
 test "there's no such warning if only the application was optimized" {
-  expect optimizer_warnings(open_map(lto_application)).is_empty()
+  expect listed_findings(open_map(lto_application), saying: "-flto").is_empty()
 }
 
 test "an optimized member's call is ranked last, and what it needs is the optimizer's file's call" {
@@ -474,8 +457,7 @@ test "a call that has no figure comes after one that frees nothing" {
     "libx.a(dtoa.o)                fmt.o (symbol from plugin)",
     "libx.a(dtoa.o)  ",
   )
-  expect ranking(open_map(text)).map(row => "{row.cut_text(" | From").0}")
-    == ["dtoa | 0 bytes", "fmt | can't tell"]
+  expect ranked_figures(open_map(text)) == ["dtoa | 0 bytes", "fmt | can't tell"]
 }
 
 test "without a cross reference table, the member is still known, and keeps its reference" {
@@ -490,7 +472,7 @@ test "an optimized member that's marked as one's own is a caller, as a loose fil
   tab = open_map(lto_member.replace("libx.a(dtoa.o)", "liby.a(dtoa.o)"))
   toggle_archive(tab, "libx.a")
   expect ranking(tab) == ["dtoa | 2,011 bytes | From fmt.o and fw.ltrans0.ltrans.o · 1 piece"]
-  expect optimizer_warnings(tab).is_empty()
+  expect listed_findings(tab, saying: "-flto").is_empty()
 }
 
 test "a loose file that has the member's name keeps its own references" {
@@ -505,5 +487,6 @@ test "a loose file that has the member's name keeps its own references" {
 
 test "a plain member isn't taken for an optimized file that has its name" {
   tab = open_map(lto_application.replace("log.o", "crc.o"))
-  expect ranking(tab)[1].starts_with("crc | 267 bytes") and optimizer_warnings(tab).is_empty()
+  expect ranking(tab)[1].starts_with("crc | 267 bytes")
+    and listed_findings(tab, saying: "-flto").is_empty()
 }

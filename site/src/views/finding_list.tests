@@ -1,13 +1,11 @@
 import test_tabs { css, open_tab }
-import ../helpers { drop_map, open_map }
+import ../helpers { drop_map, listed_findings, open_map }
 import ../test_maps { no_cref, small_map, with_debug }
 
 with test_tabs
 
 test "the sample's findings are listed, with the most serious first" {
-  tab = open_tab("/")
-  tab.click("Findings")
-  expect tab.texts(css(".findings p")) == [
+  expect listed_findings(open_tab("/")) == [
     "FLASH has 65,536 bytes, and needs 1,236 more.",
     "FLASH and CALIB run into each other for 1,236 bytes.",
     "CALIB has an overlap of 32 bytes, at 0x08010300–0x0801031f.",
@@ -44,9 +42,8 @@ test "regions that only touch have no findings" {
 
 test "a discarded piece needs no reason, but a piece that only discarded code needs does" {
   tab = open_map(with_debug)
-  tab.click("Findings")
-  expect not tab.texts(css(".findings p")).any(text => text.contains(".o"))
+  expect listed_findings(tab, saying: ".o").is_empty()
   drop_map(tab, "next.map", no_cref)
-  expect tab.texts(css(".findings p")).filter(text => text.contains(".o"))
+  expect listed_findings(tab, saying: ".o")
     == ["The map doesn't record what keeps fmt.o.", "The map doesn't record what keeps dtoa.o."]
 }

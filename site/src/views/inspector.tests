@@ -1,5 +1,5 @@
 import test_tabs { css, open_tab }
-import ../helpers { click_piece, click_strip, drop_map, open_map }
+import ../helpers { click_piece, click_strip, drop_map, open_map, ranked_figures, ranking }
 import ../test_maps {
   dead_first, dead_symbol, forced, lto_application, no_cref, small_map, with_debug,
 }
@@ -120,7 +120,7 @@ test "a kept piece that refers to a discarded one isn't listed under Needed by" 
 
 test "a piece whose only chain has a discarded piece shows it, and promises no saving" {
   tab = open_map(no_cref)
-  expect tab.texts(css(".call :is(code, b)")) == ["crc", "267 bytes"]
+  expect ranked_figures(tab) == ["crc | 267 bytes"]
   click_piece(tab, "dtoa.o")
   expect tab.texts(css(".chain .piece-link")) == ["debug.o", "fmt.o", "dtoa.o"]
   expect tab.texts(css("aside .discarded")) == ["debug.o discarded"]
@@ -138,8 +138,7 @@ test "a chain that passes through a discarded piece promises no saving either" {
       .replace("debug.o (big)", "libx.a(crc.o) (big)")
       .replace("debug.o (fmt)", "libx.a(big.o) (fmt)")
   )
-  expect tab.texts(css(".call :is(code, b, small)"))
-    == ["crc", "267 bytes", "From main.o · 1 piece"]
+  expect ranking(tab) == ["crc | 267 bytes | From main.o · 1 piece"]
   click_piece(tab, "fmt.o")
   expect tab.texts(css(".chain .piece-link")) == ["main.o", "crc.o", "big.o", "fmt.o"]
   expect tab.count(css(".unknown-keeper")) == 1 and tab.count(css(".without")) == 0

@@ -1,5 +1,5 @@
 import test_tabs { BrowserTab, css }
-import ../helpers { drop_map, open_map, table_rows }
+import ../helpers { drop_map, listed_findings, open_map, table_rows }
 import ../test_maps {
   assert_fails, assert_holds, comment_in_flash, config, data_room_reserved, data_with_constants,
   data_with_variables, debug_info_in_flash, ethernet, one_byte, stack_exact, stack_fits,
@@ -8,15 +8,13 @@ import ../test_maps {
 
 with test_tabs
 
+// How each finding on a guess begins.
+const guess = "The map doesn't show"
+
 // The headline, and the warnings under it.
 fn verdict(tab: BrowserTab) -> List<Text> { tab.texts(css(".verdict :is(h1, p.warning)")) }
 
 fn verdict_on(link: Str) -> List<Text> { verdict(open_map(unclear_map(link))) }
-
-fn guesses_listed(tab: BrowserTab) -> List<Text> {
-  tab.click("Findings")
-  tab.texts(css(".findings p")).filter(text => text.starts_with("The map doesn't show"))
-}
 
 test "a link that ld refused isn't said to fit, if its last section may have initial values" {
   expect verdict_on("last-copied") == [
@@ -108,7 +106,7 @@ test "where there's room for such a section, it's still counted, and a note says
   tab = open_map(ethernet.replace("0x0000000000000e00", "0x0000000000010000"))
   expect verdict(tab) == ["Every region fits"]
   expect tab.texts(css(".sum"))[0].starts_with("3,977 used")
-  expect guesses_listed(tab)
+  expect listed_findings(tab, saying: guess)
     == ["The map doesn't show whether .lwip_sec takes room in FLASH. It is counted there."]
 }
 
@@ -116,20 +114,20 @@ test "one that's named like code or data, as its inputs are, is sure" {
   (section, input) = each((".itcm_text", ".text.rx"), (".eth_data", ".data.rx"))
   tab = open_map(ethernet.replace(".lwip_sec", section).replace(".RxDecripSection", input))
   expect verdict(tab) == ["FLASH overflows by 464 bytes"]
-  expect guesses_listed(tab).is_empty()
+  expect listed_findings(tab, saying: guess).is_empty()
 }
 
 test "a region that's made for one section raises no doubt" {
   tab = open_map(config)
   expect verdict(tab) == ["Every region fits"]
   expect tab.texts(css(".sum > b:first-child"))[..3] == ["1,024", "16", "2,441"]
-  expect guesses_listed(tab).is_empty()
+  expect listed_findings(tab, saying: guess).is_empty()
 }
 
 test "nor does it cast any on the next region's overflow" {
   tab = open_map(config.replace("0x0000000000007bf0", "0x0000000000000800"))
   expect verdict(tab) == ["m_text overflows by 480 bytes"]
-  expect guesses_listed(tab).is_empty()
+  expect listed_findings(tab, saying: guess).is_empty()
 }
 
 test "so a link that overflowed just there is said to fit" {
@@ -163,7 +161,7 @@ test "a stack that's listed at the heap's address is counted after the heap" {
   expect verdict(tab) == [headline]
   expect tab.texts(css(".sum")) == ["15 used + 1 padding + 1,008 free = 1,024 bytes", ram]
   expect tab.count(css(".region .badge.warning")) == 0
-  expect guesses_listed(tab).is_empty()
+  expect listed_findings(tab, saying: guess).is_empty()
 }
 
 test "they still overlap in flash, or if either has some other name" {
@@ -174,18 +172,13 @@ test "they still overlap in flash, or if either has some other name" {
 
 fn failures(tab: BrowserTab) -> List<Text> { tab.texts(css(".verdict p.danger")) }
 
-fn errors_listed(tab: BrowserTab) -> List<Text> {
-  tab.click("Findings")
-  tab.texts(css(".findings li:has(.badge.danger) p"))
-}
-
 test "an assertion that failed is quoted, and then nothing says that every region fits" {
   tab = open_map(assert_fails)
   quoted: List<Text> = ["The link failed an assertion: “boot code too large”"]
   expect verdict(tab) == ["Every region seems to fit"] and failures(tab) == quoted
   expect tab.texts(css(".region .badge")) == ["Seems to fit", "Seems to fit"]
   expect tab.texts(css(".sum"))[0] == "416 used + 0 padding + 608 free = 1,024 bytes"
-  expect errors_listed(tab) == quoted and tab.is_visible("Line 58")
+  expect listed_findings(tab, only: :error) == quoted and tab.is_visible("Line 58")
   expect not tab.screen().contains("holds")
 }
 
@@ -193,38 +186,37 @@ test "it's quoted beside an overflow too" {
   tab = open_map(stack_short)
   quoted = "The link failed an assertion: “region RAM overflowed with stack”"
   expect failures(tab) == [quoted]
-  expect errors_listed(tab) == ["RAM has 8,192 bytes, and needs 2,048 more.", quoted]
+  expect listed_findings(tab, only: :error)
+    == ["RAM has 8,192 bytes, and needs 2,048 more.", quoted]
 }
 
 test "assertions that held aren't shown" {
   tab = open_map(assert_holds)
   expect verdict(tab) == ["Every region fits"] and failures(tab).is_empty()
   expect tab.texts(css(".sum"))[0] == "416 used + 0 padding + 608 free = 1,024 bytes"
-  expect errors_listed(tab).is_empty()
-}
-
-fn warnings_listed(tab: BrowserTab) -> List<Text> {
-  tab.click("Findings")
-  tab.texts(css(".findings li:has(.badge.warning) p"))
+  expect listed_findings(tab, only: :error).is_empty()
 }
 
 test ".data takes flash though a second section of variables is stored at its address" {
   tab = open_map(data_with_variables)
   expect verdict(tab) == ["FLASH overflows by 176 bytes"]
   expect tab.texts(css(".sum"))[0] == "431 used + 1 padding + 0 in gaps = 256 bytes + 176 over"
-  expect warnings_listed(tab) == ["FLASH has an overlap of 20 bytes, at 0x08000020–0x08000033."]
+  expect listed_findings(tab, only: :warning)
+    == ["FLASH has an overlap of 20 bytes, at 0x08000020–0x08000033."]
 }
 
 test "or though a section of constants is" {
   tab = open_map(data_with_constants)
   expect tab.texts(css(".sum"))[0] == "416 used + 0 padding + 608 free = 1,024 bytes"
-  expect warnings_listed(tab) == ["FLASH has an overlap of 16 bytes, at 0x08000010–0x0800001f."]
+  expect listed_findings(tab, only: :warning)
+    == ["FLASH has an overlap of 16 bytes, at 0x08000010–0x0800001f."]
 }
 
 test "room that the script reserves for .data is charged to its variables, and is no overlap" {
   tab = open_map(data_room_reserved)
   expect tab.texts(css(".sum"))[0] == "416 used + 0 padding + 608 free = 1,024 bytes"
-  expect warnings_listed(tab).is_empty() and guesses_listed(tab).is_empty()
+  expect listed_findings(tab, only: :warning).is_empty()
+    and listed_findings(tab, saying: guess).is_empty()
   tab.click("Pieces")
   expect table_rows(tab) == ["main.o | Application | 416 | 1,401"]
 }
@@ -235,7 +227,8 @@ test "what only a tool reads takes no flash, though the script gives it an addre
   tab = open_map(text)
   expect verdict(tab) == ["Every region fits"]
   expect tab.texts(css(".sum"))[0] == "416 used + 0 padding + {sum}"
-  expect warnings_listed(tab).is_empty() and guesses_listed(tab).is_empty()
+  expect listed_findings(tab, only: :warning).is_empty()
+    and listed_findings(tab, saying: guess).is_empty()
   tab.click("Pieces")
   expect table_rows(tab) == ["main.o | Application | 416 | 1,401"]
 }
