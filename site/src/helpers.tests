@@ -63,3 +63,6 @@ pub fn table_rows(tab: BrowserTab) -> List<Text> {
       .join(" | "),
   )
 }
+
+// How each warning on a piece that's still read ends.
+pub const proviso = "which goes only with --gc-sections, and only if the script keeps none of it."

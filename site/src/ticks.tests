@@ -124,7 +124,7 @@ test "the total follows the marks, and a call that leaves the ranking loses its 
   expect ticked(tab) == ["fmt", "crc"] and not tab.is_checked(box_of("udiv"))
 }
 
-test "so it does if the marks change in another tab, or behind an explanation" {
+test "a call loses its tick if the marks change in another tab, or behind an explanation" {
   (first, second) = (open_tab("/"), open_tab("/"))
   toggle(first, ["sqrtf", "can_tp_send"])
   expect ticked(second).is_empty()
@@ -137,7 +137,7 @@ test "so it does if the marks change in another tab, or behind an explanation" {
   expect total_lines(first)[0].starts_with("Without this call, ")
 }
 
-test "a total is in doubt just while a piece that would go is still read" {
+test "a total isn't promised just while a piece that would go is still read" {
   tab = open_map(archived_debug)
   toggle_archive(tab, app)
   toggle_archive(tab, bsp)

@@ -132,7 +132,7 @@ test "a marked member stays even if only a library needs it, until it's unmarked
   expect ranking(tab) == ["main | 2,599 bytes | From startup.o · 7 pieces"]
 }
 
-test "--whole-archive on a marked archive raises no doubt, and leaves nothing unexplained" {
+test "--whole-archive on a marked archive leaves savings promised, and nothing unexplained" {
   tab = open_map(archived_whole)
   expect ranked_figures(tab) == ["main | at most 2,599 bytes"]
   before = listed_findings(tab)

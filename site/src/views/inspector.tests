@@ -132,7 +132,7 @@ test "a piece whose only chain has a discarded piece shows it, and promises no s
   expect tab.count(css(".unknown-keeper")) == 0 and tab.count(css(".without")) == 1
 }
 
-test "a chain that passes through a discarded piece promises no saving either" {
+test "a chain that passes through a discarded piece promises no saving" {
   tab = open_map(
     no_cref
       .replace("debug.o (big)", "libx.a(crc.o) (big)")

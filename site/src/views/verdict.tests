@@ -23,21 +23,21 @@ test "a link that ld refused isn't said to fit, if its last section may have ini
   ]
 }
 
-test "nor is one whose overflow begins at the next region's start" {
+test "a link isn't said to fit if its overflow begins at the next region's start" {
   expect verdict_on("overflow-at-next") == [
     "Every region seems to fit",
     "The map doesn't show whether .data takes room in FLASH. If it does, FLASH overflows by 82 bytes.",
   ]
 }
 
-test "nor one whose region lies inside a larger one" {
+test "a link isn't said to fit if it overflows a region that lies inside a larger one" {
   expect verdict_on("slot-inside-flash") == [
     "Every region seems to fit",
     "The map doesn't show whether .rodata takes room in SLOT_A. If it does, SLOT_A overflows by 93 bytes.",
   ]
 }
 
-test "nor one that has a section which couldn't be counted" {
+test "a link isn't said to fit if one of its sections couldn't be counted" {
   expect verdict_on("region-of-no-size") == [
     "Every region seems to fit",
     ".bss has an address outside every region, and isn't counted there.",
@@ -56,7 +56,7 @@ test "an overflow that rests on a guess says so" {
   ]
 }
 
-test "another reading is told even if it overflows by one byte" {
+test "a guess's other reading is told even if it overflows by one byte" {
   expect verdict(open_map(one_byte)) == [
     "Every region seems to fit",
     "The map doesn't show whether .tuning takes room in FLASH. If it does, FLASH overflows by 1 byte.",
@@ -95,14 +95,14 @@ test "a section that begins a region isn't sure to take room at its load address
   ]
 }
 
-test "one that does take room there looks just the same" {
+test "a region's first section is a guess even if it really takes room at its load address" {
   expect verdict(open_map(with_debug)) == [
     "FLASH seems to overflow by 760 bytes",
     "The map doesn't show whether .ccmram takes room in FLASH. If it doesn't, FLASH fits, or overflows by less.",
   ]
 }
 
-test "where there's room for such a section, it's still counted, and a note says so" {
+test "a region's first section is counted at a load address that has room, and a note says so" {
   tab = open_map(ethernet.replace("0x0000000000000e00", "0x0000000000010000"))
   expect verdict(tab) == ["Every region fits"]
   expect tab.texts(css(".sum"))[0].starts_with("3,977 used")
@@ -110,7 +110,7 @@ test "where there's room for such a section, it's still counted, and a note says
     == ["The map doesn't show whether .lwip_sec takes room in FLASH. It is counted there."]
 }
 
-test "one that's named like code or data, as its inputs are, is sure" {
+test "a region's first section is sure to be stored if it and its inputs are named like code or data" {
   (section, input) = each((".itcm_text", ".text.rx"), (".eth_data", ".data.rx"))
   tab = open_map(ethernet.replace(".lwip_sec", section).replace(".RxDecripSection", input))
   expect verdict(tab) == ["FLASH overflows by 464 bytes"]
@@ -124,13 +124,13 @@ test "a region that's made for one section raises no doubt" {
   expect listed_findings(tab, saying: guess).is_empty()
 }
 
-test "nor does it cast any on the next region's overflow" {
+test "a region that's made for one section casts no doubt on the next region's overflow" {
   tab = open_map(config.replace("0x0000000000007bf0", "0x0000000000000800"))
   expect verdict(tab) == ["m_text overflows by 480 bytes"]
   expect listed_findings(tab, saying: guess).is_empty()
 }
 
-test "so a link that overflowed just there is said to fit" {
+test "a link is wrongly said to fit if it overflows just after a section that fills its region" {
   expect verdict(open_map(unclear_map("overflow-at-next").replace("0x12d", "0x130")))
     == ["Every region fits"]
 }
@@ -164,7 +164,7 @@ test "a stack that's listed at the heap's address is counted after the heap" {
   expect listed_findings(tab, saying: guess).is_empty()
 }
 
-test "they still overlap in flash, or if either has some other name" {
+test "a heap and a stack at one address overlap in flash, or if either has some other name" {
   (name, other) = each(("RAM  ", "ROM  "), (".heap ", ".pool "), (".stack_dummy", ".scratch"))
   tab = open_map(stack_fits.replace(name, other))
   expect tab.texts(css(".region .badge")).has("Overlap of 2,048 bytes")
@@ -182,7 +182,7 @@ test "an assertion that failed is quoted, and then nothing says that every regio
   expect not tab.screen().contains("holds")
 }
 
-test "it's quoted beside an overflow too" {
+test "an assertion that failed is quoted beside an overflow" {
   tab = open_map(stack_short)
   quoted = "The link failed an assertion: “region RAM overflowed with stack”"
   expect failures(tab) == [quoted]
@@ -205,7 +205,7 @@ test ".data takes flash though a second section of variables is stored at its ad
     == ["FLASH has an overlap of 20 bytes, at 0x08000020–0x08000033."]
 }
 
-test "or though a section of constants is" {
+test ".data takes flash though a section of constants is stored at its address" {
   tab = open_map(data_with_constants)
   expect tab.texts(css(".sum"))[0] == "416 used + 0 padding + 608 free = 1,024 bytes"
   expect listed_findings(tab, only: :warning)

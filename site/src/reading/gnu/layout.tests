@@ -202,7 +202,7 @@ test "an ordinary layout leaves no doubt, whether or not it fits" (
   }
 }
 
-test "nor does one whose flash begins with regions that are each made for one section" (
+test "a flash that begins with regions that are each made for one section leaves no doubt" (
   sizes: List<Words>,
   drawn: List<Drawn>,
   room: Words,

@@ -281,7 +281,7 @@ test "a second link reads no piece of a saving that's promised outright, whateve
 
 // A piece that's kept only for its constructor may be unexplained, and is then taken to stay. So
 // there are none here.
-test "a saving is doubted just when a second link reads one of its pieces" (
+test "a saving's pieces are said to be still read just when a second link reads one" (
   drawn: List<Call>,
   spares: List<Function>,
 ) {
@@ -314,7 +314,7 @@ test "a total is what linking again without all its calls frees" (
     == flash_used(program) - flash_used(second)
 }
 
-test "a total is doubted just when a second link reads one of its pieces" (
+test "a total's pieces are said to be still read just when a second link reads one" (
   drawn: List<Call>,
   spares: List<Function>,
   ticked: List<LibraryPiece>,

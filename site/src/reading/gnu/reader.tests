@@ -18,7 +18,7 @@ test "initialized variables take flash, but zeroed ones, the stack and merged st
   ]
 }
 
-test "either list gives the references, and both together give each once" {
+test "the included members or the cross reference table give the references, and both give each once" {
   text = each(
     overflowing,
     overflowing.cut_text("Cross Reference").0,
@@ -146,13 +146,13 @@ test "a reference to a discarded function is read, even if a discarded piece got
   expect users_of("wide", text + "wide  libx.a(dtoa.o)\n    main.o") == ["main.o libx.a(dtoa.o)"]
 }
 
-test "so is one to a symbol that only the list of included members vouches for" {
+test "a reference is read if only the list of included members vouches for its symbol" {
   text = with_debug.replace("main.o (crc)", each("main.o (crc_abi)", "debug.o (crc_abi)"))
   expect users_of("crc_abi", text + "crc_abi  libx.a(crc.o)\n    main.o")
     .has("main.o libx.a(crc.o)")
 }
 
-test "so is one to a thread's variable" {
+test "a reference to a thread's variable is read" {
   section = ".tbss 0x20000960 0x4\n .tbss 0x20000960 0x4 libx.a(big.o)\n    0x20000960 errno"
   text = with_debug.replace("/DISCARD/", section) + "errno  libx.a(big.o)\n    log.o"
   expect users_of("errno", text) == ["log.o libx.a(big.o)"]
