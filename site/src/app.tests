@@ -1,6 +1,8 @@
 import test_tabs { css, open_tab, wait }
-import ./helpers { click_piece, drop_map, open_map, table_rows }
-import ./test_maps { archived, debug_kept, forced, overflowing, small_map, with_debug }
+import ./helpers { click_piece, drop_map, open_map, ranking, table_rows }
+import ./test_maps {
+  archived, debug_kept, forced, overflowing, simple_layout, small_map, with_debug,
+}
 
 with test_tabs
 
@@ -20,6 +22,16 @@ test "a dropped file's bytes add up to each region's size" {
     "530 used + 10 padding + 460 free (100 in gaps) = 1,000 bytes",
     "100 used + 0 padding + 100 free = 200 bytes",
   ]
+}
+
+test "the simple layout that README.md shows opens, and gives the answers that it says" {
+  tab = open_map(simple_layout)
+  expect tab.texts(css("h1")) == ["Every region fits"]
+  expect tab.texts(css(".sum")) == [
+    "430 used + 2 padding + 65,104 free = 65,536 bytes",
+    "40 used + 0 padding + 8,152 free = 8,192 bytes",
+  ]
+  expect ranking(tab) == ["puts | 100 bytes | From main.o · 1 piece"]
 }
 
 test "every region that overflows is in the headline" {
@@ -58,6 +70,13 @@ test "the pieces add up to what's used, and name who pulled them in" {
   tab.click(css("tbody .piece-link", text: "write.o"))
   tab.click("RAM .data")
   expect tab.texts(css(".in-view"))[1] == "0x00001000–0x0000103f"
+}
+
+test "a library piece that no chain reaches is pulled in by “Not recorded”" {
+  tab = open_map(small_map.replace("main.o main ->", "# "))
+  tab.click("Pieces")
+  expect table_rows(tab)[1..3]
+    == ["puts.o | libc.a | Not recorded | 100 | 0", "write.o | libc.a | Not recorded | 90 | 40"]
 }
 
 test "a discarded piece is marked in the table, and isn't blamed for a kept one" {

@@ -29,6 +29,9 @@ pub const small_map = """
   libc.a(puts.o) puts -> libc.a(write.o) write
   """
 
+// README.md shows this one.
+pub const simple_layout: Str = embed "test_maps/simple-layout.map"
+
 // FLASH overflows by 210 bytes, and RAM by 50. main.o calls crc, sqrt and rand.
 pub const several: Str = embed "test_maps/several.map"
 
@@ -69,6 +72,9 @@ pub const stack_short: Str = embed "test_maps/stack-short.map"
 pub const stack_fits: Str = embed "test_maps/stack-fits.map"
 pub const stack_exact: Str = embed "test_maps/stack-exact.map"
 
+// It ends that way too, with 3K each. RAM overflows, and main.o's call to can takes 3,000 bytes of it.
+pub const stack_call: Str = embed "test_maps/stack-call.map"
+
 // Each has `.data : AT(_etext)`. ld refused the first two, since .data2 or .version is stored there
 // as well. In the third, the script only reserves that room.
 pub const data_with_variables: Str = embed "test_maps/data-with-variables.map"
@@ -84,6 +90,9 @@ pub const debug_info_in_flash: Str = embed "test_maps/debug-info-in-flash.map"
 // Both fit. One of the first's three assertions failed, and the second has only ones that held.
 pub const assert_fails: Str = embed "test_maps/assert-fails.map"
 pub const assert_holds: Str = embed "test_maps/assert-holds.map"
+
+// FLASH and RAM both overflow, and an assertion on each failed.
+pub const two_assertions: Str = embed "test_maps/two-assertions.map"
 
 // ---- Names of pieces
 
@@ -152,6 +161,11 @@ pub const inner_dead: Str = embed "test_maps/inner-dead.map"
 // log.o, which needs uart.o. In `weak_whole`, only --whole-archive included it.
 pub const weak_handler: Str = embed "test_maps/weak-handler.map"
 pub const weak_whole: Str = embed "test_maps/weak-whole.map"
+
+// main.o calls drv.o, whose handlers replace startup.o's weak ones. There are five in the first, and
+// two in the second, where --whole-archive included drv.o.
+pub const five_handlers: Str = embed "test_maps/five-handlers.map"
+pub const handlers_whole: Str = embed "test_maps/handlers-whole.map"
 
 // main.o calls two members. In `inline`, each has the C++ function clamp. In `weak_late`, b.o has a
 // weak copy of a.o's hook, which the cross reference table leaves out.

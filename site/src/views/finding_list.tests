@@ -34,6 +34,18 @@ test "initialized variables that have no place in flash are pointed out" {
   )
 }
 
+test "a section with no load address is taken to need one if it's .sdata, but not if it's .noinit" {
+  data_line = ".data 0x1000 RAM from 600 ROM"
+  tab = open_map(small_map.replace(data_line, ".sdata 0x1000 RAM"))
+  expect listed_findings(tab, only: :warning, saying: "initial values") == [
+    "The map doesn't say where the initial values of .sdata are stored, so no flash is counted for them.",
+  ]
+
+  drop_map(tab, "next.map", small_map.replace(data_line, ".noinit 0x1000 RAM"))
+  expect tab.texts(css(".file-name")) == ["next.map"]
+  expect listed_findings(tab, saying: "initial values").is_empty()
+}
+
 test "regions that only touch have no findings" {
   tab = open_map("REGIONS\nA 0 16 flash\nB 16 16 ram")
   tab.click("Findings")

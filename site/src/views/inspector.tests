@@ -55,6 +55,35 @@ test "an overlap names each piece that claims it" {
   expect tab.texts(css(".in-view"))[0] == "0x000001a8–0x000001c7"
 }
 
+test "padding, a gap and free space are each explained, and list no piece" {
+  (share, heading, addresses, meaning) = each(
+    (
+      0.295,
+      "Padding: 10 bytes",
+      "0x00000122–0x0000012b",
+      "The linker filled these bytes, usually so that what follows is aligned.",
+    ),
+    (
+      0.55,
+      "Gap: 100 bytes",
+      "0x000001f4–0x00000257",
+      "Nothing is here, but something lies beyond. To use these bytes, something has to be moved into them.",
+    ),
+    (
+      0.8,
+      "Free: 360 bytes",
+      "0x00000280–0x000003e7",
+      "Nothing is placed from here to the end of the region.",
+    ),
+  )
+
+  tab = open_map(small_map)
+  click_strip(tab, "ROM", share)
+  expect tab.texts(css("aside :is(h2, p)"))
+    == [heading, "ROM, {addresses}", meaning, "Zoom to these bytes"]
+  expect tab.count(css(".claimants li")) == 0
+}
+
 test "Escape, the close button and a new file each clear the choice" {
   tab = open_map(small_map)
   click_strip(tab, "ROM", 0.35)

@@ -1,7 +1,7 @@
 // What's said to go without a call, and what that does for an overflow.
 import test_tabs { css, open_tab }
 import ../helpers { click_piece, open_map, proviso, ranked_figures }
-import ../test_maps { small_map, whole_archive }
+import ../test_maps { small_map, stack_call, whole_archive }
 
 with test_tabs
 
@@ -111,4 +111,16 @@ test "an unexplained piece keeps what it needs only if it's charged some bytes" 
     l.a(c.o) -> l.a(b.o) b
     """
   expect ranked_figures(open_map(text)) == ["a | {freed}"]
+}
+
+test "a call can cover an overflow that a heap and a stack at one address are part of" {
+  tab = open_map(stack_call)
+  expect tab.texts(css(".sum"))[1]
+    == "9,244 used + 0 padding + 28 in gaps = 8,192 bytes + 1,080 over"
+  expect ranked_figures(tab) == ["can | 3,000 bytes"]
+  tab.click("Add can to the total")
+  expect tab.texts(css(".ranking p")) == [
+    "Without this call, 1 piece would go, and free 20 bytes of flash and 3,000 bytes of working memory.",
+    "That covers RAM's overflow of 1,080 bytes.",
+  ]
 }

@@ -1,7 +1,7 @@
 // Which calls are ranked, in what order, and how each is named.
 import test_tabs { css, open_tab }
-import ../helpers { click_piece, open_map, ranking }
-import ../test_maps { brackets_in_folders, forced, small_map, thin_archive }
+import ../helpers { click_piece, open_map, ranked_figures, ranking }
+import ../test_maps { brackets_in_folders, forced, several, small_map, thin_archive }
 
 with test_tabs
 
@@ -22,6 +22,14 @@ test "calls are priced in working memory when that's what ran out" {
   expect tab.texts(css(".call b")) == ["40 bytes"]
   tab.click(css(".call"))
   expect tab.texts(css(".without p"))[1] == "That covers RAM's overflow of 40 bytes."
+}
+
+test "of several regions that overflow, the first that's listed decides what calls are priced in" {
+  lines = several.lines()
+  tab = open_map(several.replace("{lines[1]}\n{lines[2]}", "{lines[2]}\n{lines[1]}"))
+  expect tab.texts(css("h1")) == ["RAM overflows by 50 bytes and FLASH overflows by 210 bytes"]
+  expect tab.has_text(css("aside hgroup"), "The working memory that would be freed")
+  expect ranked_figures(tab) == ["rand | 40 bytes", "sqrt | 30 bytes", "crc | 0 bytes"]
 }
 
 test "a map with no references says so" {

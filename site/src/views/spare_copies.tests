@@ -1,8 +1,8 @@
 // A piece that has a spare copy of a symbol, such as a weak default handler, doesn't pull in
 // another's. The copy comes back if that one goes.
 import test_tabs { css }
-import ../helpers { click_piece, open_map, proviso, ranking }
-import ../test_maps { inline, weak_handler, weak_late, weak_whole }
+import ../helpers { click_piece, open_map, proviso, ranked_figures, ranking }
+import ../test_maps { five_handlers, handlers_whole, inline, weak_handler, weak_late, weak_whole }
 
 with test_tabs
 
@@ -88,4 +88,24 @@ test "a copy that no reference records isn't said to come back in a firmware tha
   (text, call) = each((weak_late, "a | 2,036 bytes"), (inline, "can(int) | at most 2,025 bytes"))
   tab = open_map(text.replace("0x0000000000000400 xr", "0x0000000000001000 xr"))
   expect ranking(tab)[0] == "{call} | From main.o · 1 piece"
+}
+
+test "just the first two of many copies that would come back are named" {
+  tab = open_map(five_handlers)
+  expect ranked_figures(tab) == ["drv | at most 2,137 bytes"]
+  tab.click(css(".call"))
+  expect tab.texts(css(".without p"))[1..] == [
+    "That may cover FLASH's overflow of 1,200 bytes.",
+    copy_warning("startup.o's a_irq, startup.o's b_irq and 3 more"),
+  ]
+}
+
+test "a total warns of a piece that's still read, and then of the copies that would come back" {
+  tab = open_map(handlers_whole)
+  expect ranked_figures(tab) == ["drv | at most 2,062 bytes"]
+  tab.click("Add drv to the total")
+  expect tab.texts(css(".ranking > .warning")) == [
+    "Since --whole-archive included it, the linker would still read drv.o, {proviso}",
+    copy_warning("startup.o's a_irq and startup.o's b_irq"),
+  ]
 }

@@ -3,7 +3,7 @@ import ../helpers { drop_map, listed_findings, open_map, table_rows }
 import ../test_maps {
   assert_fails, assert_holds, comment_in_flash, config, data_room_reserved, data_with_constants,
   data_with_variables, debug_info_in_flash, ethernet, one_byte, stack_exact, stack_fits,
-  stack_short, two_guesses, unclear_map, with_debug,
+  stack_short, two_assertions, two_guesses, unclear_map, with_debug,
 }
 
 with test_tabs
@@ -188,6 +188,22 @@ test "an assertion that failed is quoted beside an overflow" {
   expect failures(tab) == [quoted]
   expect listed_findings(tab, only: :error)
     == ["RAM has 8,192 bytes, and needs 2,048 more.", quoted]
+}
+
+test "several assertions that failed are quoted in the map's order, after all the overflows" {
+  tab = open_map(two_assertions)
+  expect verdict(tab) == ["FLASH overflows by 160 bytes and RAM overflows by 1,424 bytes"]
+  quoted: List<Text> = [
+    "The link failed an assertion: “region RAM overflowed with stack”",
+    "The link failed an assertion: “region FLASH overflowed with .data and user data”",
+  ]
+  expect failures(tab) == quoted
+
+  errors = listed_findings(tab, only: :error)
+  expect errors[..2]
+    == ["FLASH has 256 bytes, and needs 160 more.", "RAM has 8,192 bytes, and needs 1,424 more."]
+  expect errors[2..] == quoted and listed_findings(tab)[..4] == errors
+  expect tab.texts(css(".findings .link"))[2..4] == ["Line 75", "Line 77"]
 }
 
 test "assertions that held aren't shown" {
