@@ -16,7 +16,7 @@ data Call { from: Function, to: Function }
 // linked with --whole-archive, as those of the `spares` are. It keeps the `constructors` of each
 // piece that's read. Without --gc-sections, it's as if every function were one. Each of the
 // `defaults` is a call from a piece that has its own weak copy, which only a piece that's read
-// anyway replaces. The `optimized_members` are built for link-time optimization.
+// anyway replaces. The `optimized` pieces are built for link-time optimization.
 data Program {
   calls: List<Call>,
   requests: List<Int> = [],
@@ -24,7 +24,7 @@ data Program {
   spares: List<Int> = [],
   constructors: List<Int> = [],
   defaults: List<Call> = [],
-  optimized_members: List<Int> = [],
+  optimized: List<Int> = [],
 }
 
 fn piece_of(function: Int) -> Int { function % piece_count }
@@ -37,12 +37,22 @@ fn name_of(piece: Int) -> Text {
 
 const optimizer_file = "fw.ltrans0.ltrans.o"
 
-// An optimized member's symbols are credited to a stand-in, which lacks the archive's name.
+// Its line in the cross reference table, under a symbol that it uses.
+const optimizer_as_user: Text = "    {optimizer_file}\n"
+
+// An optimized piece's symbols are credited to a stand-in, which lacks any archive's name.
 fn credited(piece: Int, program: Program) -> Text {
-  if program.optimized_members.has(piece) {
-    "{piece}.o (symbol from plugin)"
+  if program.optimized.has(piece) { "{piece}.o (symbol from plugin)" } else { name_of(piece) }
+}
+
+// Whom the cross reference table lists first under a piece's symbols. ld names the optimizer's file
+// for some optimized ones, and just the stand-in for others. Here those are the application's.
+fn definers(piece: Int, program: Program) -> List<Text> {
+  name = credited(piece, program)
+  if program.optimized.has(piece) and not is_application(piece) {
+    [optimizer_file, name]
   } else {
-    name_of(piece)
+    [name]
   }
 }
 
@@ -93,7 +103,7 @@ fn map_of(program: Program) -> Text {
   kept = kept_functions(program)
   var discarded = "", placed = "", cross_references = "", address = 0
   for function in loaded.flat_map(piece => [piece, piece + piece_count]) {
-    is_optimized = program.optimized_members.has(piece_of(function))
+    is_optimized = program.optimized.has(piece_of(function))
     piece: Text = if is_optimized { optimizer_file } else { name_of(piece_of(function)) }
     size = 1 << function
     if kept.has(function) {
@@ -109,15 +119,14 @@ fn map_of(program: Program) -> Text {
     }
 
     discarded += " .note.GNU-stack\n    0x0 0x0 {piece}\n"
-    cross_references += "f{function}  {piece}\n"
+    cross_references += "f{function}  {definers(piece_of(function), program).join("\n    ")}\n"
     if is_optimized {
-      cross_references += "    {credited(piece_of(function), program)}\n"
+      // A stand-in's own sections are discarded, whether or not its code is kept.
+      discarded += " .text 0x0 0x0 {credited(piece_of(function), program)}\n"
     } else if calls.any(
-      it => it.to == function
-        and kept.has(it.from)
-        and program.optimized_members.has(piece_of(it.from))
+      it => it.to == function and kept.has(it.from) and program.optimized.has(piece_of(it.from))
     ) {
-      cross_references += "    {optimizer_file}\n"
+      cross_references += optimizer_as_user
     }
 
     for user in reverse loaded {
@@ -327,12 +336,17 @@ test "a total's pieces are said to be still read just when a second link reads o
   expect (total.still_read is not none) == is_any_read_again(uses, total.leaving, program)
 }
 
-// Each default is for a library piece's second function. There's no dead call, so the linker reads
-// just the library pieces that it keeps.
+// With just these calls, the linker reads only the library pieces that it keeps.
+fn without_dead_calls(calls: [Call]) -> List<Call> {
+  kept = kept_functions(Program { calls })
+  calls.filter(it => kept.has(it.from))
+}
+
+// Each default is in a piece that's kept, and is for a library piece's second function.
 fn with_defaults(calls: [Call], drawn: [(FirstFunction, LibraryPiece)]) -> Program {
   kept = kept_functions(Program { calls })
   Program {
-    calls: calls.filter(it => kept.has(it.from)),
+    calls,
     defaults: drawn
       .filter(((from, to)) => from != to and kept.has(from))
       .map(((from, to)) => Call { from, to: to + piece_count }),
@@ -347,7 +361,7 @@ test "default handlers change no chain or call, and the pieces that go are a sec
   drawn: List<(FirstFunction, FirstFunction)>,
   handlers: List<(FirstFunction, LibraryPiece)>,
 ) {
-  program = with_defaults(plain_calls(drawn) + sharing_calls, handlers)
+  program = with_defaults(without_dead_calls(plain_calls(drawn) + sharing_calls), handlers)
   firmware = Firmware(read_gnu_map(map_of(program)))
   plain = Firmware(read_gnu_map(map_of(Program { ..program, defaults: [] })))
   for piece in 3..piece_count {
@@ -374,32 +388,16 @@ test "default handlers change no chain or call, and the pieces that go are a sec
 
 fn described(links: [Reference]) -> List<Text> { links.map(it => "{it.from} {it.symbol}") }
 
-// A piece that's optimized at link time is known by a stand-in, which has a mark after its name.
-// Its sections are in a temporary file, and any of the stand-in's own are discarded.
-fn optimized(text: Str, piece: Str) -> Text {
-  stand_in = "{piece} (symbol from plugin)"
-  text.lines()
-    .map(
-      line => line.replace(
-        " {piece}",
-        if line.contains("0x") { " ltrans.o" } else { " {stand_in}" },
-      )
-    )
-    .join("\n")
-    .replace("Memory Configuration", " .text 0x0 0x0 {stand_in}\nMemory Configuration")
-}
-
-test "each kept call names its caller, whichever pieces are optimized at link time" (
+test "each kept call names its caller, whichever of the application's pieces are optimized" (
   drawn: List<Call>,
   pieces: List<FirstFunction>,
 ) {
-  program = Program { calls: drawn + costly_call }
-  var text = map_of(program)
-  for piece in Set.of(pieces) {
-    if is_application(piece) { text = optimized(text, name_of(piece)) }
-  }
+  optimized = pieces.map(it => Int(it)).filter(is_application)
+  program = Program { calls: drawn + costly_call, optimized }
 
-  firmware = Firmware(read_gnu_map(text))
+  // A caller counts whether or not the optimizer's file makes its call too.
+  text = map_of(program)
+  firmware = Firmware(read_gnu_map(each(text, text.replace(optimizer_as_user, ""))))
   names = firmware.map.references.map(link => link.from) + firmware.map.discarded.keys()
   expect not names.any(name => name.contains("plugin"))
   uses = savings_of(firmware).flat_map(saving => saving.uses)
@@ -416,7 +414,7 @@ test "no member is taken for the application's, whichever are optimized at link 
   drawn: List<Call>,
   members: List<LibraryPiece>,
 ) {
-  program = Program { calls: drawn + sharing_calls, optimized_members: members.map(it => Int(it)) }
+  program = Program { calls: drawn + sharing_calls, optimized: members.map(it => Int(it)) }
   text = map_of(program)
   firmware = Firmware(read_gnu_map(each(text, text.cut_text("Cross Reference").0)))
   application: List<Text> = ["0.o", "1.o", "2.o", optimizer_file]
@@ -429,8 +427,11 @@ test "each figure in the ranking is what a second link frees, whichever members 
   drawn: List<(FirstFunction, FirstFunction)>,
   members: List<LibraryPiece>,
 ) {
-  var program = with_defaults(plain_calls(drawn) + sharing_calls, [])
-  program.optimized_members = members.map(it => Int(it))
+  program = Program {
+    calls: without_dead_calls(plain_calls(drawn) + sharing_calls),
+    optimized: members.map(it => Int(it)),
+  }
+
   var is_past_figures = false
   for saving in by_cost(savings_of(Firmware(read_gnu_map(map_of(program)))), :flash) {
     figure = saving.outcome.figure(:flash) else {
