@@ -72,7 +72,8 @@ pub const stack_short: Str = embed "test_maps/stack-short.map"
 pub const stack_fits: Str = embed "test_maps/stack-fits.map"
 pub const stack_exact: Str = embed "test_maps/stack-exact.map"
 
-// It ends that way too, with 3K each. RAM overflows, and main.o's call to can takes 3,000 bytes of it.
+// It ends that way too, with 3K each. RAM overflows, and main.o's call to can takes 3,000 bytes of
+// it.
 pub const stack_call: Str = embed "test_maps/stack-call.map"
 
 // Each has `.data : AT(_etext)`. ld refused the first two, since .data2 or .version is stored there
@@ -162,8 +163,8 @@ pub const inner_dead: Str = embed "test_maps/inner-dead.map"
 pub const weak_handler: Str = embed "test_maps/weak-handler.map"
 pub const weak_whole: Str = embed "test_maps/weak-whole.map"
 
-// main.o calls drv.o, whose handlers replace startup.o's weak ones. There are five in the first, and
-// two in the second, where --whole-archive included drv.o.
+// main.o calls drv.o, whose handlers replace startup.o's weak ones. There are five in the first,
+// and two in the second, where --whole-archive included drv.o.
 pub const five_handlers: Str = embed "test_maps/five-handlers.map"
 pub const handlers_whole: Str = embed "test_maps/handlers-whole.map"
 

@@ -10,19 +10,18 @@ const initialized_inputs: List<Text> = [".text", ".rodata", ".data"]
 pub type Answer = surely | probably | probably_not | surely_not
 
 // ld gives a load address even to a section that has nothing to load, such as .bss, and the map
-// doesn't say which those are. These are the signs, with the surest first.
-pub fn has_contents(outputs: [Output], at: Int, regions: [Region]) -> Answer {
+// doesn't say which those are. These are the signs, with the surest first. A load address
+// `is_shared` if the script is known to let several sections be stored there.
+pub fn has_contents(outputs: [Output], at: Int, is_shared: Bool, regions: [Region]) -> Answer {
   output = outputs[at]
   load = output.load else return :surely_not
-  if output.is_data() { return :surely }
   if is_blank(output) { return :surely_not }
 
-  // A later section at the same place may be another region's, which this one overflows into. Where
-  // .data is stored, the script lets sections share an address, so only a blank one is a sign.
-  is_with_data = outputs[..at].any(it => it.load == load and it.is_data())
+  // A later section at the same place may be another region's, which this one overflows into. At a
+  // shared address, only a blank one is a sign.
   if outputs[at + 1..].first_where(
     it => load == (it.load else it.address)
-      and (not is_with_data or (it.load is not none and is_blank(it)))
+      and (not is_shared or (it.load is not none and is_blank(it)))
   ) is some(later) {
     is_sure = later.load is not none and not begins_region(load, regions)
     return if is_sure { :surely_not } else { :probably_not }
@@ -39,8 +38,8 @@ pub fn has_contents(outputs: [Output], at: Int, regions: [Region]) -> Answer {
   if is_named_initialized and has_values { return :surely }
 
   // A region's first section has a load address only if the script gives it one, though a script
-  // may give one to a NOLOAD section too. The same goes for one that has .data's.
-  if is_with_data or begins_region(output.address, regions) { return :probably }
+  // may give one to a NOLOAD section too. The same goes for a shared one.
+  if is_shared or begins_region(output.address, regions) { return :probably }
 
   is_after_blank = outputs.get(at - 1) is some(previous) and extends_blank_section(output, previous)
   if is_named_initialized or has_values or not is_after_blank { :probably } else { :probably_not }

@@ -39,7 +39,20 @@ pub fn Output.is_named(self, words: [Text]) -> Bool {
   words.any(word => name.contains(word))
 }
 
-pub fn Output.is_data(self) -> Bool { @name == ".data" }
+// A string that was merged with another keeps its old size in the listing. The inputs of one
+// section never really overlap, so each is cut off where the next begins.
+pub fn Output.without_merged_bytes(self) -> Output {
+  end = @address + @size
+  var inputs = @inputs.filter(it => @address <= it.address < end)
+  inputs.sort_by(it => it.address)
+  for i in 0..inputs.size {
+    room = (inputs.get(i + 1)?.address else end) - inputs[i].address
+    inputs[i].size = min(inputs[i].size, room)
+  }
+
+  inputs.retain(input => input.size > 0)
+  Output { ..self, inputs }
+}
 
 pub fn read_outputs(lines: [Line]) -> List<Output> {
   var outputs = List<Output>()

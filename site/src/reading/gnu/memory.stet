@@ -48,9 +48,10 @@ fn in_memory(listed: [Output]) -> List<Output> {
 // The sections in memory, and any tool's that the script gave an address. That takes no room, but
 // shows how far its region had been filled. ld lists the rest of what's not in memory at address 0.
 pub fn located(listed: [Output]) -> List<Output> {
-  real_line = match at_zero(listed) {
-    :known(output) => some(output.line)
-    :unclear(candidates) => candidates.first()?.line
+  real_line: Int? = match at_zero(listed) {
+    :nothing => none
+    :known(line) => line
+    :unclear(unclear) => unclear.counted_line
   }
 
   listed.filter(
@@ -58,9 +59,8 @@ pub fn located(listed: [Output]) -> List<Output> {
   )
 }
 
-// The sections that may or may not be in memory. `in_memory` has the first of them.
-pub fn unclear_at_zero(listed: [Output]) -> List<Output> {
-  if at_zero(listed) is :unclear(candidates) { candidates } else { [] }
+pub fn unclear_at_zero(listed: [Output]) -> Unclear? {
+  if at_zero(listed) is :unclear(unclear) { unclear } else { none }
 }
 
 // Each thread has its own zeros, so they take no room where they're listed.
@@ -73,9 +73,12 @@ fn is_thread_zeros(output: Output) -> Bool {
     or (not inputs.is_empty() and inputs.all(input => input.name.starts_with(".tbss")))
 }
 
-// At most one of the sections that are listed at address 0 is there. If the map doesn't show which,
-// it's taken to be the first of those that might be.
-type AtZero = known(Output) | unclear(List<Output>)
+// At most one of the sections that are listed at address 0 is there.
+type AtZero = nothing | known(line: Int) | unclear(Unclear)
+
+// If the map doesn't show which, the first that might be is counted, and the others are left out.
+// Each of them is then a guess.
+pub data Unclear { counted_line: Int, left_out: List<Output> }
 
 // The best sign is that the next section begins where it ends.
 fn at_zero(listed: [Output]) -> AtZero {
@@ -85,9 +88,11 @@ fn at_zero(listed: [Output]) -> AtZero {
   )
   starts = outputs.map(it => it.address) + outputs.filter_map(it => it.load)
   next = starts.filter(it => it > 0).min() else 0
-  known = candidates.filter(it => follows_on(next, it.size)).max_by(it => it.size)
-    else candidates.first_where(it => it.load is not none or it.inputs.any(is_code_or_zeros))
-  if known is some(output) { :known(output) } else { :unclear(candidates) }
+  known_line = candidates.filter(it => follows_on(next, it.size)).max_by(it => it.size)?.line
+    else candidates.first_where(it => it.load is not none or it.inputs.any(is_code_or_zeros))?.line
+  if known_line is some(line) { return :known(line) }
+  first = candidates.first() else return :nothing
+  :unclear(Unclear { counted_line: first.line, left_out: candidates[1..] })
 }
 
 fn is_code_or_zeros(input: Input) -> Bool {

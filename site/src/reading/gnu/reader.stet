@@ -8,7 +8,7 @@ import ./memory { wholly_discarded }
 import ./optimizer { credit_members, find_optimized, pieces_with_sections }
 import ./references { find_definitions, read_cross_references, read_inclusions, whole_archive }
 import ./regions { read_regions }
-import ./sections { add_sections }
+import ./sections { Layout, read_layout }
 
 table Chapter      | heading: Str {
   inclusions       | "Archive member included"
@@ -30,8 +30,8 @@ pub fn is_gnu_map(text: Str) -> Bool {
 
 pub fn read_gnu_map(text: Str) -> MapFile {
   chapters = split_chapters(text)
-  var map = MapFile { regions: read_regions(chapters[Int(Chapter.regions)]) }
-  if map.regions.is_empty() {
+  declared = read_regions(chapters[Int(Chapter.regions)])
+  if declared.is_empty() {
     fail Problem { line: none, message: "Its linker script has no MEMORY regions." }
   }
 
@@ -40,9 +40,10 @@ pub fn read_gnu_map(text: Str) -> MapFile {
     fail Problem { line: none, message: "It ends before its list of sections does." }
   }
 
-  map.failed_assertions = failed_assertions(listing)
   outputs = read_outputs(listing)
-  add_sections(edit map, outputs)
+  Layout { regions, sections, symbols, remarks, guesses } = take read_layout(outputs, declared)
+  var map = MapFile { regions, sections, symbols, remarks, guesses }
+  map.failed_assertions = failed_assertions(listing)
   discarded = read_discarded(chapters[Int(Chapter.discarded)])
   map.discarded = wholly_discarded(discarded, outputs)
 

@@ -1,7 +1,7 @@
 // GNU ld's map lists the regions, but doesn't say which are flash, or which one a section is in.
 import ../../rules/map { Length, Memory, Place, Region }
 import ../problem { Problem }
-import ./listing { Line, Output, number }
+import ./listing { Line, number }
 
 // Alignment leaves no more than this between a section and the next.
 pub const max_alignment_gap = 4096
@@ -65,8 +65,12 @@ pub fn mark_as_written(edit regions: List<Region>, name: Str) {
 }
 
 // Follows the linker through its sections. `next` has where each region's latest section ended.
-// AT(address) doesn't move ld on, so a section may also follow on from where .data is stored.
-pub type Placer { regions: List<Region>, next: Map<Text, Int> = Map(), data_load: Place? = none }
+// A section may also follow on from the `shared` place.
+pub type Placer {
+  pub readonly regions: List<Region>,
+  next: Map<Text, Int> = Map(),
+  shared: Place? = none,
+}
 
 pub fn Placer.new(take regions: List<Region>) -> Placer { Placer { regions } }
 
@@ -91,14 +95,15 @@ pub fn Placer.place(edit self, address: Int, size: Int) -> Place? {
   Place { region, address }
 }
 
-// The place of a section's first values. Any that have .data's address are in its region. They may
-// be among a region's earlier sections, even those that have overflowed it.
-pub fn Placer.store(edit self, output: Output, address: Int) -> Place? {
-  if @data_load?.address == address { return @data_load }
-  place = @place(address, output.size) else @place_in_overflow(address)
-  if output.is_data() { @data_load = place }
-  place
+// The place of a section's first values. They may be among a region's earlier sections, even those
+// that have overflowed it.
+pub fn Placer.store(edit self, address: Int, size: Int) -> Place? {
+  if @shared?.address == address { return @shared }
+  @place(address, size) else @place_in_overflow(address)
 }
+
+// Says that ld may not have moved on from `place`, though something is stored there.
+pub fn Placer.share(edit self, place: Place?) { @shared = place }
 
 fn Placer.place_in_overflow(self, address: Int) -> Place? {
   region = try @regions.first_where(it => it.end() <= address < (@next.get(it.name) else 0))
@@ -110,8 +115,10 @@ fn Placer.distance(self, region: Region, address: Int) -> Int? {
   next = @next.get(region.name) else region.origin
   distance = address - (if next <= address { next } else { region.origin })
   continues = region.origin < next <= address and distance <= max_alignment_gap
-  if @data_load is some(load) and load.region == region.name and follows_on(address, load.address) {
-    return min(distance, address - load.address)
+  if @shared is some(shared)
+      and shared.region == region.name
+      and follows_on(address, shared.address) {
+    return min(distance, address - shared.address)
   }
 
   if address < region.end() or continues { distance } else { none }
