@@ -4,6 +4,7 @@ import ./findings { findings_of }
 import ./rules/firmware { Firmware }
 import ./rules/map { MapFile, Part, Place, Reference, Region, Section, link_command }
 import ./rules/savings { savings_of, total_of }
+import ./rules/spare_copies { SpareCopy }
 
 // Two pieces are in each archive, and the last two are in none.
 const archives: List<Text> = ["a/lib.a", "b/lib.a", "lib.a", "lib (2)/c.a"]
@@ -41,9 +42,9 @@ fn map_of(program: Program, loose: Set<Text>) -> MapFile {
     }
   }
 
-  for (holder, owner) in program.copies {
-    edit spares = map.spare_copies.get_or_insert(name_of(owner, loose), Map())
-    spares[(name_of(holder, loose), "f")] = :recorded
+  for (holder, replacer) in program.copies {
+    (piece, replaced_by) = (name_of(holder, loose), name_of(replacer, loose))
+    map.spare_copies.add(SpareCopy { piece, symbol: "f", replaced_by }, :recorded)
   }
 
   map.sections = [Section { name: ".text", home: Place { region: "ROM", address: 0 }, parts }]
@@ -80,7 +81,7 @@ fn answers(firmware: Firmware, loose: Set<Text>) -> List<Text> {
 
     lines.push("{saving.uses.map(described).join(", ")} keep {saving.outcome.leaving.join(", ")}")
     lines.push("{saving.piece} frees {saving.outcome.freed.flash}, but for {cause}")
-    lines += saving.outcome.returning.map(it => "{it.piece} has {it.owner}'s copy back")
+    lines += saving.outcome.returning.map(it => "{it.piece} has {it.replaced_by}'s copy back")
   }
 
   lines += findings_of(firmware).map(finding => finding.text)

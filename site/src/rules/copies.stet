@@ -2,10 +2,8 @@
 // that's in the link anyway. The copy comes back if the other piece goes.
 import ./firmware { Firmware }
 import ./map { MapFile, Reference }
+import ./spare_copies { SpareCopy }
 import ./trace { Route, Trace, is_chain_to, no_chain_is_missed }
-
-// The linker discarded `piece`'s own `symbol`, and kept `owner`'s.
-pub data SpareCopy { piece: Text, symbol: Text, owner: Text }
 
 // Whether it's a chain that keeps `piece`, with no reference from a piece that has its own copy.
 pub spec fn is_firm_chain(piece: Str, chain: [Reference], map: MapFile, own: Set<Text>) -> Bool {
@@ -69,13 +67,12 @@ proof fn firm_chains_are_found(piece: Str, firm: Trace, map: MapFile) {
 // A copy that no reference records may be unused, so it's only worth a doubt if the firmware has an
 // overflow to cover.
 spec fn is_spare(spare: SpareCopy, firmware: Firmware) -> Bool {
-  spares = firmware.map.spare_copies.get(spare.owner) else return false
-  use = spares.get((spare.piece, spare.symbol)) else return false
+  use = firmware.map.spare_copies.use_of(spare) else return false
   use is :recorded or any usage in firmware.usages { usage.overflow > 0 }
 }
 
-// A copy is needed again if its owner goes and its piece stays, unless its use is among the calls
-// that are dropped.
+// A copy is needed again if what replaced it goes and its piece stays, unless its use is among the
+// calls that are dropped.
 pub spec fn are_brought_back(
   copies: [SpareCopy],
   dropped: [Reference],
@@ -85,11 +82,11 @@ pub spec fn are_brought_back(
   every spare: SpareCopy {
     copies.has(spare)
       == (is_spare(spare, firmware)
-        and leaving.has(spare.owner)
+        and leaving.has(spare.replaced_by)
         and not leaving.has(spare.piece)
         and not firmware.map.discarded.has(spare.piece)
         and not any link in dropped {
-          link.from == spare.piece and link.symbol == spare.symbol and link.to == spare.owner
+          link.from == spare.piece and link.symbol == spare.symbol and link.to == spare.replaced_by
         })
   }
 }
@@ -98,39 +95,18 @@ pub fn brought_back(dropped: [Reference], leaving: [Text], firmware: Firmware) -
   claim are_brought_back(result, dropped, leaving, firmware)
 
   gone = Set.of(leaving)
-  unused = Set.of(dropped.map(it => SpareCopy { piece: it.from, symbol: it.symbol, owner: it.to }))
+  unused = Set.of(dropped.map(link => link.as_spare_copy()))
+  is_too_large = firmware.usages.any(usage => usage.overflow > 0)
   var replaced = List<SpareCopy>()
-  for at, owner in leaving {
+  for at, piece in leaving {
     invariant every spare: SpareCopy {
-      replaced.has(spare) == (leaving[..at].has(spare.owner) and is_spare(spare, firmware))
+      replaced.has(spare) == (leaving[..at].has(spare.replaced_by) and is_spare(spare, firmware))
     }
 
-    replaced += copies_replaced_by(owner, firmware)
+    replaced += firmware.map.spare_copies.replaced_by(piece, is_too_large)
   }
 
   replaced.filter(
     it => not gone.has(it.piece) and not firmware.map.discarded.has(it.piece) and not unused.has(it)
   )
-}
-
-fn copies_replaced_by(owner: Str, firmware: Firmware) -> List<SpareCopy> {
-  claim every spare: SpareCopy {
-    result.has(spare) == (spare.owner == owner and is_spare(spare, firmware))
-  }
-
-  spares = firmware.map.spare_copies.get(owner) else return []
-  is_too_large = firmware.usages.any(usage => usage.overflow > 0)
-  var found = List<SpareCopy>()
-  for (piece, symbol), use in spares {
-    invariant every spare: SpareCopy {
-      found.has(spare)
-        == (spare.owner == owner
-          and is_spare(spare, firmware)
-          and not _rest.has((spare.piece, spare.symbol)))
-    }
-
-    if use is :recorded or is_too_large { found.push(SpareCopy { piece, symbol, owner }) }
-  }
-
-  found
 }

@@ -1,5 +1,6 @@
 // What a map file says, whichever layout it was written in.
 import ./pieces { is_library }
+import ./spare_copies { SpareCopies, SpareCopy }
 
 // Addresses and sizes have up to 48 bits, which is more than any control unit has. That keeps them
 // exact as floats, in which the strips are drawn.
@@ -55,6 +56,11 @@ pub fn Reference.is_left_out(self, own: Set<Text>) -> Bool {
   @is_repeated and is_library(@from, own)
 }
 
+// The spare copy that `from` would have, if it defined the symbol too.
+pub fn Reference.as_spare_copy(self) -> SpareCopy {
+  SpareCopy { piece: @from, symbol: @symbol, replaced_by: @to }
+}
+
 // A request is a reference that the link itself makes, as with -u. This is its `from`, though it
 // isn't a piece.
 pub const link_command = "link command"
@@ -69,9 +75,6 @@ pub fn Reference.is_library_call(self, own: Set<Text>) -> Bool {
 // The map doesn't show whether `section` takes room in `region`, where it would reach `end`.
 pub data Guess { section: Text, region: Text, end: Int, is_counted: Bool, line: Int }
 
-// Whether the map shows that a piece refers to a symbol of which it has its own copy.
-pub type CopyUse = recorded | unrecorded
-
 // An ASSERT in the linker script that failed the link.
 pub data FailedAssertion { message: Text, line: Int }
 
@@ -80,7 +83,7 @@ pub data FailedAssertion { message: Text, line: Int }
 // pieces in `discarded`, but put none of their bytes in memory. Each of `discarded_symbols` is a
 // piece, and a symbol of its own that the linker left out. --whole-archive included the
 // `whole_members`, whether or not anything refers to them. Under each piece, `spare_copies` has the
-// other pieces whose own copy of a symbol was discarded for that one's, each with the symbol. The
+// copies that it replaced. The
 // `optimized_members` were built for link-time optimization, so their bytes are under other names.
 pub data MapFile {
   regions: List<Region> = [],
@@ -90,7 +93,7 @@ pub data MapFile {
   discarded: Set<Text> = Set(),
   discarded_symbols: Set<(Text, Text)> = Set(),
   whole_members: Set<Text> = Set(),
-  spare_copies: Map<Text, Map<(Text, Text), CopyUse>> = Map(),
+  spare_copies: SpareCopies = SpareCopies(),
   optimized_members: Set<Text> = Set(),
   remarks: List<Text> = [],
   guesses: List<Guess> = [],
@@ -103,7 +106,7 @@ pub fn MapFile.is_to_discarded_symbol(self, link: Reference) -> Bool {
 }
 
 pub fn MapFile.has_own_copy(self, link: Reference) -> Bool {
-  @spare_copies.get(link.to) is some(spares) and spares.has((link.from, link.symbol))
+  @spare_copies.use_of(link.as_spare_copy()) is not none
 }
 
 // A reference keeps nothing if its symbol was discarded, or the piece at either end of it.

@@ -1,9 +1,10 @@
 // What the firmware would lose if the application stopped using a library piece.
-import ./copies { SpareCopy, are_brought_back, brought_back }
+import ./copies { are_brought_back, brought_back }
 import ./firmware { Firmware, Footprint }
 import ./freeing { freed_in, memory_freed, runs_by_owner, same_pieces_free_the_same }
 import ./map { Memory, Reference, link_command }
 import ./pieces { is_library, is_marked }
+import ./spare_copies { SpareCopy }
 import ./still_read { Cause, doubt_is_shared, group_by_target, is_right_cause, why_still_read }
 import ./trace { Route, Trace, is_path_to, no_chain_is_missed }
 

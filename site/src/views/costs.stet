@@ -1,10 +1,10 @@
 // What each of the application's library calls costs.
 import ../navigation
-import ../rules/copies { SpareCopy }
 import ../rules/freeing { relief }
 import ../rules/map { Memory }
 import ../rules/pieces { names_for, short_name }
 import ../rules/savings { Outcome, Saving, by_cost }
+import ../rules/spare_copies { SpareCopy }
 import ../rules/still_read { Cause }
 import ../rules/usage { Usage }
 import ../selection

@@ -2,7 +2,7 @@
 import ../../rules/map { MapFile, Reference }
 import ../problem { Problem }
 import ./assertions { failed_assertions }
-import ./copies { add_spare_copies }
+import ./copies { find_spare_copies }
 import ./listing { Line, read_discarded, read_outputs }
 import ./memory { wholly_discarded }
 import ./optimizer { credit_members, find_optimized, pieces_with_sections }
@@ -60,7 +60,8 @@ pub fn read_gnu_map(text: Str) -> MapFile {
   credit_members(edit references, map.optimized_members, with_sections, chapters)
   map.references = without_repeats(references)
   map.has_only_first_references = cross_references.is_empty()
-  add_spare_copies(edit map, outputs, discarded)
+  map.spare_copies =
+    find_spare_copies(outputs, discarded, map.references, not cross_references.is_empty())
   map
 }
 
