@@ -78,27 +78,30 @@ pub data Guess { section: Text, region: Text, end: Int, is_counted: Bool, line: 
 // An ASSERT in the linker script that failed the link.
 pub data FailedAssertion { message: Text, line: Int }
 
-// `remarks` tell of anything that couldn't be counted. Some maps record only the reference that
-// first pulled each piece in, and not the others that would keep it there. The linker read the
-// pieces in `discarded`, but put none of their bytes in memory. Each of `discarded_symbols` is a
-// piece, and a symbol of its own that the linker left out. --whole-archive included the
-// `whole_members`, whether or not anything refers to them. Under each piece, `spare_copies` has the
-// copies that it replaced. The
-// `optimized_members` were built for link-time optimization, so their bytes are under other names.
+// The simple layout has just the first four of these.
 pub data MapFile {
   regions: List<Region> = [],
   sections: List<Section> = [],
   symbols: List<Symbol> = [],
   references: List<Reference> = [],
+
+  // Whether it records only the reference that first pulled each piece in, and not the others that
+  // would keep it there.
+  has_only_first_references: Bool = false,
+  // The pieces that the linker read, but left with no bytes in memory.
   discarded: Set<Text> = Set(),
+  // Each is a piece, and one of its symbols that the linker left out.
   discarded_symbols: Set<(Text, Text)> = Set(),
-  whole_members: Set<Text> = Set(),
   spare_copies: SpareCopies = SpareCopies(),
+  // The members that --whole-archive included, whether or not anything refers to them.
+  whole_members: Set<Text> = Set(),
+  // The members that were built for link-time optimization, whose bytes are under other names.
   optimized_members: Set<Text> = Set(),
+
+  // Each is a sentence on a section that couldn't be counted.
   remarks: List<Text> = [],
   guesses: List<Guess> = [],
   failed_assertions: List<FailedAssertion> = [],
-  has_only_first_references: Bool = false,
 }
 
 pub fn MapFile.is_to_discarded_symbol(self, link: Reference) -> Bool {

@@ -68,6 +68,11 @@ pub fn read_outputs(lines: [Line]) -> List<Output> {
   outputs
 }
 
+// The files that were given to the linker.
+pub fn loaded_files(lines: [Line]) -> List<Str> {
+  lines.filter_map(line => line.text.strip_prefix("LOAD "))
+}
+
 pub fn read_discarded(lines: [Line]) -> List<Input> {
   unwrapped(lines).filter_map(line => read_input(line.text.words().list(), line.number))
 }

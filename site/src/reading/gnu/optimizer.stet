@@ -2,8 +2,8 @@
 // archive's name, and the piece's bytes are in the optimizer's temporary files.
 import ../../rules/map { Reference }
 import ../../rules/pieces { is_member, short_name }
-import ./listing { Input, Line, Output }
-import ./references { piece_named }
+import ./listing { Input, Line, Output, loaded_files }
+import ./references { Mention, piece_named }
 
 // GCC's names for them, and then LLVM's.
 fn is_optimizer_file(piece: Str) -> Bool {
@@ -11,7 +11,7 @@ fn is_optimizer_file(piece: Str) -> Bool {
 }
 
 // The pieces that have any section, even an empty or a discarded one. An optimized piece has none.
-pub fn pieces_with_sections(listed: [Output], discarded: [Input]) -> Set<Text> {
+fn pieces_with_sections(listed: [Output], discarded: [Input]) -> Set<Text> {
   var pieces = Set.of(discarded.filter_map(input => input.piece))
   for output in listed {
     for input in output.inputs {
@@ -22,9 +22,35 @@ pub fn pieces_with_sections(listed: [Output], discarded: [Input]) -> Set<Text> {
   pieces
 }
 
-// Those of the `included` members that were built for it. Only a cross reference table is sure to
-// name their stand-ins.
+// The `members` that were built for it, and those that each stand-in's name may mean.
+pub data Optimized { members: Set<Text>, by_stand_in: Map<Text, List<Text>> }
+
 pub fn find_optimized(
+  inclusions: [Mention],
+  listed: [Output],
+  discarded: [Input],
+  listing: [Line],
+  cross_references: [Line],
+) -> Optimized {
+  with_sections = pieces_with_sections(listed, discarded)
+  members = optimized_members(inclusions.map(it => it.to), with_sections, cross_references)
+  var by_stand_in = Map<Text, List<Text>>()
+  for member in members {
+    by_stand_in.get_or_insert(short_name(member), []).push(member)
+  }
+
+  // An optimized loose file of that name has just the same stand-in, and keeps its references.
+  if not members.is_empty() {
+    for file in loaded_files(listing) {
+      if not with_sections.has(file) { _ = by_stand_in.swap_remove(file) }
+    }
+  }
+
+  Optimized { members, by_stand_in }
+}
+
+// Only a cross reference table is sure to name their stand-ins.
+fn optimized_members(
   included: [Text],
   with_sections: Set<Text>,
   cross_references: [Line],
@@ -38,35 +64,17 @@ pub fn find_optimized(
   )
 }
 
-// Gives each stand-in's references to the `members` of that name, and marks those that an
-// optimizer's file repeats. `chapters` has all the map's lines.
-pub fn credit_members(
-  edit references: List<Reference>,
-  members: Set<Text>,
-  with_sections: Set<Text>,
-  chapters: [List<Line>],
-) {
-  if members.is_empty() { return }
-  var named = Map<Text, List<Text>>(), stand_in_lines = Set<Int>()
-  for member in members { named.get_or_insert(short_name(member), []).push(member) }
-  for lines in chapters {
-    for line in lines {
-      if line.has_stand_in { stand_in_lines.add(line.number) }
+// Returns the references, with each stand-in's credited to the members of that name.
+pub fn Optimized.credit(self, mentions: [Mention]) -> List<Reference> {
+  if @members.is_empty() { return mentions.map(it => it.reference_from(it.from)) }
+  made = Set.of(mentions.filter(it => is_optimizer_file(it.from)).map(it => (it.to, it.symbol)))
+  mentions.flat_map(mention => @pieces_meant(mention).map(from => Reference {
+    ..mention.reference_from(from),
+    is_repeated: @members.has(from) and made.has((mention.to, mention.symbol)),
+  }))
+}
 
-      // An optimized loose file of that name has just the same stand-in, and keeps its references.
-      if line.text.strip_prefix("LOAD ") is some(file) and not with_sections.has(file) {
-        _ = named.swap_remove(file)
-      }
-    }
-  }
-
-  made = Set.of(references.filter(it => is_optimizer_file(it.from)).map(it => (it.to, it.symbol)))
-  references = references.flat_map(link => {
-    credited = if stand_in_lines.has(link.line) { named.get(link.from) } else { none }
-    (credited else [copy link.from]).map(from => Reference {
-      ..link,
-      from,
-      is_repeated: members.has(from) and made.has((link.to, link.symbol)),
-    })
-  })
+fn Optimized.pieces_meant(self, mention: Mention) -> List<Text> {
+  if mention.is_from_stand_in and @by_stand_in.get(mention.from) is some(members) { return members }
+  [mention.from]
 }

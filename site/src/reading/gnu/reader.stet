@@ -1,12 +1,12 @@
 // Reads the map that GNU ld writes with -Map.
-import ../../rules/map { MapFile, Reference }
+import ../../rules/map { MapFile, Reference, Region }
 import ../problem { Problem }
 import ./assertions { failed_assertions }
 import ./copies { find_spare_copies }
 import ./listing { Line, read_discarded, read_outputs }
 import ./memory { wholly_discarded }
-import ./optimizer { credit_members, find_optimized, pieces_with_sections }
-import ./references { find_definitions, read_cross_references, read_inclusions, whole_archive }
+import ./optimizer { find_optimized }
+import ./references { find_definitions, read_cross_references, read_inclusions }
 import ./regions { read_regions }
 import ./sections { Layout, read_layout }
 
@@ -30,39 +30,53 @@ pub fn is_gnu_map(text: Str) -> Bool {
 
 pub fn read_gnu_map(text: Str) -> MapFile {
   chapters = split_chapters(text)
+  listing = chapters[Int(Chapter.listing)]
+  cross_references = chapters[Int(Chapter.cross_references)]
   declared = read_regions(chapters[Int(Chapter.regions)])
-  if declared.is_empty() {
+  refuse_if_incomplete(declared, listing)
+  outputs = read_outputs(listing)
+  discarded = read_discarded(chapters[Int(Chapter.discarded)])
+  inclusions = read_inclusions(chapters[Int(Chapter.inclusions)])
+
+  first_mentions = inclusions.filter(it => not it.is_whole_archive())
+  definitions = find_definitions(outputs, discarded, first_mentions)
+  mentions = first_mentions + read_cross_references(cross_references, definitions)
+  optimized = find_optimized(inclusions, outputs, discarded, listing, cross_references)
+  references = each_once(optimized.credit(mentions))
+
+  Layout { regions, sections, symbols, remarks, guesses } = take read_layout(outputs, declared)
+  MapFile {
+    regions,
+    sections,
+    symbols,
+    has_only_first_references: cross_references.is_empty(),
+    discarded: wholly_discarded(discarded, outputs),
+    discarded_symbols: Set.of(
+      definitions.filter(it => it.is_discarded).map(it => (it.piece, it.symbol))
+    ),
+    spare_copies: find_spare_copies(
+      outputs,
+      discarded,
+      references,
+      not cross_references.is_empty(),
+    ),
+    references,
+    whole_members: Set.of(inclusions.filter(it => it.is_whole_archive()).map(it => it.to)),
+    optimized_members: optimized.members,
+    remarks,
+    guesses,
+    failed_assertions: failed_assertions(listing),
+  }
+}
+
+fn refuse_if_incomplete(regions: [Region], listing: [Line]) {
+  if regions.is_empty() {
     fail Problem { line: none, message: "Its linker script has no MEMORY regions." }
   }
 
-  listing = chapters[Int(Chapter.listing)]
   if not listing.any(line => line.text.starts_with("OUTPUT(")) {
     fail Problem { line: none, message: "It ends before its list of sections does." }
   }
-
-  outputs = read_outputs(listing)
-  Layout { regions, sections, symbols, remarks, guesses } = take read_layout(outputs, declared)
-  var map = MapFile { regions, sections, symbols, remarks, guesses }
-  map.failed_assertions = failed_assertions(listing)
-  discarded = read_discarded(chapters[Int(Chapter.discarded)])
-  map.discarded = wholly_discarded(discarded, outputs)
-
-  entries = read_inclusions(chapters[Int(Chapter.inclusions)])
-  map.whole_members = Set.of(entries.filter(it => it.symbol == whole_archive).map(it => it.to))
-  inclusions = entries.filter(it => it.symbol != whole_archive)
-  definitions = find_definitions(outputs, discarded, inclusions)
-  map.discarded_symbols =
-    Set.of(definitions.filter(it => it.is_discarded).map(it => (it.piece, it.symbol)))
-  cross_references = chapters[Int(Chapter.cross_references)]
-  with_sections = pieces_with_sections(outputs, discarded)
-  map.optimized_members = find_optimized(entries.map(it => it.to), with_sections, cross_references)
-  var references = inclusions + read_cross_references(cross_references, definitions)
-  credit_members(edit references, map.optimized_members, with_sections, chapters)
-  map.references = without_repeats(references)
-  map.has_only_first_references = cross_references.is_empty()
-  map.spare_copies =
-    find_spare_copies(outputs, discarded, map.references, not cross_references.is_empty())
-  map
 }
 
 // The lines of each chapter, in the order of `Chapter.all`.
@@ -83,6 +97,7 @@ fn split_chapters(text: Str) -> List<List<Line>> {
   chapters
 }
 
-fn without_repeats(references: [Reference]) -> List<Reference> {
+// A reference that pulled a member in is in both of the map's lists.
+fn each_once(references: [Reference]) -> List<Reference> {
   Map.of(references, link => ((link.from, link.to, link.symbol), link)).values()
 }

@@ -8,12 +8,32 @@ import ./listing { Input, Line, Output }
 const member_width = 30
 
 // ld writes this in place of a request's symbol, though it's neither a request nor a reference.
-pub const whole_archive = "--whole-archive"
+const whole_archive = "--whole-archive"
+
+// A reference as one line of either list has it. If it `is_from_stand_in`, `from` may lack its
+// archive's name.
+pub data Mention {
+  from: Text,
+  to: Text,
+  symbol: Text,
+  line: Int = 0,
+  is_from_stand_in: Bool = false,
+}
+
+pub fn Mention.is_whole_archive(self) -> Bool { @symbol == whole_archive }
+
+pub fn Mention.reference_from(self, take piece: Text) -> Reference {
+  Reference { from: piece, to: @to, symbol: @symbol, line: @line }
+}
+
+fn mention_on(line: Line, take from: Text, take to: Text, take symbol: Text) -> Mention {
+  Mention { from, to, symbol, line: line.number, is_from_stand_in: line.has_stand_in }
+}
 
 // Each entry is "libc.a(puts.o)   main.o (puts)". A name may have spaces and brackets of its own,
 // as in "Door (rev B)/main.o", and a thin archive's member has no brackets at all.
-pub fn read_inclusions(lines: [Line]) -> List<Reference> {
-  var references = List<Reference>(), member = ""
+pub fn read_inclusions(lines: [Line]) -> List<Mention> {
+  var mentions = List<Mention>(), member = ""
   for line in lines {
     var cause = single_spaced(line.text)
     if not line.text.starts_with(" ") {
@@ -25,10 +45,10 @@ pub fn read_inclusions(lines: [Line]) -> List<Reference> {
     }
 
     (from, symbol) = split_cause(cause) else continue
-    references.push(Reference { from, to: member, symbol, line: line.number })
+    mentions.push(mention_on(line, from, member, symbol))
   }
 
-  references
+  mentions
 }
 
 // The columns are out of line if a name was in some old encoding.
@@ -54,7 +74,7 @@ pub data Definition { symbol: Text, piece: Text, is_discarded: Bool = false }
 pub fn find_definitions(
   listed: [Output],
   discarded: [Input],
-  inclusions: [Reference],
+  inclusions: [Mention],
 ) -> List<Definition> {
   var placed = List<Definition>()
   for output in listed {
@@ -65,7 +85,7 @@ pub fn find_definitions(
   }
 
   placed_symbols = Set.of(placed.map(it => it.symbol))
-  implied = inclusions.map(link => Definition { symbol: link.symbol, piece: link.to })
+  implied = inclusions.map(it => Definition { symbol: it.symbol, piece: it.to })
     + discarded.flat_map(discarded_definitions)
   placed + implied.filter(it => not placed_symbols.has(it.symbol))
 }
@@ -86,9 +106,9 @@ pub fn discarded_definitions(input: Input) -> List<Definition> {
 // The table that --cref adds has a symbol, the pieces that define it and then those that use it, a
 // piece to a line. A symbol that nothing defines looks just the same, so only `definitions` are
 // believed.
-pub fn read_cross_references(lines: [Line], definitions: [Definition]) -> List<Reference> {
+pub fn read_cross_references(lines: [Line], definitions: [Definition]) -> List<Mention> {
   known = Map.of(definitions, it => ("{it.symbol} {it.piece}", it))
-  var references = List<Reference>(), symbol = "", defined: Definition? = none
+  var mentions = List<Mention>(), symbol = "", defined: Definition? = none
   for line in lines {
     text = single_spaced(line.text)
     if not line.text.starts_with(" ") {
@@ -97,16 +117,11 @@ pub fn read_cross_references(lines: [Line], definitions: [Definition]) -> List<R
     } else if known.get("{symbol} {text}") is some(definition) {
       defined = definition
     } else if defined is some(definition) {
-      references.push(Reference {
-        from: text,
-        to: definition.piece,
-        symbol: definition.symbol,
-        line: line.number,
-      })
+      mentions.push(mention_on(line, text, definition.piece, definition.symbol))
     }
   }
 
-  references
+  mentions
 }
 
 // The piece on a line of that table.

@@ -40,7 +40,7 @@ test "the included members read back as ld wrote them, whatever the names" (entr
   lines = entries.map(written).join("\n").lines().map(it => Line { number: 0, text: it })
 
   // Every list in the map is read a word at a time, so a run of spaces in a name becomes one.
-  expect read_inclusions(lines) == entries.map(entry => Reference {
+  expect read_inclusions(lines) == entries.map(entry => Mention {
     from: entry.from.map(it => path_of(it).replace("  ", " ")) else link_command,
     to: path_of(entry.member).replace("  ", " "),
     symbol: symbols[entry.symbol],
