@@ -133,7 +133,7 @@ fn unexplained(firmware: Firmware) -> List<Finding> {
     .filter(piece => not firmware.map.discarded.has(piece))
     .map(piece => Finding {
       severity: :note,
-      text: if firmware.recorded.pulls.has(piece) {
+      text: if firmware.pulling.pulls.has(piece) {
         "The map doesn't record what keeps {short_name(piece)}."
       } else {
         "No recorded reference leads from the application to {short_name(piece)}."

@@ -49,7 +49,7 @@ test "Windows line endings and tabs make no difference" {
   expect read_map(regions.replace("\n", "\r\n").replace(" ", "\t")) == read_map(regions)
 }
 
-test "a section that's loaded from where it runs has no second copy" {
+test "a section that's loaded from where it runs has no second place" {
   expect read_map(regions + "SECTIONS\n.text 0x100 ROM from 0x100 ROM").sections[0].load is none
 }
 

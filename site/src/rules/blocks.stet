@@ -1,14 +1,14 @@
 // Works out which addresses of a region the sections take.
 import ./map { Part, Place, Section }
 
-// A part, at the addresses from `start` up to but not including `end`. `is_copy` marks the stored
-// first values of initialized variables.
+// A part, at the addresses from `start` up to but not including `end`. It `is_initial_values` where
+// it's stored, as against where it's used.
 pub data Block {
   start: Int,
   end: Int,
   piece: Text?,
   section: Text = "",
-  is_copy: Bool = false,
+  is_initial_values: Bool = false,
   line: Int = 0,
 } where start < end
 
@@ -54,7 +54,8 @@ pub fn blocks_in(region: Str, sections: [Section]) -> List<Block> {
 }
 
 spec fn comes_from(block: Block, section: Section, region: Str) -> Bool {
-  place = (if block.is_copy { section.load } else { some(section.home) }) else return false
+  place =
+    (if block.is_initial_values { section.load } else { some(section.home) }) else return false
   place.region == region and any part in section.parts { is_placed(block, part, place) }
 }
 
@@ -68,19 +69,19 @@ fn blocks_of(section: Section, region: Str) -> List<Block> {
   blocks
 }
 
-fn place_parts(section: Section, place: Place, is_copy: Bool) -> List<Block> {
+fn place_parts(section: Section, place: Place, is_initial_values: Bool) -> List<Block> {
   section.parts.map(part => Block {
     start: place.address + part.offset,
     end: place.address + part.offset + part.size,
     piece: part.piece,
     section: section.name,
-    is_copy,
+    is_initial_values,
     line: part.line,
   })
 }
 
 // All that one piece has in one section. It lies between `start` and `end`, but may not fill them.
-pub data Holding { section: Text, is_copy: Bool, start: Int, end: Int, size: Int = 0 }
+pub data Holding { section: Text, is_initial_values: Bool, start: Int, end: Int, size: Int = 0 }
 
 // `blocks` have to be in the order of their addresses.
 pub fn holdings(blocks: [Block], piece: Str) -> List<Holding> {
@@ -89,12 +90,12 @@ pub fn holdings(blocks: [Block], piece: Str) -> List<Holding> {
     if block.piece != piece { continue }
     empty = Holding {
       section: block.section,
-      is_copy: block.is_copy,
+      is_initial_values: block.is_initial_values,
       start: block.start,
       end: block.start,
     }
 
-    edit holding = found.get_or_insert((block.section, block.is_copy), empty)
+    edit holding = found.get_or_insert((block.section, block.is_initial_values), empty)
 
     // Bytes that an earlier block has already covered aren't added again.
     holding.size += max(0, block.end - max(block.start, holding.end))

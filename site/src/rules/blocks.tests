@@ -13,7 +13,7 @@ const sections: List<Section> = [
 ]
 
 fn spans(region: Str) -> List<(Int, Int, Bool)> {
-  blocks_in(region, sections).map(block => (block.start, block.end, block.is_copy))
+  blocks_in(region, sections).map(block => (block.start, block.end, block.is_initial_values))
 }
 
 test "initialized variables and their padding are in both regions" {

@@ -1,24 +1,24 @@
-// A piece that has its own copy of a symbol, such as a weak default handler, uses another's only if
+// A piece that has a spare copy of a symbol, such as a weak default handler, uses another's only if
 // that's in the link anyway. The copy comes back if the other piece goes.
 import ./firmware { Firmware }
 import ./map { MapFile, Reference }
 import ./spare_copies { SpareCopy }
 import ./trace { Route, Trace, is_chain_to, no_chain_is_missed }
 
-// Whether it's a chain that keeps `piece`, with no reference from a piece that has its own copy.
+// Whether it's a chain that keeps `piece`, with no reference from a piece that has a spare copy.
 pub spec fn is_firm_chain(piece: Str, chain: [Reference], map: MapFile, own: Set<Text>) -> Bool {
   is_chain_to(piece, chain, map.references, own) and every link in chain {
     not map.discarded.has(link.from)
       and not map.discarded.has(link.to)
       and not map.discarded_symbols.has((link.to, link.symbol))
-      and not map.has_own_copy(link)
+      and not map.has_spare_copy(link)
       and not link.is_left_out(own)
   }
 }
 
-// If nothing else explains a piece, a reference that has its own copy is the best answer there is.
+// If nothing else explains a piece, a reference from a piece with a spare copy is the best answer.
 pub spec fn pulls_nothing(link: Reference, map: MapFile, own: Set<Text>) -> Bool {
-  map.has_own_copy(link) and any route: Route { is_firm_chain(link.to, route.path, map, own) }
+  map.has_spare_copy(link) and any route: Route { is_firm_chain(link.to, route.path, map, own) }
 }
 
 pub fn references_that_pull(map: MapFile, own: Set<Text>) -> List<Reference> {
@@ -29,8 +29,8 @@ pub fn references_that_pull(map: MapFile, own: Set<Text>) -> List<Reference> {
         and not pulls_nothing(link, map, own))
   }
 
-  recorded = map.references.filter(link => not link.is_left_out(own))
-  if not recorded.any(link => map.has_own_copy(link)) { return recorded }
+  candidates = map.references.filter(link => not link.is_left_out(own))
+  if not candidates.any(link => map.has_spare_copy(link)) { return candidates }
   firm = Trace(map.references.filter(link => is_firm(link, map, own)), own)
   prove every piece: Text {
     firm.pulls.has(piece) == any route: Route { is_firm_chain(piece, route.path, map, own) }
@@ -38,11 +38,11 @@ pub fn references_that_pull(map: MapFile, own: Set<Text>) -> List<Reference> {
     firm_chains_are_found(piece, firm, map)
   }
 
-  recorded.filter(link => not map.has_own_copy(link) or not firm.pulls.has(link.to))
+  candidates.filter(link => not map.has_spare_copy(link) or not firm.pulls.has(link.to))
 }
 
 fn is_firm(link: Reference, map: MapFile, own: Set<Text>) -> Bool {
-  map.is_kept(link) and not map.has_own_copy(link) and not link.is_left_out(own)
+  map.is_kept(link) and not map.has_spare_copy(link) and not link.is_left_out(own)
 }
 
 proof fn firm_chains_are_found(piece: Str, firm: Trace, map: MapFile) {
@@ -64,8 +64,8 @@ proof fn firm_chains_are_found(piece: Str, firm: Trace, map: MapFile) {
   }
 }
 
-// A copy that no reference records may be unused, so it's only worth a doubt if the firmware has an
-// overflow to cover.
+// A copy that no reference records may be unused, so it's only worth a warning if the firmware has
+// an overflow to cover.
 spec fn is_spare(spare: SpareCopy, firmware: Firmware) -> Bool {
   use = firmware.map.spare_copies.use_of(spare) else return false
   use is :recorded or any usage in firmware.usages { usage.overflow > 0 }

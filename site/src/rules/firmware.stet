@@ -42,26 +42,32 @@ spec fn account_for(pieces: Map<Text, Footprint>, usages: [Usage]) -> Bool {
   }
 }
 
-// `recorded` follows every reference that can make the linker read a piece, and `kept` only those
-// of them that can keep one.
-// Nothing else depends on `own`, the archives that are marked as the application's.
+// There are three sets of references, each within the last:
+//
+// - `map.references` has all that the map records.
+// - `pulling` follows those that can make the linker read a piece. It lacks any that the
+//   optimizer's file speaks for, and any that pulls nothing in because its piece has a spare copy.
+// - `kept` follows those that can keep a piece in memory. It also lacks any with discarded code in
+//   it.
+//
+// Only those two traces depend on `own`, the archives that are marked as the application's.
 pub type Firmware {
   pub readonly map: MapFile,
   pub readonly usages: List<Usage>,
   pub readonly pieces: Map<Text, Footprint>,
   pub readonly own: Set<Text>,
-  pub readonly recorded: Trace,
+  pub readonly pulling: Trace,
   pub readonly kept: Trace,
 }
   claim account_for(@pieces, @usages)
   claim every link: Reference {
-    @recorded.references.has(link)
+    @pulling.references.has(link)
       == (@map.references.has(link)
         and not link.is_left_out(@own)
         and not pulls_nothing(link, @map, @own))
   }
-  claim @kept.references == @recorded.references.filter(link => @map.is_kept(link))
-  claim identical(@recorded.own, @own) and identical(@kept.own, @own)
+  claim @kept.references == @pulling.references.filter(link => @map.is_kept(link))
+  claim identical(@pulling.own, @own) and identical(@kept.own, @own)
 
 pub fn Firmware.new(take map: MapFile, own: Set<Text> = Set()) -> Firmware {
   // Only regions and sections go into the totals, so no number of symbols can change them.
@@ -74,9 +80,8 @@ pub fn Firmware.new(take map: MapFile, own: Set<Text> = Set()) -> Firmware {
   claim result.map.discarded_symbols == map.discarded_symbols and identical(result.own, own)
 
   usages = map.regions.map(region => measure(region, map.sections))
-  recorded = Trace(references_that_pull(map, own), own)
-  kept = Trace(recorded.references.filter(link => map.is_kept(link)), own)
-  Firmware { pieces: footprints(usages, map), own, recorded, kept, usages, map }
+  (pulling, kept) = traces(map, own)
+  Firmware { pieces: footprints(usages, map), own, pulling, kept, usages, map }
 }
 
 // Takes just these archives to be the application's own code.
@@ -88,8 +93,14 @@ pub fn Firmware.set_own(edit self, own: Set<Text>) {
   claim identical(@pieces, old @pieces)
 
   @own = own
-  @recorded = Trace(references_that_pull(@map, own), own)
-  @kept = Trace(@recorded.references.filter(link => @map.is_kept(link)), own)
+  (@pulling, @kept) = traces(@map, own)
+}
+
+// A firmware's `pulling` and `kept`.
+fn traces(map: MapFile, own: Set<Text>) -> (Trace, Trace) {
+  pulling = Trace(references_that_pull(map, own), own)
+  kept = Trace(pulling.references.filter(link => map.is_kept(link)), own)
+  (pulling, kept)
 }
 
 // A member is listed even if it's charged nothing, since it may still be a link in a chain.
@@ -164,6 +175,26 @@ pub fn Firmware.is_unexplained(self, piece: Str) -> Bool {
   is_library(piece, @own) and not @kept.pulls.has(piece)
 }
 
+// Why no call is ranked, by the narrowest set of references that still has one.
+pub type NoCalls = all_discarded | all_have_spare_copies | none_recorded
+
+pub fn Firmware.why_no_calls(self) -> NoCalls {
+  if @pulling.references.any(link => link.is_library_call(@own)) { return :all_discarded }
+
+  // The optimizer's file speaks only for libraries, so only a spare copy keeps a call from pulling.
+  if @map.references.any(link => link.is_library_call(@own)) { return :all_have_spare_copies }
+  :none_recorded
+}
+
+// Other pieces' references to `piece`. Those that pull nothing in or keep nothing are here too,
+// since someone who searches the code will find them. One that the optimizer's file speaks for
+// isn't, since it would be here twice.
+pub fn Firmware.references_to(self, piece: Str) -> List<Reference> {
+  @map.references.filter(
+    link => link.to == piece and link.from != piece and not link.is_left_out(@own)
+  )
+}
+
 // A request is the shortest chain there can be, and wins a tie, so it's always the piece's pull.
 pub fn Firmware.is_requested(self, piece: Str) -> Bool {
   claim result
@@ -175,10 +206,10 @@ pub fn Firmware.is_requested(self, piece: Str) -> Bool {
 
 // The chain to show for `piece`. It has a discarded piece or symbol in it only if every chain does.
 pub fn Firmware.chain_to(self, piece: Str) -> List<Reference>? {
-  claim if result is some(chain) { is_chain_to(piece, chain, @recorded.references, @own) }
+  claim if result is some(chain) { is_chain_to(piece, chain, @pulling.references, @own) }
   claim if @kept.pulls.has(piece) { result is some(chain) and avoids_discarded(chain, @map) }
 
-  if @kept.pulls.has(piece) { @kept.chain_to(piece) } else { @recorded.chain_to(piece) }
+  if @kept.pulls.has(piece) { @kept.chain_to(piece) } else { @pulling.chain_to(piece) }
 }
 
 spec fn avoids_discarded(chain: [Reference], map: MapFile) -> Bool {
@@ -206,7 +237,7 @@ pub proof fn no_needless_blame(firmware: Firmware, piece: Str, chain: [Reference
 proof fn no_piece_loses_its_chain(firmware: Firmware, piece: Str, chain: [Reference]) {
   require is_chain_to(piece, chain, firmware.map.references, firmware.own)
   require every link in chain { not link.is_left_out(firmware.own) }
-  claim firmware.recorded.pulls.has(piece)
+  claim firmware.pulling.pulls.has(piece)
   claim if avoids_discarded(chain, firmware.map) { firmware.kept.pulls.has(piece) }
 
   last = chain.size - 1
@@ -216,11 +247,11 @@ proof fn no_piece_loses_its_chain(firmware: Firmware, piece: Str, chain: [Refere
 
   prove every route: Route {
     if is_firm_chain(piece, route.path, firmware.map, firmware.own) {
-      firmware.recorded.pulls.has(piece) and firmware.kept.pulls.has(piece)
+      firmware.pulling.pulls.has(piece) and firmware.kept.pulls.has(piece)
     }
   } by {
     if is_firm_chain(piece, route.path, firmware.map, firmware.own) {
-      no_chain_is_missed(firmware.recorded, piece, route.path)
+      no_chain_is_missed(firmware.pulling, piece, route.path)
       no_chain_is_missed(firmware.kept, piece, route.path)
     }
   }
@@ -238,11 +269,11 @@ pub proof fn marked_member_is_not_pulled_in(firmware: Firmware, member: Str, pie
 // The chain that's shown is a shortest one, and the link command wins a tie. Only a chain that has
 // discarded code in it can be better, and then the one that's shown has none.
 pub proof fn shown_chain_is_best(firmware: Firmware, piece: Str, chain: [Reference]) {
-  require is_chain_to(piece, chain, firmware.recorded.references, firmware.own)
+  require is_chain_to(piece, chain, firmware.pulling.references, firmware.own)
   claim firmware.chain_to(piece) is some(shown)
     and (is_no_worse(shown, chain)
       or (avoids_discarded(shown, firmware.map) and not avoids_discarded(chain, firmware.map)))
 
-  no_chain_is_better(firmware.recorded, piece, chain)
+  no_chain_is_better(firmware.pulling, piece, chain)
   if avoids_discarded(chain, firmware.map) { no_chain_is_better(firmware.kept, piece, chain) }
 }

@@ -40,20 +40,20 @@ pub data Section {
 pub data Symbol { name: Text, address: Address, size: Address, piece: Text, line: Int = 0 }
 
 // The piece `from` needs `symbol`, which is in the piece `to`. `caller` is the function or the
-// variable that needs it, if the map says. It `is_repeated` if `from` is a member that was built
-// for link-time optimization, and one of the optimizer's files makes the same reference.
+// variable that needs it, if the map says. It `is_also_from_optimizer` if `from` is a member that
+// was built for link-time optimization, and one of the optimizer's files makes the same reference.
 pub data Reference {
   from: Text,
   to: Text,
   symbol: Text,
   caller: Text? = none,
-  is_repeated: Bool = false,
+  is_also_from_optimizer: Bool = false,
   line: Int = 0,
 }
 
 // The optimizer's file speaks for a library's member. A marked one is named, as a loose file is.
 pub fn Reference.is_left_out(self, own: Set<Text>) -> Bool {
-  @is_repeated and is_library(@from, own)
+  @is_also_from_optimizer and is_library(@from, own)
 }
 
 // The spare copy that `from` would have, if it defined the symbol too.
@@ -108,7 +108,7 @@ pub fn MapFile.is_to_discarded_symbol(self, link: Reference) -> Bool {
   @discarded_symbols.has((link.to, link.symbol))
 }
 
-pub fn MapFile.has_own_copy(self, link: Reference) -> Bool {
+pub fn MapFile.has_spare_copy(self, link: Reference) -> Bool {
   @spare_copies.use_of(link.as_spare_copy()) is not none
 }
 

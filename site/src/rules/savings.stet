@@ -194,7 +194,7 @@ pub fn savings_of(firmware: Firmware) -> List<Saving> {
 
   going = leaving_by_call(firmware)
   calls = calls_by_piece(firmware.kept.references, firmware.own)
-  incoming = group_by_target(firmware.recorded.references)
+  incoming = group_by_target(firmware.pulling.references)
   owned = firmware.usages.map(usage => runs_by_owner(usage.runs))
   var savings = List<Saving>()
   for piece, uses in calls {
@@ -280,8 +280,7 @@ fn without_calls(uses: [Reference], firmware: Firmware) -> Outcome {
     ram: memory_freed(firmware.usages, owned, leaving, :ram),
   }
 
-  still_read =
-    why_still_read(uses, leaving, group_by_target(firmware.recorded.references), firmware)
+  still_read = why_still_read(uses, leaving, group_by_target(firmware.pulling.references), firmware)
   returning = brought_back(uses, leaving, firmware)
   Outcome { leaving, freed, still_read, returning, optimized: optimized_among(leaving, firmware) }
 }

@@ -17,7 +17,7 @@ spec fn needs_no_reference(piece: Str, leaving: [Text], firmware: Firmware) -> B
     or (firmware.footprint(piece) != Footprint {} and not leaving.has(piece))
 }
 
-// Any recorded reference can make the linker read a piece, apart from the `dropped` calls.
+// Any of `pulling` can make the linker read a piece, apart from the `dropped` calls.
 spec fn is_route_to(
   piece: Str,
   path: [Reference],
@@ -25,7 +25,7 @@ spec fn is_route_to(
   leaving: [Text],
   firmware: Firmware,
 ) -> Bool {
-  is_path_to(piece, path, firmware.recorded.references, firmware.own)
+  is_path_to(piece, path, firmware.pulling.references, firmware.own)
     and (every link in path { not dropped.has(link) })
     and needs_no_reference(path[0].from, leaving, firmware)
 }
@@ -42,7 +42,7 @@ spec fn is_entry(
   leaving: [Text],
   firmware: Firmware,
 ) -> Bool {
-  firmware.recorded.references.has(link)
+  firmware.pulling.references.has(link)
     and not dropped.has(link)
     and leaving.has(link.to)
     and not leaving.has(link.from)
@@ -88,7 +88,7 @@ pub fn why_still_read(
   incoming: Map<Text, List<Reference>>,
   firmware: Firmware,
 ) -> Cause? {
-  proved require are_by_target(incoming, firmware.recorded.references)
+  proved require are_by_target(incoming, firmware.pulling.references)
   proved require every piece in leaving { is_library(piece, firmware.own) }
   claim is_right_cause(result, dropped, leaving, firmware)
 
@@ -114,7 +114,7 @@ pub fn why_still_read(
 
     // Whatever refers to a piece that's been seen has a lead, so it's seen too when they run out.
     invariant every i in 0..next { seen.has(leads[i].piece) }
-    invariant every link in firmware.recorded.references {
+    invariant every link in firmware.pulling.references {
       if seen.has(link.to) and not dropped.has(link) {
         seen.has(link.from) or any lead in leads { lead.piece == link.from }
       }

@@ -1,4 +1,4 @@
-// Follows the recorded references, to find why each library piece was included. A chain of them
+// Follows some references, to find why each library piece was included. A chain of them
 // starts outside the libraries: in the application, or at the link command.
 import ./map { Reference }
 import ./pieces { is_library }
@@ -11,7 +11,7 @@ pub data Pull { reference: Reference, distance: Int, root: Text, begins_with_req
 // In a `spec data`, a list may be of any length.
 pub spec data Route { path: List<Reference> }
 
-// Whether `path` leads through library pieces to `piece`, by recorded references alone.
+// Whether `path` leads through library pieces to `piece`, by `references` alone.
 pub spec fn is_path_to(
   piece: Str,
   path: [Reference],

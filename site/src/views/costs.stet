@@ -29,13 +29,12 @@ pub view CostlyCalls() {
   </hgroup>
   <OwnArchives/>
   if @ranked.is_empty() {
-    firmware = session.build.firmware
-    if firmware.recorded.references.any(link => link.is_library_call(firmware.own)) {
-      <p>"Every library call that this map records was discarded."</p>
-    } else if firmware.map.references.any(link => link.is_library_call(firmware.own)) {
-      <p>"The application has its own copy of each library symbol that it refers to."</p>
-    } else {
-      <p>"This map records no references from the application to a library."</p>
+    match session.build.firmware.why_no_calls() {
+      :all_discarded => <p>"Every library call that this map records was discarded."</p>
+      :all_have_spare_copies => <p>
+        "The application has its own copy of each library symbol that it refers to."
+      </p>
+      :none_recorded => <p>"This map records no references from the application to a library."</p>
     }
   }
   <div class="ranking" tabindex="-1">

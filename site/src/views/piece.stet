@@ -90,12 +90,8 @@ view Chain(links: [Reference]) {
 
 // The chain is one reason among what may be several, and these are the rest.
 view OtherUsers(piece: Str) {
-  live others = session.build.firmware.map.references.filter(
-    link => link.to == piece
-      and link.from != piece
-      and not link.is_left_out(session.build.firmware.own)
-      and not (selection.chain?.has(link) else false)
-  )
+  live others = session.build.firmware.references_to(piece)
+    .filter(link => not (selection.chain?.has(link) else false))
 
   if @others.is_empty() { return }
   <section>
@@ -127,7 +123,7 @@ view Places(piece: Str) {
               on.click={zoom.reveal_bytes(usage, holding.start, holding.end)}
             >
               "{usage.region.name} {holding.section}"
-              if holding.is_copy { " (initial values)" }
+              if holding.is_initial_values { " (initial values)" }
             </button>
             <span>{bytes(holding.size)}</span>
           </li>

@@ -70,7 +70,7 @@ pub fn Optimized.credit(self, mentions: [Mention]) -> List<Reference> {
   made = Set.of(mentions.filter(it => is_optimizer_file(it.from)).map(it => (it.to, it.symbol)))
   mentions.flat_map(mention => @pieces_meant(mention).map(from => Reference {
     ..mention.reference_from(from),
-    is_repeated: @members.has(from) and made.has((mention.to, mention.symbol)),
+    is_also_from_optimizer: @members.has(from) and made.has((mention.to, mention.symbol)),
   }))
 }
 

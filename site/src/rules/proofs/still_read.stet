@@ -8,7 +8,7 @@ proof fn reading_spreads(
   leaving: [Text],
   firmware: Firmware,
 ) {
-  require firmware.recorded.references.has(link)
+  require firmware.pulling.references.has(link)
     and not dropped.has(link)
     and is_library(link.to, firmware.own)
   require is_read(link.from, dropped, leaving, firmware)
@@ -35,7 +35,7 @@ proof fn no_route_leads_in(
   firmware: Firmware,
 ) {
   require every other in seen { not needs_no_reference(other, leaving, firmware) }
-  require every link in firmware.recorded.references {
+  require every link in firmware.pulling.references {
     if seen.has(link.to) and not dropped.has(link) { seen.has(link.from) }
   }
 
