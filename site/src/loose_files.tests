@@ -79,7 +79,9 @@ fn answers(firmware: Firmware, loose: Set<Text>) -> List<Text> {
       none => ""
     }
 
-    lines.push("{saving.uses.map(described).join(", ")} keep {saving.outcome.leaving.join(", ")}")
+    lines.push(
+      "{saving.dropped.map(described).join(", ")} keep {saving.outcome.leaving.join(", ")}"
+    )
     lines.push("{saving.piece} frees {saving.outcome.freed.flash}, but for {cause}")
     lines += saving.outcome.returning.map(it => "{it.piece} has {it.replaced_by}'s copy back")
   }

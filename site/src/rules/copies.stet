@@ -95,7 +95,7 @@ pub fn brought_back(dropped: [Reference], leaving: [Text], firmware: Firmware) -
   claim are_brought_back(result, dropped, leaving, firmware)
 
   gone = Set.of(leaving)
-  unused = Set.of(dropped.map(link => link.as_spare_copy()))
+  dropped_uses = Set.of(dropped.map(link => link.as_spare_copy()))
   is_too_large = firmware.usages.any(usage => usage.overflow > 0)
   var replaced = List<SpareCopy>()
   for at, piece in leaving {
@@ -107,6 +107,8 @@ pub fn brought_back(dropped: [Reference], leaving: [Text], firmware: Firmware) -
   }
 
   replaced.filter(
-    it => not gone.has(it.piece) and not firmware.map.discarded.has(it.piece) and not unused.has(it)
+    it => not gone.has(it.piece)
+      and not firmware.map.discarded.has(it.piece)
+      and not dropped_uses.has(it)
   )
 }

@@ -41,7 +41,7 @@ pub fn runs_by_owner(runs: [Run]) -> Map<Text, List<Run>> {
   owned
 }
 
-spec fn are_by_owner(owned: Map<Text, List<Run>>, runs: [Run]) -> Bool {
+pub spec fn are_by_owner(owned: Map<Text, List<Run>>, runs: [Run]) -> Bool {
   every piece: Text {
     (owned.get(piece) else []) == runs.filter(run => run.owner?.piece == piece)
   }

@@ -1,11 +1,14 @@
 // What the firmware would lose if the application stopped using a library piece.
 import ./copies { are_brought_back, brought_back }
 import ./firmware { Firmware, Footprint }
-import ./freeing { freed_in, memory_freed, runs_by_owner, same_pieces_free_the_same }
+import ./freeing { are_by_owner, freed_in, memory_freed, runs_by_owner, same_pieces_free_the_same }
 import ./map { Memory, Reference, link_command }
 import ./pieces { is_library, is_marked }
+import ./runs { Run }
 import ./spare_copies { SpareCopy }
-import ./still_read { Cause, doubt_is_shared, group_by_target, is_right_cause, why_still_read }
+import ./still_read {
+  Cause, are_by_target, cause_is_shared, group_by_target, is_right_cause, why_still_read,
+}
 import ./trace { Route, Trace, is_path_to, no_chain_is_missed }
 
 part proofs/savings
@@ -34,8 +37,8 @@ pub fn Outcome.figure(self, memory: Memory) -> Int? {
   if @certainty() is :unknown { none } else { @freed.of(memory) }
 }
 
-// `uses` are the application's own references to `piece`, and `outcome` is that of dropping them.
-pub data Saving { key piece: Text, uses: List<Reference>, outcome: Outcome }
+// `dropped` has the application's calls to `piece`, and `outcome` is what happens without them.
+pub data Saving { key piece: Text, dropped: List<Reference>, outcome: Outcome }
 
 // The costliest come first, and those that have no figure last.
 pub fn by_cost(savings: [Saving], memory: Memory) -> List<Saving> {
@@ -65,11 +68,11 @@ spec fn is_call_to_any(called: [Text], link: Reference, own: Set<Text>) -> Bool 
 
 spec fn are_the_calls_to(
   called: Str,
-  uses: [Reference],
+  dropped: [Reference],
   references: [Reference],
   own: Set<Text>,
 ) -> Bool {
-  uses.size > 0 and uses == references.filter(link => is_call_to(called, link, own))
+  dropped.size > 0 and dropped == references.filter(link => is_call_to(called, link, own))
 }
 
 // Whether `link` is still there once the calls to `called` and the pieces in `leaving` have gone.
@@ -132,8 +135,49 @@ spec fn is_as_sure_as_it_can_be(outcome: Outcome, firmware: Firmware) -> Bool {
       == (not is_hidden and outcome.still_read is none and outcome.returning.is_empty())
 }
 
-fn optimized_among(pieces: [Text], firmware: Firmware) -> List<Text> {
-  pieces.filter(piece => firmware.map.optimized_members.has(piece))
+// Whether all the rest of `outcome` is right, given the pieces that it says would go.
+spec fn is_outcome_of(dropped: [Reference], outcome: Outcome, firmware: Firmware) -> Bool {
+  frees_their_bytes(outcome, firmware)
+    and is_right_cause(outcome.still_read, dropped, outcome.leaving, firmware)
+    and are_brought_back(outcome.returning, dropped, outcome.leaving, firmware)
+    and is_as_sure_as_it_can_be(outcome, firmware)
+}
+
+// With this, an outcome need look only at its own pieces: at the references to them, and at their
+// runs in each region.
+data Index { incoming: Map<Text, List<Reference>>, owned: List<Map<Text, List<Run>>> }
+
+spec fn is_index_of(index: Index, firmware: Firmware) -> Bool {
+  are_by_target(index.incoming, firmware.pulling.references)
+    and index.owned.size == firmware.usages.size
+    and every i, usage in firmware.usages { are_by_owner(index.owned[i], usage.runs) }
+}
+
+fn index_of(firmware: Firmware) -> Index {
+  claim is_index_of(result, firmware)
+
+  Index {
+    incoming: group_by_target(firmware.pulling.references),
+    owned: firmware.usages.map(usage => runs_by_owner(usage.runs)),
+  }
+}
+
+// What follows if the `leaving` pieces go with the `dropped` calls.
+fn outcome_of(dropped: [Reference], leaving: [Text], index: Index, firmware: Firmware) -> Outcome {
+  proved require is_index_of(index, firmware) and leaving.all_distinct(piece => piece)
+  proved require every piece in leaving { is_library(piece, firmware.own) }
+  claim result.leaving == leaving and is_outcome_of(dropped, result, firmware)
+
+  Outcome {
+    leaving,
+    freed: Footprint {
+      flash: memory_freed(firmware.usages, index.owned, leaving, :flash),
+      ram: memory_freed(firmware.usages, index.owned, leaving, :ram),
+    },
+    still_read: why_still_read(dropped, leaving, index.incoming, firmware),
+    returning: brought_back(dropped, leaving, firmware),
+    optimized: leaving.filter(piece => firmware.map.optimized_members.has(piece)),
+  }
 }
 
 // There's a saving for each library piece that the application refers to directly.
@@ -142,13 +186,13 @@ pub fn savings_of(firmware: Firmware) -> List<Saving> {
   spec discarded = firmware.map.discarded
   claim every saving in result {
     not discarded.has(saving.piece)
-      and (every link in saving.uses { not discarded.has(link.from) })
+      and (every link in saving.dropped { not discarded.has(link.from) })
       and every piece in saving.outcome.leaving { not discarded.has(piece) }
   }
 
   // Nor is a discarded symbol called.
   claim every saving in result {
-    every link in saving.uses { not firmware.map.is_to_discarded_symbol(link) }
+    every link in saving.dropped { not firmware.map.is_to_discarded_symbol(link) }
   }
 
   // Nobody is told to stop using their own code, or that it would go.
@@ -168,14 +212,14 @@ pub fn savings_of(firmware: Firmware) -> List<Saving> {
 
   claim every saving in result { frees_their_bytes(saving.outcome, firmware) }
 
-  // A saving has a cause for doubt just when the linker would still read a piece that goes.
+  // A saving names a cause just when the linker would still read a piece that goes.
   claim every saving in result {
-    is_right_cause(saving.outcome.still_read, saving.uses, saving.outcome.leaving, firmware)
+    is_right_cause(saving.outcome.still_read, saving.dropped, saving.outcome.leaving, firmware)
   }
 
   // It lists just the copies that it would bring back.
   claim every saving in result {
-    are_brought_back(saving.outcome.returning, saving.uses, saving.outcome.leaving, firmware)
+    are_brought_back(saving.outcome.returning, saving.dropped, saving.outcome.leaving, firmware)
   }
 
   claim every saving in result { is_as_sure_as_it_can_be(saving.outcome, firmware) }
@@ -189,34 +233,24 @@ pub fn savings_of(firmware: Firmware) -> List<Saving> {
 
   claim result.all_distinct(saving => saving.piece)
   claim every saving in result {
-    are_the_calls_to(saving.piece, saving.uses, firmware.kept.references, firmware.own)
+    are_the_calls_to(saving.piece, saving.dropped, firmware.kept.references, firmware.own)
   }
 
   going = leaving_by_call(firmware)
-  calls = calls_by_piece(firmware.kept.references, firmware.own)
-  incoming = group_by_target(firmware.pulling.references)
-  owned = firmware.usages.map(usage => runs_by_owner(usage.runs))
+  by_piece = calls_by_piece(firmware.kept.references, firmware.own)
+  index = index_of(firmware)
   var savings = List<Saving>()
-  for piece, uses in calls {
+  for piece, dropped in by_piece {
     invariant every saving in savings {
       not _rest.has(saving.piece) and is_true_of(saving, firmware)
     }
 
-    invariant every called, _ in calls {
+    invariant every called, _ in by_piece {
       _rest.has(called) or any saving in savings { saving.piece == called }
     }
 
-    leaving = going.get(piece) else []
-    freed = Footprint {
-      flash: memory_freed(firmware.usages, owned, leaving, :flash),
-      ram: memory_freed(firmware.usages, owned, leaving, :ram),
-    }
-
-    still_read = why_still_read(uses, leaving, incoming, firmware)
-    returning = brought_back(uses, leaving, firmware)
-    optimized = optimized_among(leaving, firmware)
-    outcome = Outcome { leaving, freed, still_read, returning, optimized }
-    savings.push(Saving { piece, uses, outcome })
+    outcome = outcome_of(dropped, going.get(piece) else [], index, firmware)
+    savings.push(Saving { piece, dropped, outcome })
   }
 
   prove every saving in savings { names_nothing_discarded(saving, firmware) } by {
@@ -234,9 +268,9 @@ pub fn total_of(called: [Text], firmware: Firmware) -> Outcome {
   claim all_the_rest_go(called, result.leaving, firmware)
   claim frees_their_bytes(result, firmware)
 
-  spec calls = firmware.kept.references.filter(link => is_call_to_any(called, link, firmware.own))
-  claim is_right_cause(result.still_read, calls, result.leaving, firmware)
-  claim are_brought_back(result.returning, calls, result.leaving, firmware)
+  spec dropped = firmware.kept.references.filter(link => is_call_to_any(called, link, firmware.own))
+  claim is_right_cause(result.still_read, dropped, result.leaving, firmware)
+  claim are_brought_back(result.returning, dropped, result.leaving, firmware)
   claim is_as_sure_as_it_can_be(result, firmware)
 
   // Nobody is told that their own code would go, or that code which was discarded would.
@@ -244,45 +278,42 @@ pub fn total_of(called: [Text], firmware: Firmware) -> Outcome {
     is_library(piece, firmware.own) and not firmware.map.discarded.has(piece)
   }
 
-  pieces = Set.of(called)
-  uses = firmware.kept.references.filter(
-    link => link.is_library_call(firmware.own) and pieces.has(link.to)
-  )
-  prove are_dropped(called, uses, firmware)
-  without_calls(uses, firmware)
+  without_calls(calls_to(called, firmware), firmware)
 }
 
-fn without_calls(uses: [Reference], firmware: Firmware) -> Outcome {
+fn calls_to(called: [Text], firmware: Firmware) -> List<Reference> {
+  claim result
+    == firmware.kept.references.filter(link => is_call_to_any(called, link, firmware.own))
+  claim are_dropped(called, result, firmware)
+
+  pieces = Set.of(called)
+  firmware.kept.references.filter(
+    link => link.is_library_call(firmware.own) and pieces.has(link.to)
+  )
+}
+
+fn without_calls(dropped: [Reference], firmware: Firmware) -> Outcome {
   claim every called: List<Text> {
-    if are_dropped(called, uses, firmware) { are_those_that_go(called, result.leaving, firmware) }
+    if are_dropped(called, dropped, firmware) {
+      are_those_that_go(called, result.leaving, firmware)
+    }
   }
 
-  claim frees_their_bytes(result, firmware)
-  claim is_right_cause(result.still_read, uses, result.leaving, firmware)
-  claim are_brought_back(result.returning, uses, result.leaving, firmware)
-  claim is_as_sure_as_it_can_be(result, firmware)
+  claim is_outcome_of(dropped, result, firmware)
 
-  dropped = Set.of(uses)
-  others = firmware.kept.references.filter(link => not dropped.has(link))
+  dropped_set = Set.of(dropped)
+  others = firmware.kept.references.filter(link => not dropped_set.has(link))
   without = Trace(others + anchors(firmware), firmware.own)
   leaving = firmware.kept.pulls.keys().filter(piece => not without.pulls.has(piece))
   prove every called: List<Text> {
-    if are_dropped(called, uses, firmware) { are_those_that_go(called, leaving, firmware) }
+    if are_dropped(called, dropped, firmware) { are_those_that_go(called, leaving, firmware) }
   } by {
-    if are_dropped(called, uses, firmware) {
+    if are_dropped(called, dropped, firmware) {
       what_the_search_loses_goes(called, leaving, without, firmware)
     }
   }
 
-  owned = firmware.usages.map(usage => runs_by_owner(usage.runs))
-  freed = Footprint {
-    flash: memory_freed(firmware.usages, owned, leaving, :flash),
-    ram: memory_freed(firmware.usages, owned, leaving, :ram),
-  }
-
-  still_read = why_still_read(uses, leaving, group_by_target(firmware.pulling.references), firmware)
-  returning = brought_back(uses, leaving, firmware)
-  Outcome { leaving, freed, still_read, returning, optimized: optimized_among(leaving, firmware) }
+  outcome_of(dropped, leaving, index_of(firmware), firmware)
 }
 
 // A total depends only on which calls are ticked.
@@ -291,7 +322,7 @@ pub proof fn total_ignores_order(first: [Text], second: [Text], firmware: Firmwa
   claim total_of(first, firmware) == total_of(second, firmware)
 }
 
-// One call's total has the pieces and the bytes of its saving, and is in doubt just when that is.
+// One call's total has the pieces and the bytes of its saving, and is just as certain.
 pub proof fn one_total_is_the_saving(saving: Saving, firmware: Firmware) {
   require savings_of(firmware).has(saving)
 
@@ -310,15 +341,15 @@ pub proof fn one_total_is_the_saving(saving: Saving, firmware: Firmware) {
 
   same_pieces_go([saving.piece], total.leaving, saving.outcome.leaving, firmware)
   same_pieces_free_the_same(firmware.usages, total.leaving, saving.outcome.leaving)
-  prove saving.uses
+  prove saving.dropped
     == firmware.kept.references.filter(link => is_call_to_any([saving.piece], link, firmware.own))
-  doubt_is_shared(
-    total.still_read, saving.outcome.still_read, saving.uses, total.leaving, saving.outcome.leaving,
-    firmware,
+  cause_is_shared(
+    total.still_read, saving.outcome.still_read, saving.dropped, total.leaving,
+    saving.outcome.leaving, firmware,
   )
-  doubt_is_shared(
-    saving.outcome.still_read, total.still_read, saving.uses, saving.outcome.leaving, total.leaving,
-    firmware,
+  cause_is_shared(
+    saving.outcome.still_read, total.still_read, saving.dropped, saving.outcome.leaving,
+    total.leaving, firmware,
   )
   certainty_is_shared(total, saving.outcome, firmware)
 }
@@ -377,7 +408,7 @@ fn calls_by_piece(references: [Reference], own: Set<Text>) -> Map<Text, List<Ref
     if is_call_to(link.to, link, own) { result.has(link.to) }
   }
 
-  claim every piece, uses in result { are_the_calls_to(piece, uses, references, own) }
+  claim every piece, dropped in result { are_the_calls_to(piece, dropped, references, own) }
 
   var calls = Map<Text, List<Reference>>()
   for at, link in references {
@@ -385,7 +416,7 @@ fn calls_by_piece(references: [Reference], own: Set<Text>) -> Map<Text, List<Ref
       (calls.get(piece) else []) == references[..at].filter(it => is_call_to(piece, it, own))
     }
 
-    invariant every _, uses in calls { uses.size > 0 }
+    invariant every _, dropped in calls { dropped.size > 0 }
 
     if link.is_library_call(own) { calls.get_or_insert(link.to, []).push(link) }
   }

@@ -20,7 +20,7 @@ const text = """
 test "a piece that something else still needs isn't counted as saved" {
   savings = savings_of(Firmware(read_map(text)))
   expect savings.map(
-    it => (it.piece, Int(it.uses.size), it.outcome.leaving.join(" "), it.outcome.freed.flash)
+    it => (it.piece, Int(it.dropped.size), it.outcome.leaving.join(" "), it.outcome.freed.flash)
   ) == [("c(print)", 2, "c(print) c(format)", 21), ("c(copy)", 1, "", 0)]
 }
 

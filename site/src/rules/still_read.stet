@@ -63,7 +63,7 @@ pub spec fn is_right_cause(
   }
 }
 
-spec fn are_by_target(groups: Map<Text, List<Reference>>, references: [Reference]) -> Bool {
+pub spec fn are_by_target(groups: Map<Text, List<Reference>>, references: [Reference]) -> Bool {
   (every link in references { groups.get(link.to) is some(links) and links.has(link) })
     and every to, links in groups {
       every link in links { link.to == to and references.has(link) }
@@ -96,9 +96,9 @@ pub fn why_still_read(
     return :whole_archive(piece)
   }
 
-  calls = Set.of(dropped)
+  dropped_set = Set.of(dropped)
   var seen = Set.of(leaving), next = 0
-  var leads = links_to(leaving, incoming, calls)
+  var leads = links_to(leaving, incoming, dropped_set)
     .filter(link => not seen.has(link.from))
     .map(link => Lead { piece: link.from, entry: link })
   while next < leads.size {
@@ -130,7 +130,7 @@ pub fn why_still_read(
     }
 
     seen.add(piece)
-    links = links_to([copy piece], incoming, calls)
+    links = links_to([copy piece], incoming, dropped_set)
     prove every link in links {
       if is_read(link.from, dropped, leaving, firmware) {
         is_read(piece, dropped, leaving, firmware)

@@ -223,10 +223,10 @@ fn bytes_freed(outcome: Outcome, memory: Memory) -> Text {
   if outcome.certainty() is :promised { bytes(count) } else { "at most {bytes(count)}" }
 }
 
-fn symbols_used(saving: Saving) -> Text { listed_briefly(saving.uses.map(link => link.symbol)) }
+fn symbols_used(saving: Saving) -> Text { listed_briefly(saving.dropped.map(link => link.symbol)) }
 
 fn users(saving: Saving) -> Text {
-  listed_briefly(names_for(saving.uses.map(link => link.from)))
+  listed_briefly(names_for(saving.dropped.map(link => link.from)))
 }
 
 fn copies_named(copies: [SpareCopy]) -> Text {

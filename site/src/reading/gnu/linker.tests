@@ -259,9 +259,9 @@ test "what wholly discarded code calls never changes what a call is said to free
 
 // Links again without just the calls that are listed, and tells whether any piece that's said to go
 // is read.
-fn is_any_read_again(uses: [Reference], leaving: [Text], program: Program) -> Bool {
+fn is_any_read_again(dropped: [Reference], leaving: [Text], program: Program) -> Bool {
   calls = program.calls.filter(
-    call => not uses.any(
+    call => not dropped.any(
       link => link.from == name_of(piece_of(call.from)) and link.symbol == "f{call.to}"
     )
   )
@@ -284,7 +284,7 @@ test "a second link reads no piece of a saving that's promised outright, whateve
 
   for saving in savings_of(Firmware(read_gnu_map(map_of(program)))) {
     expect saving.outcome.still_read is not none
-      or not is_any_read_again(saving.uses, saving.outcome.leaving, program)
+      or not is_any_read_again(saving.dropped, saving.outcome.leaving, program)
   }
 }
 
@@ -297,7 +297,7 @@ test "a saving's pieces are said to be still read just when a second link reads 
   program = Program { calls: drawn + costly_call, spares: each([], spares.map(it => Int(it))) }
   for saving in savings_of(Firmware(read_gnu_map(map_of(program)))) {
     expect (saving.outcome.still_read is not none)
-      == is_any_read_again(saving.uses, saving.outcome.leaving, program)
+      == is_any_read_again(saving.dropped, saving.outcome.leaving, program)
   }
 }
 
@@ -331,9 +331,9 @@ test "a total's pieces are said to be still read just when a second link reads o
   program = Program { calls: drawn + sharing_calls, spares: each([], spares.map(it => Int(it))) }
   firmware = Firmware(read_gnu_map(map_of(program)))
   called = ticked.map(piece => name_of(piece))
-  uses = savings_of(firmware).filter(it => called.has(it.piece)).flat_map(it => it.uses)
+  dropped = savings_of(firmware).filter(it => called.has(it.piece)).flat_map(it => it.dropped)
   total = total_of(called, firmware)
-  expect (total.still_read is not none) == is_any_read_again(uses, total.leaving, program)
+  expect (total.still_read is not none) == is_any_read_again(dropped, total.leaving, program)
 }
 
 // With just these calls, the linker reads only the library pieces that it keeps.
@@ -370,7 +370,8 @@ test "default handlers change no chain or call, and the pieces that go are a sec
   }
 
   savings = savings_of(firmware)
-  expect savings.map(it => described(it.uses)) == savings_of(plain).map(it => described(it.uses))
+  expect savings.map(it => described(it.dropped))
+    == savings_of(plain).map(it => described(it.dropped))
   for saving in savings {
     second = without_calls_to(saving.piece, program)
     expect saving.outcome.leaving.sorted() == pieces_lost(program, second)
@@ -400,11 +401,11 @@ test "each kept call names its caller, whichever of the application's pieces are
   firmware = Firmware(read_gnu_map(each(text, text.replace(optimizer_as_user, ""))))
   names = firmware.map.references.map(link => link.from) + firmware.map.discarded.keys()
   expect not names.any(name => name.contains("plugin"))
-  uses = savings_of(firmware).flat_map(saving => saving.uses)
+  dropped = savings_of(firmware).flat_map(saving => saving.dropped)
   for call in program.calls {
     if not is_application(piece_of(call.from)) or is_application(piece_of(call.to)) { continue }
     if not kept_functions(program).has(call.from) { continue }
-    expect uses.any(
+    expect dropped.any(
       link => link.from == name_of(piece_of(call.from)) and link.symbol == "f{call.to}"
     )
   }

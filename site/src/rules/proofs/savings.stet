@@ -2,13 +2,10 @@
 part of savings
 
 spec fn is_true_of(saving: Saving, firmware: Firmware) -> Bool {
-  are_the_calls_to(saving.piece, saving.uses, firmware.kept.references, firmware.own)
+  are_the_calls_to(saving.piece, saving.dropped, firmware.kept.references, firmware.own)
     and nothing_that_stays_needs([saving.piece], saving.outcome.leaving, firmware)
     and all_the_rest_go([saving.piece], saving.outcome.leaving, firmware)
-    and frees_their_bytes(saving.outcome, firmware)
-    and is_right_cause(saving.outcome.still_read, saving.uses, saving.outcome.leaving, firmware)
-    and are_brought_back(saving.outcome.returning, saving.uses, saving.outcome.leaving, firmware)
-    and is_as_sure_as_it_can_be(saving.outcome, firmware)
+    and is_outcome_of(saving.dropped, saving.outcome, firmware)
 }
 
 spec fn are_those_that_go(called: [Text], leaving: [Text], firmware: Firmware) -> Bool {
@@ -19,7 +16,7 @@ spec fn are_those_that_go(called: [Text], leaving: [Text], firmware: Firmware) -
 
 spec fn names_nothing_discarded(saving: Saving, firmware: Firmware) -> Bool {
   not firmware.map.discarded.has(saving.piece)
-    and (every link in saving.uses { firmware.map.is_kept(link) })
+    and (every link in saving.dropped { firmware.map.is_kept(link) })
     and every piece in saving.outcome.leaving { not firmware.map.discarded.has(piece) }
 }
 
@@ -27,7 +24,7 @@ proof fn kept_code_is_not_discarded(saving: Saving, firmware: Firmware) {
   require is_true_of(saving, firmware)
   claim names_nothing_discarded(saving, firmware)
 
-  prove saving.uses[0].to == saving.piece and firmware.map.is_kept(saving.uses[0])
+  prove saving.dropped[0].to == saving.piece and firmware.map.is_kept(saving.dropped[0])
 }
 
 // Whether `held` and `without` are the two searches that `leaving_by_call` makes.
@@ -241,10 +238,10 @@ proof fn need_spreads(link: Reference, called: [Text], firmware: Firmware) {
   }
 }
 
-// Whether `uses` has just the application's calls to the `called` pieces.
-spec fn are_dropped(called: [Text], uses: [Reference], firmware: Firmware) -> Bool {
+// Whether `dropped` has just the application's calls to the `called` pieces.
+spec fn are_dropped(called: [Text], dropped: [Reference], firmware: Firmware) -> Bool {
   every link in firmware.kept.references {
-    uses.has(link) == is_call_to_any(called, link, firmware.own)
+    dropped.has(link) == is_call_to_any(called, link, firmware.own)
   }
 }
 

@@ -48,8 +48,8 @@ proof fn no_route_leads_in(
   }
 }
 
-// If one list of the going pieces has a cause for doubt, so has any other list of them.
-pub proof fn doubt_is_shared(
+// If one list of the going pieces has a cause to be still read, so has any other list of them.
+pub proof fn cause_is_shared(
   cause: Cause?,
   other_cause: Cause?,
   dropped: [Reference],
