@@ -6,9 +6,9 @@ import ../selection
 import ../session
 import ../wording { address_range, bytes }
 import ../zoom
-import ./costs { CostlyCalls }
 import ./links { PieceLink }
 import ./piece { PieceDetails }
+import ./ranking { CostlyCalls }
 
 pub view Inspector() {
   <aside

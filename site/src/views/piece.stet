@@ -2,12 +2,13 @@
 import ../rules/blocks { holdings }
 import ../rules/map { Reference }
 import ../rules/pieces { is_library, library_of, short_name }
+import ../rules/savings { Saving }
 import ../selection
 import ../session
 import ../wording { bytes, hex }
 import ../zoom
-import ./costs { WithoutTheCall }
 import ./links { Discarded, Need, PieceLink }
+import ./outcome { Caveat, Overflows, Warnings, WhatGoes, callers, symbols_used }
 
 pub view PieceDetails(piece: Str) {
   live footprint = session.build.firmware.footprint(piece)
@@ -86,6 +87,23 @@ view Chain(links: [Reference]) {
       " in the linker script, asks for " <code>{first.symbol}</code> "."
     </p>
   }
+}
+
+// What would happen to `piece`, and to the firmware, without the call that its chain begins with.
+view WithoutTheCall(saving: Saving, piece: Str) {
+  <section class="without">
+    <h3>"Without the application's call"</h3>
+    <p>
+      "If {callers(saving)} stopped using " <code>{symbols_used(saving)}</code>
+      <WhatGoes outcome={saving.outcome}/>
+    </p>
+    if not saving.outcome.leaving.has(piece) {
+      <p>"{short_name(piece)} would stay, since other code needs it too."</p>
+    }
+    <Overflows outcome={saving.outcome}/>
+    <Warnings outcome={saving.outcome}/>
+    <Caveat/>
+  </section>
 }
 
 // The chain is one reason among what may be several, and these are the rest.

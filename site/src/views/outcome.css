@@ -1,0 +1,1 @@
+.success, .danger { font-weight: 600; }
