@@ -1,6 +1,6 @@
 // What in a build deserves a look, with the most serious first.
-import ./rules/doubts { doubts_about }
 import ./rules/firmware { Firmware }
+import ./rules/fit { Doubt, doubts_of }
 import ./rules/map { Guess, Region, Section }
 import ./rules/pieces { is_library, names_for, short_name }
 import ./rules/runs { Fill, Run }
@@ -20,15 +20,16 @@ pub data Finding { severity: Severity, text: Text, line: Int? = none, subject: S
 
 pub fn findings_of(firmware: Firmware) -> List<Finding> {
   usages = firmware.usages
+  doubts = doubts_of(firmware)
   usages.filter_map(overflow)
     + link_failures(firmware)
-    + doubts(firmware)
+    + doubts.map(doubt_finding)
     + collisions(usages)
     + usages.flat_map(usage => stretches(usage, :overlap, :warning, "an overlap"))
     + firmware.map.sections.filter_map(section => missing_values(section, firmware.map.regions))
     + optimized_members(firmware)
     + unexplained(firmware)
-    + other_guesses(firmware)
+    + other_guesses(firmware.map.guesses, doubts)
     + usages.flat_map(usage => stretches(usage, :gap, :note, "a gap"))
 }
 
@@ -50,13 +51,12 @@ pub fn link_failures(firmware: Firmware) -> List<Finding> {
   })
 }
 
-// The guesses that could change an overflow.
-pub fn doubts(firmware: Firmware) -> List<Finding> {
-  firmware.usages.flat_map(usage => doubts_about(usage, firmware.map.guesses).map(guess => Finding {
+pub fn doubt_finding(doubt: Doubt) -> Finding {
+  Finding {
     severity: :warning,
-    text: "{question(guess)} {other_reading(guess, usage.region)}",
-    line: guess.line,
-  }))
+    text: "{question(doubt.guess)} {other_reading(doubt.guess, doubt.region)}",
+    line: doubt.guess.line,
+  }
 }
 
 fn question(guess: Guess) -> Text {
@@ -71,9 +71,8 @@ fn other_reading(guess: Guess, region: Region) -> Text {
   "If it does, {region.name} overflows by {bytes(guess.end - region.end())}."
 }
 
-fn other_guesses(firmware: Firmware) -> List<Finding> {
-  guesses = firmware.map.guesses
-  doubted = firmware.usages.flat_map(usage => doubts_about(usage, guesses))
+fn other_guesses(guesses: [Guess], doubts: [Doubt]) -> List<Finding> {
+  doubted = doubts.map(it => it.guess)
   guesses.filter(guess => not doubted.has(guess)).map(guess => Finding {
     severity: :note,
     text: "{question(guess)} It {if guess.is_counted { "is" } else { "isn't" }} counted there.",

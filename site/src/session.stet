@@ -8,10 +8,8 @@ import ./reading/problem { Problem }
 import ./reading/simple { read_map }
 import ./rules/archives { archive_totals }
 import ./rules/changes { changes_between }
-import ./rules/doubts { doubts_about }
 import ./rules/firmware { Firmware }
 import ./rules/savings { savings_of }
-import ./rules/usage { Usage }
 import ./samples
 import ./selection
 import ./ticks
@@ -46,17 +44,8 @@ pub live findings = findings_of(@build.firmware)
 pub live savings = savings_of(@build.firmware)
 pub live changes = @earlier.map(it => changes_between(it.firmware.pieces, @build.firmware.pieces))
 
-// The link failed though no region is seen to overflow, so none is sure to fit.
-pub live has_unseen_failure = not @build.firmware.map.failed_assertions.is_empty()
-  and @build.firmware.usages.all(usage => usage.overflow == 0)
-
 // Why the last file couldn't be opened.
 pub var refusal: Text? = none
-
-// Whether the region's overflow, or its having none, depends on a guess.
-pub fn is_in_doubt(usage: Usage) -> Bool {
-  not doubts_about(usage, @build.firmware.map.guesses).is_empty()
-}
 
 fn read_build(name: Str, text: Str, is_sample: Bool = false) -> Build {
   map = if is_gnu_map(text) { read_gnu_map(text) } else { read_map(text) }

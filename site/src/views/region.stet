@@ -1,5 +1,6 @@
 // Each region has a strip, and the sum that accounts for all of its bytes.
 import icons { Icon }
+import ../rules/fit { fit_of }
 import ../rules/usage { Usage }
 import ../session
 import ../wording { address_range, bytes }
@@ -21,12 +22,12 @@ view RegionCard(usage: Usage) {
     <header>
       <h2>{@region.name}</h2>
       <span class="muted">{@region.memory.label}</span>
-      if usage.overflow > 0 {
-        <span class="badge danger">"{bytes(usage.overflow)} over"</span>
-      } else if session.is_in_doubt(usage) or session.has_unseen_failure {
-        <span class="badge warning">"Seems to fit"</span>
-      } else {
-        <span class="badge success">"Fits"</span>
+      match fit_of(usage, session.build.firmware) {
+        :overflows | :seems_to_overflow => <span class="badge danger">
+          "{bytes(usage.overflow)} over"
+        </span>
+        :seems_to_fit => <span class="badge warning">"Seems to fit"</span>
+        :fits => <span class="badge success">"Fits"</span>
       }
       if usage.overlapping > 0 {
         <span class="badge warning">"Overlap of {bytes(usage.overlapping)}"</span>

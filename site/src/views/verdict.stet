@@ -1,18 +1,15 @@
 // The headline, which says whether the firmware fits.
-import ../findings { doubts, link_failures }
+import ../findings { doubt_finding, link_failures }
+import ../rules/firmware { Firmware }
+import ../rules/fit { doubts_of, fit_of, headline_of }
 import ../session
 import ../wording { bytes, listed }
 import ./comparison { Growth }
 
 pub view Verdict() {
-  live overflows = session.build.firmware.usages.filter(usage => usage.overflow > 0).map(usage => {
-    verb = if session.is_in_doubt(usage) { "seems to overflow" } else { "overflows" }
-    "{usage.region.name} {verb} by {bytes(usage.overflow)}"
-  })
-
   live failures = link_failures(session.build.firmware).map(it => it.text)
-  live warnings =
-    doubts(session.build.firmware).map(it => it.text) + session.build.firmware.map.remarks
+  live warnings = doubts_of(session.build.firmware).map(it => doubt_finding(it).text)
+    + session.build.firmware.map.remarks
 
   <div class="verdict">
     <p class="muted">
@@ -21,15 +18,21 @@ pub view Verdict() {
         " is a sample. Drop your own map file anywhere on this page. It never leaves your computer."
       }
     </p>
-    if not @overflows.is_empty() {
-      <h1 class="danger">{listed(@overflows)}</h1>
-    } else if @failures.is_empty() and @warnings.is_empty() {
-      <h1 class="success">"Every region fits"</h1>
-    } else {
-      <h1 class="warning">"Every region seems to fit"</h1>
+    match headline_of(session.build.firmware) {
+      :some_overflow => <h1 class="danger">{overflows(session.build.firmware)}</h1>
+      :all_seem_to_fit => <h1 class="warning">"Every region seems to fit"</h1>
+      :all_fit => <h1 class="success">"Every region fits"</h1>
     }
     for i, failure in @failures key i { <p class="danger">{failure}</p> }
     <Growth/>
     for i, warning in @warnings key i { <p class="warning">{warning}</p> }
   </div>
+}
+
+fn overflows(firmware: Firmware) -> Text {
+  listed(firmware.usages.filter_map(usage => match fit_of(usage, firmware) {
+    :overflows => "{usage.region.name} overflows by {bytes(usage.overflow)}"
+    :seems_to_overflow => "{usage.region.name} seems to overflow by {bytes(usage.overflow)}"
+    :fits | :seems_to_fit => none
+  }))
 }

@@ -44,6 +44,12 @@ test "a link isn't said to fit if one of its sections couldn't be counted" {
   ]
 }
 
+test "a section that couldn't be counted changes the headline, but no region's badge" {
+  tab = open_map(assert_holds.replace("OUTPUT(", ".options 0x1fff7800 0x10\nOUTPUT("))
+  expect verdict(tab)[0] == "Every region seems to fit"
+  expect tab.texts(css(".region .badge")) == ["Fits", "Fits"]
+}
+
 test "an overflow that rests on a guess says so" {
   (link, section, region, overflow) = each(
     ("last-not-copied", ".shared_data", "FLASH", 8),
