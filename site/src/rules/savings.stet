@@ -163,13 +163,17 @@ fn index_of(firmware: Firmware) -> Index {
 }
 
 // What follows if the `leaving` pieces go with the `dropped` calls.
-fn outcome_of(dropped: [Reference], leaving: [Text], index: Index, firmware: Firmware) -> Outcome {
+fn outcome_of(
+  dropped: [Reference],
+  take leaving: List<Text>,
+  index: Index,
+  firmware: Firmware,
+) -> Outcome {
   proved require is_index_of(index, firmware) and leaving.all_distinct(piece => piece)
   proved require every piece in leaving { is_library(piece, firmware.own) }
   claim result.leaving == leaving and is_outcome_of(dropped, result, firmware)
 
   Outcome {
-    leaving,
     freed: Footprint {
       flash: memory_freed(firmware.usages, index.owned, leaving, :flash),
       ram: memory_freed(firmware.usages, index.owned, leaving, :ram),
@@ -177,6 +181,7 @@ fn outcome_of(dropped: [Reference], leaving: [Text], index: Index, firmware: Fir
     still_read: why_still_read(dropped, leaving, index.incoming, firmware),
     returning: brought_back(dropped, leaving, firmware),
     optimized: leaving.filter(piece => firmware.map.optimized_members.has(piece)),
+    leaving,
   }
 }
 

@@ -51,7 +51,7 @@ pub fn Output.without_merged_bytes(self) -> Output {
   }
 
   inputs.retain(input => input.size > 0)
-  Output { ..self, inputs }
+  Output { name: @name, address: @address, size: @size, load: @load, line: @line, inputs }
 }
 
 pub fn read_outputs(lines: [Line]) -> List<Output> {
