@@ -1,7 +1,7 @@
 import test_tabs { css, open_tab, wait }
 import ./helpers { click_piece, drop_map, open_map, ranking, table_rows }
 import ./test_maps {
-  archived, debug_kept, forced, overflowing, simple_layout, small_map, with_debug,
+  archived, debug_kept, first_link, forced, overflowing, simple_layout, small_map, with_debug,
 }
 
 with test_tabs
@@ -21,6 +21,20 @@ test "a dropped file's bytes add up to each region's size" {
   expect open_map(small_map).texts(css(".sum")) == [
     "530 used + 10 padding + 460 free (100 in gaps) = 1,000 bytes",
     "100 used + 0 padding + 100 free = 200 bytes",
+  ]
+}
+
+test "README.md's example goes from an overflow to the call that's worth dropping" {
+  tab = open_map(first_link)
+  expect tab.texts(css("h1")) == ["FLASH overflows by 1,328 bytes"]
+  expect ranking(tab)
+    == ["fmt | 2,026 bytes | From main.o · 2 pieces", "crc | 277 bytes | From main.o · 1 piece"]
+  click_piece(tab, "dtoa.o")
+  expect tab.texts(css(".chain :is(.piece-link, .need)"))
+    == ["main.o", "needs fmt", "fmt.o", "needs dtoa", "dtoa.o"]
+  expect tab.texts(css(".without p")) == [
+    "If main.o stopped using fmt, 2 pieces would go, and free 2,026 bytes of flash and 4 bytes of working memory.",
+    "That covers FLASH's overflow of 1,328 bytes.",
   ]
 }
 

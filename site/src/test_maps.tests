@@ -38,6 +38,12 @@ pub const several: Str = embed "test_maps/several.map"
 // Two archives have one file name, and a member of one name. No piece is outside an archive.
 pub const twins: Str = embed "test_maps/twins.map"
 
+// ---- README.md's example
+
+// Its commands wrote this, with GCC 12.2 and GNU ld 2.40. ld said that FLASH overflowed by 1,328
+// bytes.
+pub const first_link: Str = embed "test_maps/first-link.map"
+
 // ---- Where GNU ld put the sections
 
 // GNU ld 2.40 said "region `FLASH' overflowed by 38 bytes". Its --print-memory-usage gave 118 bytes
